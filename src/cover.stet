@@ -1,0 +1,150 @@
+// Picks a few sets that hold everything that a whole collection of sets does. Each set is the goals
+// that one document covers.
+//
+// Finding the very smallest choice is NP-hard. So a greedy search proposes the order in which to
+// consider the sets, and `thin_out` is proved to give a sound answer for any order.
+
+// Returns the positions of the chosen sets. Between two sets that would add equally much, the
+// search prefers the one that costs less, and then the earlier one.
+pub fn choose(sets: [Set<Int>], costs: [Int]) -> Set<Int> {
+  require costs.size == sets.size
+  claim every chosen in result { 0 <= chosen < sets.size }
+  claim covers_all(sets, result)
+  claim has_no_spare(sets, result)
+
+  // Every set gets a turn after the proposed ones, so that a poor proposal can't lose a goal.
+  order = greedy_order(sets, costs) + List.filled_by(sets.size, position => Int(position))
+  prove every position in 0..sets.size { order[order.size - sets.size + position] == position }
+  thin_out(sets, order)
+}
+
+// Whatever is in any set is also in a chosen one.
+pub spec fn covers_all(sets: [Set<Int>], chosen: Set<Int>) -> Bool {
+  every position in 0..sets.size {
+    every goal: Int {
+      if holds(sets, position, goal) { is_covered(sets, chosen, goal) }
+    }
+  }
+}
+
+// Each chosen set holds something that no other chosen set does.
+pub spec fn has_no_spare(sets: [Set<Int>], chosen: Set<Int>) -> Bool {
+  every kept in chosen {
+    any goal: Int { is_only_holder(sets, chosen, kept, goal) }
+  }
+}
+
+spec fn holds(sets: [Set<Int>], position: Int, goal: Int) -> Bool {
+  0 <= position < sets.size and sets[position].has(goal)
+}
+
+spec fn is_covered(sets: [Set<Int>], chosen: Set<Int>, goal: Int) -> Bool {
+  any kept in chosen { holds(sets, kept, goal) }
+}
+
+spec fn is_only_holder(sets: [Set<Int>], chosen: Set<Int>, kept: Int, goal: Int) -> Bool {
+  holds(sets, kept, goal)
+    and every other in chosen { other == kept or not holds(sets, other, goal) }
+}
+
+// Goes through the order backward, and keeps a set only if it has a goal that no earlier set has,
+// and no later one that was kept.
+fn thin_out(sets: [Set<Int>], order: [Int]) -> Set<Int> {
+  claim every kept in result { 0 <= kept < sets.size }
+  claim every turn in 0..order.size {
+    every goal: Int {
+      if holds(sets, order[turn], goal) { is_covered(sets, result, goal) }
+    }
+  }
+
+  claim has_no_spare(sets, result)
+
+  first = first_turns(sets, order)
+  var chosen = Set<Int>(), covered = Set<Int>()
+  for turn, position in reverse order {
+    invariant every kept in chosen { 0 <= kept < sets.size }
+    invariant every goal: Int { covered.has(goal) == is_covered(sets, chosen, goal) }
+    invariant every goal, first_turn in first { first_turn < turn or covered.has(goal) }
+    invariant every kept in chosen {
+      any goal: Int {
+        is_only_holder(sets, chosen, kept, goal) and first.get(goal) is some(at) and at >= turn
+      }
+    }
+
+    if sets[position].any(goal => first.get(goal) == turn and not covered.has(goal)) {
+      chosen.add(position)
+      covered.add_all(sets[position])
+    }
+  }
+
+  chosen
+}
+
+// Maps each goal to the first turn of the order whose set has it.
+fn first_turns(sets: [Set<Int>], order: [Int]) -> Map<Int, Int> {
+  claim are_first_turns(sets, order, order.size, result)
+
+  var first = Map<Int, Int>()
+  for turn, position in order {
+    invariant are_first_turns(sets, order, turn, first)
+
+    note_new_goals(edit first, sets[position], turn)
+  }
+
+  first
+}
+
+spec fn are_first_turns(sets: [Set<Int>], order: [Int], done: Int, first: Map<Int, Int>) -> Bool {
+  0 <= done <= order.size
+    and (every goal, turn in first { 0 <= turn < done and holds(sets, order[turn], goal) })
+    and every turn in 0..done {
+      every goal: Int {
+        if holds(sets, order[turn], goal) { first.get(goal) is some(at) and at <= turn }
+      }
+    }
+}
+
+fn note_new_goals(edit first: Map<Int, Int>, goals: Set<Int>, turn: Int) {
+  claim every goal: Int {
+    first.get(goal)
+      == if goals.has(goal) and not (old first).has(goal) {
+        some(turn)
+      } else {
+        (old first).get(goal)
+      }
+  }
+
+  for goal in goals {
+    if not first.has(goal) { first[goal] = turn }
+  }
+}
+
+// The gain is how many goals the set would have added when it was last counted.
+data Candidate { position: Int, gain: Int, cost: Int }
+
+fn is_better(a: Candidate, b: Candidate) -> Bool {
+  (b.gain, a.cost, a.position) < (a.gain, b.cost, b.position)
+}
+
+// Repeatedly takes the set that adds the most. A gain can only fall, so only the best candidate's
+// has to be counted again.
+fn greedy_order(sets: [Set<Int>], costs: [Int]) -> List<Int> {
+  var candidates = Heap<Candidate>(), covered = Set<Int>(), order = List<Int>()
+  for position, goals in sets {
+    candidates.push(Candidate { position, gain: goals.size, cost: costs[position] }, is_better)
+  }
+
+  while candidates.pop(is_better) is some(best) {
+    gain = sets[best.position].count(goal => not covered.has(goal))
+    if gain == 0 { continue }
+
+    if gain < best.gain {
+      candidates.push(Candidate { ..best, gain }, is_better)
+    } else {
+      order.push(best.position)
+      covered.add_all(sets[best.position])
+    }
+  }
+
+  order
+}
