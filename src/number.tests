@@ -1,0 +1,45 @@
+fn number(text: Str) -> Number {
+  Number.of(json.Number.of(text) else panic("not JSON")) else panic("out of range")
+}
+
+test "a number's spelling makes no difference" {
+  expect number(each("1.0", "10e-1", "0.1E+1", "1e0000000000000000000000")) == number("1")
+  expect number(each("-0", "0.00", "0e99")) == number("0")
+}
+
+test "numbers that a float would confuse are told apart" {
+  expect number("9007199254740993").compare(number("9007199254740992")) == 1
+  expect number("1e-400").compare(number("0")) == 1
+  expect number("-1e400").compare(number("-1e401")) == 1
+}
+
+test "an exponent that's out of range is refused" {
+  expect Number.of(try json.Number.of(each("1e2147483648", "1e-99999999999999999999"))) is none
+}
+
+test "multiples are exact" {
+  expect number("0.3").is_multiple_of(number("0.1"))
+  expect number("1e2000000000").is_multiple_of(number("0.25"))
+  expect not number("1e2000000000").is_multiple_of(number("3"))
+  expect not number("19.995").is_multiple_of(number("0.01"))
+}
+
+test "every Int reads back" (n: Int) {
+  expect number("{n}").to_int() == n and number("{n}.0").to_int() == n
+  expect number("{n}.5").to_int() is none
+}
+
+expect number("9223372036854775808").to_int() is none
+
+type Places = Int where 0 <= it <= 4
+
+test "it agrees with whole ten-thousandths" (a: i16, a_places: Places, b: i16, b_places: Places) {
+  x = number("{a}e-{a_places}")
+  y = number("{b}e-{b_places}")
+  exact_x = Int(a) * Int(10).pow(4 - a_places)
+  exact_y = Int(b) * Int(10).pow(4 - b_places)
+  expect x.compare(y) == (exact_x - exact_y).sign()
+  expect (x.key() == y.key()) == (exact_x == exact_y)
+  expect x.is_integer() == (exact_x % 10_000 == 0)
+  if b != 0 { expect x.is_multiple_of(y) == (exact_x % exact_y == 0) }
+}

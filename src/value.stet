@@ -1,0 +1,103 @@
+// A parsed JSON text, which may be a schema or a document.
+import json
+import ./number { Number }
+
+// Everything that walks a value recurses, so this is what keeps it within the stack.
+pub const max_nesting = 500
+
+// The values of a text are numbered in the order in which they begin.
+pub data Value { id: Int, content: Content }
+
+// An object's members are sorted by name.
+pub type Content =
+  | null
+  | boolean(Bool)
+  | number(Number)
+  | string(Text)
+  | array(List<Value>)
+  | object(List<Member>)
+
+pub data Member { name: Text, value: Value }
+pub data Unreadable { reason: Text }
+
+// An object that repeats a name is refused, since validators disagree on which value counts.
+pub fn Value.parse(source: [u8]) -> Value {
+  parsed = json.parse_with(source, json.Options { max_depth: max_nesting }) catch e {
+    fail Unreadable { reason: "{e}" }
+  }
+
+  var next_id = 0
+  convert(parsed.root(), edit next_id)
+}
+
+fn convert(node: json.Node, edit next_id: Int) -> Value {
+  id = next_id
+  next_id += 1
+  content: Content = match node.value() {
+    :null => :null
+    :bool(truth) => :boolean(truth)
+    :number(text) => :number(read_number(text))
+    :text(text) => :string(text)
+    :list(items) => :array(items.map(item => convert(item, edit next_id)))
+    :object(entries) => {
+      var members =
+        entries.map(entry => Member { name: entry.name, value: convert(entry.value, edit next_id) })
+      members.sort_with((a, b) => a.name < b.name)
+      :object(members)
+    }
+    :missing | :raw => panic("the whole text was parsed")
+  }
+
+  Value { id, content }
+}
+
+fn read_number(text: Str) -> Number {
+  written = json.Number.of(text) else panic("the parser checked this number")
+  Number.of(written) else fail Unreadable { reason: "the exponent of {text} is out of range" }
+}
+
+// Returns the position of an object's member.
+pub fn find_member(members: [Member], name: Str) -> Int? {
+  at = members.partition_point(member => member.name < name)
+  if at < members.size and members[at].name == name { at } else { none }
+}
+
+// Returns none if there's no such member, or if this isn't an object.
+pub fn Value.get(self, name: Str) -> read Value? {
+  from self
+
+  :object(members) = @content else return none
+  members[try find_member(members, name)].value
+}
+
+// Returns a text that two values share exactly when JSON Schema calls them equal.
+pub fn Value.key(self) -> Text {
+  var key = ""
+  @write_key(edit key)
+  key
+}
+
+fn Value.write_key(self, edit key: Text) {
+  match @content {
+    :null => key.add("null")
+    :boolean(truth) => key.add("{truth}")
+    :number(number) => key.add(number.key())
+    :string(text) => json.quote_into(edit key, text)
+    :array(items) => {
+      key.push('[')
+      for item in items { item.write_key(edit key) }
+      key.push(']')
+    }
+    :object(members) => {
+      key.push('{')
+      for member in members {
+        json.quote_into(edit key, member.name)
+        member.value.write_key(edit key)
+      }
+
+      key.push('}')
+    }
+  }
+
+  key.push(',')
+}
