@@ -49,10 +49,7 @@ fn Number.scale(self) -> Int { @point - @digits.size }
 
 pub fn Number.is_integer(self) -> Bool { @scale() >= 0 }
 
-pub fn Number.to_int(self) -> Int? {
-  if not @is_integer() or @point > 19 { return none }
-  "{if @is_negative { "-" } else { "" }}0{@digits}{"0".repeat(@scale())}".to_int()
-}
+pub fn Number.to_int(self) -> Int? { @json().to_int() }
 
 pub fn Number.is_multiple_of(self, divisor: Number) -> Bool {
   require divisor.sign() != 0
@@ -71,5 +68,20 @@ fn Number.whole_digits(self) -> Nat {
   Nat.parse_decimal(@digits, @digits.size) else panic("a number other than 0 has digits")
 }
 
-// Returns a text that two numbers share exactly when they're equal.
-pub fn Number.key(self) -> Text { "{if @is_negative { "-" } else { "" }}.{@digits}e{@point}" }
+// Returns the one spelling that all equal numbers share, which is the one that JavaScript uses.
+pub fn Number.json(self) -> Text {
+  if @sign() == 0 { return "0" }
+
+  magnitude = if not -6 < @point <= 21 {
+    fraction = if @digits.size > 1 { ".{@digits[1..]}" } else { "" }
+    "{@digits[..1]}{fraction}e{if @point > 0 { "+" } else { "" }}{@point - 1}"
+  } else if @is_integer() {
+    @digits + "0".repeat(@scale())
+  } else if @point > 0 {
+    "{@digits[..@point]}.{@digits[@point..]}"
+  } else {
+    "0.{"0".repeat(-@point)}{@digits}"
+  }
+
+  if @is_negative { "-{magnitude}" } else { magnitude }
+}

@@ -39,7 +39,12 @@ test "it agrees with whole ten-thousandths" (a: i16, a_places: Places, b: i16, b
   exact_x = Int(a) * Int(10).pow(4 - a_places)
   exact_y = Int(b) * Int(10).pow(4 - b_places)
   expect x.compare(y) == (exact_x - exact_y).sign()
-  expect (x.key() == y.key()) == (exact_x == exact_y)
+  expect (x.json() == y.json()) == (exact_x == exact_y)
   expect x.is_integer() == (exact_x % 10_000 == 0)
   if b != 0 { expect x.is_multiple_of(y) == (exact_x % exact_y == 0) }
+}
+
+test "a number is spelled as the standard library spells it" (digits: i16, exponent: i8) {
+  source = "{digits}e{exponent}"
+  expect number(source).json() == json.normalize(source)
 }

@@ -70,34 +70,38 @@ pub fn Value.get(self, name: Str) -> read Value? {
   members[try find_member(members, name)].value
 }
 
-// Returns a text that two values share exactly when JSON Schema calls them equal.
-pub fn Value.key(self) -> Text {
-  var key = ""
-  @write_key(edit key)
-  key
+// Returns JSON text that two values share exactly when JSON Schema calls them equal.
+pub fn Value.json(self) -> Text {
+  var out = ""
+  @write_json(edit out)
+  out
 }
 
-fn Value.write_key(self, edit key: Text) {
+fn Value.write_json(self, edit out: Text) {
   match @content {
-    :null => key.add("null")
-    :boolean(truth) => key.add("{truth}")
-    :number(number) => key.add(number.key())
-    :string(text) => json.quote_into(edit key, text)
+    :null => out.add("null")
+    :boolean(truth) => out.add("{truth}")
+    :number(number) => out.add(number.json())
+    :string(text) => json.quote_into(edit out, text)
     :array(items) => {
-      key.push('[')
-      for item in items { item.write_key(edit key) }
-      key.push(']')
-    }
-    :object(members) => {
-      key.push('{')
-      for member in members {
-        json.quote_into(edit key, member.name)
-        member.value.write_key(edit key)
+      out.push('[')
+      for index, item in items {
+        if index > 0 { out.push(',') }
+        item.write_json(edit out)
       }
 
-      key.push('}')
+      out.push(']')
+    }
+    :object(members) => {
+      out.push('{')
+      for index, member in members {
+        if index > 0 { out.push(',') }
+        json.quote_into(edit out, member.name)
+        out.push(':')
+        member.value.write_json(edit out)
+      }
+
+      out.push('}')
     }
   }
-
-  key.push(',')
 }

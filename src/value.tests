@@ -1,18 +1,18 @@
-fn key_of(text: Str) -> Text { Value.parse(text).key() }
+fn spelling(text: Str) -> Text { Value.parse(text).json() }
 
 test "the order of members and the spelling of numbers make no difference" {
-  expect key_of(`{"a": 1.0, "b": ["\u0078"]}`) == key_of(`{"b": ["x"], "a": 1}`)
+  expect spelling(`{"a": 1.0, "b": ["\u0078"]}`) == spelling(`{"b": ["x"], "a": 1}`)
 }
 
 test "values that look alike are told apart" {
   texts = [`1`, `"1"`, `true`, `[1]`, `[[1]]`, `[1, 1]`, `[11]`, `[]`, `{}`, `{"1": 1}`, `null`]
-  expect Set.of(texts.map(text => key_of(text))).size == texts.size
+  expect Set.of(texts.map(text => spelling(text))).size == texts.size
 }
 
-test "keys agree with the standard library's normal form" (a: json.Sample, b: json.Sample) {
-  left = a.tree().json()
-  right = b.tree().json()
-  expect (key_of(left) == key_of(right)) == (json.normalize(left) == json.normalize(right))
+test "a value's spelling means what its source did" (sample: json.Sample) {
+  source = sample.tree().json()
+  expect json.normalize(spelling(source)) == json.normalize(source)
+  expect spelling(json.normalize(source)) == spelling(source)
 }
 
 test "members are found by name, and numbered as they were written" {
