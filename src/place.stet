@@ -1,0 +1,50 @@
+// A value in a schema's text, together with its path. Each method that expects a certain form of
+// value refuses the schema if it finds another.
+import ./number { Number }
+import ./value { Value }
+
+pub data BadSchema { path: Text, reason: Text }
+
+BadSchema is Shown {
+  fn text(self) -> Text { "can't use the schema at {@path}: {@reason}" }
+}
+
+pub data Place { value: read Value, path: Text }
+
+pub fn Place.refusal(self, reason: Str) -> BadSchema { BadSchema { path: @path, reason } }
+
+fn Place.child(self, step: Str, value: read Value) -> Place {
+  Place { value, path: "{@path}/{step.replace("~", "~0").replace("/", "~1")}" }
+}
+
+pub fn Place.get(self, name: Str) -> Place? { @child(name, try @value.get(name)) }
+
+pub fn Place.members(self) -> List<(Str, Place)> {
+  :object(members) = @value.content else fail @refusal("expected an object")
+  members.map(member => (member.name[..], @child(member.name, member.value)))
+}
+
+pub fn Place.items(self) -> List<Place> {
+  :array(items) = @value.content else fail @refusal("expected an array")
+  List.filled_by(items.size, index => @child("{index}", items[index]))
+}
+
+pub fn Place.string(self) -> Str {
+  :string(text) = @value.content else fail @refusal("expected a string")
+  text
+}
+
+pub fn Place.number(self) -> Number {
+  :number(number) = @value.content else fail @refusal("expected a number")
+  number
+}
+
+pub fn Place.count(self) -> Int {
+  number = @number()
+  if number.sign() < 0 or not number.is_integer() {
+    fail @refusal("expected a whole number that isn't negative")
+  }
+
+  // Nothing is as long as the largest Int, so any larger count has the same effect.
+  number.to_int() else Int.max_value()
+}

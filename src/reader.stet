@@ -1,0 +1,147 @@
+// Turns a JSON Schema into rules, and derives their goals.
+import ./goal { Goal, Kind }
+import ./place { Place }
+import ./schema { GoalId, Limit, Measure, Node, NodeId, Rule, Schema, Side, SizeLimit, Type }
+import ./schema { Types, Values }
+import ./value { Value }
+
+// Ignoring one of these would give wrong verdicts.
+const unsupported: List<Text> = [
+  "$ref", "$dynamicRef", "$recursiveRef", "allOf", "anyOf", "oneOf", "not", "if", "pattern",
+  "properties", "patternProperties", "additionalProperties", "propertyNames", "required",
+  "dependencies", "dependentRequired", "dependentSchemas", "unevaluatedProperties", "items",
+  "prefixItems", "contains", "uniqueItems", "unevaluatedItems",
+]
+
+// A subschema's NodeId is its position in `places`.
+type Reader { places: List<Place> = [], goals: List<Goal> = [] }
+
+pub fn read_schema(source: Value) -> Schema {
+  var reader = Reader {}, nodes = List<Node>()
+  root = Place { value: source, path: "#" }
+  accepted = reader.goal(root, :accepted)
+  reader.places.push(root)
+  while nodes.size < reader.places.size {
+    place = copy reader.places[nodes.size]
+    nodes.push(Node { rules: reader.rules(place) })
+  }
+
+  Schema { nodes, goals: take reader.goals, accepted }
+}
+
+fn Reader.goal(edit self, place: Place, kind: Kind, detail: Str = "") -> GoalId {
+  @goals.push(Goal { path: place.path, kind, detail })
+  @goals.size - 1
+}
+
+// Adds a goal that quotes the value at its place.
+fn Reader.quoted_goal(edit self, place: Place, kind: Kind) -> GoalId {
+  @goal(place, kind, place.value.json())
+}
+
+fn Reader.rules(edit self, node: Place) -> List<Rule> {
+  match node.value.content {
+    :boolean(true) => return []
+    :boolean(false) => return [:nothing(@quoted_goal(node, :broken))]
+    :object(_) => {}
+    else => fail node.refusal("expected an object, true or false")
+  }
+
+  for keyword in unsupported {
+    if node.get(keyword) is some(place) { fail place.refusal("this keyword isn't supported") }
+  }
+
+  @value_rules(node) + @number_rules(node) + @size_rules(node)
+}
+
+fn Reader.value_rules(edit self, node: Place) -> List<Rule> {
+  var rules = List<Rule>()
+  if node.get("type") is some(place) { rules.push(:types(@types(place))) }
+  if node.get("const") is some(place) {
+    rules.push(:values(@values([place], @quoted_goal(place, :broken))))
+  }
+
+  if node.get("enum") is some(place) {
+    rules.push(:values(@values(place.items(), @goal(place, :broken))))
+  }
+
+  rules
+}
+
+fn Reader.types(edit self, place: Place) -> Types {
+  names = if place.value.content is :array(_) { place.items() } else { [place] }
+  var options = List<(Type, GoalId?)>()
+  for name in names {
+    named = Type.from_name(name.string()) else fail name.refusal("expected the name of a type")
+    if not options.any(option => option.0 == named) { options.push((named, @choice(name, names))) }
+  }
+
+  Types { options, broken: @quoted_goal(place, :broken) }
+}
+
+fn Reader.values(edit self, values: [Place], broken: GoalId) -> Values {
+  var options = Map<Text, GoalId?>()
+  for place in values {
+    spelling = place.value.json()
+    if not options.has(spelling) { options[spelling] = @choice(place, values) }
+  }
+
+  Values { options, broken }
+}
+
+fn Reader.choice(edit self, option: Place, options: [Place]) -> GoalId? {
+  if options.size > 1 { @quoted_goal(option, :chosen) } else { none }
+}
+
+table Range | inclusive: Str | exclusive: Str     | side: Side {
+  bottom    | "minimum"      | "exclusiveMinimum" | :lower
+  top       | "maximum"      | "exclusiveMaximum" | :upper
+}
+
+fn Reader.number_rules(edit self, node: Place) -> List<Rule> {
+  var rules = List<Rule>()
+  for end in Range.all {
+    if node.get(end.inclusive) is some(place) {
+      rules.push(:number_limit(place.number(), @limit(place, end.side)))
+    }
+
+    if node.get(end.exclusive) is some(place) {
+      rules.push(:number_limit(place.number(), @limit(place, end.side, is_exclusive: true)))
+    }
+  }
+
+  if node.get("multipleOf") is some(place) {
+    if place.number().sign() <= 0 { fail place.refusal("expected a number above 0") }
+    rules.push(:multiple_of(place.number(), @quoted_goal(place, :broken)))
+  }
+
+  rules
+}
+
+table SizeKeyword | keyword: Str    | measure: Measure | side: Side {
+  min_length      | "minLength"     | :characters      | :lower
+  max_length      | "maxLength"     | :characters      | :upper
+  min_items       | "minItems"      | :items           | :lower
+  max_items       | "maxItems"      | :items           | :upper
+  min_properties  | "minProperties" | :members         | :lower
+  max_properties  | "maxProperties" | :members         | :upper
+}
+
+fn Reader.size_rules(edit self, node: Place) -> List<Rule> {
+  var rules = List<Rule>()
+  for size in SizeKeyword.all {
+    place = node.get(size.keyword) else continue
+    rules.push(:size_limit(size.measure, @size_limit(place, size.side)))
+  }
+
+  rules
+}
+
+fn Reader.size_limit(edit self, place: Place, side: Side) -> SizeLimit {
+  SizeLimit { bound: place.count(), limit: @limit(place, side) }
+}
+
+fn Reader.limit(edit self, place: Place, side: Side, is_exclusive: Bool = false) -> Limit {
+  at_limit = @quoted_goal(place, if is_exclusive { :broken_at_limit } else { :reached })
+  Limit { side, is_exclusive, at_limit, broken: @quoted_goal(place, :broken) }
+}

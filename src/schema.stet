@@ -1,0 +1,62 @@
+// A schema after it has been read: a graph of subschemas, whose rules name the goals that they
+// award.
+import ./goal { Goal }
+import ./number { Number }
+import ./value { Content }
+
+// A position in Schema.goals.
+pub type GoalId = Int
+
+// A position in Schema.nodes.
+pub type NodeId = Int
+
+pub const root: NodeId = 0
+
+pub data Schema { nodes: List<Node>, goals: List<Goal>, accepted: GoalId }
+
+// A subschema accepts the values that satisfy all of its rules.
+pub data Node { rules: List<Rule> }
+
+pub type Rule =
+  | nothing(GoalId)
+  | types(Types)
+  | values(Values)
+  | number_limit(Number, Limit)
+  | size_limit(Measure, SizeLimit)
+  | multiple_of(Number, GoalId)
+
+pub type Type = null | boolean | integer | number | string | array | object
+
+pub fn Type.includes(self, content: Content) -> Bool {
+  match content {
+    :null => self == :null
+    :boolean(_) => self == :boolean
+    :number(number) => self == :number or (self == :integer and number.is_integer())
+    :string(_) => self == :string
+    :array(_) => self == :array
+    :object(_) => self == :object
+  }
+}
+
+// Each type or value has a goal for choosing it, unless it's the only one. Values are kept as JSON.
+pub data Types { options: List<(Type, GoalId?)>, broken: GoalId }
+pub data Values { options: Map<Text, GoalId?>, broken: GoalId }
+
+pub type Side = lower | upper
+
+// A value that equals the limit earns `at_limit`, by being accepted or, if the limit is exclusive,
+// by being rejected.
+pub data Limit { side: Side, is_exclusive: Bool, at_limit: GoalId, broken: GoalId }
+pub data SizeLimit { bound: Int, limit: Limit }
+
+pub type Measure = characters | items | members
+
+// Returns none for a value of a type that this doesn't measure.
+pub fn Measure.size_of(self, content: Content) -> Int? {
+  match (self, content) {
+    (:characters, :string(text)) => text.char_count()
+    (:items, :array(items)) => items.size
+    (:members, :object(members)) => members.size
+    else => none
+  }
+}
