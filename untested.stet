@@ -3,6 +3,7 @@
 
 pub module
 
+import ./src/cover
 import ./src/evaluator
 import ./src/goal
 import ./src/outcome { Outcome }
@@ -33,7 +34,7 @@ pub fn Schema.parse(source: [u8]) -> Schema fails BadSchema {
 }
 
 // Returns every goal. Like all the lists of goals here, it's sorted by path.
-pub fn Schema.goals(self) -> List<Goal> { @describe(List.filled_by(@rules.goals.size, id => id)) }
+pub fn Schema.goals(self) -> List<Goal> { @describe(@rules.listed) }
 
 // One document's verdict, and the goals that affected it.
 pub data Evaluation { is_valid: Bool, earned: List<Goal> }
@@ -50,4 +51,59 @@ fn Schema.judge(self, document: [u8]) -> Outcome {
 
 fn Schema.describe(self, ids: [Int]) -> List<Goal> {
   ids.map(id => @rules.goals[id]).sorted_by(described => (described.path[..], Int(described.kind)))
+}
+
+// Collects what a set of documents earns. It doesn't keep their text.
+pub type Survey { schema: Schema, samples: List<Sample>, earned: List<Set<Int>> }
+  where earned.size == samples.size
+
+type Sample { name: Text, size: Int, is_valid: Bool }
+
+pub fn Survey.new(take schema: Schema) -> Survey { Survey { schema, samples: [], earned: [] } }
+
+// Adds a document, which may be valid or invalid. The name is only used in the report.
+pub fn Survey.add(edit self, name: Str, document: [u8]) fails BadDocument {
+  claim if fails { identical(self, old self) }
+
+  judged = @schema.judge(document)
+  @samples.push(Sample { name, size: document.size, is_valid: judged.is_accepted })
+  @earned.push(judged.goals)
+}
+
+pub data Report {
+  valid_count: Int,
+  invalid_count: Int,
+  covered: List<Goal>,
+  uncovered: List<Goal>,
+  keep: List<Keeper>,
+}
+
+// A document that's worth keeping as a test. The index counts the documents that were added before
+// it, and `needed_for` has the goals that no other keeper covers.
+pub data Keeper { index: Int, name: Text, is_valid: Bool, needed_for: List<Goal> }
+
+pub fn Survey.report(self) -> Report {
+  (covered, uncovered) = cover.split_by_coverage(@schema.rules.listed, @earned)
+  Report {
+    valid_count: @samples.count(sample => sample.is_valid),
+    invalid_count: @samples.count(sample => not sample.is_valid),
+    covered: @schema.describe(covered),
+    uncovered: @schema.describe(uncovered),
+    keep: @keepers(),
+  }
+}
+
+fn Survey.keepers(self) -> List<Keeper> {
+  chosen = cover.choose(@earned, @samples.map(sample => sample.size)).keys().sorted()
+  var holder_counts = Map<Int, Int>()
+  for index in chosen {
+    for id in @earned[index] { holder_counts.increment(id) }
+  }
+
+  chosen.map(index => Keeper {
+    index,
+    name: @samples[index].name,
+    is_valid: @samples[index].is_valid,
+    needed_for: @schema.describe(@earned[index].keys().filter(id => holder_counts.get(id) == 1)),
+  })
 }

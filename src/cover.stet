@@ -4,6 +4,21 @@
 // Finding the very smallest choice is NP-hard. So a greedy search proposes the order in which to
 // consider the sets, and `thin_out` is proved to give a sound answer for any order.
 
+// Returns the goals that are in some set, and those that are in none.
+pub fn split_by_coverage(goals: [Int], sets: [Set<Int>]) -> (List<Int>, List<Int>) {
+  claim every goal: Int {
+    result.0.has(goal) == (goals.has(goal) and any set in sets { set.has(goal) })
+  }
+
+  claim every goal: Int {
+    result.1.has(goal) == (goals.has(goal) and every set in sets { not set.has(goal) })
+  }
+
+  var covered = Set<Int>()
+  for set in sets { covered.add_all(set) }
+  (goals.filter(goal => covered.has(goal)), goals.filter(goal => not covered.has(goal)))
+}
+
 // Returns the positions of the chosen sets. Between two sets that would add equally much, the
 // search prefers the one that costs less, and then the earlier one.
 pub fn choose(sets: [Set<Int>], costs: [Int]) -> Set<Int> {

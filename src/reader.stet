@@ -26,7 +26,8 @@ pub fn read_schema(source: Value) -> Schema {
     nodes.push(Node { rules: reader.rules(place) })
   }
 
-  Schema { nodes, goals: take reader.goals, accepted }
+  listed = List.filled_by(reader.goals.size, id => Int(id))
+  Schema { nodes, goals: take reader.goals, listed, accepted }
 }
 
 fn Reader.goal(edit self, place: Place, kind: Kind, detail: Str = "") -> GoalId {

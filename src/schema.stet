@@ -12,7 +12,8 @@ pub type NodeId = Int
 
 pub const root: NodeId = 0
 
-pub data Schema { nodes: List<Node>, goals: List<Goal>, accepted: GoalId }
+// The listed goals are those that are reported.
+pub data Schema { nodes: List<Node>, goals: List<Goal>, listed: List<GoalId>, accepted: GoalId }
 
 // A subschema accepts the values that satisfy all of its rules.
 pub data Node { rules: List<Rule> }

@@ -1,0 +1,42 @@
+import untested { BadDocument, Report, Schema, Survey }
+import ./helpers { brief }
+
+const percent = `{"type": "integer", "minimum": 0, "maximum": 100}`
+
+fn report_on(schema: Str, documents: [Str]) -> Report {
+  var survey = Survey.new(Schema.parse(schema))
+  for document in documents { survey.add(document, document) }
+  survey.report()
+}
+
+test "the report has what's left out, and what's worth keeping" {
+  report = report_on(percent, ["50", "0", "7", "101", "-0.5"])
+  expect (report.valid_count, report.invalid_count) == (3, 2)
+  expect brief(report.covered) == ["# accepted", "#/maximum broken", "#/minimum reached"]
+  expect brief(report.uncovered) == ["#/maximum reached", "#/minimum broken", "#/type broken"]
+  expect report.keep.map(kept => (kept.index, kept.name[..], kept.is_valid))
+    == [(1, "0", true), (3, "101", false)]
+}
+
+test "each keeper says which goals would be lost without it" {
+  report = report_on(percent, ["0", "100"])
+  expect report.keep.map(kept => brief(kept.needed_for))
+    == [["#/minimum reached"], ["#/maximum reached"]]
+}
+
+test "of two documents that cover the same, the shorter is kept" {
+  expect report_on(percent, ["100.000", "100", "1e2"]).keep.map(kept => kept.index) == [1]
+}
+
+test "with no documents, everything is uncovered" {
+  report = report_on(percent, [])
+  expect report.uncovered == Schema.parse(percent).goals()
+  expect report.covered.is_empty() and report.keep.is_empty()
+}
+
+test "a document that can't be read isn't counted" {
+  var survey = Survey.new(Schema.parse(percent))
+  expect survey.add("cut short", "[1,") fails BadDocument { .. }
+  survey.add("0", "0")
+  expect survey.report() == report_on(percent, ["0"])
+}
