@@ -1,7 +1,8 @@
 // Judges a document against a schema, and finds the goals that its verdict rests on.
 import ./outcome { Outcome, accepted, rejected }
-import ./schema { GoalId, Limit, NodeId, Rule, Schema, SizeLimit, Types, Values }
-import ./value { Value }
+import ./schema { Fields, GoalId, Items, Limit, NodeId, Required, Rule, Schema, SizeLimit }
+import ./schema { Types, Values }
+import ./value { Member, Value, find_member }
 
 pub fn evaluate(rules: Schema, document: Value) -> Outcome {
   var run = Run { schema: rules }
@@ -21,24 +22,28 @@ fn Run.node(edit self, node: NodeId, value: Value) -> Outcome {
   total
 }
 
-// A rule about one type of value accepts the other types, and awards them nothing.
 fn Run.rule(edit self, rule: Rule, value: Value) -> Outcome {
-  match rule {
-    :nothing(broken) => @reject([broken])
-    :types(types) => @types(types, value)
-    :values(values) => @values(values, value)
-    :number_limit(bound, limit) => {
-      :number(number) = value.content else return accepted()
-      @limit(limit, number.compare(bound))
-    }
-    :size_limit(measure, limit) => {
-      size = measure.size_of(value.content) else return accepted()
+  match (rule, value.content) {
+    (:nothing(broken), _) => @reject([broken])
+    (:types(types), _) => @types(types, value)
+    (:values(values), _) => @values(values, value)
+    (:size_limit(measure, limit), content) => {
+      size = measure.size_of(content) else return accepted()
       @size_limit(limit, size)
     }
-    :multiple_of(divisor, broken) => {
-      :number(number) = value.content else return accepted()
+    (:number_limit(bound, limit), :number(number)) => @limit(limit, number.compare(bound))
+    (:multiple_of(divisor, broken), :number(number)) =>
       @demand(number.is_multiple_of(divisor), broken)
-    }
+    (:required(required), :object(members)) => @required(required, members)
+    (:fields(fields), :object(members)) => @fields(fields, members)
+    (:field_names(node), :object(members)) => @field_names(node, members)
+    (:items(rule_for_items), :array(items)) => @items(rule_for_items, items)
+    (:unique_items(broken), :array(items)) => @demand(are_unique(items), broken)
+
+    // A rule about one type of value accepts the other types, and awards them nothing.
+    (:number_limit(_, _) | :multiple_of(_, _), _) => accepted()
+    (:required(_) | :fields(_) | :field_names(_), _) => accepted()
+    (:items(_) | :unique_items(_), _) => accepted()
   }
 }
 
@@ -78,3 +83,51 @@ fn Run.limit(self, limit: Limit, order: Int) -> Outcome {
   if limit.is_exclusive { return @reject([limit.broken, limit.at_limit]) }
   accepted().earning(limit.at_limit)
 }
+
+fn Run.required(self, required: Required, members: [Member]) -> Outcome {
+  if required.when_present is some(other) and find_member(members, other) is none {
+    return accepted()
+  }
+
+  @demand(find_member(members, required.name) is not none, required.broken)
+}
+
+fn Run.fields(edit self, fields: Fields, members: [Member]) -> Outcome {
+  var total = accepted()
+  for member in members {
+    if fields.named.get(member.name) is some(field) {
+      total.join(@node(field.node, member.value))
+    } else if fields.additional is some(node) {
+      total.join(@node(node, member.value))
+    }
+
+    if total.is_settled() { return total }
+  }
+
+  for name, field in fields.named {
+    presence = field.presence else continue
+    is_present = find_member(members, name) is not none
+    total = total.earning(if is_present { presence.present } else { presence.absent })
+  }
+
+  total
+}
+
+fn Run.field_names(edit self, node: NodeId, members: [Member]) -> Outcome {
+  var total = accepted()
+  for member in members { total.join(@node(node, member.name_as_value())) }
+  total
+}
+
+fn Run.items(edit self, rule: Items, items: [Value]) -> Outcome {
+  var total = accepted()
+  for index, item in items {
+    node = rule.prefix.get(index) else rule.rest else break
+    total.join(@node(node, item))
+    if total.is_settled() { break }
+  }
+
+  total
+}
+
+fn are_unique(items: [Value]) -> Bool { Set.of(items.map(item => item.json())).size == items.size }

@@ -4,6 +4,8 @@
 pub table Kind    | needs_valid: Bool | wording: Str {
   accepted        | true              | "document accepted"
   chosen          | true              | "alternative chosen"
+  present         | true              | "optional field present"
+  absent          | true              | "optional field absent"
   reached         | true              | "limit reached"
   broken          | false             | "broken alone"
   broken_at_limit | false             | "broken alone, exactly at the limit"

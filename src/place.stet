@@ -9,11 +9,11 @@ BadSchema is Shown {
   fn text(self) -> Text { "can't use the schema at {@path}: {@reason}" }
 }
 
-pub data Place { value: read Value, path: Text }
+pub data Place { value: Value, path: Text }
 
 pub fn Place.refusal(self, reason: Str) -> BadSchema { BadSchema { path: @path, reason } }
 
-fn Place.child(self, step: Str, value: read Value) -> Place {
+fn Place.child(self, step: Str, take value: Value) -> Place {
   Place { value, path: "{@path}/{step.replace("~", "~0").replace("/", "~1")}" }
 }
 
@@ -47,4 +47,9 @@ pub fn Place.count(self) -> Int {
 
   // Nothing is as long as the largest Int, so any larger count has the same effect.
   number.to_int() else Int.max_value()
+}
+
+pub fn Place.flag(self) -> Bool {
+  :boolean(truth) = @value.content else fail @refusal("expected true or false")
+  truth
 }

@@ -1,16 +1,15 @@
 // Turns a JSON Schema into rules, and derives their goals.
 import ./goal { Goal, Kind }
 import ./place { Place }
-import ./schema { GoalId, Limit, Measure, Node, NodeId, Rule, Schema, Side, SizeLimit, Type }
-import ./schema { Types, Values }
+import ./schema { Field, Fields, GoalId, Items, Limit, Measure, Node, NodeId, Presence, Required }
+import ./schema { Rule, Schema, Side, SizeLimit, Type, Types, Values }
 import ./value { Value }
 
 // Ignoring one of these would give wrong verdicts.
 const unsupported: List<Text> = [
   "$ref", "$dynamicRef", "$recursiveRef", "allOf", "anyOf", "oneOf", "not", "if", "pattern",
-  "properties", "patternProperties", "additionalProperties", "propertyNames", "required",
-  "dependencies", "dependentRequired", "dependentSchemas", "unevaluatedProperties", "items",
-  "prefixItems", "contains", "uniqueItems", "unevaluatedItems",
+  "patternProperties", "dependencies", "dependentSchemas", "unevaluatedProperties", "contains",
+  "unevaluatedItems",
 ]
 
 // A subschema's NodeId is its position in `places`.
@@ -20,7 +19,7 @@ pub fn read_schema(source: Value) -> Schema {
   var reader = Reader {}, nodes = List<Node>()
   root = Place { value: source, path: "#" }
   accepted = reader.goal(root, :accepted)
-  reader.places.push(root)
+  _ = reader.subschema(root)
   while nodes.size < reader.places.size {
     place = copy reader.places[nodes.size]
     nodes.push(Node { rules: reader.rules(place) })
@@ -28,6 +27,20 @@ pub fn read_schema(source: Value) -> Schema {
 
   listed = List.filled_by(reader.goals.size, id => Int(id))
   Schema { nodes, goals: take reader.goals, listed, accepted }
+}
+
+// Returns a subschema's id. Its rules are read later.
+fn Reader.subschema(edit self, take place: Place) -> NodeId {
+  @places.push(place)
+  @places.size - 1
+}
+
+fn Reader.subschema_at(edit self, node: Place, keyword: Str) -> NodeId? {
+  @subschema(try node.get(keyword))
+}
+
+fn Reader.subschemas(edit self, list: Place) -> List<NodeId> {
+  list.items().map(item => @subschema(item))
 }
 
 fn Reader.goal(edit self, place: Place, kind: Kind, detail: Str = "") -> GoalId {
@@ -52,7 +65,12 @@ fn Reader.rules(edit self, node: Place) -> List<Rule> {
     if node.get(keyword) is some(place) { fail place.refusal("this keyword isn't supported") }
   }
 
-  @value_rules(node) + @number_rules(node) + @size_rules(node)
+  // The cheap rules come first, so that a hopeless value is found before its contents are visited.
+  @value_rules(node)
+    + @number_rules(node)
+    + @size_rules(node)
+    + @object_rules(node)
+    + @array_rules(node)
 }
 
 fn Reader.value_rules(edit self, node: Place) -> List<Rule> {
@@ -145,4 +163,66 @@ fn Reader.size_limit(edit self, place: Place, side: Side) -> SizeLimit {
 fn Reader.limit(edit self, place: Place, side: Side, is_exclusive: Bool = false) -> Limit {
   at_limit = @quoted_goal(place, if is_exclusive { :broken_at_limit } else { :reached })
   Limit { side, is_exclusive, at_limit, broken: @quoted_goal(place, :broken) }
+}
+
+fn Reader.object_rules(edit self, node: Place) -> List<Rule> {
+  var rules = List<Rule>()
+  if node.get("required") is some(list) { rules.append(@required(list, none)) }
+  if node.get("dependentRequired") is some(place) {
+    for (name, list) in place.members() { rules.append(@required(list, name)) }
+  }
+
+  if @subschema_at(node, "propertyNames") is some(names) { rules.push(:field_names(names)) }
+
+  fields = @fields(node)
+  if not fields.named.is_empty() or fields.additional is not none { rules.push(:fields(fields)) }
+  rules
+}
+
+fn Reader.required(edit self, list: Place, when_present: Str?) -> List<Rule> {
+  var rules = List<Rule>(), seen = Set<Text>()
+  for place in list.items() {
+    name = place.string()
+    if seen.has(name) { continue }
+    seen.add(name)
+    rules.push(:required(Required { name, when_present, broken: @quoted_goal(place, :broken) }))
+  }
+
+  rules
+}
+
+fn Reader.fields(edit self, node: Place) -> Fields {
+  var required = Set<Text>(), named = Map<Text, Field>()
+  if node.get("required") is some(list) {
+    for place in list.items() { required.add(place.string()) }
+  }
+
+  if node.get("properties") is some(properties) {
+    for (name, place) in properties.members() {
+      presence = if required.has(name) { none } else { @presence(place) }
+      named[name] = Field { node: @subschema(place), presence }
+    }
+  }
+
+  Fields { named, additional: @subschema_at(node, "additionalProperties") }
+}
+
+fn Reader.presence(edit self, place: Place) -> Presence {
+  Presence { present: @goal(place, :present), absent: @goal(place, :absent) }
+}
+
+fn Reader.array_rules(edit self, node: Place) -> List<Rule> {
+  var rules = List<Rule>()
+  if node.get("uniqueItems") is some(place) and place.flag() {
+    rules.push(:unique_items(@goal(place, :broken)))
+  }
+
+  items = @items(node)
+  if not items.prefix.is_empty() or items.rest is not none { rules.push(:items(items)) }
+  rules
+}
+
+fn Reader.items(edit self, node: Place) -> Items {
+  prefix = if node.get("prefixItems") is some(list) { @subschemas(list) } else { List<NodeId>() }
+  Items { prefix, rest: @subschema_at(node, "items") }
 }

@@ -25,6 +25,11 @@ pub type Rule =
   | number_limit(Number, Limit)
   | size_limit(Measure, SizeLimit)
   | multiple_of(Number, GoalId)
+  | required(Required)
+  | fields(Fields)
+  | field_names(NodeId)
+  | items(Items)
+  | unique_items(GoalId)
 
 pub type Type = null | boolean | integer | number | string | array | object
 
@@ -61,3 +66,14 @@ pub fn Measure.size_of(self, content: Content) -> Int? {
     else => none
   }
 }
+
+// A field that's required always, or only when another one is there.
+pub data Required { name: Text, when_present: Text?, broken: GoalId }
+
+pub data Fields { named: Map<Text, Field>, additional: NodeId? }
+
+// Only an optional field has goals for being present and absent.
+pub data Field { node: NodeId, presence: Presence? }
+pub data Presence { present: GoalId, absent: GoalId }
+
+pub data Items { prefix: List<NodeId>, rest: NodeId? }

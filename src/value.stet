@@ -8,14 +8,14 @@ pub const max_nesting = 500
 // The values of a text are numbered in the order in which they begin.
 pub data Value { id: Int, content: Content }
 
-// An object's members are sorted by name.
+// An object's members are sorted by name. Contents are shared, so that a value is cheap to copy.
 pub type Content =
   | null
   | boolean(Bool)
   | number(Number)
   | string(Text)
-  | array(List<Value>)
-  | object(List<Member>)
+  | array(Frozen<List<Value>>)
+  | object(Frozen<List<Member>>)
 
 pub data Member { name: Text, value: Value }
 pub data Unreadable { reason: Text }
@@ -30,6 +30,7 @@ pub fn Value.parse(source: [u8]) -> Value {
   convert(parsed.root(), edit next_id)
 }
 
+// allow(may-not-terminate): each call goes one level into a text whose nesting the parser limited.
 fn convert(node: json.Node, edit next_id: Int) -> Value {
   id = next_id
   next_id += 1
@@ -38,12 +39,12 @@ fn convert(node: json.Node, edit next_id: Int) -> Value {
     :bool(truth) => :boolean(truth)
     :number(text) => :number(read_number(text))
     :text(text) => :string(text)
-    :list(items) => :array(items.map(item => convert(item, edit next_id)))
+    :list(items) => :array(Frozen.of(items.map(item => convert(item, edit next_id))))
     :object(entries) => {
       var members =
         entries.map(entry => Member { name: entry.name, value: convert(entry.value, edit next_id) })
       members.sort_with((a, b) => a.name < b.name)
-      :object(members)
+      :object(Frozen.of(members))
     }
     :missing | :raw => panic("the whole text was parsed")
   }
@@ -55,6 +56,9 @@ fn read_number(text: Str) -> Number {
   written = json.Number.of(text) else panic("the parser checked this number")
   Number.of(written) else fail Unreadable { reason: "the exponent of {text} is out of range" }
 }
+
+// Its id is negative, to differ from that of every value in the text.
+pub fn Member.name_as_value(self) -> Value { Value { id: -@value.id, content: :string(@name) } }
 
 // Returns the position of an object's member.
 pub fn find_member(members: [Member], name: Str) -> Int? {
