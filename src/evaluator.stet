@@ -1,16 +1,25 @@
 // Judges a document against a schema, and finds the goals that its verdict rests on.
 import ./outcome { Outcome, accepted, rejected }
-import ./schema { Fields, GoalId, Items, Limit, NodeId, Required, Rule, Schema, SizeLimit }
-import ./schema { Types, Values }
+import ./schema { Alternatives, Fields, GoalId, Items, Limit, NodeId, Required, Rule, Schema }
+import ./schema { SizeLimit, Types, Values }
 import ./value { Member, Value, find_member }
 
 pub fn evaluate(rules: Schema, document: Value) -> Outcome {
-  var run = Run { schema: rules }
-  run.node(schema.root, document).earning(rules.accepted)
+  first = judge(rules, document, lifted: none)
+  if first.is_accepted { return first.earning(rules.accepted) }
+
+  // One fault can hide another. With it cured, a oneOf may turn out to match twice. So each reason
+  // is confirmed by judging the document again without that constraint.
+  rejected(first.goals.keys().filter(reason => judge(rules, document, lifted: reason).is_accepted))
 }
 
-// One pass over one document.
-type Run { schema: read Schema }
+fn judge(rules: Schema, document: Value, lifted: GoalId?) -> Outcome {
+  var run = Run { schema: rules, lifted }
+  run.node(schema.root, document)
+}
+
+// One pass over one document. A constraint that's lifted accepts every value.
+type Run { schema: read Schema, lifted: GoalId? }
 
 fn Run.node(edit self, node: NodeId, value: Value) -> Outcome {
   var total = accepted()
@@ -27,6 +36,8 @@ fn Run.rule(edit self, rule: Rule, value: Value) -> Outcome {
     (:nothing(broken), _) => @reject([broken])
     (:types(types), _) => @types(types, value)
     (:values(values), _) => @values(values, value)
+    (:also(node), _) => @node(node, value)
+    (:alternatives(alternatives), _) => @alternatives(alternatives, value)
     (:size_limit(measure, limit), content) => {
       size = measure.size_of(content) else return accepted()
       @size_limit(limit, size)
@@ -47,7 +58,9 @@ fn Run.rule(edit self, rule: Rule, value: Value) -> Outcome {
   }
 }
 
-fn Run.reject(self, reasons: [GoalId]) -> Outcome { rejected(reasons) }
+fn Run.reject(self, reasons: [GoalId]) -> Outcome {
+  if @lifted is some(goal) and reasons.has(goal) { accepted() } else { rejected(reasons) }
+}
 
 fn Run.demand(self, holds: Bool, broken: GoalId) -> Outcome {
   if holds { accepted() } else { @reject([broken]) }
@@ -131,3 +144,12 @@ fn Run.items(edit self, rule: Items, items: [Value]) -> Outcome {
 }
 
 fn are_unique(items: [Value]) -> Bool { Set.of(items.map(item => item.json())).size == items.size }
+
+fn Run.alternatives(edit self, alternatives: Alternatives, value: Value) -> Outcome {
+  outcomes = alternatives.options.map(option => @node(option.node, value).earning(option.chosen))
+  if alternatives.overlap is some(overlap) and outcomes.count(tried => tried.is_accepted) > 1 {
+    return @reject([overlap])
+  }
+
+  outcome.any_of(outcomes)
+}

@@ -9,6 +9,7 @@ pub table Kind    | needs_valid: Bool | wording: Str {
   reached         | true              | "limit reached"
   broken          | false             | "broken alone"
   broken_at_limit | false             | "broken alone, exactly at the limit"
+  overlap         | false             | "broken alone, by matching several alternatives"
 }
 
 // The path is a JSON Pointer into the schema, such as #/properties/age/minimum. No two of a

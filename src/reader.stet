@@ -1,15 +1,14 @@
 // Turns a JSON Schema into rules, and derives their goals.
 import ./goal { Goal, Kind }
 import ./place { Place }
-import ./schema { Field, Fields, GoalId, Items, Limit, Measure, Node, NodeId, Presence, Required }
-import ./schema { Rule, Schema, Side, SizeLimit, Type, Types, Values }
+import ./schema { Alternative, Alternatives, Field, Fields, GoalId, Items, Limit, Measure, Node }
+import ./schema { NodeId, Presence, Required, Rule, Schema, Side, SizeLimit, Type, Types, Values }
 import ./value { Value }
 
 // Ignoring one of these would give wrong verdicts.
 const unsupported: List<Text> = [
-  "$ref", "$dynamicRef", "$recursiveRef", "allOf", "anyOf", "oneOf", "not", "if", "pattern",
-  "patternProperties", "dependencies", "dependentSchemas", "unevaluatedProperties", "contains",
-  "unevaluatedItems",
+  "$ref", "$dynamicRef", "$recursiveRef", "not", "if", "pattern", "patternProperties",
+  "dependencies", "dependentSchemas", "unevaluatedProperties", "contains", "unevaluatedItems",
 ]
 
 // A subschema's NodeId is its position in `places`.
@@ -71,6 +70,7 @@ fn Reader.rules(edit self, node: Place) -> List<Rule> {
     + @size_rules(node)
     + @object_rules(node)
     + @array_rules(node)
+    + @combining_rules(node)
 }
 
 fn Reader.value_rules(edit self, node: Place) -> List<Rule> {
@@ -225,4 +225,25 @@ fn Reader.array_rules(edit self, node: Place) -> List<Rule> {
 fn Reader.items(edit self, node: Place) -> Items {
   prefix = if node.get("prefixItems") is some(list) { @subschemas(list) } else { List<NodeId>() }
   Items { prefix, rest: @subschema_at(node, "items") }
+}
+
+fn Reader.combining_rules(edit self, node: Place) -> List<Rule> {
+  var rules = List<Rule>()
+  if node.get("allOf") is some(list) {
+    for conjunct in @subschemas(list) { rules.push(:also(conjunct)) }
+  }
+
+  if node.get("anyOf") is some(list) { rules.push(:alternatives(@alternatives(list, none))) }
+  if node.get("oneOf") is some(list) {
+    rules.push(:alternatives(@alternatives(list, @goal(list, :overlap))))
+  }
+
+  rules
+}
+
+fn Reader.alternatives(edit self, list: Place, overlap: GoalId?) -> Alternatives {
+  options =
+    list.items().map(item => Alternative { node: @subschema(item), chosen: @goal(item, :chosen) })
+  if options.is_empty() { fail list.refusal("expected at least one alternative") }
+  Alternatives { options, overlap }
 }

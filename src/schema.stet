@@ -30,6 +30,8 @@ pub type Rule =
   | field_names(NodeId)
   | items(Items)
   | unique_items(GoalId)
+  | also(NodeId)
+  | alternatives(Alternatives)
 
 pub type Type = null | boolean | integer | number | string | array | object
 
@@ -77,3 +79,7 @@ pub data Field { node: NodeId, presence: Presence? }
 pub data Presence { present: GoalId, absent: GoalId }
 
 pub data Items { prefix: List<NodeId>, rest: NodeId? }
+
+// Only a oneOf has an overlap, which is the constraint that two alternatives mustn't both match.
+pub data Alternatives { options: List<Alternative>, overlap: GoalId? }
+pub data Alternative { node: NodeId, chosen: GoalId }
