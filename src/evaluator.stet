@@ -1,7 +1,7 @@
 // Judges a document against a schema, and finds the goals that its verdict rests on.
 import ./outcome { Outcome, accepted, rejected }
-import ./schema { Alternatives, Fields, GoalId, Items, Limit, NodeId, Required, Rule, Schema }
-import ./schema { SizeLimit, Types, Values }
+import ./schema { Alternatives, Branch, Conditional, Contains, Fields, GoalId, Items, Limit }
+import ./schema { NodeId, Required, Rule, Schema, SizeLimit, Types, Values }
 import ./value { Member, Value, find_member }
 
 pub fn evaluate(rules: Schema, document: Value) -> Outcome {
@@ -38,6 +38,11 @@ fn Run.rule(edit self, rule: Rule, value: Value) -> Outcome {
     (:values(values), _) => @values(values, value)
     (:also(node), _) => @node(node, value)
     (:alternatives(alternatives), _) => @alternatives(alternatives, value)
+    (:excluded(node, broken), _) => {
+      is_match = @node(node, value).is_accepted
+      @demand(not is_match, broken)
+    }
+    (:conditional(conditional), _) => @conditional(conditional, value)
     (:size_limit(measure, limit), content) => {
       size = measure.size_of(content) else return accepted()
       @size_limit(limit, size)
@@ -49,12 +54,13 @@ fn Run.rule(edit self, rule: Rule, value: Value) -> Outcome {
     (:fields(fields), :object(members)) => @fields(fields, members)
     (:field_names(node), :object(members)) => @field_names(node, members)
     (:items(rule_for_items), :array(items)) => @items(rule_for_items, items)
+    (:contains(contains), :array(items)) => @contains(contains, items)
     (:unique_items(broken), :array(items)) => @demand(are_unique(items), broken)
 
     // A rule about one type of value accepts the other types, and awards them nothing.
     (:number_limit(_, _) | :multiple_of(_, _), _) => accepted()
     (:required(_) | :fields(_) | :field_names(_), _) => accepted()
-    (:items(_) | :unique_items(_), _) => accepted()
+    (:items(_) | :contains(_) | :unique_items(_), _) => accepted()
   }
 }
 
@@ -152,4 +158,43 @@ fn Run.alternatives(edit self, alternatives: Alternatives, value: Value) -> Outc
   }
 
   outcome.any_of(outcomes)
+}
+
+fn Run.conditional(edit self, conditional: Conditional, value: Value) -> Outcome {
+  match conditional.condition {
+    :matches(node) => {
+      var condition = @node(node, value)
+      if not condition.is_accepted { return @branch(conditional.otherwise, value) }
+      condition.join(@branch(conditional.then, value))
+      condition
+    }
+    :has_field(name) => {
+      :object(members) = value.content else return accepted()
+      is_met = find_member(members, name) is not none
+      @branch(if is_met { conditional.then } else { conditional.otherwise }, value)
+    }
+  }
+}
+
+fn Run.branch(edit self, branch: Branch, value: Value) -> Outcome {
+  checked = if branch.node is some(node) { @node(node, value) } else { accepted() }
+  checked.earning(branch.taken)
+}
+
+fn Run.contains(edit self, contains: Contains, items: [Value]) -> Outcome {
+  var matches = items.map(item => @node(contains.node, item))
+  matches.retain(tried => tried.is_accepted)
+  var (total, needed) = match contains.fewest {
+    :one(broken) => (@demand(not matches.is_empty(), broken), 1)
+    :stated(limit) => (@size_limit(limit, matches.size), limit.bound)
+  }
+
+  if contains.most is some(limit) { total.join(@size_limit(limit, matches.size)) }
+
+  // As with alternatives, the verdict rests on the matches only if there's none to spare.
+  if matches.size == needed {
+    for matched in take matches { total.join(matched) }
+  }
+
+  total
 }

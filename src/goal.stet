@@ -6,6 +6,8 @@ pub table Kind    | needs_valid: Bool | wording: Str {
   chosen          | true              | "alternative chosen"
   present         | true              | "optional field present"
   absent          | true              | "optional field absent"
+  met             | true              | "condition met"
+  unmet           | true              | "condition not met"
   reached         | true              | "limit reached"
   broken          | false             | "broken alone"
   broken_at_limit | false             | "broken alone, exactly at the limit"

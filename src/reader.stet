@@ -1,14 +1,16 @@
 // Turns a JSON Schema into rules, and derives their goals.
 import ./goal { Goal, Kind }
+import ./listing
 import ./place { Place }
-import ./schema { Alternative, Alternatives, Field, Fields, GoalId, Items, Limit, Measure, Node }
-import ./schema { NodeId, Presence, Required, Rule, Schema, Side, SizeLimit, Type, Types, Values }
+import ./schema { Alternative, Alternatives, Branch, Conditional, Contains, Fewest, Field, Fields }
+import ./schema { GoalId, Items, Limit, Measure, Node, NodeId, Presence, Required, Rule, Schema }
+import ./schema { Side, SizeLimit, Type, Types, Values }
 import ./value { Value }
 
 // Ignoring one of these would give wrong verdicts.
 const unsupported: List<Text> = [
-  "$ref", "$dynamicRef", "$recursiveRef", "not", "if", "pattern", "patternProperties",
-  "dependencies", "dependentSchemas", "unevaluatedProperties", "contains", "unevaluatedItems",
+  "$ref", "$dynamicRef", "$recursiveRef", "pattern", "patternProperties", "dependencies",
+  "unevaluatedProperties", "unevaluatedItems",
 ]
 
 // A subschema's NodeId is its position in `places`.
@@ -21,10 +23,10 @@ pub fn read_schema(source: Value) -> Schema {
   _ = reader.subschema(root)
   while nodes.size < reader.places.size {
     place = copy reader.places[nodes.size]
-    nodes.push(Node { rules: reader.rules(place) })
+    nodes.push(reader.node(place))
   }
 
-  listed = List.filled_by(reader.goals.size, id => Int(id))
+  listed = [accepted] + listing.goals_in_play(nodes, reader.goals)
   Schema { nodes, goals: take reader.goals, listed, accepted }
 }
 
@@ -52,6 +54,12 @@ fn Reader.quoted_goal(edit self, place: Place, kind: Kind) -> GoalId {
   @goal(place, kind, place.value.json())
 }
 
+fn Reader.node(edit self, place: Place) -> Node {
+  first_goal = @goals.size
+  rules = @rules(place)
+  Node { rules, goals: List.filled_by(@goals.size - first_goal, offset => first_goal + offset) }
+}
+
 fn Reader.rules(edit self, node: Place) -> List<Rule> {
   match node.value.content {
     :boolean(true) => return []
@@ -71,6 +79,7 @@ fn Reader.rules(edit self, node: Place) -> List<Rule> {
     + @object_rules(node)
     + @array_rules(node)
     + @combining_rules(node)
+    + @conditional_rules(node)
 }
 
 fn Reader.value_rules(edit self, node: Place) -> List<Rule> {
@@ -219,12 +228,24 @@ fn Reader.array_rules(edit self, node: Place) -> List<Rule> {
 
   items = @items(node)
   if not items.prefix.is_empty() or items.rest is not none { rules.push(:items(items)) }
+  if node.get("contains") is some(place) { rules.push(:contains(@contains(node, place))) }
   rules
 }
 
 fn Reader.items(edit self, node: Place) -> Items {
   prefix = if node.get("prefixItems") is some(list) { @subschemas(list) } else { List<NodeId>() }
   Items { prefix, rest: @subschema_at(node, "items") }
+}
+
+fn Reader.contains(edit self, node: Place, place: Place) -> Contains {
+  fewest: Fewest = if node.get("minContains") is some(limit) {
+    :stated(@size_limit(limit, :lower))
+  } else {
+    :one(@goal(place, :broken))
+  }
+
+  most = node.get("maxContains").map(limit => @size_limit(limit, :upper))
+  Contains { node: @subschema(place), fewest, most }
 }
 
 fn Reader.combining_rules(edit self, node: Place) -> List<Rule> {
@@ -238,6 +259,10 @@ fn Reader.combining_rules(edit self, node: Place) -> List<Rule> {
     rules.push(:alternatives(@alternatives(list, @goal(list, :overlap))))
   }
 
+  if node.get("not") is some(place) {
+    rules.push(:excluded(@subschema(place), @goal(place, :broken)))
+  }
+
   rules
 }
 
@@ -246,4 +271,30 @@ fn Reader.alternatives(edit self, list: Place, overlap: GoalId?) -> Alternatives
     list.items().map(item => Alternative { node: @subschema(item), chosen: @goal(item, :chosen) })
   if options.is_empty() { fail list.refusal("expected at least one alternative") }
   Alternatives { options, overlap }
+}
+
+fn Reader.conditional_rules(edit self, node: Place) -> List<Rule> {
+  var rules = List<Rule>()
+  if node.get("if") is some(place)
+      and (node.get("then") is not none or node.get("else") is not none) {
+    rules.push(:conditional(Conditional {
+      condition: :matches(@subschema(place)),
+      then: Branch { node: @subschema_at(node, "then"), taken: @goal(place, :met) },
+      otherwise: Branch { node: @subschema_at(node, "else"), taken: @goal(place, :unmet) },
+    }))
+  }
+
+  if node.get("dependentSchemas") is some(dependents) {
+    for (name, place) in dependents.members() { rules.push(@dependent_schema(name, place)) }
+  }
+
+  rules
+}
+
+fn Reader.dependent_schema(edit self, name: Str, place: Place) -> Rule {
+  :conditional(Conditional {
+    condition: :has_field(name),
+    then: Branch { node: @subschema(place), taken: @goal(place, :met) },
+    otherwise: Branch { node: none, taken: @goal(place, :unmet) },
+  })
 }

@@ -16,7 +16,7 @@ pub const root: NodeId = 0
 pub data Schema { nodes: List<Node>, goals: List<Goal>, listed: List<GoalId>, accepted: GoalId }
 
 // A subschema accepts the values that satisfy all of its rules.
-pub data Node { rules: List<Rule> }
+pub data Node { rules: List<Rule>, goals: List<GoalId> }
 
 pub type Rule =
   | nothing(GoalId)
@@ -32,6 +32,9 @@ pub type Rule =
   | unique_items(GoalId)
   | also(NodeId)
   | alternatives(Alternatives)
+  | excluded(NodeId, GoalId)
+  | conditional(Conditional)
+  | contains(Contains)
 
 pub type Type = null | boolean | integer | number | string | array | object
 
@@ -83,3 +86,50 @@ pub data Items { prefix: List<NodeId>, rest: NodeId? }
 // Only a oneOf has an overlap, which is the constraint that two alternatives mustn't both match.
 pub data Alternatives { options: List<Alternative>, overlap: GoalId? }
 pub data Alternative { node: NodeId, chosen: GoalId }
+
+pub data Conditional { condition: Condition, then: Branch, otherwise: Branch }
+pub type Condition = matches(NodeId) | has_field(Text)
+pub data Branch { node: NodeId?, taken: GoalId }
+
+// Without a minContains, at least one item has to match, and that only has a goal for being broken.
+pub data Contains { node: NodeId, fewest: Fewest, most: SizeLimit? }
+pub type Fewest = one(GoalId) | stated(SizeLimit)
+
+// Failing an enforced subschema is a fault. One that's only tested, such as an `if`, never rejects
+// a document itself, and one that's negated is never matched by a valid one.
+pub type Role = enforced | tested | negated
+
+pub data Link { node: NodeId, role: Role = :enforced }
+
+// Returns the subschemas that the rule applies to the value itself.
+pub fn Rule.links_in_place(self) -> List<Link> {
+  match self {
+    :also(node) => [Link { node }]
+    :alternatives(alternatives) => alternatives.options.map(option => Link { node: option.node })
+    :excluded(node, _) => [Link { node, role: :negated }]
+    :conditional(rule) => {
+      var links = enforced(rule.then.node) + enforced(rule.otherwise.node)
+      if rule.condition is :matches(node) { links.push(Link { node, role: :tested }) }
+      links
+    }
+    :fields(_) | :field_names(_) | :items(_) | :contains(_) => []
+    :nothing(_) | :types(_) | :values(_) | :required(_) | :unique_items(_) => []
+    :number_limit(_, _) | :size_limit(_, _) | :multiple_of(_, _) => []
+  }
+}
+
+// Returns all of the rule's subschemas, including those that it applies to the value's contents.
+pub fn Rule.links(self) -> List<Link> {
+  match self {
+    :fields(fields) =>
+      fields.named.map((_, field) => Link { node: field.node }) + enforced(fields.additional)
+    :field_names(node) => [Link { node }]
+    :items(items) => items.prefix.map(node => Link { node }) + enforced(items.rest)
+    :contains(contains) => [Link { node: contains.node, role: :tested }]
+    else => @links_in_place()
+  }
+}
+
+fn enforced(subschema: NodeId?) -> List<Link> {
+  if subschema is some(node) { [Link { node }] } else { [] }
+}
