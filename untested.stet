@@ -46,7 +46,11 @@ pub fn Schema.evaluate(self, document: [u8]) -> Evaluation fails BadDocument {
 
 fn Schema.judge(self, document: [u8]) -> Outcome {
   root = Value.parse(document) catch e { fail BadDocument { reason: e.reason } }
-  evaluator.evaluate(@rules, root)
+  evaluator.evaluate(@rules, root) catch TooDeep(_) {
+    fail BadDocument {
+      reason: "it leads more than {evaluator.max_nested_subschemas} subschemas deep",
+    }
+  }
 }
 
 fn Schema.describe(self, ids: [Int]) -> List<Goal> {

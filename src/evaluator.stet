@@ -19,9 +19,14 @@ fn judge(rules: Schema, document: Value, lifted: GoalId?) -> Outcome {
 }
 
 // One pass over one document. A constraint that's lifted accepts every value.
-type Run { schema: read Schema, lifted: GoalId? }
+type Run { schema: read Schema, lifted: GoalId?, remembered: Map<(NodeId, Int), Outcome> = Map() }
+
+// References can chain subschemas without end, so this keeps a run within the stack.
+pub const max_nested_subschemas = 4_096
 
 fn Run.node(edit self, node: NodeId, value: Value) -> Outcome {
+  max_depth max_nested_subschemas
+
   var total = accepted()
   for rule in @schema.nodes[node].rules {
     total.join(@rule(rule, value))
@@ -37,6 +42,7 @@ fn Run.rule(edit self, rule: Rule, value: Value) -> Outcome {
     (:types(types), _) => @types(types, value)
     (:values(values), _) => @values(values, value)
     (:also(node), _) => @node(node, value)
+    (:reference(node), _) => @reference(node, value)
     (:alternatives(alternatives), _) => @alternatives(alternatives, value)
     (:excluded(node, broken), _) => {
       is_match = @node(node, value).is_accepted
@@ -150,6 +156,16 @@ fn Run.items(edit self, rule: Items, items: [Value]) -> Outcome {
 }
 
 fn are_unique(items: [Value]) -> Bool { Set.of(items.map(item => item.json())).size == items.size }
+
+// If each alternative of a recursive schema judged the same contents anew, the time would double
+// with each level of the document.
+fn Run.reference(edit self, node: NodeId, value: Value) -> Outcome {
+  if @remembered.get((node, value.id)) is some(known) { return known }
+
+  found = @node(node, value)
+  @remembered[(node, value.id)] = found
+  found
+}
 
 fn Run.alternatives(edit self, alternatives: Alternatives, value: Value) -> Outcome {
   outcomes = alternatives.options.map(option => @node(option.node, value).earning(option.chosen))

@@ -53,3 +53,22 @@ pub fn Place.flag(self) -> Bool {
   :boolean(truth) = @value.content else fail @refusal("expected true or false")
   truth
 }
+
+// Follows a JSON Pointer, such as /$defs/address, from here.
+pub fn Place.follow(self, pointer: Str) -> Place? {
+  if pointer.is_empty() { return self }
+
+  var place = self
+  for escaped in (try pointer.strip_prefix("/")).split('/') {
+    step = escaped.replace("~1", "/").replace("~0", "~")
+    place = try (place.get(step) else place.item(step))
+  }
+
+  place
+}
+
+fn Place.item(self, step: Str) -> Place? {
+  :array(items) = @value.content else return none
+  index = try step.to_int()
+  if step == "{index}" { @child(step, try items.get(index)) } else { none }
+}

@@ -1,4 +1,5 @@
 // Turns a JSON Schema into rules, and derives their goals.
+import graph { Graph }
 import ./goal { Goal, Kind }
 import ./listing
 import ./place { Place }
@@ -9,16 +10,22 @@ import ./value { Value }
 
 // Ignoring one of these would give wrong verdicts.
 const unsupported: List<Text> = [
-  "$ref", "$dynamicRef", "$recursiveRef", "pattern", "patternProperties", "dependencies",
+  "$dynamicRef", "$recursiveRef", "pattern", "patternProperties", "dependencies",
   "unevaluatedProperties", "unevaluatedItems",
 ]
 
-// A subschema's NodeId is its position in `places`.
-type Reader { places: List<Place> = [], goals: List<Goal> = [] }
+// A subschema's NodeId is its position in `places`, and `ids` finds it by its path.
+type Reader {
+  root: Place,
+  places: List<Place> = [],
+  ids: Map<Text, NodeId> = Map(),
+  goals: List<Goal> = [],
+}
 
+// Reads the subschemas that the root leads to, so a definition that nothing uses has no goals.
 pub fn read_schema(source: Value) -> Schema {
-  var reader = Reader {}, nodes = List<Node>()
   root = Place { value: source, path: "#" }
+  var reader = Reader { root }, nodes = List<Node>()
   accepted = reader.goal(root, :accepted)
   _ = reader.subschema(root)
   while nodes.size < reader.places.size {
@@ -26,12 +33,31 @@ pub fn read_schema(source: Value) -> Schema {
     nodes.push(reader.node(place))
   }
 
+  if endless_node(nodes) is some(id) {
+    fail reader.places[id].refusal(
+      "it refers back to itself without moving on to a part of the value"
+    )
+  }
+
   listed = [accepted] + listing.goals_in_play(nodes, reader.goals)
   Schema { nodes, goals: take reader.goals, listed, accepted }
 }
 
-// Returns a subschema's id. Its rules are read later.
+// Returns a subschema that's applied to a value in the course of applying it to that same value.
+fn endless_node(nodes: [Node]) -> NodeId? {
+  links = Graph.of(nodes, (edit edges, node) => {
+    for link in node.rules.flat_map(rule => rule.links_in_place()) { edges.add(link.node) }
+  })
+
+  _ = links.reverse_toposort() catch cycle { return Int(cycle.nodes[0]) }
+  none
+}
+
+// Returns a subschema's id. If it's new, its rules are read later.
 fn Reader.subschema(edit self, take place: Place) -> NodeId {
+  if @ids.get(place.path) is some(id) { return id }
+
+  @ids[place.path] = @places.size
   @places.push(place)
   @places.size - 1
 }
@@ -250,6 +276,7 @@ fn Reader.contains(edit self, node: Place, place: Place) -> Contains {
 
 fn Reader.combining_rules(edit self, node: Place) -> List<Rule> {
   var rules = List<Rule>()
+  if node.get("$ref") is some(place) { rules.push(:reference(@subschema(@target(place)))) }
   if node.get("allOf") is some(list) {
     for conjunct in @subschemas(list) { rules.push(:also(conjunct)) }
   }
@@ -264,6 +291,12 @@ fn Reader.combining_rules(edit self, node: Place) -> List<Rule> {
   }
 
   rules
+}
+
+fn Reader.target(self, reference: Place) -> Place {
+  fragment = reference.string().strip_prefix("#")?.percent_decode()
+  pointer = fragment else fail reference.refusal("expected a pointer into this file")
+  @root.follow(pointer) else fail reference.refusal("there's nothing at {pointer}")
 }
 
 fn Reader.alternatives(edit self, list: Place, overlap: GoalId?) -> Alternatives {

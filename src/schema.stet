@@ -31,6 +31,7 @@ pub type Rule =
   | items(Items)
   | unique_items(GoalId)
   | also(NodeId)
+  | reference(NodeId)
   | alternatives(Alternatives)
   | excluded(NodeId, GoalId)
   | conditional(Conditional)
@@ -104,7 +105,7 @@ pub data Link { node: NodeId, role: Role = :enforced }
 // Returns the subschemas that the rule applies to the value itself.
 pub fn Rule.links_in_place(self) -> List<Link> {
   match self {
-    :also(node) => [Link { node }]
+    :also(node) | :reference(node) => [Link { node }]
     :alternatives(alternatives) => alternatives.options.map(option => Link { node: option.node })
     :excluded(node, _) => [Link { node, role: :negated }]
     :conditional(rule) => {
