@@ -3,6 +3,7 @@
 
 pub module
 
+import ./src/catalog { Catalog }
 import ./src/cover
 import ./src/evaluator
 import ./src/goal
@@ -14,6 +15,7 @@ import ./src/value { Value }
 
 pub type Goal = goal.Goal
 pub type Kind = goal.Kind
+pub type SchemaFile = catalog.SchemaFile
 
 // The schema is malformed, or uses something that this package can't judge.
 pub type BadSchema = place.BadSchema
@@ -29,8 +31,15 @@ BadDocument is Shown {
 pub type Schema { rules: model.Schema }
 
 pub fn Schema.parse(source: [u8]) -> Schema fails BadSchema {
-  root = Value.parse(source) catch e { fail BadSchema { path: "#", reason: e.reason } }
-  Schema { rules: reader.read_schema(root) }
+  Schema.from_files([SchemaFile { name: "", source }], "#")
+}
+
+// Reads a schema whose files refer to each other. The root says what documents are judged against,
+// as in "order.json" or "api.json#/components/schemas/Pet". Each path begins with its file's name.
+pub fn Schema.from_files(files: [SchemaFile], root: Str) -> Schema fails BadSchema {
+  all = Catalog.new(files)
+  top = all.root(root)
+  Schema { rules: reader.read_schema(all, top) }
 }
 
 // Returns every goal. Like all the lists of goals here, it's sorted by path.

@@ -1,12 +1,12 @@
 // Turns a JSON Schema into rules, and derives their goals.
 import graph { Graph }
+import ./catalog { Catalog }
 import ./goal { Goal, Kind }
 import ./listing
 import ./place { Place }
 import ./schema { Alternative, Alternatives, Branch, Conditional, Contains, Fewest, Field, Fields }
 import ./schema { GoalId, Items, Limit, Measure, Node, NodeId, Presence, Required, Rule, Schema }
 import ./schema { Side, SizeLimit, Type, Types, Values }
-import ./value { Value }
 
 // Ignoring one of these would give wrong verdicts.
 const unsupported: List<Text> = [
@@ -16,16 +16,15 @@ const unsupported: List<Text> = [
 
 // A subschema's NodeId is its position in `places`, and `ids` finds it by its path.
 type Reader {
-  root: Place,
+  catalog: Catalog,
   places: List<Place> = [],
   ids: Map<Text, NodeId> = Map(),
   goals: List<Goal> = [],
 }
 
 // Reads the subschemas that the root leads to, so a definition that nothing uses has no goals.
-pub fn read_schema(source: Value) -> Schema {
-  root = Place { value: source, path: "#" }
-  var reader = Reader { root }, nodes = List<Node>()
+pub fn read_schema(take catalog: Catalog, root: Place) -> Schema {
+  var reader = Reader { catalog }, nodes = List<Node>()
   accepted = reader.goal(root, :accepted)
   _ = reader.subschema(root)
   while nodes.size < reader.places.size {
@@ -276,7 +275,7 @@ fn Reader.contains(edit self, node: Place, place: Place) -> Contains {
 
 fn Reader.combining_rules(edit self, node: Place) -> List<Rule> {
   var rules = List<Rule>()
-  if node.get("$ref") is some(place) { rules.push(:reference(@subschema(@target(place)))) }
+  if node.get("$ref") is some(place) { rules.push(:reference(@subschema(@catalog.target(place)))) }
   if node.get("allOf") is some(list) {
     for conjunct in @subschemas(list) { rules.push(:also(conjunct)) }
   }
@@ -291,12 +290,6 @@ fn Reader.combining_rules(edit self, node: Place) -> List<Rule> {
   }
 
   rules
-}
-
-fn Reader.target(self, reference: Place) -> Place {
-  fragment = reference.string().strip_prefix("#")?.percent_decode()
-  pointer = fragment else fail reference.refusal("expected a pointer into this file")
-  @root.follow(pointer) else fail reference.refusal("there's nothing at {pointer}")
 }
 
 fn Reader.alternatives(edit self, list: Place, overlap: GoalId?) -> Alternatives {
