@@ -1,5 +1,6 @@
 // The files that a schema is made of, and the places in them that a reference can name.
 import url
+import ./draft { Draft }
 import ./place { BadSchema, Place }
 import ./value { Value }
 
@@ -9,22 +10,25 @@ pub data SchemaFile { name: Text, source: List<u8> }
 // A file's name is treated as a URL relative to this one. Nothing is ever fetched.
 const origin = "file:///"
 
-// `places` is indexed by URL. `bases` has, by path, the URL of each file and each subschema with an
-// $id, which is what the references inside it are relative to.
-pub type Catalog { places: Map<Text, Place>, bases: Map<Text, Text> }
+// `places` is indexed by URL, and `scopes` by path.
+pub type Catalog { places: Map<Text, Place>, scopes: Map<Text, Scope> }
+
+// A file or a subschema with an $id sets the draft inside it, and the URL that its references are
+// relative to.
+data Scope { base: Text, draft: Draft }
 
 pub fn Catalog.new(files: [SchemaFile]) -> Catalog {
-  var catalog = Catalog { places: Map(), bases: Map() }
+  var catalog = Catalog { places: Map(), scopes: Map() }
   for file in files {
     path = "{file.name}#"
     value = Value.parse(file.source) catch e { fail BadSchema { path, reason: e.reason } }
     top = Place { value, path }
-    if catalog.bases.has(path) { fail top.refusal("two files have this name") }
+    if catalog.scopes.has(path) { fail top.refusal("two files have this name") }
     if file.name.has('#') { fail top.refusal("a file's name can't contain #") }
 
-    base = resolve(origin, file.name, top)
-    catalog.add_resource(base, top)
-    catalog.add_names(top, base)
+    scope = Scope { base: resolve(origin, file.name, top), draft: draft.declared(top, :unstated) }
+    catalog.add_resource(scope, top)
+    catalog.add_names(top, scope)
   }
 
   catalog
@@ -34,9 +38,9 @@ fn resolve(base: Str, reference: Str, site: Place) -> Text {
   url.resolve(base, reference) else fail site.refusal("{reference} isn't a valid URL")
 }
 
-fn Catalog.add_resource(edit self, address: Str, place: Place) {
-  @add_place(address, place)
-  @bases[place.path] = address
+fn Catalog.add_resource(edit self, scope: Scope, place: Place) {
+  @add_place(scope.base, place)
+  @scopes[place.path] = scope
 }
 
 fn Catalog.add_place(edit self, address: Str, place: Place) {
@@ -49,23 +53,24 @@ fn Catalog.add_place(edit self, address: Str, place: Place) {
 
 // Records each $id and $anchor in a subschema.
 // allow(may-not-terminate): each call goes into a part of a value, whose nesting is limited.
-fn Catalog.add_names(edit self, node: Place, outer_base: Str) {
-  var base: Text = outer_base
-  if node.get("$id") is some(id) {
+fn Catalog.add_names(edit self, node: Place, take scope: Scope) {
+  own_draft = draft.declared(node, scope.draft)
+  obeyed = own_draft.in_effect(node)
+  if (obeyed.get("$id") else obeyed.get("id")) is some(id) {
     (address, anchor) = id.string().cut('#')
     if not address.is_empty() {
-      base = resolve(base, address, id)
-      @add_resource(base, node)
+      scope = Scope { base: resolve(scope.base, address, id), draft: own_draft }
+      @add_resource(scope, node)
     }
 
-    if anchor is some(name) and not name.is_empty() { @add_place("{base}#{name}", node) }
+    if anchor is some(name) and not name.is_empty() { @add_place("{scope.base}#{name}", node) }
   }
 
   for keyword in ["$anchor", "$dynamicAnchor"] {
-    if node.get(keyword) is some(anchor) { @add_place("{base}#{anchor.string()}", node) }
+    if obeyed.get(keyword) is some(anchor) { @add_place("{scope.base}#{anchor.string()}", node) }
   }
 
-  for inner in subschemas(node) { @add_names(inner, base) }
+  for inner in subschemas(node) { @add_names(inner, scope) }
 }
 
 // How a keyword holds subschemas. An $id anywhere else, such as in an example, is only data.
@@ -99,7 +104,7 @@ pub fn Catalog.root(self, reference: Str) -> Place {
 // Finds what a $ref refers to.
 pub fn Catalog.target(self, site: Place) -> Place {
   reference = site.string()
-  @find(@base_at(site.path), reference)
+  @find(@scope_at(site.path).base, reference)
     else fail site.refusal("{reference} isn't in the files that were given")
 }
 
@@ -114,13 +119,15 @@ fn Catalog.find(self, base: Str, reference: Str) -> Place? {
   }
 }
 
-fn Catalog.base_at(self, path: Str) -> Str {
+pub fn Catalog.draft_at(self, place: Place) -> Draft { @scope_at(place.path).draft }
+
+fn Catalog.scope_at(self, path: Str) -> read Scope {
   var enclosing = path
-  while not @bases.has(enclosing) {
+  while not @scopes.has(enclosing) {
     decreases enclosing.size
 
-    enclosing = enclosing[..enclosing.find_last('/') else panic("every file has a base")]
+    enclosing = enclosing[..enclosing.find_last('/') else panic("every file has a scope")]
   }
 
-  @bases[enclosing]
+  @scopes[enclosing]
 }

@@ -72,3 +72,10 @@ fn Place.item(self, step: Str) -> Place? {
   index = try step.to_int()
   if step == "{index}" { @child(step, try items.get(index)) } else { none }
 }
+
+// Returns this place without the members that fail the test, if it's an object.
+pub fn Place.keeping(self, should_keep: fn(Str) -> Bool) -> Place {
+  :object(members) = @value.content else return self
+  kept = members.filter(member => should_keep(member.name))
+  Place { ..self, value: Value { ..@value, content: :object(Frozen.of(kept)) } }
+}

@@ -10,8 +10,8 @@ import ./schema { Side, SizeLimit, Type, Types, Values }
 
 // Ignoring one of these would give wrong verdicts.
 const unsupported: List<Text> = [
-  "$dynamicRef", "$recursiveRef", "pattern", "patternProperties", "dependencies",
-  "unevaluatedProperties", "unevaluatedItems",
+  "$dynamicRef", "$recursiveRef", "pattern", "patternProperties", "unevaluatedProperties",
+  "unevaluatedItems",
 ]
 
 // A subschema's NodeId is its position in `places`, and `ids` finds it by its path.
@@ -81,7 +81,7 @@ fn Reader.quoted_goal(edit self, place: Place, kind: Kind) -> GoalId {
 
 fn Reader.node(edit self, place: Place) -> Node {
   first_goal = @goals.size
-  rules = @rules(place)
+  rules = @rules(@catalog.draft_at(place).in_effect(place))
   Node { rules, goals: List.filled_by(@goals.size - first_goal, offset => first_goal + offset) }
 }
 
@@ -154,11 +154,14 @@ table Range | inclusive: Str | exclusive: Str     | side: Side {
 fn Reader.number_rules(edit self, node: Place) -> List<Rule> {
   var rules = List<Rule>()
   for end in Range.all {
+    exclusive = node.get(end.exclusive)
     if node.get(end.inclusive) is some(place) {
-      rules.push(:number_limit(place.number(), @limit(place, end.side)))
+      // In draft 4, the exclusive keyword is a flag on this one.
+      is_exclusive = exclusive?.value.content is some(:boolean(true))
+      rules.push(:number_limit(place.number(), @limit(place, end.side, is_exclusive)))
     }
 
-    if node.get(end.exclusive) is some(place) {
+    if exclusive is some(place) and place.value.content is not :boolean(_) {
       rules.push(:number_limit(place.number(), @limit(place, end.side, is_exclusive: true)))
     }
   }
@@ -258,6 +261,13 @@ fn Reader.array_rules(edit self, node: Place) -> List<Rule> {
 }
 
 fn Reader.items(edit self, node: Place) -> Items {
+  // This is how a tuple was spelled before 2020-12.
+  if node.get("items") is some(list)
+      and list.value.content is :array(_)
+      and node.get("prefixItems") is none {
+    return Items { prefix: @subschemas(list), rest: @subschema_at(node, "additionalItems") }
+  }
+
   prefix = if node.get("prefixItems") is some(list) { @subschemas(list) } else { List<NodeId>() }
   Items { prefix, rest: @subschema_at(node, "items") }
 }
@@ -312,6 +322,17 @@ fn Reader.conditional_rules(edit self, node: Place) -> List<Rule> {
 
   if node.get("dependentSchemas") is some(dependents) {
     for (name, place) in dependents.members() { rules.push(@dependent_schema(name, place)) }
+  }
+
+  // Up to draft 7, this did the work of both dependentRequired and dependentSchemas.
+  if node.get("dependencies") is some(dependents) {
+    for (name, place) in dependents.members() {
+      if place.value.content is :array(_) {
+        rules.append(@required(place, name))
+      } else {
+        rules.push(@dependent_schema(name, place))
+      }
+    }
   }
 
   rules
