@@ -1,5 +1,6 @@
 // Judges a document against a schema, and finds the goals that its verdict rests on.
 import ./outcome { Outcome, accepted, rejected }
+import ./patterns/matching
 import ./schema { Alternatives, Branch, Conditional, Contains, Fields, GoalId, Items, Limit }
 import ./schema { NodeId, Required, Rule, Schema, SizeLimit, Types, Values }
 import ./value { Member, Value, find_member }
@@ -56,6 +57,7 @@ fn Run.rule(edit self, rule: Rule, value: Value) -> Outcome {
     (:number_limit(bound, limit), :number(number)) => @limit(limit, number.compare(bound))
     (:multiple_of(divisor, broken), :number(number)) =>
       @demand(number.is_multiple_of(divisor), broken)
+    (:pattern(pattern, broken), :string(text)) => @demand(matching.is_found(pattern, text), broken)
     (:required(required), :object(members)) => @required(required, members)
     (:fields(fields), :object(members)) => @fields(fields, members)
     (:field_names(node), :object(members)) => @field_names(node, members)
@@ -64,7 +66,7 @@ fn Run.rule(edit self, rule: Rule, value: Value) -> Outcome {
     (:unique_items(broken), :array(items)) => @demand(are_unique(items), broken)
 
     // A rule about one type of value accepts the other types, and awards them nothing.
-    (:number_limit(_, _) | :multiple_of(_, _), _) => accepted()
+    (:number_limit(_, _) | :multiple_of(_, _) | :pattern(_, _), _) => accepted()
     (:required(_) | :fields(_) | :field_names(_), _) => accepted()
     (:items(_) | :contains(_) | :unique_items(_), _) => accepted()
   }
@@ -120,12 +122,7 @@ fn Run.required(self, required: Required, members: [Member]) -> Outcome {
 fn Run.fields(edit self, fields: Fields, members: [Member]) -> Outcome {
   var total = accepted()
   for member in members {
-    if fields.named.get(member.name) is some(field) {
-      total.join(@node(field.node, member.value))
-    } else if fields.additional is some(node) {
-      total.join(@node(node, member.value))
-    }
-
+    for node in fields.subschemas_for(member.name) { total.join(@node(node, member.value)) }
     if total.is_settled() { return total }
   }
 

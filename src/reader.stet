@@ -3,6 +3,7 @@ import graph { Graph }
 import ./catalog { Catalog }
 import ./goal { Goal, Kind }
 import ./listing
+import ./patterns/syntax { Pattern }
 import ./place { Place }
 import ./schema { Alternative, Alternatives, Branch, Conditional, Contains, Fewest, Field, Fields }
 import ./schema { GoalId, Items, Limit, Measure, Node, NodeId, Presence, Required, Rule, Schema }
@@ -10,8 +11,7 @@ import ./schema { Side, SizeLimit, Type, Types, Values }
 
 // Ignoring one of these would give wrong verdicts.
 const unsupported: List<Text> = [
-  "$dynamicRef", "$recursiveRef", "pattern", "patternProperties", "unevaluatedProperties",
-  "unevaluatedItems",
+  "$dynamicRef", "$recursiveRef", "unevaluatedProperties", "unevaluatedItems",
 ]
 
 // A subschema's NodeId is its position in `places`, and `ids` finds it by its path.
@@ -118,7 +118,15 @@ fn Reader.value_rules(edit self, node: Place) -> List<Rule> {
     rules.push(:values(@values(place.items(), @goal(place, :broken))))
   }
 
+  if node.get("pattern") is some(place) {
+    rules.push(:pattern(read_pattern(place.string(), place), @quoted_goal(place, :broken)))
+  }
+
   rules
+}
+
+fn read_pattern(source: Str, place: Place) -> Pattern {
+  syntax.parse(source) catch e { fail place.refusal("the pattern can't be used: {e.reason}") }
 }
 
 fn Reader.types(edit self, place: Place) -> Types {
@@ -211,8 +219,12 @@ fn Reader.object_rules(edit self, node: Place) -> List<Rule> {
 
   if @subschema_at(node, "propertyNames") is some(names) { rules.push(:field_names(names)) }
 
-  fields = @fields(node)
-  if not fields.named.is_empty() or fields.additional is not none { rules.push(:fields(fields)) }
+  if ["properties", "patternProperties", "additionalProperties"].any(
+    keyword => node.get(keyword) is not none
+  ) {
+    rules.push(:fields(@fields(node)))
+  }
+
   rules
 }
 
@@ -241,7 +253,14 @@ fn Reader.fields(edit self, node: Place) -> Fields {
     }
   }
 
-  Fields { named, additional: @subschema_at(node, "additionalProperties") }
+  var patterned = List<(Pattern, NodeId)>()
+  if node.get("patternProperties") is some(properties) {
+    for (source, place) in properties.members() {
+      patterned.push((read_pattern(source, place), @subschema(place)))
+    }
+  }
+
+  Fields { named, patterned, additional: @subschema_at(node, "additionalProperties") }
 }
 
 fn Reader.presence(edit self, place: Place) -> Presence {

@@ -2,6 +2,8 @@
 // award.
 import ./goal { Goal }
 import ./number { Number }
+import ./patterns/matching
+import ./patterns/syntax { Pattern }
 import ./value { Content }
 
 // A position in Schema.goals.
@@ -25,6 +27,7 @@ pub type Rule =
   | number_limit(Number, Limit)
   | size_limit(Measure, SizeLimit)
   | multiple_of(Number, GoalId)
+  | pattern(Pattern, GoalId)
   | required(Required)
   | fields(Fields)
   | field_names(NodeId)
@@ -76,7 +79,19 @@ pub fn Measure.size_of(self, content: Content) -> Int? {
 // A field that's required always, or only when another one is there.
 pub data Required { name: Text, when_present: Text?, broken: GoalId }
 
-pub data Fields { named: Map<Text, Field>, additional: NodeId? }
+pub data Fields { named: Map<Text, Field>, patterned: List<(Pattern, NodeId)>, additional: NodeId? }
+
+// Returns the subschemas that a field's value has to satisfy.
+pub fn Fields.subschemas_for(self, name: Str) -> List<NodeId> {
+  var nodes = List<NodeId>()
+  if @named.get(name) is some(field) { nodes.push(field.node) }
+  for (pattern, node) in @patterned {
+    if matching.is_found(pattern, name) { nodes.push(node) }
+  }
+
+  if nodes.is_empty() and @additional is some(node) { nodes.push(node) }
+  nodes
+}
 
 // Only an optional field has goals for being present and absent.
 pub data Field { node: NodeId, presence: Presence? }
@@ -115,15 +130,17 @@ pub fn Rule.links_in_place(self) -> List<Link> {
     }
     :fields(_) | :field_names(_) | :items(_) | :contains(_) => []
     :nothing(_) | :types(_) | :values(_) | :required(_) | :unique_items(_) => []
-    :number_limit(_, _) | :size_limit(_, _) | :multiple_of(_, _) => []
+    :number_limit(_, _) | :size_limit(_, _) | :multiple_of(_, _) | :pattern(_, _) => []
   }
 }
 
 // Returns all of the rule's subschemas, including those that it applies to the value's contents.
 pub fn Rule.links(self) -> List<Link> {
   match self {
-    :fields(fields) =>
-      fields.named.map((_, field) => Link { node: field.node }) + enforced(fields.additional)
+    :fields(fields) => {
+      named = fields.named.map((_, field) => Link { node: field.node })
+      named + fields.patterned.map(((_, node)) => Link { node }) + enforced(fields.additional)
+    }
     :field_names(node) => [Link { node }]
     :items(items) => items.prefix.map(node => Link { node }) + enforced(items.rest)
     :contains(contains) => [Link { node: contains.node, role: :tested }]

@@ -68,3 +68,19 @@ test "a name is escaped in a path" {
   expect valid(`{"properties": {"a/b~": true}}`, `{}`) == ["#/properties/a~1b~0 absent"]
   expect refused_at(`{"properties": {"a": {"required": true}}}`) == "#/properties/a/required"
 }
+
+test "a field has to satisfy its own schema, and that of each pattern that it matches" {
+  schema = `
+    {
+      "properties": {"x-a": {"minimum": 1}},
+      "patternProperties": {"^x-": {"maximum": 1}},
+      "additionalProperties": false
+    }
+    `
+  expect valid(schema, `{"x-a": 1, "x-b": 0}`) == [
+    "#/patternProperties/^x-/maximum reached",
+    "#/properties/x-a present",
+    "#/properties/x-a/minimum reached",
+  ]
+  expect invalid(schema, `{"b": 0}`) == ["#/additionalProperties broken"]
+}

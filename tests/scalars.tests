@@ -73,3 +73,9 @@ test "a malformed schema is refused, with the path" {
 test "a text that isn't JSON gets no verdict" {
   expect Schema.parse("true").evaluate("[1,") fails BadDocument { .. }
 }
+
+test "a pattern is a constraint" {
+  code = `{"pattern": "^[A-Z]+$", "maxLength": 3}`
+  expect invalid(code, `"abc"`) == ["#/pattern broken"] and invalid(code, `"abcd"`) == []
+  expect refused_at(`{"pattern": "(a"}`) == "#/pattern"
+}

@@ -1,0 +1,40 @@
+fn finds(source: Str, text: Str) -> Bool { is_found(syntax.parse(source), text) }
+
+test "a pattern matches anywhere, unless it's anchored" {
+  expect finds("b+", "abbc") and finds("", "") and not finds("^b+", "abbc")
+  expect finds("^(cat|dog)s?$", "dogs") and not finds("^a$", "a\n")
+}
+
+test "counts, classes and characters outside ASCII" {
+  expect finds(`^\d{3}(-\d{2}){1,2}$`, each("123-45", "123-45-67"))
+  expect not finds(`^\d{3}(-\d{2}){1,2}$`, each("123", "123-45-67-89", "١٢٣-45"))
+  expect finds(`^\p{Lu}.$`, "É😀")
+}
+
+test "assertions" {
+  password = `^(?=.*\d)(?!.*admin).{4,}$`
+  expect finds(password, "abc1") and not finds(password, each("abcd", "admin1", "a1"))
+  expect finds(`(?<=ab+)c`, "abbc") and not finds(`(?<!ab+)c`, "abbc")
+  expect finds(`\bcat\b`, "a cat.") and not finds(`\bcat\B`, "a cat.")
+}
+
+test "patterns that would stall a backtracking search" {
+  expect not finds(each("^(a+)+b", "(a*)*b", "^(a|aa)+b", `^(\w+\s?)*!`), "a".repeat(20_000))
+  expect finds(`^(a?){1000000000000}$`, "aaa")
+}
+
+type Few = Int where 0 <= it <= 3
+
+test "the quick repeat agrees with the general one" (
+  is_a: List<Bool>,
+  is_start: List<Bool>,
+  least: Few,
+  extra: Few,
+) {
+  chars = is_a.map(bit => if bit { Char('a') } else { Char('b') })
+  starts = List.filled_by(chars.size + 1, at => Int(at)).filter(at => is_start.get(at) == true)
+  search = Search { chars, direction: :ahead }
+  set = CharSet.of([(0x61, 0x61)])
+  times = Times { least, most: if extra == 3 { Int.max_value() } else { least + extra } }
+  expect search.runs(set, times, starts) == search.repeat(:one_of(set), times, starts)
+}
