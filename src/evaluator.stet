@@ -1,8 +1,10 @@
 // Judges a document against a schema, and finds the goals that its verdict rests on.
+part leftovers
+
 import ./outcome { Outcome, accepted, rejected }
 import ./patterns/matching
 import ./schema { Alternatives, Branch, Conditional, Contains, Fields, GoalId, Items, Limit }
-import ./schema { NodeId, Required, Rule, Schema, SizeLimit, Types, Values }
+import ./schema { Leftovers, NodeId, Required, Rule, Schema, SizeLimit, Types, Values }
 import ./value { Member, Value, find_member }
 
 pub fn evaluate(rules: Schema, document: Value) -> Outcome {
@@ -43,13 +45,15 @@ fn Run.rule(edit self, rule: Rule, value: Value) -> Outcome {
     (:types(types), _) => @types(types, value)
     (:values(values), _) => @values(values, value)
     (:also(node), _) => @node(node, value)
-    (:reference(node), _) => @reference(node, value)
+    (:reference(node), _) => @node_once(node, value)
     (:alternatives(alternatives), _) => @alternatives(alternatives, value)
     (:excluded(node, broken), _) => {
       is_match = @node(node, value).is_accepted
       @demand(not is_match, broken)
     }
     (:conditional(conditional), _) => @conditional(conditional, value)
+    (:lone_condition(_), _) => accepted()
+    (:leftovers(leftovers), _) => @leftovers(leftovers, value)
     (:size_limit(measure, limit), content) => {
       size = measure.size_of(content) else return accepted()
       @size_limit(limit, size)
@@ -154,9 +158,9 @@ fn Run.items(edit self, rule: Items, items: [Value]) -> Outcome {
 
 fn are_unique(items: [Value]) -> Bool { Set.of(items.map(item => item.json())).size == items.size }
 
-// If each alternative of a recursive schema judged the same contents anew, the time would double
-// with each level of the document.
-fn Run.reference(edit self, node: NodeId, value: Value) -> Outcome {
+// Remembers its answer. If each alternative of a recursive schema judged the same contents anew,
+// the time would double with each level of the document.
+fn Run.node_once(edit self, node: NodeId, value: Value) -> Outcome {
   if @remembered.get((node, value.id)) is some(known) { return known }
 
   found = @node(node, value)

@@ -7,12 +7,10 @@ import ./patterns/syntax { Pattern }
 import ./place { Place }
 import ./schema { Alternative, Alternatives, Branch, Conditional, Contains, Fewest, Field, Fields }
 import ./schema { GoalId, Items, Limit, Measure, Node, NodeId, Presence, Required, Rule, Schema }
-import ./schema { Side, SizeLimit, Type, Types, Values }
+import ./schema { Leftovers, Side, SizeLimit, Type, Types, Values }
 
 // Ignoring one of these would give wrong verdicts.
-const unsupported: List<Text> = [
-  "$dynamicRef", "$recursiveRef", "unevaluatedProperties", "unevaluatedItems",
-]
+const unsupported: List<Text> = ["$dynamicRef", "$recursiveRef"]
 
 // A subschema's NodeId is its position in `places`, and `ids` finds it by its path.
 type Reader {
@@ -105,6 +103,7 @@ fn Reader.rules(edit self, node: Place) -> List<Rule> {
     + @array_rules(node)
     + @combining_rules(node)
     + @conditional_rules(node)
+    + @leftover_rules(node)
 }
 
 fn Reader.value_rules(edit self, node: Place) -> List<Rule> {
@@ -299,7 +298,8 @@ fn Reader.contains(edit self, node: Place, place: Place) -> Contains {
   }
 
   most = node.get("maxContains").map(limit => @size_limit(limit, :upper))
-  Contains { node: @subschema(place), fewest, most }
+  evaluates_matches = @catalog.draft_at(node) != :draft2019
+  Contains { node: @subschema(place), fewest, most, evaluates_matches }
 }
 
 fn Reader.combining_rules(edit self, node: Place) -> List<Rule> {
@@ -330,14 +330,7 @@ fn Reader.alternatives(edit self, list: Place, overlap: GoalId?) -> Alternatives
 
 fn Reader.conditional_rules(edit self, node: Place) -> List<Rule> {
   var rules = List<Rule>()
-  if node.get("if") is some(place)
-      and (node.get("then") is not none or node.get("else") is not none) {
-    rules.push(:conditional(Conditional {
-      condition: :matches(@subschema(place)),
-      then: Branch { node: @subschema_at(node, "then"), taken: @goal(place, :met) },
-      otherwise: Branch { node: @subschema_at(node, "else"), taken: @goal(place, :unmet) },
-    }))
-  }
+  if node.get("if") is some(place) { rules.push(@if_rule(node, place)) }
 
   if node.get("dependentSchemas") is some(dependents) {
     for (name, place) in dependents.members() { rules.push(@dependent_schema(name, place)) }
@@ -357,10 +350,38 @@ fn Reader.conditional_rules(edit self, node: Place) -> List<Rule> {
   rules
 }
 
+fn Reader.if_rule(edit self, node: Place, place: Place) -> Rule {
+  condition = @subschema(place)
+  then = @subschema_at(node, "then")
+  otherwise = @subschema_at(node, "else")
+
+  // With no branch it can't reject anything, but what it matches still counts as evaluated.
+  if then is none and otherwise is none { return :lone_condition(condition) }
+
+  :conditional(Conditional {
+    condition: :matches(condition),
+    then: Branch { node: then, taken: @goal(place, :met) },
+    otherwise: Branch { node: otherwise, taken: @goal(place, :unmet) },
+  })
+}
+
 fn Reader.dependent_schema(edit self, name: Str, place: Place) -> Rule {
   :conditional(Conditional {
     condition: :has_field(name),
     then: Branch { node: @subschema(place), taken: @goal(place, :met) },
     otherwise: Branch { node: none, taken: @goal(place, :unmet) },
   })
+}
+
+fn Reader.leftover_rules(edit self, node: Place) -> List<Rule> {
+  var rules = List<Rule>()
+  for (keyword, container) in [
+    ("unevaluatedItems", Type.array),
+    ("unevaluatedProperties", :object),
+  ] {
+    rest = @subschema_at(node, keyword) else continue
+    rules.push(:leftovers(Leftovers { container, owner: @ids[node.path], node: rest }))
+  }
+
+  rules
 }

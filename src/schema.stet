@@ -38,7 +38,9 @@ pub type Rule =
   | alternatives(Alternatives)
   | excluded(NodeId, GoalId)
   | conditional(Conditional)
+  | lone_condition(NodeId)
   | contains(Contains)
+  | leftovers(Leftovers)
 
 pub type Type = null | boolean | integer | number | string | array | object
 
@@ -108,12 +110,15 @@ pub type Condition = matches(NodeId) | has_field(Text)
 pub data Branch { node: NodeId?, taken: GoalId }
 
 // Without a minContains, at least one item has to match, and that only has a goal for being broken.
-pub data Contains { node: NodeId, fewest: Fewest, most: SizeLimit? }
+pub data Contains { node: NodeId, fewest: Fewest, most: SizeLimit?, evaluates_matches: Bool }
 pub type Fewest = one(GoalId) | stated(SizeLimit)
 
+// A subschema for the items or fields that its owner doesn't otherwise evaluate.
+pub data Leftovers { container: Type, owner: NodeId, node: NodeId }
+
 // Failing an enforced subschema is a fault. One that's only tested, such as an `if`, never rejects
-// a document itself, and one that's negated is never matched by a valid one.
-pub type Role = enforced | tested | negated
+// a document itself. No verdict rests on the details of an uncredited one, such as a `not`.
+pub type Role = enforced | tested | uncredited
 
 pub data Link { node: NodeId, role: Role = :enforced }
 
@@ -122,13 +127,13 @@ pub fn Rule.links_in_place(self) -> List<Link> {
   match self {
     :also(node) | :reference(node) => [Link { node }]
     :alternatives(alternatives) => alternatives.options.map(option => Link { node: option.node })
-    :excluded(node, _) => [Link { node, role: :negated }]
+    :excluded(node, _) | :lone_condition(node) => [Link { node, role: :uncredited }]
     :conditional(rule) => {
       var links = enforced(rule.then.node) + enforced(rule.otherwise.node)
       if rule.condition is :matches(node) { links.push(Link { node, role: :tested }) }
       links
     }
-    :fields(_) | :field_names(_) | :items(_) | :contains(_) => []
+    :fields(_) | :field_names(_) | :items(_) | :contains(_) | :leftovers(_) => []
     :nothing(_) | :types(_) | :values(_) | :required(_) | :unique_items(_) => []
     :number_limit(_, _) | :size_limit(_, _) | :multiple_of(_, _) | :pattern(_, _) => []
   }
@@ -144,6 +149,7 @@ pub fn Rule.links(self) -> List<Link> {
     :field_names(node) => [Link { node }]
     :items(items) => items.prefix.map(node => Link { node }) + enforced(items.rest)
     :contains(contains) => [Link { node: contains.node, role: :tested }]
+    :leftovers(leftovers) => [Link { node: leftovers.node }]
     else => @links_in_place()
   }
 }

@@ -74,6 +74,15 @@ pub fn Value.get(self, name: Str) -> read Value? {
   members[try find_member(members, name)].value
 }
 
+// Returns an array's items, or the values of an object's members.
+pub fn Value.contents(self) -> List<Value> {
+  match @content {
+    :array(items) => items
+    :object(members) => members.map(member => member.value)
+    :null | :boolean(_) | :number(_) | :string(_) => []
+  }
+}
+
 // Returns JSON text that two values share exactly when JSON Schema calls them equal.
 pub fn Value.json(self) -> Text {
   var out = ""
