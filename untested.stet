@@ -95,6 +95,28 @@ pub data Report {
 // it, and `needed_for` has the goals that no other keeper covers.
 pub data Keeper { index: Int, name: Text, is_valid: Bool, needed_for: List<Goal> }
 
+Report is Shown {
+  fn text(self) -> Text {
+    documents = (@valid_count + @invalid_count).with_noun("document", "documents")
+    var lines: List<Text> = [
+      "Covered {@covered.size} of {@covered.size + @uncovered.size} goals, with {documents} ({@invalid_count} invalid).",
+    ]
+
+    if not @uncovered.is_empty() { lines.push("Uncovered:") }
+    for missed in @uncovered { lines.push("  {missed}") }
+    if not @keep.is_empty() { lines.push("Worth keeping:") }
+    for kept in @keep { lines.push("  {kept}") }
+    lines.join("\n")
+  }
+}
+
+Keeper is Shown {
+  fn text(self) -> Text {
+    verdict = if @is_valid { "valid" } else { "invalid" }
+    "{@name}: {verdict}, needed for {@needed_for.size.with_noun("goal", "goals")}"
+  }
+}
+
 pub fn Survey.report(self) -> Report {
   (covered, uncovered) = cover.split_by_coverage(@schema.rules.listed, @earned)
   Report {
