@@ -1,17 +1,20 @@
 // Decides which goals to report, so that nobody is sent after one that no document could earn.
 import graph { Graph }
 import ./goal { Goal }
+import ./impossible
 import ./schema { GoalId, Node, Role }
 
-// Leaves out the goals for a rejection inside a condition, and all the goals inside a `not`.
+// Leaves out the goals for a rejection inside a condition, all the goals inside a `not`, and those
+// that other rules plainly rule out.
 pub fn goals_in_play(nodes: [Node], goals: [Goal]) -> List<GoalId> {
   can_accept = reached_through(nodes, [:enforced, :tested])
   can_reject = reached_through(nodes, [:enforced])
+  out_of_reach = impossible.goals(nodes)
   var listed = List<GoalId>()
   for id, node in nodes {
     for own in node.goals {
       is_in_play = if goals[own].kind.needs_valid { can_accept[id] } else { can_reject[id] }
-      if is_in_play { listed.push(own) }
+      if is_in_play and not out_of_reach.has(own) { listed.push(own) }
     }
   }
 

@@ -146,7 +146,8 @@ fn Reader.values(edit self, values: [Place], broken: GoalId) -> Values {
     if not options.has(spelling) { options[spelling] = @choice(place, values) }
   }
 
-  Values { options, broken }
+  types = Set.of(values.map(place => Type.of_content(place.value.content)))
+  Values { options, types, broken }
 }
 
 fn Reader.choice(edit self, option: Place, options: [Place]) -> GoalId? {

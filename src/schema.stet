@@ -44,20 +44,25 @@ pub type Rule =
 
 pub type Type = null | boolean | integer | number | string | array | object
 
-pub fn Type.includes(self, content: Content) -> Bool {
+// Returns the narrowest type, which for a whole number is :integer.
+pub fn Type.of_content(content: Content) -> Type {
   match content {
-    :null => self == :null
-    :boolean(_) => self == :boolean
-    :number(number) => self == :number or (self == :integer and number.is_integer())
-    :string(_) => self == :string
-    :array(_) => self == :array
-    :object(_) => self == :object
+    :null => :null
+    :boolean(_) => :boolean
+    :number(number) => if number.is_integer() { :integer } else { :number }
+    :string(_) => :string
+    :array(_) => :array
+    :object(_) => :object
   }
+}
+
+pub fn Type.includes(self, content: Content) -> Bool {
+  self == Type.of_content(content) or (self == :number and content is :number(_))
 }
 
 // Each type or value has a goal for choosing it, unless it's the only one. Values are kept as JSON.
 pub data Types { options: List<(Type, GoalId?)>, broken: GoalId }
-pub data Values { options: Map<Text, GoalId?>, broken: GoalId }
+pub data Values { options: Map<Text, GoalId?>, types: Set<Type>, broken: GoalId }
 
 pub type Side = lower | upper
 
