@@ -1,0 +1,41 @@
+// Runs the package for test/reference.py. It reads a file with a Case on each line, and prints an
+// Answer for each.
+import io
+import json { Json }
+import untested { Goal, Schema, Survey }
+
+data Case is Json { schema: Text, documents: List<Text> }
+
+data Answer is Json {
+  goals: List<Text>,
+  evaluations: List<(Bool, List<Text>)>,
+  covered: List<Text>,
+  uncovered: List<Text>,
+  keep: List<(Int, List<Text>)>,
+}
+
+fn brief(goals: [Goal]) -> List<Text> { goals.map(goal => "{goal.path} {goal.kind.name}") }
+
+fn answer(case: Case) -> Answer {
+  schema = Schema.parse(case.schema)
+  var survey = Survey.new(schema)
+  for document in case.documents { survey.add("", document) }
+
+  report = survey.report()
+  Answer {
+    goals: brief(schema.goals()),
+    evaluations: case.documents.map(document => {
+      evaluation = schema.evaluate(document)
+      (evaluation.is_valid, brief(evaluation.earned))
+    }),
+    covered: brief(report.covered),
+    uncovered: brief(report.uncovered),
+    keep: report.keep.map(kept => (kept.index, brief(kept.needed_for))),
+  }
+}
+
+fn main() {
+  [file] = Env.args() else panic("the script passes one file")
+  cases = io.read_text("{file}")
+  for line in cases.lines() { Console.print(json.encode(answer(json.decode<Case>(line)))) }
+}
