@@ -8,21 +8,26 @@ import ./schema { Leftovers, NodeId, Required, Rule, Schema, SizeLimit, Types, V
 import ./value { Member, Value, find_member }
 
 pub fn evaluate(rules: Schema, document: Value) -> Outcome {
-  first = judge(rules, document, lifted: none)
-  if first.is_accepted { return first.earning(rules.accepted) }
+  verdict = judge(rules, document, :verdict)
+  if verdict.is_accepted { return verdict.earning(rules.accepted) }
 
   // One fault can hide another. With it cured, a oneOf may turn out to match twice. So each reason
   // is confirmed by judging the document again without that constraint.
-  rejected(first.goals.keys().filter(reason => judge(rules, document, lifted: reason).is_accepted))
+  reasons = judge(rules, document, :reasons).goals.keys()
+  rejected(reasons.filter(reason => judge(rules, document, :verdict_without(reason)).is_accepted))
 }
 
-fn judge(rules: Schema, document: Value, lifted: GoalId?) -> Outcome {
-  var run = Run { schema: rules, lifted }
+// Only a search for reasons has to look past a subschema's first failure. The others give none, so
+// their rejections are settled at once, which saves a lot where there are many alternatives.
+type Purpose = verdict | reasons | verdict_without(GoalId)
+
+fn judge(rules: Schema, document: Value, purpose: Purpose) -> Outcome {
+  var run = Run { schema: rules, purpose }
   run.node(schema.root, document)
 }
 
-// One pass over one document. A constraint that's lifted accepts every value.
-type Run { schema: read Schema, lifted: GoalId?, remembered: Map<(NodeId, Int), Outcome> = Map() }
+// One pass over one document.
+type Run { schema: read Schema, purpose: Purpose, remembered: Map<(NodeId, Int), Outcome> = Map() }
 
 // References can chain subschemas without end, so this keeps a run within the stack.
 pub const max_nested_subschemas = 4_096
@@ -77,7 +82,11 @@ fn Run.rule(edit self, rule: Rule, value: Value) -> Outcome {
 }
 
 fn Run.reject(self, reasons: [GoalId]) -> Outcome {
-  if @lifted is some(goal) and reasons.has(goal) { accepted() } else { rejected(reasons) }
+  match @purpose {
+    :reasons => rejected(reasons)
+    :verdict_without(lifted) if reasons.has(lifted) => accepted()
+    :verdict | :verdict_without(_) => rejected([])
+  }
 }
 
 fn Run.demand(self, holds: Bool, broken: GoalId) -> Outcome {
@@ -124,6 +133,13 @@ fn Run.required(self, required: Required, members: [Member]) -> Outcome {
 }
 
 fn Run.fields(edit self, fields: Fields, members: [Member]) -> Outcome {
+  // This is only a shortcut, which turns away most of the objects that another alternative is for.
+  for name in fields.tags {
+    at = find_member(members, name) else continue
+    tag = @node(fields.named[name].node, members[at].value)
+    if tag.is_settled() { return tag }
+  }
+
   var total = accepted()
   for member in members {
     for node in fields.subschemas_for(member.name) { total.join(@node(node, member.value)) }

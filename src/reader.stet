@@ -241,7 +241,7 @@ fn Reader.required(edit self, list: Place, when_present: Str?) -> List<Rule> {
 }
 
 fn Reader.fields(edit self, node: Place) -> Fields {
-  var required = Set<Text>(), named = Map<Text, Field>()
+  var required = Set<Text>(), named = Map<Text, Field>(), tags = List<Text>()
   if node.get("required") is some(list) {
     for place in list.items() { required.add(place.string()) }
   }
@@ -250,6 +250,7 @@ fn Reader.fields(edit self, node: Place) -> Fields {
     for (name, place) in properties.members() {
       presence = if required.has(name) { none } else { @presence(place) }
       named[name] = Field { node: @subschema(place), presence }
+      if place.get("const") is not none or place.get("enum") is not none { tags.push(name) }
     }
   }
 
@@ -260,7 +261,7 @@ fn Reader.fields(edit self, node: Place) -> Fields {
     }
   }
 
-  Fields { named, patterned, additional: @subschema_at(node, "additionalProperties") }
+  Fields { named, tags, patterned, additional: @subschema_at(node, "additionalProperties") }
 }
 
 fn Reader.presence(edit self, place: Place) -> Presence {

@@ -86,7 +86,13 @@ pub fn Measure.size_of(self, content: Content) -> Int? {
 // A field that's required always, or only when another one is there.
 pub data Required { name: Text, when_present: Text?, broken: GoalId }
 
-pub data Fields { named: Map<Text, Field>, patterned: List<(Pattern, NodeId)>, additional: NodeId? }
+// The tags are the named fields that have a const or an enum, which often tell alternatives apart.
+pub data Fields {
+  named: Map<Text, Field>,
+  tags: List<Text>,
+  patterned: List<(Pattern, NodeId)>,
+  additional: NodeId?,
+}
 
 // Returns the subschemas that a field's value has to satisfy.
 pub fn Fields.subschemas_for(self, name: Str) -> List<NodeId> {
