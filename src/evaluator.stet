@@ -32,6 +32,7 @@ type Run { schema: read Schema, purpose: Purpose, remembered: Map<(NodeId, Int),
 // References can chain subschemas without end, so this keeps a run within the stack.
 pub const max_nested_subschemas = 4_096
 
+// allow(deep-input): a document may nest 500 deep, and a test runs all the way to this limit.
 fn Run.node(edit self, node: NodeId, value: Value) -> Outcome {
   max_depth max_nested_subschemas
 

@@ -77,7 +77,7 @@ fn Context.shape_without(self, constraint: GoalId) -> Shape {
 
 fn Context.are_disjoint(self, alternatives: Alternatives) -> Bool {
   shapes = alternatives.options.map(
-    option => shape_of(@nodes, conjuncts(@nodes, @in_force + [option.node]))
+    option => shape_of(@nodes, conjuncts(@nodes, (copy @in_force) + [option.node]))
   )
   for index, shape in shapes {
     if not shapes[..index].all(other => shape.excludes(other) or @have_tags(shape, other)) {

@@ -28,5 +28,6 @@ fn reached_through(nodes: [Node], roles: [Role]) -> List<Bool> {
     }
   })
 
+  // allow(slow-guard): there is only one start to check.
   links.reached([schema.root])
 }

@@ -289,7 +289,7 @@ def check_report(answer):
 
 def run_package(cases):
     with tempfile.TemporaryDirectory() as work:
-        subprocess.run(["stet", "build", "test/driver/main.stet", "--dev", "-o", f"{work}/driver"], check=True)
+        subprocess.run(["stet", "build", "tools/driver/main.stet", "--dev", "-o", f"{work}/driver"], check=True)
         with open(f"{work}/cases", "w") as file:
             for root, values in cases:
                 print(json.dumps({"schema": json.dumps(root), "documents": list(map(json.dumps, values))}), file=file)
