@@ -118,24 +118,40 @@ Keeper is Shown {
 }
 
 pub fn Survey.report(self) -> Report {
+  // The keepers cover all that the documents do, and each has a goal that the others don't.
+  claim any chosen: Set<Int> {
+    are_exactly(result.keep, chosen)
+      and cover.covers_all(@earned, chosen)
+      and cover.has_no_spare(@earned, chosen)
+  }
+
   (covered, uncovered) = cover.split_by_coverage(@schema.rules.listed, @earned)
+  chosen = cover.choose(@earned, @samples.map(sample => sample.size))
   Report {
     valid_count: @samples.count(sample => sample.is_valid),
     invalid_count: @samples.count(sample => not sample.is_valid),
     covered: @schema.describe(covered),
     uncovered: @schema.describe(uncovered),
-    keep: @keepers(),
+    keep: @keepers(chosen),
   }
 }
 
-fn Survey.keepers(self) -> List<Keeper> {
-  chosen = cover.choose(@earned, @samples.map(sample => sample.size)).keys().sorted()
+// There's one keeper for each of these indexes, in ascending order.
+spec fn are_exactly(keep: [Keeper], indexes: Set<Int>) -> Bool {
+  (every index: Int {
+    indexes.has(index) == any kept in keep { kept.index == index }
+  }) and every i in 1..keep.size { keep[i - 1].index < keep[i].index }
+}
+
+fn Survey.keepers(self, chosen: Set<Int>) -> List<Keeper> {
+  claim are_exactly(result, chosen)
+
   var holder_counts = Map<Int, Int>()
   for index in chosen {
     for id in @earned[index] { holder_counts.increment(id) }
   }
 
-  chosen.map(index => Keeper {
+  chosen.keys().sorted().map(index => Keeper {
     index,
     name: @samples[index].name,
     is_valid: @samples[index].is_valid,
