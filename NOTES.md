@@ -13,3 +13,16 @@
 4. A goal is reported as uncovered exactly when no document earned it.
 5. The documents that I'm told to keep cover everything that the full set does.
 6. None of the documents that I'm told to keep can be dropped without losing a goal.
+
+## Other rules
+- A constraint that's broken in several places in one document, such as in two items of an array, is still one reason.
+- A subschema under `not` has no goals. One under `if` or `contains` has only those that a valid document earns, and earns them only where it matches. A `contains` credits its matches only if it has none to spare.
+- `contains` and its `minContains` are one constraint.
+- A definition that the root never leads to has no goals, and its rules aren't read.
+- Between two documents that would add as many goals, the search for keepers prefers the shorter, and then the earlier. Keepers are listed in the order in which they were added.
+- A path is a JSON Pointer after a `#`, with `~0` and `~1` escapes but no percent-encoding. Paths are sorted by their bytes.
+- A schema with no `$schema` is read as 2020-12, and may use the older spellings too. An unknown `$schema` is refused.
+- A schema is refused if it would apply itself to the same value without end, or if two of its parts have the same identifier.
+- A pattern is refused if it has an escape from another dialect, such as `\A`, or groups that are nested 200 deep.
+- 1.0 is an integer, even in draft 4. Half of a surrogate pair in a string is read as U+FFFD.
+- A schema or a document is refused if it repeats a name in an object, nests more than 500 deep, is 1 GiB or larger, or has an exponent that doesn't fit in 32 bits. So is a document that leads more than 4,096 subschemas deep.

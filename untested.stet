@@ -35,7 +35,7 @@ pub fn Schema.parse(source: [u8]) -> Schema fails BadSchema {
 }
 
 // Reads a schema whose files refer to each other. The root says what documents are judged against,
-// as in "order.json" or "api.json#/components/schemas/Pet". Each path begins with its file's name.
+// as in "order.json" or "shop.json#/$defs/order". Each path begins with its file's name.
 pub fn Schema.from_files(files: [SchemaFile], root: Str) -> Schema fails BadSchema {
   all = Catalog.new(files)
   top = all.root(root)

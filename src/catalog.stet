@@ -96,7 +96,7 @@ fn subschemas(node: Place) -> List<Place> {
 }
 
 // Finds the subschema that a caller names, as in "order.json" or
-// "api.json#/components/schemas/Pet".
+// "shop.json#/$defs/order".
 pub fn Catalog.root(self, reference: Str) -> Place {
   @find(origin, reference) else fail BadSchema { path: reference, reason: "there's nothing there" }
 }

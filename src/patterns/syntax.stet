@@ -26,7 +26,7 @@ const max_group_depth = 200
 pub fn parse(source: Str) -> Pattern {
   var input = scan.new(source)
   pattern = choice(edit input) catch TooDeep(_) {
-    fail BadPattern { reason: "its groups are nested more than {max_group_depth} deep" }
+    fail BadPattern { reason: "its groups are nested {max_group_depth} deep" }
   }
 
   if not input.is_at_end() { fail BadPattern { reason: "a ) has no (" } }
