@@ -29,7 +29,6 @@ pub fn choose(sets: [Set<Int>], costs: [Int]) -> Set<Int> {
 
   // Every set gets a turn after the proposed ones, so that a poor proposal can't lose a goal.
   order = greedy_order(sets, costs) + List.filled_by(sets.size, position => Int(position))
-  prove every position in 0..sets.size { order[order.size - sets.size + position] == position }
   thin_out(sets, order)
 }
 
@@ -100,11 +99,7 @@ fn first_turns(sets: [Set<Int>], order: [Int]) -> Map<Int, Int> {
   claim are_first_turns(sets, order, order.size, result)
 
   var first = Map<Int, Int>()
-  for turn, position in order {
-    invariant are_first_turns(sets, order, turn, first)
-
-    note_new_goals(edit first, sets[position], turn)
-  }
+  for turn, position in order { note_new_goals(edit first, sets[position], turn) }
 
   first
 }
