@@ -98,10 +98,8 @@ pub data Keeper { index: Int, name: Text, is_valid: Bool, needed_for: List<Goal>
 Report is Shown {
   fn text(self) -> Text {
     documents = (@valid_count + @invalid_count).with_noun("document", "documents")
-    var lines: List<Text> = [
-      "Covered {@covered.size} of {@covered.size + @uncovered.size} goals, with {documents} ({@invalid_count} invalid).",
-    ]
-
+    share = "{@covered.size} of {@covered.size + @uncovered.size} goals"
+    var lines: List<Text> = ["Covered {share}, with {documents} ({@invalid_count} invalid)."]
     if not @uncovered.is_empty() { lines.push("Uncovered:") }
     for missed in @uncovered { lines.push("  {missed}") }
     if not @keep.is_empty() { lines.push("Worth keeping:") }

@@ -32,7 +32,11 @@ test "an $id starts a new base, and an anchor names a subschema within one" {
       "$ref": "../b/money",
       "$defs": {
         "decoy": {"$anchor": "price"},
-        "money": {"$id": "/b/money", "$ref": "#price", "$defs": {"p": {"$anchor": "price", "minimum": 0}}}
+        "money": {
+          "$id": "/b/money",
+          "$ref": "#price",
+          "$defs": {"p": {"$anchor": "price", "minimum": 0}}
+        }
       }
     }
     `

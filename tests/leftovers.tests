@@ -33,13 +33,25 @@ test "a condition evaluates fields only if it's met" {
 }
 
 test "items are evaluated by a prefix or a contains" {
-  schema = `{"prefixItems": [true], "contains": {"type": "null"}, "unevaluatedItems": {"minimum": 1, "type": "number"}}`
+  schema = `
+    {
+      "prefixItems": [true],
+      "contains": {"type": "null"},
+      "unevaluatedItems": {"minimum": 1, "type": "number"}
+    }
+    `
   expect valid(schema, "[0, null, 1]") == ["#/unevaluatedItems/minimum reached"]
   expect invalid(schema, "[0, null, 0]") == ["#/unevaluatedItems/minimum broken"]
 }
 
 test "an inner one leaves nothing over, and doesn't see what's outside it" {
-  schema = `{"allOf": [{"unevaluatedItems": {"minimum": 1}}], "prefixItems": [true], "unevaluatedItems": false}`
+  schema = `
+    {
+      "allOf": [{"unevaluatedItems": {"minimum": 1}}],
+      "prefixItems": [true],
+      "unevaluatedItems": false
+    }
+    `
   expect valid(schema, "[2, 2]") == []
   expect invalid(schema, "[0]") == ["#/allOf/0/unevaluatedItems/minimum broken"]
 }
