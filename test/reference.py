@@ -94,7 +94,8 @@ def random_root(has_leftovers):
 
 
 def random_pattern(depth=2):
-    """With more depth, re can backtrack for many minutes on six characters."""
+    """Python's re can backtrack for minutes on six characters. That's common with more depth, and
+    even at this one it stalls seed 13."""
     def term():
         if rng.random() < 0.2:
             assertions = ["^", "$", r"\b", "(?<=a[ab])", "(?<!ab|1b)", "(?<=(a|b){2})"]
