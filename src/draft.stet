@@ -1,5 +1,6 @@
 // The versions of JSON Schema, and which keywords each one has.
 import ./place { Place }
+import ./value { Content }
 
 // A schema with no $schema is read as 2020-12, but may use the older drafts' spellings too.
 pub type Draft = draft4 | draft6 | draft7 | draft2019 | draft2020 | unstated
@@ -36,15 +37,39 @@ table lifetime(keyword: Str) -> (Draft, Draft) {
 }
 
 fn Draft.has(self, keyword: Str) -> Bool {
-  if self == :unstated { return keyword != "id" }
-
-  (first, last) = lifetime(keyword)
-  Int(first) <= Int(self) <= Int(last)
+  if self == :unstated { keyword != "id" } else { @is_within(lifetime(keyword)) }
 }
+
+fn Draft.is_within(self, span: (Draft, Draft)) -> Bool { Int(span.0) <= Int(self) <= Int(span.1) }
 
 // Returns the subschema with only the keywords that this draft's validators obey. Up to draft 7,
 // they ignore everything beside a $ref.
 pub fn Draft.in_effect(self, node: Place) -> Place {
   is_only_reference = self is :draft4 | :draft6 | :draft7 and node.value.get("$ref") is not none
   node.keeping(keyword => if is_only_reference { keyword == "$ref" } else { @has(keyword) })
+}
+
+// Some keywords changed their form from one draft to the next. Returns the first and last drafts
+// that allow this form.
+fn lifetime_of_form(keyword: Str, setting: Content) -> (Draft, Draft) {
+  match (keyword, setting) {
+    ("exclusiveMinimum" | "exclusiveMaximum", :boolean(_)) => (:draft4, :draft4)
+    ("exclusiveMinimum" | "exclusiveMaximum", :number(_)) => (:draft6, :draft2020)
+    ("items", :array(_)) => (:draft4, :draft2019)
+    ("$id", :string(id)) if id.cut('#').1 is some(name) and not name.is_empty() =>
+      (:draft6, :draft7)
+    else => (:draft4, :draft2020)
+  }
+}
+
+// Refuses a keyword that this draft has, in a form that only other drafts have. Validators disagree
+// on what that means, so any verdict would be a guess.
+pub fn Draft.check_forms(self, node: Place) {
+  if self == :unstated or node.value.content is not :object(_) { return }
+
+  for (keyword, place) in node.members() {
+    if not @is_within(lifetime_of_form(keyword, place.value.content)) {
+      fail place.refusal("this form belongs to another draft than the one that $schema names")
+    }
+  }
 }

@@ -52,6 +52,19 @@ fn endless_node(nodes: [Node]) -> NodeId? {
 
 // Returns a subschema's id. If it's new, its rules are read later.
 fn Reader.subschema(edit self, take place: Place) -> NodeId {
+  if place.value.content is :boolean(_) and @catalog.draft_at(place) == :draft4 {
+    fail place.refusal("expected an object, since true and false aren't schemas in draft 4")
+  }
+
+  @id_of(place)
+}
+
+// Even draft 4 allows true or false for additionalItems and additionalProperties.
+fn Reader.additional(edit self, node: Place, keyword: Str) -> NodeId? {
+  @id_of(try node.get(keyword))
+}
+
+fn Reader.id_of(edit self, take place: Place) -> NodeId {
   if @ids.get(place.path) is some(id) { return id }
 
   @ids[place.path] = @places.size
@@ -79,7 +92,10 @@ fn Reader.quoted_goal(edit self, place: Place, kind: Kind) -> GoalId {
 
 fn Reader.node(edit self, place: Place) -> Node {
   first_goal = @goals.size
-  rules = @rules(@catalog.draft_at(place).in_effect(place))
+  draft = @catalog.draft_at(place)
+  obeyed = draft.in_effect(place)
+  draft.check_forms(obeyed)
+  rules = @rules(obeyed)
   Node { rules, goals: List.filled_by(@goals.size - first_goal, offset => first_goal + offset) }
 }
 
@@ -261,7 +277,7 @@ fn Reader.fields(edit self, node: Place) -> Fields {
     }
   }
 
-  Fields { named, tags, patterned, additional: @subschema_at(node, "additionalProperties") }
+  Fields { named, tags, patterned, additional: @additional(node, "additionalProperties") }
 }
 
 fn Reader.presence(edit self, place: Place) -> Presence {
@@ -285,7 +301,7 @@ fn Reader.items(edit self, node: Place) -> Items {
   if node.get("items") is some(list)
       and list.value.content is :array(_)
       and node.get("prefixItems") is none {
-    return Items { prefix: @subschemas(list), rest: @subschema_at(node, "additionalItems") }
+    return Items { prefix: @subschemas(list), rest: @additional(node, "additionalItems") }
   }
 
   prefix = if node.get("prefixItems") is some(list) { @subschemas(list) } else { List<NodeId>() }

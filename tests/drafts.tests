@@ -1,7 +1,9 @@
 import ./helpers { goals, invalid, refused_at, valid }
 
 const draft4 = "http://json-schema.org/draft-04/schema#"
+const draft6 = "http://json-schema.org/draft-06/schema#"
 const draft7 = "http://json-schema.org/draft-07/schema#"
+const draft2019 = "https://json-schema.org/draft/2019-09/schema"
 const draft2020 = "https://json-schema.org/draft/2020-12/schema"
 
 fn under(draft: Str, members: Str) -> Text { "\{\"$schema\": \"{draft}\", {members}}" }
@@ -45,4 +47,48 @@ test "draft 4's ids" {
 
 test "a dialect that isn't known is refused" {
   expect refused_at(`{"$schema": "http://json-schema.org/draft-03/schema#"}`) == "#/$schema"
+}
+
+test "an exclusive limit is a flag in draft 4 alone, and a number in the others" {
+  (limit, exclusive) = each(("minimum", "exclusiveMinimum"), ("maximum", "exclusiveMaximum"))
+  flag = "\"{limit}\": 1, \"{exclusive}\": {each(true, false)}"
+  number = "\"{exclusive}\": 1"
+  later = each(draft6, draft7, draft2019, draft2020)
+  expect refused_at(under(later, flag)) == "#/{exclusive}"
+  expect refused_at(under(draft4, number)) == "#/{exclusive}"
+  expect refused_at(each(under(draft4, flag), under(later, number))) is none
+}
+
+test "2020-12 refuses the old spelling of a tuple, and doesn't obey half of it" {
+  pair = `"items": [{"minimum": 1}], "additionalItems": false`
+  expect refused_at(under(draft2020, pair)) == "#/items"
+  expect invalid(under(each(draft4, draft6, draft7, draft2019), pair), "[1, 2]")
+    == ["#/additionalItems broken"]
+}
+
+test "an $id names an anchor only in drafts 6 and 7" {
+  members = `"allOf": [{"$ref": "#low"}], "definitions": {"a": {"$id": "#low", "maximum": 1}}`
+  expect invalid(under(each(draft6, draft7), members), "2") == ["#/definitions/a/maximum broken"]
+  expect refused_at(under(each(draft2019, draft2020), members)) == "#/definitions/a/$id"
+  expect refused_at(under(draft2020, `"$id": "https://example.com/a#"`)) is none
+}
+
+test "draft 4 has true and false only for what's additional" {
+  expect refused_at(under(draft4, `"items": false`)) == "#/items"
+  expect refused_at(under(draft4, `"properties": {"additionalItems": true}`))
+    == "#/properties/additionalItems"
+  expect invalid(under(draft4, `"additionalProperties": false`), `{"a": 1}`)
+    == ["#/additionalProperties broken"]
+  expect invalid(under(draft6, `"items": false`), "[1]") == ["#/items broken"]
+}
+
+test "a form isn't refused where its keyword is ignored" {
+  members = `"$ref": "#/definitions/any", "exclusiveMinimum": true, "definitions": {"any": {}}`
+  expect valid(under(draft7, members), "0") == []
+}
+
+test "with no $schema, each form has the meaning that its own draft gives it" {
+  expect invalid(`{"minimum": 1, "exclusiveMinimum": true}`, "1")
+    == ["#/minimum broken", "#/minimum broken_at_limit"]
+  expect refused_at(`{"prefixItems": [true], "items": [true]}`) == "#/items"
 }
