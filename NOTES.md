@@ -21,7 +21,7 @@
 - A definition that the root never leads to has no goals, and its rules aren't read.
 - Between two documents that would add as many goals, the search for keepers prefers the shorter, and then the earlier. Keepers are listed in the order in which they were added.
 - A path is a JSON Pointer after a `#`, with `~0` and `~1` escapes but no percent-encoding. Paths are sorted by their bytes.
-- A schema with no `$schema` is read as 2020-12, and may use the older spellings too. An unknown `$schema` is refused.
+- A schema with no `$schema` is read as 2020-12, and may use the older spellings too. An unknown `$schema` is refused. One in a subschema holds inside it, even with no `$id` beside it.
 - A schema that declares a draft ignores the keywords that its draft doesn't have, as the standard says. It's refused if it gives one of its draft's keywords a form from another: `exclusiveMinimum` or `exclusiveMaximum` as a flag after draft 4 or as a number in it, `items` as a list in 2020-12, an `$id` with an anchor after draft 7, or `true` or `false` as a schema in draft 4, except for `additionalItems` and `additionalProperties`.
 - A schema is refused if it would apply itself to the same value without end, or if two of its parts have the same identifier.
 - A pattern is refused if it has an escape from another dialect, such as `\A`, or groups that are nested 200 deep.

@@ -10,25 +10,23 @@ pub data SchemaFile { name: Text, source: List<u8> }
 // A file's name is treated as a URL relative to this one. Nothing is ever fetched.
 const origin = "file:///"
 
-// `places` is indexed by URL, and `scopes` by path.
-pub type Catalog { places: Map<Text, Place>, scopes: Map<Text, Scope> }
-
-// A file or a subschema with an $id sets the draft inside it, and the URL that its references are
-// relative to.
-data Scope { base: Text, draft: Draft }
+// `files` is indexed by name, and `places` by URL. For the path of each file, and of each subschema
+// with an $id, `bases` has the URL that the references inside it are relative to.
+pub type Catalog { files: Map<Text, Place>, places: Map<Text, Place>, bases: Map<Text, Text> }
 
 pub fn Catalog.new(files: [SchemaFile]) -> Catalog {
-  var catalog = Catalog { places: Map(), scopes: Map() }
+  var catalog = Catalog { files: Map(), places: Map(), bases: Map() }
   for file in files {
     path = "{file.name}#"
     value = Value.parse(file.source) catch e { fail BadSchema { path, reason: e.reason } }
     top = Place { value, path }
-    if catalog.scopes.has(path) { fail top.refusal("two files have this name") }
+    if catalog.files.has(file.name) { fail top.refusal("two files have this name") }
     if file.name.has('#') { fail top.refusal("a file's name can't contain #") }
 
-    scope = Scope { base: resolve(origin, file.name, top), draft: draft.declared(top, :unstated) }
-    catalog.add_resource(scope, top)
-    catalog.add_names(top, scope)
+    base = resolve(origin, file.name, top)
+    catalog.add_resource(base, top)
+    catalog.add_names(top, base, :unstated)
+    catalog.files[file.name] = top
   }
 
   catalog
@@ -38,9 +36,9 @@ fn resolve(base: Str, reference: Str, site: Place) -> Text {
   url.resolve(base, reference) else fail site.refusal("{reference} isn't a valid URL")
 }
 
-fn Catalog.add_resource(edit self, scope: Scope, place: Place) {
-  @add_place(scope.base, place)
-  @scopes[place.path] = scope
+fn Catalog.add_resource(edit self, base: Str, place: Place) {
+  @add_place(base, place)
+  @bases[place.path] = base
 }
 
 fn Catalog.add_place(edit self, address: Str, place: Place) {
@@ -53,24 +51,24 @@ fn Catalog.add_place(edit self, address: Str, place: Place) {
 
 // Records each $id and $anchor in a subschema.
 // allow(may-not-terminate): each call goes into a part of a value, whose nesting is limited.
-fn Catalog.add_names(edit self, node: Place, take scope: Scope) {
-  own_draft = draft.declared(node, scope.draft)
+fn Catalog.add_names(edit self, node: Place, take base: Text, outer: Draft) {
+  own_draft = draft.declared(node, outer)
   obeyed = own_draft.in_effect(node)
   if (obeyed.get("$id") else obeyed.get("id")) is some(id) {
     (address, anchor) = id.string().cut('#')
     if not address.is_empty() {
-      scope = Scope { base: resolve(scope.base, address, id), draft: own_draft }
-      @add_resource(scope, node)
+      base = resolve(base, address, id)
+      @add_resource(base, node)
     }
 
-    if anchor is some(name) and not name.is_empty() { @add_place("{scope.base}#{name}", node) }
+    if anchor is some(name) and not name.is_empty() { @add_place("{base}#{name}", node) }
   }
 
   for keyword in ["$anchor", "$dynamicAnchor"] {
-    if obeyed.get(keyword) is some(anchor) { @add_place("{scope.base}#{anchor.string()}", node) }
+    if obeyed.get(keyword) is some(anchor) { @add_place("{base}#{anchor.string()}", node) }
   }
 
-  for inner in subschemas(node) { @add_names(inner, scope) }
+  for inner in subschemas(node) { @add_names(inner, base, own_draft) }
 }
 
 // How a keyword holds subschemas. An $id anywhere else, such as in an example, is only data.
@@ -104,7 +102,7 @@ pub fn Catalog.root(self, reference: Str) -> Place {
 // Finds what a $ref refers to.
 pub fn Catalog.target(self, site: Place) -> Place {
   reference = site.string()
-  @find(@scope_at(site.path).base, reference)
+  @find(@base_at(site.path), reference)
     else fail site.refusal("{reference} isn't in the files that were given")
 }
 
@@ -119,15 +117,31 @@ fn Catalog.find(self, base: Str, reference: Str) -> Place? {
   }
 }
 
-pub fn Catalog.draft_at(self, place: Place) -> Draft { @scope_at(place.path).draft }
+// Returns the draft that the nearest $schema names. A reference can lead anywhere in a file, so
+// this looks at every object on the way, and not just at those that `add_names` knows to be
+// subschemas.
+pub fn Catalog.draft_at(self, place: Place) -> Draft {
+  (file, pointer) = place.path.cut('#')
+  var enclosing = @files[file], found = draft.declared(enclosing, :unstated)
+  for step in (pointer else "").split('/').list()[1..] {
+    enclosing = enclosing.follow("/{step}") else panic("a place's path leads to it")
 
-fn Catalog.scope_at(self, path: Str) -> read Scope {
-  var enclosing = path
-  while not @scopes.has(enclosing) {
-    decreases enclosing.size
-
-    enclosing = enclosing[..enclosing.find_last('/') else panic("every file has a scope")]
+    // In `properties`, a $schema is only the name of a field, and then it holds a subschema.
+    if enclosing.value.get("$schema")?.content is some(:string(_)) {
+      found = draft.declared(enclosing, found)
+    }
   }
 
-  @scopes[enclosing]
+  found
+}
+
+fn Catalog.base_at(self, path: Str) -> Str {
+  var enclosing = path
+  while not @bases.has(enclosing) {
+    decreases enclosing.size
+
+    enclosing = enclosing[..enclosing.find_last('/') else panic("every file has a base")]
+  }
+
+  @bases[enclosing]
 }

@@ -58,3 +58,38 @@ test "a name has to mean one thing" {
   expect Schema.from_files(twice, "a.json") fails BadSchema { path: "a.json#", .. }
   expect Schema.from_files(twice[..1], "b.json") fails BadSchema { path: "b.json", .. }
 }
+
+const draft4 = `"$schema": "http://json-schema.org/draft-04/schema#"`
+const draft7 = `"$schema": "http://json-schema.org/draft-07/schema#"`
+
+test "each file is read in its own draft" {
+  files = [
+    file("new.json", `{"$ref": "old.json", "const": 2}`),
+    file("old.json", `{` + draft4 + `, "const": 1}`),
+  ]
+
+  schema = Schema.from_files(files, "new.json")
+  expect brief(schema.goals()) == ["new.json# accepted", "new.json#/const broken"]
+}
+
+test "a subschema is read in the draft that it declares, with an $id or without" {
+  id = each("", `"id": "old.json", `)
+  old_part = `{` + id + draft4 + `, "items": {"const": 1}}`
+  schema = `{` + draft7 + `, "allOf": [` + old_part + `], "items": {"const": 2}}`
+  expect invalid(schema, "[1]") == ["#/items/const broken"]
+  expect Schema.parse(schema).evaluate("[2]").is_valid
+}
+
+test "so is one in a part of a file that isn't a schema" {
+  pet = `{` + draft7 + `, "items": {"minimum": 1, "exclusiveMinimum": true}}`
+  api = file("api.json", `{"components": {"Pet": ` + pet + `}}`)
+  expect Schema.from_files(
+    [api],
+    each("api.json#/components/Pet", "api.json#/components/Pet/items"),
+  ) fails BadSchema { path: "api.json#/components/Pet/items/exclusiveMinimum", .. }
+}
+
+test "a field that's called $schema declares nothing" {
+  expect invalid(`{"properties": {"$schema": {"const": 1}}}`, `{"$schema": 2}`)
+    == ["#/properties/$schema/const broken"]
+}
