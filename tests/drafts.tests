@@ -1,3 +1,4 @@
+import untested { BadDocument, BadSchema }
 import ./helpers { goals, invalid, refused_at, valid }
 
 const draft4 = "http://json-schema.org/draft-04/schema#"
@@ -10,8 +11,60 @@ fn under(draft: Str, members: Str) -> Text { "\{\"$schema\": \"{draft}\", {membe
 
 test "up to draft 7, a reference hides what's beside it" {
   members = `"$ref": "#/definitions/any", "minimum": 1, "definitions": {"any": {}}`
-  expect valid(under(draft7, members), "0") == []
-  expect invalid(under(draft2020, members), "0") == ["#/minimum broken"]
+  expect valid(under(each(draft4, draft6, draft7), members), "0") == []
+  expect invalid(under(each(draft2019, draft2020), members), "0") == ["#/minimum broken"]
+}
+
+// Lists the drafts in which a schema with these members passes a test, as in "4 6 7".
+fn drafts_where(members: Str, holds: fn(Str) -> Bool fails BadSchema | BadDocument) -> Text {
+  drafts = [("4", draft4), ("6", draft6), ("7", draft7), ("2019", draft2019), ("2020", draft2020)]
+  drafts.filter(draft => holds(under(draft.1, members))).map(draft => draft.0).join(" ")
+}
+
+fn rejected_by(members: Str, document: Str) -> Text {
+  drafts_where(members, schema => valid(schema, document) is none)
+}
+
+// Each keyword that only some drafts have.
+test rejected_by {
+  `"const": 1`, "2"                                         => "6 7 2019 2020"
+  `"contains": {"enum": [1]}`, "[2]"                        => "6 7 2019 2020"
+  `"propertyNames": {"maxLength": 0}`, `{"a": 1}`           => "6 7 2019 2020"
+  `"if": {}, "then": {"not": {}}`, "1"                      => "7 2019 2020"
+  `"if": {"not": {}}, "else": {"not": {}}`, "1"             => "7 2019 2020"
+  `"dependencies": {"a": ["b"]}`, `{"a": 1}`                => "4 6 7"
+  `"dependencies": {"a": {"not": {}}}`, `{"a": 1}`          => "4 6 7"
+  `"dependentRequired": {"a": ["b"]}`, `{"a": 1}`           => "2019 2020"
+  `"dependentSchemas": {"a": {"not": {}}}`, `{"a": 1}`      => "2019 2020"
+  `"contains": {}, "minContains": 2`, "[1]"                 => "2019 2020"
+  `"contains": {}, "minContains": 0`, "[]"                  => "6 7"
+  `"contains": {}, "maxContains": 0`, "[1]"                 => "2019 2020"
+  `"unevaluatedItems": {"not": {}}`, "[1]"                  => "2019 2020"
+  `"unevaluatedProperties": {"not": {}}`, `{"a": 1}`        => "2019 2020"
+  `"contains": {}, "unevaluatedItems": {"not": {}}`, "[1]"  => "2019"
+  `"prefixItems": [{"not": {}}]`, "[1]"                     => "2020"
+  `"prefixItems": [{}], "items": {"not": {}}`, "[1]"        => "4 6 7 2019"
+  `"prefixItems": [{}], "additionalItems": false`, "[1, 2]" => ""
+  `"items": {}, "additionalItems": false`, "[1]"            => ""
+}
+
+test "in 2019-09, a tuple evaluates its items, and additionalItems the rest" {
+  closed = `"items": [{}], "unevaluatedItems": false`
+  expect valid(under(draft2019, closed), "[1]") == []
+  expect invalid(under(draft2019, closed), "[1, 2]") == ["#/unevaluatedItems broken"]
+  expect valid(under(draft2019, closed + `, "additionalItems": {}`), "[1, 2]") == []
+}
+
+fn found_by(keyword: Str, name: Str) -> Text {
+  members = "\"$ref\": \"{name}\", \"definitions\": \{\"a\": \{{keyword}}}"
+  drafts_where(members, schema => refused_at(schema) is none)
+}
+
+test found_by {
+  `"id": "a.json"`, "a.json"    => "4"
+  `"$id": "a.json"`, "a.json"   => "6 7 2019 2020"
+  `"$anchor": "a"`, "#a"        => "2019 2020"
+  `"$dynamicAnchor": "a"`, "#a" => "2020"
 }
 
 test "a keyword from another draft is ignored" {
