@@ -22,6 +22,10 @@ test "a field that breaks its own constraint isn't also a leftover" {
   expect invalid(closed, `{"id": 2, "card": "a"}`) == ["#/oneOf/0/properties/card/minLength broken"]
 }
 
+test "if no alternative matches, a field that any of them evaluates isn't a leftover" {
+  expect invalid(closed, `{"id": 2, "iban": 1}`) == ["#/oneOf/1/required/1 broken"]
+}
+
 test "a leftover that shows only once the fault is cured is still a second reason" {
   expect invalid(closed, `{"id": 2, "card": "a", "iban": 1}`) == []
 }
