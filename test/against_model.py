@@ -8,8 +8,8 @@ import model
 
 
 def check_document(root, value, is_valid, earned):
-    assert is_valid == model.accepts(root, "#", value), "the verdict differs"
-    expected = model.earned(root, value)
+    verdict, expected = model.evaluate(root, cases.ROOT, value)
+    assert is_valid == verdict, "the verdict differs"
     assert earned == expected, f"expected {sorted(expected)}"
 
 
@@ -28,13 +28,14 @@ def check_report(answer):
 
 
 kinds = set()
-for root, values, answer in cases.answered_cases():
+for files, values, answer in cases.answered_cases():
+    root = model.read(files)
     try:
         for value, (is_valid, earned) in zip(values, answer["evaluations"], strict=True):
             kinds |= {goal.split(" ")[1] for goal in earned}
             check_document(root, value, is_valid, set(earned))
         check_report(answer)
     except AssertionError:
-        print(f"schema: {json.dumps(root)}\nlast document: {json.dumps(value)}\nearned: {earned}")
+        print(f"schema: {json.dumps(files)}\nlast document: {json.dumps(value)}\nearned: {earned}")
         raise
 assert len(kinds) == 10, f"the random documents only earned {sorted(kinds)}"

@@ -5,15 +5,26 @@ import random
 import subprocess
 import sys
 import tempfile
+from collections import namedtuple
 
-seed, case_count = map(int, sys.argv[1:]) if sys.argv[1:] else (1, 1500)
+seed, case_count = map(int, sys.argv[1:]) if sys.argv[1:] else (1, 3000)
 rng = random.Random(seed)
+
+ROOT = "main#"
+Style = namedtuple("Style", "draft references has_leftovers")
 
 # There are few names and numbers, so that schemas and documents often meet.
 NAMES = ["a", "b", "c"]
 SCALARS = [None, True, 0, 1, 2, 3, 1.5, "", "a", "ab", "abc"]
 TYPES = ["null", "boolean", "integer", "number", "string", "array", "object"]
 LIMITS = ["minimum", "maximum", "exclusiveMinimum", "exclusiveMaximum"]
+DRAFTS = {
+    4: "http://json-schema.org/draft-04/schema#",
+    6: "http://json-schema.org/draft-06/schema#",
+    7: "http://json-schema.org/draft-07/schema#",
+    2019: "https://json-schema.org/draft/2019-09/schema",
+    2020: "https://json-schema.org/draft/2020-12/schema",
+}
 LEFTOVERS = ["unevaluatedItems", "unevaluatedProperties"]
 SIZES = ["Length", "Items", "Properties"]
 
@@ -31,16 +42,30 @@ def random_value(depth=2):
     return rng.choice(SCALARS)
 
 
-def random_schema(depth, references, has_leftovers):
-    """`references` has those that can be used here without making an endless loop."""
+def random_schema(depth, references, style):
+    """`references` has those that can be used here without making an endless loop. The keywords come
+    from every draft, whether the style's own has them or not, but only in forms that it allows."""
     if rng.random() < 0.08:
-        return rng.random() < 0.5
+        return rng.choice([{}, {"not": {}}] if style.draft == 4 else [True, False])
 
     def same():
-        return random_schema(depth - 1, references, has_leftovers)
+        return random_schema(depth - 1, references, style)
 
     def inner():
-        return random_schema(depth - 1, ["#", "#/$defs/x", "#/$defs/y"], has_leftovers)
+        return random_schema(depth - 1, style.references, style)
+
+    def additional():
+        return rng.choice([False, inner()])
+
+    def limit():
+        keyword, bound = rng.choice(LIMITS), rng.randint(0, 3)
+        if keyword.startswith("exclusive") and (style.draft == 4 or (not style.draft and rng.random() < 0.5)):
+            return {keyword.replace("exclusiveM", "m"): bound, keyword: rng.random() < 0.7}
+        return {keyword: bound}
+
+    def old_tuple():
+        is_list = style.draft != 2020 and rng.random() < 0.8
+        return {"items": [inner()] if is_list else inner(), "additionalItems": additional()}
 
     def tagged():
         return {"properties": {"a": {"const": rng.choice([0, 1, 2])}, "b": inner()}}
@@ -52,7 +77,7 @@ def random_schema(depth, references, has_leftovers):
                 return same()
             if keyword == "unevaluatedProperties":
                 return {"properties": {name: inner() for name in some(NAMES)}}
-            return rng.choice([{"prefixItems": [inner() for _ in some([1, 2])]}, {"contains": inner()}])
+            return rng.choice([{"prefixItems": [inner() for _ in some([1, 2])]}, {"contains": inner()}, old_tuple()])
 
         keyword = rng.choice(LEFTOVERS)
         parts = rng.choice([
@@ -60,13 +85,13 @@ def random_schema(depth, references, has_leftovers):
             {key: part() for key in ["if", *some(["then", "else", "not"])]},
             {"dependentSchemas": {"a": part()}},
         ])
-        return {**parts, keyword: rng.choice([False, inner()])}
+        return {**parts, keyword: additional()}
 
     makers = [
         lambda: {"type": rng.choice([rng.choice(TYPES), some(TYPES, 4)])},
         lambda: {"type": "object", "required": some(NAMES)},
         lambda: rng.choice([{"enum": some(SCALARS, 4)}, {"const": random_value(1)}]),
-        lambda: {rng.choice(LIMITS): rng.randint(0, 3)},
+        limit,
         lambda: {rng.choice(["min", "max"]) + rng.choice(SIZES): rng.randint(0, 2)},
         lambda: rng.choice([{"multipleOf": 2}, {"pattern": "b$"}, {"uniqueItems": True}]),
         lambda: rng.choice([{"required": some(NAMES)}, {"dependentRequired": {"a": ["b", "c"]}}]),
@@ -82,21 +107,43 @@ def random_schema(depth, references, has_leftovers):
             lambda: {rng.choice(["allOf", "anyOf", "oneOf"]): [same() for _ in range(rng.randint(1, 3))]},
             lambda: {rng.choice(["anyOf", "oneOf"]): [rng.choice([same, tagged])(), tagged()]},
             lambda: rng.choice([{"not": same()}, {"dependentSchemas": {"a": same()}}]),
+            lambda: rng.choice([old_tuple(), {"additionalProperties": additional()}]),
+            lambda: {"dependencies": {"a": rng.choice([["b", "c"], same()])}},
             lambda: {"if": same(), **{key: same() for key in ["then", "else"] if rng.random() < 0.7}},
         ]
-    if depth and has_leftovers:
-        makers += 8 * [lambda: {rng.choice(LEFTOVERS): rng.choice([False, inner()])}]
+    if depth and style.has_leftovers:
+        makers += 8 * [lambda: {rng.choice(LEFTOVERS): additional()}]
         makers += 8 * [closed]
-    return {key: value for make in some(makers, 3) for key, value in make().items()}
+    node = {key: value for make in some(makers, 3) for key, value in make().items()}
+    if not style.draft and isinstance(node.get("items"), list):
+        node.pop("prefixItems", None)  # With no draft to choose between two tuples, it would be refused.
+    return node
 
 
-def random_root(has_leftovers):
-    root = random_schema(3, ["#/$defs/x", "#/$defs/y"], has_leftovers)
-    definitions = {
-        "x": random_schema(2, ["#/$defs/y"], has_leftovers),
-        "y": random_schema(1, [], has_leftovers),
-    }
-    return {**root, "$defs": definitions} if isinstance(root, dict) else {"allOf": [root]}
+def random_file(depth, references, style, definitions=None):
+    top = random_schema(depth, references, style)
+    top = top if isinstance(top, dict) else {"allOf": [top]}
+    declaration = {"$schema": DRAFTS[style.draft]} if style.draft else {}
+    return {**top, **declaration, **({"$defs": definitions} if definitions else {})}
+
+
+def random_files():
+    """Returns a schema's files by name. A draft of None is one that isn't stated."""
+    def random_style(references):
+        draft = rng.choice([None, 4, 6, 7, 2019, 2019, 2020, 2020])
+        return Style(draft, references, has_leftovers=rng.random() < 0.35)
+
+    if rng.random() < 0.25:
+        references = [ROOT, "x#", "y#"]
+        return {
+            "main": random_file(3, references[1:], random_style(references)),
+            "x": random_file(2, references[2:], random_style(references)),
+            "y": random_file(1, [], random_style(references)),
+        }
+    references = ["#", "#/$defs/x", "#/$defs/y"]
+    style = random_style(references)
+    definitions = {"x": random_schema(2, references[2:], style), "y": random_schema(1, [], style)}
+    return {"main": random_file(3, references[1:], style, definitions)}
 
 
 def random_pattern(depth=2):
@@ -117,8 +164,10 @@ def run_package(cases):
     with tempfile.TemporaryDirectory() as work:
         subprocess.run(["stet", "build", "tools/driver/main.stet", "--dev", "-o", f"{work}/driver"], check=True)
         with open(f"{work}/cases", "w") as file:
-            for root, values in cases:
-                print(json.dumps({"schema": json.dumps(root), "documents": list(map(json.dumps, values))}), file=file)
+            for files, values in cases:
+                sources = [(name, json.dumps(top)) for name, top in files.items()]
+                case = {"files": sources, "root": ROOT, "documents": list(map(json.dumps, values))}
+                print(json.dumps(case), file=file)
         output = subprocess.run([f"{work}/driver", f"{work}/cases"], check=True, stdout=subprocess.PIPE).stdout
     return [json.loads(line) for line in output.splitlines()]
 
@@ -126,8 +175,10 @@ def run_package(cases):
 def answered_cases():
     """Returns each schema and its documents, with the package's answer."""
     cases = []
-    for number in range(case_count):
-        cases.append((random_root(has_leftovers=number % 4 == 0), [random_value() for _ in range(30)]))
+    for _ in range(case_count):
+        cases.append((random_files(), [random_value() for _ in range(30)]))
+    for _ in range(case_count // 2):
         texts = ["".join(rng.choices("aab1 ", k=rng.randint(0, 6))) for _ in range(10)]
-        cases.append(({"pattern": rng.choice(["{}", "^({})$"]).format(random_pattern())}, texts))
+        pattern = rng.choice(["{}", "^({})$"]).format(random_pattern())
+        cases.append(({"main": {"$schema": DRAFTS[2020], "pattern": pattern}}, texts))
     return [(*case, answer) for case, answer in zip(cases, run_package(cases), strict=True)]

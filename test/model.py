@@ -14,11 +14,72 @@ LIMITS = {
 SIZES = {"Length": str, "Items": list, "Properties": dict}
 TYPES = {"null": type(None), "boolean": bool, "integer": int, "string": str, "array": list, "object": dict}
 
+# The keywords that a draft ignores, by a part of its address.
+BEFORE_2019 = "dependentRequired dependentSchemas minContains maxContains unevaluatedItems unevaluatedProperties"
+IGNORED = {
+    "draft-04": f"prefixItems {BEFORE_2019} if then else const contains propertyNames".split(),
+    "draft-06": f"prefixItems {BEFORE_2019} if then else".split(),
+    "draft-07": f"prefixItems {BEFORE_2019}".split(),
+    "2019-09": ["prefixItems", "dependencies"],
+    "2020-12": ["additionalItems", "dependencies"],
+}
+BY_NAME = ["$defs", "properties", "patternProperties", "dependentSchemas", "dependencies"]
+DATA = ["const", "enum", "dependentRequired"]
+
+
+def draft_of(top):
+    return next((draft for draft in IGNORED if draft in top.get("$schema", "")), None)
+
+
+def obeyed(node, draft):
+    """Returns a schema, or a list of them, without what its draft ignores."""
+    if isinstance(node, list):
+        return [obeyed(item, draft) for item in node]
+    if not isinstance(node, dict):
+        return node
+    kept = {}
+    for keyword, setting in node.items():
+        is_hidden = "$ref" in node and draft in ("draft-04", "draft-06", "draft-07")
+        if keyword in IGNORED.get(draft, []) or (is_hidden and keyword not in ("$ref", "$defs", "$schema")):
+            continue
+        if keyword in BY_NAME:
+            kept[keyword] = {name: obeyed(inner, draft) for name, inner in setting.items()}
+        else:
+            kept[keyword] = setting if keyword in DATA else obeyed(setting, draft)
+    return kept
+
+
+def read(files):
+    """Returns the schema that the functions below take."""
+    return {f"{name}#": obeyed(top, draft_of(top)) for name, top in files.items()}
+
+
+def file_of(path):
+    return path.split("/")[0]
+
 
 def locate(root, path):
-    for step in path.split("/")[1:]:
+    for step in path.split("/"):
         root = root[int(step) if isinstance(root, list) else step]
     return root
+
+
+def dependents(node, kind):
+    """Yields the step to each dependency that's of this kind, and the name that it depends on."""
+    for keyword in ("dependentRequired", "dependentSchemas", "dependencies"):
+        for name, setting in node.get(keyword, {}).items():
+            if isinstance(setting, list) == (kind == "names"):
+                yield f"{keyword}/{name}", name
+
+
+def with_flags(node):
+    """Yields each keyword, what it means and its setting. In draft 4, a flag makes a limit exclusive."""
+    for keyword, setting in node.items():
+        exclusive = f"exclusiveM{keyword[1:]}"
+        if keyword in ("minimum", "maximum") and node.get(exclusive) is True:
+            yield keyword, exclusive, setting
+        elif not (keyword in LIMITS and isinstance(setting, bool)):
+            yield keyword, keyword, setting
 
 
 def accepts(root, path, value):
@@ -29,15 +90,14 @@ def applied_in_place(root, path, value):
     """Yields each subschema that has to accept the value itself."""
     node = locate(root, path)
     if "$ref" in node:
-        yield node["$ref"]
+        yield file_of(path) + node["$ref"][1:] if node["$ref"].startswith("#") else node["$ref"]
     yield from (f"{path}/allOf/{i}" for i in range(len(node.get("allOf", []))))
     if "if" in node:
         branch = "then" if accepts(root, f"{path}/if", value) else "else"
         if branch in node:
             yield f"{path}/{branch}"
-    for name in value if isinstance(value, dict) else []:
-        if name in node.get("dependentSchemas", {}):
-            yield f"{path}/dependentSchemas/{name}"
+    if isinstance(value, dict):
+        yield from (f"{path}/{step}" for step, name in dependents(node, "schema") if name in value)
 
 
 def applied_inside(root, path, value):
@@ -49,11 +109,12 @@ def applied_inside(root, path, value):
         if not steps and "additionalProperties" in node:
             steps = ["additionalProperties"]
         yield from ((f"{path}/{step}", name) for step in steps)
+    prefix, rest = ("items", "additionalItems") if isinstance(node.get("items"), list) else ("prefixItems", "items")
     for index in range(len(value)) if isinstance(value, list) else []:
-        if index < len(node.get("prefixItems", [])):
-            yield f"{path}/prefixItems/{index}", index
-        elif "items" in node:
-            yield f"{path}/items", index
+        if index < len(node.get(prefix, [])):
+            yield f"{path}/{prefix}/{index}", index
+        elif rest in node:
+            yield f"{path}/{rest}", index
 
 
 def keys_of(value):
@@ -73,7 +134,7 @@ def evaluated(root, path, value, is_owner=False):
     if keyword in node and not is_owner:
         return keys
     found = {key for _, key in applied_inside(root, path, value)}
-    if "contains" in node and isinstance(value, list):
+    if "contains" in node and isinstance(value, list) and draft_of(root[file_of(path)]) != "2019-09":
         found |= {index for index in keys if accepts(root, f"{path}/contains", value[index])}
     in_force = list(applied_in_place(root, path, value))
     if "if" in node and accepts(root, f"{path}/if", value):
@@ -141,6 +202,8 @@ def credit(root, path, value):
         return
     for subschema, inner in applied(root, path, value):
         yield from credit(root, subschema, inner)
+    for step, name in dependents(node, "schema") if isinstance(value, dict) else []:
+        yield f"{path}/{step} {'met' if name in value else 'unmet'}"
     for keyword, setting in node.items():
         here = f"{path}/{keyword}"
         if keyword in ("anyOf", "oneOf"):
@@ -156,8 +219,6 @@ def credit(root, path, value):
             is_met = accepts(root, here, value)
             yield f"{here} {'met' if is_met else 'unmet'}"
             yield from credit(root, here, value) if is_met else []
-        elif keyword == "dependentSchemas" and isinstance(value, dict):
-            yield from (f"{here}/{name} {'met' if name in value else 'unmet'}" for name in setting)
         elif keyword == "properties" and isinstance(value, dict):
             for name in set(setting) - set(node.get("required", [])):
                 yield f"{here}/{name} {'present' if name in value else 'absent'}"
@@ -183,7 +244,10 @@ def faults(root, path, value):
         return
     for subschema, inner in applied(root, path, value):
         yield from faults(root, subschema, inner)
-    for keyword, setting in node.items():
+    for step, present in dependents(node, "names") if isinstance(value, dict) else []:
+        names = locate(node, step) if present in value else []
+        yield from ({f"{path}/{step}/{i} broken"} for i, name in enumerate(names) if name not in value)
+    for keyword, meaning, setting in with_flags(node):
         here = f"{path}/{keyword}"
         if keyword in ("anyOf", "oneOf"):
             options, matched = alternatives(root, path, keyword, value)
@@ -195,15 +259,13 @@ def faults(root, path, value):
             yield {f"{here} broken"}
         elif keyword == "required" and isinstance(value, dict):
             yield from ({f"{here}/{i} broken"} for i, name in enumerate(setting) if name not in value)
-        elif keyword == "dependentRequired" and isinstance(value, dict) and "a" in value:
-            yield from ({f"{here}/a/{i} broken"} for i, name in enumerate(setting["a"]) if name not in value)
         elif keyword == "contains" and isinstance(value, list):
             count = len(contained(root, path, value))
             if count < node.get("minContains", 1):
                 yield {f"{path}/minContains broken" if "minContains" in node else f"{here} broken"}
             if count > node.get("maxContains", count):
                 yield {f"{path}/maxContains broken"}
-        elif breaks(value, keyword, setting):
+        elif breaks(value, meaning, setting):
             is_at_limit = keyword in LIMITS and value == setting
             yield {f"{here} broken"} | ({f"{here} broken_at_limit"} if is_at_limit else set())
 
@@ -222,6 +284,8 @@ def lifted(root, goal):
         key = int(key)
     if kind == "overlap":
         parent["allOf"] = parent.get("allOf", []) + [{"anyOf": parent.pop(key)}]
+    elif kind == "broken_at_limit" and key in ("minimum", "maximum"):
+        del parent[f"exclusiveM{key[1:]}"]
     elif kind == "broken_at_limit":
         parent["allOf"] = parent.get("allOf", []) + [{key.replace("exclusiveM", "m"): parent.pop(key)}]
     elif key in ("contains", "minContains"):
@@ -233,7 +297,8 @@ def lifted(root, goal):
     return root
 
 
-def earned(root, value):
-    if accepts(root, "#", value):
-        return {"# accepted", *credit(root, "#", value)}
-    return {goal for goal in common_reasons(root, "#", value) if accepts(lifted(root, goal), "#", value)}
+def evaluate(root, path, value):
+    """Returns a document's verdict, and the goals that it earns."""
+    if accepts(root, path, value):
+        return True, {f"{path} accepted", *credit(root, path, value)}
+    return False, {goal for goal in common_reasons(root, path, value) if accepts(lifted(root, goal), path, value)}

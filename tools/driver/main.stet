@@ -2,9 +2,9 @@
 // Answer for each.
 import io
 import json { Json }
-import untested { Goal, Schema, Survey }
+import untested { Goal, Schema, SchemaFile, Survey }
 
-data Case is Json { schema: Text, documents: List<Text> }
+data Case is Json { files: List<(Text, Text)>, root: Text, documents: List<Text> }
 
 data Answer is Json {
   goals: List<Text>,
@@ -17,7 +17,8 @@ data Answer is Json {
 fn brief(goals: [Goal]) -> List<Text> { goals.map(goal => "{goal.path} {goal.kind.name}") }
 
 fn answer(case: Case) -> Answer {
-  schema = Schema.parse(case.schema)
+  files = case.files.map(((name, source)) => SchemaFile { name, source: source.bytes })
+  schema = Schema.from_files(files, case.root)
   var survey = Survey.new(schema)
   for document in case.documents { survey.add("", document) }
 
