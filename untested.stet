@@ -43,12 +43,26 @@ pub fn Schema.from_files(files: [SchemaFile], root: Str) -> Schema fails BadSche
 }
 
 // Returns every goal. Like all the lists of goals here, it's sorted by path.
-pub fn Schema.goals(self) -> List<Goal> { @describe(@rules.listed) }
+pub fn Schema.goals(self) -> List<Goal> {
+  claim result.size == @rules.listed.size
+  claim every described: Goal {
+    result.has(described) == any id in @rules.listed { @is_goal(id, described) }
+  }
+
+  @describe(@rules.listed)
+}
 
 // One document's verdict, and the goals that affected it.
 pub data Evaluation { is_valid: Bool, earned: List<Goal> }
 
 pub fn Schema.evaluate(self, document: [u8]) -> Evaluation fails BadDocument {
+  claim fails == (@judge(document) fails)
+  claim if succeeds and @judge(document) returns judged {
+    result.is_valid == judged.is_accepted and every described: Goal {
+      result.earned.has(described) == any id in judged.goals { @is_goal(id, described) }
+    }
+  }
+
   judged = @judge(document)
   Evaluation { is_valid: judged.is_accepted, earned: @describe(judged.goals.keys()) }
 }
@@ -63,23 +77,57 @@ fn Schema.judge(self, document: [u8]) -> Outcome {
 }
 
 fn Schema.describe(self, ids: [Int]) -> List<Goal> {
+  claim result.size == ids.size
+  claim every described: Goal {
+    result.has(described) == any id in ids { @is_goal(id, described) }
+  }
+
   ids.map(id => @rules.goals[id]).sorted_by(described => (described.path[..], Int(described.kind)))
 }
+
+spec fn Schema.is_goal(self, id: Int, described: Goal) -> Bool { @rules.goals.get(id) == described }
 
 // Collects what a set of documents earns. It doesn't keep their text.
 pub type Survey { schema: Schema, samples: List<Sample>, earned: List<Set<Int>> }
   where earned.size == samples.size
+  // What's recorded of each document is just what the schema makes of it.
+  claim every index, sample in @samples {
+    sample.document.size <= Size.max_items()
+      and @schema.judge(sample.document) returns judged
+      and sample.is_valid == judged.is_accepted
+      and identical(@earned[index], judged.goals)
+  }
 
-type Sample { name: Text, size: Int, is_valid: Bool }
+type Sample { name: Text, size: Int, is_valid: Bool, document: ProofOnly<List<u8>> }
 
-pub fn Survey.new(take schema: Schema) -> Survey { Survey { schema, samples: [], earned: [] } }
+pub fn Survey.new(take schema: Schema) -> Survey {
+  claim identical(result.schema, old schema) and result.samples.is_empty()
+
+  Survey { schema, samples: [], earned: [] }
+}
 
 // Adds a document, which may be valid or invalid. The name is only used in the report.
 pub fn Survey.add(edit self, name: Str, document: [u8]) fails BadDocument {
+  claim fails == (@schema.judge(document) fails)
   claim if fails { identical(self, old self) }
 
+  // The document goes after the earlier ones, which stay as they were.
+  claim identical(@schema, old @schema)
+  claim if succeeds {
+    @samples.last() is some(added)
+      and added.name == name
+      and added.document == document
+      and identical(@samples, old @samples + [added])
+  }
+
   judged = @schema.judge(document)
-  @samples.push(Sample { name, size: document.size, is_valid: judged.is_accepted })
+  @samples.push(Sample {
+    name,
+    size: document.size,
+    is_valid: judged.is_accepted,
+    document: proof_only(document),
+  })
+
   @earned.push(judged.goals)
 }
 
@@ -116,11 +164,27 @@ Keeper is Shown {
 }
 
 pub fn Survey.report(self) -> Report {
+  claim result.valid_count == @samples.count(sample => sample.is_valid)
+  claim result.valid_count + result.invalid_count == @samples.size
+
+  // Each of the schema's goals is covered if some document earned it, and otherwise uncovered.
+  claim result.covered.size + result.uncovered.size == @schema.rules.listed.size
+  claim every described: Goal {
+    result.covered.has(described)
+      == any id in @schema.rules.listed { @schema.is_goal(id, described) and @was_earned(id) }
+  }
+
+  claim every described: Goal {
+    result.uncovered.has(described)
+      == any id in @schema.rules.listed { @schema.is_goal(id, described) and not @was_earned(id) }
+  }
+
   // The keepers cover all that the documents do, and each has a goal that the others don't.
   claim any chosen: Set<Int> {
     are_exactly(result.keep, chosen)
       and cover.covers_all(@earned, chosen)
       and cover.has_no_spare(@earned, chosen)
+      and every kept in result.keep { @is_described_by(kept, chosen) }
   }
 
   (covered, uncovered) = cover.split_by_coverage(@schema.rules.listed, @earned)
@@ -134,6 +198,23 @@ pub fn Survey.report(self) -> Report {
   }
 }
 
+spec fn Survey.was_earned(self, id: Int) -> Bool {
+  any goals in @earned { goals.has(id) }
+}
+
+// The keeper has its document's name and verdict, and is needed for just the goals that no other
+// chosen document earned.
+spec fn Survey.is_described_by(self, kept: Keeper, chosen: Set<Int>) -> Bool {
+  @samples.get(kept.index) is some(sample)
+    and kept.name == sample.name
+    and kept.is_valid == sample.is_valid
+    and every described: Goal {
+      kept.needed_for.has(described) == any id: Int {
+        @schema.is_goal(id, described) and cover.is_only_holder(@earned, chosen, kept.index, id)
+      }
+    }
+}
+
 // There's one keeper for each of these indexes, in ascending order.
 spec fn are_exactly(keep: [Keeper], indexes: Set<Int>) -> Bool {
   (every index: Int {
@@ -143,16 +224,26 @@ spec fn are_exactly(keep: [Keeper], indexes: Set<Int>) -> Bool {
 
 fn Survey.keepers(self, chosen: Set<Int>) -> List<Keeper> {
   claim are_exactly(result, chosen)
+  claim every kept in result { @is_described_by(kept, chosen) }
 
-  var holder_counts = Map<Int, Int>()
-  for index in chosen {
-    for id in @earned[index] { holder_counts.increment(id) }
+  shared = cover.shared_goals(@earned, chosen)
+  chosen.keys().sorted().map(index => @keeper(index, shared))
+}
+
+fn Survey.keeper(self, index: Int, shared: Set<Int>) -> Keeper {
+  claim result.index == index
+    and @samples.get(index) is some(sample)
+    and result.name == sample.name
+    and result.is_valid == sample.is_valid
+  claim every described: Goal {
+    result.needed_for.has(described)
+      == any id in @earned[index] { @schema.is_goal(id, described) and not shared.has(id) }
   }
 
-  chosen.keys().sorted().map(index => Keeper {
+  Keeper {
     index,
     name: @samples[index].name,
     is_valid: @samples[index].is_valid,
-    needed_for: @schema.describe(@earned[index].keys().filter(id => holder_counts.get(id) == 1)),
-  })
+    needed_for: @schema.describe(@earned[index].keys().filter(id => not shared.has(id))),
+  }
 }

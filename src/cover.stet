@@ -6,6 +6,7 @@
 
 // Returns the goals that are in some set, and those that are in none.
 pub fn split_by_coverage(goals: [Int], sets: [Set<Int>]) -> (List<Int>, List<Int>) {
+  claim result.0.size + result.1.size == goals.size
   claim every goal: Int {
     result.0.has(goal) == (goals.has(goal) and any set in sets { set.has(goal) })
   }
@@ -32,6 +33,43 @@ pub fn choose(sets: [Set<Int>], costs: [Int]) -> Set<Int> {
   thin_out(sets, order)
 }
 
+// Returns the goals that more than one of the chosen sets holds.
+pub fn shared_goals(sets: [Set<Int>], chosen: Set<Int>) -> Set<Int> {
+  claim every kept in chosen {
+    every goal: Int {
+      is_only_holder(sets, chosen, kept, goal) == (holds(sets, kept, goal) and not result.has(goal))
+    }
+  }
+
+  var seen = Set<Int>(), shared = Set<Int>()
+  for kept in chosen {
+    invariant every goal in shared { seen.has(goal) }
+    invariant every goal: Int {
+      seen.has(goal) == any done in chosen { not _rest.has(done) and holds(sets, done, goal) }
+    }
+
+    invariant every done in chosen {
+      every goal: Int {
+        if not _rest.has(done) and holds(sets, done, goal) {
+          shared.has(goal) == any other in chosen {
+            other != done and not _rest.has(other) and holds(sets, other, goal)
+          }
+        }
+      }
+    }
+
+    spec earlier = shared
+    shared.add_all(sets[kept].intersection(seen))
+    prove every goal: Int {
+      shared.has(goal) == (earlier.has(goal) or (holds(sets, kept, goal) and seen.has(goal)))
+    }
+
+    seen.add_all(sets[kept])
+  }
+
+  shared
+}
+
 // Whatever is in any set is also in a chosen one.
 pub spec fn covers_all(sets: [Set<Int>], chosen: Set<Int>) -> Bool {
   every position in 0..sets.size {
@@ -56,7 +94,7 @@ spec fn is_covered(sets: [Set<Int>], chosen: Set<Int>, goal: Int) -> Bool {
   any kept in chosen { holds(sets, kept, goal) }
 }
 
-spec fn is_only_holder(sets: [Set<Int>], chosen: Set<Int>, kept: Int, goal: Int) -> Bool {
+pub spec fn is_only_holder(sets: [Set<Int>], chosen: Set<Int>, kept: Int, goal: Int) -> Bool {
   holds(sets, kept, goal)
     and every other in chosen { other == kept or not holds(sets, other, goal) }
 }
