@@ -20,36 +20,142 @@ pub type Content =
 pub data Member { name: Text, value: Value }
 pub data Unreadable { reason: Text }
 
+// A whole text, in which no two values or names have the same id. The evaluator relies on that to
+// remember its answers by id.
+pub type Document { pub readonly root: Value, pub readonly parts: ProofOnly<Parts> }
+  claim @parts.has(@root) and @parts.is_closed()
+
+// Some of a text's values and names.
+pub spec data Parts { by_id: SpecMap<Int, Value> }
+
+pub spec fn Parts.has(self, value: Value) -> Bool {
+  @by_id.get(value.id) is some(known) and identical(known, value)
+}
+
+pub spec fn Parts.has_member(self, member: Member) -> Bool {
+  @has(member.value)
+    and @by_id.get(-member.value.id) is some(name)
+    and name.id == -member.value.id
+    and identical(name.content, :string(member.name))
+}
+
+pub spec fn Parts.has_contents_of(self, value: Value) -> Bool {
+  match value.content {
+    :array(items) => every item in items { @has(item) }
+    :object(members) => every member in members { @has_member(member) }
+    :null | :boolean(_) | :number(_) | :string(_) => true
+  }
+}
+
+pub spec fn Parts.is_closed(self) -> Bool {
+  every value: Value {
+    if @has(value) { @has_contents_of(value) }
+  }
+}
+
 // An object that repeats a name is refused, since validators disagree on which value counts.
-pub fn Value.parse(source: [u8]) -> Value {
+pub fn Document.parse(source: [u8]) -> Document {
   parsed = json.parse_with(source, json.Options { max_depth: max_nesting }) catch e {
     fail Unreadable { reason: "{e}" }
   }
 
-  var next_id = 0
-  convert(parsed.root(), edit next_id)
+  var converter = Converter {
+    next_id: 0,
+    parts: proof_only(Parts { by_id: SpecMap<Int, Value>() }),
+  }
+
+  root = converter.value(parsed.root())
+  Document { root, parts: converter.parts }
+}
+
+pub fn Value.parse(source: [u8]) -> Value { Document.parse(source).root }
+
+type Converter { next_id: Int, parts: ProofOnly<Parts> }
+  claim @next_id >= 0 and @parts.is_closed()
+  claim every id: Int {
+    if @parts.by_id.has(id) { -@next_id < id < @next_id }
+  }
+
+// Nothing has changed for the ids that were given out earlier, or for their names.
+spec fn Converter.follows(self, earlier: Converter) -> Bool {
+  @next_id >= earlier.next_id and every id: Int {
+    if -earlier.next_id < id < earlier.next_id {
+      identical(@parts.by_id.get(id), earlier.parts.by_id.get(id))
+    }
+  }
 }
 
 // allow(may-not-terminate): each call goes one level into a text whose nesting the parser limited.
-fn convert(node: json.Node, edit next_id: Int) -> Value {
-  id = next_id
-  next_id += 1
+fn Converter.value(edit self, node: json.Node) -> Value {
+  claim if succeeds {
+    @follows(old self)
+      and result.id == old @next_id
+      and @parts.has(result)
+      and (result.id == 0 or not @parts.by_id.has(-result.id))
+  }
+
+  id = @next_id
+  @next_id += 1
   content: Content = match node.value() {
     :null => :null
     :bool(truth) => :boolean(truth)
     :number(text) => :number(read_number(text))
     :text(text) => :string(text)
-    :list(items) => :array(Frozen.of(items.map(item => convert(item, edit next_id))))
-    :object(entries) => {
-      var members =
-        entries.map(entry => Member { name: entry.name, value: convert(entry.value, edit next_id) })
-      members.sort_with((a, b) => a.name < b.name)
-      :object(Frozen.of(members))
-    }
+    :list(items) => :array(Frozen.of(@items(items)))
+    :object(entries) => :object(Frozen.of(@members(entries)))
     :missing | :raw => panic("the whole text was parsed")
   }
 
-  Value { id, content }
+  value = Value { id, content }
+  prove @parts.has_contents_of(value)
+  proof adding_keeps_closed(@parts, value)
+  @parts = proof_only(@parts.including(value))
+  value
+}
+
+fn Converter.items(edit self, nodes: json.Items) -> List<Value> {
+  claim if succeeds {
+    @follows(old self) and every item in result { @parts.has(item) }
+  }
+
+  var items = List<Value>()
+  for node in nodes {
+    invariant @follows(old self) and every item in items { @parts.has(item) }
+
+    items.push(@value(node))
+  }
+
+  items
+}
+
+fn Converter.members(edit self, entries: json.Members) -> List<Member> {
+  proved require @next_id > 0
+  claim if succeeds {
+    @follows(old self) and every member in result { @parts.has_member(member) }
+  }
+
+  var members = List<Member>()
+  for entry in entries {
+    invariant @follows(old self) and every member in members { @parts.has_member(member) }
+
+    member = Member { name: entry.name, value: @value(entry.value) }
+    spec name = Value { id: -member.value.id, content: :string(member.name) }
+    proof adding_keeps_closed(@parts, name)
+    @parts = proof_only(@parts.including(name))
+    members.push(member)
+  }
+
+  members.sort_with((a, b) => a.name < b.name)
+  members
+}
+
+spec fn Parts.including(self, value: Value) -> Parts {
+  Parts { by_id: @by_id.with_entry(value.id, value) }
+}
+
+proof fn adding_keeps_closed(parts: Parts, value: Value) {
+  require parts.is_closed(), parts.has_contents_of(value), not parts.by_id.has(value.id)
+  claim parts.including(value).is_closed()
 }
 
 fn read_number(text: Str) -> Number {
