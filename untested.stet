@@ -11,7 +11,7 @@ import ./src/outcome { Outcome }
 import ./src/place
 import ./src/reader
 import ./src/schema as model
-import ./src/value { Value }
+import ./src/value { Document }
 
 pub type Goal = goal.Goal
 pub type Kind = goal.Kind
@@ -68,8 +68,8 @@ pub fn Schema.evaluate(self, document: [u8]) -> Evaluation fails BadDocument {
 }
 
 fn Schema.judge(self, document: [u8]) -> Outcome {
-  root = Value.parse(document) catch e { fail BadDocument { reason: e.reason } }
-  evaluator.evaluate(@rules, root) catch TooDeep(_) {
+  parsed = Document.parse(document) catch e { fail BadDocument { reason: e.reason } }
+  evaluator.evaluate(@rules, parsed) catch TooDeep(_) {
     fail BadDocument {
       reason: "it leads more than {evaluator.max_nested_subschemas} subschemas deep",
     }

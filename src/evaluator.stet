@@ -1,33 +1,93 @@
 // Judges a document against a schema, and finds the goals that its verdict rests on.
-part leftovers
+part agreement, leftovers
 
+import ./meaning { Depth, Reading, Terms }
 import ./outcome { Outcome, accepted, rejected }
 import ./patterns/matching
 import ./schema { Alternatives, Branch, Conditional, Contains, Fields, GoalId, Items, Limit }
 import ./schema { Leftovers, NodeId, Required, Rule, Schema, SizeLimit, Types, Values }
-import ./value { Member, Value, find_member }
+import ./value { Document, Member, Parts, Value, are_unique, find_member, name_of }
 
-pub fn evaluate(rules: Schema, document: Value) -> Outcome {
+pub fn evaluate(rules: Schema, document: Document) -> Outcome {
+  claim if succeeds { result.is_accepted == meaning.is_valid(rules, document.root) }
+
+  // A rejected document earns its sole reasons, and nothing else.
+  claim if succeeds and not result.is_accepted {
+    every goal: GoalId {
+      result.goals.has(goal) == meaning.is_sole_reason(rules, document.root, goal)
+    }
+  }
+
   verdict = judge(rules, document, :verdict)
   if verdict.is_accepted { return verdict.earning(rules.accepted) }
 
   // One fault can hide another. With it cured, a oneOf may turn out to match twice. So each reason
   // is confirmed by judging the document again without that constraint.
+  var confirmed = List<GoalId>()
   reasons = judge(rules, document, :reasons).goals.keys()
-  rejected(reasons.filter(reason => judge(rules, document, :verdict_without(reason)).is_accepted))
+  for at, reason in reasons {
+    invariant every goal: GoalId {
+      confirmed.has(goal)
+        == (reasons[..at].has(goal) and Terms { rules, deleted: goal }.accepts(document.root))
+    }
+
+    if judge(rules, document, :verdict_without(reason)).is_accepted { confirmed.push(reason) }
+  }
+
+  rejected(confirmed)
 }
 
 // Only a search for reasons has to look past a subschema's first failure. The others give none, so
 // their rejections are settled at once, which saves a lot where there are many alternatives.
 type Purpose = verdict | reasons | verdict_without(GoalId)
 
-fn judge(rules: Schema, document: Value, purpose: Purpose) -> Outcome {
-  var run = Run { schema: rules, purpose }
-  run.node(schema.root, document)
+fn judge(rules: Schema, document: Document, purpose: Purpose) -> Outcome {
+  spec terms = Terms { rules, deleted: purpose.deleted() }
+
+  claim if succeeds { result.is_accepted == terms.accepts(document.root) }
+  claim if succeeds and purpose == :reasons and not result.is_accepted {
+    every goal: GoalId {
+      result.goals.has(goal) == Terms { rules, excused: goal }.accepts(document.root)
+    }
+  }
+
+  var run = Run {
+    schema: rules,
+    purpose,
+    parts: document.parts,
+    depth: proof_only(Depth { levels: 0 }),
+  }
+
+  found = run.node(schema.root, document.root)
+  proof verdict_is_final(terms, document.root, run.depth, found.is_accepted)
+  proof if purpose == :reasons and not found.is_accepted {
+    reasons_are_final(rules, document.root, run.depth, found)
+  }
+
+  found
 }
 
 // One pass over one document.
-type Run { schema: read Schema, purpose: Purpose, remembered: Map<(NodeId, Int), Outcome> = Map() }
+type Run {
+  schema: read Schema,
+  purpose: Purpose,
+  remembered: Map<(NodeId, Int), Outcome> = Map(),
+  parts: ProofOnly<Parts>,
+  depth: ProofOnly<Depth>,  // A reading that goes this deep agrees with every answer so far.
+}
+  claim every method { @continues(old self) }
+  claim @depth.levels >= 0 and @parts.is_closed()
+  claim every node: NodeId {
+    every value: Value {
+      if @parts.has(value) and @remembered.get((node, value.id)) is some(known) {
+        every reading: Reading {
+          if suits(reading, @schema, @purpose, @depth) {
+            is_pass(known, reading) == reading.passes(node, value)
+          }
+        }
+      }
+    }
+  }
 
 // References can chain subschemas without end, so this keeps a run within the stack.
 pub const max_nested_subschemas = 4_096
@@ -35,17 +95,37 @@ pub const max_nested_subschemas = 4_096
 // allow(deep-input): a document may nest 500 deep, and a test runs all the way to this limit.
 fn Run.node(edit self, node: NodeId, value: Value) -> Outcome {
   max_depth max_nested_subschemas
+  proved require @parts.has(value)
+  claim if succeeds { @is_verdict(result, reading => reading.passes(node, value)) }
 
   var total = accepted()
-  for rule in @schema.nodes[node].rules {
+  for at, rule in @schema.nodes[node].rules {
+    invariant @continues(old self)
+    invariant @is_verdict(total, reading => every done in 0..at {
+      reading.satisfies(reading.rules_of(node)[done], value)
+    })
+
     total.join(@rule(rule, value))
     if total.is_settled() { break }
   }
+
+  prove @is_verdict(total, reading => every rule in reading.rules_of(node) {
+    reading.satisfies(rule, value)
+  })
+
+  spec inside = @depth
+  @depth = proof_only(Depth { levels: @depth.levels + 1 })
+  prove @holds(reading => suits(reading.deeper(), @schema, @purpose, inside))
 
   total
 }
 
 fn Run.rule(edit self, rule: Rule, value: Value) -> Outcome {
+  proved require @parts.has(value)
+  claim if succeeds {
+    @is_verdict(result, reading => reading.satisfies(rule, value))
+  }
+
   match (rule, value.content) {
     (:nothing(broken), _) => @reject([broken])
     (:types(types), _) => @types(types, value)
@@ -134,20 +214,58 @@ fn Run.required(self, required: Required, members: [Member]) -> Outcome {
 }
 
 fn Run.fields(edit self, fields: Fields, members: [Member]) -> Outcome {
+  proved require every member in members { @parts.has_member(member) }
+  claim if succeeds {
+    @is_verdict(result, reading => reading.passes_fields(fields, members))
+  }
+
   // This is only a shortcut, which turns away most of the objects that another alternative is for.
   for name in fields.tags {
     at = find_member(members, name) else continue
     tag = @node(fields.named[name].node, members[at].value)
+    prove fields.applies_to(members[at].name, fields.named[name].node)
+    prove @holds(reading => if reading.passes_fields(fields, members) { is_pass(tag, reading) })
+
     if tag.is_settled() { return tag }
   }
 
   var total = accepted()
-  for member in members {
-    for node in fields.subschemas_for(member.name) { total.join(@node(node, member.value)) }
+  for at, member in members {
+    invariant @continues(old self)
+    invariant @is_verdict(total, reading => every done in 0..at {
+      reading.passes_field(fields, members[done])
+    })
+
+    spec earlier = total
+    nodes = fields.subschemas_for(member.name)
+    for turn, node in nodes {
+      invariant @is_verdict(earlier, reading => every done in 0..at {
+        reading.passes_field(fields, members[done])
+      })
+
+      invariant @continues(old self)
+      invariant @is_verdict(
+        total,
+        reading => (is_pass(earlier, reading)
+          and every done in 0..turn { reading.passes(nodes[done], member.value) }),
+      )
+
+      total.join(@node(node, member.value))
+    }
+
+    prove @holds(
+      reading => reading.passes_field(fields, member)
+        == every turn in 0..nodes.size { reading.passes(nodes[turn], member.value) }
+    )
+
+    prove @holds(reading => if reading.passes_fields(fields, members) { is_pass(total, reading) })
+
     if total.is_settled() { return total }
   }
 
   for name, field in fields.named {
+    invariant @is_verdict(total, reading => reading.passes_fields(fields, members))
+
     presence = field.presence else continue
     is_present = find_member(members, name) is not none
     total = total.earning(if is_present { presence.present } else { presence.absent })
@@ -157,12 +275,32 @@ fn Run.fields(edit self, fields: Fields, members: [Member]) -> Outcome {
 }
 
 fn Run.field_names(edit self, node: NodeId, members: [Member]) -> Outcome {
+  proved require every member in members { @parts.has_member(member) }
+  claim if succeeds {
+    @is_verdict(result, reading => every member in members {
+      reading.passes(node, name_of(member))
+    })
+  }
+
   var total = accepted()
-  for member in members { total.join(@node(node, member.name_as_value())) }
+  for at, member in members {
+    invariant @continues(old self)
+    invariant @is_verdict(total, reading => every done in 0..at {
+      reading.passes(node, name_of(members[done]))
+    })
+
+    total.join(@node(node, member.name_as_value()))
+  }
+
   total
 }
 
 fn Run.items(edit self, rule: Items, items: [Value]) -> Outcome {
+  proved require every item in items { @parts.has(item) }
+  claim if succeeds {
+    @is_verdict(result, reading => reading.passes_items(rule, items))
+  }
+
   var total = accepted()
   for index, item in items {
     node = rule.prefix.get(index) else rule.rest else break
@@ -173,11 +311,12 @@ fn Run.items(edit self, rule: Items, items: [Value]) -> Outcome {
   total
 }
 
-fn are_unique(items: [Value]) -> Bool { Set.of(items.map(item => item.json())).size == items.size }
-
 // Remembers its answer. If each alternative of a recursive schema judged the same contents anew,
 // the time would double with each level of the document.
 fn Run.node_once(edit self, node: NodeId, value: Value) -> Outcome {
+  proved require @parts.has(value)
+  claim if succeeds { @is_verdict(result, reading => reading.passes(node, value)) }
+
   if @remembered.get((node, value.id)) is some(known) { return known }
 
   found = @node(node, value)
@@ -186,7 +325,30 @@ fn Run.node_once(edit self, node: NodeId, value: Value) -> Outcome {
 }
 
 fn Run.alternatives(edit self, alternatives: Alternatives, value: Value) -> Outcome {
-  outcomes = alternatives.options.map(option => @node(option.node, value).earning(option.chosen))
+  proved require @parts.has(value)
+  claim if succeeds {
+    @is_verdict(result, reading => reading.satisfies_one(alternatives, value))
+  }
+
+  var outcomes = List<Outcome>()
+  outcomes.reserve(alternatives.options.size)
+  for at, option in alternatives.options {
+    invariant outcomes.size == at
+    invariant @continues(old self)
+    invariant @holds(reading => every done in 0..at {
+      is_pass(outcomes[done], reading) == reading.passes(alternatives.options[done].node, value)
+    })
+
+    outcomes.push(@node(option.node, value).earning(option.chosen))
+  }
+
+  prove @holds(
+    reading => @answers(reading.strictly()) and every at, option in alternatives.options {
+      outcomes[at].is_accepted == reading.matches(option.node, value)
+    }
+  )
+
+  proof several_accepted(outcomes)
   if alternatives.overlap is some(overlap) and outcomes.count(tried => tried.is_accepted) > 1 {
     return @reject([overlap])
   }
@@ -195,6 +357,11 @@ fn Run.alternatives(edit self, alternatives: Alternatives, value: Value) -> Outc
 }
 
 fn Run.conditional(edit self, conditional: Conditional, value: Value) -> Outcome {
+  proved require @parts.has(value)
+  claim if succeeds {
+    @is_verdict(result, reading => reading.satisfies_conditional(conditional, value))
+  }
+
   match conditional.condition {
     :matches(node) => {
       var condition = @node(node, value)
@@ -211,13 +378,46 @@ fn Run.conditional(edit self, conditional: Conditional, value: Value) -> Outcome
 }
 
 fn Run.branch(edit self, branch: Branch, value: Value) -> Outcome {
+  proved require @parts.has(value)
+  claim if succeeds {
+    @is_verdict(result, reading => if branch.node is some(node) {
+      reading.passes(node, value)
+    } else {
+      true
+    })
+  }
+
   checked = if branch.node is some(node) { @node(node, value) } else { accepted() }
   checked.earning(branch.taken)
 }
 
 fn Run.contains(edit self, contains: Contains, items: [Value]) -> Outcome {
-  var matches = items.map(item => @node(contains.node, item))
-  matches.retain(tried => tried.is_accepted)
+  proved require every item in items { @parts.has(item) }
+  claim if succeeds {
+    @is_verdict(
+      result,
+      reading => reading.allows_count(
+        contains,
+        reading.match_count(contains.node, items, items.size),
+      ),
+    )
+  }
+
+  var matches = List<Outcome>()
+  for at, item in items {
+    invariant every matched in matches { matched.is_accepted }
+    invariant @continues(old self)
+    invariant @holds(reading => matches.size == reading.match_count(contains.node, items, at))
+
+    tried = @node(contains.node, item)
+    prove @holds(
+      reading => @answers(reading.strictly())
+        and tried.is_accepted == reading.matches(contains.node, item)
+    )
+
+    if tried.is_accepted { matches.push(tried) }
+  }
+
   var (total, needed) = match contains.fewest {
     :one(broken) => (@demand(not matches.is_empty(), broken), 1)
     :stated(limit) => (@size_limit(limit, matches.size), limit.bound)

@@ -96,14 +96,38 @@ pub data Fields {
 
 // Returns the subschemas that a field's value has to satisfy.
 pub fn Fields.subschemas_for(self, name: Str) -> List<NodeId> {
+  claim every node: NodeId { result.has(node) == @applies_to(name, node) }
+  claim result.is_empty() == (@is_additional(name) and @additional is none)
+
   var nodes = List<NodeId>()
   if @named.get(name) is some(field) { nodes.push(field.node) }
-  for (pattern, node) in @patterned {
+  for at, (pattern, node) in @patterned {
+    invariant every other: NodeId {
+      nodes.has(other)
+        == (@named.get(name)?.node == other or any done in 0..at {
+          @patterned[done].1 == other and matching.is_found(@patterned[done].0, name)
+        })
+    }
+
+    invariant nodes.is_empty()
+      == (not @named.has(name)
+        and every done in 0..at { not matching.is_found(@patterned[done].0, name) })
+
     if matching.is_found(pattern, name) { nodes.push(node) }
   }
 
   if nodes.is_empty() and @additional is some(node) { nodes.push(node) }
   nodes
+}
+
+pub spec fn Fields.applies_to(self, name: Str, node: NodeId) -> Bool {
+  (@named.get(name) is some(field) and field.node == node)
+    or (any pair in @patterned { pair.1 == node and matching.is_found(pair.0, name) })
+    or (@additional == node and @is_additional(name))
+}
+
+pub spec fn Fields.is_additional(self, name: Str) -> Bool {
+  not @named.has(name) and every pair in @patterned { not matching.is_found(pair.0, name) }
 }
 
 // Only an optional field has goals for being present and absent.

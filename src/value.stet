@@ -33,10 +33,7 @@ pub spec fn Parts.has(self, value: Value) -> Bool {
 }
 
 pub spec fn Parts.has_member(self, member: Member) -> Bool {
-  @has(member.value)
-    and @by_id.get(-member.value.id) is some(name)
-    and name.id == -member.value.id
-    and identical(name.content, :string(member.name))
+  @has(member.value) and @has(name_of(member))
 }
 
 pub spec fn Parts.has_contents_of(self, value: Value) -> Bool {
@@ -139,7 +136,7 @@ fn Converter.members(edit self, entries: json.Members) -> List<Member> {
     invariant @follows(old self) and every member in members { @parts.has_member(member) }
 
     member = Member { name: entry.name, value: @value(entry.value) }
-    spec name = Value { id: -member.value.id, content: :string(member.name) }
+    spec name = name_of(member)
     proof adding_keeps_closed(@parts, name)
     @parts = proof_only(@parts.including(name))
     members.push(member)
@@ -164,7 +161,15 @@ fn read_number(text: Str) -> Number {
 }
 
 // Its id is negative, to differ from that of every value in the text.
-pub fn Member.name_as_value(self) -> Value { Value { id: -@value.id, content: :string(@name) } }
+pub fn Member.name_as_value(self) -> Value {
+  claim identical(result, name_of(self))
+
+  Value { id: -@value.id, content: :string(@name) }
+}
+
+pub spec fn name_of(member: Member) -> Value {
+  Value { id: Int.of(-member.value.id) else 0, content: :string(member.name) }
+}
 
 // Returns the position of an object's member.
 pub fn find_member(members: [Member], name: Str) -> Int? {
@@ -187,6 +192,10 @@ pub fn Value.contents(self) -> List<Value> {
     :object(members) => members.map(member => member.value)
     :null | :boolean(_) | :number(_) | :string(_) => []
   }
+}
+
+pub fn are_unique(items: [Value]) -> Bool {
+  Set.of(items.map(item => item.json())).size == items.size
 }
 
 // Returns JSON text that two values share exactly when JSON Schema calls them equal.
