@@ -28,6 +28,15 @@ spec fn Run.is_verdict(self, outcome: Outcome, passes: fn(Reading) -> Bool) -> B
   }
 }
 
+// Only a pass for the plain verdict is asked what an accepted value earns.
+spec fn Run.is_credit(self, outcome: Outcome, earns: fn(Reading, GoalId) -> Bool) -> Bool {
+  every reading: Reading {
+    if @answers(reading) and @purpose == :verdict and outcome.is_accepted {
+      every goal: GoalId { outcome.goals.has(goal) == earns(reading, goal) }
+    }
+  }
+}
+
 spec fn Run.continues(self, earlier: Run) -> Bool {
   identical(@schema, earlier.schema)
     and @purpose == earlier.purpose
@@ -88,8 +97,44 @@ proof fn reasons_are_final(rules: Schema, document: Value, enough: Depth, found:
   }
 }
 
+proof fn credit_is_final(rules: Schema, document: Value, enough: Depth, found: Outcome) {
+  require every reading: Reading {
+    if suits(reading, rules, :verdict, enough) {
+      every goal: GoalId {
+        found.goals.has(goal) == reading.earns(schema.root, document, goal)
+      }
+    }
+  }
+
+  claim every goal: GoalId {
+    found.goals.has(goal) == meaning.is_earned(rules, document, goal)
+  } by {
+    deep_readings_decide(
+      Terms { rules },
+      enough,
+      found.goals.has(goal),
+      reading => reading.earns(schema.root, document, goal),
+    )
+  }
+}
+
 proof fn several_accepted(outcomes: [Outcome]) {
   claim (outcomes.count(tried => tried.is_accepted) > 1) == any i, first in outcomes {
     any j, second in outcomes { i != j and first.is_accepted and second.is_accepted }
+  }
+}
+
+proof fn field_is_its_subschemas(fields: Fields, member: Member, nodes: [NodeId]) {
+  require every node: NodeId { nodes.has(node) == fields.applies_to(member.name, node) }
+  claim every reading: Reading {
+    reading.passes_field(fields, member)
+      == every at in 0..nodes.size { reading.passes(nodes[at], member.value) }
+  }
+
+  claim every reading: Reading {
+    every goal: GoalId {
+      reading.earns_in_field(fields, member, goal)
+        == any at in 0..nodes.size { reading.earns(nodes[at], member.value, goal) }
+    }
   }
 }

@@ -11,6 +11,14 @@ import ./value { Document, Member, Parts, Value, are_unique, find_member, name_o
 pub fn evaluate(rules: Schema, document: Document) -> Outcome {
   claim if succeeds { result.is_accepted == meaning.is_valid(rules, document.root) }
 
+  // A valid document earns what its acceptance rested on, and nothing inside a part that it failed.
+  claim if succeeds and result.is_accepted {
+    every goal: GoalId {
+      result.goals.has(goal)
+        == (goal == rules.accepted or meaning.is_earned(rules, document.root, goal))
+    }
+  }
+
   // A rejected document earns its sole reasons, and nothing else.
   claim if succeeds and not result.is_accepted {
     every goal: GoalId {
@@ -45,6 +53,12 @@ fn judge(rules: Schema, document: Document, purpose: Purpose) -> Outcome {
   spec terms = Terms { rules, deleted: purpose.deleted() }
 
   claim if succeeds { result.is_accepted == terms.accepts(document.root) }
+  claim if succeeds and purpose == :verdict and result.is_accepted {
+    every goal: GoalId {
+      result.goals.has(goal) == meaning.is_earned(rules, document.root, goal)
+    }
+  }
+
   claim if succeeds and purpose == :reasons and not result.is_accepted {
     every goal: GoalId {
       result.goals.has(goal) == Terms { rules, excused: goal }.accepts(document.root)
@@ -60,6 +74,10 @@ fn judge(rules: Schema, document: Document, purpose: Purpose) -> Outcome {
 
   found = run.node(schema.root, document.root)
   proof verdict_is_final(terms, document.root, run.depth, found.is_accepted)
+  proof if purpose == :verdict and found.is_accepted {
+    credit_is_final(rules, document.root, run.depth, found)
+  }
+
   proof if purpose == :reasons and not found.is_accepted {
     reasons_are_final(rules, document.root, run.depth, found)
   }
@@ -83,6 +101,11 @@ type Run {
         every reading: Reading {
           if suits(reading, @schema, @purpose, @depth) {
             is_pass(known, reading) == reading.passes(node, value)
+              and if @purpose == :verdict and known.is_accepted {
+                every goal: GoalId { known.goals.has(goal) == reading.earns(node, value, goal) }
+              } else {
+                true
+              }
           }
         }
       }
@@ -97,6 +120,9 @@ fn Run.node(edit self, node: NodeId, value: Value) -> Outcome {
   max_depth max_nested_subschemas
   proved require @parts.has(value)
   claim if succeeds { @is_verdict(result, reading => reading.passes(node, value)) }
+  claim if succeeds {
+    @is_credit(result, (reading, goal) => reading.earns(node, value, goal))
+  }
 
   var total = accepted()
   for at, rule in @schema.nodes[node].rules {
@@ -105,12 +131,20 @@ fn Run.node(edit self, node: NodeId, value: Value) -> Outcome {
       reading.satisfies(reading.rules_of(node)[done], value)
     })
 
+    invariant @is_credit(total, (reading, goal) => any done in 0..at {
+      reading.awards(reading.rules_of(node)[done], value, goal)
+    })
+
     total.join(@rule(rule, value))
     if total.is_settled() { break }
   }
 
   prove @is_verdict(total, reading => every rule in reading.rules_of(node) {
     reading.satisfies(rule, value)
+  })
+
+  prove @is_credit(total, (reading, goal) => any rule in reading.rules_of(node) {
+    reading.awards(rule, value, goal)
   })
 
   spec inside = @depth
@@ -124,6 +158,10 @@ fn Run.rule(edit self, rule: Rule, value: Value) -> Outcome {
   proved require @parts.has(value)
   claim if succeeds {
     @is_verdict(result, reading => reading.satisfies(rule, value))
+  }
+
+  claim if succeeds {
+    @is_credit(result, (reading, goal) => reading.awards(rule, value, goal))
   }
 
   match (rule, value.content) {
@@ -219,6 +257,10 @@ fn Run.fields(edit self, fields: Fields, members: [Member]) -> Outcome {
     @is_verdict(result, reading => reading.passes_fields(fields, members))
   }
 
+  claim if succeeds {
+    @is_credit(result, (reading, goal) => reading.earns_in_fields(fields, members, goal))
+  }
+
   // This is only a shortcut, which turns away most of the objects that another alternative is for.
   for name in fields.tags {
     at = find_member(members, name) else continue
@@ -236,6 +278,10 @@ fn Run.fields(edit self, fields: Fields, members: [Member]) -> Outcome {
       reading.passes_field(fields, members[done])
     })
 
+    invariant @is_credit(total, (reading, goal) => any done in 0..at {
+      reading.earns_in_field(fields, members[done], goal)
+    })
+
     spec earlier = total
     nodes = fields.subschemas_for(member.name)
     for turn, node in nodes {
@@ -250,14 +296,21 @@ fn Run.fields(edit self, fields: Fields, members: [Member]) -> Outcome {
           and every done in 0..turn { reading.passes(nodes[done], member.value) }),
       )
 
+      invariant @is_credit(earlier, (reading, goal) => any done in 0..at {
+        reading.earns_in_field(fields, members[done], goal)
+      })
+
+      invariant earlier.is_accepted or not total.is_accepted
+      invariant @is_credit(
+        total,
+        (reading, goal) => earlier.goals.has(goal)
+          or any done in 0..turn { reading.earns(nodes[done], member.value, goal) },
+      )
+
       total.join(@node(node, member.value))
     }
 
-    prove @holds(
-      reading => reading.passes_field(fields, member)
-        == every turn in 0..nodes.size { reading.passes(nodes[turn], member.value) }
-    )
-
+    proof field_is_its_subschemas(fields, member, nodes)
     prove @holds(reading => if reading.passes_fields(fields, members) { is_pass(total, reading) })
 
     if total.is_settled() { return total }
@@ -265,6 +318,14 @@ fn Run.fields(edit self, fields: Fields, members: [Member]) -> Outcome {
 
   for name, field in fields.named {
     invariant @is_verdict(total, reading => reading.passes_fields(fields, members))
+
+    invariant @is_credit(
+      total,
+      (reading, goal) => (any member in members { reading.earns_in_field(fields, member, goal) })
+        or any seen, named in fields.named {
+          not _rest.has(seen) and meaning.presence_goal(seen, named, members) == goal
+        },
+    )
 
     presence = field.presence else continue
     is_present = find_member(members, name) is not none
@@ -282,11 +343,21 @@ fn Run.field_names(edit self, node: NodeId, members: [Member]) -> Outcome {
     })
   }
 
+  claim if succeeds {
+    @is_credit(result, (reading, goal) => any member in members {
+      reading.earns(node, name_of(member), goal)
+    })
+  }
+
   var total = accepted()
   for at, member in members {
     invariant @continues(old self)
     invariant @is_verdict(total, reading => every done in 0..at {
       reading.passes(node, name_of(members[done]))
+    })
+
+    invariant @is_credit(total, (reading, goal) => any done in 0..at {
+      reading.earns(node, name_of(members[done]), goal)
     })
 
     total.join(@node(node, member.name_as_value()))
@@ -301,8 +372,26 @@ fn Run.items(edit self, rule: Items, items: [Value]) -> Outcome {
     @is_verdict(result, reading => reading.passes_items(rule, items))
   }
 
+  claim if succeeds {
+    @is_credit(result, (reading, goal) => reading.earns_in_items(rule, items, goal))
+  }
+
   var total = accepted()
   for index, item in items {
+    invariant @continues(old self)
+    invariant @is_verdict(total, reading => every done in 0..index {
+      if meaning.subschema_at(rule, done) is some(applied) {
+        reading.passes(applied, items[done])
+      } else {
+        true
+      }
+    })
+
+    invariant @is_credit(total, (reading, goal) => any done in 0..index {
+      meaning.subschema_at(rule, done) is some(applied)
+        and reading.earns(applied, items[done], goal)
+    })
+
     node = rule.prefix.get(index) else rule.rest else break
     total.join(@node(node, item))
     if total.is_settled() { break }
@@ -316,6 +405,9 @@ fn Run.items(edit self, rule: Items, items: [Value]) -> Outcome {
 fn Run.node_once(edit self, node: NodeId, value: Value) -> Outcome {
   proved require @parts.has(value)
   claim if succeeds { @is_verdict(result, reading => reading.passes(node, value)) }
+  claim if succeeds {
+    @is_credit(result, (reading, goal) => reading.earns(node, value, goal))
+  }
 
   if @remembered.get((node, value.id)) is some(known) { return known }
 
@@ -330,6 +422,10 @@ fn Run.alternatives(edit self, alternatives: Alternatives, value: Value) -> Outc
     @is_verdict(result, reading => reading.satisfies_one(alternatives, value))
   }
 
+  claim if succeeds {
+    @is_credit(result, (reading, goal) => reading.earns_in_alternatives(alternatives, value, goal))
+  }
+
   var outcomes = List<Outcome>()
   outcomes.reserve(alternatives.options.size)
   for at, option in alternatives.options {
@@ -338,6 +434,14 @@ fn Run.alternatives(edit self, alternatives: Alternatives, value: Value) -> Outc
     invariant @holds(reading => every done in 0..at {
       is_pass(outcomes[done], reading) == reading.passes(alternatives.options[done].node, value)
     })
+
+    invariant every done in 0..at {
+      @is_credit(
+        outcomes[done],
+        (reading, goal) => goal == alternatives.options[done].chosen
+          or reading.earns(alternatives.options[done].node, value, goal),
+      )
+    }
 
     outcomes.push(@node(option.node, value).earning(option.chosen))
   }
@@ -360,6 +464,10 @@ fn Run.conditional(edit self, conditional: Conditional, value: Value) -> Outcome
   proved require @parts.has(value)
   claim if succeeds {
     @is_verdict(result, reading => reading.satisfies_conditional(conditional, value))
+  }
+
+  claim if succeeds {
+    @is_credit(result, (reading, goal) => reading.earns_in_conditional(conditional, value, goal))
   }
 
   match conditional.condition {
@@ -387,6 +495,10 @@ fn Run.branch(edit self, branch: Branch, value: Value) -> Outcome {
     })
   }
 
+  claim if succeeds {
+    @is_credit(result, (reading, goal) => reading.earns_in_branch(branch, value, goal))
+  }
+
   checked = if branch.node is some(node) { @node(node, value) } else { accepted() }
   checked.earning(branch.taken)
 }
@@ -403,32 +515,37 @@ fn Run.contains(edit self, contains: Contains, items: [Value]) -> Outcome {
     )
   }
 
-  var matches = List<Outcome>()
+  claim if succeeds {
+    @is_credit(result, (reading, goal) => reading.earns_in_contains(contains, items, goal))
+  }
+
+  var count = 0, in_matches = accepted()
   for at, item in items {
-    invariant every matched in matches { matched.is_accepted }
-    invariant @continues(old self)
-    invariant @holds(reading => matches.size == reading.match_count(contains.node, items, at))
+    invariant @continues(old self) and count >= 0 and in_matches.is_accepted
+    invariant @holds(reading => count == reading.match_count(contains.node, items, at))
+    invariant @is_credit(in_matches, (reading, goal) => any done in 0..at {
+      reading.earns(contains.node, items[done], goal)
+    })
 
     tried = @node(contains.node, item)
     prove @holds(
       reading => @answers(reading.strictly())
         and tried.is_accepted == reading.matches(contains.node, item)
     )
-
-    if tried.is_accepted { matches.push(tried) }
+    if tried.is_accepted {
+      count += 1
+      in_matches.join(tried)
+    }
   }
 
   var (total, needed) = match contains.fewest {
-    :one(broken) => (@demand(not matches.is_empty(), broken), 1)
-    :stated(limit) => (@size_limit(limit, matches.size), limit.bound)
+    :one(broken) => (@demand(count > 0, broken), 1)
+    :stated(limit) => (@size_limit(limit, count), limit.bound)
   }
 
-  if contains.most is some(limit) { total.join(@size_limit(limit, matches.size)) }
+  if contains.most is some(limit) { total.join(@size_limit(limit, count)) }
 
   // As with alternatives, the verdict rests on the matches only if there's none to spare.
-  if matches.size == needed {
-    for matched in take matches { total.join(matched) }
-  }
-
+  if count == needed { total.join(in_matches) }
   total
 }

@@ -8,6 +8,10 @@ fn Run.leftovers(edit self, rule: Leftovers, value: Value) -> Outcome {
     @is_verdict(result, reading => reading.satisfies_leftovers(rule, value))
   }
 
+  claim if succeeds {
+    @is_credit(result, (reading, goal) => reading.earns_in_leftovers(rule, value, goal))
+  }
+
   if not rule.container.includes(value.content) { return accepted() }
 
   contents = value.contents()
@@ -22,6 +26,10 @@ fn Run.leftovers(edit self, rule: Leftovers, value: Value) -> Outcome {
     invariant @continues(old self)
     invariant @is_verdict(total, reading => every done in 0..at {
       is_evaluated[done] or reading.passes(rule.node, contents[done])
+    })
+
+    invariant @is_credit(total, (reading, goal) => any done in 0..at {
+      not is_evaluated[done] and reading.earns(rule.node, contents[done], goal)
     })
 
     if not is_evaluated[at] { total.join(@node(rule.node, inner)) }

@@ -3,10 +3,12 @@
 //
 // Both use the same tests of a single value, such as matching a pattern or comparing two numbers.
 // Those are only tested.
+part credit
+
 import ./patterns/matching
 import ./schema { Alternatives, Branch, Condition, Conditional, Contains, Fields, GoalId, Items }
-import ./schema { Leftovers, Limit, NodeId, Rule, Schema, SizeLimit }
-import ./value { Member, Value, are_unique, find_member, name_of }
+import ./schema { Field, Leftovers, Limit, NodeId, Rule, Schema, SizeLimit, Types }
+import ./value { Content, Member, Value, are_unique, find_member, name_of }
 
 pub spec fn is_valid(rules: Schema, document: Value) -> Bool { Terms { rules }.accepts(document) }
 
