@@ -68,6 +68,12 @@ pub fn Schema.evaluate(self, document: [u8]) -> Evaluation fails BadDocument {
 }
 
 fn Schema.judge(self, document: [u8]) -> Outcome {
+  claim if Document.parse(document) fails { fails }
+  claim if Document.parse(document) returns parsed {
+    fails == (evaluator.evaluate(@rules, parsed) fails)
+      and if succeeds { identical(result, evaluator.evaluate(@rules, parsed)) } else { true }
+  }
+
   parsed = Document.parse(document) catch e { fail BadDocument { reason: e.reason } }
   evaluator.evaluate(@rules, parsed) catch TooDeep(_) {
     fail BadDocument {

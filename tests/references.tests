@@ -66,3 +66,10 @@ test "a document that would exhaust the stack is refused" {
   wrapped = `{"anyOf": [`.repeat(20) + `{"items": {"$ref": "#"}}` + `]}`.repeat(20)
   expect Schema.parse(wrapped).evaluate("[".repeat(500) + "]".repeat(500)) fails BadDocument { .. }
 }
+
+// A search for leftovers has the longest way from one subschema to the next.
+test "so is one that would exhaust it in a search for leftovers" {
+  wrapped =
+    `{"if": `.repeat(20) + `{"items": {"$ref": "#"}}` + `, "unevaluatedItems": true}`.repeat(20)
+  expect Schema.parse(wrapped).evaluate("[".repeat(500) + "]".repeat(500)) fails BadDocument { .. }
+}
