@@ -40,6 +40,7 @@ pub fn Outcome.join(edit self, take other: Outcome) {
   }
 
   match (@is_accepted, other.is_accepted) {
+    (true, true) if @goals.is_empty() => self = other  // This saves copying its goals.
     (true, true) => @goals.add_all(other.goals)
     (true, false) => self = other
     (false, true) => {}
