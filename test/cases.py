@@ -108,6 +108,7 @@ def random_schema(depth, references, style):
             lambda: {rng.choice(["anyOf", "oneOf"]): [rng.choice([same, tagged])(), tagged()]},
             lambda: rng.choice([{"not": same()}, {"dependentSchemas": {"a": same()}}]),
             lambda: rng.choice([old_tuple(), {"additionalProperties": additional()}]),
+            lambda: {"prefixItems": [inner()], "additionalItems": additional()},
             lambda: {"dependencies": {"a": rng.choice([["b", "c"], same()])}},
             lambda: {"if": same(), **{key: same() for key in ["then", "else"] if rng.random() < 0.7}},
         ]
