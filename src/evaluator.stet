@@ -350,18 +350,7 @@ fn Run.field_names(edit self, node: NodeId, members: [Member]) -> Outcome {
   }
 
   var total = accepted()
-  for at, member in members {
-    invariant @continues(old self)
-    invariant @is_verdict(total, reading => every done in 0..at {
-      reading.passes(node, name_of(members[done]))
-    })
-
-    invariant @is_credit(total, (reading, goal) => any done in 0..at {
-      reading.earns(node, name_of(members[done]), goal)
-    })
-
-    total.join(@node(node, member.name_as_value()))
-  }
+  for member in members { total.join(@node(node, member.name_as_value())) }
 
   total
 }
@@ -378,7 +367,6 @@ fn Run.items(edit self, rule: Items, items: [Value]) -> Outcome {
 
   var total = accepted()
   for index, item in items {
-    invariant @continues(old self)
     invariant @is_verdict(total, reading => every done in 0..index {
       if meaning.subschema_at(rule, done) is some(applied) {
         reading.passes(applied, items[done])

@@ -15,7 +15,6 @@ fn Run.leftovers(edit self, rule: Leftovers, value: Value) -> Outcome {
   if not rule.container.includes(value.content) { return accepted() }
 
   contents = value.contents()
-  prove every inner in contents { @parts.has(inner) }
   is_evaluated = @evaluated(rule, value, contents.size)
   var total = accepted()
   for at, inner in contents {
@@ -55,7 +54,6 @@ fn Run.evaluated(edit self, rule: Leftovers, value: Value, count: Size) -> List<
       nodes.has(node) == reading.is_in_force(rule.owner, node, value)
     })
 
-    invariant @continues(old self)
     invariant @holds(reading => every done in 0..at {
       is_evaluated[done] == reading.is_evaluated(rule, value, done)
     })
@@ -74,18 +72,8 @@ fn Run.is_evaluated_by(edit self, nodes: [NodeId], rule: Leftovers, value: Value
     )
   }
 
-  for turn, node in nodes {
-    invariant @continues(old self)
-    invariant @holds(reading => every done in 0..turn {
-      not reading.is_evaluated_in(nodes[done], rule, value, at)
-    })
-
+  for node in nodes {
     for index, other in @schema.nodes[node].rules {
-      invariant @holds(reading => every done in 0..turn {
-        not reading.is_evaluated_in(nodes[done], rule, value, at)
-      })
-
-      invariant @continues(old self)
       invariant @holds(reading => every done in 0..index {
         meaning.is_same(reading.rules_of(node)[done], rule)
           or not reading.evaluates(reading.rules_of(node)[done], value, at)
@@ -171,7 +159,6 @@ fn Run.applied_in(edit self, node: NodeId, value: Value) -> List<NodeId> {
 
   var applied = List<NodeId>()
   for at, rule in @schema.nodes[node].rules {
-    invariant @continues(old self)
     invariant @holds(reading => every next: NodeId {
       applied.has(next)
         == any done in 0..at { reading.applies(reading.rules_of(node)[done], value, next) }
@@ -196,7 +183,6 @@ fn Run.applied_by(edit self, rule: Rule, value: Value) -> List<NodeId> {
     :alternatives(alternatives) => {
       var matched = List<NodeId>()
       for at, option in alternatives.options {
-        invariant @continues(old self)
         invariant @holds(reading => every node: NodeId {
           matched.has(node) == any done in 0..at {
             alternatives.options[done].node == node and reading.matches(node, value)

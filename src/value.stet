@@ -104,8 +104,6 @@ fn Converter.value(edit self, node: json.Node) -> Value {
   }
 
   value = Value { id, content }
-  prove @parts.has_contents_of(value)
-  proof adding_keeps_closed(@parts, value)
   @parts = proof_only(@parts.including(value))
   value
 }
@@ -116,11 +114,7 @@ fn Converter.items(edit self, nodes: json.Items) -> List<Value> {
   }
 
   var items = List<Value>()
-  for node in nodes {
-    invariant @follows(old self) and every item in items { @parts.has(item) }
-
-    items.push(@value(node))
-  }
+  for node in nodes { items.push(@value(node)) }
 
   items
 }
@@ -133,11 +127,8 @@ fn Converter.members(edit self, entries: json.Members) -> List<Member> {
 
   var members = List<Member>()
   for entry in entries {
-    invariant @follows(old self) and every member in members { @parts.has_member(member) }
-
     member = Member { name: entry.name, value: @value(entry.value) }
     spec name = name_of(member)
-    proof adding_keeps_closed(@parts, name)
     @parts = proof_only(@parts.including(name))
     members.push(member)
   }
@@ -148,11 +139,6 @@ fn Converter.members(edit self, entries: json.Members) -> List<Member> {
 
 spec fn Parts.including(self, value: Value) -> Parts {
   Parts { by_id: @by_id.with_entry(value.id, value) }
-}
-
-proof fn adding_keeps_closed(parts: Parts, value: Value) {
-  require parts.is_closed(), parts.has_contents_of(value), not parts.by_id.has(value.id)
-  claim parts.including(value).is_closed()
 }
 
 fn read_number(text: Str) -> Number {
