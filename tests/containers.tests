@@ -66,6 +66,8 @@ test "items are unique by value" {
 
 test "a name is escaped in a path" {
   expect valid(`{"properties": {"a/b~": true}}`, `{}`) == ["#/properties/a~1b~0 absent"]
+  expect invalid(`{"properties": {"": {"properties": {"#~1": false}}}}`, `{"": {"#~1": 1}}`)
+    == ["#/properties//properties/#~01 broken"]
   expect refused_at(`{"properties": {"a": {"required": true}}}`) == "#/properties/a/required"
 }
 

@@ -145,3 +145,8 @@ test "with no $schema, each form has the meaning that its own draft gives it" {
     == ["#/minimum broken", "#/minimum broken_at_limit"]
   expect refused_at(`{"prefixItems": [true], "items": [true]}`) == "#/items"
 }
+
+test "1.0 is an integer in every draft" {
+  expect rejected_by(`"type": "integer"`, "1.0") == ""
+  expect rejected_by(`"type": "integer"`, "1.5") == "4 6 7 2019 2020"
+}

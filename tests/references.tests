@@ -38,6 +38,11 @@ test "a pointer may be escaped, and may lead into an array" {
   expect invalid(escaped, "1") == ["#/$defs/a~1b c/0 broken"]
 }
 
+test "an index in a pointer has only one spelling" {
+  index = each("00", "+0", "-0", "1")
+  expect refused_at("\{\"$ref\": \"#/allOf/{index}\", \"allOf\": [true]}") == "#/$ref"
+}
+
 test "a name isn't confused with its value" {
   schema = `
     {

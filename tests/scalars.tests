@@ -70,6 +70,16 @@ test "a malformed schema is refused, with the path" {
   expect refused_at(`{"$dynamicRef": "#a"}`) == "#/$dynamicRef"
 }
 
+test "a keyword whose value has the wrong type is refused" {
+  keyword =
+    each("minimum", "exclusiveMaximum", "pattern", "uniqueItems", "properties", "enum", "$ref")
+  expect refused_at("\{\"{keyword}\": null}") == "#/{keyword}"
+}
+
+test "half of a surrogate pair is read as U+FFFD" {
+  expect valid(`{"const": "a\ufffd"}`, each(`"a\ud83d"`, `"a\ude00"`)) == []
+}
+
 test "a text that isn't JSON gets no verdict" {
   expect Schema.parse("true").evaluate("[1,") fails BadDocument { .. }
 }

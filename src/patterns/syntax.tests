@@ -8,6 +8,17 @@ test "different spellings give the same pattern" {
   expect parse(`\cJ`) == parse(`\n`)
 }
 
+test "each escape stands for its own characters" {
+  expect parse(`[\b]\t\n\v\f\r`) == parse(`\x08\x09\x0a\x0b\x0c\x0d`)
+  expect parse(`\W\S\P{ASCII}`) == parse(`[^0-9A-Z_a-z][^\s][^\0-\x7f]`)
+  expect parse(`\ud83d\u0041`) == parse(`\u{d83d}A`)
+}
+
+test "groups can be nested 199 deep, and no deeper" {
+  expect parse("(".repeat(199) + ")".repeat(199)) succeeds
+  expect parse("(".repeat(200) + ")".repeat(200)) fails BadPattern { .. }
+}
+
 test "punctuation that has only one meaning is taken literally" {
   expect parse(`{a}]`) == parse(`\{a\}\]`)
   expect parse(`[\d-x]`) == parse(`[x0-9-]`)
