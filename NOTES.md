@@ -5,6 +5,7 @@
 - **What's the "sole reason" for a rejection inside a set of alternatives?** A rejected value fails every alternative, so read literally, no limit inside one could ever be tested. Here a constraint is the sole reason when nothing else is wrong with its alternative or with the rest of the document, and deleting it from the schema would get the document accepted. So one document can test a constraint in each of several alternatives.
 - **Which alternative is chosen when a value matches two?** Neither, here. The verdict would be the same without either one, so neither affected it.
 - **Is a definition that's used in several places measured once, or once for each use?** Once, here, at its own path, as a function is in code coverage. A recursive schema has no end of uses.
+- **Should a keyword that the declared draft doesn't have be refused?** It's ignored here, as the standard says, so `dependencies` in 2020-12 has no effect and no goals. Only a keyword that the draft does have, in another draft's form, is refused.
 
 ## Rules that must always hold
 1. A document gets the verdict that JSON Schema gives it. A schema or a document that can't be judged is refused, and never guessed at.

@@ -47,7 +47,7 @@ A valid document earns nothing inside an alternative that it failed, and an inva
 Goals that plainly can't be earned are left out, such as breaking `"minLength": 0`, or matching two alternatives with different tags. Not all are spotted, so an uncovered goal may also point to a redundant or contradictory part of your schema. The subset has no spare member, but may not be the very smallest.
 
 ## Which schemas
-It reads drafts 4, 6, 7, 2019-09 and 2020-12. Numbers are exact, and patterns are JavaScript's. It refuses a schema that uses `$dynamicRef`, `$recursiveRef`, a backreference or an inline flag in a pattern, or a file that you didn't pass, since it never fetches one. As the standard allows, it ignores `format` and unknown keywords, including OpenAPI 3.0's `nullable`.
+It reads drafts 4, 6, 7, 2019-09 and 2020-12. Numbers are exact, and patterns are JavaScript's. It refuses a schema that declares one draft and gives a keyword another's form, such as `"exclusiveMinimum": true` in draft 7, or that uses `$dynamicRef`, `$recursiveRef`, a backreference or an inline flag in a pattern, or a file that you didn't pass, since it never fetches one. As the standard allows, it ignores `format` and unknown keywords, including OpenAPI 3.0's `nullable`.
 
 ## Try the demo
 demo/main.stet surveys a file of JSON Lines:
@@ -79,14 +79,29 @@ Worth keeping:
 A survey of 20,000 documents (16 MB) against a schema with 6,000 goals takes about 3 seconds.
 
 ## What's proved
-- Given what each document earned, the ones to keep cover every goal that the full set does, and each of them covers a goal that the others don't.
-- Given the same, each of the schema's goals is counted as uncovered exactly when no document earned it. Putting paths to the goals is only tested.
-- Given what a value earned in each alternative, a valid one gets nothing from an alternative that it failed. It gets all that it earned in its only match, and nothing if two match.
-- Given what it earned against each part of a schema, a rejected value gets nothing from the parts that passed, and keeps a reason only if every part that failed has it.
-- A document that can't be read leaves the survey as it was.
+The proofs start from a schema and a document that have been read. src/meaning.stet and src/credit.stet say plainly what a schema's rules mean, and the code that walks a document is proved to agree with them, for every kind of rule and at any depth.
+- A document's verdict is the one that those rules give it.
+- A valid document earns just the goals that its acceptance rested on. It earns nothing inside an alternative, or any other subschema, that it failed, and nothing from a set of alternatives of which it matches two.
+- A rejected document earns a constraint exactly when nothing else is wrong with it, and deleting that constraint would get it accepted. It earns nothing else.
+- Adding a document records its name, its verdict and what it earned, and leaves the earlier ones alone. One that's refused leaves the survey as it was.
+- Each of the schema's goals is reported as covered if a document that was added earned it, and otherwise as uncovered. The counts of valid and invalid documents are right.
+- The documents to keep cover every goal that the full set does, and each covers one that the others don't. Each has its own name and verdict, and is `needed_for` just the goals that no other keeper earned.
+
+They cover the calls that return, so they don't rule out a panic or a long wait.
 
 ## What's checked at run time
-Before a constraint is credited for a rejection, the document is judged again without it, and has to be accepted.
+Before a constraint is credited for a rejection, the document is judged again without it. That check is how the "deleting" half of the third rule is kept.
 
 ## What's only tested
-Reading schemas, deriving their goals, the verdicts themselves, and applying the rules above at each place in a document. Besides the examples in tests/, test/reference.py tries random 2020-12 schemas and patterns. It compares every verdict with Python's jsonschema, and the goals earned with a plain model. The model leaves out `unevaluatedProperties` and `unevaluatedItems`, whose rejections are only checked by removing the constraint. The older drafts and schemas with several files have only examples.
+- Reading JSON, and turning a schema into rules: drafts, references, and each goal's path and kind.
+- That the list of goals has every one that a document can earn, and is sorted.
+- The tests of a single value, which the proofs take as given: its type and length, comparing and dividing numbers, matching a pattern, telling whether two values are equal, and finding a field by name.
+- That src/meaning.stet says what the JSON Schema standard does.
+- That a schema or a document is only refused when it should be.
+- That the subset is small, how its ties are broken, and the printed report.
+
+Besides the examples in tests/, two scripts try random schemas in every draft, in one file or several, and random patterns:
+- test/against_model.py compares every verdict and every goal earned with a plain model, and checks each report. It only needs Python.
+- test/reference.py compares verdicts with Python's jsonschema, and is skipped if that's missing. It leaves out the schemas that jsonschema can't judge: those with no `$schema`, those with `unevaluatedItems` or `unevaluatedProperties` in 2019-09 or across drafts, and older ones that have both `additionalItems` and an `items` of `true` or `false`.
+
+`$id`, anchors and refusals have only examples. Nothing tests the limit of 1 GiB.
