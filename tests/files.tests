@@ -93,3 +93,17 @@ test "a field that's called $schema declares nothing" {
   expect invalid(`{"properties": {"$schema": {"const": 1}}}`, `{"$schema": 2}`)
     == ["#/properties/$schema/const broken"]
 }
+
+test "an $id may spell out the address that its anchor is in" {
+  part = `{"$id": "https://example.com/a.json#low", "maximum": 1}`
+  members =
+    `"$id": "https://example.com/a.json", "not": {"$ref": "#low"}, "definitions": {"a": ` + part
+  expect invalid(`{` + draft7 + `, ` + members + `}}`, "1") == ["#/not broken"]
+}
+
+test "an anchor can be found by its file's name, even if the file has an $id" {
+  money = `{"$id": "https://example.com/money", "$defs": {"p": {"$anchor": "price", "minimum": 0}}}`
+  files = [file("order.json", `{"$ref": "money.json#price"}`), file("money.json", money)]
+  expect brief(Schema.from_files(files, "order.json").evaluate("-1").earned)
+    == ["money.json#/$defs/p/minimum broken"]
+}
