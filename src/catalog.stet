@@ -55,13 +55,17 @@ fn Catalog.add_names(edit self, node: Place, take base: Text, outer: Draft) {
   own_draft = draft.declared(node, outer)
   obeyed = own_draft.in_effect(node)
   if (obeyed.get("$id") else obeyed.get("id")) is some(id) {
-    (address, anchor) = id.string().cut('#')
+    (address, fragment) = id.string().cut('#')
+    anchor = fragment else ""
     if not address.is_empty() {
-      base = resolve(base, address, id)
-      @add_resource(base, node)
+      own_base = resolve(base, address, id)
+
+      // Before an anchor, the address may just spell out the one that's in force.
+      if own_base != base or anchor.is_empty() { @add_resource(own_base, node) }
+      base = own_base
     }
 
-    if anchor is some(name) and not name.is_empty() { @add_place("{base}#{name}", node) }
+    if not anchor.is_empty() { @add_place("{base}#{anchor}", node) }
   }
 
   for keyword in ["$anchor", "$dynamicAnchor"] {
@@ -110,11 +114,11 @@ fn Catalog.find(self, base: Str, reference: Str) -> Place? {
   (file, escaped) = reference.cut('#')
   address = if file.is_empty() { copy base } else { try url.resolve(base, file) }
   fragment = try (escaped else "").percent_decode()
-  if fragment.is_empty() or fragment.starts_with("/") {
-    (try @places.get(address)).follow(fragment)
-  } else {
-    @places.get("{address}#{fragment}")
-  }
+  resource = try @places.get(address)
+  if fragment.is_empty() or fragment.starts_with("/") { return resource.follow(fragment) }
+
+  // A file with an $id has two addresses, and its anchors are recorded under the $id.
+  @places.get("{@bases[resource.path]}#{fragment}")
 }
 
 // Returns the draft that the nearest $schema names. A reference can lead anywhere in a file, so
