@@ -150,3 +150,9 @@ test "1.0 is an integer in every draft" {
   expect rejected_by(`"type": "integer"`, "1.0") == ""
   expect rejected_by(`"type": "integer"`, "1.5") == "4 6 7 2019 2020"
 }
+
+test "what's inside a keyword from another draft is ignored too" {
+  expect goals(under(draft7, `"dependentSchemas": []`)) == ["# accepted"]
+  named_twice = `"prefixItems": [{"$id": "a.json"}], "definitions": {"a": {"$id": "a.json"}}`
+  expect goals(under(draft7, named_twice)) == ["# accepted"]
+}

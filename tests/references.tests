@@ -78,3 +78,9 @@ test "so is one that would exhaust it in a search for leftovers" {
     `{"if": `.repeat(20) + `{"items": {"$ref": "#"}}` + `, "unevaluatedItems": true}`.repeat(20)
   expect Schema.parse(wrapped).evaluate("[".repeat(500) + "]".repeat(500)) fails BadDocument { .. }
 }
+
+test "a fault in a definition's rules only matters if it's used" {
+  definitions = `"$defs": {"a": {"properties": []}}`
+  expect goals("\{{definitions}}") == ["# accepted"]
+  expect refused_at(`{"$ref": "#/$defs/a", ` + definitions + `}`) == "#/$defs/a/properties"
+}
