@@ -156,3 +156,34 @@ test "what's inside a keyword from another draft is ignored too" {
   named_twice = `"prefixItems": [{"$id": "a.json"}], "definitions": {"a": {"$id": "a.json"}}`
   expect goals(under(draft7, named_twice)) == ["# accepted"]
 }
+
+// Settings that a reader of subschemas would trip over.
+fn awkward_setting() -> Text {
+  subschema = each("1", "[]", `{"$ref": "nowhere"}`, `{"id": "a.json", "$id": "a.json"}`)
+  each(subschema, "[{subschema}]", "\{\"a\": {subschema}}")
+}
+
+test "nothing in a keyword that the draft lacks makes a difference" {
+  (draft, keywords) = each(
+    (draft4, "contains propertyNames if then else dependentSchemas prefixItems unevaluatedItems"),
+    (draft6, "if then else dependentSchemas prefixItems unevaluatedItems unevaluatedProperties"),
+    (draft7, "dependentSchemas prefixItems unevaluatedItems unevaluatedProperties"),
+    (draft2019, "dependencies prefixItems"),
+    (draft2020, "dependencies additionalItems"),
+  )
+
+  setting = awkward_setting()
+  own =
+    `"definitions": {"a": {"id": "a.json", "$id": "a.json", "not": {}}}, "not": {"$ref": "a.json"}`
+  for keyword in keywords.words() {
+    expect goals(under(draft, "{own}, \"{keyword}\": {setting}")) == ["# accepted", "#/not broken"]
+  }
+}
+
+test "nor does any rule of an unused definition" {
+  keywords = "properties patternProperties dependentSchemas dependencies $defs allOf items not type"
+  setting = awkward_setting()
+  for keyword in keywords.words() {
+    expect goals("\{\"$defs\": \{\"a\": \{\"{keyword}\": {setting}}}}") == ["# accepted"]
+  }
+}
