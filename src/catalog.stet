@@ -72,7 +72,9 @@ fn Catalog.add_names(edit self, node: Place, take base: Text, outer: Draft) {
     if obeyed.get(keyword) is some(anchor) { @add_place("{base}#{anchor.string()}", node) }
   }
 
-  for inner in subschemas(node) { @add_names(inner, base, own_draft) }
+  for inner in subschemas(node.keeping(keyword => own_draft.has(keyword))) {
+    @add_names(inner, base, own_draft)
+  }
 }
 
 // How a keyword holds subschemas. An $id anywhere else, such as in an example, is only data.
@@ -87,13 +89,15 @@ table holding(keyword: Str) -> Holding {
   else                     => :not_at_all
 }
 
+// A keyword with the wrong form is left for the reader to refuse, if the root leads to it.
 fn subschemas(node: Place) -> List<Place> {
   if node.value.content is not :object(_) { return [] }
 
-  node.members().flat_map(((keyword, place)) => match holding(keyword) {
-    :directly => if place.value.content is :array(_) { place.items() } else { [place] }
-    :by_name => place.members().map(member => member.1)
-    :not_at_all => List<Place>()
+  node.members().flat_map(((keyword, place)) => match (holding(keyword), place.value.content) {
+    (:directly, :array(_)) => place.items()
+    (:directly, _) => [place]
+    (:by_name, :object(_)) => place.members().map(member => member.1)
+    (:by_name | :not_at_all, _) => List<Place>()
   })
 }
 

@@ -36,7 +36,7 @@ table lifetime(keyword: Str) -> (Draft, Draft) {
   else                              => (:draft4, :draft2020)
 }
 
-fn Draft.has(self, keyword: Str) -> Bool {
+pub fn Draft.has(self, keyword: Str) -> Bool {
   if self == :unstated { keyword != "id" } else { @is_within(lifetime(keyword)) }
 }
 
