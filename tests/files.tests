@@ -107,3 +107,17 @@ test "an anchor can be found by its file's name, even if the file has an $id" {
   expect brief(Schema.from_files(files, "order.json").evaluate("-1").earned)
     == ["money.json#/$defs/p/minimum broken"]
 }
+
+test "a reference isn't guessed at under an $id that only some validators would see" {
+  pet = `{"$id": "v2/pet.json", "$ref": "name.json"}`
+  files = [
+    file("api.json", `{"components": {"schemas": {"Pet": ` + pet + `}}}`),
+    file("name.json", `{"type": "string"}`),
+    file("v2/name.json", `{"type": "object"}`),
+  ]
+
+  expect Schema.from_files(files, "api.json#/components/schemas/Pet") fails BadSchema {
+    path: "api.json#/components/schemas/Pet/$ref",
+    ..,
+  }
+}
