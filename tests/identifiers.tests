@@ -42,3 +42,42 @@ test "each address of a file leads to its subschema, by a pointer or by an ancho
   expect reasons([order, money], each("order.json", reference))
     == ["money.json#/definitions/p/minimum broken"]
 }
+
+// Returns the limits that a reference leads to, or none if it's refused. It's in a subschema that's
+// kept under the holder, and the root is that subschema or a part of it.
+fn target(holder: Str, dialect: Dialect, id: Str, reference: Str, is_inside: Bool) -> Text? {
+  refers = "\"allOf\": [\{{member("$ref", reference)}}]"
+  pet = [
+    member(dialect.id, id),
+    `"minimum": -1, "definitions": {"both": {"maximum": 1}, "inner": {"maximum": 2}}`,
+    "\"items\": \{{refers}}",
+  ]
+
+  api = file("api.json", [
+    member("$schema", dialect.address),
+    `"maximum": 3, "definitions": {"both": {"maximum": 4}, "outer": {"maximum": 5}}`,
+    "\"{holder}\": \{\"Pet\": \{{pet.join(", ")}}}",
+  ])
+
+  files = [api, file("name.json", [`"maximum": 6`]), file("v2/name.json", [`"maximum": 7`])]
+  root = "api.json#/{holder}/Pet{if is_inside { "/items" } else { "" }}"
+  schema = Schema.from_files(files, root) catch _ { return none }
+  schema.goals().filter(goal => goal.kind == :reached).map(goal => goal.detail).sorted().join(" ")
+}
+
+test "a reference under an $id in an unknown keyword is followed if it has just one meaning" {
+  dialect = each(Dialect.all)
+  id = each("", "pet.json", "v2/pet.json", "https://example.com/pet")
+  pointer = "#/definitions/{each("both", "inner", "outer")}"
+  reference = each("#", pointer, "api.json{pointer}", "name.json", "v2/name.json")
+  is_inside = each(false, true)
+
+  found = target("components", dialect, id, reference, is_inside)
+  if_ignored = target("$defs", dialect, "", reference, is_inside)
+  if_obeyed = target("$defs", dialect, id, reference, is_inside)
+
+  // A pointer that leads nowhere inside the subschema can only be meant for the file, as is common
+  // in OpenAPI 3.0. A file that isn't found may just not have been passed.
+  is_for_file = if_obeyed is none and reference == pointer
+  expect found == if if_obeyed == if_ignored or is_for_file { if_ignored } else { none }
+}
