@@ -54,7 +54,7 @@ fn Catalog.add_place(edit self, address: Str, place: Place) {
 fn Catalog.add_names(edit self, node: Place, take base: Text, outer: Draft) {
   own_draft = draft.declared(node, outer)
   obeyed = own_draft.in_effect(node)
-  if (obeyed.get("$id") else obeyed.get("id")) is some(id) {
+  if id_of(obeyed) is some(id) {
     (address, fragment) = id.string().cut('#')
     anchor = fragment else ""
     if not address.is_empty() {
@@ -76,6 +76,8 @@ fn Catalog.add_names(edit self, node: Place, take base: Text, outer: Draft) {
     @add_names(inner, base, own_draft)
   }
 }
+
+fn id_of(obeyed: Place) -> Place? { obeyed.get("$id") else obeyed.get("id") }
 
 // How a keyword holds subschemas. An $id anywhere else, such as in an example, is only data.
 type Holding = directly | by_name | not_at_all
@@ -110,8 +112,41 @@ pub fn Catalog.root(self, reference: Str) -> Place {
 // Finds what a $ref refers to.
 pub fn Catalog.target(self, site: Place) -> Place {
   reference = site.string()
+  for outer in @way_to(site) {
+    id = @unrecorded_id(outer) else continue
+    if would_redirect(outer, id, @base_at(outer.path), reference) {
+      fail site.refusal("its meaning depends on {id.path}, which not all validators would see")
+    }
+  }
+
   @find(@base_at(site.path), reference)
     else fail site.refusal("{reference} isn't in the files that were given")
+}
+
+// Returns an $id that `add_names` recorded no base for. It may be in a part that it didn't reach,
+// such as OpenAPI's components, and the standard doesn't say whether one there counts.
+fn Catalog.unrecorded_id(self, node: Place) -> Place? {
+  if @bases.has(node.path) or (node.value.get("$id") else node.value.get("id")) is none {
+    return none
+  }
+
+  id = try id_of(@draft_at(node).in_effect(node))
+  if id.value.content is :string(_) { id } else { none }
+}
+
+// Returns true if obeying the owner's $id would give a reference inside it another meaning.
+fn would_redirect(owner: Place, id: Place, base: Str, reference: Str) -> Bool {
+  own_base = url.resolve(base, id.string().cut('#').0) else return false
+  if own_base == base { return false }
+
+  (file, escaped) = reference.cut('#')
+  if not file.is_empty() {
+    return url.resolve(own_base, file) != url.resolve(base, file)
+  }
+
+  // A pointer that leads nowhere inside the owner can only be meant for the file.
+  fragment = (escaped else "").percent_decode() else return false
+  not fragment.starts_with("/") or owner.follow(fragment) is not none
 }
 
 fn Catalog.find(self, base: Str, reference: Str) -> Place? {
@@ -129,11 +164,8 @@ fn Catalog.find(self, base: Str, reference: Str) -> Place? {
 // this looks at every object on the way, and not just at those that `add_names` knows to be
 // subschemas.
 pub fn Catalog.draft_at(self, place: Place) -> Draft {
-  (file, pointer) = place.path.cut('#')
-  var enclosing = @files[file], found = draft.declared(enclosing, :unstated)
-  for step in (pointer else "").split('/').list()[1..] {
-    enclosing = enclosing.follow("/{step}") else panic("a place's path leads to it")
-
+  var found = Draft.unstated
+  for enclosing in @way_to(place) {
     // In `properties`, a $schema is only the name of a field, and then it holds a subschema.
     if enclosing.value.get("$schema")?.content is some(:string(_)) {
       found = draft.declared(enclosing, found)
@@ -141,6 +173,17 @@ pub fn Catalog.draft_at(self, place: Place) -> Draft {
   }
 
   found
+}
+
+// Returns each place from the top of its file down to this one.
+fn Catalog.way_to(self, place: Place) -> List<Place> {
+  (file, pointer) = place.path.cut('#')
+  var way: List<Place> = [@files[file]]
+  for step in (pointer else "").split('/').list()[1..] {
+    way.push(way[way.size - 1].follow("/{step}") else panic("a place's path leads to it"))
+  }
+
+  way
 }
 
 fn Catalog.base_at(self, path: Str) -> Str {

@@ -121,3 +121,10 @@ test "a reference isn't guessed at under an $id that only some validators would 
     ..,
   }
 }
+
+test "an $id that only names an anchor doesn't get in the way of one inside it" {
+  inner = `{"$id": "b.json", "items": {"$ref": "#"}, "maxItems": 1}`
+  outer = `{"$id": "https://example.com/a.json#x", "items": ` + inner + `}`
+  schema = `{` + draft7 + `, "$id": "https://example.com/a.json", "allOf": [` + outer + `]}`
+  expect invalid(schema, "[[[1, 2]]]") == ["#/allOf/0/items/maxItems broken"]
+}
