@@ -128,3 +128,19 @@ test "an $id that only names an anchor doesn't get in the way of one inside it" 
   schema = `{` + draft7 + `, "$id": "https://example.com/a.json", "allOf": [` + outer + `]}`
   expect invalid(schema, "[[[1, 2]]]") == ["#/allOf/0/items/maxItems broken"]
 }
+
+test "a file in the folder above isn't mistaken for one with its name here" {
+  files = [
+    file("order.json", `{"$ref": "../money.json"}`),
+    file("money.json", `{"minimum": 0}`),
+    file("../money.json", `{"minimum": 1}`),
+  ]
+
+  expect Schema.from_files(files[..2], "order.json") fails BadSchema {
+    path: "order.json#/$ref",
+    ..,
+  }
+
+  expect brief(Schema.from_files(files, "order.json").evaluate("0").earned)
+    == ["../money.json#/minimum broken"]
+}
