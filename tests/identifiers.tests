@@ -1,5 +1,5 @@
 // Tries the ways of naming a subschema and of referring to it, in every combination.
-import untested { Schema, SchemaFile }
+import untested { BadSchema, Schema, SchemaFile }
 import ./helpers { brief }
 
 table Dialect | address: Str                                   | id: Str | has_anchor: Bool {
@@ -80,4 +80,39 @@ test "a reference under an $id in an unknown keyword is followed if it has just 
   // in OpenAPI 3.0. A file that isn't found may just not have been passed.
   is_for_file = if_obeyed is none and reference == pointer
   expect found == if if_obeyed == if_ignored or is_for_file { if_ignored } else { none }
+}
+
+// Follows a relative path from a folder, as a file system does.
+fn walked(from: Str, path: Str) -> List<Text> {
+  var steps = from.split('/').map(step => copy step)
+  for step in path.split('/') {
+    if step == ".." { _ = steps.pop() } else if step != "." { steps.push(step) }
+  }
+
+  steps
+}
+
+test "a reference leads to the file that it would on a disk, or is refused" {
+  names: List<Text> = ["m", "a/m", "a/b/m", "../m", "../a/m", "../../m"]
+  passed = names[..each(1..=6)]
+  folder = each(".", "a", "a/b", "..", "../a")
+  reference = each("", "./", "../", "../../", "../../../") + each("m", "a/m", "b/m")
+  root = "{folder}/order"
+  files =
+    passed.map(name => file(name, [`"minimum": 0`])) + [file(root, [member("$ref", reference)])]
+
+  here = "deep/in/some/other/tree"
+  meant = passed.first_where(name => walked(here, name) == walked(here, "{folder}/{reference}"))
+  if meant is some(name) {
+    expect reasons(files, root) == ["{name}#/minimum broken"]
+  } else {
+    expect Schema.from_files(files, root) fails BadSchema { .. }
+  }
+}
+
+test "a reference may also begin with a slash, for the folder that the names are relative to" {
+  order = file("shop/order.json", [member("$ref", "/common/money.json")])
+  name = each("", "/") + "common/money.json"
+  expect reasons([order, file(name, [`"minimum": 0`])], "shop/order.json")
+    == ["{name}#/minimum broken"]
 }
