@@ -26,6 +26,7 @@
 - A schema with no `$schema` is read as 2020-12, and may use the older spellings too. An unknown `$schema` is refused. One in a subschema holds inside it, even with no `$id` beside it.
 - A schema that declares a draft ignores the keywords that its draft doesn't have, as the standard says. It's refused if it gives one of its draft's keywords a form from another: `exclusiveMinimum` or `exclusiveMaximum` as a flag after draft 4 or as a number in it, `items` as a list in 2020-12, an `$id` with an anchor after draft 7, or `true` or `false` as a schema in draft 4, except for `additionalItems` and `additionalProperties`.
 - A schema is refused if it would apply itself to the same value without end, or if two of its parts have the same identifier.
+- Files' names are relative to one folder, and may lead out of it, as `../money.json` does. A reference that begins with `/` is also looked for in that folder.
 - An `$id` or an anchor outside the standard's keywords, as in OpenAPI's `components`, names nothing. A `$ref` under such an `$id` is refused if obeying it would give the reference another meaning.
 - A pattern is refused if it has an escape from another dialect, such as `\A`, or groups that are nested 200 deep.
 - 1.0 is an integer, even in draft 4. Half of a surrogate pair in a string is read as U+FFFD.

@@ -7,15 +7,24 @@ import ./value { Value }
 // The name is how references spell the file, such as "common/address.json" or a full URL.
 pub data SchemaFile { name: Text, source: List<u8> }
 
-// A file's name is treated as a URL relative to this one. Nothing is ever fetched.
-const origin = "file:///"
+const disk = "file:///"
 
+// A file's name is treated as a URL relative to the origin. Nothing is ever fetched.
+//
 // `files` is indexed by name, and `places` by URL. For the path of each file, and of each subschema
 // with an $id, `bases` has the URL that the references inside it are relative to.
-pub type Catalog { files: Map<Text, Place>, places: Map<Text, Place>, bases: Map<Text, Text> }
+pub type Catalog {
+  origin: Text,
+  files: Map<Text, Place>,
+  places: Map<Text, Place>,
+  bases: Map<Text, Text>,
+}
 
 pub fn Catalog.new(files: [SchemaFile]) -> Catalog {
-  var catalog = Catalog { files: Map(), places: Map(), bases: Map() }
+  // A URL's ".." stops at the root, so the origin is deep enough that no name climbs that far.
+  levels = 1 + (files.map(file => file.name.count("..")).max() else 0)
+  origin = disk + "(folder)/".repeat(levels)
+  var catalog = Catalog { origin, files: Map(), places: Map(), bases: Map() }
   for file in files {
     path = "{file.name}#"
     value = Value.parse(file.source) catch e { fail BadSchema { path, reason: e.reason } }
@@ -106,7 +115,7 @@ fn subschemas(node: Place) -> List<Place> {
 // Finds the subschema that a caller names, as in "order.json" or
 // "shop.json#/$defs/order".
 pub fn Catalog.root(self, reference: Str) -> Place {
-  @find(origin, reference) else fail BadSchema { path: reference, reason: "there's nothing there" }
+  @find(@origin, reference) else fail BadSchema { path: reference, reason: "there's nothing there" }
 }
 
 // Finds what a $ref refers to.
@@ -153,11 +162,16 @@ fn Catalog.find(self, base: Str, reference: Str) -> Place? {
   (file, escaped) = reference.cut('#')
   address = if file.is_empty() { copy base } else { try url.resolve(base, file) }
   fragment = try (escaped else "").percent_decode()
-  resource = try @places.get(address)
+  resource = try (@places.get(address) else @as_if_served(file, address))
   if fragment.is_empty() or fragment.starts_with("/") { return resource.follow(fragment) }
 
   // A file with an $id has two addresses, and its anchors are recorded under the $id.
   @places.get("{@bases[resource.path]}#{fragment}")
+}
+
+// Takes a path such as /common/money.json from the origin, as a web server would.
+fn Catalog.as_if_served(self, file: Str, address: Str) -> Place? {
+  if file.starts_with("/") { @places.get(@origin + try address.strip_prefix(disk)) } else { none }
 }
 
 // Returns the draft that the nearest $schema names. A reference can lead anywhere in a file, so
