@@ -84,3 +84,13 @@ test "a fault in a definition's rules only matters if it's used" {
   expect goals("\{{definitions}}") == ["# accepted"]
   expect refused_at(`{"$ref": "#/$defs/a", ` + definitions + `}`) == "#/$defs/a/properties"
 }
+
+test "a reference to a keyword's `false` doesn't give two goals one path and kind" {
+  expect goals(`{"not": false, "items": {"$ref": "#/not"}}`) == ["# accepted", "#/not broken"]
+  expect invalid(`{"not": false, "items": {"$ref": "#/not"}}`, "[1]") == ["#/not broken"]
+
+  // Here both constraints can be broken, and the report couldn't say which one was.
+  keyword = each("contains", "const")
+  expect refused_at("\{\"{keyword}\": false, \"items\": \{\"$ref\": \"#/{keyword}\"}}")
+    == "#/{keyword}"
+}
