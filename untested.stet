@@ -29,6 +29,7 @@ BadDocument is Shown {
 
 // A JSON Schema, with the goals that were derived from it.
 pub type Schema { rules: model.Schema }
+  claim model.are_distinct(@rules.goals, @rules.listed)
 
 pub fn Schema.parse(source: [u8]) -> Schema fails BadSchema {
   Schema.from_files([SchemaFile { name: "", source }], "#")
@@ -183,6 +184,11 @@ pub fn Survey.report(self) -> Report {
   claim every described: Goal {
     result.uncovered.has(described)
       == any id in @schema.rules.listed { @schema.is_goal(id, described) and not @was_earned(id) }
+  }
+
+  // The report never calls one path and kind both covered and uncovered.
+  claim every earned in result.covered {
+    every missed in result.uncovered { not goal.are_alike(earned, missed) }
   }
 
   // The keepers cover all that the documents do, and each has a goal that the others don't.

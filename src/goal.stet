@@ -19,6 +19,8 @@ pub table Kind    | needs_valid: Bool | wording: Str {
 // as JSON, or is empty if there's a whole subschema there.
 pub data Goal { path: Text, kind: Kind, detail: Text }
 
+pub spec fn are_alike(a: Goal, b: Goal) -> Bool { a.path == b.path and a.kind == b.kind }
+
 Goal is Shown {
   fn text(self) -> Text {
     "{@path}: {@kind.wording}{if @detail.is_empty() { "" } else { " ({@detail})" }}"

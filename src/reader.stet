@@ -22,6 +22,8 @@ type Reader {
 
 // Reads the subschemas that the root leads to, so a definition that nothing uses has no goals.
 pub fn read_schema(take catalog: Catalog, root: Place) -> Schema {
+  claim if succeeds { schema.are_distinct(result.goals, result.listed) }
+
   var reader = Reader { catalog }, nodes = List<Node>()
   accepted = reader.goal(root, :accepted)
   _ = reader.subschema(root)

@@ -17,6 +17,18 @@ pub const root: NodeId = 0
 // The listed goals are those that are reported.
 pub data Schema { nodes: List<Node>, goals: List<Goal>, listed: List<GoalId>, accepted: GoalId }
 
+// A user can tell the goals with these ids apart, by their paths and kinds.
+pub spec fn are_distinct(goals: [Goal], ids: [GoalId]) -> Bool {
+  every i, first in ids {
+    every j, second in ids {
+      i == j
+        or not (goals.get(first) is some(a)
+          and goals.get(second) is some(b)
+          and goal.are_alike(a, b))
+    }
+  }
+}
+
 // A subschema accepts the values that satisfy all of its rules.
 pub data Node { rules: List<Rule>, goals: List<GoalId> }
 
