@@ -25,7 +25,7 @@
 - A path is a JSON Pointer after a `#`, with `~0` and `~1` escapes but no percent-encoding. Paths are sorted by their bytes.
 - A schema with no `$schema` is read as 2020-12, and may use the older spellings too. An unknown `$schema` is refused. One in a subschema holds inside it, even with no `$id` beside it.
 - A schema that declares a draft ignores the keywords that its draft doesn't have, as the standard says. It's refused if it gives one of its draft's keywords a form from another: `exclusiveMinimum` or `exclusiveMaximum` as a flag after draft 4 or as a number in it, `items` as a list in 2020-12, an `$id` with an anchor after draft 7, or `true` or `false` as a schema in draft 4, except for `additionalItems` and `additionalProperties`.
-- A schema is refused if it would apply itself to the same value without end, or if two of its parts have the same identifier.
+- A schema is refused if it would apply itself to the same value without end, if two of its parts have the same identifier, or if two of its goals would have the same path and kind, as when a `$ref` leads to a `contains` or a `const` that is `false`.
 - Files' names are relative to one folder, and may lead out of it, as `../money.json` does. A reference that begins with `/` is also looked for in that folder.
 - An `$id` or an anchor outside the standard's keywords, as in OpenAPI's `components`, names nothing. A `$ref` under such an `$id` is refused if obeying it would give the reference another meaning.
 - A pattern is refused if it has an escape from another dialect, such as `\A`, or groups that are nested 200 deep.

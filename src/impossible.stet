@@ -53,6 +53,7 @@ fn Context.impossible_goals(self, rule: Rule) -> List<GoalId> {
       required.broken,
     ]
     :fields(fields) => @impossible_presences(fields)
+    :excluded(node, broken) if @nodes[node].rules is [:nothing(_)] => [broken]
     :alternatives(alternatives)
       if alternatives.overlap is some(overlap) and @are_disjoint(alternatives) => [overlap]
     else => []

@@ -4,7 +4,7 @@ import ./catalog { Catalog }
 import ./goal { Goal, Kind }
 import ./listing
 import ./patterns/syntax { Pattern }
-import ./place { Place }
+import ./place { BadSchema, Place }
 import ./schema { Alternative, Alternatives, Branch, Conditional, Contains, Fewest, Field, Fields }
 import ./schema { GoalId, Items, Limit, Measure, Node, NodeId, Presence, Required, Rule, Schema }
 import ./schema { Leftovers, Side, SizeLimit, Type, Types, Values }
@@ -39,7 +39,34 @@ pub fn read_schema(take catalog: Catalog, root: Place) -> Schema {
   }
 
   listed = [accepted] + listing.goals_in_play(nodes, reader.goals)
+  if repeated_goal(reader.goals, listed) is some(repeated) {
+    fail BadSchema {
+      path: repeated.path,
+      reason: "a reference makes this two constraints, which a report couldn't tell apart",
+    }
+  }
+
   Schema { nodes, goals: take reader.goals, listed, accepted }
+}
+
+// A keyword's goal is at the path of its setting. So is that of a `false` there, if a $ref makes it
+// a subschema in its own right.
+fn repeated_goal(goals: [Goal], ids: [GoalId]) -> Goal? {
+  claim if result is none { schema.are_distinct(goals, ids) }
+
+  var seen = Set<(Text, Kind)>()
+  for at, id in ids {
+    invariant schema.are_distinct(goals, ids[..at])
+    invariant every done in 0..at {
+      goals.get(ids[done]) is some(earlier) and seen.has((earlier.path, earlier.kind))
+    }
+
+    key = (goals[id].path, goals[id].kind)
+    if seen.has(key) { return goals[id] }
+    seen.add(key)
+  }
+
+  none
 }
 
 // Returns a subschema that's applied to a value in the course of applying it to that same value.
