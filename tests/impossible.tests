@@ -45,3 +45,8 @@ test "nor can objects with different tags" {
   expect not can_overlap(`"type": "object", "required": ["k"], ` + tagged)
   expect can_overlap(each(`"type": "object", `, `"required": ["k"], `) + tagged)
 }
+
+test "a `contains` that needs no match can't have too few, and credits none" {
+  expect goals(`{"contains": {"minimum": 5}, "minContains": 0, "maxContains": 1}`)
+    == ["# accepted", "#/maxContains reached", "#/maxContains broken", "#/minContains reached"]
+}
