@@ -1,4 +1,5 @@
-import ./helpers { goals }
+import untested { Schema, Survey }
+import ./helpers { brief, goals }
 
 test "nothing is shorter than 0" {
   expect goals(`{"minItems": 0}`) == ["# accepted", "#/minItems reached"]
@@ -49,4 +50,32 @@ test "nor can objects with different tags" {
 test "a `contains` that needs no match can't have too few, and credits none" {
   expect goals(`{"contains": {"minimum": 5}, "minContains": 0, "maxContains": 1}`)
     == ["# accepted", "#/maxContains reached", "#/maxContains broken", "#/minContains reached"]
+}
+
+fn uncovered(schema: Str, documents: [Text]) -> List<Text> {
+  var survey = Survey.new(Schema.parse(schema))
+  for document in documents { survey.add("", document) }
+  brief(survey.report().uncovered)
+}
+
+test "every goal of a limit on a count can be earned" {
+  members = [`"a": 0`, `"b": 0`, `"c": 0`]
+  documents = List.filled_by(4, size => size).flat_map(size => [
+    "\"{"a".repeat(size)}\"",
+    "[{List.filled(size, "5").join(", ")}]",
+    "\{{members[..size].join(", ")}}",
+  ])
+
+  counted = each("Length", "Items", "Properties", "Contains")
+  limit = "\"{each("min", "max")}{counted}\": {each(0..=2)}"
+  contains = `"contains": {"minimum": 5}, `
+  beside = if counted != "Contains" {
+    ""
+  } else if limit.starts_with(`"max`) {
+    contains + `"minContains": 0, `
+  } else {
+    contains
+  }
+
+  expect uncovered("\{{beside}{limit}}", documents).is_empty()
 }
