@@ -17,7 +17,7 @@
 
 ## Other rules
 - A constraint that's broken in several places in one document, such as in two items of an array, is still one reason.
-- A subschema under `not` has no goals. One under `if` or `contains` has only those that a valid document earns, and earns them only where it matches. A `contains` credits its matches only if it has none to spare.
+- A subschema under `not` has no goals. One under `if` or `contains` has only those that a valid document earns, and earns them only where it matches. A `contains` credits its matches only if it has none to spare, so with `"minContains": 0` it has no goals inside it.
 - A field or an item isn't left over for `unevaluatedProperties` or `unevaluatedItems` just because the subschema that evaluates it has a fault, or no reason there could be the sole one. If no alternative matches, each of them still evaluates its own.
 - `contains` and its `minContains` are one constraint.
 - A definition that the root never leads to has no goals, and its rules aren't read.

@@ -48,6 +48,9 @@ type Context { nodes: [Node], in_force: List<NodeId> }
 fn Context.impossible_goals(self, rule: Rule) -> List<GoalId> {
   match rule {
     :size_limit(_, size) if size.bound == 0 and size.limit.side == :lower => [size.limit.broken]
+    :contains(contains) if contains.fewest is :stated(size) and size.bound == 0 => [
+      size.limit.broken,
+    ]
     :types(types) if type_set(types).has_all(@shape_without(types.broken).types) => [types.broken]
     :required(required) if @shape_without(required.broken).required.has(required.name) => [
       required.broken,

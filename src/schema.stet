@@ -195,7 +195,10 @@ pub fn Rule.links(self) -> List<Link> {
     }
     :field_names(node) => [Link { node }]
     :items(items) => items.prefix.map(node => Link { node }) + enforced(items.rest)
-    :contains(contains) => [Link { node: contains.node, role: :tested }]
+    :contains(contains) => {
+      needs_none = contains.fewest is :stated(fewest) and fewest.bound == 0
+      [Link { node: contains.node, role: if needs_none { :uncredited } else { :tested } }]
+    }
     :leftovers(leftovers) => [Link { node: leftovers.node }]
     else => @links_in_place()
   }

@@ -26,6 +26,7 @@ DRAFTS = {
     2020: "https://json-schema.org/draft/2020-12/schema",
 }
 LEFTOVERS = ["unevaluatedItems", "unevaluatedProperties"]
+CONTAINS_LIMITS = [{}, {"minContains": 2}, {"maxContains": 1}, {"minContains": 0, "maxContains": 1}]
 SIZES = ["Length", "Items", "Properties"]
 
 
@@ -103,7 +104,7 @@ def random_schema(depth, references, style):
             lambda: {"properties": {name: inner() for name in some(NAMES)}},
             lambda: {rng.choice(["additionalProperties", "propertyNames", "items"]): inner()},
             lambda: rng.choice([{"patternProperties": {"[ab]": inner()}}, {"prefixItems": [inner()]}]),
-            lambda: {"contains": inner(), **rng.choice([{}, {"minContains": 2}, {"maxContains": 1}])},
+            lambda: {"contains": inner(), **rng.choice(CONTAINS_LIMITS)},
             lambda: {rng.choice(["allOf", "anyOf", "oneOf"]): [same() for _ in range(rng.randint(1, 3))]},
             lambda: {rng.choice(["anyOf", "oneOf"]): [rng.choice([same, tagged])(), tagged()]},
             lambda: rng.choice([{"not": same()}, {"dependentSchemas": {"a": same()}}]),
