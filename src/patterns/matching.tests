@@ -38,3 +38,8 @@ test "the quick repeat agrees with the general one" (
   times = Times { least, most: if extra == 3 { Int.max_value() } else { least + extra } }
   expect search.runs(set, times, starts) == search.repeat(:one_of(set), times, starts)
 }
+
+test "a rule for passwords can be tried on a long text" {
+  password = `(?=.*[a-z])(?=.*\d).{8,}`
+  expect finds(password, "a1".repeat(50_000)) and not finds(password, "a".repeat(100_000))
+}
