@@ -43,3 +43,26 @@ test "a rule for passwords can be tried on a long text" {
   password = `(?=.*[a-z])(?=.*\d).{8,}`
   expect finds(password, "a1".repeat(50_000)) and not finds(password, "a".repeat(100_000))
 }
+
+// At this size, a test runs out of steps if the time grows with the square of the text.
+test "each kind of assertion takes one pass, wherever it is" {
+  (opening, is_negated) = each(("(?=", false), ("(?!", true), ("(?<=", false), ("(?<!", true))
+  body = each("a*b", "ba*", "(a|c)*b", "b(a|c)*", "(?=a*b)", "(?<=ba*)")
+  assertion = "{opening}{body})"
+  expect finds(each("{assertion}a", "^({assertion}a)*$"), "a".repeat(50_000)) == is_negated
+}
+
+type Letter = a | b
+type Word = List<Letter> where it.size <= 6
+
+test "an assertion holds where its pattern would match the text beside it" (
+  left: Word,
+  right: Word,
+) {
+  before = left.map(letter => letter.name).join("")
+  after = right.map(letter => letter.name).join("")
+  body = each(`ab`, `a+b`, `ba{2,3}`, `(ab|b)+a`, `(a?b){2}`, `a{0,2}b*`)
+  (start, end) = each(("", ""), ("^", "$"))
+  expect finds("^{before}(?={body}{end})", before + after) == finds("^{body}{end}", after)
+  expect finds("(?<={start}{body}){after}$", before + after) == finds("{start}{body}$", before)
+}
