@@ -33,7 +33,7 @@ test "the quick repeat agrees with the general one" (
 ) {
   chars = is_a.map(bit => if bit { Char('a') } else { Char('b') })
   starts = List.filled_by(chars.size + 1, at => Int(at)).filter(at => is_start.get(at) == true)
-  search = Search { chars, direction: :ahead }
+  var search = Search { chars, direction: each(:ahead, :behind) }
   set = CharSet.of([(0x61, 0x61)])
   times = Times { least, most: if extra == 3 { Int.max_value() } else { least + extra } }
   expect search.runs(set, times, starts) == search.repeat(:one_of(set), times, starts)

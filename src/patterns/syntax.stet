@@ -13,11 +13,14 @@ pub type Pattern =
   | start
   | end
   | word_boundary
-  | look(Direction, Pattern)
+  | look(LookId, Direction, Pattern)
   | unless(Pattern)
 
 pub data Times { least: Int, most: Int = Int.max_value() }
 pub type Direction = ahead | behind
+
+// Where a lookahead or lookbehind is in its pattern's source.
+pub type LookId = Int
 
 pub data BadPattern { reason: Text }
 
@@ -97,10 +100,11 @@ fn atom(edit input: Scanner) -> Pattern {
 }
 
 fn group(edit input: Scanner) -> Pattern {
-  if input.eat("?=") { return :look(:ahead, group_body(edit input)) }
-  if input.eat("?!") { return :unless(:look(:ahead, group_body(edit input))) }
-  if input.eat("?<=") { return :look(:behind, group_body(edit input)) }
-  if input.eat("?<!") { return :unless(:look(:behind, group_body(edit input))) }
+  id = input.offset()
+  if input.eat("?=") { return :look(id, :ahead, group_body(edit input)) }
+  if input.eat("?!") { return :unless(:look(id, :ahead, group_body(edit input))) }
+  if input.eat("?<=") { return :look(id, :behind, group_body(edit input)) }
+  if input.eat("?<!") { return :unless(:look(id, :behind, group_body(edit input))) }
 
   if input.eat("?<") {
     _ = input.eat_until('>')
