@@ -1,0 +1,31 @@
+import ./catalog { Catalog, SchemaFile }
+import ./reader
+
+// Returns how many goals a pass is still holding when it has accepted the document.
+fn goals_held(source: Str, text: Str) -> Int {
+  files = Catalog.new([SchemaFile { name: "", source: source.bytes }])
+  rules = reader.read_schema(files, files.root("#"))
+  document = Document.parse(text)
+  var run = Run {
+    schema: rules,
+    purpose: :verdict,
+    parts: document.parts,
+    depth: proof_only(Depth { levels: 0 }),
+  }
+
+  expect run.node(schema.root, document.root).is_accepted
+  run.remembered.values().sum(outcome => outcome.goals.size)
+}
+
+// The definitions of a record with 300 optional fields, and of a list of them.
+fn definitions() -> Text {
+  fields = List.filled_by(300, at => "\"f{at}\": \{\"$ref\": \"#/$defs/count\"}").join(", ")
+  record = "\"record\": \{\"type\": \"object\", \"properties\": \{{fields}}}"
+  list = `"list": {"type": "array", "items": {"$ref": "#/$defs/record"}}`
+  "\"$defs\": \{{record}, {list}, \"count\": \{\"minimum\": 0}}"
+}
+
+test "a long list of records doesn't hold each one's absent fields" {
+  records = "[{List.filled(1_000, "\{}").join(",")}]"
+  expect goals_held("\{\"$ref\": \"#/$defs/list\", {definitions()}}", records) <= records.size
+}
