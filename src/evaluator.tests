@@ -29,3 +29,18 @@ test "a long list of records doesn't hold each one's absent fields" {
   records = "[{List.filled(1_000, "\{}").join(",")}]"
   expect goals_held("\{\"$ref\": \"#/$defs/list\", {definitions()}}", records) <= records.size
 }
+
+test "no goals are held for a definition that meets each value once, however it's reached" {
+  list = `{"$ref": "#/$defs/list"}`
+  wrapped = each(
+    "\"allOf\": [{list}]",
+    "\"oneOf\": [\{\"type\": \"null\"}, {list}]",
+    "\"if\": {list}, \"then\": true",
+    "\"anyOf\": [{list}, \{\"items\": {list}}]",
+    `"contains": {"$ref": "#/$defs/record"}`,
+    `"unevaluatedItems": {"$ref": "#/$defs/record"}`,
+  )
+
+  record = each(`{}`, `{"f1": 0}`)
+  expect goals_held("\{{wrapped}, {definitions()}}", "[{record}, {record}]") == 0
+}
