@@ -89,6 +89,7 @@ fn judge(rules: Schema, document: Document, purpose: Purpose) -> Outcome {
 type Run {
   schema: read Schema,
   purpose: Purpose,
+  asked: Set<(NodeId, Int)> = Set(),
   remembered: Map<(NodeId, Int), Outcome> = Map(),
   parts: ProofOnly<Parts>,
   depth: ProofOnly<Depth>,  // A reading that goes this deep agrees with every answer so far.
@@ -169,7 +170,7 @@ fn Run.rule(edit self, rule: Rule, value: Value) -> Outcome {
     (:types(types), _) => @types(types, value)
     (:values(values), _) => @values(values, value)
     (:also(node), _) => @node(node, value)
-    (:reference(node), _) => @node_once(node, value)
+    (:reference(node), _) => @recalled_node(node, value)
     (:alternatives(alternatives), _) => @alternatives(alternatives, value)
     (:excluded(node, broken), _) => {
       is_match = @node(node, value).is_accepted
@@ -388,9 +389,10 @@ fn Run.items(edit self, rule: Items, items: [Value]) -> Outcome {
   total
 }
 
-// Remembers its answer. If each alternative of a recursive schema judged the same contents anew,
-// the time would double with each level of the document.
-fn Run.node_once(edit self, node: NodeId, value: Value) -> Outcome {
+// If each alternative of a recursive schema judged the same contents anew, the time would double
+// with each level of the document. But an answer can be far larger than its value, and most are
+// only wanted once, so this remembers one the second time that it's asked for.
+fn Run.recalled_node(edit self, node: NodeId, value: Value) -> Outcome {
   proved require @parts.has(value)
   claim if succeeds { @is_verdict(result, reading => reading.passes(node, value)) }
   claim if succeeds {
@@ -400,7 +402,8 @@ fn Run.node_once(edit self, node: NodeId, value: Value) -> Outcome {
   if @remembered.get((node, value.id)) is some(known) { return known }
 
   found = @node(node, value)
-  @remembered[(node, value.id)] = found
+  if @asked.has((node, value.id)) { @remembered[(node, value.id)] = found }
+  @asked.add((node, value.id))
   found
 }
 

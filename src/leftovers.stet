@@ -215,5 +215,5 @@ fn Run.matches(edit self, node: NodeId, value: Value) -> Bool {
   proved require @parts.has(value)
   claim if succeeds { @holds(reading => result == reading.matches(node, value)) }
 
-  @node_once(node, value).is_accepted
+  @recalled_node(node, value).is_accepted
 }
