@@ -12,3 +12,30 @@ test "a field with a const and fields of its own is judged once" {
 
   expect Schema.parse(schema).evaluate(document).is_valid
 }
+
+// Each of these accepts the value that its subschema does, inside the brackets.
+table Wrapper | before: Str                   | after: Str | brackets: Str {
+  all_of      | `"allOf": [`                  | "]"        | "_"
+  any_of      | `"anyOf": [false, `           | "]"        | "_"
+  one_of      | `"oneOf": [false, `           | "]"        | "_"
+  condition   | `"else": false, "if": `       | ""         | "_"
+  branch      | `"if": true, "then": `        | ""         | "_"
+  negation    | `"not": {"not": `             | "}"        | "_"
+  field       | `"properties": {"a": `        | "}"        | `{"a": _}`
+  patterned   | `"patternProperties": {"a": ` | "}"        | `{"a": _}`
+  item        | `"items": `                   | ""         | "[_]"
+  contained   | `"contains": `                | ""         | "[_]"
+}
+
+test "no two keywords take exponential time when they're nested in turn" {
+  wrappers = [each(Wrapper.all), each(Wrapper.all)]
+  beside = each("", `"unevaluatedItems": true, "unevaluatedProperties": true, `)
+  var schema = "true", document = "1"
+  for level in 0..levels {
+    wrapper = wrappers[level % 2]
+    document = wrapper.brackets.replace("_", document)
+    schema = "\{{beside}\"const\": {document}, {wrapper.before}{schema}{wrapper.after}}"
+  }
+
+  expect Schema.parse(schema).evaluate(document).is_valid
+}
