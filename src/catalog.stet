@@ -101,7 +101,7 @@ table holding(keyword: Str) -> Holding {
 }
 
 // A keyword with the wrong form is left for the reader to refuse, if the root leads to it.
-fn subschemas(node: Place) -> List<Place> {
+pub fn subschemas(node: Place) -> List<Place> {
   if node.value.content is not :object(_) { return [] }
 
   node.members().flat_map(((keyword, place)) => match (holding(keyword), place.value.content) {

@@ -295,7 +295,7 @@ fn Reader.fields(edit self, node: Place) -> Fields {
     for (name, place) in properties.members() {
       presence = if required.has(name) { none } else { @presence(place) }
       named[name] = Field { node: @subschema(place), presence }
-      if place.get("const") is not none or place.get("enum") is not none { tags.push(name) }
+      if is_tag(place) { tags.push(name) }
     }
   }
 
@@ -307,6 +307,11 @@ fn Reader.fields(edit self, node: Place) -> Fields {
   }
 
   Fields { named, tags, patterned, additional: @additional(node, "additionalProperties") }
+}
+
+// A tag is judged twice, so one with subschemas of its own could double the time at each level.
+fn is_tag(field: Place) -> Bool {
+  (field.get("const") else field.get("enum")) is not none and catalog.subschemas(field).is_empty()
 }
 
 fn Reader.presence(edit self, place: Place) -> Presence {

@@ -98,7 +98,7 @@ pub fn Measure.size_of(self, content: Content) -> Int? {
 // A field that's required always, or only when another one is there.
 pub data Required { name: Text, when_present: Text?, broken: GoalId }
 
-// The tags are the named fields that have a const or an enum, which often tell alternatives apart.
+// The tags are named fields that have a const or an enum, which often tell alternatives apart.
 pub data Fields {
   named: Map<Text, Field>,
   tags: List<Text>,
