@@ -104,4 +104,4 @@ Besides the examples in tests/, two scripts try random schemas in every draft, i
 - test/against_model.py compares every verdict and every goal earned with a plain model, and checks each report. It only needs Python.
 - test/reference.py compares verdicts with Python's jsonschema, and is skipped if that's missing. It leaves out the schemas that jsonschema can't judge: those with no `$schema`, those with `unevaluatedItems` or `unevaluatedProperties` in 2019-09 or across drafts, and older ones that have both `additionalItems` and an `items` of `true` or `false`.
 
-`$id`, anchors and refusals have only examples. Nothing tests the limit of 1 GiB.
+tests/identifiers.tests tries the ways of naming a file or a subschema in combination, and test/largest.sh tries the limit of 1 GiB. Other refusals have only examples.
