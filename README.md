@@ -76,7 +76,11 @@ Worth keeping:
   line 9: invalid, needed for 1 goal
 ```
 
-A survey of 20,000 documents (16 MB) against a schema with 6,000 goals takes about 3 seconds.
+A survey of 20,000 documents (16 MB) against a schema with 6,000 goals takes about 3 seconds. These cost much more than their size suggests:
+- A survey holds about 50 bytes for each goal that each document earns, and an absent field is a goal. Judging one document holds as much for each value that meets a definition twice, as when alternatives share a base.
+- A rejected document is judged again for each reason, so a bad value in an `anyOf` of 250 constants makes it over 100 times as slow.
+- Reading a schema takes time that grows with the square of an `allOf`, a `oneOf` or a `required`, and is several seconds for 4,000 parts.
+- A pattern with one repeat inside another, such as `^(a|a.*z)*$`, can take seconds or longer on a text of tens of kilobytes.
 
 ## What's proved
 The proofs start from a schema and a document that have been read. src/meaning.stet and src/credit.stet say plainly what a schema's rules mean, and the code that walks a document is proved to agree with them, for every kind of rule and at any depth.
@@ -84,7 +88,7 @@ The proofs start from a schema and a document that have been read. src/meaning.s
 - A valid document earns just the goals that its acceptance rested on. It earns nothing inside an alternative, or any other subschema, that it failed, and nothing from a set of alternatives of which it matches two.
 - A rejected document earns a constraint exactly when nothing else is wrong with it, and deleting that constraint would get it accepted. It earns nothing else.
 - Adding a document records its name, its verdict and what it earned, and leaves the earlier ones alone. One that's refused leaves the survey as it was.
-- Each of the schema's goals is reported as covered if a document that was added earned it, and otherwise as uncovered. The counts of valid and invalid documents are right.
+- Each of the schema's goals is reported as covered if a document that was added earned it, and otherwise as uncovered, and never as both. The counts of valid and invalid documents are right.
 - The documents to keep cover every goal that the full set does, and each covers one that the others don't. Each has its own name and verdict, and is `needed_for` just the goals that no other keeper earned.
 
 They cover the calls that return, so they don't rule out a panic or a long wait.
@@ -92,13 +96,16 @@ They cover the calls that return, so they don't rule out a panic or a long wait.
 ## What's checked at run time
 Before a constraint is credited for a rejection, the document is judged again without it. That check is how the "deleting" half of the third rule is kept.
 
+Each schema that's read is checked for two goals with the same path and kind, and refused if it has them. The check is proved to miss none.
+
 ## What's only tested
 - Reading JSON, and turning a schema into rules: drafts, references, and each goal's path and kind.
 - That the list of goals has every one that a document can earn, and is sorted.
-- The tests of a single value, which the proofs take as given: its type and length, comparing and dividing numbers, matching a pattern, telling whether two values are equal, and finding a field by name.
+- The tests of a single value, which the proofs take as given: its type and length, comparing and dividing numbers, matching a pattern, telling whether two values are equal, finding a field by name, and listing an array's or an object's contents.
 - That src/meaning.stet says what the JSON Schema standard does.
 - That a schema or a document is only refused when it should be.
 - That the subset is small, how its ties are broken, and the printed report.
+- Time and memory.
 
 Besides the examples in tests/, two scripts try random schemas in every draft, in one file or several, and random patterns:
 - test/against_model.py compares every verdict and every goal earned with a plain model, and checks each report. It only needs Python.
