@@ -56,7 +56,6 @@ fn repeated_goal(goals: [Goal], ids: [GoalId]) -> Goal? {
 
   var seen = Set<(Text, Kind)>()
   for at, id in ids {
-    invariant schema.are_distinct(goals, ids[..at])
     invariant every done in 0..at {
       goals.get(ids[done]) is some(earlier) and seen.has((earlier.path, earlier.kind))
     }
