@@ -29,7 +29,7 @@ def check_report(answer):
 
 kinds = set()
 for files, values, answer in cases.answered_cases():
-    root = model.read(files)
+    root = model.read(files, "main")
     try:
         for value, (is_valid, earned) in zip(values, answer["evaluations"], strict=True):
             kinds |= {goal.split(" ")[1] for goal in earned}

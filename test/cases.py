@@ -135,13 +135,23 @@ def random_files():
         draft = rng.choice([None, 4, 6, 7, 2019, 2019, 2020, 2020])
         return Style(draft, references, has_leftovers=rng.random() < 0.35)
 
+    def shared_file(depth, in_place):
+        """One that states no draft has the forms that the root's allows."""
+        style = random_style(references)
+        if style.draft and rng.random() < 0.8:
+            return random_file(depth, in_place, style)
+        top = random_file(depth, in_place, style._replace(draft=root_style.draft))
+        return {keyword: top[keyword] for keyword in top if keyword != "$schema"}
+
     if rng.random() < 0.25:
         references = [ROOT, "x#", "y#"]
-        return {
-            "main": random_file(3, references[1:], random_style(references)),
-            "x": random_file(2, references[2:], random_style(references)),
-            "y": random_file(1, [], random_style(references)),
-        }
+        root_style = random_style(references)
+        files = [
+            ("main", random_file(3, references[1:], root_style)),
+            ("x", shared_file(2, references[2:])),
+            ("y", shared_file(1, [])),
+        ]
+        return dict(rng.sample(files, len(files)))
     references = ["#", "#/$defs/x", "#/$defs/y"]
     style = random_style(references)
     definitions = {"x": random_schema(2, references[2:], style), "y": random_schema(1, [], style)}

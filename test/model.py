@@ -49,9 +49,15 @@ def obeyed(node, draft):
     return kept
 
 
-def read(files):
+def declaring(files, root_file):
+    """Returns the files with the root's $schema, if it has one, written in each that has none."""
+    declaration = {key: files[root_file][key] for key in ["$schema"] if key in files[root_file]}
+    return {name: {**declaration, **top} for name, top in files.items()}
+
+
+def read(files, root_file):
     """Returns the schema that the functions below take."""
-    return {f"{name}#": obeyed(top, draft_of(top)) for name, top in files.items()}
+    return {f"{name}#": obeyed(top, draft_of(top)) for name, top in declaring(files, root_file).items()}
 
 
 def file_of(path):

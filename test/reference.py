@@ -7,6 +7,7 @@ import re
 import sys
 
 import cases
+import model
 
 try:
     from jsonschema.validators import validator_for
@@ -40,6 +41,7 @@ def resource(top):
 
 compared = set()
 for files, values, answer in cases.answered_cases():
+    files = model.declaring(files, "main")  # jsonschema would use the draft of the file that it came from.
     if is_beyond_jsonschema(files):
         continue
     compared.add((files["main"]["$schema"], len(files) > 1))

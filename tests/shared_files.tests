@@ -3,8 +3,11 @@ import untested { BadSchema, Schema, SchemaFile }
 import ./helpers { brief }
 
 const draft4 = "http://json-schema.org/draft-04/schema#"
+const draft6 = "http://json-schema.org/draft-06/schema#"
 const draft7 = "http://json-schema.org/draft-07/schema#"
+const draft2019 = "https://json-schema.org/draft/2019-09/schema"
 const draft2020 = "https://json-schema.org/draft/2020-12/schema"
+const unversioned = "http://json-schema.org/schema#"
 
 fn file(name: Str, members: Str, draft: Str? = none) -> SchemaFile {
   declaration = if draft is some(address) { "\"$schema\": \"{address}\", " } else { "" }
@@ -74,4 +77,84 @@ test "a shared file takes the root's draft, and not that of the file that refers
   ]
 
   expect Schema.from_files(files, "order.json").evaluate(`{"card": 1}`).is_valid
+}
+
+// Says all that a caller can see: why the schema is refused, or else its goals and its verdicts.
+fn outcome(files: [SchemaFile], root: Str) -> Text {
+  schema = Schema.from_files(files, root) catch e { return "{e}" }
+  evaluations = ["0", "3", `"abcd"`, "[1]", `{"card": 1}`].map(text => schema.evaluate(text))
+  "{schema.goals()} {evaluations}"
+}
+
+// The members of a file whose meaning depends on its draft, and a part of it to refer to.
+fn draft_dependent() -> (Text, Text) {
+  each(
+    (code, "#/definitions/code"),
+    (`"const": 3, "if": {}, "then": {"minimum": 1}`, ""),
+    (`"dependencies": {"card": ["cvc"]}, "dependentRequired": {"card": ["name"]}`, ""),
+    (`"contains": {}, "unevaluatedItems": {"not": {}}`, ""),
+    (`"minimum": 0, "exclusiveMinimum": true`, ""),
+    (`"items": [false]`, ""),
+    (`"components": {"a": {"const": 3}}`, "#/components/a"),
+    (`"components": {"a": {"id": "v2/a.json", "$ref": "money.json"}}`, "#/components/a"),
+    ("\"const\": 0, \"not\": \{\"$schema\": \"{draft7}\", \"const\": 3}", ""),
+    (`"definitions": {"a": {"id": "#a", "maximum": 3}}`, "#a"),
+    (`"definitions": {"a": {"$id": "#a", "maximum": 3}}`, "#a"),
+    (`"definitions": {"a": {"$anchor": "a", "maximum": 3}}`, "#a"),
+    (`"definitions": {"a": {"$anchor": "a"}, "b": {"$anchor": "a"}}`, ""),
+    (`"$id": 1`, ""),
+    (`"$id": "order.json"`, ""),
+    (`"$id": "order-v1"`, ""),
+  )
+}
+
+test "writing the root's $schema in a file that has none changes nothing" {
+  draft = each(draft4, draft6, draft7, draft2019, draft2020, unversioned)
+  (members, part) = draft_dependent()
+
+  // The root's file has a name and an identifier, and so does a part that's in another draft.
+  line = [
+    "\"$schema\": \"{draft2019}\"",
+    `"$id": "line-v1"`,
+    "\"allOf\": [\{\"$ref\": \"common.json{part}\"}]",
+  ]
+
+  order_members = [
+    `"id": "order-v1", "$id": "order-v1", "allOf": [{"$ref": "money.json"}]`,
+    "\"definitions\": \{\"line\": \{{line.join(", ")}}}",
+  ].join(", ")
+  root_file = file("order.json", order_members, draft)
+  money = file("money.json", "\"$ref\": \"common.json{part}\"", draft2020)
+  shared = file("common.json", members)
+  declared = file("common.json", members, draft)
+
+  for root in [
+    "order.json",
+    "./order.json#/definitions/line",
+    "/order.json",
+    "order.json#/missing",
+    "order-v1",
+    "line-v1",
+  ] {
+    expect outcome([root_file, money, shared], root) == outcome([root_file, money, declared], root)
+    expect outcome([shared, money, root_file], root) == outcome([declared, money, root_file], root)
+  }
+}
+
+test "if the root's file declares no draft at its top, no other $schema is taken for it" {
+  draft = each(draft4, draft7, draft2020)
+  (members, part) = draft_dependent()
+  line = "\{\"$schema\": \"{draft}\", \"allOf\": [\{\"$ref\": \"/money.json\"}]}"
+  root_file = file("/shop.json", "\"$id\": \"/shop-v1\", \"allOf\": [{line}]")
+
+  // The last of these would be the root's file if nothing were named /shop.json.
+  others = [
+    file("money.json", "\"$ref\": \"common.json{part}\"", draft),
+    file("shop.json", `"type": "null"`, draft),
+  ]
+
+  for root in ["/shop.json", "/shop.json#/allOf/0", "/shop-v1"] {
+    expect outcome(others + [file("common.json", members), root_file], root)
+      == outcome(others + [file("common.json", members, unversioned), root_file], root)
+  }
 }
