@@ -9,7 +9,6 @@
 - **Is 1.0 an integer in draft 4?** It is here, as in later drafts and in JavaScript's validators. Draft 4's own text, and Python's jsonschema, say that it isn't, so this is an exception to rule 1.
 - **Should a text with half of a surrogate pair be refused?** The half is read as U+FFFD here, so that a sample with a cut emoji can be surveyed. That's the other exception to rule 1: two different halves are equal, and a pattern that forbids them doesn't see one.
 - **Should OpenAPI 3.1's `components` count as subschemas?** They don't here, so an `$id` or an anchor there, or anywhere else outside the standard's keywords, names nothing. A `$ref` under such an `$id` is refused if obeying it would give the reference another meaning.
-- **Should a file with no `$schema` take the draft of the one that refers to it?** It's read as 2020-12 here, so a keyword beside its `$ref` counts, where a validator for draft 7 would ignore it.
 
 ## Rules that must always hold
 1. A document gets the verdict that JSON Schema gives it. A schema or a document that can't be judged is refused, and never guessed at.
@@ -18,6 +17,7 @@
 4. A goal is reported as uncovered exactly when no document earned it.
 5. The documents that I'm told to keep cover everything that the full set does.
 6. None of the documents that I'm told to keep can be dropped without losing a goal.
+7. Writing the root's `$schema` at the top of a file that has none changes no verdict, goal or refusal.
 
 ## Other rules
 - A constraint that's broken in several places in one document, such as in two items of an array, is still one reason.
@@ -27,7 +27,8 @@
 - A definition that the root never leads to has no goals, and its rules aren't read. Its `$schema` and its identifiers are.
 - Between two documents that would add as many goals, the search for keepers prefers the shorter, and then the earlier. Keepers are listed in the order in which they were added.
 - A path is a JSON Pointer after a `#`, with `~0` and `~1` escapes but no percent-encoding. Paths are sorted by their bytes.
-- A schema with no `$schema` is read as 2020-12, and may use the older spellings too, except draft 4's `id`. An unknown `$schema` is refused. One in a subschema holds inside it, even with no `$id` beside it.
+- The root's file is the one that the root is in, whether it's named by that file's name or by an identifier. Only the `$schema` at that file's top is passed on, even if the root is a part with another. A file that's just `true` or `false` takes it too, so a reference to one is refused in draft 4.
+- If the root's file has no `$schema` at its top, each file with none is read as 2020-12, and may use the older spellings too, except draft 4's `id`. An unknown `$schema` is refused. One in a subschema holds inside it, even with no `$id` beside it.
 - A schema that declares a draft ignores the keywords that its draft doesn't have, as the standard says. It's refused if it gives one of its draft's keywords a form from another: `exclusiveMinimum` or `exclusiveMaximum` as a flag after draft 4 or as a number in it, `items` as a list in 2020-12, an `$id` with an anchor after draft 7, or `true` or `false` as a schema in draft 4, except for `additionalItems` and `additionalProperties`.
 - A schema is refused if it would apply itself to the same value without end, if two of its parts have the same identifier, or if two of its goals would have the same path and kind, as when a `$ref` leads to a `contains` or a `const` that is `false`.
 - Files' names are relative to one folder, and may lead out of it, as `../money.json` does. A reference that begins with `/` is also looked for in that folder.

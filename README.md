@@ -49,6 +49,8 @@ Goals that plainly can't be earned are left out, such as breaking `"minLength": 
 ## Which schemas
 It reads drafts 4, 6, 7, 2019-09 and 2020-12. Numbers are exact, and patterns are JavaScript's. It refuses a schema that declares one draft and gives a keyword another's form, such as `"exclusiveMinimum": true` in draft 7, or that uses `$dynamicRef`, `$recursiveRef`, a backreference or an inline flag in a pattern, or a file that you didn't pass, since it never fetches one. As the standard allows, it ignores `format` and unknown keywords, including OpenAPI 3.0's `nullable`.
 
+A file with no `$schema` at its top is read exactly as if it declared the draft that the root's file declares at its top, whichever file refers to it. Validators differ where a schema mixes drafts, so a file needs its own `$schema` to be read in any other draft. If the root's file declares none, a file with none is read as 2020-12, with the older spellings allowed too.
+
 ## Try the demo
 demo/main.stet surveys a file of JSON Lines:
 
@@ -109,6 +111,6 @@ Each schema that's read is checked for two goals with the same path and kind, an
 
 Besides the examples in tests/, two scripts try random schemas in every draft, in one file or several, and random patterns:
 - test/against_model.py compares every verdict and every goal earned with a plain model, and checks each report. It only needs Python.
-- test/reference.py compares verdicts with Python's jsonschema, and is skipped if that's missing. It leaves out the schemas that jsonschema can't judge: those with no `$schema`, those with `unevaluatedItems` or `unevaluatedProperties` in 2019-09 or across drafts, and older ones that have both `additionalItems` and an `items` of `true` or `false`.
+- test/reference.py compares verdicts with Python's jsonschema, and is skipped if that's missing. It leaves out the schemas that jsonschema can't judge: those whose root declares no draft, those with `unevaluatedItems` or `unevaluatedProperties` in 2019-09 or across drafts, and older ones that have both `additionalItems` and an `items` of `true` or `false`.
 
-tests/identifiers.tests tries the ways of naming a file or a subschema in combination, and test/largest.sh tries the limit of 1 GiB. Other refusals have only examples.
+tests/identifiers.tests tries the ways of naming a file or a subschema in combination, tests/shared_files.tests compares files that have no `$schema` with ones that have the root's, and test/largest.sh tries the limit of 1 GiB. Other refusals have only examples.

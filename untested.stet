@@ -36,9 +36,10 @@ pub fn Schema.parse(source: [u8]) -> Schema fails BadSchema {
 }
 
 // Reads a schema whose files refer to each other. The root says what documents are judged against,
-// as in "order.json" or "shop.json#/$defs/order". Each path begins with its file's name.
+// as in "order.json" or "shop.json#/$defs/order". Each path begins with its file's name. A file
+// with no $schema at its top is read in the draft that the root's file declares at its top.
 pub fn Schema.from_files(files: [SchemaFile], root: Str) -> Schema fails BadSchema {
-  all = Catalog.new(files)
+  all = Catalog.new(files, root)
   top = all.root(root)
   Schema { rules: reader.read_schema(all, top) }
 }

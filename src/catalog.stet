@@ -15,30 +15,80 @@ const disk = "file:///"
 // with an $id, `bases` has the URL that the references inside it are relative to.
 pub type Catalog {
   origin: Text,
-  files: Map<Text, Place>,
-  places: Map<Text, Place>,
-  bases: Map<Text, Text>,
+  default_draft: Draft,  // For a file with no $schema at its top.
+  files: Map<Text, Place> = Map(),
+  places: Map<Text, Place> = Map(),
+  bases: Map<Text, Text> = Map(),
 }
 
-pub fn Catalog.new(files: [SchemaFile]) -> Catalog {
+// The root is the reference that `Catalog.root` will be given.
+pub fn Catalog.new(files: [SchemaFile], root: Str) -> Catalog {
   // A URL's ".." stops at the root, so the origin is deep enough that no name climbs that far.
   levels = 1 + (files.map(file => file.name.count("..")).max() else 0)
   origin = disk + "(folder)/".repeat(levels)
-  var catalog = Catalog { origin, files: Map(), places: Map(), bases: Map() }
-  for file in files {
-    path = "{file.name}#"
-    value = Value.parse(file.source) catch e { fail BadSchema { path, reason: e.reason } }
-    top = Place { value, path }
-    if catalog.files.has(file.name) { fail top.refusal("two files have this name") }
-    if file.name.has('#') { fail top.refusal("a file's name can't contain #") }
-
-    base = resolve(origin, file.name, top)
-    catalog.add_resource(base, top)
-    catalog.add_names(top, base, :unstated)
-    catalog.files[file.name] = top
-  }
+  parsed = files.map(parse)
+  var catalog = Catalog { origin, default_draft: root_draft(origin, parsed, root) }
+  for file in parsed { catalog.add_file(file) }
 
   catalog
+}
+
+// A file that isn't JSON is only refused when it's added, so that faults are found in the order of
+// the files.
+type ParsedFile = readable(Text, Place) | unreadable(BadSchema)
+
+fn parse(file: SchemaFile) -> ParsedFile {
+  path = "{file.name}#"
+  value = Value.parse(file.source) catch e {
+    return :unreadable(BadSchema { path, reason: e.reason })
+  }
+
+  :readable(file.name, Place { value, path })
+}
+
+fn ParsedFile.declares_draft(self) -> Bool {
+  self is :readable(_, top) and top.get("$schema") is not none
+}
+
+// Returns the draft that the root's file declares at its top. Any fault is left for `add_file`.
+fn root_draft(origin: Str, files: [ParsedFile], root: Str) -> Draft {
+  // Unless the files are mixed, there's no draft to pass on, or no file to take it.
+  declaring = files.count(file => file.declares_draft())
+  if declaring == 0 or declaring == files.size { return :unstated }
+
+  top = top_of_file_with(origin, files, root.cut('#').0) else return :unstated
+  draft.declared(top, :unstated) catch _ { :unstated }
+}
+
+// Finds the file that an address leads into, before the default draft is known.
+fn top_of_file_with(origin: Str, files: [ParsedFile], address: Str) -> Place? {
+  for file in files {
+    if file is :readable(name, top) and name == address { return top }
+  }
+
+  // It may be an $id, so this takes a trial catalog. The files that declare a draft go first, since
+  // only their identifiers are certain. A fault in another may be gone once its draft is known.
+  var trial = Catalog { origin, default_draft: :unstated }
+  for file in files.sorted_by(file => not file.declares_draft()) {
+    trial.add_file(file) catch _ {}
+  }
+
+  trial.way_to(try trial.find(origin, address))[0]
+}
+
+fn Catalog.add_file(edit self, file: ParsedFile) {
+  (name, top) = match file {
+    :readable(name, top) => (name, top)
+    :unreadable(refusal) => fail refusal
+  }
+
+  if @files.has(name) { fail top.refusal("two files have this name") }
+  if name.has('#') { fail top.refusal("a file's name can't contain #") }
+
+  @files[name] = top
+  base = resolve(@origin, name, top)
+  @add_resource(base, top)
+  @add_names(top, base, @default_draft)
 }
 
 fn resolve(base: Str, reference: Str, site: Place) -> Text {
@@ -174,11 +224,11 @@ fn Catalog.as_if_served(self, file: Str, address: Str) -> Place? {
   if file.starts_with("/") { @places.get(@origin + try address.strip_prefix(disk)) } else { none }
 }
 
-// Returns the draft that the nearest $schema names. A reference can lead anywhere in a file, so
-// this looks at every object on the way, and not just at those that `add_names` knows to be
-// subschemas.
+// Returns the draft that the nearest $schema names, or else the default. A reference can lead
+// anywhere in a file, so this looks at every object on the way, and not just at those that
+// `add_names` knows to be subschemas.
 pub fn Catalog.draft_at(self, place: Place) -> Draft {
-  var found = Draft.unstated
+  var found = @default_draft
   for enclosing in @way_to(place) {
     // In `properties`, a $schema is only the name of a field, and then it holds a subschema.
     if enclosing.value.get("$schema")?.content is some(:string(_)) {

@@ -2,7 +2,7 @@
 import ./place { Place }
 import ./value { Content }
 
-// A schema with no $schema is read as 2020-12, but may use the older drafts' spellings too.
+// A schema whose draft is unstated is read as 2020-12, but may use the older drafts' spellings too.
 pub type Draft = draft4 | draft6 | draft7 | draft2019 | draft2020 | unstated
 
 table named(address: Str) -> Draft? {

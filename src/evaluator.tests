@@ -3,7 +3,7 @@ import ./reader
 
 // Returns how many goals a pass is still holding when it has accepted the document.
 fn goals_held(source: Str, text: Str) -> Int {
-  files = Catalog.new([SchemaFile { name: "", source: source.bytes }])
+  files = Catalog.new([SchemaFile { name: "", source: source.bytes }], "#")
   rules = reader.read_schema(files, files.root("#"))
   document = Document.parse(text)
   var run = Run {

@@ -158,3 +158,28 @@ test "if the root's file declares no draft at its top, no other $schema is taken
       == outcome(others + [file("common.json", members, unversioned), root_file], root)
   }
 }
+
+test "a file that's only true or false is in the root's draft too" {
+  anything = SchemaFile { name: "any.json", source: "true".bytes }
+  expect Schema.from_files([order(draft7, "any.json"), anything], "order.json") succeeds
+  expect Schema.from_files([order(draft4, "any.json"), anything], "order.json") fails BadSchema {
+    path: "any.json#",
+    ..,
+  }
+}
+
+test "a fault that's met while looking for the root's draft is still refused, in its turn" {
+  common = file("common.json", `"type": "null"`)
+  broken = SchemaFile { name: "broken.json", source: "[".bytes }
+  unknown = order("http://json-schema.org/draft-03/schema#", "common.json")
+  root = each("order.json", "./order.json")
+  expect Schema.from_files([common, unknown, broken], root) fails BadSchema {
+    path: "order.json#/$schema",
+    ..,
+  }
+
+  expect Schema.from_files([broken, unknown, common], root) fails BadSchema {
+    path: "broken.json#",
+    ..,
+  }
+}
