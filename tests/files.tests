@@ -144,3 +144,15 @@ test "a file in the folder above isn't mistaken for one with its name here" {
   expect brief(Schema.from_files(files, "order.json").evaluate("0").earned)
     == ["../money.json#/minimum broken"]
 }
+
+test "a file that wasn't given is named by the address that was looked for" {
+  order = file("order.json", `{"$id": "https://shop.example/order.json", "$ref": "money.json"}`)
+  unnamed = file("money.json", `{"maximum": 3}`)
+  expect Schema.from_files([order, unnamed], "order.json") fails BadSchema {
+    path: "order.json#/$ref",
+    reason: "https://shop.example/money.json isn't in the files that were given",
+  }
+
+  named = file("money.json", `{"$id": "https://shop.example/money.json", "maximum": 3}`)
+  expect not Schema.from_files([order, named], "order.json").evaluate("9").is_valid
+}
