@@ -116,3 +116,44 @@ test "a reference may also begin with a slash, for the folder that the names are
   expect reasons([order, file(name, [`"minimum": 0`])], "shop/order.json")
     == ["{name}#/minimum broken"]
 }
+
+// Returns what a refused reference is said to be looking for, or none if the schema is read.
+fn missing(files: [SchemaFile], root: Str) -> Text? {
+  _ = Schema.from_files(files, root) catch e {
+    return e.reason.trim_suffix(" isn't in the files that were given")
+  }
+
+  none
+}
+
+test "a reference is cured by giving a file the address that its refusal names" {
+  root = each("order", "shop/order", "../order", "/srv/order", "https://shop.example/v1/order")
+  id = each("", "v2/order", "../../order", "/order", "file:///srv/order", "https://example.com/a/b")
+  folder = each("", "./", "a/", "../", "../../../", "%2e%2e/%2e%2e/", "/", "//host/", "urn:a:")
+  reference = folder + each("m", "my m", "é", "%6d", "m?v=1", "m/.")
+  order = file(root, [member("$id", id), member("$ref", reference)])
+
+  address = missing([order], root) else panic("no other file was given")
+  expect not address.contains("(folder)")
+  expect reasons([order, file(address, [`"minimum": 0`])], root) == ["{address}#/minimum broken"]
+}
+
+fn looked_for(root: Str, reference: Str) -> Text? {
+  missing([file(root, [member("$ref", reference)]), file("given", [])], root)
+}
+
+// An address in the files' own folder is spelled as their names are.
+test looked_for {
+  "order", "money"                      => "money"
+  "order", "my monéy"                   => "my monéy"
+  "order", "../../money"                => "../../money"
+  "order", "."                          => "./"
+  "shop/order", "money#/$defs/price"    => "shop/money#/$defs/price"
+  "shop/order", "../common/money"       => "common/money"
+  "shop/order", "../../../money"        => "../../money"
+  "shop/order", "/common/money"         => "/common/money"
+  "../shop/order", "money"              => "../shop/money"
+  "shop/order", "https://a.example/m#p" => "https://a.example/m#p"
+  "https://a.example/b/order", "/money" => "https://a.example/money"
+  "shop/order", "../given#/missing"     => "../given#/missing"
+}
