@@ -8,6 +8,7 @@ import ./value { Value }
 pub data SchemaFile { name: Text, source: List<u8> }
 
 const disk = "file:///"
+const folder = "(folder)/"
 
 // A file's name is treated as a URL relative to the origin. Nothing is ever fetched.
 //
@@ -25,7 +26,7 @@ pub type Catalog {
 pub fn Catalog.new(files: [SchemaFile], root: Str) -> Catalog {
   // A URL's ".." stops at the root, so the origin is deep enough that no name climbs that far.
   levels = 1 + (files.map(file => file.name.count("..")).max() else 0)
-  origin = disk + "(folder)/".repeat(levels)
+  origin = disk + folder.repeat(levels)
   parsed = files.map(parse)
   var catalog = Catalog { origin, default_draft: root_draft(origin, parsed, root) }
   for file in parsed { catalog.add_file(file) }
@@ -178,8 +179,45 @@ pub fn Catalog.target(self, site: Place) -> Place {
     }
   }
 
-  @find(@base_at(site.path), reference)
-    else fail site.refusal("{reference} isn't in the files that were given")
+  base = @base_at(site.path)
+  @find(base, reference)
+    else fail site.refusal("{@looked_for(base, reference)} isn't in the files that were given")
+}
+
+// Returns a reference with the whole address of its file, if that file wasn't given.
+fn Catalog.looked_for(self, base: Str, reference: Str) -> Text {
+  file = reference.cut('#').0
+  if @find(base, file) is not none { return reference }
+
+  address = @name_from_origin(base, file) else url.resolve(base, file) else return reference
+  address + reference[file.size..]
+}
+
+// The origin is made up, so an address that's reached from it is spelled as a file's name would be.
+// Returns none for any other address.
+fn Catalog.name_from_origin(self, base: Str, file: Str) -> Text? {
+  if not base.starts_with(disk + folder) { return none }
+  if file.starts_with("/") { return file }
+
+  // The reference may climb further than any name does, so this takes a deeper origin.
+  deeper = disk + folder.repeat(1 + file.count("/"))
+  address = try url.resolve(deeper + base[disk.size..], file)
+  origin = deeper + @origin[disk.size..]
+  var shared = origin[..], name = ""
+  while not address.starts_with(shared) {
+    decreases shared.size
+
+    shared = try shared.strip_suffix(folder)
+    name.add("../")
+  }
+
+  if shared == disk { return none }
+  name.add(address[shared.size..])
+  if name.is_empty() { return "./" }
+
+  // Resolving escapes spaces and the like, which a name needn't. Other escapes have to stay.
+  plain = name.percent_decode() else return name
+  if url.resolve(origin, plain) == address { plain } else { name }
 }
 
 // Returns an $id that `add_names` recorded no base for. It may be in a part that it didn't reach,

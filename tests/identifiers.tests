@@ -151,6 +151,7 @@ test looked_for {
   "shop/order", "money#/$defs/price"    => "shop/money#/$defs/price"
   "shop/order", "../common/money"       => "common/money"
   "shop/order", "../../../money"        => "../../money"
+  "shop/order", "file:///money"         => "file:///money"
   "shop/order", "/common/money"         => "/common/money"
   "../shop/order", "money"              => "../shop/money"
   "shop/order", "https://a.example/m#p" => "https://a.example/m#p"
