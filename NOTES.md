@@ -1,17 +1,12 @@
 # Notes
 
 ## Open questions about the spec
-- **Which kind of schema?** SPEC.md doesn't say. This package reads JSON Schema, and its documents are JSON.
-- **What's the "sole reason" for a rejection inside a set of alternatives?** A rejected value fails every alternative, so read literally, no limit inside one could ever be tested. Here a constraint is the sole reason when nothing else is wrong with its alternative or with the rest of the document, and deleting it from the schema would get the document accepted. So one document can test a constraint in each of several alternatives, and one unknown code tests every `const` in a `oneOf` of 250. The other reading would give no goals for a rejection inside alternatives.
-- **Which alternative is chosen when a value matches two?** Neither, here, since the verdict would usually be the same without either one. Beside `unevaluatedProperties` or `unevaluatedItems` it may need one or both, for the fields that they evaluate, and they still earn nothing. So in a closed `anyOf` of groups of optional fields, `present` goals can stay uncovered whatever is added. They could be credited when the verdict needs them.
-- **Is a definition that's used in several places measured once, or once for each use?** Once, here, at its own path, as a function is in code coverage. A recursive schema has no end of uses.
-- **Should a keyword that the declared draft doesn't have be refused?** It's ignored here, as the standard says, so `dependencies` in 2020-12 has no effect and no goals. Only a keyword that the draft does have, in another draft's form, is refused.
-- **Is 1.0 an integer in draft 4?** It is here, as in later drafts and in JavaScript's validators. Draft 4's own text, and Python's jsonschema, say that it isn't, so this is an exception to rule 1.
-- **Should a text with half of a surrogate pair be refused?** The half is read as U+FFFD here, so that a sample with a cut emoji can be surveyed. That's the other exception to rule 1: two different halves are equal, and a pattern that forbids them doesn't see one.
-- **Should OpenAPI 3.1's `components` count as subschemas?** They don't here, so an `$id` or an anchor there, or anywhere else outside the standard's keywords, names nothing. A `$ref` under such an `$id` is refused if obeying it would give the reference another meaning.
+None.
 
 ## Rules that must always hold
-1. A document gets the verdict that JSON Schema gives it. A schema or a document that can't be judged is refused, and never guessed at.
+1. A document gets the verdict that JSON Schema gives it. A schema or a document that can't be judged is refused, and never guessed at. There are two exceptions:
+   - 1.0 is an integer in draft 4, as in later drafts, though draft 4's own text says that it isn't.
+   - Half of a surrogate pair is read as U+FFFD, so that a sample with a cut emoji can be surveyed. Two different halves are then equal, and a pattern that forbids them doesn't see one.
 2. A valid document earns no credit inside an alternative that it failed.
 3. A constraint counts as tested for rejection only when it's the sole reason for one. A rejected document earns nothing else.
 4. A goal is reported as uncovered exactly when no document earned it.
@@ -20,16 +15,21 @@
 7. Writing the root's `$schema` at the top of a file that has none changes no verdict, goal or refusal.
 
 ## Other rules
+- Schemas are JSON Schema, and documents are JSON.
+- Inside a set of alternatives, a constraint is the sole reason for a rejection when nothing else is wrong with its alternative or with the rest of the document, and deleting it from the schema would get the document accepted. So one document can test a constraint in each of several alternatives, and one unknown code tests every `const` in a `oneOf` of 250.
+- When a value matches two alternatives, neither is chosen, and nothing inside them is earned. That holds even where `unevaluatedProperties` or `unevaluatedItems` makes the verdict need one or both.
 - A constraint that's broken in several places in one document, such as in two items of an array, is still one reason.
 - A subschema under `not` has no goals. One under `if` or `contains` has only those that a valid document earns, and earns them only where it matches. A `contains` credits its matches only if it has none to spare, so with `"minContains": 0` it has no goals inside it.
 - A field or an item isn't left over for `unevaluatedProperties` or `unevaluatedItems` just because the subschema that evaluates it has a fault, or no reason there could be the sole one. If no alternative matches, each of them still evaluates its own.
 - `contains` and its `minContains` are one constraint.
+- A definition that's used in several places is measured once, at its own path.
 - A definition that the root never leads to has no goals, and its rules aren't read. Its `$schema` and its identifiers are.
 - Between two documents that would add as many goals, the search for keepers prefers the shorter, and then the earlier. Keepers are listed in the order in which they were added.
 - A path is a JSON Pointer after a `#`, with `~0` and `~1` escapes but no percent-encoding. Paths are sorted by their bytes.
 - The root's file is the one that the root is in, whether it's named by that file's name or by an identifier. Only the `$schema` at that file's top is passed on, even if the root is a part with another. A file that's just `true` or `false` takes it too, so a reference to one is refused in draft 4.
 - If the root's file has no `$schema` at its top, each file with none is read as 2020-12, and may use the older spellings too, except draft 4's `id`. An unknown `$schema` is refused. One in a subschema holds inside it, even with no `$id` beside it.
-- A schema that declares a draft ignores the keywords that its draft doesn't have, as the standard says. It's refused if it gives one of its draft's keywords a form from another: `exclusiveMinimum` or `exclusiveMaximum` as a flag after draft 4 or as a number in it, `items` as a list in 2020-12, an `$id` with an anchor after draft 7, or `true` or `false` as a schema in draft 4, except for `additionalItems` and `additionalProperties`.
+- A schema that declares a draft ignores the keywords that its draft doesn't have, as the standard says, so `dependencies` in 2020-12 has no effect and no goals. It's refused if it gives one of its draft's keywords a form from another: `exclusiveMinimum` or `exclusiveMaximum` as a flag after draft 4 or as a number in it, `items` as a list in 2020-12, an `$id` with an anchor after draft 7, or `true` or `false` as a schema in draft 4, except for `additionalItems` and `additionalProperties`.
+- OpenAPI 3.1's `components` don't count as subschemas, so an `$id` or an anchor there, or anywhere else outside the standard's keywords, names nothing. A `$ref` under such an `$id` is refused if obeying it would give the reference another meaning.
 - A schema is refused if it would apply itself to the same value without end, if two of its parts have the same identifier, or if two of its goals would have the same path and kind, as when a `$ref` leads to a `contains` or a `const` that is `false`.
 - Files' names are relative to one folder, and may lead out of it, as `../money.json` does. A reference that begins with `/` is also looked for in that folder.
 - If a reference leads to a file that wasn't given, the reason has the whole address that was looked for, and any fragment. One that's relative to the files' folder is spelled as a file's name would be, so `money.json` in shop/order.json is `shop/money.json`. If the file was given, and only the fragment leads nowhere, the reason quotes the reference.

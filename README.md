@@ -44,7 +44,7 @@ This keeps 0 and 101. It says that nothing reaches the maximum, and that nothing
 
 A valid document earns nothing inside an alternative that it failed, and an invalid one earns only its sole reason. NOTES.md says what that means inside alternatives.
 
-Goals that plainly can't be earned are left out, such as breaking `"minLength": 0`, or matching two alternatives with different tags. Not all are spotted, so an uncovered goal may also point to a redundant or contradictory part of your schema. The subset has no spare member, but may not be the very smallest.
+Goals that plainly can't be earned are left out, such as breaking `"minLength": 0`, or matching two alternatives with different tags. Not all are spotted, so an uncovered goal may also point to a redundant or contradictory part of your schema. Where a value always matches several alternatives of an `anyOf`, as in a closed set of groups of optional fields, the goals inside them stay uncovered although the schema is sound. The subset has no spare member, but may not be the very smallest.
 
 ## Which schemas
 It reads drafts 4, 6, 7, 2019-09 and 2020-12. Numbers are exact, and patterns are JavaScript's. It refuses a schema that declares one draft and gives a keyword another's form, such as `"exclusiveMinimum": true` in draft 7, or that uses `$dynamicRef`, `$recursiveRef`, a backreference or an inline flag in a pattern, or a file that you didn't pass, since it never fetches one. As the standard allows, it ignores `format` and unknown keywords, including OpenAPI 3.0's `nullable`.

@@ -1,4 +1,4 @@
-import ./helpers { invalid, valid }
+import ./helpers { goals, invalid, valid }
 
 const closed = `
   {
@@ -58,4 +58,15 @@ test "an inner one leaves nothing over, and doesn't see what's outside it" {
     `
   expect valid(schema, "[2, 2]") == []
   expect invalid(schema, "[0]") == ["#/allOf/0/unevaluatedItems/minimum broken"]
+}
+
+test "groups of optional fields that all match earn nothing, even if the verdict needs them" {
+  groups = `
+    {
+      "anyOf": [{"properties": {"a": true}}, {"properties": {"b": true}}],
+      "unevaluatedProperties": false
+    }
+    `
+  expect goals(groups).has("#/anyOf/0/properties/a present")
+  expect valid(groups, each(`{}`, `{"a": 1}`, `{"b": 1}`, `{"a": 1, "b": 1}`)) == []
 }
