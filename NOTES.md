@@ -31,7 +31,7 @@ None.
 - A schema that declares a draft ignores the keywords that its draft doesn't have, as the standard says, so `dependencies` in 2020-12 has no effect and no goals. It's refused if it gives one of its draft's keywords a form from another: `exclusiveMinimum` or `exclusiveMaximum` as a flag after draft 4 or as a number in it, `items` as a list in 2020-12, an `$id` with an anchor after draft 7, or `true` or `false` as a schema in draft 4, except for `additionalItems` and `additionalProperties`.
 - OpenAPI 3.1's `components` don't count as subschemas, so an `$id` or an anchor there, or anywhere else outside the standard's keywords, names nothing. A `$ref` under such an `$id` is refused if obeying it would give the reference another meaning.
 - A schema is refused if it would apply itself to the same value without end, if two of its parts have the same identifier, or if two of its goals would have the same path and kind, as when a `$ref` leads to a `contains` or a `const` that is `false`.
-- Files' names are relative to one folder, and may lead out of it, as `../money.json` does. A reference that begins with `/` is also looked for in that folder.
+- Files' names are relative to one folder, and may lead out of it, as `../money.json` does. A reference that begins with `/` is also looked for in that folder. A reference or an `$id` that climbs further than any file's name does is taken from `/`, so `../money.json` can find a file named `/money.json`.
 - If a reference leads to a file that wasn't given, the reason has the whole address that was looked for, and any fragment. One that's relative to the files' folder is spelled as a file's name would be, so `money.json` in shop/order.json is `shop/money.json`. If the file was given, and only the fragment leads nowhere, the reason quotes the reference.
 - A pattern is refused if it has an escape from another dialect, such as `\A`, or groups that are nested 200 deep. One that repeats an assertion, as `^*` does, is accepted, though JavaScript refuses it.
 - A schema or a document is refused if it repeats a name in an object, nests more than 500 deep, is 1 GiB or larger, or has an exponent that doesn't fit in 32 bits. So is a document that leads more than 4,096 subschemas deep.
