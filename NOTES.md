@@ -1,7 +1,8 @@
 # Notes
 
 ## Open questions about the spec
-None.
+- Is a field's name a place that a suggestion should change? A JSON Pointer can't point to one, so no field is renamed, and the goals inside `propertyNames` are only filled by chance.
+- Should an empty array grow? It has no last item to repeat, so it doesn't. If an array is empty in every starter, or is made with no items, the goals of its items stay unfilled.
 
 ## Rules that must always hold
 1. A document gets the verdict that JSON Schema gives it. A schema or a document that can't be judged is refused, and never guessed at. There are two exceptions:
@@ -13,6 +14,12 @@ None.
 5. The documents that I'm told to keep cover everything that the full set does.
 6. None of the documents that I'm told to keep can be dropped without losing a goal.
 7. Writing the root's `$schema` at the top of a file that has none changes no verdict, goal or refusal.
+8. Each suggestion's text, when judged, has the verdict and earns the goals that I was told.
+9. Adding the suggestions to the survey leaves exactly the unfilled goals uncovered.
+10. No suggestion can be dropped without leaving another goal uncovered.
+11. A goal is filled whenever its change, in README.md's table, earns it at any place in a valid starter where its subschema is applied. That includes alternatives that the value fails.
+12. Outside the places that it lists, a suggestion is its starter, with its fields in the same order and its numbers spelled as before. It's never more than a million bytes longer.
+13. Asking for suggestions leaves the survey as it was, and the same request always gets the same answer.
 
 ## Other rules
 - Schemas are JSON Schema, and documents are JSON.
@@ -35,3 +42,10 @@ None.
 - If a reference leads to a file that wasn't given, the reason has the whole address that was looked for, and any fragment. One that's relative to the files' folder is spelled as a file's name would be, so `money.json` in shop/order.json is `shop/money.json`. If the file was given, and only the fragment leads nowhere, the reason quotes the reference.
 - A pattern is refused if it has an escape from another dialect, such as `\A`, or groups that are nested 200 deep. One that repeats an assertion, as `^*` does, is accepted, though JavaScript refuses it.
 - A schema or a document is refused if it repeats a name in an object, nests more than 500 deep, is 1 GiB or larger, or has an exponent that doesn't fit in 32 bits. So is a document that leads more than 4,096 subschemas deep.
+- Every valid starter is tried unchanged before any is changed. Suggestions are listed in the order in which they were found.
+- A suggestion keeps its starter's spacing and escapes too. A new field goes last in its object.
+- The place of a field that's added or removed is the field's own, and that of items that are cut or repeated is their array's. A place that's changed twice is listed once.
+- A change that would make a document too long, or one that can't be judged, is passed over.
+- An empty string has no first character to replace, so it becomes `!`.
+- `minContains` and `maxContains` count as limits on items, so the array is cut or grown to their length. A limit on the number of fields has no change.
+- A made value obeys its subschema's `$ref` and `allOf`, and one of its alternatives. A value for an alternative is made alone, and then together with the subschema around it. With no `type`, the types that its keywords are about come first. An example or a default that its own subschema rejects is passed over.
