@@ -1,5 +1,5 @@
 // Measures which branches, boundaries and optional fields of a JSON Schema a set of documents
-// exercises, and picks a small subset of them that covers as much.
+// exercises, picks a small subset of them that covers as much, and suggests the missing ones.
 
 pub module
 
@@ -11,6 +11,7 @@ import ./src/outcome { Outcome }
 import ./src/place
 import ./src/reader
 import ./src/schema as model
+import ./src/search { Candidate }
 import ./src/value { Document }
 
 pub type Goal = goal.Goal
@@ -166,9 +167,12 @@ Report is Shown {
 
 Keeper is Shown {
   fn text(self) -> Text {
-    verdict = if @is_valid { "valid" } else { "invalid" }
-    "{@name}: {verdict}, needed for {@needed_for.size.with_noun("goal", "goals")}"
+    "{@name}: {verdict(@is_valid)}, needed for {@needed_for.size.with_noun("goal", "goals")}"
   }
+}
+
+fn verdict(is_valid: Bool) -> Str {
+  if is_valid { "valid" } else { "invalid" }
 }
 
 pub fn Survey.report(self) -> Report {
@@ -259,4 +263,97 @@ fn Survey.keeper(self, index: Int, shared: Set<Int>) -> Keeper {
     is_valid: @samples[index].is_valid,
     needed_for: @schema.describe(@earned[index].keys().filter(id => not shared.has(id))),
   }
+}
+
+// A document to make suggestions from. It needn't be in the survey.
+pub data Starter { name: Text, document: List<u8> }
+
+// The starter with this name can't be read.
+pub data BadStarter { name: Text, reason: Text }
+
+BadStarter is Shown {
+  fn text(self) -> Text { "can't read the starter {@name}: {@reason}" }
+}
+
+// The unfilled goals are the uncovered ones that no suggestion earns. They may still be possible.
+pub data Advice { suggestions: List<Suggestion>, unfilled: List<Goal> }
+
+// A document that's worth adding. It's the starter of that name, changed in turn at each of these
+// JSON Pointers. `needed_for` has the uncovered goals that no other suggestion earns.
+pub data Suggestion {
+  text: Text,
+  is_valid: Bool,
+  starter: Text,
+  changed: List<Text>,
+  needed_for: List<Goal>,
+}
+
+Advice is Shown {
+  fn text(self) -> Text {
+    count = @suggestions.size.with_noun("document", "documents")
+    var lines: List<Text> = [
+      "Suggested {count}, leaving {@unfilled.size.with_noun("goal", "goals")} unfilled.",
+    ]
+    for suggestion in @suggestions { lines.push("{suggestion}") }
+    if not @unfilled.is_empty() { lines.push("Unfilled:") }
+    for missed in @unfilled { lines.push("  {missed}") }
+    lines.join("\n")
+  }
+}
+
+Suggestion is Shown {
+  fn text(self) -> Text {
+    places = @changed.map(pointer => if pointer.is_empty() { "the top" } else { pointer[..] })
+    origin = if places.is_empty() { "unchanged" } else { "changed at {places.join(", then ")}" }
+    var lines: List<Text> = ["From {@starter}, {origin}: {verdict(@is_valid)}"]
+    for line in @text.trim().lines() { lines.push("  {line}") }
+    for needed in @needed_for { lines.push("  for {needed}") }
+    lines.join("\n")
+  }
+}
+
+// Suggests documents for the uncovered goals, by making small changes to the starters that are
+// valid. README.md lists the changes.
+pub fn Survey.suggest(self, starters: [Starter]) -> Advice fails BadStarter {
+  (_, uncovered) = cover.split_by_coverage(@schema.rules.listed, @earned)
+  found = search.fill(@schema.rules, @schema.valid_starters(starters), uncovered)
+  @schema.advice(found, uncovered)
+}
+
+fn Schema.valid_starters(self, starters: [Starter]) -> List<Candidate> {
+  var valid = List<Candidate>()
+  for starter in starters {
+    judged = @judge(starter.document) catch e {
+      fail BadStarter { name: starter.name, reason: e.reason }
+    }
+
+    text = starter.document.utf8() else panic("the parser refuses any other encoding")
+    if judged.is_accepted { valid.push(Candidate { starter: starter.name, text }) }
+  }
+
+  valid
+}
+
+// Picks from what the search found. Each text is judged anew, so nothing that's said of it depends
+// on how it was found.
+fn Schema.advice(self, found: [Candidate], uncovered: [Int]) -> Advice {
+  wanted = Set.of(uncovered)
+  var verdicts = List<Bool>(), gains = List<Set<Int>>()
+  for candidate in found {
+    judged = @judge(candidate.text) catch _ { panic("the search has judged it") }
+    verdicts.push(judged.is_accepted)
+    gains.push(judged.goals.intersection(wanted))
+  }
+
+  chosen = cover.choose(gains, found.map(candidate => candidate.text.size))
+  shared = cover.shared_goals(gains, chosen)
+  suggestions = chosen.keys().sorted().map(index => Suggestion {
+    text: found[index].text,
+    is_valid: verdicts[index],
+    starter: found[index].starter,
+    changed: found[index].changed,
+    needed_for: @describe(gains[index].keys().filter(id => not shared.has(id))),
+  })
+
+  Advice { suggestions, unfilled: @describe(cover.split_by_coverage(uncovered, gains).1) }
 }

@@ -1,4 +1,4 @@
-import untested { Goal, Schema }
+import untested { Advice, Goal, Schema, Starter, Survey }
 
 // Spells goals briefly, as in "#/minimum reached".
 pub fn brief(goals: [Goal]) -> List<Text> { goals.map(goal => "{goal.path} {goal.kind.name}") }
@@ -27,4 +27,38 @@ fn earned(source: Str, document: Str, is_valid: Bool) -> List<Text>? {
 pub fn refused_at(schema: Str) -> Text? {
   _ = Schema.parse(schema) catch e { return e.path }
   none
+}
+
+pub fn survey_of(schema: Str, documents: [Str]) -> Survey {
+  var survey = Survey.new(Schema.parse(schema))
+  for document in documents { survey.add(document, document) }
+  survey
+}
+
+// Each starter's name is its text.
+pub fn starters(documents: [Str]) -> List<Starter> {
+  documents.map(document => Starter { name: document, document: document.bytes })
+}
+
+// Asks a survey of the samples for suggestions, and checks the rules that hold of any answer.
+pub fn advice_on(source: Str, samples: [Str], starting: [Str]) -> Advice {
+  schema = Schema.parse(source)
+  var survey = survey_of(source, samples)
+  before = survey.report()
+  advice = survey.suggest(starters(starting))
+  expect survey.report() == before and survey.suggest(starters(starting)) == advice
+
+  evaluations = advice.suggestions.map(suggestion => schema.evaluate(suggestion.text))
+  for at, suggestion in advice.suggestions {
+    expect suggestion.is_valid == evaluations[at].is_valid
+    expect suggestion.text.size <= suggestion.starter.size + 1_000_000
+    expect not suggestion.needed_for.is_empty()
+    expect suggestion.needed_for == evaluations[at].earned.filter(
+      goal => before.uncovered.has(goal) and evaluations.count(other => other.earned.has(goal)) == 1
+    )
+    survey.add("suggested", suggestion.text)
+  }
+
+  expect survey.report().uncovered == advice.unfilled
+  advice
 }
