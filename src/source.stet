@@ -1,0 +1,112 @@
+// A document together with its text. A change is spliced into the text, so that everything else
+// keeps its order and its spelling.
+import json
+import ./value { Document, Value }
+
+// The spans are indexed by the values' ids.
+pub type Source { text: Str, pub readonly document: Document, spans: List<Span> }
+
+// A value's bytes. The lead is where its name begins, if it has one.
+data Span { lead: Int, start: Int, end: Int }
+
+// A move from an object or an array to the field or item with this name or index. It has no value
+// if the object lacks that field.
+pub data Step { container: Value, key: Text, value: Value? }
+
+pub fn Step.to_field(object: Value, name: Str) -> Step {
+  Step { container: object, key: name, value: object.get(name) }
+}
+
+// Returns a step to each of `value.contents()`.
+pub fn steps_from(value: Value) -> List<Step> {
+  match value.content {
+    :array(items) =>
+      List.filled_by(items.size, at => Step { container: value, key: "{at}", value: items[at] })
+    :object(members) =>
+      members.map(member => Step { container: value, key: member.name, value: member.value })
+    :null | :boolean(_) | :number(_) | :string(_) => []
+  }
+}
+
+pub fn pointer(path: [Step]) -> Text {
+  path.map(step => "/{step.key.replace("~", "~0").replace("/", "~1")}").join("")
+}
+
+pub fn Source.parse(text: Str) -> Source {
+  document = Document.parse(text)
+  Source { text, document, spans: spans_in(text) }
+}
+
+const in_bare_word = ascii_set_where(c => c.is_letter() or c.is_digit() or c is '+' | '-' | '.')
+
+// The parser doesn't say where values are, so this goes over the text again, knowing that it's
+// JSON.
+fn spans_in(text: [u8]) -> List<Span> {
+  var spans = List<Span>(), open = List<Int>(), name_start: Int? = none, at = 0
+  while at < text.size {
+    start = at
+    at = token_end(text, start)
+    match text[start] {
+      ':' => name_start = spans.pop()?.start  // That string was a name, and not a value.
+      ']' | '}' => spans[open.pop() else panic("the brackets match")].end = at
+      first if first is '[' | '{' | '"' or in_bare_word.has(first) => {
+        if first is '[' | '{' { open.push(spans.size) }
+        spans.push(Span { lead: name_start.take() else start, start, end: at })
+      }
+      else => {}
+    }
+  }
+
+  spans
+}
+
+fn token_end(text: [u8], start: Int) -> Int {
+  if text[start] != '"' { return max(text.skip(start, in_bare_word), start + 1) }
+
+  var at = start + 1
+  while text[at] != '"' {
+    at += if text[at] == '\\' { 2 } else { 1 }
+  }
+
+  at + 1
+}
+
+// Returns the text with this JSON at the end of the path. Given none, it removes the field there.
+pub fn Source.changed(self, path: [Step], replacement: Str?) -> Text {
+  last = path.last()
+    else return @replacing(@document.root, replacement else panic("only a field can be removed"))
+
+  match (last.value, replacement) {
+    (some(value), some(text)) => @replacing(value, text)
+    (some(value), none) => @without(last.container, value)
+    (none, some(text)) => @adding(last.container, "{json.quote(last.key)}: {text}")
+    (none, none) => @text
+  }
+}
+
+fn Source.replacing(self, value: Value, text: Str) -> Text {
+  @splice(@spans[value.id].start, @spans[value.id].end, text)
+}
+
+// One of the commas beside the field goes with it.
+fn Source.without(self, object: Value, field: Value) -> Text {
+  ids = object.contents().map(member => member.id)
+  span = @spans[field.id]
+  if ids.filter(id => id > field.id).min() is some(next) {
+    return @splice(span.lead, @spans[next].lead, "")
+  }
+
+  previous = ids.filter(id => id < field.id).max() else return @splice(span.lead, span.end, "")
+  @splice(@spans[previous].end, span.end, "")
+}
+
+fn Source.adding(self, object: Value, field: Str) -> Text {
+  last =
+    object.contents().map(member => member.id).max() else return @replacing(object, "\{{field}}")
+
+  @splice(@spans[last].end, @spans[last].end, ", {field}")
+}
+
+fn Source.splice(self, start: Int, end: Int, text: Str) -> Text {
+  "{@text[..start]}{text}{@text[end..]}"
+}
