@@ -328,7 +328,7 @@ fn Schema.valid_starters(self, starters: [Starter]) -> List<Candidate> {
     }
 
     text = starter.document.utf8() else panic("the parser refuses any other encoding")
-    if judged.is_accepted { valid.push(Candidate { starter: starter.name, text }) }
+    if judged.is_accepted { valid.push(Candidate.unchanged(starter.name, text)) }
   }
 
   valid

@@ -1,6 +1,7 @@
 // Judges a document against a schema, and finds the goals that its verdict rests on.
-part agreement, leftovers
+part agreement, leftovers, probe
 
+import graph
 import ./meaning { Depth, Reading, Terms }
 import ./outcome { Outcome, accepted, rejected }
 import ./patterns/matching

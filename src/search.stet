@@ -1,27 +1,110 @@
-// Looks for documents that earn the goals which a survey lacks.
-import ./evaluator
-import ./schema { GoalId, Schema }
-import ./value { Document }
+// Looks for documents that earn the goals which a survey lacks, by changing valid ones.
+import ./changes { Aim, Change }
+import ./evaluator { Probe }
+import ./schema { GoalId, NodeId, Schema }
+import ./source { Source, Step }
+import ./value { Document, Value }
+
+// How many bytes longer than its starter a suggestion may be.
+const max_growth = 1_000_000
 
 // A starter, which is given by its name, after the changes at these JSON Pointers.
-pub data Candidate { starter: Text, text: Text, changed: List<Text> = [] }
+pub data Candidate { starter: Text, text: Text, changed: List<Text>, max_size: Int }
+
+pub fn Candidate.unchanged(name: Str, text: Str) -> Candidate {
+  Candidate { starter: name, text, changed: [], max_size: text.size + max_growth }
+}
 
 // Returns the documents that each filled one of the goals, in the order in which they were found.
 // Each of them can be judged. The starters have to be valid.
 pub fn fill(rules: Schema, starters: [Candidate], goals: [GoalId]) -> List<Candidate> {
-  var search = Search { rules, unfilled: Set.of(goals) }
-  for starter in starters { search.offer(starter) }
+  var search = Search { unfilled: Set.of(goals), waiting: Deque() }
+  for starter in starters {
+    judged = evaluator.evaluate(rules, Document.parse(starter.text)) catch _ {
+      panic("a valid starter has been judged")
+    }
+
+    if judged.goals.has_any(search.unfilled) { search.keep(starter, judged.goals) }
+    search.waiting.push_back(starter)
+  }
+
+  aims = changes.aims(rules, search.unfilled)
+  while not search.unfilled.is_empty() and search.waiting.pop_front() is some(candidate) {
+    source = Source.parse(candidate.text) catch _ { panic("it has been judged") }
+    var turn = Turn { rules, aims, candidate, source, probe: Probe.new(rules, source.document) }
+    search.visit(edit turn, [schema.root], source.document.root)
+  }
 
   take search.found
 }
 
-type Search { rules: read Schema, unfilled: Set<GoalId>, found: List<Candidate> = [] }
+// The waiting documents are valid, and haven't had their turn to be changed.
+type Search { unfilled: Set<GoalId>, waiting: Deque<Candidate>, found: List<Candidate> = [] }
 
-// Keeps a candidate if it fills a goal.
-fn Search.offer(edit self, candidate: Candidate) {
-  judged = evaluator.evaluate(@rules, Document.parse(candidate.text)) catch _ { return }
-  if not judged.goals.has_any(@unfilled) { return }
+// One document's turn. The path leads to the value that's being changed.
+type Turn {
+  rules: read Schema,
+  aims: [List<Aim>],
+  candidate: read Candidate,
+  source: read Source,
+  probe: Probe,
+  path: List<Step> = [],
+}
 
-  @unfilled.remove_all(judged.goals)
+fn Search.keep(edit self, candidate: Candidate, earned: Set<GoalId>) {
+  @unfilled.remove_all(earned)
   @found.push(candidate)
+}
+
+// Tries the changes at a value that these subschemas are applied to, and then those inside it.
+// allow(may-not-terminate): each call goes into a part of a value, whose nesting is limited.
+fn Search.visit(edit self, edit turn: Turn, subschemas: [NodeId], value: Value) {
+  nodes = turn.probe.applied_to(subschemas, value)
+  aims = turn.aims
+  for node in nodes {
+    for aim in aims[node] { @pursue(edit turn, aim, value) }
+  }
+
+  inside = turn.probe.applied_inside(nodes, value)
+  contents = value.contents()
+  for at, step in source.steps_from(value) {
+    if inside[at].is_empty() { continue }
+
+    turn.path.push(step)
+    @visit(edit turn, inside[at], contents[at])
+    _ = turn.path.pop()
+  }
+}
+
+fn Search.pursue(edit self, edit turn: Turn, aim: Aim, value: Value) {
+  if not @unfilled.has(aim.goal) { return }
+
+  for change in aim.recipe.changes(value) {
+    match change {
+      :whole(text) => @attempt(edit turn, aim.goal, text)
+      :field(name, text) => {
+        turn.path.push(Step.to_field(value, name))
+        @attempt(edit turn, aim.goal, text)
+        _ = turn.path.pop()
+      }
+    }
+
+    if not @unfilled.has(aim.goal) { return }
+  }
+}
+
+// Makes a change at the end of the turn's path, and keeps the result if it earns the goal.
+fn Search.attempt(edit self, edit turn: Turn, goal: GoalId, replacement: Str?) {
+  text = turn.source.changed(turn.path, replacement)
+  if text.size > turn.candidate.max_size { return }
+
+  // A change can take a document past what can be judged, as by nesting it too deep.
+  judged = evaluator.evaluate(turn.rules, Document.parse(text)) catch _ { return }
+  if not judged.goals.has(goal) { return }
+
+  var changed = turn.candidate.changed
+  changed.push_unique(source.pointer(turn.path))
+  candidate = Candidate { ..turn.candidate, text, changed }
+  @keep(candidate, judged.goals)
+  if judged.is_accepted { @waiting.push_back(candidate) }
 }

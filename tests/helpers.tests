@@ -62,3 +62,12 @@ pub fn advice_on(source: Str, samples: [Str], starting: [Str]) -> Advice {
   expect survey.report().uncovered == advice.unfilled
   advice
 }
+
+// Returns the suggestions' texts, sorted, where one document is both the survey and the starter.
+pub fn suggested(schema: Str, document: Str) -> List<Text> {
+  advice_on(schema, [document], [document]).suggestions.map(made => made.text).sorted()
+}
+
+pub fn unfilled(schema: Str, document: Str) -> List<Text> {
+  brief(advice_on(schema, [document], [document]).unfilled)
+}

@@ -1,0 +1,82 @@
+// Answers questions about the values inside one document, for the search for suggestions. The
+// questions share a pass, so that what it remembers is of use to them all.
+part of evaluator
+
+// Each value that's passed to a method has to be one of the document's.
+pub type Probe { run: Run, values: Map<Int, Value> }
+  claim every _, value in @values { @run.parts.has(value) }
+
+pub fn Probe.new(rules: Schema, document: Document) -> Probe {
+  var values = Map<Int, Value>(), waiting: List<Value> = [document.root]
+  while waiting.pop() is some(value) {
+    waiting.append(value.contents())
+    values[value.id] = value
+  }
+
+  Probe { run: run_for_reasons(rules, document), values }
+}
+
+fn run_for_reasons(rules: Schema, document: Document) -> Run {
+  Run {
+    schema: rules,
+    purpose: :reasons,
+    parts: document.parts,
+    depth: proof_only(Depth { levels: 0 }),
+  }
+}
+
+// Returns these subschemas, and those that they apply to the same value. That includes the
+// alternatives that it fails, but not a branch that it doesn't take.
+pub fn Probe.applied_to(edit self, nodes: [NodeId], value: Value) -> List<NodeId> {
+  rules = @run.schema
+  graph
+    .reachable(nodes, node => rules.nodes[node].rules.flat_map(rule => @links(rule, value)))
+    .keys()
+}
+
+fn Probe.links(edit self, rule: Rule, value: Value) -> List<NodeId> {
+  :conditional(conditional) = rule else return rule.links_in_place().map(link => link.node)
+
+  // A verdict that stops at the first fault may never have gone as deep as this does.
+  taken = @run.applied_by(rule, @values[value.id]) catch TooDeep(_) { List<NodeId>() }
+  if conditional.condition is :matches(node) { taken + [node] } else { taken }
+}
+
+// Returns the subschemas that these ones apply to each of `value.contents()`.
+pub fn Probe.applied_inside(edit self, nodes: [NodeId], value: Value) -> List<List<NodeId>> {
+  var inside = List.filled(value.contents().size, List<NodeId>())
+  schema = @run.schema
+  for node in nodes {
+    for rule in schema.nodes[node].rules {
+      match (rule, value.content) {
+        (:fields(fields), :object(members)) => {
+          for at, member in members { inside[at].append(fields.subschemas_for(member.name)) }
+        }
+        (:items(items), :array(_)) => {
+          for at in 0..inside.size {
+            inside[at].push(items.prefix.get(at) else items.rest else break)
+          }
+        }
+        (:contains(contains), :array(_)) => {
+          for edit applied in inside { applied.push(contains.node) }
+        }
+        (:leftovers(leftovers), content) if leftovers.container.includes(content) => {
+          are_evaluated = @run.evaluated(
+            leftovers,
+            @values[value.id],
+            inside.size,
+          ) catch TooDeep(_) {
+            continue
+          }
+
+          for at, is_evaluated in are_evaluated {
+            if not is_evaluated { inside[at].push(leftovers.node) }
+          }
+        }
+        else => {}
+      }
+    }
+  }
+
+  inside
+}

@@ -1,0 +1,86 @@
+// The change that each kind of goal calls for, and where it's tried.
+import ./helpers { advice_on, brief, suggested, unfilled }
+
+test "a field is removed to break a required name, or to be absent" {
+  schema = `{"required": ["a"], "properties": {"b": true}, "dependentRequired": {"b": ["c"]}}`
+  expect suggested(schema, `{"c": 1, "b": 2, "a": 3}`)
+    == [`{"b": 2, "a": 3}`, `{"c": 1, "a": 3}`, `{"c": 1, "b": 2}`]
+}
+
+test "a type is broken by the first value that breaks nothing else" {
+  expect suggested(`{"type": "string"}`, `"a"`) == ["null"]
+  expect suggested(`{"type": "integer", "not": {"enum": [null, false]}}`, "1").has("0.5")
+  expect suggested(`{"type": "null", "not": {"enum": [false, 0, 0.5, "", []]}}`, "null") == [`{}`]
+}
+
+test "a string's first character is replaced" {
+  schema = each(`{"const": "😀b"}`, `{"enum": ["😀b"]}`, `{"pattern": "^😀"}`)
+  expect suggested(schema, `"😀b"`) == [`"!b"`]
+  expect suggested(`{"pattern": "^a*$"}`, `""`) == [`"!"`]
+}
+
+test "one document breaks an exclusive limit in both ways" {
+  schema = each(`{"exclusiveMinimum": 0}`, `{"minimum": 0, "exclusiveMinimum": true}`)
+  expect suggested(schema, "5") == ["0"] and unfilled(schema, "5").is_empty()
+}
+
+test "a change is tried wherever its subschema is applied" {
+  limit = `{"exclusiveMaximum": 9}`
+  (schema, document, pointer) = each(
+    (`{"properties": {"a/b": _}, "required": ["a/b"]}`, `{"a/b": 1}`, "/a~1b"),
+    (`{"patternProperties": {"^b": _}}`, `{"a": 1, "b": 1}`, "/b"),
+    (`{"additionalProperties": _}`, `{"": 1}`, "/"),
+    (
+      `{"allOf": [{"properties": {"a": true}}], "unevaluatedProperties": _}`,
+      `{"a": 1, "b": 1}`,
+      "/b",
+    ),
+    (`{"prefixItems": [true, _]}`, "[1, 1]", "/1"),
+    (`{"prefixItems": [true], "items": _}`, "[1, 1]", "/1"),
+    (`{"prefixItems": [true], "unevaluatedItems": _}`, "[1, 1]", "/1"),
+    (`{"items": {"items": {"$ref": "#/$defs/x"}}, "$defs": {"x": _}}`, "[[], [1]]", "/1/0"),
+    (`{"if": true, "then": _}`, "1", ""),
+    (`{"if": false, "else": _}`, "1", ""),
+    (`{"dependentSchemas": {"a": {"additionalProperties": _}}}`, `{"a": 1}`, "/a"),
+  )
+
+  advice = advice_on(schema.replace("_", limit), [document], [document])
+  broken =
+    advice.suggestions.filter(made => made.needed_for.any(goal => goal.kind == :broken_at_limit))
+  expect broken.map(made => made.changed) == [[pointer]]
+}
+
+test "it's also tried in a failed alternative, a failed condition and an item that isn't contained" {
+  (schema, document, goal) = each(
+    (`{"anyOf": [{"maximum": 5}, {"minimum": 9}]}`, "1", "#/anyOf/1/minimum reached"),
+    (`{"if": {"minimum": 9}, "then": true}`, "1", "#/if/minimum reached"),
+    (`{"contains": {"minimum": 9}}`, "[1, 10]", "#/contains/minimum reached"),
+  )
+
+  expect not unfilled(schema, document).has(goal)
+}
+
+test "a later place or starter is tried if the change earns nothing at the first" {
+  schema = `{"items": {"exclusiveMaximum": 9}, "prefixItems": [true], "contains": {"const": 1}}`
+  advice = advice_on(schema, [], ["[0, 1]", "[0, 1, 2]", "[1, 3]"])
+  expect advice.suggestions.filter(made => not made.is_valid).map(made => made.text)
+    == ["[0, 1, 9]"]
+}
+
+test "a valid document that filled a goal is changed in its turn" {
+  schema = `
+    {"properties": {"a": {"maximum": 9}, "b": true}, "required": ["a", "b"],
+     "if": {"properties": {"a": {"const": 9}}},
+     "then": {"properties": {"b": {"exclusiveMinimum": 0}}}}
+    `
+  advice = advice_on(schema, [`{"a": 1, "b": 1}`], [`{"a": 1, "b": 1}`])
+  made = try advice.suggestions.first_where(made => made.text == `{"a": 9, "b": 0}`)
+  expect made.changed == ["/a", "/b"] and made.starter == `{"a": 1, "b": 1}`
+  expect brief(made.needed_for).has("#/then/properties/b/exclusiveMinimum broken")
+}
+
+test "outside the change, a suggestion is spelled as its starter is" {
+  starter = `{ "z": 1.50, "cut": "\ud83d", "n": 1E2, "id": 9007199254740993, "a": [-0.0] }`
+  schema = `{"additionalProperties": {"items": {"exclusiveMaximum": 1}}}`
+  expect suggested(schema, starter) == [starter.replace("-0.0", "1")]
+}
