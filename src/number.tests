@@ -48,3 +48,24 @@ test "a number is spelled as the standard library spells it" (digits: i16, expon
   source = "{digits}e{exponent}"
   expect number(source).json() == json.normalize(source)
 }
+
+test "its arithmetic agrees with them too" (a: i16, a_places: Places, b: i16, b_places: Places) {
+  x = number("{a}e-{a_places}")
+  y = number("{b}e-{b_places}")
+  exact_x = Int(a) * Int(10).pow(4 - a_places)
+  exact_y = Int(b) * Int(10).pow(4 - b_places)
+  expect x.negated() == number("{-exact_x}e-4")
+  expect x.half() == number("{exact_x * 5}e-5")
+  expect x.plus(y, 9) == number("{exact_x + exact_y}e-4")
+  if b > 0 {
+    expect x.multiple_above(y, 9) == number("{(exact_x.floor_div(exact_y) + 1) * exact_y}e-4")
+  }
+}
+
+test "a huge exponent is only a problem if the answer is long" {
+  huge = number("1e2000000000")
+  tiny = number("1e-2000000000")
+  expect huge.plus(one, 100) is none and huge.multiple_above(one, 100) is none
+  expect huge.multiple_above(huge, 100) == number("2e2000000000") and zero.plus(tiny, 100) == tiny
+  expect tiny.multiple_above(one, 100) == one and tiny.negated().multiple_above(one, 100) == zero
+}

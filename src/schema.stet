@@ -32,6 +32,15 @@ pub spec fn are_distinct(goals: [Goal], ids: [GoalId]) -> Bool {
 // A subschema accepts the values that satisfy all of its rules.
 pub data Node { rules: List<Rule>, goals: List<GoalId> }
 
+// Returns its multipleOf.
+pub fn Node.divisor(self) -> Number? {
+  for rule in @rules {
+    if rule is :multiple_of(divisor, _) { return divisor }
+  }
+
+  none
+}
+
 pub type Rule =
   | nothing(GoalId)
   | types(Types)
@@ -77,6 +86,14 @@ pub data Types { options: List<(Type, GoalId?)>, broken: GoalId }
 pub data Values { options: Map<Text, GoalId?>, types: Set<Type>, broken: GoalId }
 
 pub type Side = lower | upper
+
+// Returns the nearest multiple of the step that's on this side of the bound.
+pub fn Side.next_multiple(self, bound: Number, step: Number, max_zeros: Int) -> Number? {
+  match self {
+    :upper => bound.multiple_above(step, max_zeros)
+    :lower => (try bound.negated().multiple_above(step, max_zeros)).negated()
+  }
+}
 
 // A value that equals the limit earns `at_limit`, by being accepted or, if the limit is exclusive,
 // by being rejected.

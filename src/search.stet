@@ -28,7 +28,8 @@ pub fn fill(rules: Schema, starters: [Candidate], goals: [GoalId]) -> List<Candi
     search.waiting.push_back(starter)
   }
 
-  aims = changes.aims(rules, search.unfilled)
+  max_size = starters.map(starter => starter.max_size).max() else return []
+  aims = changes.aims(rules, search.unfilled, max_size)
   while not search.unfilled.is_empty() and search.waiting.pop_front() is some(candidate) {
     source = Source.parse(candidate.text) catch _ { panic("it has been judged") }
     var turn = Turn { rules, aims, candidate, source, probe: Probe.new(rules, source.document) }
@@ -79,7 +80,7 @@ fn Search.visit(edit self, edit turn: Turn, subschemas: [NodeId], value: Value) 
 fn Search.pursue(edit self, edit turn: Turn, aim: Aim, value: Value) {
   if not @unfilled.has(aim.goal) { return }
 
-  for change in aim.recipe.changes(value) {
+  for change in aim.recipe.changes(value, turn.candidate.max_size) {
     match change {
       :whole(text) => @attempt(edit turn, aim.goal, text)
       :field(name, text) => {

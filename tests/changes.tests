@@ -24,6 +24,28 @@ test "one document breaks an exclusive limit in both ways" {
   expect suggested(schema, "5") == ["0"] and unfilled(schema, "5").is_empty()
 }
 
+test "a number goes to each limit, and to the nearest multiple beyond it" {
+  schema = `{"exclusiveMinimum": 0, "maximum": 10, "multipleOf": 0.01}`
+  advice = advice_on(schema, ["5"], ["5"])
+  expect advice.suggestions.map(made => (made.text[..], made.is_valid)).sorted()
+    == [("0", false), ("10", true), ("10.01", false), ("5.005", false)]
+  expect brief((try advice.suggestions.first_where(made => made.text == "0")).needed_for)
+    == ["#/exclusiveMinimum broken", "#/exclusiveMinimum broken_at_limit"]
+}
+
+test suggested {
+  `{"minimum": -2.5, "maximum": 2.5}`, "0" => ["-2.5", "-3", "2.5", "3"]
+  `{"minimum": 7, "multipleOf": 5}`, "10"  => ["12.5", "5"]
+  `{"minimum": 0}`, `"a"`                  => ["-1", "0"]
+  `{"maximum": 18446744073709551615}`, "0" => ["18446744073709551615", "18446744073709551616"]
+  `{"minimum": 1e-2000000000}`, "1"        => ["0", "1e-2000000000"]
+}
+
+test "a number that would take billions of digits isn't written" {
+  expect unfilled(`{"maximum": 1e2000000000}`, "1") == ["#/maximum broken"]
+  expect unfilled(`{"multipleOf": 1e-2000000000}`, "1") == ["#/multipleOf broken"]
+}
+
 test "a change is tried wherever its subschema is applied" {
   limit = `{"exclusiveMaximum": 9}`
   (schema, document, pointer) = each(

@@ -3,6 +3,32 @@ import ./helpers { advice_on, brief, starters, survey_of }
 
 const quantity = `{"type": "integer", "minimum": 1, "maximum": 99}`
 
+test "each limit is reached and broken, and then there's nothing more to suggest" {
+  advice = advice_on(quantity, ["50"], ["50"])
+  expect advice.suggestions.map(made => (made.text[..], made.is_valid))
+    == [("null", false), ("1", true), ("0", false), ("99", true), ("100", false)]
+  expect advice.unfilled.is_empty()
+
+  samples = ["50", "null", "1", "0", "99", "100"]
+  expect advice_on(quantity, samples, ["50"]).suggestions.is_empty()
+}
+
+test "a suggestion names its starter and the place that was changed" {
+  first = `{"price": 1.50, "id": 9007199254740993, "qty": 2}`
+  survey = survey_of(`{"required": ["qty"], "properties": {"qty": {"maximum": 9}}}`, [first])
+  advice = survey.suggest([Starter { name: "first", document: first.bytes }])
+  expect advice.suggestions.all(made => made.starter == "first" and made.changed == ["/qty"])
+  expect advice.suggestions.map(made => made.text) == [
+    `{"price": 1.50, "id": 9007199254740993}`,
+    `{"price": 1.50, "id": 9007199254740993, "qty": 9}`,
+    `{"price": 1.50, "id": 9007199254740993, "qty": 10}`,
+  ]
+}
+
+test "the first starter that will do is used" {
+  expect advice_on(quantity, ["50"], ["0", "60", "7"]).suggestions.all(made => made.starter == "60")
+}
+
 test "a valid starter that isn't in the survey may be suggested unchanged" {
   advice = advice_on(quantity, ["50", "0", "100", "null"], ["7", "1.0", " 99\n", "1"])
   expect advice.suggestions.map(made => (made.text[..], made.starter[..], made.changed.size))
