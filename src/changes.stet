@@ -1,19 +1,30 @@
 // The change that each kind of goal calls for. README.md has the same table.
 import json
 import ./number { Number }
-import ./schema { Fields, GoalId, Limit, NodeId, Rule, Schema }
+import ./schema { Fields, GoalId, Limit, Measure, NodeId, Rule, Schema, SizeLimit }
+import ./source { Source }
 import ./value { Value }
 
 // A goal, and how to change a value that its subschema is applied to.
 pub data Aim { goal: GoalId, recipe: Recipe }
 
 // Where a recipe has several texts, any one of them may be what earns the goal.
-pub type Recipe = put(List<Text>) | remove_field(Text) | spoil_string | add(Number)
+pub type Recipe =
+  | put(List<Text>)
+  | remove_field(Text)
+  | add_field(List<Text>)
+  | spoil_string
+  | add(Number)
+  | resize(Measure, Size)
+  | repeat_last_item
 
 // JSON to put in place of a value, or in one of its fields. A field that's given none is removed.
 pub type Change = whole(Text) | field(Text, Text?)
 
 const one_of_each_type: List<Text> = ["null", "false", "0", "0.5", `""`, "[]", `{}`]
+
+// These differ enough that one of them usually gets past a patternProperties or a propertyNames.
+const new_names: List<Text> = ["extra", "x", "X", "0", "_", "!", ""]
 
 // Returns each subschema's aims, for those of its goals that are wanted. No document may be
 // longer than `max_size`, so there's no need for a value that is.
@@ -47,6 +58,13 @@ fn Planner.plan(edit self, rule: Rule) {
     :multiple_of(divisor, broken) => @aim(broken, :add(divisor.half()))
     :required(required) => @aim(required.broken, :remove_field(required.name))
     :fields(fields) => @plan_fields(fields)
+    :leftovers(leftovers) if leftovers.container == :object => @plan_extra_field(leftovers.node)
+    :size_limit(measure, limit) => @plan_size_limit(measure, limit)
+    :contains(contains) => {
+      if contains.fewest is :stated(limit) { @plan_size_limit(:items, limit) }
+      if contains.most is some(limit) { @plan_size_limit(:items, limit) }
+    }
+    :unique_items(broken) => @aim(broken, :repeat_last_item)
     else => {}
   }
 }
@@ -61,25 +79,74 @@ fn Planner.plan_number_limit(edit self, bound: Number, limit: Limit) {
   @aim(limit.broken, :put([beyond.json()]))
 }
 
+fn Planner.plan_size_limit(edit self, measure: Measure, size: SizeLimit) {
+  @aim(size.limit.at_limit, :resize(measure, Size.of(size.bound) else return))
+  past = if size.limit.side == :upper { size.bound + 1 } else { size.bound - 1 }
+  @aim(size.limit.broken, :resize(measure, Size.of(past) else return))
+}
+
 fn Planner.plan_fields(edit self, fields: Fields) {
+  if fields.additional is some(node) { @plan_extra_field(node) }
   for name, field in fields.named {
     presence = field.presence else continue
     @aim(presence.absent, :remove_field(name))
   }
 }
 
+// Aims at the subschema for the fields that nothing else covers, if it's false.
+fn Planner.plan_extra_field(edit self, node: NodeId) {
+  [:nothing(broken)] = @rules.nodes[node].rules else return
+  @aim(broken, :add_field(new_names))
+}
+
 // Returns the changes to try on a value, which are none if the recipe is for another type.
-pub fn Recipe.changes(self, value: Value, max_size: Int) -> List<Change> {
+pub fn Recipe.changes(self, document: Source, value: Value, max_size: Int) -> List<Change> {
   match (self, value.content) {
     (:put(texts), _) => texts.map(text => Change.whole(text))
     (:remove_field(name), _) if value.get(name) is not none => [:field(name, none)]
-    (:spoil_string, :string(text)) => [:whole(json.quote("!{text[first_size(text)..]}"))]
-    (:add(extra), :number(number)) if number.plus(extra, max_size) is some(sum) => [
-      :whole(sum.json()),
-    ]
+    (:add_field(names), :object(_)) => extra_fields(value, names)
+    (:spoil_string, :string(text)) => [:whole(json.quote("!{text[offset(text, 1)..]}"))]
+    (:add(extra), :number(number)) => becoming(number.plus(extra, max_size).map(sum => sum.json()))
+    (:resize(:characters, count), :string(text)) => becoming(resized(text, count, max_size))
+    (:resize(:items, count), :array(_)) => becoming(document.resized(value, count, max_size))
+    (:repeat_last_item, :array(items)) =>
+      becoming(document.resized(value, items.size + 1, max_size))
     else => []
   }
 }
 
-// Returns how many bytes the first character takes, if there is one.
-fn first_size(text: Str) -> Int { text.decode_char(0)?.1 else 0 }
+fn becoming(take replacement: Text?) -> List<Change> {
+  if take replacement is some(text) { [:whole(text)] } else { [] }
+}
+
+// Some other subschema may apply to the new field, so the first name is tried with each type.
+fn extra_fields(object: Value, names: [Text]) -> List<Change> {
+  fresh = names.map(name => unused_name(object, name))
+  fresh.map(name => Change.field(name, "null"))
+    + one_of_each_type[1..].map(text => Change.field(fresh[0], text))
+}
+
+fn unused_name(object: Value, stem: Str) -> Text {
+  var name = copy stem
+  while object.get(name) is not none {
+    name.add(if stem.is_empty() { "x" } else { stem })
+  }
+
+  name
+}
+
+// Returns a string, as JSON, with its end cut off or its last character repeated.
+fn resized(text: Str, count: Size, max_size: Int) -> Text? {
+  length = text.char_count()
+  if count <= length { return json.quote(text[..offset(text, count)]) }
+
+  last = if text.is_empty() { "a" } else { text[offset(text, length - 1)..] }
+  json.quote(text + try source.repeated(last, count - length, max_size))
+}
+
+// Returns how many bytes the first few characters take.
+fn offset(text: Str, count: Int) -> Int {
+  var end = 0
+  for _ in 0..count { end += (text.decode_char(end) else break).1 }
+  end
+}

@@ -80,7 +80,7 @@ fn Search.visit(edit self, edit turn: Turn, subschemas: [NodeId], value: Value) 
 fn Search.pursue(edit self, edit turn: Turn, aim: Aim, value: Value) {
   if not @unfilled.has(aim.goal) { return }
 
-  for change in aim.recipe.changes(value, turn.candidate.max_size) {
+  for change in aim.recipe.changes(turn.source, value, turn.candidate.max_size) {
     match change {
       :whole(text) => @attempt(edit turn, aim.goal, text)
       :field(name, text) => {

@@ -107,6 +107,34 @@ fn Source.adding(self, object: Value, field: Str) -> Text {
   @splice(@spans[last].end, @spans[last].end, ", {field}")
 }
 
+// Returns an array with its end cut off, or its last item repeated. The copies have no spaces, so
+// that as many fit as can. Returns none if there's no item to repeat, or they don't fit.
+pub fn Source.resized(self, array: Value, count: Size, max_size: Int) -> Text? {
+  if count == 0 { return "[]" }
+
+  items = array.contents()
+  span = @spans[array.id]
+  last = @spans[(try items.last()).id]
+  closing = @text[last.end..span.end]
+  if count <= items.size {
+    return @text[span.start..@spans[items[count - 1].id].end] + closing
+  }
+
+  another = ",{compact(@text[last.start..last.end])}"
+  copies = try repeated(another, count - items.size, max_size)
+  "{@text[span.start..last.end]}{copies}{closing}"
+}
+
+fn compact(text: Str) -> Text {
+  options = json.Options { max_depth: value.max_nesting }
+  (json.parse_with(text, options) catch _ { panic("it has been parsed") }).root().json()
+}
+
+// A limit may be in the billions, so this returns none for a text that's too long to be of use.
+pub fn repeated(text: Str, times: Int, max_size: Int) -> Text? {
+  if times > 0 and text.size > max_size / times { none } else { text.repeat(times) }
+}
+
 fn Source.splice(self, start: Int, end: Int, text: Str) -> Text {
   "{@text[..start]}{text}{@text[end..]}"
 }

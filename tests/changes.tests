@@ -46,6 +46,64 @@ test "a number that would take billions of digits isn't written" {
   expect unfilled(`{"multipleOf": 1e-2000000000}`, "1") == ["#/multipleOf broken"]
 }
 
+test "a string is cut or grown by characters" {
+  advice = advice_on(`{"minLength": 2, "maxLength": 4}`, [`"é😀x"`], [`"é😀x"`])
+  expect advice.suggestions.map(made => (made.text[..], made.is_valid))
+    == [(`"é😀"`, true), (`"é"`, false), (`"é😀xx"`, true), (`"é😀xxx"`, false)]
+  expect suggested(`{"maxLength": 2}`, `""`) == [`"aa"`, `"aaa"`]
+  expect suggested(`{"maxLength": 2}`, `"😀"`) == [`"😀😀"`, `"😀😀😀"`]
+}
+
+test "an array is cut, or its last item is repeated" {
+  expect suggested(`{"minItems": 1, "maxItems": 3}`, "[ 1.0, [2e0, 3] ]")
+    == ["[ 1.0 ]", "[ 1.0, [2e0, 3],[2e0,3] ]", "[ 1.0, [2e0, 3],[2e0,3],[2e0,3] ]", "[]"]
+  expect suggested(`{"uniqueItems": true}`, "[1, 2]") == ["[1, 2,2]"]
+  expect suggested(`{"contains": true, "maxContains": 2}`, "[1]") == ["[1,1,1]", "[1,1]"]
+  expect suggested(each(`{"uniqueItems": true}`, `{"maxItems": 1}`), "[]").is_empty()
+}
+
+test "a limit in the billions is left unfilled" {
+  limit = each("2000000000", "9223372036854775807", "1e30")
+  (keyword, document) = each(("maxLength", `"a"`), ("maxItems", "[1]"))
+  expect unfilled("\{\"{keyword}\": {limit}}", document)
+    == ["#/{keyword} reached", "#/{keyword} broken"]
+}
+
+test "a suggestion may be a million bytes longer than its starter, and no more" {
+  expect unfilled(`{"maxLength": 1000001}`, `"a"`) == ["#/maxLength broken"]
+}
+
+test "that's counted from the starter, however many changes there are" {
+  schema = `
+    {"properties": {"a": {"maxLength": _}},
+     "if": {"required": ["a"], "properties": {"a": {"not": {"const": ""}}}},
+     "then": {"properties": {"b": {"maxLength": _}}}}
+    `
+  (limit, is_filled) = each(("400000", true), ("600000", false))
+  missed = unfilled(schema.replace("_", limit), `{"a": "", "b": ""}`)
+  expect not missed.has("#/properties/a/maxLength reached")
+  expect missed.has("#/then/properties/b/maxLength reached") != is_filled
+}
+
+test "a closed object gets a field with a new name" {
+  keyword = each("additionalProperties", "unevaluatedProperties")
+  (beside, document, expected) = each(
+    (`"title": ""`, `{}`, `{"extra": null}`),
+    (`"patternProperties": {"^extra$": true}`, `{"extra": 1}`, `{"extra": 1, "extraextra": null}`),
+    (`"patternProperties": {"^[a-z]": true}`, `{}`, `{"X": null}`),
+    (`"patternProperties": {".": true}`, `{}`, `{"": null}`),
+    (`"propertyNames": {"pattern": "^[0-9]+$"}`, `{}`, `{"0": null}`),
+    (`"not": {"required": ["extra"], "properties": {"extra": true}}`, `{}`, `{"x": null}`),
+  )
+
+  expect suggested("\{\"{keyword}\": false, {beside}}", document).has(expected)
+}
+
+test "a new field gets a value that the other subschemas allow" {
+  schema = `{"additionalProperties": false, "allOf": [{"additionalProperties": {"type": "array"}}]}`
+  expect suggested(schema, `{}`) == [`{"extra": []}`]
+}
+
 test "a change is tried wherever its subschema is applied" {
   limit = `{"exclusiveMaximum": 9}`
   (schema, document, pointer) = each(
