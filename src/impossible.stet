@@ -1,7 +1,7 @@
 // Spots the goals that plainly can't be earned, of the kinds that ordinary schemas are full of.
 // Deciding that in general is as hard as satisfying the schema, so some always get through.
-import graph
 import ./schema { Alternatives, Fields, GoalId, Node, NodeId, Rule, Type, Types }
+import ./in_force { conjuncts, lineage, sole_parents }
 
 pub fn goals(nodes: [Node]) -> Set<GoalId> {
   parents = sole_parents(nodes)
@@ -12,34 +12,6 @@ pub fn goals(nodes: [Node]) -> Set<GoalId> {
   }
 
   found
-}
-
-// For each subschema that's used in just one place, and on its user's own value, returns that user.
-fn sole_parents(nodes: [Node]) -> List<NodeId?> {
-  var uses = List.filled(nodes.size, 0), parents = List<NodeId?>.filled(nodes.size, none)
-  uses[schema.root] += 1
-  for id, node in nodes {
-    for rule in node.rules {
-      for link in rule.links() { uses[link.node] += 1 }
-      for link in rule.links_in_place() { parents[link.node] = id }
-    }
-  }
-
-  List.filled_by(nodes.size, id => if uses[id] == 1 { parents[id] } else { none })
-}
-
-fn lineage(parents: [NodeId?], id: NodeId) -> List<NodeId> {
-  graph.reachable([id], child => if parents[child] is some(parent) { [parent] } else { [] }).keys()
-}
-
-// Returns these subschemas, and all that they apply unconditionally to the same value.
-fn conjuncts(nodes: [Node], ids: [NodeId]) -> List<NodeId> {
-  reached = graph.reachable(ids, id => nodes[id].rules.filter_map(rule => match rule {
-    :also(node) | :reference(node) => some(node)
-    else => none
-  }))
-
-  reached.keys()
 }
 
 // A subschema's goals can only be earned by a value that also satisfies the subschemas in force.
