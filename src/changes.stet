@@ -1,5 +1,6 @@
 // The change that each kind of goal calls for. README.md has the same table.
 import json
+import ./making { Maker }
 import ./number { Number }
 import ./schema { Fields, GoalId, Limit, Measure, NodeId, Rule, Schema, SizeLimit }
 import ./source { Source }
@@ -11,6 +12,7 @@ pub data Aim { goal: GoalId, recipe: Recipe }
 // Where a recipe has several texts, any one of them may be what earns the goal.
 pub type Recipe =
   | put(List<Text>)
+  | put_field(Text, List<Text>)
   | remove_field(Text)
   | add_field(List<Text>)
   | spoil_string
@@ -29,19 +31,22 @@ const new_names: List<Text> = ["extra", "x", "X", "0", "_", "!", ""]
 // Returns each subschema's aims, for those of its goals that are wanted. No document may be
 // longer than `max_size`, so there's no need for a value that is.
 pub fn aims(rules: Schema, wanted: Set<GoalId>, max_size: Int) -> List<List<Aim>> {
-  List.filled_by(rules.nodes.size, node => {
-    var planner = Planner { rules, wanted, max_size, node }
-    for rule in rules.nodes[node].rules { planner.plan(rule) }
-    take planner.aims
-  })
+  var planner = Planner { rules, wanted, max_size, maker: Maker.new(rules, max_size) }
+  for id, node in rules.nodes {
+    for rule in node.rules { planner.plan(id, rule) }
+    planner.done.push(replace(edit planner.aims, []))
+  }
+
+  take planner.done
 }
 
-// Collects one subschema's aims.
+// Collects the aims of one subschema after another.
 type Planner {
   rules: read Schema,
   wanted: read Set<GoalId>,
   max_size: Int,
-  node: NodeId,
+  maker: Maker,
+  done: List<List<Aim>> = [],
   aims: List<Aim> = [],
 }
 
@@ -49,12 +54,24 @@ fn Planner.aim(edit self, goal: GoalId, take recipe: Recipe) {
   if @wanted.has(goal) { @aims.push(Aim { goal, recipe }) }
 }
 
-fn Planner.plan(edit self, rule: Rule) {
+fn Planner.plan(edit self, node: NodeId, rule: Rule) {
   match rule {
-    :types(types) => @aim(types.broken, :put(one_of_each_type))
-    :values(values) => @aim(values.broken, :spoil_string)
+    :types(types) => {
+      for (_, chosen) in types.options {
+        if chosen is some(goal) and @wanted.has(goal) { @aim(goal, :put(@maker.values([node]))) }
+      }
+
+      @aim(types.broken, :put(one_of_each_type))
+    }
+    :values(values) => {
+      for text, chosen in values.options {
+        if chosen is some(goal) { @aim(goal, :put([text])) }
+      }
+
+      @aim(values.broken, :spoil_string)
+    }
     :pattern(_, broken) => @aim(broken, :spoil_string)
-    :number_limit(bound, limit) => @plan_number_limit(bound, limit)
+    :number_limit(bound, limit) => @plan_number_limit(node, bound, limit)
     :multiple_of(divisor, broken) => @aim(broken, :add(divisor.half()))
     :required(required) => @aim(required.broken, :remove_field(required.name))
     :fields(fields) => @plan_fields(fields)
@@ -69,12 +86,12 @@ fn Planner.plan(edit self, rule: Rule) {
   }
 }
 
-fn Planner.plan_number_limit(edit self, bound: Number, limit: Limit) {
+fn Planner.plan_number_limit(edit self, node: NodeId, bound: Number, limit: Limit) {
   @aim(limit.at_limit, :put([bound.json()]))
   if not @wanted.has(limit.broken) { return }
   if limit.is_exclusive { return @aim(limit.broken, :put([bound.json()])) }
 
-  step = @rules.nodes[@node].divisor() else number.one
+  step = @rules.nodes[node].divisor() else number.one
   beyond = limit.side.next_multiple(bound, step, @max_size) else return
   @aim(limit.broken, :put([beyond.json()]))
 }
@@ -90,6 +107,9 @@ fn Planner.plan_fields(edit self, fields: Fields) {
   for name, field in fields.named {
     presence = field.presence else continue
     @aim(presence.absent, :remove_field(name))
+    if @wanted.has(presence.present) {
+      @aim(presence.present, :put_field(name, @maker.values([field.node])))
+    }
   }
 }
 
@@ -103,6 +123,7 @@ fn Planner.plan_extra_field(edit self, node: NodeId) {
 pub fn Recipe.changes(self, document: Source, value: Value, max_size: Int) -> List<Change> {
   match (self, value.content) {
     (:put(texts), _) => texts.map(text => Change.whole(text))
+    (:put_field(name, texts), :object(_)) => texts.map(text => Change.field(name, text))
     (:remove_field(name), _) if value.get(name) is not none => [:field(name, none)]
     (:add_field(names), :object(_)) => extra_fields(value, names)
     (:spoil_string, :string(text)) => [:whole(json.quote("!{text[offset(text, 1)..]}"))]

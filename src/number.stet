@@ -73,10 +73,12 @@ fn Number.whole_digits(self) -> Nat {
 
 pub fn Number.negated(self) -> Number { Number { ..self, is_negative: @sign() > 0 } }
 
+pub fn Number.magnitude(self) -> Number { Number { ..self, is_negative: false } }
+
 pub fn Number.half(self) -> Number { scaled(@mantissa().mul_int(5), @scale() - 1) }
 
 // An exact answer can be far longer than its inputs, as 1e2000000000 + 1 is. So this and the next
-// function return none where they'd have to write out more than `max_zeros` zeros.
+// two functions return none where they'd have to write out more than `max_zeros` zeros.
 pub fn Number.plus(self, other: Number, max_zeros: Int) -> Number? {
   if @sign() == 0 { return other }
   if other.sign() == 0 { return self }
@@ -95,6 +97,15 @@ pub fn Number.multiple_above(self, step: Number, max_zeros: Int) -> Number? {
   (own, unit, scale) = try aligned(self, step, max_zeros)
   steps = own.div_rem_floor(unit) else panic("it isn't 0")
   scaled(steps.quotient.add_int(1).mul(unit), scale)
+}
+
+// Returns the least number above 0 that's a multiple of both.
+pub fn Number.common_multiple(self, other: Number, max_zeros: Int) -> Number? {
+  require @sign() > 0 and other.sign() > 0
+
+  (own, others, scale) = try aligned(self, other, max_zeros)
+  shared = own.magnitude.gcd(others.magnitude).to_integer()
+  scaled((own.div_rem_floor(shared) else panic("it isn't 0")).quotient.mul(others), scale)
 }
 
 // Returns both numbers as whole counts of one power of 10, and then that power's exponent.

@@ -60,6 +60,10 @@ test "its arithmetic agrees with them too" (a: i16, a_places: Places, b: i16, b_
   if b > 0 {
     expect x.multiple_above(y, 9) == number("{(exact_x.floor_div(exact_y) + 1) * exact_y}e-4")
   }
+
+  if a > 0 and b > 0 {
+    expect x.common_multiple(y, 9) == number("{exact_x / exact_x.gcd(exact_y) * exact_y}e-4")
+  }
 }
 
 test "a huge exponent is only a problem if the answer is long" {

@@ -16,6 +16,13 @@ pub fn Probe.new(rules: Schema, document: Document) -> Probe {
   Probe { run: run_for_reasons(rules, document), values }
 }
 
+// Judges a whole document against one subschema. The reasons for a rejection aren't confirmed, so
+// they may be more than it would earn.
+pub fn judge_against(rules: Schema, node: NodeId, document: Document) -> Outcome {
+  var run = run_for_reasons(rules, document)
+  run.node(node, document.root)
+}
+
 fn run_for_reasons(rules: Schema, document: Document) -> Run {
   Run {
     schema: rules,

@@ -8,6 +8,7 @@ import ./place { BadSchema, Place }
 import ./schema { Alternative, Alternatives, Branch, Conditional, Contains, Fewest, Field, Fields }
 import ./schema { GoalId, Items, Limit, Measure, Node, NodeId, Presence, Required, Rule, Schema }
 import ./schema { Leftovers, Side, SizeLimit, Type, Types, Values }
+import ./value { Value }
 
 // Ignoring one of these would give wrong verdicts.
 const unsupported: List<Text> = ["$dynamicRef", "$recursiveRef"]
@@ -124,7 +125,16 @@ fn Reader.node(edit self, place: Place) -> Node {
   obeyed = draft.in_effect(place)
   draft.check_forms(obeyed)
   rules = @rules(obeyed)
-  Node { rules, goals: List.filled_by(@goals.size - first_goal, offset => first_goal + offset) }
+  goals = List.filled_by(@goals.size - first_goal, offset => first_goal + offset)
+  Node { rules, goals, examples: examples(place.value) }
+}
+
+// These are only hints, so they count in every draft, and a wrong form isn't refused.
+fn examples(node: Value) -> List<Value> {
+  var found = List<Value>()
+  if node.get("examples") is some(list) and list.content is :array(items) { found.extend(items) }
+  if node.get("default") is some(value) { found.push(value) }
+  found
 }
 
 fn Reader.rules(edit self, node: Place) -> List<Rule> {

@@ -4,7 +4,7 @@ import ./goal { Goal }
 import ./number { Number }
 import ./patterns/matching
 import ./patterns/syntax { Pattern }
-import ./value { Content }
+import ./value { Content, Value }
 
 // A position in Schema.goals.
 pub type GoalId = Int
@@ -29,8 +29,9 @@ pub spec fn are_distinct(goals: [Goal], ids: [GoalId]) -> Bool {
   }
 }
 
-// A subschema accepts the values that satisfy all of its rules.
-pub data Node { rules: List<Rule>, goals: List<GoalId> }
+// A subschema accepts the values that satisfy all of its rules. Its examples end with its
+// default, and have no effect on a verdict.
+pub data Node { rules: List<Rule>, goals: List<GoalId>, examples: List<Value> }
 
 // Returns its multipleOf.
 pub fn Node.divisor(self) -> Number? {

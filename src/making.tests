@@ -1,0 +1,63 @@
+import ./catalog { Catalog, SchemaFile }
+import ./reader
+
+fn made(source: Str) -> List<Text> {
+  files = Catalog.new([SchemaFile { name: "", source: source.bytes }], "#")
+  rules = reader.read_schema(files, files.root("#"))
+  var maker = Maker.new(rules, 1_000_000)
+  maker.values([schema.root])
+}
+
+fn first_made(source: Str) -> Text? { made(source).first() }
+
+test "the values that a schema spells out come first, if it accepts them" {
+  expect made(`{"type": "string", "examples": ["x", 1, "y"], "default": "z"}`)
+    == [`"x"`, `"y"`, `"z"`, `""`]
+  expect made(`{"enum": ["", "b", 2], "minLength": 1}`) == [`"b"`, "2"]
+  expect made(`{"const": {"a": [1]}, "examples": 7}`) == [`{"a":[1]}`]
+}
+
+test first_made {
+  `true`                                         => "null"
+  `false`                                        => none
+  `{"type": "boolean"}`                          => "false"
+  `{"type": "string", "minLength": 3, "format": "date"}` => `"aaa"`
+  `{"type": "string", "pattern": "^b"}`          => none
+  `{"type": "string", "minLength": 2000000000}`  => none
+  `{"minLength": 1}`                             => `"a"`
+  `{"pattern": "^b"}`                            => "null"
+  `{"type": "integer", "minimum": -5, "maximum": 5}` => "0"
+  `{"type": "integer", "minimum": 7}`            => "7"
+  `{"type": "integer", "exclusiveMaximum": -7, "minimum": -20}` => "-8"
+  `{"type": "integer", "minimum": 1, "multipleOf": 0.3}` => "3"
+  `{"type": "integer", "minimum": 1e2000000000}` => "1e+2000000000"
+  `{"type": "number", "exclusiveMinimum": 0, "maximum": 0.2, "multipleOf": 0.01}` => "0.01"
+  `{"type": "number", "exclusiveMinimum": 0.1, "exclusiveMaximum": 0.2}` => "0.15"
+  `{"type": "number", "minimum": 0.1, "maximum": 0.1}` => "0.1"
+  `{"type": "number", "minimum": 2, "maximum": 1}` => none
+  `{"allOf": [{"multipleOf": 4}, {"multipleOf": 6, "minimum": 1}]}` => "12"
+  `{"$ref": "#/$defs/a", "$defs": {"a": {"default": 5}}}` => "5"
+}
+
+type Step = Int where 1 <= it <= 40
+
+test "a number is made whenever a range has one" (low: i8, width: Step, step: Step, is_open: Bool) {
+  high = low + width
+  (lower, upper) = if is_open {
+    ("exclusiveMinimum", "exclusiveMaximum")
+  } else {
+    ("minimum", "maximum")
+  }
+
+  kind = each("integer", "number")
+  source = "\{\"type\": \"{kind}\", \"multipleOf\": {step}e-1, \"{lower}\": {low}e-1, \"{upper}\": {high}e-1}"
+  var has_one = false
+  for tenths in Int(low)..=high {
+    is_inside = not is_open or low < tenths < high
+    if is_inside and tenths % step == 0 and (kind == "number" or tenths % 10 == 0) {
+      has_one = true
+    }
+  }
+
+  expect made(source).is_empty() != has_one
+}

@@ -1,0 +1,35 @@
+// The values that are made for a field, an alternative, a type or an enum.
+import ./helpers { advice_on, brief, suggested, unfilled }
+
+test "each enum value is put in" {
+  schema = `{"enum": ["a", "b"], "minLength": 1}`
+  advice = advice_on(schema, [`"a"`], [`"a"`])
+  expect advice.suggestions.map(made => (made.text[..], made.is_valid))
+    == [(`"b"`, true), (`"!"`, false)]
+  expect brief(advice.unfilled) == ["#/minLength broken"]
+}
+
+test "a value is made for each type" {
+  expect suggested(`{"type": ["null", "boolean", "string", "array", "object"]}`, "null")
+    == [`""`, "0", "[]", "false", `{}`]
+  expect not unfilled(`{"type": ["integer", "number"], "minimum": 3}`, "5").has("#/type/1 chosen")
+}
+
+test "an optional field is put in, and then changed in its turn" {
+  advice = advice_on(`{"properties": {"a": {"type": "string", "default": "hi"}}}`, [`{}`], [`{}`])
+  expect advice.suggestions.map(made => (made.text[..], made.changed.join(" ")))
+    == [(`{"a": "hi"}`, "/a"), (`{"a": null}`, "/a")]
+}
+
+test "each of a field's values is tried, until the rest of the document allows one" {
+  schema = `
+    {"properties": {"a": {"examples": [1, 2], "default": 3}},
+     "allOf": [{"additionalProperties": {"not": {"enum": [1, 2]}}}]}
+    `
+  expect suggested(schema, `{}`).has(`{"a": 3}`)
+}
+
+test "a field that a failed alternative rejects gets a new value" {
+  schema = `{"oneOf": [{"properties": {"a": {"const": 1}}}, {"properties": {"a": {"const": 2}}}]}`
+  expect suggested(schema, `{"b": 0, "a": 1}`).has(`{"b": 0, "a": 2}`)
+}
