@@ -1,13 +1,23 @@
 // Makes values for subschemas, as JSON. Each is only proposed from the plainer rules, and is kept
 // if the subschemas turn out to accept it.
+import graph
+import json
 import ./evaluator
 import ./in_force { conjuncts }
 import ./scalars
-import ./schema { NodeId, Rule, Schema, Type }
+import ./schema { Contains, NodeId, Rule, Schema, Type }
 import ./value { Document }
 
 // It gives up on a value that's longer than `max_size`.
-pub type Maker { schema: read Schema, max_size: Int }
+//
+// `made` has the values for fields and items, by their subschemas. Those in `blocked` have none so
+// far, either because they're still being made or because nothing could be.
+pub type Maker {
+  schema: read Schema,
+  max_size: Int,
+  made: Map<List<NodeId>, List<Text>> = Map(),
+  blocked: Set<List<NodeId>> = Set(),
+}
 
 pub fn Maker.new(rules: Schema, max_size: Int) -> Maker { Maker { schema: rules, max_size } }
 
@@ -15,6 +25,28 @@ pub fn Maker.new(rules: Schema, max_size: Int) -> Maker { Maker { schema: rules,
 pub fn Maker.values(edit self, nodes: [NodeId]) -> List<Text> {
   proposals = Set.of(@proposals(conjuncts(@schema.nodes, nodes))).into_list()
   proposals.filter(text => @is_accepted(nodes, text))
+}
+
+// Does the same for a field or an item, whose subschemas may require themselves further in.
+fn Maker.inner_values(edit self, nodes: [NodeId]) -> List<Text> {
+  @recalled_values(nodes) catch TooDeep(_) { [] }
+}
+
+fn Maker.recalled_values(edit self, nodes: [NodeId]) -> List<Text> {
+  max_depth value.max_nesting
+
+  if @made.get(nodes) is some(known) { return known }
+
+  earlier = @blocked.size
+  if not @blocked.add(nodes) { return [] }
+
+  texts = @values(nodes)
+  if texts.is_empty() { return [] }
+
+  // Whatever failed in the meantime may only have lacked this.
+  @blocked = Set.of(@blocked.keys()[..earlier])
+  @made[nodes] = texts
+  texts
 }
 
 fn Maker.is_accepted(self, nodes: [NodeId], text: Str) -> Bool {
@@ -58,9 +90,91 @@ fn Maker.simplest(edit self, kind: Type, rules: [Rule]) -> List<Text> {
     :integer => []  // The numbers begin with a whole one.
     :number => scalars.numbers(rules, @max_size).map(number => number.json())
     :string => listed(scalars.string(rules, @max_size))
-    :array => ["[]"]
-    :object => [`{}`]
+    :array => listed(@array(rules))
+    :object => listed(@object(rules))
   }
+}
+
+// The first items are those that a `contains` needs.
+fn Maker.array(edit self, rules: [Rule]) -> Text? {
+  needed =
+    rules.filter_map(rule => if rule is :contains(contains) { fewest(contains) } else { none })
+  count = max(scalars.least_size(rules, :items), needed.max() else 0)
+  is_unique = rules.any(rule => rule is :unique_items(_))
+  var items = List<Text>(), size = 0
+  for at in 0..count {
+    choices = @inner_values(item_subschemas(rules, at))
+    item = try if is_unique {
+      choices.first_where(text => not items.has(text))
+    } else {
+      choices.first()
+    }
+
+    size += item.size + 1
+    if size > @max_size { return none }
+    items.push(item)
+  }
+
+  "[{items.join(",")}]"
+}
+
+fn fewest(contains: Contains) -> Int {
+  if contains.fewest is :stated(limit) { limit.bound } else { 1 }
+}
+
+fn item_subschemas(rules: [Rule], at: Int) -> List<NodeId> {
+  nodes = rules.filter_map(rule => match rule {
+    :items(items) => items.prefix.get(at) else items.rest
+    :contains(contains) if at < fewest(contains) => contains.node
+    else => none
+  })
+
+  if nodes.is_empty() { leftover_subschemas(rules, :array) } else { nodes }
+}
+
+// It has the required fields, and as many more as a minProperties calls for.
+fn Maker.object(edit self, rules: [Rule]) -> Text? {
+  count = scalars.least_size(rules, :members)
+  if count > @max_size { return none }
+
+  var names = Set.of(required_by(rules, none))
+  declared = rules.flat_map(rule => if rule is :fields(fields) { fields.named.keys() } else { [] })
+  for name in declared + List.filled_by(count, at => "a{at}") {
+    if names.size >= count { break }
+    if not @inner_values(field_subschemas(rules, name)).is_empty() { names.add(name) }
+  }
+
+  var fields = List<Text>(), size = 0
+  for name in graph.reachable(names.keys(), name => required_by(rules, name)) {
+    choices = @inner_values(field_subschemas(rules, name))
+    field = "{json.quote(name)}: {try choices.first()}"
+    size += field.size
+    if size > @max_size { return none }
+    fields.push(field)
+  }
+
+  "\{{fields.join(", ")}}"
+}
+
+// Returns the names that are required when this field is present, or for none, always.
+fn required_by(rules: [Rule], name: Str?) -> List<Text> {
+  rules.filter_map(rule => match rule {
+    :required(required) if required.when_present == name => some(copy required.name)
+    else => none
+  })
+}
+
+fn field_subschemas(rules: [Rule], name: Str) -> List<NodeId> {
+  nodes =
+    rules.flat_map(rule => if rule is :fields(fields) { fields.subschemas_for(name) } else { [] })
+  if nodes.is_empty() { leftover_subschemas(rules, :object) } else { nodes }
+}
+
+fn leftover_subschemas(rules: [Rule], container: Type) -> List<NodeId> {
+  rules.filter_map(rule => match rule {
+    :leftovers(leftovers) if leftovers.container == container => some(leftovers.node)
+    else => none
+  })
 }
 
 fn listed(take text: Text?) -> List<Text> {

@@ -39,6 +39,70 @@ test first_made {
   `{"$ref": "#/$defs/a", "$defs": {"a": {"default": 5}}}` => "5"
 }
 
+test "an object or an array has what it requires, made likewise" {
+  (source, expected) = each(
+    (
+      `{"required": ["b", "a"], "properties": {"a": {"default": 5}, "c": true}}`,
+      `{"b": null, "a": 5}`,
+    ),
+    (
+      `{"required": ["a"], "dependentRequired": {"a": ["b"], "c": ["d"]}}`,
+      `{"a": null, "b": null}`,
+    ),
+    (`{"required": ["a"], "allOf": [{"additionalProperties": {"minimum": 2}}]}`, `{"a": 2}`),
+    (`{"required": ["a"], "unevaluatedProperties": {"minLength": 1}}`, `{"a": "a"}`),
+    (`{"minProperties": 2, "properties": {"a": false, "b": {"const": 1}}}`, `{"b": 1, "a0": null}`),
+    (
+      `{"minItems": 3, "prefixItems": [{"const": 1}], "items": {"required": ["a"]}}`,
+      `[1,{"a": null},{"a": null}]`,
+    ),
+    (`{"minItems": 2, "uniqueItems": true, "items": {"enum": [1, 2, 3]}}`, "[1,2]"),
+    (`{"minItems": 2, "contains": {"const": 1}}`, "[1,null]"),
+  )
+
+  expect first_made(source) == expected
+}
+
+test "a value that would be endless or huge isn't made" {
+  source = each(
+    `{"type": "object", "required": ["a"], "properties": {"a": {"$ref": "#"}}}`,
+    `{"type": "array", "minItems": 1, "items": {"$ref": "#"}}`,
+    `{"type": "array", "minItems": 2000000000}`,
+    `{"type": "object", "minProperties": 2000000000}`,
+    `{"type": "array", "minItems": 9999, "items": {"type": "string", "minLength": 9999}}`,
+  )
+
+  expect made(source).is_empty()
+}
+
+// Each definition is an object that requires the next one, in fields with these names.
+fn chain(length: Int, names: [Str]) -> Text {
+  required = names.map(name => json.quote(name)).join(", ")
+  links = List.filled_by(length, at => {
+    next = "\"additionalProperties\": \{\"$ref\": \"#/$defs/{at + 1}\"}"
+    "\"{at}\": \{\"type\": \"object\", \"required\": [{required}], {next}}"
+  })
+
+  "\{\"$ref\": \"#/$defs/0\", \"$defs\": \{{links.join(", ")}, \"{length}\": true}}"
+}
+
+test "nor is one that's too deep to read, or that doubles at each level" {
+  expect made(chain(value.max_nesting, ["a"])).size == 1
+  expect made(chain(2_000, ["a"])).is_empty()
+  expect made(chain(60, ["a", "b"])).is_empty()
+}
+
+test "a part that failed for want of another is made once that one has been" {
+  source = `
+    {"type": "object", "required": ["a", "b"],
+     "properties": {"a": {"$ref": "#/$defs/a"}, "b": {"$ref": "#/$defs/b"}},
+     "$defs": {
+       "a": {"required": ["b"], "properties": {"b": {"$ref": "#/$defs/b"}}},
+       "b": {"type": "object", "required": ["a"], "properties": {"a": {"$ref": "#/$defs/a"}}}}}
+    `
+  expect made(source).size == 1
+}
+
 type Step = Int where 1 <= it <= 40
 
 test "a number is made whenever a range has one" (low: i8, width: Step, step: Step, is_open: Bool) {

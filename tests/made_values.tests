@@ -33,3 +33,19 @@ test "a field that a failed alternative rejects gets a new value" {
   schema = `{"oneOf": [{"properties": {"a": {"const": 1}}}, {"properties": {"a": {"const": 2}}}]}`
   expect suggested(schema, `{"b": 0, "a": 1}`).has(`{"b": 0, "a": 2}`)
 }
+
+test "the changes reach inside a field that no sample has" {
+  schema = `
+    {"properties": {"gift": {"type": "object", "required": ["to"],
+      "properties": {"to": {"type": "string", "maxLength": 3}}}}}
+    `
+  advice = advice_on(schema, [`{}`], [`{}`])
+  expect advice.suggestions.size == 5 and advice.unfilled.is_empty()
+
+  valid = advice.suggestions.filter(made => made.is_valid)
+  expect valid.map(made => made.text) == [`{"gift": {"to": "aaa"}}`]
+  expect valid[0].changed == ["/gift", "/gift/to"]
+  expect brief(valid[0].needed_for)
+    == ["#/properties/gift present", "#/properties/gift/properties/to/maxLength reached"]
+  expect "{valid[0]}".starts_with(`From {}, changed at /gift, then /gift/to: valid`)
+}
