@@ -1,8 +1,9 @@
 // The change that each kind of goal calls for. README.md has the same table.
 import json
+import ./in_force
 import ./making { Maker }
 import ./number { Number }
-import ./schema { Fields, GoalId, Limit, Measure, NodeId, Rule, Schema, SizeLimit }
+import ./schema { Alternative, Fields, GoalId, Limit, Measure, NodeId, Rule, Schema, SizeLimit }
 import ./source { Source }
 import ./value { Value }
 
@@ -31,7 +32,14 @@ const new_names: List<Text> = ["extra", "x", "X", "0", "_", "!", ""]
 // Returns each subschema's aims, for those of its goals that are wanted. No document may be
 // longer than `max_size`, so there's no need for a value that is.
 pub fn aims(rules: Schema, wanted: Set<GoalId>, max_size: Int) -> List<List<Aim>> {
-  var planner = Planner { rules, wanted, max_size, maker: Maker.new(rules, max_size) }
+  var planner = Planner {
+    rules,
+    wanted,
+    max_size,
+    maker: Maker.new(rules, max_size),
+    parents: in_force.sole_parents(rules.nodes),
+  }
+
   for id, node in rules.nodes {
     for rule in node.rules { planner.plan(id, rule) }
     planner.done.push(replace(edit planner.aims, []))
@@ -46,6 +54,7 @@ type Planner {
   wanted: read Set<GoalId>,
   max_size: Int,
   maker: Maker,
+  parents: List<NodeId?>,
   done: List<List<Aim>> = [],
   aims: List<Aim> = [],
 }
@@ -74,16 +83,29 @@ fn Planner.plan(edit self, node: NodeId, rule: Rule) {
     :number_limit(bound, limit) => @plan_number_limit(node, bound, limit)
     :multiple_of(divisor, broken) => @aim(broken, :add(divisor.half()))
     :required(required) => @aim(required.broken, :remove_field(required.name))
-    :fields(fields) => @plan_fields(fields)
-    :leftovers(leftovers) if leftovers.container == :object => @plan_extra_field(leftovers.node)
+    :fields(fields) => @plan_fields(node, fields)
+    :leftovers(leftovers) if leftovers.container == :object =>
+      @plan_extra_field(node, leftovers.node)
     :size_limit(measure, limit) => @plan_size_limit(measure, limit)
     :contains(contains) => {
       if contains.fewest is :stated(limit) { @plan_size_limit(:items, limit) }
       if contains.most is some(limit) { @plan_size_limit(:items, limit) }
     }
     :unique_items(broken) => @aim(broken, :repeat_last_item)
+    :alternatives(alternatives) => {
+      for option in alternatives.options { @plan_alternative(node, option) }
+    }
     else => {}
   }
+}
+
+// An alternative often leaves the type and the common fields to the subschemas around it.
+fn Planner.plan_alternative(edit self, owner: NodeId, option: Alternative) {
+  if not @wanted.has(option.chosen) { return }
+
+  var texts = Set.of(@maker.values([option.node]))
+  texts.extend(@maker.values([option.node] + in_force.lineage(@parents, owner)))
+  @aim(option.chosen, :put(texts.into_list()))
 }
 
 fn Planner.plan_number_limit(edit self, node: NodeId, bound: Number, limit: Limit) {
@@ -102,8 +124,8 @@ fn Planner.plan_size_limit(edit self, measure: Measure, size: SizeLimit) {
   @aim(size.limit.broken, :resize(measure, Size.of(past) else return))
 }
 
-fn Planner.plan_fields(edit self, fields: Fields) {
-  if fields.additional is some(node) { @plan_extra_field(node) }
+fn Planner.plan_fields(edit self, node: NodeId, fields: Fields) {
+  if fields.additional is some(rest) { @plan_extra_field(node, rest) }
   for name, field in fields.named {
     presence = field.presence else continue
     @aim(presence.absent, :remove_field(name))
@@ -114,9 +136,17 @@ fn Planner.plan_fields(edit self, fields: Fields) {
 }
 
 // Aims at the subschema for the fields that nothing else covers, if it's false.
-fn Planner.plan_extra_field(edit self, node: NodeId) {
-  [:nothing(broken)] = @rules.nodes[node].rules else return
-  @aim(broken, :add_field(new_names))
+fn Planner.plan_extra_field(edit self, owner: NodeId, rest: NodeId) {
+  [:nothing(broken)] = @rules.nodes[rest].rules else return
+  if not @wanted.has(broken) { return }
+
+  var names = new_names
+  for rule in @rules.nodes[owner].rules {
+    :field_names(allowed) = rule else continue
+    names.append(@maker.values([allowed]).filter_map(text => json.unquote(text)))
+  }
+
+  @aim(broken, :add_field(names))
 }
 
 // Returns the changes to try on a value, which are none if the recipe is for another type.

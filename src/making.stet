@@ -23,8 +23,49 @@ pub fn Maker.new(rules: Schema, max_size: Int) -> Maker { Maker { schema: rules,
 
 // Returns values that all of these subschemas accept. Those that the schema spells out come first.
 pub fn Maker.values(edit self, nodes: [NodeId]) -> List<Text> {
-  proposals = Set.of(@proposals(conjuncts(@schema.nodes, nodes))).into_list()
-  proposals.filter(text => @is_accepted(nodes, text))
+  var seen = Set<Text>(), batches = List<List<Text>>()
+  for group in @groups(nodes) {
+    var batch = List<Text>()
+    for text in @proposals(group) {
+      is_new = seen.add(text)
+      if is_new and @is_accepted(nodes, text) { batch.push(text) }
+    }
+
+    batches.push(batch)
+  }
+
+  // The shortest alternative goes first, or a value of a recursive schema could nest all the
+  // others.
+  batches[1..].sort_by(batch => batch.first()?.size else 0)
+  batches.flat_map(batch => batch)
+}
+
+// Returns the subschemas that the value has to satisfy, and then those again with each alternative
+// added. There can be too many combinations to try, so each alternative is only added once.
+fn Maker.groups(self, nodes: [NodeId]) -> List<List<NodeId>> {
+  var groups: List<List<NodeId>> = [conjuncts(@schema.nodes, nodes)], tried = Set<NodeId>(), at = 0
+  while at < groups.size {
+    for option in @open_options(groups[at]) {
+      if tried.add(option) { groups.push(conjuncts(@schema.nodes, groups[at] + [option])) }
+    }
+
+    at += 1
+  }
+
+  groups
+}
+
+// Returns the innermost set of alternatives of which the group has none.
+fn Maker.open_options(self, group: [NodeId]) -> List<NodeId> {
+  for node in reverse group {
+    for rule in @schema.nodes[node].rules {
+      :alternatives(alternatives) = rule else continue
+      options = alternatives.options.map(option => option.node)
+      if not options.any(option => group.has(option)) { return options }
+    }
+  }
+
+  []
 }
 
 // Does the same for a field or an item, whose subschemas may require themselves further in.

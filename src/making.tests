@@ -103,6 +103,30 @@ test "a part that failed for want of another is made once that one has been" {
   expect made(source).size == 1
 }
 
+test "a value obeys one alternative from each set" {
+  source = `
+    {"type": "object",
+     "anyOf": [false, {"oneOf": [{"required": ["a"]}, {"required": ["long"]}]}],
+     "allOf": [{"oneOf": [{"required": ["b"]}, {"required": ["b", "c"]}]}]}
+    `
+  expect first_made(source) == `{"b": null, "a": null}`
+}
+
+test "an example comes before a shorter value for an alternative" {
+  source = `{"type": "object", "examples": [{"a": "example"}], "anyOf": [{"required": ["a"]}]}`
+  expect made(source) == [`{"a":"example"}`, `{"a": null}`]
+}
+
+test "a recursive schema's value is a short one" {
+  operators = List.filled_by(30, at => {
+    operands = `"required": ["l", "r"], "additionalProperties": {"$ref": "#"}`
+    "\{\"type\": \"object\", \"title\": \"{at}\", {operands}}"
+  })
+
+  expect made("\{\"anyOf\": [{operators.join(", ")}, \{\"const\": 1}]}")
+    == ["1", `{"l": 1, "r": 1}`]
+}
+
 type Step = Int where 1 <= it <= 40
 
 test "a number is made whenever a range has one" (low: i8, width: Step, step: Step, is_open: Bool) {

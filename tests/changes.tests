@@ -93,6 +93,8 @@ test "a closed object gets a field with a new name" {
     (`"patternProperties": {"^[a-z]": true}`, `{}`, `{"X": null}`),
     (`"patternProperties": {".": true}`, `{}`, `{"": null}`),
     (`"propertyNames": {"pattern": "^[0-9]+$"}`, `{}`, `{"0": null}`),
+    (`"propertyNames": {"minLength": 7}`, `{}`, `{"aaaaaaa": null}`),
+    (`"propertyNames": {"enum": ["a", "b"]}, "properties": {"a": true}`, `{}`, `{"b": null}`),
     (`"not": {"required": ["extra"], "properties": {"extra": true}}`, `{}`, `{"x": null}`),
   )
 

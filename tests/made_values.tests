@@ -49,3 +49,28 @@ test "the changes reach inside a field that no sample has" {
     == ["#/properties/gift present", "#/properties/gift/properties/to/maxLength reached"]
   expect "{valid[0]}".starts_with(`From {}, changed at /gift, then /gift/to: valid`)
 }
+
+test "and inside an alternative that no sample has" {
+  schema = `
+    {"oneOf": [
+      {"type": "object", "required": ["kind"], "properties": {"kind": {"const": "card"}}},
+      {"type": "object", "required": ["kind", "days"],
+       "properties": {"kind": {"const": "invoice"}, "days": {"type": "integer", "minimum": 7}}}]}
+    `
+  advice = advice_on(schema, [`{"kind": "card"}`], [`{"kind": "card"}`])
+  expect advice.unfilled.is_empty()
+  expect advice.suggestions.filter(made => made.is_valid).map(made => made.text)
+    == [`{"kind": "invoice", "days": 7}`]
+
+  short = try advice.suggestions.first_where(made => made.text == `{"kind": "invoice", "days": 6}`)
+  expect not short.is_valid and "{short}".contains("changed at the top, then /days: invalid")
+}
+
+test "an alternative's value has what the subschemas around it require" {
+  schema = `
+    {"allOf": [
+      {"required": ["id"], "type": "object", "properties": {"iban": {"type": "string"}}},
+      {"oneOf": [{"required": ["card"]}, {"required": ["iban"]}]}]}
+    `
+  expect suggested(schema, `{"id": 7, "card": 1}`).has(`{"iban": "", "id": null}`)
+}
