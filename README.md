@@ -1,6 +1,6 @@
 # untested
 
-A Stet package that shows what your examples leave untested. Give it a JSON Schema and your sample documents. It reports the branches, boundaries and optional fields that none of them exercises, and picks a small subset that covers as much as they all do.
+A Stet package that shows what your examples leave untested. Give it a JSON Schema and your sample documents. It reports the branches, boundaries and optional fields that none of them exercises, and picks a small subset that covers as much as they all do. It can also suggest the documents that are missing.
 
 ## Use it
 Add this folder to your project with `stet add DIR local/untested`, and then:
@@ -29,6 +29,7 @@ This keeps 0 and 101. It says that nothing reaches the maximum, and that nothing
 | `Survey.new(schema)` | Starts a survey. |
 | `survey.add(name, document)` | Adds a valid or invalid document, without keeping its text. If it can't be read as JSON, this fails with `BadDocument` and changes nothing. |
 | `survey.report()` | Returns the `covered` and `uncovered` goals, sorted by path, and the documents to `keep`. Each of those has its `name`, `index` and verdict, and the goals that it's `needed_for`. |
+| `survey.suggest(starters)` | Takes a list of `Starter { name, document }`, and returns `suggestions` for the uncovered goals, and the goals that are still `unfilled`, sorted by path. If a starter can't be read, this fails with `BadStarter`, which has its name and a reason. |
 
 ## The goals
 | Kind | Where | Earned by |
@@ -45,6 +46,33 @@ This keeps 0 and 101. It says that nothing reaches the maximum, and that nothing
 A valid document earns nothing inside an alternative that it failed, and an invalid one earns only its sole reason. NOTES.md says what that means inside alternatives.
 
 Goals that plainly can't be earned are left out, such as breaking `"minLength": 0`, or matching two alternatives with different tags. Not all are spotted, so an uncovered goal may also point to a redundant or contradictory part of your schema. Where a value always matches several alternatives of an `anyOf`, as in a closed set of groups of optional fields, the goals inside them stay uncovered although the schema is sound. The subset has no spare member, but may not be the very smallest.
+
+## Suggestions
+Most missing tests are a good document with one thing changed. A survey keeps no text, so you give it starters, which are usually its keepers. They needn't be in the survey. A valid one may be suggested unchanged, and an invalid one is passed over.
+
+```stet
+advice = survey.suggest([Starter { name: "ordinary", document: "50".bytes }])
+for suggestion in advice.suggestions { Console.print(suggestion.text) }
+```
+
+Each suggestion has its `text`, its verdict `is_valid`, the name of its `starter`, the JSON Pointers that were `changed`, in order, and the uncovered goals that it's `needed_for`, which no other suggestion earns. Outside those places it's the starter, byte for byte, and it's never more than a million bytes longer. Asking doesn't change the survey.
+
+**Check each suggestion before you keep it as a test.** Its verdict is the schema's own, so if the schema isn't what you meant, the suggestion has the same mistake. And a made value ignores `format`, so a date may be `""`. Give a subschema `examples` to get better values, or any value for a string with a `pattern`.
+
+| Goal | Change |
+|-|-|
+| A required name broken, or a field absent | Remove the field. |
+| A field present, or an alternative, type or `enum` value chosen | Put in a value made for it: one of the subschema's `examples`, `default`, `const` or `enum` values, or else the simplest of its type within its limits, with its required fields and items made likewise. |
+| `type` broken | Put in `null`, `false`, `0`, `0.5`, `""`, `[]` or `{}`. |
+| A string's `enum`, `const` or `pattern` broken | Replace its first character with `!`. |
+| A number's limit reached, or an exclusive one broken | Put in the limit. |
+| A number's inclusive limit broken | Put in the nearest number beyond it that's a multiple of the `multipleOf` beside it, or whole if there's none. |
+| `multipleOf` broken | Add half of it. |
+| A limit on characters or items, reached or broken | Go to the limit, or one past it, by cutting the end or repeating the last one. An empty string grows by `a`. |
+| `uniqueItems` broken | Repeat the last item. |
+| `additionalProperties` or `unevaluatedProperties` of `false` broken | Add a field with a new name. |
+
+A goal's change is tried at each place where its subschema is applied, even in an alternative that the value fails. The starters go first, in order. Then each valid document that filled a goal is changed in its turn, which reaches inside fields and alternatives that no sample has. An unfilled goal may still be possible.
 
 ## Which schemas
 It reads drafts 4, 6, 7, 2019-09 and 2020-12. Numbers are exact, and patterns are JavaScript's. It refuses a schema that declares one draft and gives a keyword another's form, such as `"exclusiveMinimum": true` in draft 7, or that uses `$dynamicRef`, `$recursiveRef`, a backreference or an inline flag in a pattern, or a file that you didn't pass, since it never fetches one. As the standard allows, it ignores `format` and unknown keywords, including OpenAPI 3.0's `nullable`.
@@ -76,6 +104,42 @@ Worth keeping:
   line 6: invalid, needed for 1 goal
   line 8: invalid, needed for 2 goals
   line 9: invalid, needed for 1 goal
+```
+
+With `--suggest`, it goes on to make suggestions from the keepers:
+
+```text
+Suggested 10 documents, leaving 0 goals unfilled.
+From line 2, changed at the top: invalid
+  null
+  for #/type: broken alone ("object")
+From line 2, changed at /quantity: invalid
+  {"payment": "cash"}
+  for #/required/0: broken alone ("quantity")
+From line 2, changed at /payment: valid
+  {"quantity": 1, "payment": "invoice"}
+  for #/properties/payment/anyOf/0/enum/1: alternative chosen ("invoice")
+From line 2, changed at /payment: invalid
+  {"quantity": 1, "payment": null}
+  for #/properties/payment/anyOf/1/type: broken alone ("object")
+From line 2, changed at /quantity: invalid
+  {"quantity": null, "payment": "cash"}
+  for #/properties/quantity/type: broken alone ("integer")
+From line 2, changed at /quantity: valid
+  {"quantity": 99, "payment": "cash"}
+  for #/properties/quantity/maximum: limit reached (99)
+From line 2, changed at /quantity: invalid
+  {"quantity": 100, "payment": "cash"}
+  for #/properties/quantity/maximum: broken alone (99)
+From line 4, changed at /coupon: invalid
+  {"quantity": 5, "payment": {"card": "4000056655665556"}, "coupon": "!ALE"}
+  for #/properties/coupon/pattern: broken alone ("^[A-Z]{4}$")
+From line 4, changed at /payment/card: invalid
+  {"quantity": 5, "payment": {}, "coupon": "SALE"}
+  for #/properties/payment/anyOf/1/required/0: broken alone ("card")
+From line 4, changed at /payment/card: valid
+  {"quantity": 5, "payment": {"card": "400005665566"}, "coupon": "SALE"}
+  for #/properties/payment/anyOf/1/properties/card/minLength: limit reached (12)
 ```
 
 A survey of 20,000 documents (16 MB) against a schema with 6,000 goals takes about 3 seconds. These cost much more than their size suggests:
