@@ -67,7 +67,9 @@ fn Planner.plan(edit self, node: NodeId, rule: Rule) {
   match rule {
     :types(types) => {
       for (_, chosen) in types.options {
-        if chosen is some(goal) and @wanted.has(goal) { @aim(goal, :put(@maker.values([node]))) }
+        if chosen is some(goal) and @wanted.has(goal) {
+          @aim(goal, :put(@maker.values([node]).all()))
+        }
       }
 
       @aim(types.broken, :put(one_of_each_type))
@@ -103,9 +105,12 @@ fn Planner.plan(edit self, node: NodeId, rule: Rule) {
 fn Planner.plan_alternative(edit self, owner: NodeId, option: Alternative) {
   if not @wanted.has(option.chosen) { return }
 
-  var texts = Set.of(@maker.values([option.node]))
-  texts.extend(@maker.values([option.node] + in_force.lineage(@parents, owner)))
-  @aim(option.chosen, :put(texts.into_list()))
+  alone = @maker.values([option.node])
+  in_context = @maker.values([option.node] + in_force.lineage(@parents, owner))
+  @aim(
+    option.chosen,
+    :put(Set.of(alone.accepted + in_context.accepted + alone.rejected).into_list()),
+  )
 }
 
 fn Planner.plan_number_limit(edit self, node: NodeId, bound: Number, limit: Limit) {
@@ -130,7 +135,7 @@ fn Planner.plan_fields(edit self, node: NodeId, fields: Fields) {
     presence = field.presence else continue
     @aim(presence.absent, :remove_field(name))
     if @wanted.has(presence.present) {
-      @aim(presence.present, :put_field(name, @maker.values([field.node])))
+      @aim(presence.present, :put_field(name, @maker.values([field.node]).all()))
     }
   }
 }
@@ -143,7 +148,7 @@ fn Planner.plan_extra_field(edit self, owner: NodeId, rest: NodeId) {
   var names = new_names
   for rule in @rules.nodes[owner].rules {
     :field_names(allowed) = rule else continue
-    names.append(@maker.values([allowed]).filter_map(text => json.unquote(text)))
+    names.append(@maker.values([allowed]).accepted.filter_map(text => json.unquote(text)))
   }
 
   @aim(broken, :add_field(names))

@@ -1,5 +1,5 @@
-// Makes values for subschemas, as JSON. Each is only proposed from the plainer rules, and is kept
-// if the subschemas turn out to accept it.
+// Makes values for subschemas, as JSON. Each is proposed from the plainer rules alone, and then
+// judged by all of them.
 import graph
 import json
 import ./evaluator
@@ -21,14 +21,20 @@ pub type Maker {
 
 pub fn Maker.new(rules: Schema, max_size: Int) -> Maker { Maker { schema: rules, max_size } }
 
-// Returns values that all of these subschemas accept. Those that the schema spells out come first.
-pub fn Maker.values(edit self, nodes: [NodeId]) -> List<Text> {
-  var seen = Set<Text>(), batches = List<List<Text>>()
+// The accepted values begin with those that the schema spells out.
+pub data Made { accepted: List<Text>, rejected: List<Text> }
+
+// A rejected value can still earn a goal elsewhere, as by replacing a spare match for a `contains`.
+pub fn Made.all(self) -> List<Text> { @accepted + @rejected }
+
+// Makes values for all of these subschemas at once.
+pub fn Maker.values(edit self, nodes: [NodeId]) -> Made {
+  var seen = Set<Text>(), batches = List<List<Text>>(), rejected = List<Text>()
   for group in @groups(nodes) {
     var batch = List<Text>()
     for text in @proposals(group) {
-      is_new = seen.add(text)
-      if is_new and @is_accepted(nodes, text) { batch.push(text) }
+      if not seen.add(text) { continue }
+      if @is_accepted(nodes, text) { batch.push(text) } else { rejected.push(text) }
     }
 
     batches.push(batch)
@@ -37,7 +43,7 @@ pub fn Maker.values(edit self, nodes: [NodeId]) -> List<Text> {
   // The shortest alternative goes first, or a value of a recursive schema could nest all the
   // others.
   batches[1..].sort_by(batch => batch.first()?.size else 0)
-  batches.flat_map(batch => batch)
+  Made { accepted: batches.flat_map(batch => batch), rejected }
 }
 
 // Returns the subschemas that the value has to satisfy, and then those again with each alternative
@@ -68,7 +74,7 @@ fn Maker.open_options(self, group: [NodeId]) -> List<NodeId> {
   []
 }
 
-// Does the same for a field or an item, whose subschemas may require themselves further in.
+// Returns the accepted values for a field or an item, which may require its like further in.
 fn Maker.inner_values(edit self, nodes: [NodeId]) -> List<Text> {
   @recalled_values(nodes) catch TooDeep(_) { [] }
 }
@@ -81,7 +87,7 @@ fn Maker.recalled_values(edit self, nodes: [NodeId]) -> List<Text> {
   earlier = @blocked.size
   if not @blocked.add(nodes) { return [] }
 
-  texts = @values(nodes)
+  texts = @values(nodes).accepted
   if texts.is_empty() { return [] }
 
   // Whatever failed in the meantime may only have lacked this.
@@ -109,8 +115,17 @@ fn Maker.proposals(edit self, group: [NodeId]) -> List<Text> {
   }
 
   // With no `type`, null would do, but it would leave nothing inside to change.
-  for kind in Set.of(rules.filter_map(subject) + Type.all) { texts.append(@simplest(kind, rules)) }
+  for kind in Set.of(rules.filter_map(subject) + Type.all) {
+    if not rules.all(rule => allows(rule, kind)) { continue }
+    texts.append(@simplest(kind, rules))
+  }
+
   texts
+}
+
+fn allows(rule: Rule, kind: Type) -> Bool {
+  :types(types) = rule else return true
+  types.options.any(((named, _)) => named == kind or (named, kind) == (:integer, :number))
 }
 
 // Returns the type of value that a rule is about, if it's only about one.

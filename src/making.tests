@@ -5,7 +5,7 @@ fn made(source: Str) -> List<Text> {
   files = Catalog.new([SchemaFile { name: "", source: source.bytes }], "#")
   rules = reader.read_schema(files, files.root("#"))
   var maker = Maker.new(rules, 1_000_000)
-  maker.values([schema.root])
+  maker.values([schema.root]).accepted
 }
 
 fn first_made(source: Str) -> Text? { made(source).first() }

@@ -74,3 +74,8 @@ test "an alternative's value has what the subschemas around it require" {
     `
   expect suggested(schema, `{"id": 7, "card": 1}`).has(`{"iban": "", "id": null}`)
 }
+
+test "an example that its own subschema rejects may be what earns a goal" {
+  schema = `{"contains": {"anyOf": [{"type": "integer", "examples": ["x"]}]}}`
+  expect suggested(schema, "[1, 2]").has(`["x", 2]`)
+}
