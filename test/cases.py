@@ -1,4 +1,4 @@
-"""Makes random schemas and documents, and runs the package on them. To try others, pass either script
+"""Makes random schemas and documents, and runs the package on them. To try others, pass any script
 that uses this a seed and a number of schemas."""
 import json
 import random
@@ -173,12 +173,14 @@ def random_pattern(depth=2):
 
 
 def run_package(cases):
+    """Each case has a schema's files, the documents to survey, and then any starters."""
     with tempfile.TemporaryDirectory() as work:
         subprocess.run(["stet", "build", "tools/driver/main.stet", "--dev", "-o", f"{work}/driver"], check=True)
         with open(f"{work}/cases", "w") as file:
-            for files, values in cases:
+            for files, values, *starters in cases:
                 sources = [(name, json.dumps(top)) for name, top in files.items()]
                 case = {"files": sources, "root": ROOT, "documents": list(map(json.dumps, values))}
+                case["starters"] = list(map(json.dumps, starters))
                 print(json.dumps(case), file=file)
         output = subprocess.run([f"{work}/driver", f"{work}/cases"], check=True, stdout=subprocess.PIPE).stdout
     return [json.loads(line) for line in output.splitlines()]

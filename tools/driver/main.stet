@@ -2,9 +2,14 @@
 // Answer for each.
 import io
 import json { Json }
-import untested { Goal, Schema, SchemaFile, Survey }
+import untested { Goal, Schema, SchemaFile, Starter, Survey }
 
-data Case is Json { files: List<(Text, Text)>, root: Text, documents: List<Text> }
+data Case is Json {
+  files: List<(Text, Text)>,
+  root: Text,
+  documents: List<Text>,
+  starters: List<Text>,
+}
 
 data Answer is Json {
   goals: List<Text>,
@@ -12,6 +17,17 @@ data Answer is Json {
   covered: List<Text>,
   uncovered: List<Text>,
   keep: List<(Int, List<Text>)>,
+  suggestions: List<Suggested>,
+  unfilled: List<Text>,
+}
+
+// A starter's name is its text.
+data Suggested {
+  text: Text,
+  is_valid: Bool,
+  starter: Text,
+  changed: List<Text>,
+  needed_for: List<Text>,
 }
 
 fn brief(goals: [Goal]) -> List<Text> { goals.map(goal => "{goal.path} {goal.kind.name}") }
@@ -23,6 +39,7 @@ fn answer(case: Case) -> Answer {
   for document in case.documents { survey.add("", document) }
 
   report = survey.report()
+  advice = survey.suggest(case.starters.map(name => Starter { name, document: name.bytes }))
   Answer {
     goals: brief(schema.goals()),
     evaluations: case.documents.map(document => {
@@ -32,6 +49,14 @@ fn answer(case: Case) -> Answer {
     covered: brief(report.covered),
     uncovered: brief(report.uncovered),
     keep: report.keep.map(kept => (kept.index, brief(kept.needed_for))),
+    suggestions: advice.suggestions.map(made => Suggested {
+      text: made.text,
+      is_valid: made.is_valid,
+      starter: made.starter,
+      changed: made.changed,
+      needed_for: brief(made.needed_for),
+    }),
+    unfilled: brief(advice.unfilled),
   }
 }
 

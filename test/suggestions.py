@@ -1,0 +1,86 @@
+#!/usr/bin/env python3
+"""Asks for suggestions on random schemas, and checks each answer with the plain models."""
+import json
+
+import cases
+import change_model
+import model
+from cases import ROOT, rng
+
+
+def add_hints(node):
+    """Gives some of a schema's subschemas examples or a default, which they may well reject."""
+    for item in node if isinstance(node, list) else []:
+        add_hints(item)
+    if not isinstance(node, dict):
+        return
+    for keyword, setting in node.items():
+        if keyword not in model.DATA:
+            add_hints(list(setting.values()) if keyword in model.BY_NAME else setting)
+    if rng.random() < 0.2:
+        node.update(rng.choice([{"default": cases.random_value()}, {"examples": [cases.random_value(), 2]}]))
+
+
+def random_case():
+    files = cases.random_files()
+    add_hints(list(files.values()))
+    starters = [cases.random_value(3) for _ in range(8)]
+    return files, [value for value in starters if rng.random() < 0.4], *starters
+
+
+def outside(value, pointers, here=""):
+    """Returns a value's parts, in order, apart from those at these places."""
+    if here in pointers:
+        return []
+    if not isinstance(value, (dict, list)):
+        return [(here, repr(value))]
+    inner = value.items() if isinstance(value, dict) else enumerate(value)
+    return [(here, type(value))] + [part for key, item in inner for part in outside(item, pointers, f"{here}/{key}")]
+
+
+def check_suggestions(root, starters, answer):
+    uncovered = set(answer["uncovered"])
+    values = [json.loads(made["text"]) for made in answer["suggestions"]]
+    judged = [model.evaluate(root, ROOT, value) for value in values]
+    for made, value, (is_valid, earned) in zip(answer["suggestions"], values, judged):
+        others = set().union(*(goals for _, goals in judged if goals is not earned))
+        starter = json.loads(made["starter"])
+        assert made["is_valid"] == is_valid, f"the verdict of {made} differs"
+        assert made["needed_for"] and set(made["needed_for"]) == earned & uncovered - others, f"{made} is spare"
+        assert starter in starters and model.accepts(root, ROOT, starter), f"{made} has no valid starter"
+        assert outside(value, made["changed"]) == outside(starter, made["changed"]), f"{made} differs elsewhere"
+    filled = set().union(*(earned for _, earned in judged))
+    assert answer["unfilled"] == [goal for goal in answer["uncovered"] if goal not in filled]
+
+
+def earns(root, value, goal):
+    """Most documents can be ruled out by their verdict, which is much quicker to find."""
+    needs_valid = not goal.endswith((" broken", " broken_at_limit"))
+    return model.accepts(root, ROOT, value) == needs_valid and goal in model.evaluate(root, ROOT, value)[1]
+
+
+def check_unfilled(root, starters, answer):
+    """A valid suggestion has had its turn too."""
+    suggested = [json.loads(made["text"]) for made in answer["suggestions"]]
+    unfilled = set(answer["unfilled"])
+    for document in starters + suggested:
+        is_valid, earned = model.evaluate(root, ROOT, document)
+        if not is_valid:
+            continue
+        assert not earned & unfilled, f"{json.dumps(document)} earns an unfilled goal as it is"
+        for goal, changed in change_model.changed_documents(root, ROOT, document):
+            assert goal not in unfilled or not earns(root, changed, goal), f"{json.dumps(changed)} earns {goal}"
+
+
+asked = [random_case() for _ in range(cases.case_count)]
+kinds = set()
+for (files, values, *starters), answer in zip(asked, cases.run_package(asked), strict=True):
+    root = model.read(files, "main")
+    try:
+        check_suggestions(root, starters, answer)
+        check_unfilled(root, starters, answer)
+    except AssertionError:
+        print(f"schema: {json.dumps(files)}\nsurvey: {json.dumps(values)}\nstarters: {json.dumps(starters)}")
+        raise
+    kinds |= {goal.split(" ")[1] for made in answer["suggestions"] if made["changed"] for goal in made["needed_for"]}
+assert len(kinds) == 10, f"the changes only filled {sorted(kinds)}"
