@@ -32,6 +32,14 @@ fn run_for_reasons(rules: Schema, document: Document) -> Run {
   }
 }
 
+pub fn Probe.node(edit self, node: NodeId, value: Value) -> Outcome {
+  @run.node(node, @values[value.id])
+}
+
+pub fn Probe.rule(edit self, rule: Rule, value: Value) -> Outcome {
+  @run.rule(rule, @values[value.id])
+}
+
 // Returns these subschemas, and those that they apply to the same value. That includes the
 // alternatives that it fails, but not a branch that it doesn't take.
 pub fn Probe.applied_to(edit self, nodes: [NodeId], value: Value) -> List<NodeId> {

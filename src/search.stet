@@ -1,7 +1,8 @@
 // Looks for documents that earn the goals which a survey lacks, by changing valid ones.
 import ./changes { Aim, Change }
-import ./evaluator { Probe }
+import ./evaluator
 import ./schema { GoalId, NodeId, Schema }
+import ./screen { Screen }
 import ./source { Source, Step }
 import ./value { Document, Value }
 
@@ -32,7 +33,7 @@ pub fn fill(rules: Schema, starters: [Candidate], goals: [GoalId]) -> List<Candi
   aims = changes.aims(rules, search.unfilled, max_size)
   while not search.unfilled.is_empty() and search.waiting.pop_front() is some(candidate) {
     source = Source.parse(candidate.text) catch _ { panic("it has been judged") }
-    var turn = Turn { rules, aims, candidate, source, probe: Probe.new(rules, source.document) }
+    var turn = Turn { rules, aims, candidate, source, screen: Screen.new(rules, source.document) }
     search.visit(edit turn, [schema.root], source.document.root)
   }
 
@@ -48,7 +49,7 @@ type Turn {
   aims: [List<Aim>],
   candidate: read Candidate,
   source: read Source,
-  probe: Probe,
+  screen: Screen,
   path: List<Step> = [],
 }
 
@@ -60,13 +61,13 @@ fn Search.keep(edit self, candidate: Candidate, earned: Set<GoalId>) {
 // Tries the changes at a value that these subschemas are applied to, and then those inside it.
 // allow(may-not-terminate): each call goes into a part of a value, whose nesting is limited.
 fn Search.visit(edit self, edit turn: Turn, subschemas: [NodeId], value: Value) {
-  nodes = turn.probe.applied_to(subschemas, value)
+  nodes = turn.screen.probe.applied_to(subschemas, value)
   aims = turn.aims
   for node in nodes {
     for aim in aims[node] { @pursue(edit turn, aim, value) }
   }
 
-  inside = turn.probe.applied_inside(nodes, value)
+  inside = turn.screen.probe.applied_inside(nodes, value)
   contents = value.contents()
   for at, step in source.steps_from(value) {
     if inside[at].is_empty() { continue }
@@ -96,6 +97,8 @@ fn Search.pursue(edit self, edit turn: Turn, aim: Aim, value: Value) {
 
 // Makes a change at the end of the turn's path, and keeps the result if it earns the goal.
 fn Search.attempt(edit self, edit turn: Turn, goal: GoalId, replacement: Str?) {
+  if not turn.screen.may_earn(goal, turn.path, replacement) { return }
+
   text = turn.source.changed(turn.path, replacement)
   if text.size > turn.candidate.max_size { return }
 

@@ -1,5 +1,6 @@
 // The change that each kind of goal calls for, and where it's tried.
-import ./helpers { advice_on, brief, suggested, unfilled }
+import untested { BadStarter }
+import ./helpers { advice_on, brief, starters, suggested, survey_of, unfilled }
 
 test "a field is removed to break a required name, or to be absent" {
   schema = `{"required": ["a"], "properties": {"b": true}, "dependentRequired": {"b": ["c"]}}`
@@ -165,4 +166,30 @@ test "outside the change, a suggestion is spelled as its starter is" {
   starter = `{ "z": 1.50, "cut": "\ud83d", "n": 1E2, "id": 9007199254740993, "a": [-0.0] }`
   schema = `{"additionalProperties": {"items": {"exclusiveMaximum": 1}}}`
   expect suggested(schema, starter) == [starter.replace("-0.0", "1")]
+}
+
+// The links lead from the root, through this many references, to the last subschema.
+fn chain(links: Int, last: Str) -> Text {
+  definitions = List.filled_by(links, at => "\"{at}\": \{\"$ref\": \"#/$defs/{at + 1}\"}")
+  "\{\"$ref\": \"#/$defs/0\", \"$defs\": \{{definitions.join(", ")}, \"{links}\": {last}}}"
+}
+
+test "a change is tried as deep as a document can be judged" {
+  limit = `{"items": {"$ref": "#"}, "exclusiveMaximum": 9}`
+  deepest = "[".repeat(500) + "1" + "]".repeat(500)
+  expect suggested(chain(5, limit), deepest).has("9")
+  expect suggested(chain(2_000, `{"items": {"$ref": "#"}, "minItems": 1}`), "[1]") == ["[]"]
+
+  inner = `{"items": {"$ref": "#"}, "if": {"type": "number"}, "then": {"exclusiveMaximum": 9}}`
+  expect suggested(chain(5, inner), deepest).has(deepest.replace("1", "9"))
+}
+
+test "a change that can't be judged is passed over" {
+  schema = chain(4_090, `{"properties": {"a": {"$ref": "#"}}}`)
+  expect unfilled(schema, `{}`) == ["#/$defs/4090/properties/a present"]
+}
+
+test "a starter that can't be judged fails the request" {
+  survey = survey_of(chain(3_000, `{"items": {"$ref": "#"}}`), [])
+  expect survey.suggest(starters(["[1]"])) fails BadStarter { name: "[1]", .. }
 }

@@ -1,0 +1,41 @@
+// An outcome that's only partly known, as far as it concerns one goal.
+
+// What may come of judging a value. It may pass, and if so be credited with the goal. It may fail,
+// and if so all its failures may be blamed on the goal.
+pub data Chances { may_pass: Bool, may_credit: Bool, may_fail: Bool, may_blame: Bool }
+
+pub fn certain(is_accepted: Bool, has_goal: Bool = false) -> Chances {
+  Chances {
+    may_pass: is_accepted,
+    may_credit: is_accepted and has_goal,
+    may_fail: not is_accepted,
+    may_blame: not is_accepted and has_goal,
+  }
+}
+
+pub fn unsure(may_earn: Bool) -> Chances {
+  certain(true, may_earn).either(certain(false, may_earn))
+}
+
+pub fn Chances.either(self, other: Chances) -> Chances {
+  Chances {
+    may_pass: @may_pass or other.may_pass,
+    may_credit: @may_credit or other.may_credit,
+    may_fail: @may_fail or other.may_fail,
+    may_blame: @may_blame or other.may_blame,
+  }
+}
+
+// Combines two parts that the value has to satisfy, as Outcome.join does.
+pub fn Chances.joined(self, other: Chances) -> Chances {
+  may_pass = @may_pass and other.may_pass
+  Chances {
+    may_pass,
+    may_credit: may_pass and (@may_credit or other.may_credit),
+    may_fail: @may_fail or other.may_fail,
+    may_blame: (@may_blame or other.may_blame) and not @is_hopeless() and not other.is_hopeless(),
+  }
+}
+
+pub fn Chances.is_hopeless(self) -> Bool { not @may_pass and not @may_blame }
+pub fn Chances.may_earn(self) -> Bool { @may_credit or @may_blame }

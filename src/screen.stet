@@ -1,0 +1,269 @@
+// Rules out a change that can't earn its goal, without judging the whole document again. A goal
+// that no change earns is tried at every place in every document, so this is what keeps a search
+// quick.
+//
+// It follows the evaluator's rules down the path to the change, and remembers what lies beside that
+// path. Where that's not enough to tell, it lets the change through. It must never stop one that
+// would earn its goal, wherever in the document that would be.
+import ./chances { Chances, certain, unsure }
+import ./evaluator { Probe }
+import ./outcome { Outcome }
+import ./schema {
+  Alternatives, Branch, Conditional, Fields, GoalId, NodeId, Required, Rule, Schema,
+}
+import ./source { Step }
+import ./value { Document, Value }
+
+// What a subschema's own rules make of an object or an array before it's changed. A fault has the
+// key of the field or item that a change could cure it at. The loose goals are those of subschemas
+// that may or may not count, such as that of a `contains`.
+type Standing {
+  faults: List<(Text?, Set<GoalId>)> = [],
+  credit: Set<GoalId> = Set(),
+  loose: Set<GoalId> = Set(),
+}
+
+fn Standing.note(edit self, key: Str?, take judged: Outcome) {
+  if judged.is_accepted { @credit.add_all(judged.goals) } else { @faults.push((key, judged.goals)) }
+}
+
+fn Standing.chances(self, changed_key: Str, goal: GoalId) -> Chances {
+  var total = certain(true, @credit.has(goal))
+  for (key, reasons) in @faults {
+    if key != changed_key { total = total.joined(certain(false, reasons.has(goal))) }
+    if total.is_hopeless() { break }
+  }
+
+  total
+}
+
+fn standing(edit probe: Probe, rules: [Rule], container: Value) -> Standing {
+  var found = Standing {}
+  for rule in rules {
+    match (rule, container.content) {
+      (:nothing(_) | :types(_), _) | (:size_limit(_, _), :array(_)) =>
+        found.note(none, probe.rule(rule, container))
+      (:required(required), _) if required.when_present is none =>
+        found.note(required.name, probe.rule(rule, container))
+      (:fields(fields), :object(members)) => {
+        for member in members {
+          for node in fields.subschemas_for(member.name) {
+            found.note(member.name, probe.node(node, member.value))
+          }
+        }
+
+        for name, _ in fields.named {
+          goal = presence_goal(fields, name, container.get(name) is not none) else continue
+          found.credit.add(goal)
+        }
+      }
+      (:items(expected), :array(items)) => {
+        for at, item in items {
+          found.note(
+            "{at}",
+            probe.node(expected.prefix.get(at) else expected.rest else break, item),
+          )
+        }
+      }
+      (:field_names(_), _) => found.loose.add_all(probe.rule(rule, container).goals)
+      (:contains(_) | :leftovers(_), _) => {
+        for inner in container.contents() {
+          found.loose.add_all(probe.node(rule.links()[0].node, inner).goals)
+        }
+      }
+      else => {}
+    }
+  }
+
+  found
+}
+
+fn presence_goal(fields: Fields, name: Str, is_present: Bool) -> GoalId? {
+  presence = try (try fields.named.get(name)).presence
+  if is_present { presence.present } else { presence.absent }
+}
+
+// Screens the changes to one document. For each depth, it has the standings of the last container
+// that a path went through. Each reference is only followed once for a question, as in the
+// evaluator.
+pub type Screen {
+  rules: read Schema,
+  pub probe: Probe,
+  levels: List<Level> = [],
+  recalled: Map<(NodeId, Int), Chances> = Map(),
+}
+
+type Level { container_id: Int, standings: Map<NodeId, Standing> = Map() }
+
+// A value to put at the end of the path, or none to remove the field there.
+type Question { goal: GoalId, path: [Step], replacement: Document? }
+
+pub fn Screen.new(rules: Schema, document: Document) -> Screen {
+  Screen { rules, probe: Probe.new(rules, document) }
+}
+
+pub fn Screen.may_earn(edit self, goal: GoalId, path: [Step], replacement: Str?) -> Bool {
+  for depth, step in path {
+    if @levels.get(depth)?.container_id != step.container.id {
+      @levels.truncate(depth)
+      @levels.push(Level { container_id: step.container.id })
+    }
+  }
+
+  @recalled.clear()
+  chances = {
+    asked = Question { goal, path, replacement: replacement.map(text => Document.parse(text)) }
+    @node(asked, schema.root, 0)
+  } catch _ {
+    return true
+  }
+
+  if @rules.goals[goal].kind.needs_valid { chances.may_credit } else { chances.may_blame }
+}
+
+// Applies a subschema to the value that's this many steps down the path.
+// allow(deep-input): a test runs all the way to this limit.
+fn Screen.node(edit self, asked: Question, node: NodeId, depth: Size) -> Chances {
+  max_depth evaluator.max_nested_subschemas
+
+  all = @rules
+  step = asked.path.get(depth) else {
+    replacement = asked.replacement else return certain(true)
+    judged = evaluator.judge_against(all, node, replacement)
+    return certain(judged.is_accepted, judged.goals.has(asked.goal))
+  }
+
+  rules = all.nodes[node].rules
+  var total = @levels[depth].standings
+    .get_or_insert_by(node, () => standing(edit @probe, rules, step.container))
+    .chances(step.key, asked.goal)
+  for rule in rules {
+    if total.is_hopeless() { break }
+    total = total.joined(@rule(asked, node, rule, depth))
+  }
+
+  total
+}
+
+// Returns what the change can alter of a rule's outcome. The rest is in its subschema's standing.
+fn Screen.rule(edit self, asked: Question, owner: NodeId, rule: Rule, depth: Size) -> Chances {
+  step = asked.path[depth]
+  goal = asked.goal
+  match (rule, step.container.content) {
+    (:also(node), _) => @node(asked, node, depth)
+    (:reference(node), _) => @recalled_node(asked, node, depth)
+    (:alternatives(alternatives), _) => @alternatives(asked, alternatives, depth)
+    (:conditional(conditional), _) => @conditional(asked, conditional, depth)
+    (:excluded(node, broken), _) => {
+      inner = @node(asked, node, depth)
+      Chances {
+        may_pass: inner.may_fail,
+        may_credit: false,
+        may_fail: inner.may_pass,
+        may_blame: inner.may_pass and goal == broken,
+      }
+    }
+    (:required(required), :object(_)) => asked.required(required, depth)
+    (:fields(fields), :object(_)) => {
+      var total =
+        certain(true, presence_goal(fields, step.key, asked.has_field(step.key, depth)) == goal)
+      for node in fields.subschemas_for(step.key) {
+        total = total.joined(@node(asked, node, depth + 1))
+      }
+
+      total
+    }
+    (:items(items), :array(_)) => {
+      index = step.key.to_int() else panic("an item's key is its index")
+      @node(asked, items.prefix.get(index) else items.rest else return certain(true), depth + 1)
+    }
+    (:contains(_), :array(_)) | (:leftovers(_), _) => {
+      inner = @node(asked, rule.links()[0].node, depth + 1)
+      unsure(inner.may_earn() or @is_near(goal, owner, depth))
+    }
+    (:field_names(_), :object(_)) => unsure(step.value is none or @is_near(goal, owner, depth))
+    (:values(_), _) | (:unique_items(_), :array(_)) | (:size_limit(_, _), :object(_)) =>
+      unsure(@is_near(goal, owner, depth))
+    else => certain(true)
+  }
+}
+
+// Returns true if the goal is the subschema's own, or a loose one in its standing.
+fn Screen.is_near(self, goal: GoalId, node: NodeId, depth: Size) -> Bool {
+  @rules.nodes[node].goals.has(goal) or @levels[depth].standings[node].loose.has(goal)
+}
+
+fn Screen.recalled_node(edit self, asked: Question, node: NodeId, depth: Size) -> Chances {
+  if @recalled.get((node, depth)) is some(known) { return known }
+
+  found = @node(asked, node, depth)
+  @recalled[(node, depth)] = found
+  found
+}
+
+fn Screen.alternatives(
+  edit self,
+  asked: Question,
+  alternatives: Alternatives,
+  depth: Size,
+) -> Chances {
+  goal = asked.goal
+  options = alternatives.options.map(
+    option => @node(asked, option.node, depth).joined(certain(true, goal == option.chosen))
+  )
+  sure_matches = options.count(option => not option.may_fail)
+  may_overlap = alternatives.overlap is not none and options.count(option => option.may_pass) > 1
+  Chances {
+    may_pass: options.any(option => option.may_pass),
+    may_credit: options.any(
+      option => option.may_credit and sure_matches == if option.may_fail { 0 } else { 1 }
+    ),
+    may_fail: sure_matches == 0 or may_overlap,
+    may_blame: (sure_matches == 0 and options.any(option => option.may_blame))
+      or (may_overlap and alternatives.overlap == goal),
+  }
+}
+
+fn Screen.conditional(
+  edit self,
+  asked: Question,
+  conditional: Conditional,
+  depth: Size,
+) -> Chances {
+  condition = match conditional.condition {
+    :matches(node) => @node(asked, node, depth)
+    :has_field(_) if asked.path[depth].container.content is not :object(_) => return certain(true)
+    :has_field(name) => certain(asked.has_field(name, depth))
+  }
+
+  if not condition.may_pass { return @branch(asked, conditional.otherwise, depth) }
+
+  if_met = certain(true, condition.may_credit).joined(@branch(asked, conditional.then, depth))
+  if condition.may_fail {
+    if_met.either(@branch(asked, conditional.otherwise, depth))
+  } else {
+    if_met
+  }
+}
+
+fn Screen.branch(edit self, asked: Question, branch: Branch, depth: Size) -> Chances {
+  taken = certain(true, asked.goal == branch.taken)
+  taken.joined(@node(asked, branch.node else return taken, depth))
+}
+
+fn Question.required(self, required: Required, depth: Size) -> Chances {
+  is_in_force = if required.when_present is some(other) {
+    @has_field(other, depth)
+  } else {
+    required.name == @path[depth].key
+  }
+
+  is_broken = is_in_force and not @has_field(required.name, depth)
+  certain(not is_broken, is_broken and @goal == required.broken)
+}
+
+// Returns whether the object at this depth has the field, once it's been changed.
+fn Question.has_field(self, name: Str, depth: Size) -> Bool {
+  if name != @path[depth].key { return @path[depth].container.get(name) is not none }
+  depth + 1 < @path.size or @replacement is not none
+}

@@ -1,0 +1,36 @@
+import ./catalog { Catalog, SchemaFile }
+import ./reader
+
+// Returns the goals that the screen allows for a change to one of a document's fields.
+fn allowed(schema: Str, text: Str, name: Str, replacement: Str?) -> List<Text> {
+  files = Catalog.new([SchemaFile { name: "", source: schema.bytes }], "#")
+  rules = reader.read_schema(files, files.root("#"))
+  document = Document.parse(text)
+  var screen = Screen.new(rules, document)
+  path = [Step.to_field(document.root, name)]
+  goals = rules.listed.filter(goal => screen.may_earn(goal, path, replacement))
+  goals.map(goal => "{rules.goals[goal].path} {rules.goals[goal].kind.name}").sorted()
+}
+
+test "a change that breaks two constraints earns neither" {
+  schema = `{"additionalProperties": {"type": "string", "enum": ["a"]}}`
+  expect allowed(schema, `{"a": "a"}`, "a", "null").is_empty()
+  expect allowed(schema, `{"a": "a"}`, "a", `"!"`) == ["#/additionalProperties/enum broken"]
+}
+
+test "nothing is earned in an alternative that fails elsewhere" {
+  schema =
+    `{"anyOf": [{"required": ["a"]}, {"required": ["b"], "additionalProperties": {"minimum": 1}}]}`
+  expect allowed(schema, `{"a": 5}`, "a", "1") == ["#/anyOf/0 chosen"]
+}
+
+test "nor in one of two that match" {
+  schema = `{"anyOf": [{"required": ["b"]}, {"additionalProperties": {"minimum": 1}}]}`
+  expect allowed(schema, `{"a": 5, "b": 5}`, "a", "1").is_empty()
+}
+
+test "a change may earn a goal at another place" {
+  schema = `{"anyOf": [{"required": ["a"]}, {"additionalProperties": {"minimum": 1}}]}`
+  expect allowed(schema, `{"a": 5, "b": 1}`, "a", none)
+    == ["#/anyOf/1 chosen", "#/anyOf/1/additionalProperties/minimum reached"]
+}

@@ -1,0 +1,73 @@
+#!/usr/bin/env python3
+"""Asks for suggestions with about a thousand goals and a hundred starters. The slow part is a goal
+that no change earns, since it's tried everywhere, so these schemas have many kinds of those."""
+import json
+import random
+import subprocess
+import tempfile
+import time
+
+rng = random.Random(1)
+STARTERS, SECONDS_ALLOWED = 100, 60
+
+# Each kind of field, with a way to pick its value.
+FIELDS = [
+    ({"type": "integer", "minimum": 0, "maximum": 50}, lambda: rng.randint(1, 49)),
+    ({"type": "string", "enum": ["a", "b"], "maxLength": 5000}, lambda: "a"),
+    ({"type": "string", "pattern": "^[A-Z]{2}[0-9]+X$", "maxLength": 20}, lambda: f"AB{rng.randrange(999)}X"),
+    ({"type": "array", "uniqueItems": True, "maxItems": 20}, lambda: rng.sample(range(99), 2)),
+]
+
+
+def fields(numbers):
+    return {f"f{i}": FIELDS[i % len(FIELDS)][0] for i in numbers}
+
+
+def record(numbers):
+    return {f"f{i}": FIELDS[i % len(FIELDS)][1]() for i in numbers if rng.random() < 0.9}
+
+
+def wide():
+    schema = {"type": "object", "properties": fields(range(180)), "additionalProperties": False}
+    return schema, lambda: record(range(180))
+
+
+def restated():
+    """No constraint can be broken alone, since each is there twice."""
+    half = {"properties": fields(range(90))}
+    return {"allOf": [half, half]}, lambda: record(range(90))
+
+
+def overlapping():
+    """Every document matches every alternative, so nothing inside one is earned."""
+    groups = [{"properties": fields(range(start, start + 18))} for start in range(0, 180, 18)]
+    return {"anyOf": groups, "unevaluatedProperties": False}, lambda: record(range(180))
+
+
+def conditions():
+    tags = [{"required": ["kind"], "properties": {"kind": {"const": i}}} for i in range(28)]
+    schema = {"properties": {"kind": {"enum": list(range(28))}}}
+    schema["allOf"] = [{"if": tag, "then": {"properties": fields(range(6))}} for tag in tags]
+    return schema, lambda: {"kind": 0, **record(range(6))}
+
+
+def long_lists():
+    line = {"properties": fields(range(8)), "additionalProperties": False, "unevaluatedProperties": False}
+    schema = {"properties": {**fields(range(170)), "lines": {"items": line, "maxItems": 1000}}}
+    return schema, lambda: {**record(range(170)), "lines": [record(range(8)) for _ in range(50)]}
+
+
+with tempfile.TemporaryDirectory() as work:
+    subprocess.run(["stet", "build", "tools/driver/main.stet", "-o", f"{work}/driver"], check=True)
+    for shape in [wide, restated, overlapping, conditions, long_lists]:
+        schema, document = shape()
+        texts = [json.dumps(document()) for _ in range(STARTERS)]
+        with open(f"{work}/case", "w") as file:
+            json.dump({"files": [("", json.dumps(schema))], "root": "#", "documents": texts, "starters": texts}, file)
+        start = time.monotonic()
+        run = subprocess.run([f"{work}/driver", f"{work}/case"], check=True, stdout=subprocess.PIPE, timeout=SECONDS_ALLOWED)
+        answer = json.loads(run.stdout)
+        counts = ", ".join(f"{len(answer[key])} {key}" for key in ("goals", "suggestions", "unfilled"))
+        print(f"{shape.__name__}: {counts}, in {time.monotonic() - start:.1f} s.")
+        assert len(answer["goals"]) >= 1000 and answer["suggestions"] and answer["unfilled"]
+        assert all(is_valid for is_valid, _ in answer["evaluations"])
