@@ -3,7 +3,7 @@
 part of evaluator
 
 // Each value that's passed to a method has to be one of the document's.
-pub type Probe { run: Run, values: Map<Int, Value> }
+pub type Probe { run: Run, values: Frozen<Map<Int, Value>> }
   claim every _, value in @values { @run.parts.has(value) }
 
 pub fn Probe.new(rules: Schema, document: Document) -> Probe {
@@ -13,23 +13,38 @@ pub fn Probe.new(rules: Schema, document: Document) -> Probe {
     values[value.id] = value
   }
 
-  Probe { run: run_for_reasons(rules, document), values }
+  Probe { run: new_run(rules, :reasons, document.parts), values: Frozen.of(values) }
 }
 
-// Judges a whole document against one subschema. The reasons for a rejection aren't confirmed, so
-// they may be more than it would earn.
-pub fn judge_against(rules: Schema, node: NodeId, document: Document) -> Outcome {
-  var run = run_for_reasons(rules, document)
+// Returns a probe of the same document, which judges it as if this constraint were deleted.
+pub fn Probe.without(self, rules: Schema, constraint: GoalId) -> Probe {
+  from rules
+
+  Probe { run: new_run(rules, :verdict_without(constraint), @run.parts), values: @values }
+}
+
+// Judges a whole document against one subschema, perhaps with a constraint deleted. The reasons for
+// a rejection aren't confirmed, so they may be more than it would earn.
+pub fn judge_against(
+  rules: Schema,
+  node: NodeId,
+  document: Document,
+  deleted: GoalId? = none,
+) -> Outcome {
+  purpose: Purpose = if deleted is some(constraint) {
+    :verdict_without(constraint)
+  } else {
+    :reasons
+  }
+
+  var run = new_run(rules, purpose, document.parts)
   run.node(node, document.root)
 }
 
-fn run_for_reasons(rules: Schema, document: Document) -> Run {
-  Run {
-    schema: rules,
-    purpose: :reasons,
-    parts: document.parts,
-    depth: proof_only(Depth { levels: 0 }),
-  }
+fn new_run(rules: Schema, purpose: Purpose, parts: ProofOnly<Parts>) -> Run {
+  proved require parts.is_closed()
+
+  Run { schema: rules, purpose, parts, depth: proof_only(Depth { levels: 0 }) }
 }
 
 pub fn Probe.node(edit self, node: NodeId, value: Value) -> Outcome {

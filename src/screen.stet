@@ -21,10 +21,18 @@ type Standing {
   faults: List<(Text?, Set<GoalId>)> = [],
   credit: Set<GoalId> = Set(),
   loose: Set<GoalId> = Set(),
+  is_lost: Bool = false,  // No one change can cure the faults so far, so the rest aren't needed.
 }
 
 fn Standing.note(edit self, key: Str?, take judged: Outcome) {
-  if judged.is_accepted { @credit.add_all(judged.goals) } else { @faults.push((key, judged.goals)) }
+  if judged.is_accepted { return @credit.add_all(judged.goals) }
+
+  if judged.is_settled()
+      and @faults.any(((other, reasons)) => other != key and reasons.is_empty()) {
+    @is_lost = true
+  }
+
+  @faults.push((key, judged.goals))
 }
 
 fn Standing.chances(self, changed_key: Str, goal: GoalId) -> Chances {
@@ -49,6 +57,7 @@ fn standing(edit probe: Probe, rules: [Rule], container: Value) -> Standing {
         for member in members {
           for node in fields.subschemas_for(member.name) {
             found.note(member.name, probe.node(node, member.value))
+            if found.is_lost { return found }
           }
         }
 
@@ -59,10 +68,9 @@ fn standing(edit probe: Probe, rules: [Rule], container: Value) -> Standing {
       }
       (:items(expected), :array(items)) => {
         for at, item in items {
-          found.note(
-            "{at}",
-            probe.node(expected.prefix.get(at) else expected.rest else break, item),
-          )
+          node = expected.prefix.get(at) else expected.rest else break
+          found.note("{at}", probe.node(node, item))
+          if found.is_lost { return found }
         }
       }
       (:field_names(_), _) => found.loose.add_all(probe.rule(rule, container).goals)
@@ -89,6 +97,7 @@ fn presence_goal(fields: Fields, name: Str, is_present: Bool) -> GoalId? {
 pub type Screen {
   rules: read Schema,
   pub probe: Probe,
+  deleted: GoalId? = none,
   levels: List<Level> = [],
   recalled: Map<(NodeId, Int), Chances> = Map(),
 }
@@ -102,7 +111,17 @@ pub fn Screen.new(rules: Schema, document: Document) -> Screen {
   Screen { rules, probe: Probe.new(rules, document) }
 }
 
+// Returns a screen for a constraint's second test, that deleting it would get the document
+// accepted.
+pub fn Screen.without(self, rules: Schema, constraint: GoalId) -> Screen {
+  from rules
+
+  Screen { rules, probe: @probe.without(rules, constraint), deleted: constraint }
+}
+
 pub fn Screen.may_earn(edit self, goal: GoalId, path: [Step], replacement: Str?) -> Bool {
+  require @deleted is none or @deleted == goal
+
   for depth, step in path {
     if @levels.get(depth)?.container_id != step.container.id {
       @levels.truncate(depth)
@@ -118,6 +137,7 @@ pub fn Screen.may_earn(edit self, goal: GoalId, path: [Step], replacement: Str?)
     return true
   }
 
+  if @deleted is not none { return chances.may_pass }
   if @rules.goals[goal].kind.needs_valid { chances.may_credit } else { chances.may_blame }
 }
 
@@ -129,7 +149,7 @@ fn Screen.node(edit self, asked: Question, node: NodeId, depth: Size) -> Chances
   all = @rules
   step = asked.path.get(depth) else {
     replacement = asked.replacement else return certain(true)
-    judged = evaluator.judge_against(all, node, replacement)
+    judged = evaluator.judge_against(all, node, replacement, @deleted)
     return certain(judged.is_accepted, judged.goals.has(asked.goal))
   }
 
@@ -154,16 +174,14 @@ fn Screen.rule(edit self, asked: Question, owner: NodeId, rule: Rule, depth: Siz
     (:reference(node), _) => @recalled_node(asked, node, depth)
     (:alternatives(alternatives), _) => @alternatives(asked, alternatives, depth)
     (:conditional(conditional), _) => @conditional(asked, conditional, depth)
-    (:excluded(node, broken), _) => {
+    (:excluded(node, broken), _) if broken != @deleted => {
       inner = @node(asked, node, depth)
-      Chances {
-        may_pass: inner.may_fail,
-        may_credit: false,
-        may_fail: inner.may_pass,
-        may_blame: inner.may_pass and goal == broken,
-      }
+      if_matched = certain(false, goal == broken)
+      if not inner.may_pass { return certain(true) }
+      if inner.may_fail { if_matched.either(certain(true)) } else { if_matched }
     }
-    (:required(required), :object(_)) => asked.required(required, depth)
+    (:required(required), :object(_)) if required.broken != @deleted =>
+      asked.required(required, depth)
     (:fields(fields), :object(_)) => {
       var total =
         certain(true, presence_goal(fields, step.key, asked.has_field(step.key, depth)) == goal)
@@ -212,7 +230,9 @@ fn Screen.alternatives(
     option => @node(asked, option.node, depth).joined(certain(true, goal == option.chosen))
   )
   sure_matches = options.count(option => not option.may_fail)
-  may_overlap = alternatives.overlap is not none and options.count(option => option.may_pass) > 1
+  may_overlap = alternatives.overlap is some(overlap)
+    and overlap != @deleted
+    and options.count(option => option.may_pass) > 1
   Chances {
     may_pass: options.any(option => option.may_pass),
     may_credit: options.any(

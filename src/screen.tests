@@ -8,7 +8,12 @@ fn allowed(schema: Str, text: Str, name: Str, replacement: Str?) -> List<Text> {
   document = Document.parse(text)
   var screen = Screen.new(rules, document)
   path = [Step.to_field(document.root, name)]
-  goals = rules.listed.filter(goal => screen.may_earn(goal, path, replacement))
+  goals = rules.listed.filter(goal => {
+    var without = screen.without(rules, goal)
+    screen.may_earn(goal, path, replacement)
+      and (rules.goals[goal].kind.needs_valid or without.may_earn(goal, path, replacement))
+  })
+
   goals.map(goal => "{rules.goals[goal].path} {rules.goals[goal].kind.name}").sorted()
 }
 
@@ -33,4 +38,10 @@ test "a change may earn a goal at another place" {
   schema = `{"anyOf": [{"required": ["a"]}, {"additionalProperties": {"minimum": 1}}]}`
   expect allowed(schema, `{"a": 5, "b": 1}`, "a", none)
     == ["#/anyOf/1 chosen", "#/anyOf/1/additionalProperties/minimum reached"]
+}
+
+test "a constraint isn't earned if deleting it would make another value match twice" {
+  schema = `{"additionalProperties": {"oneOf": [{"const": "x"}, {"const": "y"}]}}`
+  expect allowed(schema, `{"a": "x", "b": "x"}`, "a", `"!"`)
+    == ["#/additionalProperties/oneOf/0/const broken"]
 }

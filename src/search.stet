@@ -50,7 +50,23 @@ type Turn {
   candidate: read Candidate,
   source: read Source,
   screen: Screen,
+  screens_without: Map<GoalId, Screen> = Map(),
   path: List<Step> = [],
+}
+
+// A constraint may pass the first screen at every place, and yet never be earned, as when deleting
+// a const from a oneOf would make other values match twice. So one that has passed gets a second
+// screen, which goes first from then on.
+fn Turn.may_earn(edit self, goal: GoalId, replacement: Str?) -> Bool {
+  if edit @screens_without.get(goal) is some(without) {
+    return without.may_earn(goal, @path, replacement) and @screen.may_earn(goal, @path, replacement)
+  }
+
+  if not @screen.may_earn(goal, @path, replacement) { return false }
+  if @rules.goals[goal].kind.needs_valid { return true }
+
+  @screens_without.get_or_insert(goal, @screen.without(@rules, goal))
+    .may_earn(goal, @path, replacement)
 }
 
 fn Search.keep(edit self, candidate: Candidate, earned: Set<GoalId>) {
@@ -97,7 +113,7 @@ fn Search.pursue(edit self, edit turn: Turn, aim: Aim, value: Value) {
 
 // Makes a change at the end of the turn's path, and keeps the result if it earns the goal.
 fn Search.attempt(edit self, edit turn: Turn, goal: GoalId, replacement: Str?) {
-  if not turn.screen.may_earn(goal, turn.path, replacement) { return }
+  if not turn.may_earn(goal, replacement) { return }
 
   text = turn.source.changed(turn.path, replacement)
   if text.size > turn.candidate.max_size { return }
@@ -106,6 +122,7 @@ fn Search.attempt(edit self, edit turn: Turn, goal: GoalId, replacement: Str?) {
   judged = evaluator.evaluate(turn.rules, Document.parse(text)) catch _ { return }
   if not judged.goals.has(goal) { return }
 
+  _ = turn.screens_without.swap_remove(goal)  // It may hold as much as the document.
   var changed = turn.candidate.changed
   changed.push_unique(source.pointer(turn.path))
   candidate = Candidate { ..turn.candidate, text, changed }

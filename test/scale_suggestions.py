@@ -44,11 +44,31 @@ def overlapping():
     return {"anyOf": groups, "unevaluatedProperties": False}, lambda: record(range(180))
 
 
+def kinds():
+    """The starters are trees of one kind, whose fields the 24 other kinds have too."""
+    def kind(tag):
+        own = {"kind": {"type": "string", "const": tag}, "parts": {"items": {"$ref": "#"}}}
+        return {"type": "object", "required": ["kind"], "properties": {**fields(range(6)), **own}}
+
+    def tree(depth=2):
+        return {"kind": "k0", **record(range(6)), "parts": [tree(depth - 1) for _ in range(depth and 3)]}
+
+    return {"oneOf": [kind(f"k{i}") for i in range(25)]}, tree
+
+
 def conditions():
     tags = [{"required": ["kind"], "properties": {"kind": {"const": i}}} for i in range(28)]
     schema = {"properties": {"kind": {"enum": list(range(28))}}}
     schema["allOf"] = [{"if": tag, "then": {"properties": fields(range(6))}} for tag in tags]
     return schema, lambda: {"kind": 0, **record(range(6))}
+
+
+def codes():
+    """Deleting any const would make the other places' codes match twice."""
+    code = {"$ref": "#/$defs/code"}
+    schema = {"properties": {**fields(range(80)), "from": code, "to": code, "via": {"items": code}}}
+    schema["$defs"] = {"code": {"oneOf": [{"const": f"c{i}"} for i in range(250)]}}
+    return schema, lambda: {**record(range(80)), "from": "c1", "to": "c2", "via": [f"c{i}" for i in range(20)]}
 
 
 def long_lists():
@@ -59,7 +79,7 @@ def long_lists():
 
 with tempfile.TemporaryDirectory() as work:
     subprocess.run(["stet", "build", "tools/driver/main.stet", "-o", f"{work}/driver"], check=True)
-    for shape in [wide, restated, overlapping, conditions, long_lists]:
+    for shape in [wide, restated, overlapping, kinds, conditions, codes, long_lists]:
         schema, document = shape()
         texts = [json.dumps(document()) for _ in range(STARTERS)]
         with open(f"{work}/case", "w") as file:
