@@ -10,8 +10,8 @@ import ./value { Document }
 
 // It gives up on a value that's longer than `max_size`.
 //
-// `made` has the values for fields and items, by their subschemas. Those in `blocked` have none so
-// far, either because they're still being made or because nothing could be.
+// `made` has the values for parts, such as fields, by their subschemas. Those in `blocked` have
+// none so far, either because they're still being made or because nothing could be.
 pub type Maker {
   schema: read Schema,
   max_size: Int,
@@ -46,35 +46,45 @@ pub fn Maker.values(edit self, nodes: [NodeId]) -> Made {
   Made { accepted: batches.flat_map(batch => batch), rejected }
 }
 
-// Returns the subschemas that the value has to satisfy, and then those again with each alternative
-// added. There can be too many combinations to try, so each alternative is only added once.
-fn Maker.groups(self, nodes: [NodeId]) -> List<List<NodeId>> {
-  var groups: List<List<NodeId>> = [conjuncts(@schema.nodes, nodes)], tried = Set<NodeId>(), at = 0
-  while at < groups.size {
-    for option in @open_options(groups[at]) {
-      if tried.add(option) { groups.push(conjuncts(@schema.nodes, groups[at] + [option])) }
-    }
-
-    at += 1
-  }
-
-  groups
+// Returns the subschemas that the value has to satisfy, and then those again with each option of
+// one set of alternatives.
+fn Maker.groups(edit self, nodes: [NodeId]) -> List<List<NodeId>> {
+  group = conjuncts(@schema.nodes, nodes)
+  options = @open_sets(group).first() else return [group]
+  [group] + options.map(option => @completed(group + [option]))
 }
 
-// Returns the innermost set of alternatives of which the group has none.
-fn Maker.open_options(self, group: [NodeId]) -> List<NodeId> {
-  for node in reverse group {
+// There can be too many combinations to try, so any other set gets the option with the shortest
+// value.
+fn Maker.completed(edit self, take nodes: List<NodeId>) -> List<NodeId> {
+  loop {
+    nodes = conjuncts(@schema.nodes, nodes)
+    open = @open_sets(nodes)
+    if open.is_empty() { return nodes }
+
+    for options in open {
+      sizes = options.map(option => @inner_values([option]).first()?.size else Int.max_value())
+      nodes.push(options[sizes.find_min_by(size => size) else panic("a set has an option")])
+    }
+  }
+}
+
+// Returns the sets of alternatives of which the group has none.
+fn Maker.open_sets(self, group: [NodeId]) -> List<List<NodeId>> {
+  members = Set.of(group)
+  var open = List<List<NodeId>>()
+  for node in group {
     for rule in @schema.nodes[node].rules {
       :alternatives(alternatives) = rule else continue
       options = alternatives.options.map(option => option.node)
-      if not options.any(option => group.has(option)) { return options }
+      if not options.any(option => members.has(option)) { open.push(options) }
     }
   }
 
-  []
+  open
 }
 
-// Returns the accepted values for a field or an item, which may require its like further in.
+// Returns the accepted values for a part of a value, which may require its like further in.
 fn Maker.inner_values(edit self, nodes: [NodeId]) -> List<Text> {
   @recalled_values(nodes) catch TooDeep(_) { [] }
 }
