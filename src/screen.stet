@@ -230,11 +230,10 @@ fn Screen.alternatives(
     option => @node(asked, option.node, depth).joined(certain(true, goal == option.chosen))
   )
   sure_matches = options.count(option => not option.may_fail)
-  may_overlap = alternatives.overlap is some(overlap)
-    and overlap != @deleted
-    and options.count(option => option.may_pass) > 1
+  is_exclusive = alternatives.overlap is some(overlap) and overlap != @deleted
+  may_overlap = is_exclusive and options.count(option => option.may_pass) > 1
   Chances {
-    may_pass: options.any(option => option.may_pass),
+    may_pass: options.any(option => option.may_pass) and not (is_exclusive and sure_matches > 1),
     may_credit: options.any(
       option => option.may_credit and sure_matches == if option.may_fail { 0 } else { 1 }
     ),

@@ -71,6 +71,16 @@ def codes():
     return schema, lambda: {**record(range(80)), "from": "c1", "to": "c2", "via": [f"c{i}" for i in range(20)]}
 
 
+def expressions():
+    """Deleting a tag would make the outer expression match twice."""
+    def operator(tag):
+        operands = {"op": {"const": tag}, "l": {"$ref": "#"}, "r": {"$ref": "#"}}
+        return {"type": "object", "required": list(operands), "properties": operands, "additionalProperties": False}
+
+    schema = {"oneOf": [*(operator(f"o{i}") for i in range(150)), {"type": "integer"}]}
+    return schema, lambda: {"op": "o1", "l": 1, "r": {"op": "o2", "l": 2, "r": rng.randrange(99)}}
+
+
 def long_lists():
     line = {"properties": fields(range(8)), "additionalProperties": False, "unevaluatedProperties": False}
     schema = {"properties": {**fields(range(170)), "lines": {"items": line, "maxItems": 1000}}}
@@ -79,7 +89,7 @@ def long_lists():
 
 with tempfile.TemporaryDirectory() as work:
     subprocess.run(["stet", "build", "tools/driver/main.stet", "-o", f"{work}/driver"], check=True)
-    for shape in [wide, restated, overlapping, kinds, conditions, codes, long_lists]:
+    for shape in [wide, restated, overlapping, kinds, conditions, codes, expressions, long_lists]:
         schema, document = shape()
         texts = [json.dumps(document()) for _ in range(STARTERS)]
         with open(f"{work}/case", "w") as file:
