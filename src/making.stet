@@ -5,7 +5,7 @@ import json
 import ./evaluator
 import ./in_force { conjuncts }
 import ./scalars
-import ./schema { Contains, NodeId, Rule, Schema, Type }
+import ./schema { Contains, Node, NodeId, Rule, Schema, Type }
 import ./value { Document }
 
 // It gives up on a value that's longer than `max_size`.
@@ -92,18 +92,24 @@ fn Maker.inner_values(edit self, nodes: [NodeId]) -> List<Text> {
 fn Maker.recalled_values(edit self, nodes: [NodeId]) -> List<Text> {
   max_depth value.max_nesting
 
-  if @made.get(nodes) is some(known) { return known }
+  // Many fields may refer to one definition, and they can all share its values.
+  key = conjuncts(@schema.nodes, nodes).filter(node => not is_only_link(@schema.nodes[node]))
+  if @made.get(key) is some(known) { return known }
 
   earlier = @blocked.size
-  if not @blocked.add(nodes) { return [] }
+  if not @blocked.add(key) { return [] }
 
   texts = @values(nodes).accepted
   if texts.is_empty() { return [] }
 
   // Whatever failed in the meantime may only have lacked this.
   @blocked = Set.of(@blocked.keys()[..earlier])
-  @made[nodes] = texts
+  @made[key] = texts
   texts
+}
+
+fn is_only_link(node: Node) -> Bool {
+  node.examples.is_empty() and node.rules.all(rule => rule is :also(_) | :reference(_))
 }
 
 fn Maker.is_accepted(self, nodes: [NodeId], text: Str) -> Bool {
