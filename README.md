@@ -148,6 +148,11 @@ A survey of 20,000 documents (16 MB) against a schema with 6,000 goals takes abo
 - Reading a schema takes time that grows with the square of an `allOf`, a `oneOf` or a `required`, and is several seconds for 4,000 parts.
 - A pattern with one repeat inside another, such as `^(a|a.*z)*$`, can take seconds or longer on a text of tens of kilobytes.
 
+Suggestions for a thousand goals, from a hundred starters of a few kilobytes, usually take a second or two, and up to ten with large sets of alternatives. An unfilled goal is tried at every place in every document, so these can take a minute:
+- A starter of 10 MB. Each suggestion is as long as its starter too, so small ones are best.
+- Limits in the tens of thousands that no change can reach, such as a `maxItems` beside `uniqueItems`.
+- Hundreds of goals inside a `contains` that always has a match to spare.
+
 ## What's proved
 The proofs start from a schema and a document that have been read. src/meaning.stet and src/credit.stet say plainly what a schema's rules mean, and the code that walks a document is proved to agree with them, for every kind of rule and at any depth.
 - A document's verdict is the one that those rules give it.
@@ -156,6 +161,8 @@ The proofs start from a schema and a document that have been read. src/meaning.s
 - Adding a document records its name, its verdict and what it earned, and leaves the earlier ones alone. One that's refused leaves the survey as it was.
 - Each of the schema's goals is reported as covered if a document that was added earned it, and otherwise as uncovered, and never as both. The counts of valid and invalid documents are right.
 - The documents to keep cover every goal that the full set does, and each covers one that the others don't. Each has its own name and verdict, and is `needed_for` just the goals that no other keeper earned.
+- Each suggestion's text has the verdict that's given for it. It's `needed_for` just the uncovered goals that it earns and no other suggestion does, and there's at least one. The unfilled goals are exactly those that neither the survey's documents nor the suggestions earn. That the search fills any goal at all is only tested.
+- A request for suggestions fails exactly when a starter can't be judged.
 
 They cover the calls that return, so they don't rule out a panic or a long wait.
 
@@ -171,10 +178,12 @@ Each schema that's read is checked for two goals with the same path and kind, an
 - That src/meaning.stet says what the JSON Schema standard does.
 - That a schema or a document is only refused when it should be.
 - That the subset is small, how its ties are broken, and the printed report.
+- Finding suggestions: that a goal is filled whenever its change earns it, each one's starter and places, that the rest of it is unchanged, and its length. So is the name in a `BadStarter`, and the printed answer.
 - Time and memory.
 
-Besides the examples in tests/, two scripts try random schemas in every draft, in one file or several, and random patterns:
+Besides the examples in tests/, three scripts try random schemas in every draft, in one file or several, and the first two try random patterns:
 - test/against_model.py compares every verdict and every goal earned with a plain model, and checks each report. It only needs Python.
 - test/reference.py compares verdicts with Python's jsonschema, and is skipped if that's missing. It leaves out the schemas that jsonschema can't judge: those whose root declares no draft, those with `unevaluatedItems` or `unevaluatedProperties` in 2019-09 or across drafts, and older ones that have both `additionalItems` and an `items` of `true` or `false`.
+- test/suggestions.py judges every suggestion with the model, and makes each change in the table at each place, to check that none earns an unfilled goal. Where the table leaves a choice of value for a required field or item, it makes none.
 
 tests/identifiers.tests tries the ways of naming a file or a subschema in combination, tests/shared_files.tests compares files that have no `$schema` with ones that have the root's, and test/largest.sh tries the limit of 1 GiB. Other refusals have only examples.

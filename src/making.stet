@@ -89,6 +89,7 @@ fn Maker.inner_values(edit self, nodes: [NodeId]) -> List<Text> {
   @recalled_values(nodes) catch TooDeep(_) { [] }
 }
 
+// allow(deep-input): a document may nest 500 deep, and a test runs all the way to this limit.
 fn Maker.recalled_values(edit self, nodes: [NodeId]) -> List<Text> {
   max_depth value.max_nesting
 
