@@ -47,5 +47,6 @@
 - The place of a field that's added or removed is the field's own, and that of items that are cut or repeated is their array's. A place that's changed twice is listed once.
 - A change that would make a document too long, or one that can't be judged, is passed over.
 - An empty string has no first character to replace, so it becomes `!`.
+- A closed object's new field is `"extra": null`. If that doesn't earn the goal, a few other names and values are tried, and then names that are made for a `propertyNames` beside it.
 - `minContains` and `maxContains` count as limits on items, so the array is cut or grown to their length. A limit on the number of fields has no change.
 - A made value obeys its subschema's `$ref` and `allOf`, and one of its alternatives. A value for an alternative is made alone, and then together with the subschema around it. With no `type`, the types that its keywords are about come first. An example or a default that its own subschema rejects is tried last, and never inside another made value.

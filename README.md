@@ -55,7 +55,7 @@ advice = survey.suggest([Starter { name: "ordinary", document: "50".bytes }])
 for suggestion in advice.suggestions { Console.print(suggestion.text) }
 ```
 
-Each suggestion has its `text`, its verdict `is_valid`, the name of its `starter`, the JSON Pointers that were `changed`, in order, and the uncovered goals that it's `needed_for`, which no other suggestion earns. Outside those places it's the starter, byte for byte, and it's never more than a million bytes longer. Asking doesn't change the survey.
+Each suggestion has its `text`, its verdict `is_valid`, the name of its `starter`, the JSON Pointers that were `changed`, in order, and the uncovered goals that it's `needed_for`, which no other suggestion earns. Outside those places it's the starter, with its fields in the same order and its numbers spelled as before, and it's never more than a million bytes longer. Asking doesn't change the survey.
 
 **Check each suggestion before you keep it as a test.** Its verdict is the schema's own, so if the schema isn't what you meant, the suggestion has the same mistake. And a made value ignores `format`, so a date may be `""`. Give a subschema `examples` to get better values, or any value for a string with a `pattern`.
 
