@@ -135,6 +135,11 @@ fn Maker.proposals(edit self, group: [NodeId]) -> List<Text> {
   for kind in Set.of(rules.filter_map(subject) + Type.all) {
     if not rules.all(rule => allows(rule, kind)) { continue }
     texts.append(@simplest(kind, rules))
+
+    // A required field or item may only seem to be left over, if a condition evaluates it.
+    if not leftover_subschemas(rules, kind).is_empty() {
+      texts.append(@simplest(kind, rules.filter(rule => rule is not :leftovers(_))))
+    }
   }
 
   texts

@@ -63,6 +63,14 @@ test "an object or an array has what it requires, made likewise" {
   expect first_made(source) == expected
 }
 
+test "a required field isn't left over if a condition evaluates it" {
+  source = `
+    {"type": "object", "required": ["a"], "unevaluatedProperties": false,
+     "if": true, "then": {"properties": {"a": true}}}
+    `
+  expect made(source) == [`{"a": null}`]
+}
+
 test "a value that would be endless or huge isn't made" {
   source = each(
     `{"type": "object", "required": ["a"], "properties": {"a": {"$ref": "#"}}}`,
