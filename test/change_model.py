@@ -56,7 +56,8 @@ def simplest(node, name):
         items = made(node.get("items", True))
         return [items * node.get("minItems", 0)] if len(items) == 1 or not node.get("minItems") else []
     if name == "object":
-        fields = {key: made(node.get("properties", {}).get(key, True)) for key in node.get("required", [])}
+        others = node.get("additionalProperties", True)
+        fields = {key: made(node.get("properties", {}).get(key, others)) for key in node.get("required", [])}
         is_clear = all(len(values) == 1 for values in fields.values())
         return [{key: values[0] for key, values in fields.items()}] if is_clear else []
     return [{"null": None, "boolean": False, "string": "a" * node.get("minLength", 0)}[name]]
