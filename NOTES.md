@@ -1,8 +1,7 @@
 # Notes
 
 ## Open questions about the spec
-- Is a field's name a place that a suggestion should change? A JSON Pointer can't point to one, so no field is renamed, and the goals inside `propertyNames` are only filled by chance.
-- Should an empty array grow? It has no last item to repeat, so it doesn't. If an array is empty in every starter, or is made with no items, the goals of its items stay unfilled.
+- Does an array with no subschema for its items grow? It's read as if it had `"items": true`, so it does, and gets its turn. Otherwise `{"maxItems": 3}` could never be filled from `[]`.
 
 ## Rules that must always hold
 1. A document gets the verdict that JSON Schema gives it. A schema or a document that can't be judged is refused, and never guessed at. There are two exceptions:
@@ -12,7 +11,7 @@
 3. A constraint counts as tested for rejection only when it's the sole reason for one. A rejected document earns nothing else.
 4. A goal is reported as uncovered exactly when no document earned it.
 5. The documents that I'm told to keep cover everything that the full set does.
-6. None of the documents that I'm told to keep can be dropped without losing a goal.
+6. Every marked document is kept. An unmarked one is kept only if it's needed for a goal that no marked document earns, and no other keeper does.
 7. Writing the root's `$schema` at the top of a file that has none changes no verdict, goal or refusal.
 8. Each suggestion's text, when judged, has the verdict and earns the goals that I was told.
 9. Adding the suggestions to the survey leaves exactly the unfilled goals uncovered.
@@ -20,6 +19,8 @@
 11. A goal is filled whenever its change, in README.md's table, earns it at any place in a valid starter where its subschema is applied. That includes alternatives that the value fails.
 12. Outside the places that it lists, a suggestion is its starter, with its fields in the same order and its numbers spelled as before. It's never more than a million bytes longer.
 13. Asking for suggestions leaves the survey as it was, and the same request always gets the same answer.
+14. Marks change no verdict, count, covered or uncovered goal, or answer to a request for suggestions.
+15. A suggestion never renames a field.
 
 ## Other rules
 - Schemas are JSON Schema, and documents are JSON.
@@ -31,7 +32,7 @@
 - `contains` and its `minContains` are one constraint.
 - A definition that's used in several places is measured once, at its own path.
 - A definition that the root never leads to has no goals, and its rules aren't read. Its `$schema` and its identifiers are.
-- Between two documents that would add as many goals, the search for keepers prefers the shorter, and then the earlier. Keepers are listed in the order in which they were added.
+- Between two documents that would add as many goals, the search for keepers prefers the shorter, and then the earlier. Only the goals that the marked documents leave are counted. Keepers are listed in the order in which they were added, marked or not.
 - A path is a JSON Pointer after a `#`, with `~0` and `~1` escapes but no percent-encoding. Paths are sorted by their bytes.
 - The root's file is the one that the root is in, whether it's named by that file's name or by an identifier. Only the `$schema` at that file's top is passed on, even if the root is a part with another. A file that's just `true` or `false` takes it too, so a reference to one is refused in draft 4.
 - If the root's file has no `$schema` at its top, each file with none is read as 2020-12, and may use the older spellings too, except draft 4's `id`. An unknown `$schema` is refused. One in a subschema holds inside it, even with no `$id` beside it.
@@ -46,6 +47,7 @@
 - A suggestion keeps its starter's spacing and escapes too. A new field goes last in its object.
 - The place of a field that's added or removed is the field's own, and that of items that are cut or repeated is their array's. A place that's changed twice is listed once.
 - A change that would make a document too long, or one that can't be judged, is passed over.
+- An empty array is tried with one item, which is made as a field's value is, and the array is the place that's changed. For each subschema of an array's items, the first valid document that's made this way is changed in its turn, even if it filled no goal.
 - An empty string has no first character to replace, so it becomes `!`.
 - A closed object's new field is `"extra": null`. If that doesn't earn the goal, a few other names and values are tried, and then names that are made for a `propertyNames` beside it.
 - `minContains` and `maxContains` count as limits on items, so the array is cut or grown to their length. A limit on the number of fields has no change.
