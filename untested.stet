@@ -107,7 +107,13 @@ pub type Survey { schema: Schema, samples: List<Sample>, earned: List<Set<Int>> 
       and identical(@earned[index], judged.goals)
   }
 
-type Sample { name: Text, size: Int, is_valid: Bool, document: ProofOnly<List<u8>> }
+type Sample {
+  name: Text,
+  size: Int,
+  is_valid: Bool,
+  is_marked: Bool,
+  document: ProofOnly<List<u8>>,
+}
 
 pub fn Survey.new(take schema: Schema) -> Survey {
   claim identical(result.schema, old schema) and result.samples.is_empty()
@@ -115,8 +121,9 @@ pub fn Survey.new(take schema: Schema) -> Survey {
   Survey { schema, samples: [], earned: [] }
 }
 
-// Adds a document, which may be valid or invalid. The name is only used in the report.
-pub fn Survey.add(edit self, name: Str, document: [u8]) fails BadDocument {
+// Adds a document, which may be valid or invalid. The name is only used in the report. Mark a
+// document that's already a test, and it's always among those to keep.
+pub fn Survey.add(edit self, name: Str, document: [u8], is_marked: Bool = false) fails BadDocument {
   claim fails == (@schema.judge(document) fails)
   claim if fails { identical(self, old self) }
 
@@ -125,6 +132,7 @@ pub fn Survey.add(edit self, name: Str, document: [u8]) fails BadDocument {
   claim if succeeds {
     @samples.last() is some(added)
       and added.name == name
+      and added.is_marked == is_marked
       and added.document == document
       and identical(@samples, old @samples + [added])
   }
@@ -134,6 +142,7 @@ pub fn Survey.add(edit self, name: Str, document: [u8]) fails BadDocument {
     name,
     size: document.size,
     is_valid: judged.is_accepted,
+    is_marked,
     document: proof_only(document),
   })
 
@@ -149,8 +158,14 @@ pub data Report {
 }
 
 // A document that's worth keeping as a test. The index counts the documents that were added before
-// it, and `needed_for` has the goals that no other keeper covers.
-pub data Keeper { index: Int, name: Text, is_valid: Bool, needed_for: List<Goal> }
+// it, and `needed_for` has the goals that no other keeper covers. A marked one may have none.
+pub data Keeper {
+  index: Int,
+  name: Text,
+  is_valid: Bool,
+  needed_for: List<Goal>,
+  is_marked: Bool = false,
+}
 
 Report is Shown {
   fn text(self) -> Text {
@@ -167,7 +182,9 @@ Report is Shown {
 
 Keeper is Shown {
   fn text(self) -> Text {
-    "{@name}: {verdict(@is_valid)}, needed for {@needed_for.size.with_noun("goal", "goals")}"
+    goals = @needed_for.size.with_noun("goal", "goals")
+    mark = if @is_marked { ", already a test" } else { "" }
+    "{@name}: {verdict(@is_valid)}, needed for {goals}{mark}"
   }
 }
 
@@ -196,16 +213,18 @@ pub fn Survey.report(self) -> Report {
     every missed in result.uncovered { not goal.are_alike(earned, missed) }
   }
 
-  // The keepers cover all that the documents do, and each has a goal that the others don't.
+  // The keepers include the marked documents, and cover all that the documents do. Each unmarked
+  // one has a goal that the others don't.
   claim any chosen: Set<Int> {
     are_exactly(result.keep, chosen)
+      and (every index, sample in @samples { chosen.has(index) or not sample.is_marked })
       and cover.covers_all(@earned, chosen)
-      and cover.has_no_spare(@earned, chosen)
+      and cover.has_no_spare(@earned, chosen, @marked())
       and every kept in result.keep { @is_described_by(kept, chosen) }
   }
 
   (covered, uncovered) = cover.split_by_coverage(@schema.rules.listed, @earned)
-  chosen = cover.choose(@earned, @samples.map(sample => sample.size))
+  chosen = cover.choose(@earned, @samples.map(sample => sample.size), @marked())
   Report {
     valid_count: @samples.count(sample => sample.is_valid),
     invalid_count: @samples.count(sample => not sample.is_valid),
@@ -215,16 +234,31 @@ pub fn Survey.report(self) -> Report {
   }
 }
 
+// Returns the indexes of the marked documents.
+fn Survey.marked(self) -> Set<Int> {
+  claim every index: Int {
+    result.has(index) == (@samples.get(index) is some(sample) and sample.is_marked)
+  }
+
+  var marked = Set<Int>()
+  for index, sample in @samples {
+    if sample.is_marked { marked.add(index) }
+  }
+
+  marked
+}
+
 spec fn Survey.was_earned(self, id: Int) -> Bool {
   any goals in @earned { goals.has(id) }
 }
 
-// The keeper has its document's name and verdict, and is needed for just the goals that no other
-// chosen document earned.
+// The keeper has its document's name, verdict and mark, and is needed for just the goals that no
+// other chosen document earned.
 spec fn Survey.is_described_by(self, kept: Keeper, chosen: Set<Int>) -> Bool {
   @samples.get(kept.index) is some(sample)
     and kept.name == sample.name
     and kept.is_valid == sample.is_valid
+    and kept.is_marked == sample.is_marked
     and every described: Goal {
       kept.needed_for.has(described) == any id: Int {
         @schema.is_goal(id, described) and cover.is_only_holder(@earned, chosen, kept.index, id)
@@ -252,6 +286,7 @@ fn Survey.keeper(self, index: Int, shared: Set<Int>) -> Keeper {
     and @samples.get(index) is some(sample)
     and result.name == sample.name
     and result.is_valid == sample.is_valid
+    and result.is_marked == sample.is_marked
   claim every described: Goal {
     result.needed_for.has(described)
       == any id in @earned[index] { @schema.is_goal(id, described) and not shared.has(id) }
@@ -261,6 +296,7 @@ fn Survey.keeper(self, index: Int, shared: Set<Int>) -> Keeper {
     index,
     name: @samples[index].name,
     is_valid: @samples[index].is_valid,
+    is_marked: @samples[index].is_marked,
     needed_for: @schema.describe(@earned[index].keys().filter(id => not shared.has(id))),
   }
 }
@@ -406,7 +442,7 @@ fn Schema.advice(self, found: [Candidate], uncovered: [Int]) -> Advice {
   }
 
   (verdicts, gains) = @gains(found, Set.of(uncovered))
-  chosen = cover.choose(gains, found.map(candidate => candidate.text.size))
+  chosen = cover.choose(gains, found.map(candidate => candidate.text.size), given: Set())
   shared = cover.shared_goals(gains, chosen)
   order = chosen.keys().sorted()
   suggestions = order.map(index => @suggestion(found[index], verdicts[index], gains[index], shared))

@@ -20,17 +20,28 @@ pub fn split_by_coverage(goals: [Int], sets: [Set<Int>]) -> (List<Int>, List<Int
   (goals.filter(goal => covered.has(goal)), goals.filter(goal => not covered.has(goal)))
 }
 
-// Returns the positions of the chosen sets. Between two sets that would add equally much, the
-// search prefers the one that costs less, and then the earlier one.
-pub fn choose(sets: [Set<Int>], costs: [Int]) -> Set<Int> {
+// Returns the positions of the chosen sets, which are the given ones and others for the goals that
+// those leave. Between two sets that would add equally much, the search prefers the one that costs
+// less, and then the earlier one.
+pub fn choose(sets: [Set<Int>], costs: [Int], given: Set<Int>) -> Set<Int> {
   require costs.size == sets.size
   claim every chosen in result { 0 <= chosen < sets.size }
+  claim every kept in given { result.has(kept) }
   claim covers_all(sets, result)
-  claim has_no_spare(sets, result)
+  claim has_no_spare(sets, result, given)
 
   // Every set gets a turn after the proposed ones, so that a poor proposal can't lose a goal.
-  order = greedy_order(sets, costs) + List.filled_by(sets.size, position => Int(position))
-  thin_out(sets, order)
+  order = greedy_order(sets, costs, given) + List.filled_by(sets.size, position => Int(position))
+  thin_out(sets, order, given)
+}
+
+fn goals_of(sets: [Set<Int>], chosen: Set<Int>) -> Set<Int> {
+  claim every kept in chosen { 0 <= kept < sets.size }
+  claim every goal: Int { result.has(goal) == is_covered(sets, chosen, goal) }
+
+  var goals = Set<Int>()
+  for kept in chosen { goals.add_all(sets[kept]) }
+  goals
 }
 
 // Returns the goals that more than one of the chosen sets holds.
@@ -79,10 +90,10 @@ pub spec fn covers_all(sets: [Set<Int>], chosen: Set<Int>) -> Bool {
   }
 }
 
-// Each chosen set holds something that no other chosen set does.
-pub spec fn has_no_spare(sets: [Set<Int>], chosen: Set<Int>) -> Bool {
+// Each chosen set that wasn't given holds something that no other chosen set does.
+pub spec fn has_no_spare(sets: [Set<Int>], chosen: Set<Int>, given: Set<Int>) -> Bool {
   every kept in chosen {
-    any goal: Int { is_only_holder(sets, chosen, kept, goal) }
+    given.has(kept) or any goal: Int { is_only_holder(sets, chosen, kept, goal) }
   }
 }
 
@@ -100,25 +111,27 @@ pub spec fn is_only_holder(sets: [Set<Int>], chosen: Set<Int>, kept: Int, goal: 
 }
 
 // Goes through the order backward, and keeps a set only if it has a goal that no earlier set has,
-// and no later one that was kept.
-fn thin_out(sets: [Set<Int>], order: [Int]) -> Set<Int> {
+// and no later one that was kept. The given ones are kept from the start.
+fn thin_out(sets: [Set<Int>], order: [Int], given: Set<Int>) -> Set<Int> {
   claim every kept in result { 0 <= kept < sets.size }
+  claim every kept in given { result.has(kept) }
   claim every turn in 0..order.size {
     every goal: Int {
       if holds(sets, order[turn], goal) { is_covered(sets, result, goal) }
     }
   }
 
-  claim has_no_spare(sets, result)
+  claim has_no_spare(sets, result, given)
 
   first = first_turns(sets, order)
-  var chosen = Set<Int>(), covered = Set<Int>()
+  var chosen = given, covered = goals_of(sets, given)
   for turn, position in reverse order {
     invariant every kept in chosen { 0 <= kept < sets.size }
+    invariant every kept in given { chosen.has(kept) }
     invariant every goal: Int { covered.has(goal) == is_covered(sets, chosen, goal) }
     invariant every goal, first_turn in first { first_turn < turn or covered.has(goal) }
     invariant every kept in chosen {
-      any goal: Int {
+      given.has(kept) or any goal: Int {
         is_only_holder(sets, chosen, kept, goal) and first.get(goal) is some(at) and at >= turn
       }
     }
@@ -167,7 +180,7 @@ fn note_new_goals(edit first: Map<Int, Int>, goals: Set<Int>, turn: Int) {
   }
 }
 
-// The gain is how many goals the set would have added when it was last counted.
+// The gain is the most goals that the set could add, as far as is known.
 data Candidate { position: Int, gain: Int, cost: Int }
 
 fn is_better(a: Candidate, b: Candidate) -> Bool {
@@ -176,8 +189,8 @@ fn is_better(a: Candidate, b: Candidate) -> Bool {
 
 // Repeatedly takes the set that adds the most. A gain can only fall, so only the best candidate's
 // has to be counted again.
-fn greedy_order(sets: [Set<Int>], costs: [Int]) -> List<Int> {
-  var candidates = Heap<Candidate>(), covered = Set<Int>(), order = List<Int>()
+fn greedy_order(sets: [Set<Int>], costs: [Int], given: Set<Int>) -> List<Int> {
+  var candidates = Heap<Candidate>(), covered = goals_of(sets, given), order = List<Int>()
   for position, goals in sets {
     candidates.push(Candidate { position, gain: goals.size, cost: costs[position] }, is_better)
   }

@@ -1,5 +1,7 @@
-fn chosen_from(lists: [List<Int>]) -> List<Int> {
-  choose(lists.map(goals => Set.of(goals)), List.filled(lists.size, 0)).keys().sorted()
+fn chosen_from(lists: [List<Int>], given: [Int] = []) -> List<Int> {
+  choose(lists.map(goals => Set.of(goals)), List.filled(lists.size, 0), Set.of(given))
+    .keys()
+    .sorted()
 }
 
 test "nothing is chosen when there's nothing to cover" {
@@ -17,7 +19,7 @@ test "the largest set is dropped if later choices make it spare" {
 
 test "a tie goes to the cheaper set, and then to the earlier one" {
   goals = Set<Int>.of([1, 2])
-  expect choose([goals, goals, goals], [9, 5, 5]).keys() == [1]
+  expect choose([goals, goals, goals], [9, 5, 5], Set()).keys() == [1]
 }
 
 type FewGoals = Int where 0 <= it < 8
@@ -34,4 +36,14 @@ test "the choice covers everything, and none of it can be dropped" (drawn: List<
   for dropped in chosen {
     expect union_of(lists, chosen.filter(position => position != dropped)) != everything
   }
+}
+
+test "the rest are chosen as if the given sets' goals weren't there" (
+  drawn: List<(List<FewGoals>, Bool)>,
+) {
+  lists = drawn.map(((goals, _)) => goals.map(goal => Int(goal)))
+  given = List.filled_by(drawn.size, at => Int(at)).filter(at => drawn[at].1)
+  taken = union_of(lists, given)
+  rest = chosen_from(lists.map(goals => goals.filter(goal => not taken.has(goal))))
+  expect chosen_from(lists, given) == (given + rest).sorted()
 }

@@ -1,0 +1,82 @@
+// Documents that are marked as already being tests.
+import untested { BadDocument, Report, Schema, Survey }
+import ./helpers { brief, starters, survey_of }
+
+const quantity = `{"type": "integer", "minimum": 1, "maximum": 99}`
+
+// Each document's name is its text.
+fn marking(schema: Str, documents: [Str], marked: [Str]) -> Survey {
+  var survey = Survey.new(Schema.parse(schema))
+  for document in documents {
+    survey.add(document, document, is_marked: marked.has(document))
+  }
+
+  survey
+}
+
+fn printed_keepers(report: Report) -> List<Text> { report.keep.map(kept => "{kept}") }
+
+test "a marked document is kept in place of a shorter and earlier one" {
+  (marked, expected) = each(
+    ("-500", [("-500", false, true), ("50", true, false)]),
+    ("", [("0", false, false), ("50", true, false)]),
+  )
+
+  report = marking(quantity, ["0", "-500", "50"], [marked]).report()
+  expect report.keep.map(kept => (kept.name[..], kept.is_valid, kept.is_marked)) == expected
+  expect "{report}".starts_with("Covered 2 of 6 goals, with 3 documents (2 invalid).")
+}
+
+test "a marked document that can't be read is refused" {
+  var survey = survey_of(quantity, ["50"])
+  expect survey.add("cut short", `{`, is_marked: true) fails BadDocument { .. }
+  expect survey.report() == survey_of(quantity, ["50"]).report()
+
+  survey.add("60", "60")
+  expect survey.report() == survey_of(quantity, ["50", "60"]).report()
+}
+
+fn report_on_fields(marked: [Str]) -> Report {
+  var survey = Survey.new(Schema.parse(`{"properties": {"a": {}, "b": {}}}`))
+  samples = [("none", `{}`), ("both", `{"a": 1, "b": 1}`), ("a", `{"a": 1}`), ("b", `{"b": 1}`)]
+  for (name, document) in samples { survey.add(name, document, is_marked: marked.has(name)) }
+  survey.report()
+}
+
+test "marked documents that cover everything are the only keepers" {
+  expect report_on_fields([]).keep.map(kept => kept.name) == ["none", "both"]
+  expect report_on_fields(["a", "b"]).keep.map(kept => kept.name) == ["a", "b"]
+}
+
+test "the others are picked for the goals that the marked ones leave" {
+  expect printed_keepers(report_on_fields(["a"]))
+    == ["a: valid, needed for 2 goals, already a test", "b: valid, needed for 2 goals"]
+}
+
+test "a tie for those goals goes to the shorter, and then to the earlier" {
+  report = marking(quantity, ["99.0", "99", " 0", "-1", "1"], ["1"]).report()
+  expect report.keep.map(kept => kept.name) == ["99", " 0", "1"]
+}
+
+test "a marked document is kept even if it earns nothing, or nothing of its own" {
+  report = marking(quantity, ["50", "-0.5", "1", "50"], ["50", "-0.5"]).report()
+  expect printed_keepers(report) == [
+    "50: valid, needed for 0 goals, already a test",
+    "-0.5: invalid, needed for 0 goals, already a test",
+    "1: valid, needed for 1 goal",
+    "50: valid, needed for 0 goals, already a test",
+  ]
+  expect brief(report.keep[2].needed_for) == ["#/minimum reached"]
+}
+
+type Pick = Int where 0 <= it < 8
+
+const pool: [Str; 8] = ["50", "1", "1.0", "99", "0", "-500", "-0.5", "null"]
+
+test "marks change nothing but the keepers" (drawn: List<Pick>, marked: List<Pick>) {
+  documents = drawn.map(at => pool[at])
+  plain = survey_of(quantity, documents)
+  survey = marking(quantity, documents, marked.map(at => pool[at]))
+  expect Report { ..survey.report(), keep: [] } == Report { ..plain.report(), keep: [] }
+  expect survey.suggest(starters(["7"])) == plain.suggest(starters(["7"]))
+}
