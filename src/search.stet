@@ -1,6 +1,8 @@
 // Looks for documents that earn the goals which a survey lacks, by changing valid ones.
 import ./changes { Aim, Change }
 import ./evaluator
+import ./growth { Growths, Origin }
+import ./outcome { Outcome }
 import ./schema { GoalId, NodeId, Schema }
 import ./screen { Screen }
 import ./source { Source, Step }
@@ -19,7 +21,8 @@ pub fn Candidate.unchanged(name: Str, text: Str) -> Candidate {
 // Returns the documents that each filled one of the goals, in the order in which they were found.
 // Each of them can be judged. The starters have to be valid.
 pub fn fill(rules: Schema, starters: [Candidate], goals: [GoalId]) -> List<Candidate> {
-  var search = Search { unfilled: Set.of(goals), waiting: Deque() }
+  max_size = starters.map(starter => starter.max_size).max() else return []
+  var search = Search { unfilled: Set.of(goals), waiting: Deque(), max_size }
   for starter in starters {
     judged = evaluator.evaluate(rules, Document.parse(starter.text)) catch _ {
       panic("a valid starter has been judged")
@@ -29,7 +32,6 @@ pub fn fill(rules: Schema, starters: [Candidate], goals: [GoalId]) -> List<Candi
     search.waiting.push_back(starter)
   }
 
-  max_size = starters.map(starter => starter.max_size).max() else return []
   aims = changes.aims(rules, search.unfilled, max_size)
   while not search.unfilled.is_empty() and search.waiting.pop_front() is some(candidate) {
     source = Source.parse(candidate.text) catch _ { panic("it has been judged") }
@@ -40,8 +42,16 @@ pub fn fill(rules: Schema, starters: [Candidate], goals: [GoalId]) -> List<Candi
   take search.found
 }
 
-// The waiting documents are valid, and haven't had their turn to be changed.
-type Search { unfilled: Set<GoalId>, waiting: Deque<Candidate>, found: List<Candidate> = [] }
+// The waiting documents are valid, and haven't had their turn to be changed. `grown` has the
+// origins of the items that have been put in an empty array to make a valid document.
+type Search {
+  unfilled: Set<GoalId>,
+  waiting: Deque<Candidate>,
+  max_size: Int,
+  growths: Map<List<NodeId>, Frozen<Growths>> = Map(),
+  grown: Set<Origin> = Set(),
+  found: List<Candidate> = [],
+}
 
 // One document's turn. The path leads to the value that's being changed.
 type Turn {
@@ -83,6 +93,8 @@ fn Search.visit(edit self, edit turn: Turn, subschemas: [NodeId], value: Value) 
     for aim in aims[node] { @pursue(edit turn, aim, value) }
   }
 
+  if value.content is :array(items) and items.is_empty() { @grow(edit turn, subschemas) }
+
   inside = turn.screen.probe.applied_inside(nodes, value)
   contents = value.contents()
   for at, step in source.steps_from(value) {
@@ -115,17 +127,41 @@ fn Search.pursue(edit self, edit turn: Turn, aim: Aim, value: Value) {
 fn Search.attempt(edit self, edit turn: Turn, goal: GoalId, replacement: Str?) {
   if not turn.may_earn(goal, replacement) { return }
 
-  text = turn.source.changed(turn.path, replacement)
-  if text.size > turn.candidate.max_size { return }
-
-  // A change can take a document past what can be judged, as by nesting it too deep.
-  judged = evaluator.evaluate(turn.rules, Document.parse(text)) catch _ { return }
+  (candidate, judged) = turn.changed(replacement) else return
   if not judged.goals.has(goal) { return }
 
   _ = turn.screens_without.swap_remove(goal)  // It may hold as much as the document.
-  var changed = turn.candidate.changed
-  changed.push_unique(source.pointer(turn.path))
-  candidate = Candidate { ..turn.candidate, text, changed }
   @keep(candidate, judged.goals)
   if judged.is_accepted { @waiting.push_back(candidate) }
+}
+
+// Tries one item in the empty array at the end of the turn's path, for any goal that it earns. The
+// first valid document from each origin gets a turn regardless, since it has an item to change.
+fn Search.grow(edit self, edit turn: Turn, subschemas: [NodeId]) {
+  growths = copy @growths.get_or_insert_by(
+    copy subschemas,
+    () => Frozen.of(growth.growths(turn.rules, subschemas, @max_size)),
+  )
+  for text, origins in growths {
+    is_first = origins.any(origin => not @grown.has(origin))
+    (candidate, judged) = turn.changed(text) else continue
+    fills_goal = judged.goals.has_any(@unfilled)
+    if fills_goal { @keep(candidate, judged.goals) }
+    if judged.is_accepted and (fills_goal or is_first) {
+      @grown.extend(origins)
+      @waiting.push_back(candidate)
+    }
+  }
+}
+
+// Makes a change at the end of the path, and judges the result. Returns none if it's too long.
+fn Turn.changed(self, replacement: Str?) -> (Candidate, Outcome)? {
+  text = @source.changed(@path, replacement)
+  if text.size > @candidate.max_size { return none }
+
+  // A change can take a document past what can be judged, as by nesting it too deep.
+  judged = evaluator.evaluate(@rules, Document.parse(text)) catch _ { return none }
+  var changed = @candidate.changed
+  changed.push_unique(source.pointer(@path))
+  (Candidate { starter: @candidate.starter, text, changed, max_size: @candidate.max_size }, judged)
 }

@@ -60,7 +60,6 @@ test "an array is cut, or its last item is repeated" {
     == ["[ 1.0 ]", "[ 1.0, [2e0, 3],[2e0,3] ]", "[ 1.0, [2e0, 3],[2e0,3],[2e0,3] ]", "[]"]
   expect suggested(`{"uniqueItems": true}`, "[1, 2]") == ["[1, 2,2]"]
   expect suggested(`{"contains": true, "maxContains": 2}`, "[1]") == ["[1,1,1]", "[1,1]"]
-  expect suggested(each(`{"uniqueItems": true}`, `{"maxItems": 1}`), "[]").is_empty()
 }
 
 test "a limit in the billions is left unfilled" {

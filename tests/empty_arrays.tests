@@ -1,0 +1,81 @@
+// An empty array is tried with one item.
+import ./helpers { advice_on, brief, suggested, unfilled }
+
+test "the changes reach inside an array that no sample has" {
+  schema = `
+    {"properties": {"tags": {"type": "array", "maxItems": 3,
+      "items": {"type": "string", "maxLength": 2}}}}
+    `
+  advice = advice_on(schema, [`{}`], [`{}`])
+  expect advice.unfilled.is_empty()
+
+  long = try advice.suggestions.first_where(
+    made => brief(made.needed_for).has("#/properties/tags/items/maxLength broken")
+  )
+  expect long.text == `{"tags": ["aaa"]}` and long.changed == ["/tags", "/tags/0"]
+
+  full = try advice.suggestions.first_where(
+    made => brief(made.needed_for).has("#/properties/tags/maxItems reached")
+  )
+  expect full.text == `{"tags": ["","",""]}` and full.changed == ["/tags"]
+}
+
+test "an array of its own kind doesn't grow without end" {
+  schema = `{"type": "array", "items": {"$ref": "#"}, "maxItems": 2, "uniqueItems": true}`
+  advice = advice_on(schema, ["[]"], ["[]"])
+  expect advice.suggestions.map(made => (made.text[..], made.is_valid, brief(made.needed_for)))
+    == [("null", false, ["#/type broken"]), ("[[],[]]", false, ["#/uniqueItems broken"])]
+  expect brief(advice.unfilled) == ["#/maxItems reached", "#/maxItems broken"]
+}
+
+test "an item is made for any subschema that may be applied to the first" {
+  schema = each(
+    `{"items": _}`,
+    `{"prefixItems": [_, false]}`,
+    `{"items": [_]}`,
+    `{"unevaluatedItems": _}`,
+    `{"$ref": "#/$defs/list", "$defs": {"list": {"items": _}}}`,
+    `{"anyOf": [{"type": "null"}, {"items": _}]}`,
+    `{"if": {"minItems": 1}, "then": {"items": _}}`,
+  )
+
+  expect suggested(schema.replace("_", `{"default": "ab", "maxLength": 3}`), "[]").has(`["abb"]`)
+}
+
+test "and for a contains" {
+  schema = `{"contains": {"const": 7}, "minContains": 0, "maxContains": 2}`
+  expect suggested(schema, "[]") == ["[7,7,7]", "[7,7]"]
+}
+
+test suggested {
+  `{"uniqueItems": true}`, "[]"                => ["[null,null]"]
+  `{"maxItems": 0}`, "[]"                      => ["[null]"]
+  `{"maxItems": 1}`, "[]"                      => ["[null,null]", "[null]"]
+  `{"items": false}`, "[]"                     => ["[null]"]
+  `{"const": []}`, "[ ]"                       => ["[null]"]
+  `{"items": {"maxItems": 2}}`, "[]"           => ["[[null,null,null]]", "[[null,null]]"]
+  `{"items": {"items": {"minimum": 5}}}`, "[]" => ["[[4]]", "[[5]]"]
+}
+
+test "each of an item's values is tried, until the rest of the document allows one" {
+  schema = `{"items": {"examples": [1, 2], "default": 3}, "not": {"contains": {"maximum": 2}}, "maxItems": 2}`
+  expect suggested(schema, "[]").has("[3,3]")
+}
+
+test "a later array grows too, for any goal that it earns" {
+  schema = `
+    {"additionalProperties": {"items": {"type": "string"}},
+     "allOf": [{"dependentSchemas": {"b": {"not": {"properties": {"b": {"const": [""]}}}}}}]}
+    `
+  advice = advice_on(schema, [], [`{"a": []}`, `{"a": [], "b": []}`])
+  expect advice.suggestions.map(made => made.text).has(`{"a": [], "b": [""]}`)
+}
+
+test "an item that would make a document too long or too deep is passed over" {
+  (length, is_filled) = each((999_998, true), (999_999, false))
+  schema = "\{\"maxItems\": 1, \"items\": \{\"type\": \"string\", \"minLength\": {length}}}"
+  expect unfilled(schema, "[]").has("#/maxItems reached") != is_filled
+
+  deepest = "[".repeat(500) + "]".repeat(500)
+  expect unfilled(`{"items": {"$ref": "#"}, "maxItems": 1}`, deepest).is_empty()
+}
