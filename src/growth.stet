@@ -7,16 +7,18 @@ import ./schema { NodeId, Rule, Schema }
 // that's applied to the array.
 pub type Origin = items(NodeId) | no_items(NodeId)
 
-// Arrays of one item, as JSON, each with all that its item was made for.
-pub type Growths = Map<Text, List<Origin>>
+// Arrays of one item, as JSON. Each origin has its own in the order in which they were made.
+pub data Growths { by_origin: Map<Origin, List<Text>>, all: Set<Text> }
 
 // Returns what to put in place of an empty array that these subschemas are applied to.
 pub fn growths(rules: Schema, subschemas: [NodeId], max_size: Int) -> Growths {
-  var maker = Maker.new(rules, max_size), found: Growths = Map()
+  var maker = Maker.new(rules, max_size), found = Growths { by_origin: Map(), all: Set() }
   for origin in Set.of(subschemas.flat_map(applied => origins(rules, applied))) {
     made = maker.values(if origin is :items(node) { [node] } else { [] })
     items = if made.accepted.is_empty() { made.rejected } else { made.accepted }
-    for item in items { found.get_or_insert("[{item}]", []).push(origin) }
+    arrays: List<Text> = items.map(item => "[{item}]")
+    found.all.extend(arrays)
+    found.by_origin[origin] = arrays
   }
 
   found

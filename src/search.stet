@@ -142,16 +142,35 @@ fn Search.grow(edit self, edit turn: Turn, subschemas: [NodeId]) {
     copy subschemas,
     () => Frozen.of(growth.growths(turn.rules, subschemas, @max_size)),
   )
-  for text, origins in growths {
-    is_first = origins.any(origin => not @grown.has(origin))
+  var valid = Map<Text, Candidate>()
+  for text in growths.all {
     (candidate, judged) = turn.changed(text) else continue
-    fills_goal = judged.goals.has_any(@unfilled)
-    if fills_goal { @keep(candidate, judged.goals) }
-    if judged.is_accepted and (fills_goal or is_first) {
-      @grown.extend(origins)
-      @waiting.push_back(candidate)
+    if not judged.goals.has_any(@unfilled) { continue }
+
+    @keep(candidate, judged.goals)
+    if judged.is_accepted { valid[text] = candidate }
+  }
+
+  for origin, texts in growths.by_origin {
+    if @grown.has(origin) { continue }
+
+    (text, candidate) = turn.first_valid(texts) else continue
+    @grown.add(origin)
+    valid[text] = candidate
+  }
+
+  for _, candidate in valid { @waiting.push_back(candidate) }
+}
+
+// Returns the first of these replacements that gives a valid document, and that document.
+fn Turn.first_valid(self, replacements: [Text]) -> (Text, Candidate)? {
+  for text in replacements {
+    if @changed(text) is some((candidate, judged)) and judged.is_accepted {
+      return (text, candidate)
     }
   }
+
+  none
 }
 
 // Makes a change at the end of the path, and judges the result. Returns none if it's too long.

@@ -110,6 +110,21 @@ def replacements(root, path, value):
             yield f"{keyword} broken", [{**value, "extra": None}]
 
 
+def item_subschemas(root, path):
+    """Yields the subschemas that this one has for an array's first item."""
+    yield from (subschema for subschema, _ in model.applied_inside(root, path, [None]))
+    yield from (f"{path}/{keyword}" for keyword in ("contains", "unevaluatedItems") if keyword in model.locate(root, path))
+
+
+def grown_documents(root, path, document):
+    """Yields each subschema of an empty array's items, with each document that has an item made for it."""
+    for subschema, place, value in sites(root, path, document, (), set()):
+        for inner in item_subschemas(root, subschema) if value == [] else []:
+            node = model.locate(root, inner)
+            items = [item for item in made(node) if node is False or model.accepts(root, inner, item)]
+            yield from ((inner, put(document, place, [item])) for item in items)
+
+
 def put(document, place, value):
     if not place:
         return value

@@ -28,6 +28,17 @@ def random_case():
     return files, [value for value in starters if rng.random() < 0.4], *starters
 
 
+def empty_array_case():
+    """The schema has a subschema for items, at the top or in a field, and the starters have none."""
+    files = cases.random_files()
+    top = files["main"]
+    style = cases.Style(next((draft for draft, uri in cases.DRAFTS.items() if uri == top.get("$schema")), None), ["#"], False)
+    items = {"items": {"allOf": [cases.random_schema(2, ["#"], style)], "default": cases.random_value()}}
+    top.setdefault(rng.choice(["allOf", "allOf", "anyOf"]), []).append({**items, "additionalProperties": items})
+    starters = [[], {"a": []}, {**{name: cases.random_value() for name in cases.some(cases.NAMES)}, "b": []}, [[], []]]
+    return files, [], *rng.sample(starters, len(starters))
+
+
 def outside(value, pointers, here=""):
     """Returns a value's parts, in order, apart from those at these places."""
     if here in pointers:
@@ -59,26 +70,45 @@ def earns(root, value, goal):
     return model.accepts(root, ROOT, value) == needs_valid and goal in model.evaluate(root, ROOT, value)[1]
 
 
+def check_changes(root, document, unfilled):
+    """Checks a document that has had its turn."""
+    assert not model.evaluate(root, ROOT, document)[1] & unfilled, f"{json.dumps(document)} earns an unfilled goal as it is"
+    for goal, changed in change_model.changed_documents(root, ROOT, document):
+        assert goal not in unfilled or not earns(root, changed, goal), f"{json.dumps(changed)} earns {goal}"
+    for _, grown in change_model.grown_documents(root, ROOT, document):
+        missed = model.evaluate(root, ROOT, grown)[1] & unfilled
+        assert not missed, f"{json.dumps(grown)} earns {missed}"
+
+
 def check_unfilled(root, starters, answer):
     """A valid suggestion has had its turn too."""
-    suggested = [json.loads(made["text"]) for made in answer["suggestions"]]
-    unfilled = set(answer["unfilled"])
-    for document in starters + suggested:
-        is_valid, earned = model.evaluate(root, ROOT, document)
-        if not is_valid:
-            continue
-        assert not earned & unfilled, f"{json.dumps(document)} earns an unfilled goal as it is"
-        for goal, changed in change_model.changed_documents(root, ROOT, document):
-            assert goal not in unfilled or not earns(root, changed, goal), f"{json.dumps(changed)} earns {goal}"
+    for document in starters + [json.loads(made["text"]) for made in answer["suggestions"]]:
+        if model.accepts(root, ROOT, document):
+            check_changes(root, document, set(answer["unfilled"]))
+
+
+def check_first_grown(root, starters, answer):
+    """The first valid document with an item for a subschema has had its turn. The table leaves a choice
+    of values and places, so this takes those that are sure to be first."""
+    first = next((starter for starter in starters if model.accepts(root, ROOT, starter)), None)
+    if json.dumps(first).count("[]") != 1:
+        return
+    for subschema, grown in change_model.grown_documents(root, ROOT, first):
+        node = model.locate(root, subschema)
+        is_clear = isinstance(node, bool) or (len(change_model.made(node)) == 1 and "default" in node)
+        if is_clear and model.accepts(root, ROOT, grown):
+            check_changes(root, grown, set(answer["unfilled"]))
 
 
 asked = [random_case() for _ in range(cases.case_count)]
+asked += [empty_array_case() for _ in range(cases.case_count // 3)]
 kinds = set()
 for (files, values, *starters), answer in zip(asked, cases.run_package(asked), strict=True):
     root = model.read(files, "main")
     try:
         check_suggestions(root, starters, answer)
         check_unfilled(root, starters, answer)
+        check_first_grown(root, starters, answer)
     except AssertionError:
         print(f"schema: {json.dumps(files)}\nsurvey: {json.dumps(values)}\nstarters: {json.dumps(starters)}")
         raise

@@ -62,6 +62,11 @@ test "each of an item's values is tried, until the rest of the document allows o
   expect suggested(schema, "[]").has("[3,3]")
 }
 
+test "a subschema's first value gets the turn, though another subschema's was tried before it" {
+  schema = `{"allOf": [{"items": true}, {"items": {"maxLength": 2}}]}`
+  expect suggested(schema, "[]") == [`["aa"]`, `["aaa"]`]
+}
+
 test "a later array grows too, for any goal that it earns" {
   schema = `
     {"additionalProperties": {"items": {"type": "string"}},
