@@ -14,6 +14,23 @@ import ./schema {
 import ./source { Step }
 import ./value { Document, Value }
 
+// What a change is meant to earn: one goal, or any of several.
+pub type Target = goal(GoalId) | any_of(read Set<GoalId>)
+
+fn Target.has(self, goal: GoalId?) -> Bool {
+  match self {
+    :goal(only) => goal == only
+    :any_of(goals) => goal is some(id) and goals.has(id)
+  }
+}
+
+fn Target.is_in(self, earned: Set<GoalId>) -> Bool {
+  match self {
+    :goal(only) => earned.has(only)
+    :any_of(goals) => earned.has_any(goals)
+  }
+}
+
 // What a subschema's own rules make of an object or an array before it's changed. A fault has the
 // key of the field or item that a change could cure it at. The loose goals are those of subschemas
 // that may or may not count, such as that of a `contains`.
@@ -35,10 +52,10 @@ fn Standing.note(edit self, key: Str?, take judged: Outcome) {
   @faults.push((key, judged.goals))
 }
 
-fn Standing.chances(self, changed_key: Str, goal: GoalId) -> Chances {
-  var total = certain(true, @credit.has(goal))
+fn Standing.chances(self, changed_key: Str, target: Target) -> Chances {
+  var total = certain(true, target.is_in(@credit))
   for (key, reasons) in @faults {
-    if key != changed_key { total = total.joined(certain(false, reasons.has(goal))) }
+    if key != changed_key { total = total.joined(certain(false, target.is_in(reasons))) }
     if total.is_hopeless() { break }
   }
 
@@ -105,7 +122,7 @@ pub type Screen {
 type Level { container_id: Int, standings: Map<NodeId, Standing> = Map() }
 
 // A value to put at the end of the path, or none to remove the field there.
-type Question { goal: GoalId, path: [Step], replacement: Document? }
+type Question { target: Target, path: [Step], replacement: Document? }
 
 pub fn Screen.new(rules: Schema, document: Document) -> Screen {
   Screen { rules, probe: Probe.new(rules, document) }
@@ -122,6 +139,13 @@ pub fn Screen.without(self, rules: Schema, constraint: GoalId) -> Screen {
 pub fn Screen.may_earn(edit self, goal: GoalId, path: [Step], replacement: Str?) -> Bool {
   require @deleted is none or @deleted == goal
 
+  chances = @chances(:goal(goal), path, replacement)
+  if @deleted is not none { return chances.may_pass }
+  if @rules.goals[goal].kind.needs_valid { chances.may_credit } else { chances.may_blame }
+}
+
+// Returns what may come of judging the whole document, once it's been changed.
+pub fn Screen.chances(edit self, target: Target, path: [Step], replacement: Str?) -> Chances {
   for depth, step in path {
     if @levels.get(depth)?.container_id != step.container.id {
       @levels.truncate(depth)
@@ -130,15 +154,12 @@ pub fn Screen.may_earn(edit self, goal: GoalId, path: [Step], replacement: Str?)
   }
 
   @recalled.clear()
-  chances = {
-    asked = Question { goal, path, replacement: replacement.map(text => Document.parse(text)) }
+  {
+    asked = Question { target, path, replacement: replacement.map(text => Document.parse(text)) }
     @node(asked, schema.root, 0)
   } catch _ {
-    return true
+    unsure(true)
   }
-
-  if @deleted is not none { return chances.may_pass }
-  if @rules.goals[goal].kind.needs_valid { chances.may_credit } else { chances.may_blame }
 }
 
 // Applies a subschema to the value that's this many steps down the path.
@@ -150,13 +171,13 @@ fn Screen.node(edit self, asked: Question, node: NodeId, depth: Size) -> Chances
   step = asked.path.get(depth) else {
     replacement = asked.replacement else return certain(true)
     judged = evaluator.judge_against(all, node, replacement, @deleted)
-    return certain(judged.is_accepted, judged.goals.has(asked.goal))
+    return certain(judged.is_accepted, asked.target.is_in(judged.goals))
   }
 
   rules = all.nodes[node].rules
   var total = @levels[depth].standings
     .get_or_insert_by(node, () => standing(edit @probe, rules, step.container))
-    .chances(step.key, asked.goal)
+    .chances(step.key, asked.target)
   for rule in rules {
     if total.is_hopeless() { break }
     total = total.joined(@rule(asked, node, rule, depth))
@@ -168,7 +189,7 @@ fn Screen.node(edit self, asked: Question, node: NodeId, depth: Size) -> Chances
 // Returns what the change can alter of a rule's outcome. The rest is in its subschema's standing.
 fn Screen.rule(edit self, asked: Question, owner: NodeId, rule: Rule, depth: Size) -> Chances {
   step = asked.path[depth]
-  goal = asked.goal
+  target = asked.target
   match (rule, step.container.content) {
     (:also(node), _) => @node(asked, node, depth)
     (:reference(node), _) => @recalled_node(asked, node, depth)
@@ -176,7 +197,7 @@ fn Screen.rule(edit self, asked: Question, owner: NodeId, rule: Rule, depth: Siz
     (:conditional(conditional), _) => @conditional(asked, conditional, depth)
     (:excluded(node, broken), _) if broken != @deleted => {
       inner = @node(asked, node, depth)
-      if_matched = certain(false, goal == broken)
+      if_matched = certain(false, target.has(broken))
       if not inner.may_pass { return certain(true) }
       if inner.may_fail { if_matched.either(certain(true)) } else { if_matched }
     }
@@ -184,7 +205,7 @@ fn Screen.rule(edit self, asked: Question, owner: NodeId, rule: Rule, depth: Siz
       asked.required(required, depth)
     (:fields(fields), :object(_)) => {
       var total =
-        certain(true, presence_goal(fields, step.key, asked.has_field(step.key, depth)) == goal)
+        certain(true, target.has(presence_goal(fields, step.key, asked.has_field(step.key, depth))))
       for node in fields.subschemas_for(step.key) {
         total = total.joined(@node(asked, node, depth + 1))
       }
@@ -197,18 +218,19 @@ fn Screen.rule(edit self, asked: Question, owner: NodeId, rule: Rule, depth: Siz
     }
     (:contains(_), :array(_)) | (:leftovers(_), _) => {
       inner = @node(asked, rule.links()[0].node, depth + 1)
-      unsure(inner.may_earn() or @is_near(goal, owner, depth))
+      unsure(inner.may_earn() or @is_near(target, owner, depth))
     }
-    (:field_names(_), :object(_)) => unsure(step.value is none or @is_near(goal, owner, depth))
+    (:field_names(_), :object(_)) => unsure(step.value is none or @is_near(target, owner, depth))
     (:values(_), _) | (:unique_items(_), :array(_)) | (:size_limit(_, _), :object(_)) =>
-      unsure(@is_near(goal, owner, depth))
+      unsure(@is_near(target, owner, depth))
     else => certain(true)
   }
 }
 
-// Returns true if the goal is the subschema's own, or a loose one in its standing.
-fn Screen.is_near(self, goal: GoalId, node: NodeId, depth: Size) -> Bool {
-  @rules.nodes[node].goals.has(goal) or @levels[depth].standings[node].loose.has(goal)
+// Returns true if the target has one of the subschema's own goals, or a loose one in its standing.
+fn Screen.is_near(self, target: Target, node: NodeId, depth: Size) -> Bool {
+  @rules.nodes[node].goals.any(goal => target.has(goal))
+    or target.is_in(@levels[depth].standings[node].loose)
 }
 
 fn Screen.recalled_node(edit self, asked: Question, node: NodeId, depth: Size) -> Chances {
@@ -225,9 +247,9 @@ fn Screen.alternatives(
   alternatives: Alternatives,
   depth: Size,
 ) -> Chances {
-  goal = asked.goal
+  target = asked.target
   options = alternatives.options.map(
-    option => @node(asked, option.node, depth).joined(certain(true, goal == option.chosen))
+    option => @node(asked, option.node, depth).joined(certain(true, target.has(option.chosen)))
   )
   sure_matches = options.count(option => not option.may_fail)
   is_exclusive = alternatives.overlap is some(overlap) and overlap != @deleted
@@ -239,7 +261,7 @@ fn Screen.alternatives(
     ),
     may_fail: sure_matches == 0 or may_overlap,
     may_blame: (sure_matches == 0 and options.any(option => option.may_blame))
-      or (may_overlap and alternatives.overlap == goal),
+      or (may_overlap and target.has(alternatives.overlap)),
   }
 }
 
@@ -266,7 +288,7 @@ fn Screen.conditional(
 }
 
 fn Screen.branch(edit self, asked: Question, branch: Branch, depth: Size) -> Chances {
-  taken = certain(true, asked.goal == branch.taken)
+  taken = certain(true, asked.target.has(branch.taken))
   taken.joined(@node(asked, branch.node else return taken, depth))
 }
 
@@ -278,7 +300,7 @@ fn Question.required(self, required: Required, depth: Size) -> Chances {
   }
 
   is_broken = is_in_force and not @has_field(required.name, depth)
-  certain(not is_broken, is_broken and @goal == required.broken)
+  certain(not is_broken, is_broken and @target.has(required.broken))
 }
 
 // Returns whether the object at this depth has the field, once it's been changed.

@@ -1,10 +1,14 @@
 import ./catalog { Catalog, SchemaFile }
 import ./reader
 
+fn rules_of(schema: Str) -> Schema {
+  files = Catalog.new([SchemaFile { name: "", source: schema.bytes }], "#")
+  reader.read_schema(files, files.root("#"))
+}
+
 // Returns the goals that the screen allows for a change to one of a document's fields.
 fn allowed(schema: Str, text: Str, name: Str, replacement: Str?) -> List<Text> {
-  files = Catalog.new([SchemaFile { name: "", source: schema.bytes }], "#")
-  rules = reader.read_schema(files, files.root("#"))
+  rules = rules_of(schema)
   document = Document.parse(text)
   var screen = Screen.new(rules, document)
   path = [Step.to_field(document.root, name)]
@@ -44,4 +48,14 @@ test "a constraint isn't earned if deleting it would make another value match tw
   schema = `{"additionalProperties": {"oneOf": [{"const": "x"}, {"const": "y"}]}}`
   expect allowed(schema, `{"a": "x", "b": "x"}`, "a", `"!"`)
     == ["#/additionalProperties/oneOf/0/const broken"]
+}
+
+test "a change may be meant for any of several goals" {
+  rules = rules_of(`{"additionalProperties": {"maximum": 9, "minimum": 1}}`)
+  document = Document.parse(`{"a": 5}`)
+  var screen = Screen.new(rules, document)
+  goals = Set.of(rules.listed.filter(goal => rules.goals[goal].path.ends_with("/maximum")))
+  (replacement, may_earn) = each(("9", true), ("10", true), ("1", false), ("0", false))
+  path = [Step.to_field(document.root, "a")]
+  expect screen.chances(:any_of(goals), path, replacement).may_earn() == may_earn
 }

@@ -144,6 +144,8 @@ fn Search.grow(edit self, edit turn: Turn, subschemas: [NodeId]) {
   )
   var valid = Map<Text, Candidate>()
   for text in growths.all {
+    if not turn.screen.chances(:any_of(@unfilled), turn.path, text).may_earn() { continue }
+
     (candidate, judged) = turn.changed(text) else continue
     if not judged.goals.has_any(@unfilled) { continue }
 
@@ -163,8 +165,9 @@ fn Search.grow(edit self, edit turn: Turn, subschemas: [NodeId]) {
 }
 
 // Returns the first of these replacements that gives a valid document, and that document.
-fn Turn.first_valid(self, replacements: [Text]) -> (Text, Candidate)? {
+fn Turn.first_valid(edit self, replacements: [Text]) -> (Text, Candidate)? {
   for text in replacements {
+    if not @screen.chances(:any_of(Set()), @path, text).may_pass { continue }
     if @changed(text) is some((candidate, judged)) and judged.is_accepted {
       return (text, candidate)
     }
