@@ -216,21 +216,32 @@ fn Screen.rule(edit self, asked: Question, owner: NodeId, rule: Rule, depth: Siz
       index = step.key.to_int() else panic("an item's key is its index")
       @node(asked, items.prefix.get(index) else items.rest else return certain(true), depth + 1)
     }
-    (:contains(_), :array(_)) | (:leftovers(_), _) => {
-      inner = @node(asked, rule.links()[0].node, depth + 1)
-      unsure(inner.may_earn() or @is_near(target, owner, depth))
+    (:contains(contains), :array(_)) => {
+      inner = @node(asked, contains.node, depth + 1)
+      unsure(inner.may_earn() or @is_own(target, owner) or @is_loose(target, owner, depth))
     }
-    (:field_names(_), :object(_)) => unsure(step.value is none or @is_near(target, owner, depth))
-    (:values(_), _) | (:unique_items(_), :array(_)) | (:size_limit(_, _), :object(_)) =>
-      unsure(@is_near(target, owner, depth))
+    (:leftovers(leftovers), _) => {
+      inner = @node(asked, leftovers.node, depth + 1)
+      unsure(inner.may_earn() or @is_loose(target, owner, depth))
+    }
+    (:field_names(_), :object(_)) => unsure(step.value is none or @is_loose(target, owner, depth))
+    (:size_limit(_, _), :object(_))
+        if step.value is not none and asked.has_field(step.key, depth) => {
+      unchanged = @probe.rule(rule, step.container)
+      certain(unchanged.is_accepted, target.is_in(unchanged.goals))
+    }
+    (:unique_items(broken), :array(_)) => unsure(target.has(broken))
+    (:values(_), _) | (:size_limit(_, _), :object(_)) => unsure(@is_own(target, owner))
     else => certain(true)
   }
 }
 
-// Returns true if the target has one of the subschema's own goals, or a loose one in its standing.
-fn Screen.is_near(self, target: Target, node: NodeId, depth: Size) -> Bool {
+fn Screen.is_own(self, target: Target, node: NodeId) -> Bool {
   @rules.nodes[node].goals.any(goal => target.has(goal))
-    or target.is_in(@levels[depth].standings[node].loose)
+}
+
+fn Screen.is_loose(self, target: Target, node: NodeId, depth: Size) -> Bool {
+  target.is_in(@levels[depth].standings[node].loose)
 }
 
 fn Screen.recalled_node(edit self, asked: Question, node: NodeId, depth: Size) -> Chances {

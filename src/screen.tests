@@ -59,3 +59,10 @@ test "a change may be meant for any of several goals" {
   path = [Step.to_field(document.root, "a")]
   expect screen.chances(:any_of(goals), path, replacement).may_earn() == may_earn
 }
+
+test "a change to a field's value earns nothing from the rules on names, or on their number" {
+  schema = `
+    {"maxProperties": 5, "minProperties": 1, "propertyNames": true, "unevaluatedProperties": true}
+    `
+  expect allowed(schema, `{"a": []}`, "a", "[0]") == ["#/minProperties reached"]
+}
