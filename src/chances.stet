@@ -1,8 +1,33 @@
-// An outcome that's only partly known, as far as it concerns one goal.
+// An outcome that's only partly known, as far as it concerns a target.
+import ./schema { GoalId }
 
-// What may come of judging a value. It may pass, and if so be credited with the goal. It may fail,
-// and if so all its failures may be blamed on the goal.
+// What a change is meant to earn: one goal, or any of several.
+pub type Target = goal(GoalId) | any_of(read Set<GoalId>)
+
+pub fn Target.has(self, goal: GoalId?) -> Bool {
+  match self {
+    :goal(only) => goal == only
+    :any_of(goals) => goal is some(id) and goals.has(id)
+  }
+}
+
+pub fn Target.is_in(self, earned: Set<GoalId>) -> Bool {
+  match self {
+    :goal(only) => earned.has(only)
+    :any_of(goals) => earned.has_any(goals)
+  }
+}
+
+// What may come of judging a value. It may pass, and if so be credited with the target. It may
+// fail, and if so all its failures may be blamed on the target.
 pub data Chances { may_pass: Bool, may_credit: Bool, may_fail: Bool, may_blame: Bool }
+
+pub const impossible = Chances {
+  may_pass: false,
+  may_credit: false,
+  may_fail: false,
+  may_blame: false,
+}
 
 pub fn certain(is_accepted: Bool, has_goal: Bool = false) -> Chances {
   Chances {

@@ -1,27 +1,38 @@
 // The ways to give an empty array one item.
 import graph
 import ./making { Maker }
+import ./replacements { Replacements }
 import ./schema { NodeId, Rule, Schema }
 
 // What an item is made for: a subschema of an array's items, or the lack of one in a subschema
 // that's applied to the array.
 pub type Origin = items(NodeId) | no_items(NodeId)
 
-// Arrays of one item, as JSON. Each origin has its own in the order in which they were made.
-pub data Growths { by_origin: Map<Origin, List<Text>>, all: Set<Text> }
+// Arrays of one item, as JSON. Each origin has its own, in the order in which they were made.
+// `for_goals` has those to try for any goal, and `judged` has the same ones for the screen.
+pub data Growths { by_origin: Map<Origin, List<Text>>, for_goals: List<Text>, judged: Replacements }
 
 // Returns what to put in place of an empty array that these subschemas are applied to.
 pub fn growths(rules: Schema, subschemas: [NodeId], max_size: Int) -> Growths {
-  var maker = Maker.new(rules, max_size), found = Growths { by_origin: Map(), all: Set() }
-  for origin in Set.of(subschemas.flat_map(applied => origins(rules, applied))) {
-    made = maker.values(if origin is :items(node) { [node] } else { [] })
-    items = if made.accepted.is_empty() { made.rejected } else { made.accepted }
-    arrays: List<Text> = items.map(item => "[{item}]")
-    found.all.extend(arrays)
-    found.by_origin[origin] = arrays
+  var maker = Maker.new(rules, max_size), made = Map<List<NodeId>, List<Text>>()
+  var by_origin = Map<Origin, List<Text>>(), for_goals = Set<Text>()
+  for origin in subschemas.flat_map(applied => origins(rules, applied)) {
+    nodes: List<NodeId> = if origin is :items(node) { [node] } else { [] }
+    arrays =
+      made.get_or_insert_by(making.sharing_key(rules, nodes), () => arrays_for(edit maker, nodes))
+    by_origin[origin] = arrays
+    if origin is :items(_) { for_goals.extend(arrays) }
   }
 
-  found
+  // A value that was made for nothing in particular is slow to reject, so it's a last resort.
+  texts = if for_goals.is_empty() { arrays_for(edit maker, []) } else { for_goals.keys() }
+  Growths { by_origin, for_goals: texts, judged: Replacements.judged(rules, texts, subschemas) }
+}
+
+fn arrays_for(edit maker: Maker, nodes: [NodeId]) -> List<Text> {
+  made = maker.values(nodes)
+  items = if made.accepted.is_empty() { made.rejected } else { made.accepted }
+  items.map(item => "[{item}]")
 }
 
 // An item may decide which alternative or branch the array takes, so this looks in them all.

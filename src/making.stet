@@ -93,8 +93,7 @@ fn Maker.inner_values(edit self, nodes: [NodeId]) -> List<Text> {
 fn Maker.recalled_values(edit self, nodes: [NodeId]) -> List<Text> {
   max_depth value.max_nesting
 
-  // Many fields may refer to one definition, and they can all share its values.
-  key = conjuncts(@schema.nodes, nodes).filter(node => not is_only_link(@schema.nodes[node]))
+  key = sharing_key(@schema, nodes)
   if @made.get(key) is some(known) { return known }
 
   earlier = @blocked.size
@@ -107,6 +106,11 @@ fn Maker.recalled_values(edit self, nodes: [NodeId]) -> List<Text> {
   @blocked = Set.of(@blocked.keys()[..earlier])
   @made[key] = texts
   texts
+}
+
+// Many fields or items may refer to one definition, and they can all share its values.
+pub fn sharing_key(rules: Schema, nodes: [NodeId]) -> List<NodeId> {
+  conjuncts(rules.nodes, nodes).filter(node => not is_only_link(rules.nodes[node]))
 }
 
 fn is_only_link(node: Node) -> Bool {

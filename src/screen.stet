@@ -5,31 +5,15 @@
 // It follows the evaluator's rules down the path to the change, and remembers what lies beside that
 // path. Where that's not enough to tell, it lets the change through. It must never stop one that
 // would earn its goal, wherever in the document that would be.
-import ./chances { Chances, certain, unsure }
+import ./chances { Chances, Target, certain, unsure }
 import ./evaluator { Probe }
 import ./outcome { Outcome }
+import ./replacements { Replacements }
 import ./schema {
   Alternatives, Branch, Conditional, Fields, GoalId, NodeId, Required, Rule, Schema,
 }
 import ./source { Step }
 import ./value { Document, Value }
-
-// What a change is meant to earn: one goal, or any of several.
-pub type Target = goal(GoalId) | any_of(read Set<GoalId>)
-
-fn Target.has(self, goal: GoalId?) -> Bool {
-  match self {
-    :goal(only) => goal == only
-    :any_of(goals) => goal is some(id) and goals.has(id)
-  }
-}
-
-fn Target.is_in(self, earned: Set<GoalId>) -> Bool {
-  match self {
-    :goal(only) => earned.has(only)
-    :any_of(goals) => earned.has_any(goals)
-  }
-}
 
 // What a subschema's own rules make of an object or an array before it's changed. A fault has the
 // key of the field or item that a change could cure it at. The loose goals are those of subschemas
@@ -122,7 +106,7 @@ pub type Screen {
 type Level { container_id: Int, standings: Map<NodeId, Standing> = Map() }
 
 // A value to put at the end of the path, or none to remove the field there.
-type Question { target: Target, path: [Step], replacement: Document? }
+type Question { target: Target, path: [Step], replacement: read Replacements? }
 
 pub fn Screen.new(rules: Schema, document: Document) -> Screen {
   Screen { rules, probe: Probe.new(rules, document) }
@@ -146,7 +130,22 @@ pub fn Screen.may_earn(edit self, goal: GoalId, path: [Step], replacement: Str?)
 
 // Returns what may come of judging the whole document, once it's been changed.
 pub fn Screen.chances(edit self, target: Target, path: [Step], replacement: Str?) -> Chances {
-  for depth, step in path {
+  text = replacement else return @answer(Question { target, path, replacement: none })
+  @chances_of_any(target, path, Replacements.one(text) catch _ { return unsure(true) })
+}
+
+// The same, where any one of several values is put in.
+pub fn Screen.chances_of_any(
+  edit self,
+  target: Target,
+  path: [Step],
+  values: Replacements,
+) -> Chances {
+  @answer(Question { target, path, replacement: values })
+}
+
+fn Screen.answer(edit self, asked: Question) -> Chances {
+  for depth, step in asked.path {
     if @levels.get(depth)?.container_id != step.container.id {
       @levels.truncate(depth)
       @levels.push(Level { container_id: step.container.id })
@@ -154,12 +153,7 @@ pub fn Screen.chances(edit self, target: Target, path: [Step], replacement: Str?
   }
 
   @recalled.clear()
-  {
-    asked = Question { target, path, replacement: replacement.map(text => Document.parse(text)) }
-    @node(asked, schema.root, 0)
-  } catch _ {
-    unsure(true)
-  }
+  @node(asked, schema.root, 0) catch TooDeep(_) { unsure(true) }
 }
 
 // Applies a subschema to the value that's this many steps down the path.
@@ -170,8 +164,7 @@ fn Screen.node(edit self, asked: Question, node: NodeId, depth: Size) -> Chances
   all = @rules
   step = asked.path.get(depth) else {
     replacement = asked.replacement else return certain(true)
-    judged = evaluator.judge_against(all, node, replacement, @deleted)
-    return certain(judged.is_accepted, asked.target.is_in(judged.goals))
+    return replacement.chances(all, node, asked.target, @deleted)
   }
 
   rules = all.nodes[node].rules

@@ -143,7 +143,9 @@ fn Search.grow(edit self, edit turn: Turn, subschemas: [NodeId]) {
     () => Frozen.of(growth.growths(turn.rules, subschemas, @max_size)),
   )
   var valid = Map<Text, Candidate>()
-  for text in growths.all {
+  together = turn.screen.chances_of_any(:any_of(@unfilled), turn.path, growths.judged)
+  for text in growths.for_goals {
+    if not together.may_earn() { break }
     if not turn.screen.chances(:any_of(@unfilled), turn.path, text).may_earn() { continue }
 
     (candidate, judged) = turn.changed(text) else continue
@@ -156,7 +158,8 @@ fn Search.grow(edit self, edit turn: Turn, subschemas: [NodeId]) {
   for origin, texts in growths.by_origin {
     if @grown.has(origin) { continue }
 
-    (text, candidate) = turn.first_valid(texts) else continue
+    (text, candidate, earned) = turn.first_valid(texts) else continue
+    if earned.has_any(@unfilled) { @keep(candidate, earned) }
     @grown.add(origin)
     valid[text] = candidate
   }
@@ -164,12 +167,13 @@ fn Search.grow(edit self, edit turn: Turn, subschemas: [NodeId]) {
   for _, candidate in valid { @waiting.push_back(candidate) }
 }
 
-// Returns the first of these replacements that gives a valid document, and that document.
-fn Turn.first_valid(edit self, replacements: [Text]) -> (Text, Candidate)? {
+// Returns the first of these replacements that gives a valid document, with that document and its
+// goals.
+fn Turn.first_valid(edit self, replacements: [Text]) -> (Text, Candidate, Set<GoalId>)? {
   for text in replacements {
     if not @screen.chances(:any_of(Set()), @path, text).may_pass { continue }
     if @changed(text) is some((candidate, judged)) and judged.is_accepted {
-      return (text, candidate)
+      return (text, candidate, judged.goals)
     }
   }
 

@@ -87,8 +87,25 @@ def long_lists():
     return schema, lambda: {**record(range(170)), "lines": [record(range(8)) for _ in range(50)]}
 
 
+def empty_arrays():
+    """The object has goals that no change earns, and they mustn't let each item through the screen."""
+    lists = {name: {"items": item, "maxItems": 5, "uniqueItems": True} for name, item in fields(range(120)).items()}
+    schema = {"properties": lists, "maxProperties": 500, "propertyNames": {"maxLength": 30}}
+    return schema, lambda: {name: [] for name in lists if rng.random() < 0.9}
+
+
+def empty_code_lists():
+    """Each of the arrays has 250 items to try."""
+    schema, document = codes()
+    lists = {f"via{i}": schema["properties"]["via"] for i in range(10)}
+    schema["properties"].update(lists)
+    schema["patternProperties"] = {"^via": {"maxItems": 50}}
+    return schema, lambda: {**document(), "via": [], **dict.fromkeys(lists, [])}
+
+
 UNFILLED = {
-    wide: 270, restated: 628, overlapping: 1180, kinds: 296, conditions: 306, codes: 368, expressions: 0, long_lists: 267,
+    wide: 270, restated: 628, overlapping: 1180, kinds: 295, conditions: 306, codes: 368, expressions: 0, long_lists: 267,
+    empty_arrays: 484, empty_code_lists: 120,
 }
 
 with tempfile.TemporaryDirectory() as work:

@@ -1,0 +1,57 @@
+// Values that may be put in at one place, for the screen to consider all at once.
+import ./chances { Chances, Target, certain }
+import ./evaluator { judge_against }
+import ./schema { GoalId, NodeId, Schema }
+import ./value { Document }
+
+// For some subschemas, `earned` has all that the values earn against them, by verdict. That saves
+// judging each value again at every place.
+pub type Replacements {
+  documents: List<Document>,
+  earned: Map<NodeId, Map<Bool, Set<GoalId>>> = Map(),
+}
+
+pub fn Replacements.one(text: Str) -> Replacements {
+  Replacements { documents: [Document.parse(text)] }
+}
+
+// Leaves out a value that's too deep to read, since no document could hold it.
+pub fn Replacements.judged(rules: Schema, texts: [Text], subschemas: [NodeId]) -> Replacements {
+  documents = texts.filter_map(text => some(Document.parse(text)) catch _ { none })
+  var earned = Map<NodeId, Map<Bool, Set<GoalId>>>()
+  for node in subschemas {
+    outcomes = documents.map(document => judge_against(rules, node, document)) catch TooDeep(_) {
+      continue
+    }
+
+    edit by_verdict = earned.get_or_insert(node, Map())
+    for judged in outcomes {
+      by_verdict.get_or_insert(judged.is_accepted, Set()).add_all(judged.goals)
+    }
+  }
+
+  Replacements { documents, earned }
+}
+
+// Returns what may come of judging one of the values, perhaps with a constraint deleted.
+pub fn Replacements.chances(
+  self,
+  rules: Schema,
+  node: NodeId,
+  target: Target,
+  deleted: GoalId?,
+) -> Chances {
+  var total = chances.impossible
+  if deleted is none and @earned.get(node) is some(by_verdict) {
+    for is_accepted, goals in by_verdict {
+      total = total.either(certain(is_accepted, target.is_in(goals)))
+    }
+  } else {
+    for document in @documents {
+      judged = judge_against(rules, node, document, deleted)
+      total = total.either(certain(judged.is_accepted, target.is_in(judged.goals)))
+    }
+  }
+
+  total
+}
