@@ -1,13 +1,15 @@
 // An outcome that's only partly known, as far as it concerns a target.
-import ./schema { GoalId }
+import ./schema { GoalId, NodeId }
 
-// What a change is meant to earn: one goal, or any of several.
-pub type Target = goal(GoalId) | any_of(read Set<GoalId>)
+// What a change is meant to earn: one goal, or any of several. Or else it's whatever some value
+// might earn at the changed place, under a subschema that's applied there.
+pub type Target = goal(GoalId) | any_of(read Set<GoalId>) | under(NodeId)
 
 pub fn Target.has(self, goal: GoalId?) -> Bool {
   match self {
     :goal(only) => goal == only
     :any_of(goals) => goal is some(id) and goals.has(id)
+    :under(_) => false
   }
 }
 
@@ -15,6 +17,7 @@ pub fn Target.is_in(self, earned: Set<GoalId>) -> Bool {
   match self {
     :goal(only) => earned.has(only)
     :any_of(goals) => earned.has_any(goals)
+    :under(_) => false
   }
 }
 

@@ -8,20 +8,25 @@ import ./schema { NodeId, Rule, Schema }
 // that's applied to the array.
 pub type Origin = items(NodeId) | no_items(NodeId)
 
-// Arrays of one item, as JSON. Each origin has its own, in the order in which they were made.
-// `for_goals` has those to try for any goal, and `judged` has the same ones for the screen.
-pub data Growths { by_origin: Map<Origin, List<Text>>, for_goals: List<Text>, judged: Replacements }
+// Arrays of one item, as JSON, in the order in which they were made. The origin was found through
+// a subschema that's applied to the array.
+pub data Growth { applied: NodeId, origin: Origin, arrays: List<Text> }
+
+// `for_goals` has the arrays to try for any goal, and `judged` has the same ones for the screen.
+pub data Growths { by_origin: List<Growth>, for_goals: List<Text>, judged: Replacements }
 
 // Returns what to put in place of an empty array that these subschemas are applied to.
 pub fn growths(rules: Schema, subschemas: [NodeId], max_size: Int) -> Growths {
   var maker = Maker.new(rules, max_size), made = Map<List<NodeId>, List<Text>>()
-  var by_origin = Map<Origin, List<Text>>(), for_goals = Set<Text>()
-  for origin in subschemas.flat_map(applied => origins(rules, applied)) {
-    nodes: List<NodeId> = if origin is :items(node) { [node] } else { [] }
-    arrays =
-      made.get_or_insert_by(making.sharing_key(rules, nodes), () => arrays_for(edit maker, nodes))
-    by_origin[origin] = arrays
-    if origin is :items(_) { for_goals.extend(arrays) }
+  var by_origin = List<Growth>(), for_goals = Set<Text>()
+  for applied in subschemas {
+    for origin in origins(rules, applied) {
+      nodes: List<NodeId> = if origin is :items(node) { [node] } else { [] }
+      arrays =
+        made.get_or_insert_by(making.sharing_key(rules, nodes), () => arrays_for(edit maker, nodes))
+      by_origin.push(Growth { applied, origin, arrays })
+      if origin is :items(_) { for_goals.extend(arrays) }
+    }
   }
 
   // A value that was made for nothing in particular is slow to reject, so it's a last resort.

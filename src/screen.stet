@@ -163,6 +163,8 @@ fn Screen.node(edit self, asked: Question, node: NodeId, depth: Size) -> Chances
 
   all = @rules
   step = asked.path.get(depth) else {
+    if asked.target is :under(applied) { return unsure(node == applied) }
+
     replacement = asked.replacement else return certain(true)
     return replacement.chances(all, node, asked.target, @deleted)
   }

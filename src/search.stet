@@ -42,14 +42,14 @@ pub fn fill(rules: Schema, starters: [Candidate], goals: [GoalId]) -> List<Candi
   take search.found
 }
 
-// The waiting documents are valid, and haven't had their turn to be changed. `grown` has the
-// origins of the items that have been put in an empty array to make a valid document.
+// The waiting documents are valid, and haven't had their turn to be changed. `grown` has each
+// origin whose item has made a valid document, and whether it could earn anything there.
 type Search {
   unfilled: Set<GoalId>,
   waiting: Deque<Candidate>,
   max_size: Int,
   growths: Map<List<NodeId>, Frozen<Growths>> = Map(),
-  grown: Set<Origin> = Set(),
+  grown: Map<Origin, Bool> = Map(),
   found: List<Candidate> = [],
 }
 
@@ -155,12 +155,17 @@ fn Search.grow(edit self, edit turn: Turn, subschemas: [NodeId]) {
     if judged.is_accepted { valid[text] = candidate }
   }
 
-  for origin, texts in growths.by_origin {
-    if @grown.has(origin) { continue }
+  for way in growths.by_origin {
+    if @grown.get(way.origin) == true { continue }
 
-    (text, candidate, earned) = turn.first_valid(texts) else continue
+    // A turn in an alternative that fails for another reason, such as its tag, fills nothing there.
+    // So the origin gets one more, in the first document where it could.
+    could_earn = turn.screen.chances(:under(way.applied), turn.path, "[]").may_credit
+    if @grown.has(way.origin) and not could_earn { continue }
+
+    (text, candidate, earned) = turn.first_valid(way.arrays) else continue
     if earned.has_any(@unfilled) { @keep(candidate, earned) }
-    @grown.add(origin)
+    @grown[way.origin] = could_earn
     valid[text] = candidate
   }
 

@@ -104,7 +104,7 @@ def empty_code_lists():
 
 
 UNFILLED = {
-    wide: 270, restated: 628, overlapping: 1180, kinds: 295, conditions: 306, codes: 368, expressions: 0, long_lists: 267,
+    wide: 270, restated: 628, overlapping: 1180, kinds: 272, conditions: 306, codes: 368, expressions: 0, long_lists: 267,
     empty_arrays: 484, empty_code_lists: 120,
 }
 

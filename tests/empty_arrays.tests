@@ -67,6 +67,15 @@ test "a subschema's first value gets the turn, though another subschema's was tr
   expect suggested(schema, "[]") == [`["aa"]`, `["aaa"]`]
 }
 
+test "a document that fails an alternative doesn't use up the turn of that alternative's items" {
+  option = `{"required": ["kind", "tags"], "properties": {"kind": {"const": _}, "tags": {"items": {"type": "string"}, "maxItems": 3}}}`
+  options = ["1", "2", "3"].map(tag => option.replace("_", tag)).join(", ")
+  schema = "\{\"type\": \"object\", \"oneOf\": [{options}]}"
+  expect unfilled(schema, `{"kind": 1, "tags": []}`)
+    .filter(goal => goal.contains("/tags"))
+    .is_empty()
+}
+
 test "a later array grows too, for any goal that it earns" {
   schema = `
     {"additionalProperties": {"items": {"type": "string"}},
