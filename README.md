@@ -74,7 +74,7 @@ Each suggestion has its `text`, its verdict `is_valid`, the name of its `starter
 | `additionalProperties` or `unevaluatedProperties` of `false` broken | Add a field with a new name. |
 | Any goal, at an empty array | Put in one item, made as a field's value is. |
 
-A goal's change is tried at each place where its subschema is applied, even in an alternative that the value fails. The starters go first, in order. Then each valid document that filled a goal is changed in its turn, which reaches inside fields and alternatives that no sample has. So is the first valid document that's made by growing an empty array, for each subschema of its items, even if it filled no goal. No field is renamed, so the goals inside `propertyNames` are only filled by chance. An unfilled goal may still be possible.
+A goal's change is tried at each place where its subschema is applied, even in an alternative that the value fails. The starters go first, in order. Then each valid document that filled a goal is changed in its turn, which reaches inside fields and alternatives that no sample has. When those changes run out, the same documents' empty arrays grow, in the same order. For each subschema of an array's items, the first valid document that's made this way is changed in its turn, even if it filled no goal. No field is renamed, so the goals inside `propertyNames` are only filled by chance. An unfilled goal may still be possible.
 
 ## Which schemas
 It reads drafts 4, 6, 7, 2019-09 and 2020-12. Numbers are exact, and patterns are JavaScript's. It refuses a schema that declares one draft and gives a keyword another's form, such as `"exclusiveMinimum": true` in draft 7, or that uses `$dynamicRef`, `$recursiveRef`, a backreference or an inline flag in a pattern, or a file that you didn't pass, since it never fetches one. As the standard allows, it ignores `format` and unknown keywords, including OpenAPI 3.0's `nullable`.

@@ -33,24 +33,42 @@ pub fn fill(rules: Schema, starters: [Candidate], goals: [GoalId]) -> List<Candi
   }
 
   aims = changes.aims(rules, search.unfilled, max_size)
-  while not search.unfilled.is_empty() and search.waiting.pop_front() is some(candidate) {
+  while not search.unfilled.is_empty() and search.next_turn() is some((candidate, is_growing)) {
     source = Source.parse(candidate.text) catch _ { panic("it has been judged") }
-    var turn = Turn { rules, aims, candidate, source, screen: Screen.new(rules, source.document) }
+    var turn = Turn {
+      rules,
+      aims,
+      candidate,
+      is_growing,
+      source,
+      screen: Screen.new(rules, source.document),
+    }
+
     search.visit(edit turn, [schema.root], source.document.root)
+    if turn.has_empty_array and not is_growing { search.to_grow.push_back(candidate) }
   }
 
   take search.found
 }
 
-// The waiting documents are valid, and haven't had their turn to be changed. `grown` has each
-// origin whose item has made a valid document, and whether it could earn anything there.
+// The waiting documents are valid, and haven't had their turn to be changed. One with an empty
+// array then waits in `to_grow` for a second turn. `grown` has each origin whose item has made a
+// valid document, and whether it could earn anything there.
 type Search {
   unfilled: Set<GoalId>,
   waiting: Deque<Candidate>,
+  to_grow: Deque<Candidate> = Deque(),
   max_size: Int,
   growths: Map<List<NodeId>, Frozen<Growths>> = Map(),
   grown: Map<Origin, Bool> = Map(),
   found: List<Candidate> = [],
+}
+
+// Returns a document, and whether this is its turn to grow. That comes last, since a grown document
+// could otherwise take a goal from a fuller one, whose own turn would have reached further.
+fn Search.next_turn(edit self) -> (Candidate, Bool)? {
+  if @waiting.pop_front() is some(candidate) { return (candidate, false) }
+  (try @to_grow.pop_front(), true)
 }
 
 // One document's turn. The path leads to the value that's being changed.
@@ -58,6 +76,8 @@ type Turn {
   rules: read Schema,
   aims: [List<Aim>],
   candidate: read Candidate,
+  is_growing: Bool,
+  has_empty_array: Bool = false,
   source: read Source,
   screen: Screen,
   screens_without: Map<GoalId, Screen> = Map(),
@@ -89,11 +109,16 @@ fn Search.keep(edit self, candidate: Candidate, earned: Set<GoalId>) {
 fn Search.visit(edit self, edit turn: Turn, subschemas: [NodeId], value: Value) {
   nodes = turn.screen.probe.applied_to(subschemas, value)
   aims = turn.aims
-  for node in nodes {
-    for aim in aims[node] { @pursue(edit turn, aim, value) }
+  if not turn.is_growing {
+    for node in nodes {
+      for aim in aims[node] { @pursue(edit turn, aim, value) }
+    }
   }
 
-  if value.content is :array(items) and items.is_empty() { @grow(edit turn, subschemas) }
+  if value.content is :array(items) and items.is_empty() {
+    turn.has_empty_array = true
+    if turn.is_growing { @grow(edit turn, subschemas) }
+  }
 
   inside = turn.screen.probe.applied_inside(nodes, value)
   contents = value.contents()

@@ -76,6 +76,16 @@ test "a document that fails an alternative doesn't use up the turn of that alter
     .is_empty()
 }
 
+test "an empty array only grows for the goals that the other changes leave" {
+  schema = `
+    {"items": {"enum": [1, 2]},
+     "if": {"allOf": [{"contains": {"const": 1}}, {"contains": {"const": 2}}]},
+     "then": {"maxItems": 3}}
+    `
+  advice = advice_on(schema, ["[]", "[2,2]"], ["[]", "[2,2]"])
+  expect advice.suggestions.map(made => made.text) == ["[1,2,2]", "[1,2,2,2]"]
+}
+
 test "a later array grows too, for any goal that it earns" {
   schema = `
     {"additionalProperties": {"items": {"type": "string"}},
