@@ -154,6 +154,7 @@ Suggestions for a thousand goals, from a hundred starters of a few kilobytes, us
 - A starter of 10 MB. Each suggestion is as long as its starter too, so small ones are best.
 - Limits in the tens of thousands that no change can reach, such as a `maxItems` beside `uniqueItems`.
 - Hundreds of goals inside a `contains` that always has a match to spare.
+- Tens of thousands of empty arrays under an `unevaluatedProperties` or `unevaluatedItems`, if no valid item can be made for them.
 
 ## What's proved
 The proofs start from a schema and a document that have been read. src/meaning.stet and src/credit.stet say plainly what a schema's rules mean, and the code that walks a document is proved to agree with them, for every kind of rule and at any depth.
@@ -181,12 +182,12 @@ Each schema that's read is checked for two goals with the same path and kind, an
 - That a schema or a document is only refused when it should be.
 - That the subset is small, how its ties are broken, and the printed report.
 - That marks don't change which suggestions are made.
-- Finding suggestions: that a goal is filled whenever its change earns it, each one's starter and places, that the rest of it is unchanged, and its length. So is the name in a `BadStarter`, and the printed answer.
+- Finding suggestions: that a goal is filled whenever its change earns it, how empty arrays grow, each one's starter and places, that the rest of it is unchanged, and its length. So is the name in a `BadStarter`, and the printed answer.
 - Time and memory.
 
 Besides the examples in tests/, three scripts try random schemas in every draft, in one file or several, and the first two try random patterns:
 - test/against_model.py compares every verdict and every goal earned with a plain model, and checks each report. It only needs Python.
 - test/reference.py compares verdicts with Python's jsonschema, and is skipped if that's missing. It leaves out the schemas that jsonschema can't judge: those whose root declares no draft, those with `unevaluatedItems` or `unevaluatedProperties` in 2019-09 or across drafts, and older ones that have both `additionalItems` and an `items` of `true` or `false`.
-- test/suggestions.py judges every suggestion with the model, and makes each change in the table at each place, to check that none earns an unfilled goal. Where the table leaves a choice of value for a required field or item, it makes none.
+- test/suggestions.py judges every suggestion with the model, and makes each change in the table at each place, to check that none earns an unfilled goal. Where the table leaves a choice of value for a required field or item, it makes none. It also grows each empty array, and changes the result in its turn where that's sure to be the first.
 
 tests/identifiers.tests tries the ways of naming a file or a subschema in combination, tests/shared_files.tests compares files that have no `$schema` with ones that have the root's, and test/largest.sh tries the limit of 1 GiB. Other refusals have only examples.
