@@ -1,6 +1,7 @@
 """A slow, plain model of README.md's table of changes. It makes every change at every place."""
 import copy
 import math
+import re
 
 import model
 
@@ -56,11 +57,17 @@ def simplest(node, name):
         items = made(node.get("items", True))
         return [items * node.get("minItems", 0)] if len(items) == 1 or not node.get("minItems") else []
     if name == "object":
-        others = node.get("additionalProperties", True)
-        fields = {key: made(node.get("properties", {}).get(key, others)) for key in node.get("required", [])}
+        fields = {key: made_field(node, key) for key in node.get("required", [])}
         is_clear = all(len(values) == 1 for values in fields.values())
         return [{key: values[0] for key, values in fields.items()}] if is_clear else []
     return [{"null": None, "boolean": False, "string": "a" * node.get("minLength", 0)}[name]]
+
+
+def made_field(node, name):
+    """Makes no value for a field that has several subschemas."""
+    own = [inner for key, inner in node.get("properties", {}).items() if key == name]
+    own += [inner for pattern, inner in node.get("patternProperties", {}).items() if re.search(pattern, name)]
+    return [] if len(own) > 1 else made(own[0] if own else node.get("additionalProperties", True))
 
 
 def resized(value, size):
@@ -116,13 +123,21 @@ def item_subschemas(root, path):
     yield from (f"{path}/{keyword}" for keyword in ("contains", "unevaluatedItems") if keyword in model.locate(root, path))
 
 
+def made_items(root, path):
+    """A required field is also made for what a $ref or an allOf says of it, which isn't modeled."""
+    node = model.locate(root, path)
+    if isinstance(node, bool):
+        return made(node)
+    if node.get("required") and node.keys() & {"$ref", "allOf"}:
+        node = {**node, "type": [name for name in listed(node.get("type", [])) if name != "object"]}
+    return [item for item in made(node) if model.accepts(root, path, item)]
+
+
 def grown_documents(root, path, document):
     """Yields each subschema of an empty array's items, with each document that has an item made for it."""
     for subschema, place, value in sites(root, path, document, (), set()):
         for inner in item_subschemas(root, subschema) if value == [] else []:
-            node = model.locate(root, inner)
-            items = [item for item in made(node) if node is False or model.accepts(root, inner, item)]
-            yield from ((inner, put(document, place, [item])) for item in items)
+            yield from ((inner, put(document, place, [item])) for item in made_items(root, inner))
 
 
 def put(document, place, value):
