@@ -163,14 +163,14 @@ The proofs start from a schema and a document that have been read. src/meaning.s
 - A rejected document earns a constraint exactly when nothing else is wrong with it, and deleting that constraint would get it accepted. It earns nothing else.
 - Adding a document records its name, its mark, its verdict and what it earned, and leaves the earlier ones alone. One that's refused leaves the survey as it was.
 - Each of the schema's goals is reported as covered if a document that was added earned it, and otherwise as uncovered, and never as both. The counts of valid and invalid documents are right.
-- The documents to keep include every marked one, and cover every goal that the full set does. Each unmarked one covers a goal that the others, marked or not, don't. Each has its own name, verdict and mark, and is `needed_for` just the goals that no other keeper earned.
+- The documents to keep include every marked one, and cover every goal that the full set does. An unmarked one is kept only if it covers a goal that no other keeper does. Each keeper gives its document's name, verdict and mark, and is `needed_for` just the goals that no other keeper earned.
 - Each suggestion's text has the verdict that's given for it. It's `needed_for` just the uncovered goals that it earns and no other suggestion does, and there's at least one. The unfilled goals are exactly those that neither the survey's documents nor the suggestions earn. That the search fills any goal at all is only tested.
-- A request for suggestions fails exactly when a starter can't be judged.
+- A request for suggestions fails exactly when it has a starter that `survey.add` would refuse.
 
-They cover the calls that return, so they don't rule out a panic or a long wait.
+The proofs cover the calls that return, so they don't rule out a panic or a long wait.
 
 ## What's checked at run time
-Before a constraint is credited for a rejection, the document is judged again without it. That check is how the "deleting" half of the third rule is kept.
+Before a constraint is credited for a rejection, the document is judged again without it, to check that deleting it would get the document accepted.
 
 Each schema that's read is checked for two goals with the same path and kind, and refused if it has them. The check is proved to miss none.
 
