@@ -54,3 +54,59 @@ These follow the written rules. Each was tried with `{}` as the only document an
 - A byte order mark, odd spacing, names with `~`, `/`, quotes and half a surrogate pair, and limits of 1e308 and 2^63 - 1.
 - test/suggestions.py and test/reference.py, each on a new seed. Both passed.
 - Each sentence of README.md's "What's proved", against its claims. None says more than is proved.
+
+## 2027-01-09, second review, at 208a099
+This one looked where the first didn't: at reading schemas, references, numbers, patterns, and the cost of a survey. It found three more bugs, all waits of minutes. I saw no wrong verdict, credit or keeper, and no panic. Times are from a `stet build` of the demo, with up to three runs at once on four cores.
+
+### Bugs, worst first
+
+**5. Suggestions take minutes for a list of tagged objects that's closed by `unevaluatedProperties`.**
+- Input: the schema below, with `--suggest`. The only document and starter is an array of 4,000 of `{"kind": "card", "number": "4242"}` (144 KB).
+
+      {"items": {"type": "object", "unevaluatedProperties": false, "oneOf": [
+        {"required": ["kind"], "properties": {"kind": {"const": "card"}, "number": {"type": "string"}}},
+        {"required": ["kind"], "properties": {"kind": {"const": "bank"}, "iban": {"type": "string"}}},
+        {"required": ["kind"], "properties": {"kind": {"const": "cash"}, "till": {"type": "string"}}}]}}
+
+- Right answer: the same suggestions, in a second or so. The schema has 21 goals, and this is none of README.md's slow cases, as it has no limit, `contains` or empty array. Without the `unevaluatedProperties`, it takes 0.3 s and leaves the same three goals unfilled.
+- What it did: 171 s. It's 9 s for 1,000 rows.
+
+**6. Suggestions take minutes from a starter of one row, if the list has a `maxItems` and each row has a `contains` or a `maxProperties`.**
+- Input: the schema below, with `--suggest`. The only document and starter is `[{"roles": ["user"]}]` (21 bytes).
+
+      {"maxItems": 10000, "items": {"properties": {"roles":
+        {"items": {"enum": ["user", "admin", "guest"]}, "contains": {"const": "user"}}}}}
+
+- Right answer: the same suggestions, in a second or so. README.md's slow cases are limits "that no change can reach" and hundreds of goals inside a `contains`. Here the limit is reached, and the schema has 10 goals. Unlike bugs 1 and 2, it has no empty array and no `not`. Without the `maxItems`, the answer comes at once.
+- What it did: 171 s. It's 2 s with a `maxItems` of 1,000. With no `maxItems`, a starter of 4,000 such rows takes 45 s.
+- It doesn't need `contains`. This schema takes 98 s on `[{"x": 1, "y": 2}]`:
+
+      {"maxItems": 5000, "items": {"required": ["x", "y"], "properties": {"x": {}, "y": {}},
+       "maxProperties": 2, "additionalProperties": false}}
+
+**7. Reading a tagged `oneOf` takes time that grows with its cube, if the tags are also listed in an `enum`.**
+- Input: the schema below, with 2,000 kinds (108 KB), and the document `{"kind": "k1"}`. It needs no suggestions.
+
+      {"type": "object", "required": ["kind"],
+       "properties": {"kind": {"enum": ["k0", …, "k1999"]}},
+       "oneOf": [{"properties": {"kind": {"const": "k0"}}}, …, {"properties": {"kind": {"const": "k1999"}}}]}
+
+- Right answer: the same report, in a second or two. README.md says that reading "grows with the square" of a `oneOf`, "and is several seconds for 4,000 parts". With `"type": "string"` in place of the `enum`, it takes 1.4 s, and with `anyOf` in place of `oneOf`, 0.05 s.
+- What it did: 255 s. It's 4 s for 500 kinds, and 31 s for 1,000. It grows the same way if each kind gets the `enum` from a shared base, through an `allOf`.
+
+### Gaps for the owner to decide
+- **A `null` in an OpenAPI 3.0 `nullable` field is kept as an invalid test.** With `{"properties": {"a": {"type": "string", "nullable": true}}}`, `{"a": null}` is invalid and covers breaking `type`. README.md says that `nullable` is ignored, but the report gives no warning, and the user's own validator accepts that document.
+- **Some patterns from other dialects are misread with no warning,** though `\A` is refused. `^[[:alpha:]]+$` rejects `"abc"`, and `^a{,2}$` rejects `"aa"`. That's how JavaScript's older mode reads them, and its Unicode mode refuses both.
+- **Patterns that name surrogates can reject good text.** `"^[^\ud800-\udfff]*$"`, with those as JSON's escapes, rejects a real U+FFFD. One that spells a pair as `[\\ud800-\\udbff][\\udc00-\\udfff]` never matches an emoji.
+- **Alternatives that are references take far more memory than ones that are written out.** One document of 100,000 tagged rows (1.4 MB) takes 736 MB against a `oneOf` of 200 `$ref`s, and 30 MB with the same alternatives in place. README.md only warns of a value that meets a definition twice, and these meet each one once.
+- **Two costs that README.md names are easy to meet.** 20,000 documents of one field (290 KB) take 1.3 GB against 2,000 optional fields. One bad code after 10,000 good ones (60 KB) takes 19 s against an `anyOf` of 250 constants.
+- **Some files' names can't be used.** One with a backslash, as in a relative path on Windows, is refused as "isn't a valid URL". `{id}.json` and `a@1.json` aren't found by `%7Bid%7D.json` and `a%401.json`, though `my file.json` is found by `my%20file.json`.
+
+### What else I tried
+- 20,000 pairs of files in four drafts, each with a reference that was built from its known target. They had nested `$id`s, anchors, pointers that cross an `$id`, and definitions named `$ref`, `$schema`, `id` and `""`. Every reference led to its target.
+- 28,000 random schemas that were dense in types, tags, `required` and conditions, on 44 documents each. Every goal that was earned was listed, so none had been left out as impossible.
+- About 20,000 limits, constants and `multipleOf`s in odd spellings, against exact fractions. Every verdict agreed, including those of suggestions.
+- About 40 odd patterns by hand, and common ones for base64, words and lines on texts of up to 4 MB. The slowest was an unanchored `(.){5000}`, at 7 s on 90 KB.
+- Names that repeat through an escape, malformed JSON, and the demo on a missing file, a bad schema and text that isn't UTF-8. Each was refused with a reason.
+- Chains of about 4,090 subschemas, documents 500 deep, limits from 2^31 - 1 to 2^64, 3,000 files, 189,000 goals, and 30,000 documents with many ties. Nothing panicked. Two contrived requests for suggestions took over a minute: one with 300 nested `unevaluatedProperties`, and one with a `minItems` of 10,000 over an `enum` of 1,000.
+- I didn't compare patterns with a JavaScript engine, or check README.md's "What's proved" again.
