@@ -58,15 +58,29 @@ test "a tie for those goals goes to the shorter, and then to the earlier" {
   expect report.keep.map(kept => kept.name) == ["99", " 0", "1"]
 }
 
-test "a marked document is kept even if it earns nothing, or nothing of its own" {
+test "of two marked documents that earn the same, the shorter stays, and then the earlier" {
+  (first, expected) = each(("50", "50"), ("50.0", "60"))
+  report = marking(quantity, [first, "60"], [first, "60"]).report()
+  expect printed_keepers(report) == ["{expected}: valid, needed for 1 goal, already a test"]
+  expect report.valid_count == 2
+}
+
+test "a marked document is dropped if it earns nothing, or nothing of its own" {
+  expect printed_keepers(marking(quantity, ["50", "99"], ["50"]).report())
+    == ["99: valid, needed for 2 goals"]
+  expect printed_keepers(marking(quantity, ["-0.5", "50"], ["-0.5"]).report())
+    == ["50: valid, needed for 1 goal"]
+
   report = marking(quantity, ["50", "-0.5", "1", "50"], ["50", "-0.5"]).report()
-  expect printed_keepers(report) == [
-    "50: valid, needed for 0 goals, already a test",
-    "-0.5: invalid, needed for 0 goals, already a test",
-    "1: valid, needed for 1 goal",
-    "50: valid, needed for 0 goals, already a test",
+  expect printed_keepers(report) == ["1: valid, needed for 2 goals"]
+  expect brief(report.keep[0].needed_for) == ["# accepted", "#/minimum reached"]
+}
+
+test "a marked document is only dropped for the keepers that remain" {
+  expect printed_keepers(report_on_fields(["none", "both", "a", "b"])) == [
+    "a: valid, needed for 2 goals, already a test",
+    "b: valid, needed for 2 goals, already a test",
   ]
-  expect brief(report.keep[2].needed_for) == ["#/minimum reached"]
 }
 
 type Pick = Int where 0 <= it < 8
