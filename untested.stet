@@ -213,15 +213,18 @@ pub fn Survey.report(self) -> Report {
     every missed in result.uncovered { not goal.are_alike(earned, missed) }
   }
 
-  // The keepers include the marked documents, and cover all that the documents do. Each unmarked
-  // one has a goal that the others don't.
+  // The keepers cover all that the documents do, and each has a goal that the others don't. An
+  // unmarked one has a goal that no marked document does, whether that's kept or not.
   claim any chosen: Set<Int> {
     are_exactly(result.keep, chosen)
-      and (every index, sample in @samples { chosen.has(index) or not sample.is_marked })
       and cover.covers_all(@earned, chosen)
-      and cover.has_no_spare(@earned, chosen, @marked())
+      and cover.has_no_spare(@earned, chosen)
+      and cover.prefers(@earned, chosen, @marked())
       and every kept in result.keep { @is_described_by(kept, chosen) }
   }
+
+  // Nobody is told to keep a document that's needed for nothing.
+  claim every kept in result.keep { not kept.needed_for.is_empty() }
 
   (covered, uncovered) = cover.split_by_coverage(@schema.rules.listed, @earned)
   chosen = cover.choose(@earned, @samples.map(sample => sample.size), @marked())

@@ -26,9 +26,9 @@ pub fn split_by_coverage(goals: [Int], sets: [Set<Int>]) -> (List<Int>, List<Int
 pub fn choose(sets: [Set<Int>], costs: [Int], given: Set<Int>) -> Set<Int> {
   require costs.size == sets.size
   claim every chosen in result { 0 <= chosen < sets.size }
-  claim every kept in given { result.has(kept) }
   claim covers_all(sets, result)
-  claim has_no_spare(sets, result, given)
+  claim has_no_spare(sets, result)
+  claim prefers(sets, result, given)
 
   // Every set gets a turn after the proposed ones, so that a poor proposal can't lose a goal.
   order = greedy_order(sets, costs, given) + List.filled_by(sets.size, position => Int(position))
@@ -90,10 +90,19 @@ pub spec fn covers_all(sets: [Set<Int>], chosen: Set<Int>) -> Bool {
   }
 }
 
-// Each chosen set that wasn't given holds something that no other chosen set does.
-pub spec fn has_no_spare(sets: [Set<Int>], chosen: Set<Int>, given: Set<Int>) -> Bool {
+// Each chosen set holds something that no other chosen set does.
+pub spec fn has_no_spare(sets: [Set<Int>], chosen: Set<Int>) -> Bool {
   every kept in chosen {
-    given.has(kept) or any goal: Int { is_only_holder(sets, chosen, kept, goal) }
+    any goal: Int { is_only_holder(sets, chosen, kept, goal) }
+  }
+}
+
+// Any other set is only chosen if it holds something that none of the preferred ones does.
+pub spec fn prefers(sets: [Set<Int>], chosen: Set<Int>, preferred: Set<Int>) -> Bool {
+  every kept in chosen {
+    preferred.has(kept) or any goal: Int {
+      holds(sets, kept, goal) and not is_covered(sets, preferred, goal)
+    }
   }
 }
 
@@ -121,7 +130,9 @@ fn thin_out(sets: [Set<Int>], order: [Int], given: Set<Int>) -> Set<Int> {
     }
   }
 
-  claim has_no_spare(sets, result, given)
+  claim every kept in result {
+    given.has(kept) or any goal: Int { is_only_holder(sets, result, kept, goal) }
+  }
 
   first = first_turns(sets, order)
   var chosen = given, covered = goals_of(sets, given)
