@@ -1,7 +1,7 @@
 # Notes
 
 ## Open questions about the spec
-- Does an array with no subschema for its items grow? It's read as if it had `"items": true`, so it does, and gets its turn. Otherwise `{"maxItems": 3}` could never be filled from `[]`.
+None.
 
 ## Rules that must always hold
 1. A document gets the verdict that JSON Schema gives it. A schema or a document that can't be judged is refused, and never guessed at. There are two exceptions:
@@ -10,8 +10,8 @@
 2. A valid document earns no credit inside an alternative that it failed.
 3. A constraint counts as tested for rejection only when it's the sole reason for one. A rejected document earns nothing else.
 4. A goal is reported as uncovered exactly when no document earned it.
-5. The documents that I'm told to keep cover everything that the full set does.
-6. Every marked document is kept. An unmarked one is kept only if it's needed for a goal that no marked document earns, and no other keeper does.
+5. The documents that I'm told to keep cover everything that the full set does, and none of them, marked or not, can be dropped without losing a goal.
+6. A marked document is left out only if the keepers cover all that it earns. An unmarked one is kept only for a goal that no marked document earns.
 7. Writing the root's `$schema` at the top of a file that has none changes no verdict, goal or refusal.
 8. Each suggestion's text, when judged, has the verdict and earns the goals that I was told.
 9. Adding the suggestions to the survey leaves exactly the unfilled goals uncovered.
@@ -33,6 +33,7 @@
 - A definition that's used in several places is measured once, at its own path.
 - A definition that the root never leads to has no goals, and its rules aren't read. Its `$schema` and its identifiers are.
 - Between two documents that would add as many goals, the search for keepers prefers the shorter, and then the earlier. Only the goals that the marked documents leave are counted. Keepers are listed in the order in which they were added, marked or not.
+- Once the unmarked keepers are picked, the marked documents are gone through from the longest to the shortest, in bytes, and the later first where two are as long. Each is dropped if the other keepers that remain cover its goals. It still counts as surveyed, and the report has no line for it.
 - A path is a JSON Pointer after a `#`, with `~0` and `~1` escapes but no percent-encoding. Paths are sorted by their bytes.
 - The root's file is the one that the root is in, whether it's named by that file's name or by an identifier. Only the `$schema` at that file's top is passed on, even if the root is a part with another. A file that's just `true` or `false` takes it too, so a reference to one is refused in draft 4.
 - If the root's file has no `$schema` at its top, each file with none is read as 2020-12, and may use the older spellings too, except draft 4's `id`. An unknown `$schema` is refused. One in a subschema holds inside it, even with no `$id` beside it.
@@ -47,7 +48,7 @@
 - A suggestion keeps its starter's spacing and escapes too. A new field goes last in its object.
 - The place of a field that's added or removed is the field's own, and that of items that are cut or repeated is their array's. A place that's changed twice is listed once.
 - A change that would make a document too long, or one that can't be judged, is passed over.
-- An empty array that a subschema is applied to is tried with one item, and is listed as the place changed. An item is made for each subschema that could be applied to it, in any alternative or branch, including `prefixItems/0`, `contains` and `unevaluatedItems`. Values that this subschema rejects are only tried if it accepts none. With no such subschema, `null` is tried first. An array with items gains no new kind of item, so later `prefixItems` aren't reached this way.
+- An empty array that a subschema is applied to is tried with one item, and is listed as the place changed. An item is made for each subschema that could be applied to it, in any alternative or branch, including `prefixItems/0`, `contains` and `unevaluatedItems`. Values that this subschema rejects are only tried if it accepts none. An array with no such subschema grows as if it had `"items": true`, so `null` is tried first. An array with items gains no new kind of item, so later `prefixItems` aren't reached this way.
 - If the first valid document with an item for a subschema fails an alternative around that subschema, as by having another one's tag, the first that needn't fail it is changed in its turn too.
 - An empty string has no first character to replace, so it becomes `!`.
 - A closed object's new field is `"extra": null`. If that doesn't earn the goal, a few other names and values are tried, and then names that are made for a `propertyNames` beside it.

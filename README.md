@@ -28,8 +28,8 @@ This keeps 0 and 101. It says that nothing reaches the maximum, and that nothing
 | `schema.evaluate(document)` | Returns one document's verdict, `is_valid`, and the goals that it `earned`. |
 | `Survey.new(schema)` | Starts a survey. |
 | `survey.add(name, document)` | Adds a valid or invalid document, without keeping its text. If it can't be read as JSON, this fails with `BadDocument` and changes nothing. |
-| `survey.add(name, document, is_marked: true)` | The same, for a document that's already a test. It's always among those to keep, and unmarked ones only make up the goals that the marked ones leave. |
-| `survey.report()` | Returns the `covered` and `uncovered` goals, sorted by path, and the documents to `keep`. Each of those has its `name`, `index` and verdict, whether it `is_marked`, and the goals that it's `needed_for`, which no other keeper covers. A marked one may be needed for none, and its printed line ends with `, already a test`. |
+| `survey.add(name, document, is_marked: true)` | The same, for a document that's already a test. Unmarked ones only make up the goals that the marked ones leave. A marked one is kept unless the other keepers cover all that it earns, and the longest are dropped first. |
+| `survey.report()` | Returns the `covered` and `uncovered` goals, sorted by path, and the documents to `keep`. Each of those has its `name`, `index` and verdict, whether it `is_marked`, and the goals that it's `needed_for`, which no other keeper covers. A marked one's printed line ends with `, already a test`. |
 | `survey.suggest(starters)` | Takes a list of `Starter { name, document }`, and returns `suggestions` for the uncovered goals, and the goals that are still `unfilled`, sorted by path. If a starter can't be read, this fails with `BadStarter`, which has its name and a reason. |
 
 ## The goals
@@ -46,7 +46,7 @@ This keeps 0 and 101. It says that nothing reaches the maximum, and that nothing
 
 A valid document earns nothing inside an alternative that it failed, and an invalid one earns only its sole reason. NOTES.md says what that means inside alternatives.
 
-Goals that plainly can't be earned are left out, such as breaking `"minLength": 0`, or matching two alternatives with different tags. Not all are spotted, so an uncovered goal may also point to a redundant or contradictory part of your schema. Where a value always matches several alternatives of an `anyOf`, as in a closed set of groups of optional fields, the goals inside them stay uncovered although the schema is sound. The subset has no spare member except those that you marked, but may not be the very smallest.
+Goals that plainly can't be earned are left out, such as breaking `"minLength": 0`, or matching two alternatives with different tags. Not all are spotted, so an uncovered goal may also point to a redundant or contradictory part of your schema. Where a value always matches several alternatives of an `anyOf`, as in a closed set of groups of optional fields, the goals inside them stay uncovered although the schema is sound. The subset has no spare member, but may not be the very smallest.
 
 ## Suggestions
 Most missing tests are a good document with one thing changed. A survey keeps no text, so you give it starters, which are usually its keepers. They needn't be in the survey. A valid one may be suggested unchanged, and an invalid one is passed over.
@@ -163,7 +163,7 @@ The proofs start from a schema and a document that have been read. src/meaning.s
 - A rejected document earns a constraint exactly when nothing else is wrong with it, and deleting that constraint would get it accepted. It earns nothing else.
 - Adding a document records its name, its mark, its verdict and what it earned, and leaves the earlier ones alone. One that's refused leaves the survey as it was.
 - Each of the schema's goals is reported as covered if a document that was added earned it, and otherwise as uncovered, and never as both. The counts of valid and invalid documents are right.
-- The documents to keep include every marked one, and cover every goal that the full set does. An unmarked one is kept only if it covers a goal that no other keeper does. Each keeper gives its document's name, verdict and mark, and is `needed_for` just the goals that no other keeper earned.
+- The documents to keep cover every goal that the full set does, and each of them, marked or not, covers a goal that no other keeper does. An unmarked one is kept only if it covers a goal that no marked document does. Each keeper gives its document's name, verdict and mark, and is `needed_for` just the goals that no other keeper earned.
 - Each suggestion's text has the verdict that's given for it. It's `needed_for` just the uncovered goals that it earns and no other suggestion does, and there's at least one. The unfilled goals are exactly those that neither the survey's documents nor the suggestions earn. That the search fills any goal at all is only tested.
 - A request for suggestions fails exactly when it has a starter that `survey.add` would refuse.
 
@@ -180,7 +180,7 @@ Each schema that's read is checked for two goals with the same path and kind, an
 - The tests of a single value, which the proofs take as given: its type and length, comparing and dividing numbers, matching a pattern, telling whether two values are equal, finding a field by name, and listing an array's or an object's contents.
 - That src/meaning.stet says what the JSON Schema standard does.
 - That a schema or a document is only refused when it should be.
-- That the subset is small, how its ties are broken, and the printed report.
+- That the subset is small, how its ties are broken, which of several spare marked documents are dropped, and the printed report.
 - That marks don't change which suggestions are made.
 - Finding suggestions: that a goal is filled whenever its change earns it, how empty arrays grow, each one's starter and places, that the rest of it is unchanged, and its length. So is the name in a `BadStarter`, and the printed answer.
 - Time and memory.

@@ -122,7 +122,7 @@ pub fn Survey.new(take schema: Schema) -> Survey {
 }
 
 // Adds a document, which may be valid or invalid. The name is only used in the report. Mark a
-// document that's already a test, and it's always among those to keep.
+// document that's already a test, and it's kept ahead of any that isn't, unless it adds nothing.
 pub fn Survey.add(edit self, name: Str, document: [u8], is_marked: Bool = false) fails BadDocument {
   claim fails == (@schema.judge(document) fails)
   claim if fails { identical(self, old self) }
@@ -158,7 +158,7 @@ pub data Report {
 }
 
 // A document that's worth keeping as a test. The index counts the documents that were added before
-// it, and `needed_for` has the goals that no other keeper covers. A marked one may have none.
+// it, and `needed_for` has the goals that no other keeper covers. There's at least one.
 pub data Keeper {
   index: Int,
   name: Text,
@@ -279,8 +279,17 @@ spec fn are_exactly(keep: [Keeper], indexes: Set<Int>) -> Bool {
 fn Survey.keepers(self, chosen: Set<Int>) -> List<Keeper> {
   claim are_exactly(result, chosen)
   claim every kept in result { @is_described_by(kept, chosen) }
+  claim if cover.has_no_spare(@earned, chosen) {
+    every kept in result { not kept.needed_for.is_empty() }
+  }
 
   shared = cover.shared_goals(@earned, chosen)
+  prove if cover.has_no_spare(@earned, chosen) {
+    every index in chosen {
+      any id in @earned[index] { not shared.has(id) }
+    }
+  }
+
   chosen.keys().sorted().map(index => @keeper(index, shared))
 }
 
@@ -290,6 +299,7 @@ fn Survey.keeper(self, index: Int, shared: Set<Int>) -> Keeper {
     and result.name == sample.name
     and result.is_valid == sample.is_valid
     and result.is_marked == sample.is_marked
+  claim result.needed_for.is_empty() == every id in @earned[index] { shared.has(id) }
   claim every described: Goal {
     result.needed_for.has(described)
       == any id in @earned[index] { @schema.is_goal(id, described) and not shared.has(id) }
@@ -445,7 +455,7 @@ fn Schema.advice(self, found: [Candidate], uncovered: [Int]) -> Advice {
   }
 
   (verdicts, gains) = @gains(found, Set.of(uncovered))
-  chosen = cover.choose(gains, found.map(candidate => candidate.text.size), given: Set())
+  chosen = cover.choose(gains, found.map(candidate => candidate.text.size), preferred: Set())
   shared = cover.shared_goals(gains, chosen)
   order = chosen.keys().sorted()
   suggestions = order.map(index => @suggestion(found[index], verdicts[index], gains[index], shared))

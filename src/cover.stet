@@ -20,19 +20,46 @@ pub fn split_by_coverage(goals: [Int], sets: [Set<Int>]) -> (List<Int>, List<Int
   (goals.filter(goal => covered.has(goal)), goals.filter(goal => not covered.has(goal)))
 }
 
-// Returns the positions of the chosen sets, which are the given ones and others for the goals that
-// those leave. Between two sets that would add equally much, the search prefers the one that costs
-// less, and then the earlier one.
-pub fn choose(sets: [Set<Int>], costs: [Int], given: Set<Int>) -> Set<Int> {
+// Returns the positions of the chosen sets. Others are picked for the goals that the preferred ones
+// leave, and then the spare preferred ones are dropped. At each step, a tie is won by the set that
+// costs less, and then by the earlier one.
+pub fn choose(sets: [Set<Int>], costs: [Int], preferred: Set<Int>) -> Set<Int> {
   require costs.size == sets.size
   claim every chosen in result { 0 <= chosen < sets.size }
   claim covers_all(sets, result)
   claim has_no_spare(sets, result)
-  claim prefers(sets, result, given)
+  claim prefers(sets, result, preferred)
 
   // Every set gets a turn after the proposed ones, so that a poor proposal can't lose a goal.
-  order = greedy_order(sets, costs, given) + List.filled_by(sets.size, position => Int(position))
-  thin_out(sets, order, given)
+  order =
+    greedy_order(sets, costs, preferred) + List.filled_by(sets.size, position => Int(position))
+  picked = thin_out(sets, order, given: preferred)
+  prove prefers(sets, picked, preferred)
+
+  drop_spares(sets, costs, picked, among: preferred)
+}
+
+// Goes through some of the picked sets, from the costliest and latest, and drops each one that
+// holds nothing but what the rest still do.
+fn drop_spares(sets: [Set<Int>], costs: [Int], picked: Set<Int>, among: Set<Int>) -> Set<Int> {
+  proved require every kept in among { picked.has(kept) }
+  proved require has_no_spare_outside(sets, picked, among)
+  claim every kept in result { picked.has(kept) }
+  claim every goal: Int {
+    is_covered(sets, result, goal) == is_covered(sets, picked, goal)
+  }
+
+  claim has_no_spare(sets, result)
+
+  order = among.keys().sorted_by(position => (costs[position], position))
+  remaining = thin_out(sets, order, given: picked.difference(among))
+  prove every kept in remaining {
+    every goal: Int {
+      if is_only_holder(sets, picked, kept, goal) { is_only_holder(sets, remaining, kept, goal) }
+    }
+  }
+
+  remaining
 }
 
 fn goals_of(sets: [Set<Int>], chosen: Set<Int>) -> Set<Int> {
@@ -97,6 +124,12 @@ pub spec fn has_no_spare(sets: [Set<Int>], chosen: Set<Int>) -> Bool {
   }
 }
 
+spec fn has_no_spare_outside(sets: [Set<Int>], chosen: Set<Int>, exempt: Set<Int>) -> Bool {
+  every kept in chosen {
+    exempt.has(kept) or any goal: Int { is_only_holder(sets, chosen, kept, goal) }
+  }
+}
+
 // Any other set is only chosen if it holds something that none of the preferred ones does.
 pub spec fn prefers(sets: [Set<Int>], chosen: Set<Int>, preferred: Set<Int>) -> Bool {
   every kept in chosen {
@@ -122,7 +155,10 @@ pub spec fn is_only_holder(sets: [Set<Int>], chosen: Set<Int>, kept: Int, goal: 
 // Goes through the order backward, and keeps a set only if it has a goal that no earlier set has,
 // and no later one that was kept. The given ones are kept from the start.
 fn thin_out(sets: [Set<Int>], order: [Int], given: Set<Int>) -> Set<Int> {
-  claim every kept in result { 0 <= kept < sets.size }
+  claim every kept in result {
+    0 <= kept < sets.size and (given.has(kept) or order.has(kept))
+  }
+
   claim every kept in given { result.has(kept) }
   claim every turn in 0..order.size {
     every goal: Int {
@@ -130,14 +166,15 @@ fn thin_out(sets: [Set<Int>], order: [Int], given: Set<Int>) -> Set<Int> {
     }
   }
 
-  claim every kept in result {
-    given.has(kept) or any goal: Int { is_only_holder(sets, result, kept, goal) }
-  }
+  claim has_no_spare_outside(sets, result, given)
 
   first = first_turns(sets, order)
   var chosen = given, covered = goals_of(sets, given)
   for turn, position in reverse order {
-    invariant every kept in chosen { 0 <= kept < sets.size }
+    invariant every kept in chosen {
+      0 <= kept < sets.size and (given.has(kept) or order.has(kept))
+    }
+
     invariant every kept in given { chosen.has(kept) }
     invariant every goal: Int { covered.has(goal) == is_covered(sets, chosen, goal) }
     invariant every goal, first_turn in first { first_turn < turn or covered.has(goal) }

@@ -1,7 +1,5 @@
-fn chosen_from(lists: [List<Int>], given: [Int] = []) -> List<Int> {
-  choose(lists.map(goals => Set.of(goals)), List.filled(lists.size, 0), Set.of(given))
-    .keys()
-    .sorted()
+fn chosen_from(lists: [List<Int>]) -> List<Int> {
+  choose(lists.map(goals => Set.of(goals)), List.filled(lists.size, 0), Set()).keys().sorted()
 }
 
 test "nothing is chosen when there's nothing to cover" {
@@ -38,12 +36,23 @@ test "the choice covers everything, and none of it can be dropped" (drawn: List<
   }
 }
 
-test "the rest are chosen as if the given sets' goals weren't there" (
-  drawn: List<(List<FewGoals>, Bool)>,
+type Cost = Int where 0 <= it < 3
+
+test "the rest are chosen without the preferred sets' goals, and then spare ones are dropped" (
+  drawn: List<(List<FewGoals>, Cost, Bool)>,
 ) {
-  lists = drawn.map(((goals, _)) => goals.map(goal => Int(goal)))
-  given = List.filled_by(drawn.size, at => Int(at)).filter(at => drawn[at].1)
-  taken = union_of(lists, given)
-  rest = chosen_from(lists.map(goals => goals.filter(goal => not taken.has(goal))))
-  expect chosen_from(lists, given) == (given + rest).sorted()
+  lists = drawn.map(((goals, _, _)) => goals.map(goal => Int(goal)))
+  costs = drawn.map(((_, cost, _)) => Int(cost))
+  preferred = List.filled_by(drawn.size, at => Int(at)).filter(at => drawn[at].2)
+  taken = union_of(lists, preferred)
+  rest = choose(lists.map(goals => Set.of(goals).difference(taken)), costs, Set()).keys()
+
+  var expected = preferred + rest
+  for dropped in preferred.sorted_by(at => (-costs[at], -at)) {
+    remaining = expected.filter(at => at != dropped)
+    if union_of(lists, remaining).has_all(Set.of(lists[dropped])) { expected = remaining }
+  }
+
+  chosen = choose(lists.map(goals => Set.of(goals)), costs, Set.of(preferred))
+  expect chosen.keys().sorted() == expected.sorted()
 }
