@@ -2,10 +2,15 @@
 """Asks for suggestions on lists of thousands of rows. A goal that no change earns is tried in every
 row, so it mustn't cost a pass over the whole list each time."""
 import json
+import math
+import resource
 import subprocess
 import sys
 import tempfile
-import time
+
+import cases
+import model
+from cases import rng
 
 # Each case takes under two seconds, and would take minutes with a pass for each row.
 SECONDS_ALLOWED = 20
@@ -48,6 +53,36 @@ def closed_payments():
     return schema, 4000 * [{"kind": "card", "number": "4242"}], 11, unfilled
 
 
+def drawn_case():
+    """Returns a random schema for a list or a table, and a way to make a valid one of any length."""
+    style = cases.Style(2020, [], has_leftovers=True)
+    while True:
+        row, around = cases.random_schema(2, [], style), cases.random_schema(2, [], style)
+        keyword = rng.choice(["items", "additionalProperties"])
+        schema = {keyword: row, **rng.choice([{"allOf": [around]}, {"anyOf": [around, True]}, {"not": around}])}
+        first, other = cases.random_value(), {"a": cases.random_value(), "b": rng.choice([[], cases.random_value()])}
+
+        def document(count):
+            rows = [first] + [{**other, "c": i} for i in range(count)]
+            return rows if keyword == "items" else {f"row{i}": row for i, row in enumerate(rows)}
+
+        if model.accepts(model.read({"main": schema}, "main"), cases.ROOT, document(5)):
+            return schema, document
+
+
+def suggest(work, schema, document):
+    """Returns the answer and the processor's time, which other scripts affect less than the clock's."""
+    texts = [json.dumps(document)]
+    with open(f"{work}/case", "w") as file:
+        json.dump({"files": [("", json.dumps(schema))], "root": "#", "documents": texts, "starters": texts}, file)
+    start = resource.getrusage(resource.RUSAGE_CHILDREN).ru_utime
+    try:
+        run = subprocess.run([f"{work}/driver", f"{work}/case"], check=True, stdout=subprocess.PIPE, timeout=SECONDS_ALLOWED)
+    except subprocess.TimeoutExpired:
+        return None, math.inf
+    return json.loads(run.stdout), resource.getrusage(resource.RUSAGE_CHILDREN).ru_utime - start
+
+
 CASES = [codes_in_a_contains, strings_in_a_contains, contains_in_each_row, max_properties_in_each_row, closed_payments]
 
 with tempfile.TemporaryDirectory() as work:
@@ -55,17 +90,19 @@ with tempfile.TemporaryDirectory() as work:
     too_slow = []
     for case in CASES:
         schema, document, suggestions, unfilled = case()
-        texts = [json.dumps(document)]
-        with open(f"{work}/case", "w") as file:
-            json.dump({"files": [("", json.dumps(schema))], "root": "#", "documents": texts, "starters": texts}, file)
-        start = time.monotonic()
-        try:
-            run = subprocess.run([f"{work}/driver", f"{work}/case"], check=True, stdout=subprocess.PIPE, timeout=SECONDS_ALLOWED)
-        except subprocess.TimeoutExpired:
+        answer, seconds = suggest(work, schema, document)
+        print(f"{case.__name__}: {seconds:.1f} s.")
+        if answer is None:
             too_slow.append(case.__name__)
-            continue
-        print(f"{case.__name__}: {time.monotonic() - start:.1f} s.")
-        answer = json.loads(run.stdout)
-        assert (len(answer["suggestions"]), answer["unfilled"]) == (suggestions, unfilled), answer["unfilled"]
+        else:
+            assert (len(answer["suggestions"]), answer["unfilled"]) == (suggestions, unfilled), answer["unfilled"]
+
+    # Eight times the rows should take eight times as long, and would take 64 with a pass for each.
+    for _ in range(cases.case_count // 10):
+        schema, document = drawn_case()
+        (_, short), (_, long) = suggest(work, schema, document(200)), suggest(work, schema, document(1600))
+        if long > 24 * short + 0.3:
+            too_slow.append(f"{short:.2f} s and then {long:.2f} s for {json.dumps(document(1))} against {json.dumps(schema)}")
+
     if too_slow:
-        sys.exit(f"Over {SECONDS_ALLOWED} s: {', '.join(too_slow)}")
+        sys.exit("\n".join([f"{len(too_slow)} are too slow:", *too_slow]))

@@ -1,0 +1,129 @@
+import random { Rng }
+import ./catalog { Catalog, SchemaFile }
+import ./reader
+
+// A _ stands for a subschema of the same value, and a ~ for one of a field, a name or an item.
+const plain_keywords: List<Text> = [
+  `"type": "object"`,
+  `"type": ["array", "integer"]`,
+  `"enum": [0, 1, "a"]`,
+  `"const": 0`,
+  `"enum": [[0], [0, 1], [[1]], {"a": 0}, {"a": [0], "b": 1}, {}]`,
+  `"minimum": 1`,
+  `"pattern": "a"`,
+  `"required": ["a"]`,
+  `"required": ["b", "c"]`,
+  `"uniqueItems": true`,
+  `"dependentRequired": {"a": ["b"]}`,
+  `"minItems": 1`,
+  `"maxItems": 1`,
+  `"minProperties": 2`,
+  `"maxProperties": 1`,
+]
+
+const nested_keywords: List<Text> = [
+  `"properties": {"a": ~}`,
+  `"properties": {"a": {"const": 0}, "b": ~}`,
+  `"items": ~`,
+  `"patternProperties": {"[ab]": ~}`,
+  `"additionalProperties": ~`,
+  `"propertyNames": ~`,
+  `"prefixItems": [~]`,
+  `"contains": ~`,
+  `"contains": ~, "minContains": 2`,
+  `"contains": ~, "minContains": 0, "maxContains": 1`,
+  `"unevaluatedItems": ~`,
+  `"unevaluatedProperties": ~`,
+  `"allOf": [_, _]`,
+  `"anyOf": [_, _]`,
+  `"oneOf": [_, _, _]`,
+  `"not": _`,
+  `"if": _`,
+  `"if": _, "then": _, "else": _`,
+  `"dependentSchemas": {"a": _}`,
+]
+
+const scalars: List<Text> = ["0", "1", "1.0", `"a"`, "[]", `{}`]
+const names: List<Text> = ["a", "b", "c"]
+
+fn pick(edit rng: Rng, choices: [Text]) -> Text { choices[rng.below(choices.size)] }
+
+fn random_schema(edit rng: Rng, depth: Int, is_inside: Bool = false) -> Text {
+  if is_inside and rng.below(3) == 0 { return pick(edit rng, ["true", "false", `{"$ref": "#"}`]) }
+
+  var keywords = Map<Text, Text>()
+  for _ in 0..=rng.below(depth + 2) {
+    is_plain = depth == 0 or rng.below(4) == 0
+    template = pick(edit rng, if is_plain { plain_keywords } else { nested_keywords })
+    var text = ""
+    for letter in template.chars {
+      text.add(
+        if letter is '_' | '~' {
+          random_schema(edit rng, depth - 1, letter == '~')
+        } else {
+          "{letter}"
+        }
+      )
+    }
+
+    keywords[template.cut(':').0] = text
+  }
+
+  "\{{keywords.values().join(", ")}}"
+}
+
+fn random_value(edit rng: Rng, depth: Int) -> Text {
+  if depth == 0 or rng.below(5) == 0 { return pick(edit rng, scalars) }
+
+  keys = names.filter(_ => rng.below(3) > 0)
+  if rng.below(2) == 0 {
+    return "[{keys.map(_ => random_value(edit rng, depth - 1)).join(",")}]"
+  }
+
+  "\{{keys.map(key => "\"{key}\":{random_value(edit rng, depth - 1)}").join(",")}}"
+}
+
+// Makes several changes at the end of the turn's path, and at every place inside it.
+fn check_changes(edit turn: Turn, schema: Str, value: Value?) {
+  goals = turn.rules.listed.filter(goal => goal != turn.rules.accepted)
+  var replacements = (scalars + ["[0]", `{"a": 0}`]).map(text => some(text))
+  if value is not none and turn.path.last()?.container.content is some(:object(_)) {
+    replacements.push(none)
+  }
+
+  for replacement in replacements {
+    (changed, judged) = turn.changed(replacement) else panic("it's small and shallow")
+    for goal in goals {
+      if turn.may_earn(goal, replacement) == judged.goals.has(goal) { continue }
+      change = "{turn.candidate.text} becoming {changed.text}"
+      panic("the screen is wrong about {turn.rules.goals[goal]}, for {change} against {schema}")
+    }
+  }
+
+  container = value else return
+  var steps = source.steps_from(container)
+  if container.content is :object(_) {
+    steps.extend(
+      names.map(name => Step.to_field(container, name)).filter(step => step.value is none)
+    )
+  }
+
+  for step in steps {
+    turn.path.push(step)
+    check_changes(edit turn, schema, step.value)
+    _ = turn.path.pop()
+  }
+}
+
+// One that's let through in vain costs a pass over the whole document, and would in every row.
+test "a change gets through the screen exactly when it earns its goal" (seed: u64) {
+  var rng = random.new(seed)
+  schema = random_schema(edit rng, 2 + rng.below(2))
+  files = Catalog.new([SchemaFile { name: "", source: schema.bytes }], "#")
+  rules = reader.read_schema(files, files.root("#"))
+  candidate = Candidate.unchanged("", random_value(edit rng, 2))
+  source = Source.parse(candidate.text)
+  screen = Screen.new(rules, source.document)
+  var turn = Turn { rules, aims: [], candidate, is_growing: false, source, screen }
+  check_changes(edit turn, schema, source.document.root)
+}
