@@ -7,71 +7,44 @@
 // would earn its goal, wherever in the document that would be.
 import ./chances { Chances, Target, certain, unsure }
 import ./evaluator { Probe }
-import ./outcome { Outcome }
 import ./replacements { Replacements }
 import ./schema {
   Alternatives, Branch, Conditional, Fields, GoalId, NodeId, Required, Rule, Schema,
 }
 import ./source { Step }
+import ./tally { Tally }
 import ./value { Document, Value }
 
-// What a subschema's own rules make of an object or an array before it's changed. A fault has the
-// key of the field or item that a change could cure it at. The loose goals are those of subschemas
-// that may or may not count, such as that of a `contains`.
-type Standing {
-  faults: List<(Text?, Set<GoalId>)> = [],
-  credit: Set<GoalId> = Set(),
-  loose: Set<GoalId> = Set(),
-  is_lost: Bool = false,  // No one change can cure the faults so far, so the rest aren't needed.
-}
-
-fn Standing.note(edit self, key: Str?, take judged: Outcome) {
-  if judged.is_accepted { return @credit.add_all(judged.goals) }
-
-  if judged.is_settled()
-      and @faults.any(((other, reasons)) => other != key and reasons.is_empty()) {
-    @is_lost = true
-  }
-
-  @faults.push((key, judged.goals))
-}
-
-fn Standing.chances(self, changed_key: Str, target: Target) -> Chances {
-  var total = certain(true, target.is_in(@credit))
-  for (key, reasons) in @faults {
-    if key != changed_key { total = total.joined(certain(false, target.is_in(reasons))) }
-    if total.is_hopeless() { break }
-  }
-
-  total
-}
+// What a subschema's own rules make of an object or an array before it's changed. The loose goals
+// are those of subschemas that may or may not count, such as that of a `contains`.
+type Standing { tally: Tally = Tally.new(), loose: Set<GoalId> = Set() }
 
 fn standing(edit probe: Probe, rules: [Rule], container: Value) -> Standing {
   var found = Standing {}
   for rule in rules {
     match (rule, container.content) {
       (:nothing(_) | :types(_), _) | (:size_limit(_, _), :array(_)) =>
-        found.note(none, probe.rule(rule, container))
+        found.tally.note(none, probe.rule(rule, container))
       (:required(required), _) if required.when_present is none =>
-        found.note(required.name, probe.rule(rule, container))
+        found.tally.note(required.name, probe.rule(rule, container))
       (:fields(fields), :object(members)) => {
         for member in members {
           for node in fields.subschemas_for(member.name) {
-            found.note(member.name, probe.node(node, member.value))
-            if found.is_lost { return found }
+            found.tally.note(member.name, probe.node(node, member.value))
+            if found.tally.is_lost() { return found }
           }
         }
 
         for name, _ in fields.named {
           goal = presence_goal(fields, name, container.get(name) is not none) else continue
-          found.credit.add(goal)
+          found.tally.note_credit(name, goal)
         }
       }
       (:items(expected), :array(items)) => {
         for at, item in items {
           node = expected.prefix.get(at) else expected.rest else break
-          found.note("{at}", probe.node(node, item))
-          if found.is_lost { return found }
+          found.tally.note("{at}", probe.node(node, item))
+          if found.tally.is_lost() { return found }
         }
       }
       (:field_names(_), _) => found.loose.add_all(probe.rule(rule, container).goals)
@@ -171,8 +144,8 @@ fn Screen.node(edit self, asked: Question, node: NodeId, depth: Size) -> Chances
 
   rules = all.nodes[node].rules
   var total = @levels[depth].standings
-    .get_or_insert_by(node, () => standing(edit @probe, rules, step.container))
-    .chances(step.key, asked.target)
+    .get_or_insert_by(node, () => standing(edit @probe, rules, step.container)).tally
+    .chances_without(step.key, asked.target)
   for rule in rules {
     if total.is_hopeless() { break }
     total = total.joined(@rule(asked, node, rule, depth))
