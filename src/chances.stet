@@ -1,4 +1,5 @@
 // An outcome that's only partly known, as far as it concerns a target.
+import ./outcome { Outcome }
 import ./schema { GoalId, NodeId }
 
 // What a change is meant to earn: one goal, or any of several. Or else it's whatever some value
@@ -39,6 +40,10 @@ pub fn certain(is_accepted: Bool, has_goal: Bool = false) -> Chances {
     may_fail: not is_accepted,
     may_blame: not is_accepted and has_goal,
   }
+}
+
+pub fn known(judged: Outcome, target: Target) -> Chances {
+  certain(judged.is_accepted, target.is_in(judged.goals))
 }
 
 pub fn unsure(may_earn: Bool) -> Chances {

@@ -55,6 +55,12 @@ pub fn Probe.rule(edit self, rule: Rule, value: Value) -> Outcome {
   @run.rule(rule, @values[value.id])
 }
 
+pub fn Probe.demand(self, holds: Bool, broken: GoalId) -> Outcome { @run.demand(holds, broken) }
+
+pub fn Probe.size_limit(self, limit: SizeLimit, size: Int) -> Outcome {
+  @run.size_limit(limit, size)
+}
+
 // Returns these subschemas, and those that they apply to the same value. That includes the
 // alternatives that it fails, but not a branch that it doesn't take.
 pub fn Probe.applied_to(edit self, nodes: [NodeId], value: Value) -> List<NodeId> {

@@ -1,5 +1,5 @@
 // Values that may be put in at one place, for the screen to consider all at once.
-import ./chances { Chances, Target, certain }
+import ./chances { Chances, Target, certain, known }
 import ./evaluator { judge_against }
 import ./schema { GoalId, NodeId, Schema }
 import ./value { Document }
@@ -48,8 +48,7 @@ pub fn Replacements.chances(
     }
   } else {
     for document in @documents {
-      judged = judge_against(rules, node, document, deleted)
-      total = total.either(certain(judged.is_accepted, target.is_in(judged.goals)))
+      total = total.either(known(judge_against(rules, node, document, deleted), target))
     }
   }
 

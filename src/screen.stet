@@ -5,19 +5,24 @@
 // It follows the evaluator's rules down the path to the change, and remembers what lies beside that
 // path. Where that's not enough to tell, it lets the change through. It must never stop one that
 // would earn its goal, wherever in the document that would be.
-import ./chances { Chances, Target, certain, unsure }
+import ./chances { Chances, Target, certain, known, unsure }
 import ./evaluator { Probe }
 import ./replacements { Replacements }
 import ./schema {
-  Alternatives, Branch, Conditional, Fields, GoalId, NodeId, Required, Rule, Schema,
+  Alternatives, Branch, Conditional, Contains, Fields, GoalId, NodeId, Required, Rule, Schema,
 }
 import ./source { Step }
 import ./tally { Tally }
 import ./value { Document, Value }
 
 // What a subschema's own rules make of an object or an array before it's changed. The loose goals
-// are those of subschemas that may or may not count, such as that of a `contains`.
-type Standing { tally: Tally = Tally.new(), loose: Set<GoalId> = Set() }
+// are those of subschemas that may or may not count, such as that for the leftovers.
+type Standing {
+  tally: Tally = Tally.new(),
+  matched: Set<Text> = Set(),  // The items that match its `contains`.
+  in_matches: Tally = Tally.new(),
+  loose: Set<GoalId> = Set(),
+}
 
 fn standing(edit probe: Probe, rules: [Rule], container: Value) -> Standing {
   var found = Standing {}
@@ -48,9 +53,17 @@ fn standing(edit probe: Probe, rules: [Rule], container: Value) -> Standing {
         }
       }
       (:field_names(_), _) => found.loose.add_all(probe.rule(rule, container).goals)
-      (:contains(_) | :leftovers(_), _) => {
+      (:contains(contains), :array(items)) => {
+        for at, item in items {
+          tried = probe.node(contains.node, item)
+          if not tried.is_accepted { continue }
+          found.matched.add("{at}")
+          found.in_matches.note("{at}", tried)
+        }
+      }
+      (:leftovers(leftovers), _) => {
         for inner in container.contents() {
-          found.loose.add_all(probe.node(rule.links()[0].node, inner).goals)
+          found.loose.add_all(probe.node(leftovers.node, inner).goals)
         }
       }
       else => {}
@@ -184,10 +197,7 @@ fn Screen.rule(edit self, asked: Question, owner: NodeId, rule: Rule, depth: Siz
       index = step.key.to_int() else panic("an item's key is its index")
       @node(asked, items.prefix.get(index) else items.rest else return certain(true), depth + 1)
     }
-    (:contains(contains), :array(_)) => {
-      inner = @node(asked, contains.node, depth + 1)
-      unsure(inner.may_earn() or @is_own(target, owner) or @is_loose(target, owner, depth))
-    }
+    (:contains(contains), :array(_)) => @contains(asked, owner, contains, depth)
     (:leftovers(leftovers), _) => {
       inner = @node(asked, leftovers.node, depth + 1)
       unsure(inner.may_earn() or @is_loose(target, owner, depth))
@@ -269,6 +279,42 @@ fn Screen.conditional(
 fn Screen.branch(edit self, asked: Question, branch: Branch, depth: Size) -> Chances {
   taken = certain(true, asked.target.has(branch.taken))
   taken.joined(@node(asked, branch.node else return taken, depth))
+}
+
+fn Screen.contains(
+  edit self,
+  asked: Question,
+  owner: NodeId,
+  contains: Contains,
+  depth: Size,
+) -> Chances {
+  (target, key) = (asked.target, asked.path[depth].key[..])
+  changed = @node(asked, contains.node, depth + 1)
+  before = @levels[depth].standings[owner]
+  others = before.matched.size - if before.matched.has(key) { 1 } else { 0 }
+  in_others = before.in_matches.chances_without(key, target).may_credit
+  unmatched = @counted(contains, others, in_others, target)
+  if not changed.may_pass { return unmatched }
+
+  matched = @counted(contains, others + 1, in_others or changed.may_credit, target)
+  if changed.may_fail { matched.either(unmatched) } else { matched }
+}
+
+// Returns what a `contains` makes of this many matches, given whether they may earn the target.
+fn Screen.counted(
+  self,
+  contains: Contains,
+  count: Int,
+  in_matches: Bool,
+  target: Target,
+) -> Chances {
+  var (judged, needed) = match contains.fewest {
+    :one(broken) => (@probe.demand(count > 0, broken), 1)
+    :stated(limit) => (@probe.size_limit(limit, count), limit.bound)
+  }
+
+  if contains.most is some(limit) { judged.join(@probe.size_limit(limit, count)) }
+  known(judged, target).joined(certain(true, count == needed and in_matches))
 }
 
 fn Question.required(self, required: Required, depth: Size) -> Chances {

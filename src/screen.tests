@@ -66,3 +66,16 @@ test "a change to a field's value earns nothing from the rules on names, or on t
     `
   expect allowed(schema, `{"a": []}`, "a", "[0]") == ["#/minProperties reached"]
 }
+
+test "a contains is only broken by changing its last match" {
+  schema = `{"properties": {"a": {"contains": {"const": 1}}}}`
+  (document, may_earn) =
+    each((`{"a": [1, 2]}`, true), (`{"a": [1, 1]}`, false), (`{"a": [2, 1]}`, false))
+  rules = rules_of(schema)
+  parsed = Document.parse(document)
+  field = Step.to_field(parsed.root, "a")
+  path = [field, source.steps_from(try field.value)[0]]
+  goal = try rules.listed.first_where(id => rules.goals[id].path.ends_with("/contains"))
+  var screen = Screen.new(rules, parsed)
+  expect screen.may_earn(goal, path, "0") == may_earn
+}
