@@ -55,6 +55,13 @@ pub fn Probe.rule(edit self, rule: Rule, value: Value) -> Outcome {
   @run.rule(rule, @values[value.id])
 }
 
+// Judges a field's name, which needn't be in the document.
+pub fn Probe.name(self, node: NodeId, name: Str) -> Outcome {
+  document = Document.of_string(name)
+  var run = new_run(@run.schema, @run.purpose, document.parts)
+  run.node(node, document.root)
+}
+
 pub fn Probe.demand(self, holds: Bool, broken: GoalId) -> Outcome { @run.demand(holds, broken) }
 
 pub fn Probe.size_limit(self, limit: SizeLimit, size: Int) -> Outcome {

@@ -52,7 +52,9 @@ fn standing(edit probe: Probe, rules: [Rule], container: Value) -> Standing {
           if found.tally.is_lost() { return found }
         }
       }
-      (:field_names(_), _) => found.loose.add_all(probe.rule(rule, container).goals)
+      (:field_names(node), :object(members)) => {
+        for member in members { found.tally.note(member.name, probe.name(node, member.name)) }
+      }
       (:contains(contains), :array(items)) => {
         for at, item in items {
           tried = probe.node(contains.node, item)
@@ -202,14 +204,15 @@ fn Screen.rule(edit self, asked: Question, owner: NodeId, rule: Rule, depth: Siz
       inner = @node(asked, leftovers.node, depth + 1)
       unsure(inner.may_earn() or @is_loose(target, owner, depth))
     }
-    (:field_names(_), :object(_)) => unsure(step.value is none or @is_loose(target, owner, depth))
-    (:size_limit(_, _), :object(_))
-        if step.value is not none and asked.has_field(step.key, depth) => {
-      unchanged = @probe.rule(rule, step.container)
-      certain(unchanged.is_accepted, target.is_in(unchanged.goals))
+    (:field_names(node), :object(_)) if asked.has_field(step.key, depth) =>
+      known(@probe.name(node, step.key), target)
+    (:size_limit(:members, limit), :object(members)) => {
+      others = members.size - if step.value is none { 0 } else { 1 }
+      size = others + if asked.has_field(step.key, depth) { 1 } else { 0 }
+      known(@probe.size_limit(limit, size), target)
     }
     (:unique_items(broken), :array(_)) => unsure(target.has(broken))
-    (:values(_), _) | (:size_limit(_, _), :object(_)) => unsure(@is_own(target, owner))
+    (:values(_), _) => unsure(@is_own(target, owner))
     else => certain(true)
   }
 }

@@ -79,3 +79,11 @@ test "a contains is only broken by changing its last match" {
   var screen = Screen.new(rules, parsed)
   expect screen.may_earn(goal, path, "0") == may_earn
 }
+
+test "a new field is counted, and its name is judged" {
+  schema = `{"maxProperties": 1, "propertyNames": {"maxLength": 1}}`
+  expect allowed(schema, `{"a": 1}`, "b", "1") == ["#/maxProperties broken"]
+  expect allowed(schema, `{}`, "bb", "1") == ["#/propertyNames/maxLength broken"]
+  expect allowed(schema, `{"a": 1}`, "bb", "1").is_empty()
+  expect allowed(schema, `{"a": 1}`, "a", none).is_empty()
+}

@@ -65,6 +65,11 @@ pub fn Document.parse(source: [u8]) -> Document {
   Document { root, parts: converter.parts }
 }
 
+pub fn Document.of_string(text: Str) -> Document {
+  root = Value { id: 0, content: :string(text) }
+  Document { root, parts: proof_only(Parts { by_id: SpecMap<Int, Value>() }.including(root)) }
+}
+
 pub fn Value.parse(source: [u8]) -> Value { Document.parse(source).root }
 
 type Converter { next_id: Int, parts: ProofOnly<Parts> }
