@@ -76,6 +76,20 @@ test "a document that fails an alternative doesn't use up the turn of that alter
     .is_empty()
 }
 
+test "nor does one that fails it by a field that's left over" {
+  schema = `
+    {"oneOf": [
+      {"required": ["id"], "properties": {"id": {}, "tags": {}}, "unevaluatedProperties": false},
+      {"properties": {"tags": {"items": {"maxLength": 2}}}, "unevaluatedProperties": false}]}
+    `
+  documents =
+    each([`{"id": 1, "tags": []}`, `{"tags": []}`], [`{"tags": []}`, `{"id": 1, "tags": []}`])
+  advice = advice_on(schema, documents, documents)
+  texts = advice.suggestions.map(made => made.text)
+  expect texts.has(`{"tags": ["aa"]}`) and texts.has(`{"tags": ["aaa"]}`)
+  expect brief(advice.unfilled) == ["#/oneOf overlap"]
+}
+
 test "an empty array only grows for the goals that the other changes leave" {
   schema = `
     {"items": {"enum": [1, 2]},
