@@ -39,6 +39,23 @@ def empty_array_case():
     return files, [], *rng.sample(starters, len(starters))
 
 
+def second_turn_case():
+    """With an item in b, the first starter fails the alternative that has a subschema for it, in a random
+    way. The second starter matches that alternative alone."""
+    def starter(*names):
+        return {**{name: rng.choice(cases.SCALARS) for name in names if name == "a" or rng.random() < 0.5}, "b": []}
+
+    while True:
+        obstacle = cases.random_schema(2, [], cases.Style(2020, [], has_leftovers=True))
+        items = {"properties": {"b": {"items": {"default": "", "maxLength": 2}}}}
+        with_a = {"required": ["a"], "properties": {"b": {"type": "array"}}}
+        files = {"main": {"anyOf": [with_a, {"allOf": [items, obstacle]}]}}
+        root, starters = model.read(files, "main"), [starter("a", "c"), starter("c")]
+        matches = [model.accepts(root, f"{ROOT}/anyOf/1", {**value, "b": [""]}) for value in starters]
+        if matches == [False, True] and model.accepts(root, ROOT, starters[1]):
+            return files, [], *starters
+
+
 def outside(value, pointers, here=""):
     """Returns a value's parts, in order, apart from those at these places."""
     if here in pointers:
@@ -102,13 +119,18 @@ def check_first_grown(root, starters, answer):
 
 asked = [random_case() for _ in range(cases.case_count)]
 asked += [empty_array_case() for _ in range(cases.case_count // 3)]
+second_turns = [second_turn_case() for _ in range(cases.case_count // 6)]
+asked += second_turns
 kinds = set()
-for (files, values, *starters), answer in zip(asked, cases.run_package(asked), strict=True):
+for case, answer in zip(asked, cases.run_package(asked), strict=True):
+    files, values, *starters = case
     root = model.read(files, "main")
     try:
         check_suggestions(root, starters, answer)
         check_unfilled(root, starters, answer)
         check_first_grown(root, starters, answer)
+        if any(case is other for other in second_turns):
+            check_changes(root, {**starters[1], "b": [""]}, set(answer["unfilled"]))
     except AssertionError:
         print(f"schema: {json.dumps(files)}\nsurvey: {json.dumps(values)}\nstarters: {json.dumps(starters)}")
         raise

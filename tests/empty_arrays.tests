@@ -90,6 +90,26 @@ test "nor does one that fails it by a field that's left over" {
   expect brief(advice.unfilled) == ["#/oneOf overlap"]
 }
 
+test "nor one that fails it in any other way" {
+  obstacle = each(
+    `"additionalProperties": false`,
+    `"maxProperties": 1`,
+    `"propertyNames": {"const": "tags"}`,
+    `"not": {"required": ["id"]}`,
+    `"enum": [{"tags": [""]}, {"tags": ["aa"]}, {"tags": ["aaa"]}]`,
+    `"anyOf": [{"properties": {"id": {}, "tags": {"maxItems": 0}}}, {}], "unevaluatedProperties": false`,
+    `"dependentSchemas": {"id": {"properties": {"tags": {"maxItems": 0}}}}`,
+    `"if": {"required": ["id"]}, "then": {"properties": {"tags": {"items": {"type": "integer"}}}}`,
+  )
+
+  items = `"properties": {"tags": {"items": {"default": "", "maxLength": 2}}}`
+  with_id = `{"required": ["id"], "properties": {"tags": {"type": "array"}}}`
+  schema = "\{\"anyOf\": [{with_id}, \{{items}, {obstacle}}]}"
+  documents = [`{"id": 1, "tags": []}`, `{"tags": []}`]
+  advice = advice_on(schema, documents, documents)
+  expect not brief(advice.unfilled).any(goal => goal.contains("maxLength"))
+}
+
 test "an empty array only grows for the goals that the other changes leave" {
   schema = `
     {"items": {"enum": [1, 2]},
