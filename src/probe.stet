@@ -68,6 +68,17 @@ pub fn Probe.size_limit(self, limit: SizeLimit, size: Int) -> Outcome {
   @run.size_limit(limit, size)
 }
 
+// Returns whether one of these subschemas evaluates the item or member at this position.
+pub fn Probe.is_evaluated_by(
+  edit self,
+  nodes: [NodeId],
+  rule: Leftovers,
+  value: Value,
+  at: Size,
+) -> Bool {
+  @run.is_evaluated_by(nodes, rule, @values[value.id], at)
+}
+
 // Returns these subschemas, and those that they apply to the same value. That includes the
 // alternatives that it fails, but not a branch that it doesn't take.
 pub fn Probe.applied_to(edit self, nodes: [NodeId], value: Value) -> List<NodeId> {

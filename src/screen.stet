@@ -5,23 +5,25 @@
 // It follows the evaluator's rules down the path to the change, and remembers what lies beside that
 // path. Where that's not enough to tell, it lets the change through. It must never stop one that
 // would earn its goal, wherever in the document that would be.
+part unevaluated
+
 import ./chances { Chances, Target, certain, known, unsure }
 import ./evaluator { Probe }
 import ./replacements { Replacements }
 import ./schema {
-  Alternatives, Branch, Conditional, Contains, Fields, GoalId, NodeId, Required, Rule, Schema,
+  Alternatives, Branch, Conditional, Contains, Fields, GoalId, Leftovers, NodeId, Required, Rule,
+  Schema,
 }
 import ./source { Step }
 import ./tally { Tally }
 import ./value { Document, Value }
 
-// What a subschema's own rules make of an object or an array before it's changed. The loose goals
-// are those of subschemas that may or may not count, such as that for the leftovers.
+// What a subschema's own rules make of an object or an array before it's changed.
 type Standing {
   tally: Tally = Tally.new(),
   matched: Set<Text> = Set(),  // The items that match its `contains`.
   in_matches: Tally = Tally.new(),
-  loose: Set<GoalId> = Set(),
+  if_left_over: Set<GoalId> = Set(),  // All that its items or fields would earn as leftovers.
 }
 
 fn standing(edit probe: Probe, rules: [Rule], container: Value) -> Standing {
@@ -63,9 +65,9 @@ fn standing(edit probe: Probe, rules: [Rule], container: Value) -> Standing {
           found.in_matches.note("{at}", tried)
         }
       }
-      (:leftovers(leftovers), _) => {
+      (:leftovers(leftovers), content) if leftovers.container.includes(content) => {
         for inner in container.contents() {
-          found.loose.add_all(probe.node(leftovers.node, inner).goals)
+          found.if_left_over.add_all(probe.node(leftovers.node, inner).goals)
         }
       }
       else => {}
@@ -91,7 +93,12 @@ pub type Screen {
   recalled: Map<(NodeId, Int), Chances> = Map(),
 }
 
-type Level { container_id: Int, standings: Map<NodeId, Standing> = Map() }
+// `leftovers` has what's left over for each list of subschemas in force, whose first is the owner.
+type Level {
+  container_id: Int,
+  standings: Map<NodeId, Standing> = Map(),
+  leftovers: Map<List<NodeId>, Tally> = Map(),
+}
 
 // A value to put at the end of the path, or none to remove the field there.
 type Question { target: Target, path: [Step], replacement: read Replacements? }
@@ -196,14 +203,11 @@ fn Screen.rule(edit self, asked: Question, owner: NodeId, rule: Rule, depth: Siz
       total
     }
     (:items(items), :array(_)) => {
-      index = step.key.to_int() else panic("an item's key is its index")
-      @node(asked, items.prefix.get(index) else items.rest else return certain(true), depth + 1)
+      node = items.prefix.get(step.index()) else items.rest else return certain(true)
+      @node(asked, node, depth + 1)
     }
     (:contains(contains), :array(_)) => @contains(asked, owner, contains, depth)
-    (:leftovers(leftovers), _) => {
-      inner = @node(asked, leftovers.node, depth + 1)
-      unsure(inner.may_earn() or @is_loose(target, owner, depth))
-    }
+    (:leftovers(leftovers), _) => @leftovers(asked, leftovers, depth)
     (:field_names(node), :object(_)) if asked.has_field(step.key, depth) =>
       known(@probe.name(node, step.key), target)
     (:size_limit(:members, limit), :object(members)) => {
@@ -219,10 +223,6 @@ fn Screen.rule(edit self, asked: Question, owner: NodeId, rule: Rule, depth: Siz
 
 fn Screen.is_own(self, target: Target, node: NodeId) -> Bool {
   @rules.nodes[node].goals.any(goal => target.has(goal))
-}
-
-fn Screen.is_loose(self, target: Target, node: NodeId, depth: Size) -> Bool {
-  target.is_in(@levels[depth].standings[node].loose)
 }
 
 fn Screen.recalled_node(edit self, asked: Question, node: NodeId, depth: Size) -> Chances {

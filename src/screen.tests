@@ -87,3 +87,12 @@ test "a new field is counted, and its name is judged" {
   expect allowed(schema, `{"a": 1}`, "bb", "1").is_empty()
   expect allowed(schema, `{"a": 1}`, "a", none).is_empty()
 }
+
+test "a change of tag leaves the old alternative's fields over" {
+  schema = `
+    {"unevaluatedProperties": false, "oneOf": [
+      {"properties": {"kind": {"const": 1}, "number": {}}}, {"properties": {"kind": {"const": 2}}}]}
+    `
+  expect allowed(schema, `{"kind": 1, "number": 5}`, "kind", "2")
+    == ["#/unevaluatedProperties broken"]
+}

@@ -17,6 +17,8 @@ pub fn Step.to_field(object: Value, name: Str) -> Step {
   Step { container: object, key: name, value: object.get(name) }
 }
 
+pub fn Step.index(self) -> Int { @key.to_int() else panic("an item's key is its index") }
+
 // Returns a step to each of `value.contents()`.
 pub fn steps_from(value: Value) -> List<Step> {
   match value.content {
