@@ -55,12 +55,14 @@ pub fn Probe.rule(edit self, rule: Rule, value: Value) -> Outcome {
   @run.rule(rule, @values[value.id])
 }
 
-// Judges a field's name, which needn't be in the document.
+// This and the next three can judge what isn't in the document.
 pub fn Probe.name(self, node: NodeId, name: Str) -> Outcome {
   document = Document.of_string(name)
   var run = new_run(@run.schema, @run.purpose, document.parts)
   run.node(node, document.root)
 }
+
+pub fn Probe.values(self, values: Values, value: Value) -> Outcome { @run.values(values, value) }
 
 pub fn Probe.demand(self, holds: Bool, broken: GoalId) -> Outcome { @run.demand(holds, broken) }
 

@@ -1,6 +1,7 @@
 // Turns a JSON Schema into rules, and derives their goals.
 import graph { Graph }
 import ./catalog { Catalog }
+import ./fingerprints { fingerprint }
 import ./goal { Goal, Kind }
 import ./listing
 import ./patterns/syntax { Pattern }
@@ -201,7 +202,8 @@ fn Reader.values(edit self, values: [Place], broken: GoalId) -> Values {
   }
 
   types = Set.of(values.map(place => Type.of_content(place.value.content)))
-  Values { options, types, broken }
+  fingerprints = Set.of(values.map(place => fingerprint(place.value)))
+  Values { options, types, fingerprints, broken }
 }
 
 fn Reader.choice(edit self, option: Place, options: [Place]) -> GoalId? {

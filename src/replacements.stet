@@ -7,7 +7,7 @@ import ./value { Document }
 // For some subschemas, `earned` has all that the values earn against them, by verdict. That saves
 // judging each value again at every place.
 pub type Replacements {
-  documents: List<Document>,
+  pub readonly documents: List<Document>,
   earned: Map<NodeId, Map<Bool, Set<GoalId>>> = Map(),
 }
 

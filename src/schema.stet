@@ -84,7 +84,13 @@ pub fn Type.includes(self, content: Content) -> Bool {
 
 // Each type or value has a goal for choosing it, unless it's the only one. Values are kept as JSON.
 pub data Types { options: List<(Type, GoalId?)>, broken: GoalId }
-pub data Values { options: Map<Text, GoalId?>, types: Set<Type>, broken: GoalId }
+
+pub data Values {
+  options: Map<Text, GoalId?>,
+  types: Set<Type>,
+  fingerprints: Set<u64>,
+  broken: GoalId,
+}
 
 pub type Side = lower | upper
 

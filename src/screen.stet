@@ -5,14 +5,16 @@
 // It follows the evaluator's rules down the path to the change, and remembers what lies beside that
 // path. Where that's not enough to tell, it lets the change through. It must never stop one that
 // would earn its goal, wherever in the document that would be.
-part unevaluated
+part equality, unevaluated
 
 import ./chances { Chances, Target, certain, known, unsure }
 import ./evaluator { Probe }
+import ./fingerprints { Fingerprints }
+import ./outcome { Outcome }
 import ./replacements { Replacements }
 import ./schema {
   Alternatives, Branch, Conditional, Contains, Fields, GoalId, Leftovers, NodeId, Required, Rule,
-  Schema,
+  Schema, Type, Values,
 }
 import ./source { Step }
 import ./tally { Tally }
@@ -90,6 +92,7 @@ pub type Screen {
   pub probe: Probe,
   deleted: GoalId? = none,
   levels: List<Level> = [],
+  prints: Fingerprints = Fingerprints {},
   recalled: Map<(NodeId, Int), Chances> = Map(),
 }
 
@@ -98,6 +101,7 @@ type Level {
   container_id: Int,
   standings: Map<NodeId, Standing> = Map(),
   leftovers: Map<List<NodeId>, Tally> = Map(),
+  lookalikes: Lookalikes? = none,
 }
 
 // A value to put at the end of the path, or none to remove the field there.
@@ -215,14 +219,10 @@ fn Screen.rule(edit self, asked: Question, owner: NodeId, rule: Rule, depth: Siz
       size = others + if asked.has_field(step.key, depth) { 1 } else { 0 }
       known(@probe.size_limit(limit, size), target)
     }
-    (:unique_items(broken), :array(_)) => unsure(target.has(broken))
-    (:values(_), _) => unsure(@is_own(target, owner))
+    (:unique_items(broken), :array(items)) => @unique_items(asked, broken, items, depth)
+    (:values(values), _) => @values(asked, values, depth)
     else => certain(true)
   }
-}
-
-fn Screen.is_own(self, target: Target, node: NodeId) -> Bool {
-  @rules.nodes[node].goals.any(goal => target.has(goal))
 }
 
 fn Screen.recalled_node(edit self, asked: Question, node: NodeId, depth: Size) -> Chances {

@@ -96,3 +96,10 @@ test "a change of tag leaves the old alternative's fields over" {
   expect allowed(schema, `{"kind": 1, "number": 5}`, "kind", "2")
     == ["#/unevaluatedProperties broken"]
 }
+
+test "a changed object is compared whole, whatever its order and spelling" {
+  schema = `{"enum": [{"a": 1}, {"a": 1, "b": [2]}]}`
+  expect allowed(schema, `{"b": [2]}`, "a", "1.0") == ["#/enum/1 chosen"]
+  expect allowed(schema, `{"b": [2], "a": 1}`, "b", none) == ["#/enum/0 chosen"]
+  expect allowed(schema, `{"a": 1}`, "b", "[3]") == ["#/enum broken"]
+}

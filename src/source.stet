@@ -1,7 +1,7 @@
 // A document together with its text. A change is spliced into the text, so that everything else
 // keeps its order and its spelling.
 import json
-import ./value { Document, Value }
+import ./value { Document, Member, Value }
 
 // The spans are indexed by the values' ids.
 pub type Source { text: Str, pub readonly document: Document, spans: List<Span> }
@@ -28,6 +28,27 @@ pub fn steps_from(value: Value) -> List<Step> {
       members.map(member => Step { container: value, key: member.name, value: member.value })
     :null | :boolean(_) | :number(_) | :string(_) => []
   }
+}
+
+// Returns the path's first container, with this value at the path's end. Given none, it removes the
+// field there. The result is only good for comparing, since its ids are from two documents.
+pub fn rebuilt(path: [Step], replacement: Value?) -> Value? {
+  var changed = replacement
+  for step in reverse path { changed = step.container_with(changed) }
+  changed
+}
+
+fn Step.container_with(self, inner: Value?) -> Value {
+  if @container.content is :object(members) {
+    var changed = members.filter(member => member.name != @key)
+    if inner is some(value) { changed.push(Member { name: @key, value }) }
+    changed.sort_with((a, b) => a.name < b.name)
+    return Value { ..@container, content: :object(Frozen.of(changed)) }
+  }
+
+  var items = @container.contents()
+  items[@index()] = inner else panic("only a field can be removed")
+  Value { ..@container, content: :array(Frozen.of(items)) }
 }
 
 pub fn pointer(path: [Step]) -> Text {

@@ -1,0 +1,73 @@
+// Screens a change inside a value that's compared with others, by a const, an enum or a
+// uniqueItems. The changed value is only built if its fingerprint matches one of theirs.
+part of screen
+
+// An array's positions by their items' fingerprints, and the groups of those whose items are equal.
+data Lookalikes { positions: Map<u64, List<Int>> = Map(), repeats: List<List<Int>> = [] }
+
+fn lookalikes(edit prints: Fingerprints, items: [Value]) -> Lookalikes {
+  var found = Lookalikes {}
+  for at, item in items { found.positions.get_or_insert(prints.of(item), []).push(at) }
+  for _, alike in found.positions {
+    if alike.size == 1 { continue }
+    found.repeats.extend(
+      alike.group_by(at => items[at].json()).values().filter(equal => equal.size > 1)
+    )
+  }
+
+  found
+}
+
+fn Screen.unique_items(
+  edit self,
+  asked: Question,
+  broken: GoalId,
+  items: [Value],
+  depth: Size,
+) -> Chances {
+  index = asked.path[depth].index()
+  inside = asked.path[depth + 1..]
+  edit level = @levels[depth]
+  if level.lookalikes is none { level.lookalikes = lookalikes(edit @prints, items) }
+  before = level.lookalikes else panic("they were just found")
+  if before.repeats.any(equal => equal.size > 2 or not equal.has(index)) {
+    return known(@probe.demand(false, broken), asked.target)
+  }
+
+  asked.for_each_value(replacement => {
+    print = @prints.of_rebuilt(inside, replacement) else panic("only a field can be removed")
+    is_repeat = before.positions.get(print) is some(alike)
+      and alike.any(
+        at => at != index and source.rebuilt(inside, replacement)?.json() == items[at].json()
+      )
+
+    @probe.demand(not is_repeat, broken)
+  })
+}
+
+fn Screen.values(edit self, asked: Question, values: Values, depth: Size) -> Chances {
+  inside = asked.path[depth..]
+  if not values.types.has(Type.of_content(inside[0].container.content)) {
+    return known(@probe.demand(false, values.broken), asked.target)
+  }
+
+  asked.for_each_value(replacement => {
+    if @prints.of_rebuilt(inside, replacement) is some(print)
+        and values.fingerprints.has(print)
+        and source.rebuilt(inside, replacement) is some(changed) {
+      @probe.values(values, changed)
+    } else {
+      @probe.demand(false, values.broken)
+    }
+  })
+}
+
+// Returns what may come of judging each of the values that may be put at the end of the path.
+fn Question.for_each_value(self, judge: fn(Value?) -> Outcome) -> Chances {
+  if @target is :under(_) { return unsure(false) }
+
+  values = @replacement else return known(judge(none), @target)
+  var total = chances.impossible
+  for document in values.documents { total = total.either(known(judge(document.root), @target)) }
+  total
+}
