@@ -99,6 +99,16 @@ fn Turn.may_earn(edit self, goal: GoalId, replacement: Str?) -> Bool {
     .may_earn(goal, @path, replacement)
 }
 
+// Two faults may each come down to a different one of the goals, so a rejection is traced to one.
+// allow(may-not-terminate): each call has half as many goals.
+fn Turn.may_earn_any(edit self, goals: Set<GoalId>, replacement: Str) -> Bool {
+  if goals.size <= 1 { return goals.any(goal => @may_earn(goal, replacement)) }
+
+  chances = @screen.chances(:any_of(goals), @path, replacement)
+  if not chances.may_blame { return chances.may_credit }
+  goals.keys().chunks(goals.size.ceil_div(2)).any(half => @may_earn_any(Set.of(half), replacement))
+}
+
 fn Search.keep(edit self, candidate: Candidate, earned: Set<GoalId>) {
   @unfilled.remove_all(earned)
   @found.push(candidate)
@@ -171,12 +181,13 @@ fn Search.grow(edit self, edit turn: Turn, subschemas: [NodeId]) {
   together = turn.screen.chances_of_any(:any_of(@unfilled), turn.path, growths.judged)
   for text in growths.for_goals {
     if not together.may_earn() { break }
-    if not turn.screen.chances(:any_of(@unfilled), turn.path, text).may_earn() { continue }
+    if not turn.may_earn_any(@unfilled, text) { continue }
 
     (candidate, judged) = turn.changed(text) else continue
     if not judged.goals.has_any(@unfilled) { continue }
 
     @keep(candidate, judged.goals)
+    turn.screens_without.retain((goal, _) => @unfilled.has(goal))
     if judged.is_accepted { valid[text] = candidate }
   }
 

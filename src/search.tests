@@ -93,10 +93,16 @@ fn check_changes(edit turn: Turn, schema: Str, value: Value?) {
 
   for replacement in replacements {
     (changed, judged) = turn.changed(replacement) else panic("it's small and shallow")
+    change = "{turn.candidate.text} becoming {changed.text}"
     for goal in goals {
       if turn.may_earn(goal, replacement) == judged.goals.has(goal) { continue }
-      change = "{turn.candidate.text} becoming {changed.text}"
       panic("the screen is wrong about {turn.rules.goals[goal]}, for {change} against {schema}")
+    }
+
+    text = replacement else continue
+    for wanted in [Set.of(goals), Set.of(goals).difference(judged.goals)] {
+      if turn.may_earn_any(wanted, text) == judged.goals.has_any(wanted) { continue }
+      panic("the screen is wrong about any of {wanted}, for {change} against {schema}")
     }
   }
 

@@ -53,6 +53,23 @@ def closed_payments():
     return schema, 4000 * [{"kind": "card", "number": "4242"}], 11, unfilled
 
 
+def unique_rows():
+    schema = {"items": {"properties": {"tags": {"items": {"type": "string"}}}}, "uniqueItems": True, "maxItems": 10_000}
+    rows = [{"id": i, "tags": []} for i in range(10_000)]
+    return schema, rows, 2, ["#/maxItems broken", "#/uniqueItems broken"]
+
+
+def contains_under_a_not():
+    schema = {"items": {"type": "object"}, "not": {"contains": {"required": ["banned"]}}}
+    return schema, [{"id": i} for i in range(10_000)], 0, ["#/items/type broken", "#/not broken"]
+
+
+def two_faults_in_each_grown_row():
+    empty = {"properties": {"tags": {"maxItems": 0}}}
+    unfilled = [f"#/items/allOf/{i}/properties/tags/maxItems broken" for i in (0, 1)]
+    return {"items": {"allOf": [empty, empty]}}, 10_000 * [{"tags": []}], 1, unfilled
+
+
 def drawn_case():
     """Returns a random schema for a list or a table, and a way to make a valid one of any length."""
     style = cases.Style(2020, [], has_leftovers=True)
@@ -83,7 +100,10 @@ def suggest(work, schema, document):
     return json.loads(run.stdout), resource.getrusage(resource.RUSAGE_CHILDREN).ru_utime - start
 
 
-CASES = [codes_in_a_contains, strings_in_a_contains, contains_in_each_row, max_properties_in_each_row, closed_payments]
+CASES = [
+    codes_in_a_contains, strings_in_a_contains, contains_in_each_row, max_properties_in_each_row, closed_payments,
+    unique_rows, contains_under_a_not, two_faults_in_each_grown_row,
+]
 
 with tempfile.TemporaryDirectory() as work:
     subprocess.run(["stet", "build", "tools/driver/main.stet", "-o", f"{work}/driver"], check=True)
