@@ -49,7 +49,7 @@ None.
 - The place of a field that's added or removed is the field's own, and that of items that are cut or repeated is their array's. A place that's changed twice is listed once.
 - A change that would make a document too long, or one that can't be judged, is passed over.
 - An empty array that a subschema is applied to is tried with one item, and is listed as the place changed. An item is made for each subschema that could be applied to it, in any alternative or branch, including `prefixItems/0`, `contains` and `unevaluatedItems`. Values that this subschema rejects are only tried if it accepts none. An array with no such subschema grows as if it had `"items": true`, so `null` is tried first. An array with items gains no new kind of item, so later `prefixItems` aren't reached this way.
-- If the first valid document with an item for a subschema fails an alternative around that subschema, as by having another one's tag, the first that needn't fail it is changed in its turn too.
+- If the first valid document with an item for a subschema fails an alternative around that subschema, as by having another one's tag, the first that needn't fail it is changed in its turn too. Where failing depends on what's in the array, a document is given the benefit of the doubt. So if neither of those earns anything at the array, the first that does is changed in its turn as well.
 - An empty string has no first character to replace, so it becomes `!`.
 - A closed object's new field is `"extra": null`. If that doesn't earn the goal, a few other names and values are tried, and then names that are made for a `propertyNames` beside it.
 - `minContains` and `maxContains` count as limits on items, so the array is cut or grown to their length. A limit on the number of fields has no change.

@@ -2,8 +2,8 @@
 import ./outcome { Outcome }
 import ./schema { GoalId, NodeId }
 
-// What a change is meant to earn: one goal, or any of several. Or else it's whatever some value
-// might earn at the changed place, under a subschema that's applied there.
+// What a change is meant to earn: one goal, or any of several. Or else it's any credit for the
+// changed value under a subschema that's applied to it.
 pub type Target = goal(GoalId) | any_of(read Set<GoalId>) | under(NodeId)
 
 pub fn Target.has(self, goal: GoalId?) -> Bool {
@@ -13,6 +13,8 @@ pub fn Target.has(self, goal: GoalId?) -> Bool {
     :under(_) => false
   }
 }
+
+pub fn Target.is_under(self, node: NodeId) -> Bool { self is :under(applied) and applied == node }
 
 pub fn Target.is_in(self, earned: Set<GoalId>) -> Bool {
   match self {

@@ -64,10 +64,16 @@ fn Screen.values(edit self, asked: Question, values: Values, depth: Size) -> Cha
 
 // Returns what may come of judging each of the values that may be put at the end of the path.
 fn Question.for_each_value(self, judge: fn(Value?) -> Outcome) -> Chances {
-  if @target is :under(_) { return unsure(false) }
+  match @put {
+    :nothing => known(judge(none), @target)
+    :one_of(values) => {
+      var total = chances.impossible
+      for document in values.documents {
+        total = total.either(known(judge(document.root), @target))
+      }
 
-  values = @replacement else return known(judge(none), @target)
-  var total = chances.impossible
-  for document in values.documents { total = total.either(known(judge(document.root), @target)) }
-  total
+      total
+    }
+    :anything => unsure(false)
+  }
 }

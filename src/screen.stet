@@ -104,8 +104,10 @@ type Level {
   lookalikes: Lookalikes? = none,
 }
 
-// A value to put at the end of the path, or none to remove the field there.
-type Question { target: Target, path: [Step], replacement: read Replacements? }
+type Question { target: Target, path: [Step], put: Put }
+
+// What goes at the end of the path. Putting nothing removes the field there.
+type Put = nothing | one_of(read Replacements) | anything
 
 pub fn Screen.new(rules: Schema, document: Document) -> Screen {
   Screen { rules, probe: Probe.new(rules, document) }
@@ -129,7 +131,7 @@ pub fn Screen.may_earn(edit self, goal: GoalId, path: [Step], replacement: Str?)
 
 // Returns what may come of judging the whole document, once it's been changed.
 pub fn Screen.chances(edit self, target: Target, path: [Step], replacement: Str?) -> Chances {
-  text = replacement else return @answer(Question { target, path, replacement: none })
+  text = replacement else return @answer(Question { target, path, put: :nothing })
   @chances_of_any(target, path, Replacements.one(text) catch _ { return unsure(true) })
 }
 
@@ -140,7 +142,12 @@ pub fn Screen.chances_of_any(
   path: [Step],
   values: Replacements,
 ) -> Chances {
-  @answer(Question { target, path, replacement: values })
+  @answer(Question { target, path, put: :one_of(values) })
+}
+
+// Returns false if no value at the end of the path could earn anything under this subschema.
+pub fn Screen.may_credit_under(edit self, applied: NodeId, path: [Step]) -> Bool {
+  @answer(Question { target: :under(applied), path, put: :anything }).may_credit
 }
 
 fn Screen.answer(edit self, asked: Question) -> Chances {
@@ -162,10 +169,13 @@ fn Screen.node(edit self, asked: Question, node: NodeId, depth: Size) -> Chances
 
   all = @rules
   step = asked.path.get(depth) else {
-    if asked.target is :under(applied) { return unsure(node == applied) }
-
-    replacement = asked.replacement else return certain(true)
-    return replacement.chances(all, node, asked.target, @deleted)
+    is_target = asked.target.is_under(node)
+    return match asked.put {
+      :nothing => certain(true)
+      :one_of(values) =>
+        values.chances(all, node, asked.target, @deleted).joined(certain(true, is_target))
+      :anything => unsure(is_target)
+    }
   }
 
   rules = all.nodes[node].rules
@@ -334,5 +344,5 @@ fn Question.required(self, required: Required, depth: Size) -> Chances {
 // Returns whether the object at this depth has the field, once it's been changed.
 fn Question.has_field(self, name: Str, depth: Size) -> Bool {
   if name != @path[depth].key { return @path[depth].container.get(name) is not none }
-  depth + 1 < @path.size or @replacement is not none
+  depth + 1 < @path.size or @put is not :nothing
 }

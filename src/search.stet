@@ -1,7 +1,7 @@
 // Looks for documents that earn the goals which a survey lacks, by changing valid ones.
 import ./changes { Aim, Change }
 import ./evaluator
-import ./growth { Growths, Origin }
+import ./growth { Growth, Growths, Origin }
 import ./outcome { Outcome }
 import ./schema { GoalId, NodeId, Schema }
 import ./screen { Screen }
@@ -53,16 +53,20 @@ pub fn fill(rules: Schema, starters: [Candidate], goals: [GoalId]) -> List<Candi
 
 // The waiting documents are valid, and haven't had their turn to be changed. One with an empty
 // array then waits in `to_grow` for a second turn. `grown` has each origin whose item has made a
-// valid document, and whether it could earn anything there.
+// valid document, and the best fit of those that did.
 type Search {
   unfilled: Set<GoalId>,
   waiting: Deque<Candidate>,
   to_grow: Deque<Candidate> = Deque(),
   max_size: Int,
   growths: Map<List<NodeId>, Frozen<Growths>> = Map(),
-  grown: Map<Origin, Bool> = Map(),
+  grown: Map<Origin, Fit> = Map(),
   found: List<Candidate> = [],
 }
+
+// Whether a document with a new item can earn anything under that item's array, from worst to best.
+// It's shut out if it fails an alternative around the array whatever is put there, as by its tag.
+type Fit = shut_out | possible | proven
 
 // Returns a document, and whether this is its turn to grow. That comes last, since a grown document
 // could otherwise take a goal from a fuller one, whose own turn would have reached further.
@@ -191,30 +195,40 @@ fn Search.grow(edit self, edit turn: Turn, subschemas: [NodeId]) {
     if judged.is_accepted { valid[text] = candidate }
   }
 
+  // A turn in an alternative that fails may fill nothing there, so a better fit gets another.
   for way in growths.by_origin {
-    if @grown.get(way.origin) == true { continue }
-
-    // A turn in an alternative that fails for another reason, such as its tag, fills nothing there.
-    // So the origin gets one more, in the first document where it could.
-    could_earn = turn.screen.chances(:under(way.applied), turn.path, "[]").may_credit
-    if @grown.has(way.origin) and not could_earn { continue }
-
-    (text, candidate, earned) = turn.first_valid(way.arrays) else continue
+    (text, candidate, earned, fit) = turn.first_valid(way, @grown.get(way.origin)) else continue
     if earned.has_any(@unfilled) { @keep(candidate, earned) }
-    @grown[way.origin] = could_earn
+    @grown[way.origin] = fit
     valid[text] = candidate
   }
 
   for _, candidate in valid { @waiting.push_back(candidate) }
 }
 
-// Returns the first of these replacements that gives a valid document, with that document and its
-// goals.
-fn Turn.first_valid(edit self, replacements: [Text]) -> (Text, Candidate, Set<GoalId>)? {
-  for text in replacements {
-    if not @screen.chances(:any_of(Set()), @path, text).may_pass { continue }
+// Returns the first of the arrays that gives a valid document, with that document, its goals and
+// its fit. Returns none if that fit is no better than the best so far.
+fn Turn.first_valid(edit self, way: Growth, best: Fit?) -> (Text, Candidate, Set<GoalId>, Fit)? {
+  if best == :proven { return none }
+
+  is_possible = @screen.may_credit_under(way.applied, @path)
+  if best is not none and not is_possible { return none }
+
+  for text in way.arrays {
+    chances = @screen.chances(:under(way.applied), @path, text)
+    if not chances.may_pass { continue }
+
+    fit: Fit = if chances.may_credit {
+      :proven
+    } else if is_possible {
+      :possible
+    } else {
+      :shut_out
+    }
+
+    if fit == best { return none }
     if @changed(text) is some((candidate, judged)) and judged.is_accepted {
-      return (text, candidate, judged.goals)
+      return (text, candidate, judged.goals, fit)
     }
   }
 
