@@ -183,6 +183,17 @@ test "a change is tried as deep as a document can be judged" {
   expect suggested(chain(5, inner), deepest).has(deepest.replace("1", "9"))
 }
 
+test "and through a long chain of conditions that decide what's left over" {
+  var links = ""
+  for at in 0..2_040 {
+    links.add("\"{at}\": \{\"if\": \{\"$ref\": \"#/$defs/{at + 1}\"}}, ")
+  }
+
+  definitions = "\{{links}\"2040\": \{\"properties\": \{\"a\": \{\"const\": \"x\"}}}}"
+  schema = "\{\"unevaluatedProperties\": false, \"$ref\": \"#/$defs/0\", \"$defs\": {definitions}}"
+  expect suggested(schema, `{"a": "x"}`) == [`{"a": "x", "extra": null}`]
+}
+
 test "a change that can't be judged is passed over" {
   schema = chain(4_090, `{"properties": {"a": {"$ref": "#"}}}`)
   expect unfilled(schema, `{}`) == ["#/$defs/4090/properties/a present"]

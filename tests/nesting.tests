@@ -1,5 +1,6 @@
 // A subschema that's judged twice at each level of a schema would take exponential time.
 import untested { Schema }
+import ./helpers { starters, survey_of }
 
 const levels = 60
 
@@ -38,4 +39,17 @@ test "no two keywords take exponential time when they're nested in turn" {
   }
 
   expect Schema.parse(schema).evaluate(document).is_valid
+}
+
+test "nor does screening a change under them, where each level has leftovers" {
+  wrapper = each(Wrapper.all)
+  var schema = `{"properties": {"b": {"maximum": 9}}}`, document = `{"b": 1}`
+  for _ in 0..levels / 2 {
+    document = wrapper.brackets.replace("_", document)
+    beside = `"unevaluatedItems": true, "unevaluatedProperties": true, `
+    schema = "\{{beside}{wrapper.before}{schema}{wrapper.after}}"
+  }
+
+  advice = survey_of(schema, [document]).suggest(starters([document]))
+  expect not advice.unfilled.any(goal => goal.path.ends_with("/maximum"))
 }
