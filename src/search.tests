@@ -1,6 +1,7 @@
 import random { Rng }
 import ./catalog { Catalog, SchemaFile }
 import ./reader
+import ./replacements { Replacements }
 
 // A _ stands for a subschema of the same value, and a ~ for one of a field, a name or an item.
 const plain_keywords: List<Text> = [
@@ -106,6 +107,7 @@ fn check_changes(edit turn: Turn, schema: Str, value: Value?) {
     }
   }
 
+  check_several_at_once(edit turn, schema, replacements.filter_map(text => text))
   container = value else return
   var steps = source.steps_from(container)
   if container.content is :object(_) {
@@ -118,6 +120,27 @@ fn check_changes(edit turn: Turn, schema: Str, value: Value?) {
     turn.path.push(step)
     check_changes(edit turn, schema, step.value)
     _ = turn.path.pop()
+  }
+}
+
+// A question about several values, or about any value, must allow whatever one of them does.
+fn check_several_at_once(edit turn: Turn, schema: Str, texts: [Text]) {
+  all = Replacements.judged(turn.rules, texts, [])
+  place = "{source.pointer(turn.path)} in {turn.candidate.text}"
+  for goal in turn.rules.listed {
+    together = turn.screen.chances_of_any(:goal(goal), turn.path, all)
+    for text in texts {
+      if together.either(turn.screen.chances(:goal(goal), turn.path, text)) == together { continue }
+      panic("{text} is overlooked for {turn.rules.goals[goal]}, at {place} against {schema}")
+    }
+  }
+
+  for node in 0..turn.rules.nodes.size {
+    if turn.screen.may_credit_under(node, turn.path) { continue }
+    text = texts.first_where(
+      tried => turn.screen.chances(:under(node), turn.path, tried).may_credit
+    ) else continue
+    panic("{text} is overlooked for subschema {node}, at {place} against {schema}")
   }
 }
 
