@@ -21,6 +21,7 @@ None.
 13. Asking for suggestions leaves the survey as it was, and the same request always gets the same answer.
 14. Marks change no verdict, count, covered or uncovered goal, or answer to a request for suggestions.
 15. A suggestion never renames a field.
+16. No goal is left unfilled to save time.
 
 ## Other rules
 - Schemas are JSON Schema, and documents are JSON.

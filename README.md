@@ -150,11 +150,9 @@ A survey of 20,000 documents (16 MB) against a schema with 6,000 goals takes abo
 - Reading a schema takes time that grows with the square of an `allOf`, a `oneOf` or a `required`, and is several seconds for 4,000 parts.
 - A pattern with one repeat inside another, such as `^(a|a.*z)*$`, can take seconds or longer on a text of tens of kilobytes.
 
-Suggestions for a thousand goals, from a hundred starters of a few kilobytes, usually take a second or two, and up to ten with large sets of alternatives. An unfilled goal is tried at every place in every document, so these can take a minute:
+Suggestions for a thousand goals, from a hundred starters of a few kilobytes, usually take a second or two, and up to ten with large sets of alternatives. An unfilled goal is tried at every place in every document, so twice the rows take about twice as long, and 10,000 take a second or so. These can take a minute:
 - A starter of 10 MB. Each suggestion is as long as its starter too, so small ones are best.
-- Limits in the tens of thousands that no change can reach, such as a `maxItems` beside `uniqueItems`.
-- Hundreds of goals inside a `contains` that always has a match to spare.
-- Tens of thousands of empty arrays under an `unevaluatedProperties` or `unevaluatedItems`, if no valid item can be made for them.
+- Limits in the tens of thousands that no change can reach, such as a `maxItems` beside `uniqueItems`, on thousands of values.
 
 ## What's proved
 The proofs start from a schema and a document that have been read. src/meaning.stet and src/credit.stet say plainly what a schema's rules mean, and the code that walks a document is proved to agree with them, for every kind of rule and at any depth.
@@ -188,6 +186,8 @@ Each schema that's read is checked for two goals with the same path and kind, an
 Besides the examples in tests/, three scripts try random schemas in every draft, in one file or several, and the first two try random patterns:
 - test/against_model.py compares every verdict and every goal earned with a plain model, and checks each report. It only needs Python.
 - test/reference.py compares verdicts with Python's jsonschema, and is skipped if that's missing. It leaves out the schemas that jsonschema can't judge: those whose root declares no draft, those with `unevaluatedItems` or `unevaluatedProperties` in 2019-09 or across drafts, and older ones that have both `additionalItems` and an `items` of `true` or `false`.
-- test/suggestions.py judges every suggestion with the model, and makes each change in the table at each place, to check that none earns an unfilled goal. Where the table leaves a choice of value for a required field or item, it makes none. It also grows each empty array, and changes the result in its turn where that's sure to be the first.
+- test/suggestions.py judges every suggestion with the model, and makes each change in the table at each place, to check that none earns an unfilled goal. Where the table leaves a choice of value for a required field or item, it makes none. It also grows each empty array, and changes the result in its turn where that's sure to be the first, or the first to match its alternative.
+
+src/search.tests checks on random schemas that the search's shortcut passes over a change exactly when it wouldn't earn its goal. test/scale_rows.py times suggestions on long lists, and checks on random ones that the time grows in step with the rows.
 
 tests/identifiers.tests tries the ways of naming a file or a subschema in combination, tests/shared_files.tests compares files that have no `$schema` with ones that have the root's, and test/largest.sh tries the limit of 1 GiB. Other refusals have only examples.

@@ -3,8 +3,9 @@
 // quick.
 //
 // It follows the evaluator's rules down the path to the change, and remembers what lies beside that
-// path. Where that's not enough to tell, it lets the change through. It must never stop one that
-// would earn its goal, wherever in the document that would be.
+// path. About one change it has to be exact: to stop one that would earn its goal leaves the goal
+// unfilled, and to let one through in vain costs a pass over the document for each of its rows.
+// About several at once, it allows whatever any of them might do.
 part equality, unevaluated
 
 import ./chances { Chances, Target, certain, known, unsure }
