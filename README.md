@@ -150,7 +150,7 @@ A survey of 20,000 documents (16 MB) against a schema with 6,000 goals takes abo
 - Reading a schema takes time that grows with the square of an `allOf`, a `oneOf` or a `required`, and is several seconds for 4,000 parts.
 - A pattern with one repeat inside another, such as `^(a|a.*z)*$`, can take seconds or longer on a text of tens of kilobytes.
 
-Suggestions for a thousand goals, from a hundred starters of a few kilobytes, usually take a second or two, and up to ten with large sets of alternatives. An unfilled goal is tried at every place in every document, so twice the rows take about twice as long, and 10,000 take a second or so. These can take a minute:
+Suggestions for a thousand goals, from a hundred starters of a few kilobytes, usually take a second or two, and up to ten with large sets of alternatives. An unfilled goal is tried at every place in every document, so twice the rows take about twice as long, and 10,000 usually take a second or so. These can take a minute:
 - A starter of 10 MB. Each suggestion is as long as its starter too, so small ones are best.
 - Limits in the tens of thousands that no change can reach, such as a `maxItems` beside `uniqueItems`, on thousands of values.
 
