@@ -203,3 +203,28 @@ test "a starter that can't be judged fails the request" {
   survey = survey_of(chain(3_000, `{"items": {"$ref": "#"}}`), [])
   expect survey.suggest(starters(["[1]"])) fails BadStarter { name: "[1]", .. }
 }
+
+test "no change is made for a limit on the fields' names, or on their number" {
+  schema = `{"propertyNames": {"maxLength": 3}, "maxProperties": 2}`
+  expect suggested(schema, `{"a": 1}`).is_empty()
+  expect unfilled(schema, `{"a": 1}`) == [
+    "#/maxProperties reached",
+    "#/maxProperties broken",
+    "#/propertyNames/maxLength reached",
+    "#/propertyNames/maxLength broken",
+  ]
+}
+
+test "a change that would repeat an item is made in a later starter instead" {
+  schema = `
+    {"uniqueItems": true, "prefixItems": [true],
+     "items": {"required": ["n"], "properties": {"n": {"minimum": 1}}}}
+    `
+  documents = [`[{"n": 1.0}, {"n": 5}]`, `[{"n": 2}, {"n": 5}]`]
+  advice = advice_on(schema, documents, documents)
+  reaching = try advice.suggestions.first_where(
+    made => brief(made.needed_for).has("#/items/properties/n/minimum reached")
+  )
+  expect reaching.text == `[{"n": 2}, {"n": 1}]` and reaching.starter == documents[1]
+  expect advice.suggestions.size == 4 and advice.unfilled.is_empty()
+}

@@ -137,3 +137,15 @@ test "an item that would make a document too long or too deep is passed over" {
   deepest = "[".repeat(500) + "]".repeat(500)
   expect unfilled(`{"items": {"$ref": "#"}, "maxItems": 1}`, deepest).is_empty()
 }
+
+test "an empty array grows into the first of its prefixItems, and only a starter reaches the rest" {
+  schema = `{"prefixItems": [{"type": "string"}, {"type": "integer"}]}`
+  grown = advice_on(schema, ["[]"], ["[]"])
+  expect grown.suggestions.map(made => made.text) == ["[null]"]
+  expect grown.suggestions[0].changed == ["", "/0"]
+  expect brief(grown.unfilled) == ["#/prefixItems/1/type broken"]
+
+  full = advice_on(schema, [`["a", 1]`], [`["a", 1]`])
+  expect full.suggestions.map(made => made.text) == ["[null, 1]", `["a", null]`]
+  expect full.unfilled.is_empty()
+}

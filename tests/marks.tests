@@ -94,3 +94,14 @@ test "marks change nothing but the keepers" (drawn: List<Pick>, marked: List<Pic
   expect Report { ..survey.report(), keep: [] } == Report { ..plain.report(), keep: [] }
   expect survey.suggest(starters(["7"])) == plain.suggest(starters(["7"]))
 }
+
+test "marked documents are compared in bytes, and a refused one takes no index" {
+  var survey = Survey.new(Schema.parse("true"))
+  survey.add("accented", `"éé"`, is_marked: true)
+  expect survey.add("cut short", `{`, is_marked: true) fails BadDocument { .. }
+  survey.add("plain", `"abc"`, is_marked: true)
+
+  report = survey.report()
+  expect report.keep.map(kept => (kept.name[..], kept.index)) == [("plain", 1)]
+  expect not "{report}".contains("Uncovered:")
+}

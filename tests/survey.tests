@@ -40,3 +40,13 @@ test "a document that can't be read isn't counted" {
   survey.add("0", "0")
   expect survey.report() == report_on(percent, ["0"])
 }
+
+test "a report prints its counts in words that fit, and no heading for keepers if there are none" {
+  quantity = `{"type": "integer", "minimum": 1, "maximum": 99}`
+  empty = "{report_on(quantity, [])}"
+  expect empty.starts_with("Covered 0 of 6 goals, with 0 documents (0 invalid).")
+  expect not empty.contains("Worth keeping:")
+  expect "{report_on(quantity, ["50"])}".starts_with(
+    "Covered 1 of 6 goals, with 1 document (0 invalid)."
+  )
+}
