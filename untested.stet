@@ -3,16 +3,16 @@
 
 pub module
 
-import ./src/catalog { Catalog }
-import ./src/cover
-import ./src/evaluator
-import ./src/goal
-import ./src/outcome { Outcome }
-import ./src/place
-import ./src/reader
-import ./src/schema as model
-import ./src/search { Candidate }
-import ./src/value { Document }
+import ./src/json/value { Document }
+import ./src/judging/evaluator
+import ./src/judging/outcome { Outcome }
+import ./src/reading/catalog { Catalog }
+import ./src/reading/place
+import ./src/reading/reader
+import ./src/rules/goal
+import ./src/rules/schema as model
+import ./src/suggesting/search { Candidate }
+import ./src/survey/cover
 
 pub type Goal = goal.Goal
 pub type Kind = goal.Kind

@@ -5,10 +5,12 @@
 // Those are only tested.
 part credit
 
+import ./json/value { Content, Member, Value, are_unique, find_member, name_of }
 import ./patterns/matching
-import ./schema { Alternatives, Branch, Condition, Conditional, Contains, Fields, GoalId, Items }
-import ./schema { Field, Leftovers, Limit, NodeId, Rule, Schema, SizeLimit, Types }
-import ./value { Content, Member, Value, are_unique, find_member, name_of }
+import ./rules/schema {
+  Alternatives, Branch, Condition, Conditional, Contains, Field, Fields, GoalId, Items, Leftovers,
+  Limit, NodeId, Rule, Schema, SizeLimit, Types,
+}
 
 pub spec fn is_valid(rules: Schema, document: Value) -> Bool { Terms { rules }.accepts(document) }
 

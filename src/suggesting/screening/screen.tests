@@ -1,5 +1,5 @@
-import ./catalog { Catalog, SchemaFile }
-import ./reader
+import /src/reading/catalog { Catalog, SchemaFile }
+import /src/reading/reader
 
 fn rules_of(schema: Str) -> Schema {
   files = Catalog.new([SchemaFile { name: "", source: schema.bytes }], "#")

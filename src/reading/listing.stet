@@ -1,8 +1,8 @@
 // Decides which goals to report, so that nobody is sent after one that no document could earn.
 import graph { Graph }
-import ./goal { Goal }
+import /src/rules/goal { Goal }
+import /src/rules/schema { GoalId, Node, Role }
 import ./impossible
-import ./schema { GoalId, Node, Role }
 
 // Leaves out the goals for a rejection inside a condition, all the goals inside a `not`, and those
 // that other rules plainly rule out.

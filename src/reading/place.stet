@@ -1,7 +1,7 @@
 // A value in a schema's text, together with its path. Each method that expects a certain form of
 // value refuses the schema if it finds another.
-import ./number { Number }
-import ./value { Value }
+import /src/json/number { Number }
+import /src/json/value { Value }
 
 pub data BadSchema { path: Text, reason: Text }
 

@@ -1,12 +1,12 @@
 // Looks for documents that earn the goals which a survey lacks, by changing valid ones.
+import /src/json/source { Source, Step }
+import /src/json/value { Document, Value }
+import /src/judging/evaluator
+import /src/judging/outcome { Outcome }
+import /src/rules/schema { GoalId, NodeId, Schema }
 import ./changes { Aim, Change }
-import ./evaluator
 import ./growth { Growth, Growths, Origin }
-import ./outcome { Outcome }
-import ./schema { GoalId, NodeId, Schema }
-import ./screen { Screen }
-import ./source { Source, Step }
-import ./value { Document, Value }
+import ./screening/screen { Screen }
 
 // How many bytes longer than its starter a suggestion may be.
 const max_growth = 1_000_000

@@ -2,12 +2,14 @@
 part agreement, leftovers, probe
 
 import graph
-import ./meaning { Depth, Reading, Terms }
+import /src/json/value { Document, Member, Parts, Value, are_unique, find_member, name_of }
+import /src/meaning { Depth, Reading, Terms }
+import /src/patterns/matching
+import /src/rules/schema {
+  Alternatives, Branch, Conditional, Contains, Fields, GoalId, Items, Leftovers, Limit, NodeId,
+  Required, Rule, Schema, SizeLimit, Types, Values,
+}
 import ./outcome { Outcome, accepted, rejected }
-import ./patterns/matching
-import ./schema { Alternatives, Branch, Conditional, Contains, Fields, GoalId, Items, Limit }
-import ./schema { Leftovers, NodeId, Required, Rule, Schema, SizeLimit, Types, Values }
-import ./value { Document, Member, Parts, Value, are_unique, find_member, name_of }
 
 pub fn evaluate(rules: Schema, document: Document) -> Outcome {
   claim if succeeds { result.is_accepted == meaning.is_valid(rules, document.root) }

@@ -6,20 +6,20 @@
 // path. About one change it has to be exact: to stop one that would earn its goal leaves the goal
 // unfilled, and to let one through in vain costs a pass over the document for each of its rows.
 // About several at once, it allows whatever any of them might do.
-part equality, unevaluated
+part comparisons, leftovers
 
-import ./chances { Chances, Target, certain, known, unsure }
-import ./evaluator { Probe }
-import ./fingerprints { Fingerprints }
-import ./outcome { Outcome }
-import ./replacements { Replacements }
-import ./schema {
+import /src/json/fingerprints { Fingerprints }
+import /src/json/source { Step }
+import /src/json/value { Document, Value }
+import /src/judging/evaluator { Probe }
+import /src/judging/outcome { Outcome }
+import /src/rules/schema {
   Alternatives, Branch, Conditional, Contains, Fields, GoalId, Leftovers, NodeId, Required, Rule,
   Schema, Type, Values,
 }
-import ./source { Step }
+import ./chances { Chances, Target, certain, known, unsure }
+import ./replacements { Replacements }
 import ./tally { Tally }
-import ./value { Document, Value }
 
 // What a subschema's own rules make of an object or an array before it's changed.
 type Standing {

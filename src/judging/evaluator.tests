@@ -1,5 +1,5 @@
-import ./catalog { Catalog, SchemaFile }
-import ./reader
+import /src/reading/catalog { Catalog, SchemaFile }
+import /src/reading/reader
 
 // Returns how many goals a pass is still holding when it has accepted the document.
 fn goals_held(source: Str, text: Str) -> Int {

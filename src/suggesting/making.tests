@@ -1,5 +1,5 @@
-import ./catalog { Catalog, SchemaFile }
-import ./reader
+import /src/reading/catalog { Catalog, SchemaFile }
+import /src/reading/reader
 
 fn made(source: Str) -> List<Text> {
   files = Catalog.new([SchemaFile { name: "", source: source.bytes }], "#")

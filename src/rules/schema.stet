@@ -1,10 +1,10 @@
 // A schema after it has been read: a graph of subschemas, whose rules name the goals that they
 // award.
+import /src/json/number { Number }
+import /src/json/value { Content, Value }
+import /src/patterns/matching
+import /src/patterns/syntax { Pattern }
 import ./goal { Goal }
-import ./number { Number }
-import ./patterns/matching
-import ./patterns/syntax { Pattern }
-import ./value { Content, Value }
 
 // A position in Schema.goals.
 pub type GoalId = Int

@@ -1,8 +1,8 @@
 // The ways to give an empty array one item.
 import graph
+import /src/rules/schema { NodeId, Rule, Schema }
 import ./making { Maker }
-import ./replacements { Replacements }
-import ./schema { NodeId, Rule, Schema }
+import ./screening/replacements { Replacements }
 
 // What an item is made for: a subschema of an array's items, or the lack of one in a subschema
 // that's applied to the array.

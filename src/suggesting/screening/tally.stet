@@ -1,8 +1,8 @@
 // Adds up the outcomes of an object's fields or an array's items, so that any one of them can be
 // left out again without going through the rest.
+import /src/judging/outcome { Outcome, accepted }
+import /src/rules/schema { GoalId }
 import ./chances { Chances, Target, certain }
-import ./outcome { Outcome, accepted }
-import ./schema { GoalId }
 
 // A key is a field's name or an item's index. `credit` has each goal's key, if only one earned it.
 // `faults` joins all the rejections, and `faults_without` has what they'd be without a key's own,

@@ -1,7 +1,7 @@
 import random { Rng }
-import ./catalog { Catalog, SchemaFile }
-import ./reader
-import ./replacements { Replacements }
+import /src/reading/catalog { Catalog, SchemaFile }
+import /src/reading/reader
+import ./screening/replacements { Replacements }
 
 // A _ stands for a subschema of the same value, and a ~ for one of a field, a name or an item.
 const plain_keywords: List<Text> = [

@@ -1,6 +1,6 @@
 // The versions of JSON Schema, and which keywords each one has.
+import /src/json/value { Content }
 import ./place { Place }
-import ./value { Content }
 
 // A schema whose draft is unstated is read as 2020-12, but may use the older drafts' spellings too.
 pub type Draft = draft4 | draft6 | draft7 | draft2019 | draft2020 | unstated

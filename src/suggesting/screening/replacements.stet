@@ -1,8 +1,8 @@
 // Values that may be put in at one place, for the screen to consider all at once.
+import /src/json/value { Document }
+import /src/judging/evaluator { judge_against }
+import /src/rules/schema { GoalId, NodeId, Schema }
 import ./chances { Chances, Target, certain, known }
-import ./evaluator { judge_against }
-import ./schema { GoalId, NodeId, Schema }
-import ./value { Document }
 
 // For some subschemas, `earned` has all that the values earn against them, by verdict. That saves
 // judging each value again at every place.

@@ -2,11 +2,11 @@
 // judged by all of them.
 import graph
 import json
-import ./evaluator
-import ./in_force { conjuncts }
+import /src/json/value { Document }
+import /src/judging/evaluator
+import /src/rules/in_force { conjuncts }
+import /src/rules/schema { Contains, Node, NodeId, Rule, Schema, Type }
 import ./scalars
-import ./schema { Contains, Node, NodeId, Rule, Schema, Type }
-import ./value { Document }
 
 // It gives up on a value that's longer than `max_size`.
 //

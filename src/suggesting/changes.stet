@@ -1,11 +1,13 @@
 // The change that each kind of goal calls for. README.md has the same table.
 import json
-import ./in_force
+import /src/json/number { Number }
+import /src/json/source { Source }
+import /src/json/value { Value }
+import /src/rules/in_force
+import /src/rules/schema {
+  Alternative, Fields, GoalId, Limit, Measure, NodeId, Rule, Schema, SizeLimit,
+}
 import ./making { Maker }
-import ./number { Number }
-import ./schema { Alternative, Fields, GoalId, Limit, Measure, NodeId, Rule, Schema, SizeLimit }
-import ./source { Source }
-import ./value { Value }
 
 // A goal, and how to change a value that its subschema is applied to.
 pub data Aim { goal: GoalId, recipe: Recipe }

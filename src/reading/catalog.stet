@@ -1,8 +1,8 @@
 // The files that a schema is made of, and the places in them that a reference can name.
 import url
+import /src/json/value { Value }
 import ./draft { Draft }
 import ./place { BadSchema, Place }
-import ./value { Value }
 
 // The name is how references spell the file, such as "common/address.json" or a full URL.
 pub data SchemaFile { name: Text, source: List<u8> }

@@ -1,15 +1,17 @@
 // Turns a JSON Schema into rules, and derives their goals.
 import graph { Graph }
+import /src/json/fingerprints { fingerprint }
+import /src/json/value { Value }
+import /src/patterns/syntax { Pattern }
+import /src/rules/goal { Goal, Kind }
+import /src/rules/schema {
+  Alternative, Alternatives, Branch, Conditional, Contains, Fewest, Field, Fields, GoalId, Items,
+  Leftovers, Limit, Measure, Node, NodeId, Presence, Required, Rule, Schema, Side, SizeLimit, Type,
+  Types, Values,
+}
 import ./catalog { Catalog }
-import ./fingerprints { fingerprint }
-import ./goal { Goal, Kind }
 import ./listing
-import ./patterns/syntax { Pattern }
 import ./place { BadSchema, Place }
-import ./schema { Alternative, Alternatives, Branch, Conditional, Contains, Fewest, Field, Fields }
-import ./schema { GoalId, Items, Limit, Measure, Node, NodeId, Presence, Required, Rule, Schema }
-import ./schema { Leftovers, Side, SizeLimit, Type, Types, Values }
-import ./value { Value }
 
 // Ignoring one of these would give wrong verdicts.
 const unsupported: List<Text> = ["$dynamicRef", "$recursiveRef"]
