@@ -1,6 +1,7 @@
 // A document together with its text. A change is spliced into the text, so that everything else
 // keeps its order and its spelling.
 import json
+import ./pointer { escaped }
 import ./value { Document, Member, Value }
 
 // The spans are indexed by the values' ids.
@@ -51,9 +52,7 @@ fn Step.container_with(self, inner: Value?) -> Value {
   Value { ..@container, content: :array(Frozen.of(items)) }
 }
 
-pub fn pointer(path: [Step]) -> Text {
-  path.map(step => "/{step.key.replace("~", "~0").replace("/", "~1")}").join("")
-}
+pub fn pointer_to(path: [Step]) -> Text { path.map(step => "/{escaped(step.key)}").join("") }
 
 pub fn Source.parse(text: Str) -> Source {
   document = Document.parse(text)

@@ -21,8 +21,8 @@ test "a byte order mark isn't a value" {
 
 test "a pointer escapes its names" {
   root = Value.parse(`[{"a/~b": 1}]`)
-  expect pointer([]) == ""
-  expect pointer(steps_from(root) + steps_from(root.contents()[0])) == "/0/a~1~0b"
+  expect pointer_to([]) == ""
+  expect pointer_to(steps_from(root) + steps_from(root.contents()[0])) == "/0/a~1~0b"
 }
 
 test "each value's span spells that value" (sample: json.Sample) {

@@ -68,13 +68,7 @@ fn judge(rules: Schema, document: Document, purpose: Purpose) -> Outcome {
     }
   }
 
-  var run = Run {
-    schema: rules,
-    purpose,
-    parts: document.parts,
-    depth: proof_only(Depth { levels: 0 }),
-  }
-
+  var run = Run.new(rules, purpose, document.parts)
   found = run.node(schema.root, document.root)
   proof verdict_is_final(terms, document.root, run.depth, found.is_accepted)
   proof if purpose == :verdict and found.is_accepted {
@@ -115,6 +109,12 @@ type Run {
       }
     }
   }
+
+fn Run.new(rules: Schema, purpose: Purpose, parts: ProofOnly<Parts>) -> Run {
+  proved require parts.is_closed()
+
+  Run { schema: rules, purpose, parts, depth: proof_only(Depth { levels: 0 }) }
+}
 
 // References can chain subschemas without end, so this keeps a run within the stack.
 pub const max_nested_subschemas = 4_096
@@ -384,7 +384,7 @@ fn Run.items(edit self, rule: Items, items: [Value]) -> Outcome {
         and reading.earns(applied, items[done], goal)
     })
 
-    node = rule.prefix.get(index) else rule.rest else break
+    node = rule.subschema_for(index) else break
     total.join(@node(node, item))
     if total.is_settled() { break }
   }

@@ -6,13 +6,7 @@ fn goals_held(source: Str, text: Str) -> Int {
   files = Catalog.new([SchemaFile { name: "", source: source.bytes }], "#")
   rules = reader.read_schema(files, files.root("#"))
   document = Document.parse(text)
-  var run = Run {
-    schema: rules,
-    purpose: :verdict,
-    parts: document.parts,
-    depth: proof_only(Depth { levels: 0 }),
-  }
-
+  var run = Run.new(rules, :verdict, document.parts)
   expect run.node(schema.root, document.root).is_accepted
   run.remembered.values().sum(outcome => outcome.goals.size)
 }

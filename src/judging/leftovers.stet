@@ -96,7 +96,7 @@ fn Run.evaluates(edit self, rule: Rule, value: Value, at: Int) -> Bool {
 
   match (rule, value.content) {
     (:fields(fields), :object(members)) => not fields.subschemas_for(members[at].name).is_empty()
-    (:items(items), :array(_)) => at < items.prefix.size or items.rest is not none
+    (:items(items), :array(_)) => items.subschema_for(at) is not none
     (:contains(contains), :array(items)) =>
       contains.evaluates_matches and @matches(contains.node, items[at])
     (:leftovers(inner), content) => inner.container.includes(content)

@@ -13,14 +13,14 @@ pub fn Probe.new(rules: Schema, document: Document) -> Probe {
     values[value.id] = value
   }
 
-  Probe { run: new_run(rules, :reasons, document.parts), values: Frozen.of(values) }
+  Probe { run: Run.new(rules, :reasons, document.parts), values: Frozen.of(values) }
 }
 
 // Returns a probe of the same document, which judges it as if this constraint were deleted.
 pub fn Probe.without(self, rules: Schema, constraint: GoalId) -> Probe {
   from rules
 
-  Probe { run: new_run(rules, :verdict_without(constraint), @run.parts), values: @values }
+  Probe { run: Run.new(rules, :verdict_without(constraint), @run.parts), values: @values }
 }
 
 // Judges a whole document against one subschema, perhaps with a constraint deleted. The reasons for
@@ -37,14 +37,8 @@ pub fn judge_against(
     :reasons
   }
 
-  var run = new_run(rules, purpose, document.parts)
+  var run = Run.new(rules, purpose, document.parts)
   run.node(node, document.root)
-}
-
-fn new_run(rules: Schema, purpose: Purpose, parts: ProofOnly<Parts>) -> Run {
-  proved require parts.is_closed()
-
-  Run { schema: rules, purpose, parts, depth: proof_only(Depth { levels: 0 }) }
 }
 
 pub fn Probe.node(edit self, node: NodeId, value: Value) -> Outcome {
@@ -58,7 +52,7 @@ pub fn Probe.rule(edit self, rule: Rule, value: Value) -> Outcome {
 // This and the next three can judge what isn't in the document.
 pub fn Probe.name(self, node: NodeId, name: Str) -> Outcome {
   document = Document.of_string(name)
-  var run = new_run(@run.schema, @run.purpose, document.parts)
+  var run = Run.new(@run.schema, @run.purpose, document.parts)
   run.node(node, document.root)
 }
 
@@ -109,9 +103,7 @@ pub fn Probe.applied_inside(edit self, nodes: [NodeId], value: Value) -> List<Li
           for at, member in members { inside[at].append(fields.subschemas_for(member.name)) }
         }
         (:items(items), :array(_)) => {
-          for at in 0..inside.size {
-            inside[at].push(items.prefix.get(at) else items.rest else break)
-          }
+          for at in 0..inside.size { inside[at].push(items.subschema_for(at) else break) }
         }
         (:contains(contains), :array(_)) => {
           for edit applied in inside { applied.push(contains.node) }

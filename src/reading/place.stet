@@ -1,6 +1,7 @@
 // A value in a schema's text, together with its path. Each method that expects a certain form of
 // value refuses the schema if it finds another.
 import /src/json/number { Number }
+import /src/json/pointer { escaped, unescaped }
 import /src/json/value { Value }
 
 pub data BadSchema { path: Text, reason: Text }
@@ -14,7 +15,7 @@ pub data Place { value: Value, path: Text }
 pub fn Place.refusal(self, reason: Str) -> BadSchema { BadSchema { path: @path, reason } }
 
 fn Place.child(self, step: Str, take value: Value) -> Place {
-  Place { value, path: "{@path}/{step.replace("~", "~0").replace("/", "~1")}" }
+  Place { value, path: "{@path}/{escaped(step)}" }
 }
 
 pub fn Place.get(self, name: Str) -> Place? { @child(name, try @value.get(name)) }
@@ -59,8 +60,8 @@ pub fn Place.follow(self, pointer: Str) -> Place? {
   if pointer.is_empty() { return self }
 
   var place = self
-  for escaped in (try pointer.strip_prefix("/")).split('/') {
-    step = escaped.replace("~1", "/").replace("~0", "~")
+  for spelling in (try pointer.strip_prefix("/")).split('/') {
+    step = unescaped(spelling)
     place = try (place.get(step) else place.item(step))
   }
 

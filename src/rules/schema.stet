@@ -172,6 +172,9 @@ pub data Presence { present: GoalId, absent: GoalId }
 
 pub data Items { prefix: List<NodeId>, rest: NodeId? }
 
+// Returns the subschema that the item at this position has to satisfy.
+pub fn Items.subschema_for(self, at: Int) -> NodeId? { @prefix.get(at) else @rest }
+
 // Only a oneOf has an overlap, which is the constraint that two alternatives mustn't both match.
 pub data Alternatives { options: List<Alternative>, overlap: GoalId? }
 pub data Alternative { node: NodeId, chosen: GoalId }

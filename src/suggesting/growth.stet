@@ -63,7 +63,7 @@ fn origins(schema: Schema, applied: NodeId) -> List<Origin> {
 
 fn first_item_subschema(rule: Rule) -> NodeId? {
   match rule {
-    :items(items) => items.prefix.get(0) else items.rest
+    :items(items) => items.subschema_for(0)
     :leftovers(leftovers) if leftovers.container == :array => leftovers.node
     else => none
   }

@@ -206,7 +206,7 @@ fn fewest(contains: Contains) -> Int {
 
 fn item_subschemas(rules: [Rule], at: Int) -> List<NodeId> {
   nodes = rules.filter_map(rule => match rule {
-    :items(items) => items.prefix.get(at) else items.rest
+    :items(items) => items.subschema_for(at)
     :contains(contains) if at < fewest(contains) => contains.node
     else => none
   })

@@ -243,6 +243,6 @@ fn Turn.changed(self, replacement: Str?) -> (Candidate, Outcome)? {
   // A change can take a document past what can be judged, as by nesting it too deep.
   judged = evaluator.evaluate(@rules, Document.parse(text)) catch _ { return none }
   var changed = @candidate.changed
-  changed.push_unique(source.pointer(@path))
+  changed.push_unique(source.pointer_to(@path))
   (Candidate { starter: @candidate.starter, text, changed, max_size: @candidate.max_size }, judged)
 }

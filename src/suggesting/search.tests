@@ -126,7 +126,7 @@ fn check_changes(edit turn: Turn, schema: Str, value: Value?) {
 // A question about several values, or about any value, must allow whatever one of them does.
 fn check_several_at_once(edit turn: Turn, schema: Str, texts: [Text]) {
   all = Replacements.judged(turn.rules, texts, [])
-  place = "{source.pointer(turn.path)} in {turn.candidate.text}"
+  place = "{source.pointer_to(turn.path)} in {turn.candidate.text}"
   for goal in turn.rules.listed {
     together = turn.screen.chances_of_any(:goal(goal), turn.path, all)
     for text in texts {

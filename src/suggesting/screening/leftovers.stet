@@ -81,7 +81,7 @@ fn Screen.evaluates_path(
   step = asked.path[depth]
   match (rule, step.container.content) {
     (:fields(fields), :object(_)) => not fields.subschemas_for(step.key).is_empty()
-    (:items(items), :array(_)) => step.index() < items.prefix.size or items.rest is not none
+    (:items(items), :array(_)) => items.subschema_for(step.index()) is not none
     (:contains(contains), :array(_)) =>
       contains.evaluates_matches and bound.passes(@recalled_node(asked, contains.node, depth + 1))
     (:leftovers(inner), content) => inner.container.includes(content)

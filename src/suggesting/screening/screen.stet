@@ -52,7 +52,7 @@ fn standing(edit probe: Probe, rules: [Rule], container: Value) -> Standing {
       }
       (:items(expected), :array(items)) => {
         for at, item in items {
-          node = expected.prefix.get(at) else expected.rest else break
+          node = expected.subschema_for(at) else break
           found.tally.note("{at}", probe.node(node, item))
           if found.tally.is_lost() { return found }
         }
@@ -218,7 +218,7 @@ fn Screen.rule(edit self, asked: Question, owner: NodeId, rule: Rule, depth: Siz
       total
     }
     (:items(items), :array(_)) => {
-      node = items.prefix.get(step.index()) else items.rest else return certain(true)
+      node = items.subschema_for(step.index()) else return certain(true)
       @node(asked, node, depth + 1)
     }
     (:contains(contains), :array(_)) => @contains(asked, owner, contains, depth)
