@@ -212,14 +212,14 @@ fn Reader.choice(edit self, option: Place, options: [Place]) -> GoalId? {
   if options.size > 1 { @quoted_goal(option, :chosen) } else { none }
 }
 
-table Range | inclusive: Str | exclusive: Str     | side: Side {
-  bottom    | "minimum"      | "exclusiveMinimum" | :lower
-  top       | "maximum"      | "exclusiveMaximum" | :upper
+table NumberKeyword | inclusive: Str | exclusive: Str     | side: Side {
+  bottom            | "minimum"      | "exclusiveMinimum" | :lower
+  top               | "maximum"      | "exclusiveMaximum" | :upper
 }
 
 fn Reader.number_rules(edit self, node: Place) -> List<Rule> {
   var rules = List<Rule>()
-  for end in Range.all {
+  for end in NumberKeyword.all {
     exclusive = node.get(end.exclusive)
     if node.get(end.inclusive) is some(place) {
       // In draft 4, the exclusive keyword is a flag on this one.

@@ -229,26 +229,26 @@ fn note_new_goals(edit first: Map<Int, Int>, goals: Set<Int>, turn: Int) {
 }
 
 // The gain is the most goals that the set could add, as far as is known.
-data Candidate { position: Int, gain: Int, cost: Int }
+data Contender { position: Int, gain: Int, cost: Int }
 
-fn is_better(a: Candidate, b: Candidate) -> Bool {
+fn is_better(a: Contender, b: Contender) -> Bool {
   (b.gain, a.cost, a.position) < (a.gain, b.cost, b.position)
 }
 
-// Repeatedly takes the set that adds the most. A gain can only fall, so only the best candidate's
+// Repeatedly takes the set that adds the most. A gain can only fall, so only the best contender's
 // has to be counted again.
 fn greedy_order(sets: [Set<Int>], costs: [Int], given: Set<Int>) -> List<Int> {
-  var candidates = Heap<Candidate>(), covered = goals_of(sets, given), order = List<Int>()
+  var contenders = Heap<Contender>(), covered = goals_of(sets, given), order = List<Int>()
   for position, goals in sets {
-    candidates.push(Candidate { position, gain: goals.size, cost: costs[position] }, is_better)
+    contenders.push(Contender { position, gain: goals.size, cost: costs[position] }, is_better)
   }
 
-  while candidates.pop(is_better) is some(best) {
+  while contenders.pop(is_better) is some(best) {
     gain = sets[best.position].count(goal => not covered.has(goal))
     if gain == 0 { continue }
 
     if gain < best.gain {
-      candidates.push(Candidate { ..best, gain }, is_better)
+      contenders.push(Contender { ..best, gain }, is_better)
     } else {
       order.push(best.position)
       covered.add_all(sets[best.position])
