@@ -1,13 +1,7 @@
 import untested { BadDocument, BadSchema }
-import ./helpers { goals, invalid, refused_at, valid }
-
-const draft4 = "http://json-schema.org/draft-04/schema#"
-const draft6 = "http://json-schema.org/draft-06/schema#"
-const draft7 = "http://json-schema.org/draft-07/schema#"
-const draft2019 = "https://json-schema.org/draft/2019-09/schema"
-const draft2020 = "https://json-schema.org/draft/2020-12/schema"
-
-fn under(draft: Str, members: Str) -> Text { "\{\"$schema\": \"{draft}\", {members}}" }
+import ./helpers {
+  draft4, draft6, draft7, draft2019, draft2020, under, goals, invalid, refused_at, valid,
+}
 
 test "up to draft 7, a reference hides what's beside it" {
   members = `"$ref": "#/definitions/any", "minimum": 1, "definitions": {"any": {}}`

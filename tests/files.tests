@@ -1,7 +1,5 @@
-import untested { BadSchema, Schema, SchemaFile }
-import ./helpers { brief, invalid, refused_at }
-
-fn file(name: Str, source: Str) -> SchemaFile { SchemaFile { name, source: source.bytes } }
+import untested { BadSchema, Schema }
+import ./helpers { brief, draft4, draft7, file, under, invalid, refused_at }
 
 test "a reference is relative to its file, whose name begins each path" {
   files = [
@@ -59,13 +57,10 @@ test "a name has to mean one thing" {
   expect Schema.from_files(twice[..1], "b.json") fails BadSchema { path: "b.json", .. }
 }
 
-const draft4 = `"$schema": "http://json-schema.org/draft-04/schema#"`
-const draft7 = `"$schema": "http://json-schema.org/draft-07/schema#"`
-
 test "each file is read in its own draft" {
   files = [
     file("new.json", `{"$ref": "old.json", "const": 2}`),
-    file("old.json", `{` + draft4 + `, "const": 1}`),
+    file("old.json", under(draft4, `"const": 1`)),
   ]
 
   schema = Schema.from_files(files, "new.json")
@@ -74,14 +69,14 @@ test "each file is read in its own draft" {
 
 test "a subschema is read in the draft that it declares, with an $id or without" {
   id = each("", `"id": "old.json", `)
-  old_part = `{` + id + draft4 + `, "items": {"const": 1}}`
-  schema = `{` + draft7 + `, "allOf": [` + old_part + `], "items": {"const": 2}}`
+  old_part = under(draft4, id + `"items": {"const": 1}`)
+  schema = under(draft7, `"allOf": [` + old_part + `], "items": {"const": 2}`)
   expect invalid(schema, "[1]") == ["#/items/const broken"]
   expect Schema.parse(schema).evaluate("[2]").is_valid
 }
 
 test "so is one in a part of a file that isn't a schema" {
-  pet = `{` + draft7 + `, "items": {"minimum": 1, "exclusiveMinimum": true}}`
+  pet = under(draft7, `"items": {"minimum": 1, "exclusiveMinimum": true}`)
   api = file("api.json", `{"components": {"Pet": ` + pet + `}}`)
   expect Schema.from_files(
     [api],
@@ -98,7 +93,7 @@ test "an $id may spell out the address that its anchor is in" {
   part = `{"$id": "https://example.com/a.json#low", "maximum": 1}`
   members =
     `"$id": "https://example.com/a.json", "not": {"$ref": "#low"}, "definitions": {"a": ` + part
-  expect invalid(`{` + draft7 + `, ` + members + `}}`, "1") == ["#/not broken"]
+  expect invalid(under(draft7, members + `}`), "1") == ["#/not broken"]
 }
 
 test "an anchor can be found by its file's name, even if the file has an $id" {
@@ -125,7 +120,7 @@ test "a reference isn't guessed at under an $id that only some validators would 
 test "an $id that only names an anchor doesn't get in the way of one inside it" {
   inner = `{"$id": "b.json", "items": {"$ref": "#"}, "maxItems": 1}`
   outer = `{"$id": "https://example.com/a.json#x", "items": ` + inner + `}`
-  schema = `{` + draft7 + `, "$id": "https://example.com/a.json", "allOf": [` + outer + `]}`
+  schema = under(draft7, `"$id": "https://example.com/a.json", "allOf": [` + outer + `]`)
   expect invalid(schema, "[[[1, 2]]]") == ["#/allOf/0/items/maxItems broken"]
 }
 

@@ -1,4 +1,17 @@
-import untested { Advice, Goal, Schema, Starter, Survey }
+import untested { Advice, Goal, Schema, SchemaFile, Starter, Survey }
+
+pub const draft4 = "http://json-schema.org/draft-04/schema#"
+pub const draft6 = "http://json-schema.org/draft-06/schema#"
+pub const draft7 = "http://json-schema.org/draft-07/schema#"
+pub const draft2019 = "https://json-schema.org/draft/2019-09/schema"
+pub const draft2020 = "https://json-schema.org/draft/2020-12/schema"
+
+pub fn file(name: Str, source: Str) -> SchemaFile { SchemaFile { name, source: source.bytes } }
+
+pub fn object(members: [Text]) -> Text { "\{{members.join(", ")}}" }
+
+// Returns a schema with these members, which declares this draft.
+pub fn under(draft: Str, members: Str) -> Text { object(["\"$schema\": \"{draft}\"", members]) }
 
 // Spells goals briefly, as in "#/minimum reached".
 pub fn brief(goals: [Goal]) -> List<Text> { goals.map(goal => "{goal.path} {goal.kind.name}") }
@@ -29,9 +42,13 @@ pub fn refused_at(schema: Str) -> Text? {
   none
 }
 
-pub fn survey_of(schema: Str, documents: [Str]) -> Survey {
+// Each document's name is its text.
+pub fn survey_of(schema: Str, documents: [Str], marked: [Str] = []) -> Survey {
   var survey = Survey.new(Schema.parse(schema))
-  for document in documents { survey.add(document, document) }
+  for document in documents {
+    survey.add(document, document, is_marked: marked.has(document))
+  }
+
   survey
 }
 

@@ -1,20 +1,16 @@
 // Tries the ways of naming a subschema and of referring to it, in every combination.
 import untested { BadSchema, Schema, SchemaFile }
-import ./helpers { brief }
+import ./helpers { brief, draft4, draft6, draft7, draft2019, draft2020, file, object }
 
-table Dialect | address: Str                                   | id: Str | has_anchor: Bool {
-  draft4      | "http://json-schema.org/draft-04/schema#"      | "id"    | false
-  draft6      | "http://json-schema.org/draft-06/schema#"      | "$id"   | false
-  draft7      | "http://json-schema.org/draft-07/schema#"      | "$id"   | false
-  draft2019   | "https://json-schema.org/draft/2019-09/schema" | "$id"   | true
-  draft2020   | "https://json-schema.org/draft/2020-12/schema" | "$id"   | true
+table Dialect | address: Str | id: Str | has_anchor: Bool {
+  draft4      | draft4       | "id"    | false
+  draft6      | draft6       | "$id"   | false
+  draft7      | draft7       | "$id"   | false
+  draft2019   | draft2019    | "$id"   | true
+  draft2020   | draft2020    | "$id"   | true
 }
 
 fn member(name: Str, text: Str) -> Text { "\"{name}\": \"{text}\"" }
-
-fn file(name: Str, members: [Text]) -> SchemaFile {
-  SchemaFile { name, source: "\{{members.join(", ")}}".bytes }
-}
 
 // Returns why -1 is rejected, which tells which minimum a reference led to.
 fn reasons(files: [SchemaFile], root: Str) -> List<Text> {
@@ -31,14 +27,14 @@ test "each address of a file leads to its subschema, by a pointer or by an ancho
     member(dialect.id, each("", if address == "v2/money" { "money" } else { address }) + "#price")
   }
 
-  money = file("money.json", [
+  money = file("money.json", object([
     member("$schema", dialect.address),
     member(dialect.id, address + each("", "#")),
     "\"definitions\": \{\"p\": \{{name}, \"minimum\": 0}}",
-  ])
+  ]))
 
   reference = each("money.json", address) + each("#price", "#/definitions/p")
-  order = file("order.json", [member("$ref", reference)])
+  order = file("order.json", object([member("$ref", reference)]))
   expect reasons([order, money], each("order.json", reference))
     == ["money.json#/definitions/p/minimum broken"]
 }
@@ -53,13 +49,13 @@ fn target(holder: Str, dialect: Dialect, id: Str, reference: Str, is_inside: Boo
     "\"items\": \{{refers}}",
   ]
 
-  api = file("api.json", [
+  api = file("api.json", object([
     member("$schema", dialect.address),
     `"maximum": 3, "definitions": {"both": {"maximum": 4}, "outer": {"maximum": 5}}`,
     "\"{holder}\": \{\"Pet\": \{{pet.join(", ")}}}",
-  ])
+  ]))
 
-  files = [api, file("name.json", [`"maximum": 6`]), file("v2/name.json", [`"maximum": 7`])]
+  files = [api, file("name.json", `{"maximum": 6}`), file("v2/name.json", `{"maximum": 7}`)]
   root = "api.json#/{holder}/Pet{if is_inside { "/items" } else { "" }}"
   schema = Schema.from_files(files, root) catch _ { return none }
   schema.goals().filter(goal => goal.kind == :reached).map(goal => goal.detail).sorted().join(" ")
@@ -98,8 +94,8 @@ test "a reference leads to the file that it would on a disk, or is refused" {
   folder = each(".", "a", "a/b", "..", "../a")
   reference = each("", "./", "../", "../../", "../../../") + each("m", "a/m", "b/m")
   root = "{folder}/order"
-  files =
-    passed.map(name => file(name, [`"minimum": 0`])) + [file(root, [member("$ref", reference)])]
+  files = passed.map(name => file(name, `{"minimum": 0}`))
+    + [file(root, object([member("$ref", reference)]))]
 
   here = "deep/in/some/other/tree"
   meant = passed.first_where(name => walked(here, name) == walked(here, "{folder}/{reference}"))
@@ -111,9 +107,9 @@ test "a reference leads to the file that it would on a disk, or is refused" {
 }
 
 test "a reference may also begin with a slash, for the folder that the names are relative to" {
-  order = file("shop/order.json", [member("$ref", "/common/money.json")])
+  order = file("shop/order.json", object([member("$ref", "/common/money.json")]))
   name = each("", "/") + "common/money.json"
-  expect reasons([order, file(name, [`"minimum": 0`])], "shop/order.json")
+  expect reasons([order, file(name, `{"minimum": 0}`)], "shop/order.json")
     == ["{name}#/minimum broken"]
 }
 
@@ -131,15 +127,15 @@ test "a reference is cured by giving a file the address that its refusal names" 
   id = each("", "v2/order", "../../order", "/order", "file:///srv/order", "https://example.com/a/b")
   folder = each("", "./", "a/", "../", "../../../", "%2e%2e/%2e%2e/", "/", "//host/", "urn:a:")
   reference = folder + each("m", "my m", "é", "%6d", "m?v=1", "m/.")
-  order = file(root, [member("$id", id), member("$ref", reference)])
+  order = file(root, object([member("$id", id), member("$ref", reference)]))
 
   address = missing([order], root) else panic("no other file was given")
   expect not address.contains("(folder)")
-  expect reasons([order, file(address, [`"minimum": 0`])], root) == ["{address}#/minimum broken"]
+  expect reasons([order, file(address, `{"minimum": 0}`)], root) == ["{address}#/minimum broken"]
 }
 
 fn looked_for(root: Str, reference: Str) -> Text? {
-  missing([file(root, [member("$ref", reference)]), file("given", [])], root)
+  missing([file(root, object([member("$ref", reference)])), file("given", `{}`)], root)
 }
 
 // An address in the files' own folder is spelled as their names are.

@@ -1,5 +1,4 @@
-import untested { Schema, Survey }
-import ./helpers { brief, goals }
+import ./helpers { goals, survey_of }
 
 test "nothing is shorter than 0" {
   expect goals(`{"minItems": 0}`) == ["# accepted", "#/minItems reached"]
@@ -52,12 +51,6 @@ test "a `contains` that needs no match can't have too few, and credits none" {
     == ["# accepted", "#/maxContains reached", "#/maxContains broken", "#/minContains reached"]
 }
 
-fn uncovered(schema: Str, documents: [Text]) -> List<Text> {
-  var survey = Survey.new(Schema.parse(schema))
-  for document in documents { survey.add("", document) }
-  brief(survey.report().uncovered)
-}
-
 test "every goal of a limit on a count can be earned" {
   members = [`"a": 0`, `"b": 0`, `"c": 0`]
   documents = List.filled_by(4, size => size).flat_map(size => [
@@ -77,5 +70,6 @@ test "every goal of a limit on a count can be earned" {
     contains
   }
 
-  expect uncovered("\{{beside}{limit}}", documents).is_empty()
+  survey = survey_of("\{{beside}{limit}}", documents.map(document => document[..]))
+  expect survey.report().uncovered.is_empty()
 }

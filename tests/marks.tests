@@ -1,18 +1,8 @@
 // Documents that are marked as already being tests.
-import untested { BadDocument, Report, Schema, Survey }
+import untested { BadDocument, Report }
 import ./helpers { brief, starters, survey_of }
 
 const quantity = `{"type": "integer", "minimum": 1, "maximum": 99}`
-
-// Each document's name is its text.
-fn marking(schema: Str, documents: [Str], marked: [Str]) -> Survey {
-  var survey = Survey.new(Schema.parse(schema))
-  for document in documents {
-    survey.add(document, document, is_marked: marked.has(document))
-  }
-
-  survey
-}
 
 fn printed_keepers(report: Report) -> List<Text> { report.keep.map(kept => "{kept}") }
 
@@ -22,7 +12,7 @@ test "a marked document is kept in place of a shorter and earlier one" {
     ("", [("0", false, false), ("50", true, false)]),
   )
 
-  report = marking(quantity, ["0", "-500", "50"], [marked]).report()
+  report = survey_of(quantity, ["0", "-500", "50"], marked: [marked]).report()
   expect report.keep.map(kept => (kept.name[..], kept.is_valid, kept.is_marked)) == expected
   expect "{report}".starts_with("Covered 2 of 6 goals, with 3 documents (2 invalid).")
 }
@@ -37,7 +27,7 @@ test "a marked document that can't be read is refused" {
 }
 
 fn report_on_fields(marked: [Str]) -> Report {
-  var survey = Survey.new(Schema.parse(`{"properties": {"a": {}, "b": {}}}`))
+  var survey = survey_of(`{"properties": {"a": {}, "b": {}}}`, [])
   samples = [("none", `{}`), ("both", `{"a": 1, "b": 1}`), ("a", `{"a": 1}`), ("b", `{"b": 1}`)]
   for (name, document) in samples { survey.add(name, document, is_marked: marked.has(name)) }
   survey.report()
@@ -54,24 +44,24 @@ test "the others are picked for the goals that the marked ones leave" {
 }
 
 test "a tie for those goals goes to the shorter, and then to the earlier" {
-  report = marking(quantity, ["99.0", "99", " 0", "-1", "1"], ["1"]).report()
+  report = survey_of(quantity, ["99.0", "99", " 0", "-1", "1"], marked: ["1"]).report()
   expect report.keep.map(kept => kept.name) == ["99", " 0", "1"]
 }
 
 test "of two marked documents that earn the same, the shorter stays, and then the earlier" {
   (first, expected) = each(("50", "50"), ("50.0", "60"))
-  report = marking(quantity, [first, "60"], [first, "60"]).report()
+  report = survey_of(quantity, [first, "60"], marked: [first, "60"]).report()
   expect printed_keepers(report) == ["{expected}: valid, needed for 1 goal, already a test"]
   expect report.valid_count == 2
 }
 
 test "a marked document is dropped if it earns nothing, or nothing of its own" {
-  expect printed_keepers(marking(quantity, ["50", "99"], ["50"]).report())
+  expect printed_keepers(survey_of(quantity, ["50", "99"], marked: ["50"]).report())
     == ["99: valid, needed for 2 goals"]
-  expect printed_keepers(marking(quantity, ["-0.5", "50"], ["-0.5"]).report())
+  expect printed_keepers(survey_of(quantity, ["-0.5", "50"], marked: ["-0.5"]).report())
     == ["50: valid, needed for 1 goal"]
 
-  report = marking(quantity, ["50", "-0.5", "1", "50"], ["50", "-0.5"]).report()
+  report = survey_of(quantity, ["50", "-0.5", "1", "50"], marked: ["50", "-0.5"]).report()
   expect printed_keepers(report) == ["1: valid, needed for 2 goals"]
   expect brief(report.keep[0].needed_for) == ["# accepted", "#/minimum reached"]
 }
@@ -90,13 +80,13 @@ const pool: [Str; 8] = ["50", "1", "1.0", "99", "0", "-500", "-0.5", "null"]
 test "marks change nothing but the keepers" (drawn: List<Pick>, marked: List<Pick>) {
   documents = drawn.map(at => pool[at])
   plain = survey_of(quantity, documents)
-  survey = marking(quantity, documents, marked.map(at => pool[at]))
+  survey = survey_of(quantity, documents, marked: marked.map(at => pool[at]))
   expect Report { ..survey.report(), keep: [] } == Report { ..plain.report(), keep: [] }
   expect survey.suggest(starters(["7"])) == plain.suggest(starters(["7"]))
 }
 
 test "marked documents are compared in bytes, and a refused one takes no index" {
-  var survey = Survey.new(Schema.parse("true"))
+  var survey = survey_of("true", [])
   survey.add("accented", `"éé"`, is_marked: true)
   expect survey.add("cut short", `{`, is_marked: true) fails BadDocument { .. }
   survey.add("plain", `"abc"`, is_marked: true)

@@ -1,9 +1,9 @@
 // How each kind of refusal is printed.
-import untested { Schema, SchemaFile, Starter }
-import ./helpers { survey_of }
+import untested { Schema, Starter }
+import ./helpers { file, survey_of }
 
 fn schema_refusal(name: Str, source: Str) -> Text? {
-  _ = Schema.from_files([SchemaFile { name, source: source.bytes }], "#") catch e { return "{e}" }
+  _ = Schema.from_files([file(name, source)], "#") catch e { return "{e}" }
   none
 }
 

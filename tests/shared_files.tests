@@ -1,27 +1,18 @@
 // A file with no $schema is read in the draft that the root's file declares.
 import untested { BadSchema, Schema, SchemaFile }
-import ./helpers { brief }
+import ./helpers { brief, draft4, draft6, draft7, draft2019, draft2020, file, object, under }
 
-const draft4 = "http://json-schema.org/draft-04/schema#"
-const draft6 = "http://json-schema.org/draft-06/schema#"
-const draft7 = "http://json-schema.org/draft-07/schema#"
-const draft2019 = "https://json-schema.org/draft/2019-09/schema"
-const draft2020 = "https://json-schema.org/draft/2020-12/schema"
 const unversioned = "http://json-schema.org/schema#"
 
-fn file(name: Str, members: Str, draft: Str? = none) -> SchemaFile {
-  declaration = if draft is some(address) { "\"$schema\": \"{address}\", " } else { "" }
-  SchemaFile { name, source: "\{{declaration}{members}}".bytes }
-}
-
 fn order(draft: Str?, reference: Str) -> SchemaFile {
-  file("order.json", "\"$ref\": \"{reference}\"", draft)
+  member = "\"$ref\": \"{reference}\""
+  file("order.json", if draft is some(address) { under(address, member) } else { object([member]) })
 }
 
 const code = `"definitions": {"text": {"type": "string"}, "code": {"$ref": "#/definitions/text", "maxLength": 3}}`
 
 test "under a root in draft 7, a shared file's reference hides what's beside it" {
-  files = [order(draft7, "common.json#/definitions/code"), file("common.json", code)]
+  files = [order(draft7, "common.json#/definitions/code"), file("common.json", object([code]))]
   schema = Schema.from_files(files, "order.json")
   expect schema.evaluate(`"abcd"`).is_valid
   expect not schema.evaluate("5").is_valid
@@ -32,8 +23,8 @@ test "under a root in draft 7, a shared file's reference hides what's beside it"
 test "it doesn't if the root declares no draft, or the file declares its own" {
   reference = "common.json#/definitions/code"
   files = each(
-    [order(none, reference), file("common.json", code)],
-    [order(draft7, reference), file("common.json", code, draft2020)],
+    [order(none, reference), file("common.json", object([code]))],
+    [order(draft7, reference), file("common.json", under(draft2020, code))],
   )
 
   evaluation = Schema.from_files(files, "order.json").evaluate(`"abcd"`)
@@ -42,7 +33,7 @@ test "it doesn't if the root declares no draft, or the file declares its own" {
 }
 
 test "a shared file has the keywords of the root's draft" {
-  common = file("common.json", `"dependencies": {"card": ["cvc"]}`)
+  common = file("common.json", `{"dependencies": {"card": ["cvc"]}}`)
   newer = Schema.from_files([order(draft2020, "common.json"), common], "order.json")
   expect newer.evaluate(`{"card": 1}`).is_valid
 
@@ -54,7 +45,7 @@ test "a shared file has the keywords of the root's draft" {
 
 test "a shared file has the identifiers of the root's draft, whichever is given first" {
   root = order(draft4, "common.json#low")
-  common = file("common.json", `"definitions": {"a": {"id": "#low", "maximum": 3}}`)
+  common = file("common.json", `{"definitions": {"a": {"id": "#low", "maximum": 3}}}`)
   evaluation = Schema.from_files(each([root, common], [common, root]), "order.json").evaluate("3")
   expect evaluation.is_valid
   expect brief(evaluation.earned)
@@ -62,7 +53,7 @@ test "a shared file has the identifiers of the root's draft, whichever is given 
 }
 
 test "a shared file is refused for a form that the root's draft doesn't have" {
-  common = file("common.json", `"minimum": 0, "exclusiveMinimum": true`)
+  common = file("common.json", `{"minimum": 0, "exclusiveMinimum": true}`)
   expect Schema.from_files([order(draft7, "common.json"), common], "order.json") fails BadSchema {
     path: "common.json#/exclusiveMinimum",
     reason: "this form belongs to another draft than the one that $schema names",
@@ -72,8 +63,8 @@ test "a shared file is refused for a form that the root's draft doesn't have" {
 test "a shared file takes the root's draft, and not that of the file that refers to it" {
   files = [
     order(draft7, "money.json"),
-    file("money.json", `"$ref": "base.json"`, draft2020),
-    file("base.json", `"dependentRequired": {"card": ["cvc"]}`),
+    file("money.json", under(draft2020, `"$ref": "base.json"`)),
+    file("base.json", `{"dependentRequired": {"card": ["cvc"]}}`),
   ]
 
   expect Schema.from_files(files, "order.json").evaluate(`{"card": 1}`).is_valid
@@ -123,10 +114,10 @@ test "writing the root's $schema in a file that has none changes nothing" {
     `"id": "order-v1", "$id": "order-v1", "allOf": [{"$ref": "money.json"}]`,
     "\"definitions\": \{\"line\": \{{line.join(", ")}}}",
   ].join(", ")
-  root_file = file("order.json", order_members, draft)
-  money = file("money.json", "\"$ref\": \"common.json{part}\"", draft2020)
-  shared = file("common.json", members)
-  declared = file("common.json", members, draft)
+  root_file = file("order.json", under(draft, order_members))
+  money = file("money.json", under(draft2020, "\"$ref\": \"common.json{part}\""))
+  shared = file("common.json", object([members]))
+  declared = file("common.json", under(draft, members))
 
   for root in [
     "order.json",
@@ -145,22 +136,22 @@ test "if the root's file declares no draft at its top, no other $schema is taken
   draft = each(draft4, draft7, draft2020)
   (members, part) = draft_dependent()
   line = "\{\"$schema\": \"{draft}\", \"allOf\": [\{\"$ref\": \"/money.json\"}]}"
-  root_file = file("/shop.json", "\"$id\": \"/shop-v1\", \"allOf\": [{line}]")
+  root_file = file("/shop.json", object(["\"$id\": \"/shop-v1\", \"allOf\": [{line}]"]))
 
   // The last of these would be the root's file if nothing were named /shop.json.
   others = [
-    file("money.json", "\"$ref\": \"common.json{part}\"", draft),
-    file("shop.json", `"type": "null"`, draft),
+    file("money.json", under(draft, "\"$ref\": \"common.json{part}\"")),
+    file("shop.json", under(draft, `"type": "null"`)),
   ]
 
   for root in ["/shop.json", "/shop.json#/allOf/0", "/shop-v1"] {
-    expect outcome(others + [file("common.json", members), root_file], root)
-      == outcome(others + [file("common.json", members, unversioned), root_file], root)
+    expect outcome(others + [file("common.json", object([members])), root_file], root)
+      == outcome(others + [file("common.json", under(unversioned, members)), root_file], root)
   }
 }
 
 test "a file that's only true or false is in the root's draft too" {
-  anything = SchemaFile { name: "any.json", source: "true".bytes }
+  anything = file("any.json", "true")
   expect Schema.from_files([order(draft7, "any.json"), anything], "order.json") succeeds
   expect Schema.from_files([order(draft4, "any.json"), anything], "order.json") fails BadSchema {
     path: "any.json#",
@@ -169,8 +160,8 @@ test "a file that's only true or false is in the root's draft too" {
 }
 
 test "a fault that's met while looking for the root's draft is still refused, in its turn" {
-  common = file("common.json", `"type": "null"`)
-  broken = SchemaFile { name: "broken.json", source: "[".bytes }
+  common = file("common.json", `{"type": "null"}`)
+  broken = file("broken.json", "[")
   unknown = order("http://json-schema.org/draft-03/schema#", "common.json")
   root = each("order.json", "./order.json")
   expect Schema.from_files([common, unknown, broken], root) fails BadSchema {

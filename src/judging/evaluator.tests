@@ -1,10 +1,8 @@
-import /src/reading/catalog { Catalog, SchemaFile }
-import /src/reading/reader
+import /src/helpers { rules_of }
 
 // Returns how many goals a pass is still holding when it has accepted the document.
 fn goals_held(source: Str, text: Str) -> Int {
-  files = Catalog.new([SchemaFile { name: "", source: source.bytes }], "#")
-  rules = reader.read_schema(files, files.root("#"))
+  rules = rules_of(source)
   document = Document.parse(text)
   var run = Run.new(rules, :verdict, document.parts)
   expect run.node(schema.root, document.root).is_accepted

@@ -1,9 +1,7 @@
-import /src/reading/catalog { Catalog, SchemaFile }
-import /src/reading/reader
+import /src/helpers { rules_of }
 
 fn made(source: Str) -> List<Text> {
-  files = Catalog.new([SchemaFile { name: "", source: source.bytes }], "#")
-  rules = reader.read_schema(files, files.root("#"))
+  rules = rules_of(source)
   var maker = Maker.new(rules, 1_000_000)
   maker.values([schema.root]).accepted
 }

@@ -1,6 +1,5 @@
 import random { Rng }
-import /src/reading/catalog { Catalog, SchemaFile }
-import /src/reading/reader
+import /src/helpers { rules_of }
 import ./screening/replacements { Replacements }
 
 // A _ stands for a subschema of the same value, and a ~ for one of a field, a name or an item.
@@ -148,8 +147,7 @@ fn check_several_at_once(edit turn: Turn, schema: Str, texts: [Text]) {
 test "a change gets through the screen exactly when it earns its goal" (seed: u64) {
   var rng = random.new(seed)
   schema = random_schema(edit rng, 2 + rng.below(2))
-  files = Catalog.new([SchemaFile { name: "", source: schema.bytes }], "#")
-  rules = reader.read_schema(files, files.root("#"))
+  rules = rules_of(schema)
   candidate = Candidate.unchanged("", random_value(edit rng, 2))
   source = Source.parse(candidate.text)
   screen = Screen.new(rules, source.document)

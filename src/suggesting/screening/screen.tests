@@ -1,10 +1,4 @@
-import /src/reading/catalog { Catalog, SchemaFile }
-import /src/reading/reader
-
-fn rules_of(schema: Str) -> Schema {
-  files = Catalog.new([SchemaFile { name: "", source: schema.bytes }], "#")
-  reader.read_schema(files, files.root("#"))
-}
+import /src/helpers { rules_of }
 
 // Returns the goals that the screen allows for a change to one of a document's fields.
 fn allowed(schema: Str, text: Str, name: Str, replacement: Str?) -> List<Text> {
