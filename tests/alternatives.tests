@@ -23,7 +23,7 @@ test "a constraint is tested if it's all that keeps a document from an alternati
   expect invalid(pet, `{"lives": 10, "name": ""}`) == []
 }
 
-test "that can be so of one constraint in each alternative" {
+test "one rejection can test a constraint in each alternative" {
   nullable = `{"anyOf": [{"type": "string", "maxLength": 1}, {"type": "null"}]}`
   expect invalid(nullable, `"ab"`) == ["#/anyOf/0/maxLength broken", "#/anyOf/1/type broken"]
 }
@@ -58,4 +58,4 @@ test "every part of an allOf counts" {
   expect invalid(both, "0") == []
 }
 
-test "there has to be an alternative" { expect refused_at(`{"anyOf": []}`) == "#/anyOf" }
+test "an anyOf with no alternatives is refused" { expect refused_at(`{"anyOf": []}`) == "#/anyOf" }

@@ -73,7 +73,7 @@ test "a suggestion may be a million bytes longer than its starter, and no more" 
   expect unfilled(`{"maxLength": 1000001}`, `"a"`) == ["#/maxLength broken"]
 }
 
-test "that's counted from the starter, however many changes there are" {
+test "the million bytes are counted from the starter, however many changes there are" {
   schema = `
     {"properties": {"a": {"maxLength": _}},
      "if": {"required": ["a"], "properties": {"a": {"not": {"const": ""}}}},
@@ -132,7 +132,7 @@ test "a change is tried wherever its subschema is applied" {
   expect broken.map(made => made.changed) == [[pointer]]
 }
 
-test "it's also tried in a failed alternative, a failed condition and an item that isn't contained" {
+test "a change is tried even where its alternative, condition or contains fails" {
   (schema, document, goal) = each(
     (`{"anyOf": [{"maximum": 5}, {"minimum": 9}]}`, "1", "#/anyOf/1/minimum reached"),
     (`{"if": {"minimum": 9}, "then": true}`, "1", "#/if/minimum reached"),
@@ -183,7 +183,7 @@ test "a change is tried as deep as a document can be judged" {
   expect suggested(chain(5, inner), deepest).has(deepest.replace("1", "9"))
 }
 
-test "and through a long chain of conditions that decide what's left over" {
+test "a change is tried through a long chain of conditions that decide what's left over" {
   var links = ""
   for at in 0..2_040 {
     links.add("\"{at}\": \{\"if\": \{\"$ref\": \"#/$defs/{at + 1}\"}}, ")

@@ -66,28 +66,28 @@ test "a keyword from another draft is ignored" {
   expect goals(under(draft2020, `"dependencies": {"a": ["b"]}`)) == ["# accepted"]
 }
 
-test "the old spelling of a tuple" {
+test "a tuple may have its old spelling, with items and additionalItems" {
   pair = `{"items": [{"minimum": 1}], "additionalItems": false}`
   expect valid(pair, "[1]") == ["#/items/0/minimum reached"]
   expect invalid(pair, "[1, 1]") == ["#/additionalItems broken"]
   expect goals(`{"items": {}, "additionalItems": false}`) == ["# accepted"]
 }
 
-test "the old spelling of dependencies" {
+test "draft 7's dependencies may hold names or subschemas" {
   schema = under(draft7, `"dependencies": {"a": ["b"], "c": {"maxProperties": 1}}`)
   expect invalid(schema, `{"a": 1}`) == ["#/dependencies/a/0 broken"]
   expect valid(schema, `{"c": 1}`)
     == ["#/dependencies/c met", "#/dependencies/c/maxProperties reached"]
 }
 
-test "draft 4's exclusive flags" {
+test "draft 4's flags make a limit exclusive" {
   schema =
     under(draft4, `"minimum": 0, "exclusiveMinimum": true, "maximum": 9, "exclusiveMaximum": false`)
   expect invalid(schema, "0") == ["#/minimum broken", "#/minimum broken_at_limit"]
   expect valid(schema, "9") == ["#/maximum reached"]
 }
 
-test "draft 4's ids" {
+test "draft 4's id may name an anchor" {
   schema = under(draft4, `"$ref": "#low", "definitions": {"a": {"id": "#low", "maximum": 1}}`)
   expect invalid(schema, "2") == ["#/definitions/a/maximum broken"]
 }
@@ -145,7 +145,7 @@ test "1.0 is an integer in every draft" {
   expect rejected_by(`"type": "integer"`, "1.5") == "4 6 7 2019 2020"
 }
 
-test "what's inside a keyword from another draft is ignored too" {
+test "what's inside a keyword from another draft is ignored" {
   expect goals(under(draft7, `"dependentSchemas": []`)) == ["# accepted"]
   named_twice = `"prefixItems": [{"$id": "a.json"}], "definitions": {"a": {"$id": "a.json"}}`
   expect goals(under(draft7, named_twice)) == ["# accepted"]
@@ -174,7 +174,7 @@ test "nothing in a keyword that the draft lacks makes a difference" {
   }
 }
 
-test "nor does any rule of an unused definition" {
+test "no rule of an unused definition makes a difference" {
   keywords = "properties patternProperties dependentSchemas dependencies $defs allOf items not type"
   setting = awkward_setting()
   for keyword in keywords.words() {

@@ -28,7 +28,7 @@ test "an array of its own kind doesn't grow without end" {
   expect brief(advice.unfilled) == ["#/maxItems reached", "#/maxItems broken"]
 }
 
-test "an item is made for any subschema that may be applied to the first" {
+test "an item is made for any subschema that may be applied to an array's first item" {
   schema = each(
     `{"items": _}`,
     `{"prefixItems": [_, false]}`,
@@ -42,7 +42,7 @@ test "an item is made for any subschema that may be applied to the first" {
   expect suggested(schema.replace("_", `{"default": "ab", "maxLength": 3}`), "[]").has(`["abb"]`)
 }
 
-test "and for a contains" {
+test "an empty array's item is made for a contains" {
   schema = `{"contains": {"const": 7}, "minContains": 0, "maxContains": 2}`
   expect suggested(schema, "[]") == ["[7,7,7]", "[7,7]"]
 }
@@ -76,7 +76,7 @@ test "a document that fails an alternative doesn't use up the turn of that alter
     .is_empty()
 }
 
-test "nor does one that fails it by a field that's left over" {
+test "failing an alternative by a leftover field doesn't use up the turn of its items" {
   schema = `
     {"oneOf": [
       {"required": ["id"], "properties": {"id": {}, "tags": {}}, "unevaluatedProperties": false},
@@ -90,7 +90,7 @@ test "nor does one that fails it by a field that's left over" {
   expect brief(advice.unfilled) == ["#/oneOf overlap"]
 }
 
-test "nor one that fails it in any other way" {
+test "no way of failing an alternative uses up the turn of its items" {
   obstacle = each(
     `"additionalProperties": false`,
     `"maxProperties": 1`,
@@ -120,7 +120,7 @@ test "an empty array only grows for the goals that the other changes leave" {
   expect advice.suggestions.map(made => made.text) == ["[1,2,2]", "[1,2,2,2]"]
 }
 
-test "a later array grows too, for any goal that it earns" {
+test "an empty array that isn't the first grows for any goal that it earns" {
   schema = `
     {"additionalProperties": {"items": {"type": "string"}},
      "allOf": [{"dependentSchemas": {"b": {"not": {"properties": {"b": {"const": [""]}}}}}}]}

@@ -75,7 +75,7 @@ test "a subschema is read in the draft that it declares, with an $id or without"
   expect Schema.parse(schema).evaluate("[2]").is_valid
 }
 
-test "so is one in a part of a file that isn't a schema" {
+test "a subschema outside the standard's keywords is read in the draft that it declares" {
   pet = under(draft7, `"items": {"minimum": 1, "exclusiveMinimum": true}`)
   api = file("api.json", `{"components": {"Pet": ` + pet + `}}`)
   expect Schema.from_files(

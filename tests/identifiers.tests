@@ -106,7 +106,7 @@ test "a reference leads to the file that it would on a disk, or is refused" {
   }
 }
 
-test "a reference may also begin with a slash, for the folder that the names are relative to" {
+test "a reference may begin with a slash, for the folder that the names are relative to" {
   order = file("shop/order.json", object([member("$ref", "/common/money.json")]))
   name = each("", "/") + "common/money.json"
   expect reasons([order, file(name, `{"minimum": 0}`)], "shop/order.json")

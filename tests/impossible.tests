@@ -40,7 +40,7 @@ test "alternatives of different types or values can't overlap" {
   expect can_overlap(`"oneOf": [{"type": "number"}, {"type": "integer"}]`)
 }
 
-test "nor can objects with different tags" {
+test "alternatives that are objects with different tags can't overlap" {
   tagged = `"oneOf": [{"properties": {"k": {"const": 1}}}, {"properties": {"k": {"const": 2}}}]`
   expect not can_overlap(`"type": "object", "required": ["k"], ` + tagged)
   expect can_overlap(each(`"type": "object", `, `"required": ["k"], `) + tagged)

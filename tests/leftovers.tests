@@ -48,7 +48,7 @@ test "items are evaluated by a prefix or a contains" {
   expect invalid(schema, "[0, null, 0]") == ["#/unevaluatedItems/minimum broken"]
 }
 
-test "an inner one leaves nothing over, and doesn't see what's outside it" {
+test "an inner unevaluatedItems leaves nothing over, and doesn't see what's outside it" {
   schema = `
     {
       "allOf": [{"unevaluatedItems": {"minimum": 1}}],

@@ -50,7 +50,7 @@ test "the changes reach inside a field that no sample has" {
   expect "{valid[0]}".starts_with(`From {}, changed at /gift, then /gift/to: valid`)
 }
 
-test "and inside an alternative that no sample has" {
+test "the changes reach inside an alternative that no sample has" {
   schema = `
     {"oneOf": [
       {"type": "object", "required": ["kind"], "properties": {"kind": {"const": "card"}}},

@@ -38,12 +38,12 @@ test "marked documents that cover everything are the only keepers" {
   expect report_on_fields(["a", "b"]).keep.map(kept => kept.name) == ["a", "b"]
 }
 
-test "the others are picked for the goals that the marked ones leave" {
+test "unmarked keepers are picked for the goals that the marked ones leave" {
   expect printed_keepers(report_on_fields(["a"]))
     == ["a: valid, needed for 2 goals, already a test", "b: valid, needed for 2 goals"]
 }
 
-test "a tie for those goals goes to the shorter, and then to the earlier" {
+test "a tie between unmarked documents goes to the shorter, and then to the earlier" {
   report = survey_of(quantity, ["99.0", "99", " 0", "-1", "1"], marked: ["1"]).report()
   expect report.keep.map(kept => kept.name) == ["99", " 0", "1"]
 }

@@ -41,7 +41,7 @@ test "no two keywords take exponential time when they're nested in turn" {
   expect Schema.parse(schema).evaluate(document).is_valid
 }
 
-test "nor does screening a change under them, where each level has leftovers" {
+test "screening a change doesn't take exponential time where each level has leftovers" {
   wrapper = each(Wrapper.all)
   var schema = `{"properties": {"b": {"maximum": 9}}}`, document = `{"b": 1}`
   for _ in 0..levels / 2 {

@@ -73,7 +73,7 @@ test "a document that would exhaust the stack is refused" {
 }
 
 // A search for leftovers has the longest way from one subschema to the next.
-test "so is one that would exhaust it in a search for leftovers" {
+test "a document that would exhaust the stack in a search for leftovers is refused" {
   wrapped =
     `{"if": `.repeat(20) + `{"items": {"$ref": "#"}}` + `, "unevaluatedItems": true}`.repeat(20)
   expect Schema.parse(wrapped).evaluate("[".repeat(500) + "]".repeat(500)) fails BadDocument { .. }

@@ -50,14 +50,14 @@ test "the values of an enum are alternatives" {
   expect valid(`{"const": 1}`, "1.0") == [] and invalid(`{"const": 1}`, "2") == ["#/const broken"]
 }
 
-test "so are the types in a list" {
+test "the types in a list are alternatives" {
   types = `{"type": ["null", "integer", "number"]}`
   expect valid(types, "null") == ["#/type/0 chosen"]
   expect valid(types, "1.5") == ["#/type/2 chosen"]
   expect valid(types, "1") == []
 }
 
-test "true, false and annotations" {
+test "true and annotations have no goals of their own, and false has one" {
   expect goals(each("true", `{"title": "x", "format": "email", "x-own": 1}`)) == ["# accepted"]
   expect invalid("false", "1") == ["# broken"]
 }

@@ -20,7 +20,7 @@ test "under a root in draft 7, a shared file's reference hides what's beside it"
     == ["common.json#/definitions/text/type broken", "order.json# accepted"]
 }
 
-test "it doesn't if the root declares no draft, or the file declares its own" {
+test "a shared file's reference hides nothing under a root with no draft, or in 2020-12" {
   reference = "common.json#/definitions/code"
   files = each(
     [order(none, reference), file("common.json", object([code]))],

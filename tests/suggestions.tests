@@ -60,7 +60,7 @@ test "an unreadable starter fails the request, by name" {
   expect survey.report() == before
 }
 
-test "it does so even if there's nothing left to fill" {
+test "an unreadable starter fails the request even if there's nothing left to fill" {
   expect survey_of("true", ["1"]).suggest(starters(["1", ""])) fails BadStarter { name: "", .. }
 }
 

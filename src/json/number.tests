@@ -33,7 +33,12 @@ expect number("9223372036854775808").to_int() is none
 
 type Places = Int where 0 <= it <= 4
 
-test "it agrees with whole ten-thousandths" (a: i16, a_places: Places, b: i16, b_places: Places) {
+test "comparing and dividing numbers agrees with whole ten-thousandths" (
+  a: i16,
+  a_places: Places,
+  b: i16,
+  b_places: Places,
+) {
   x = number("{a}e-{a_places}")
   y = number("{b}e-{b_places}")
   exact_x = Int(a) * Int(10).pow(4 - a_places)
@@ -49,7 +54,12 @@ test "a number is spelled as the standard library spells it" (digits: i16, expon
   expect number(source).json() == json.normalize(source)
 }
 
-test "its arithmetic agrees with them too" (a: i16, a_places: Places, b: i16, b_places: Places) {
+test "arithmetic on numbers agrees with whole ten-thousandths" (
+  a: i16,
+  a_places: Places,
+  b: i16,
+  b_places: Places,
+) {
   x = number("{a}e-{a_places}")
   y = number("{b}e-{b_places}")
   exact_x = Int(a) * Int(10).pow(4 - a_places)

@@ -5,20 +5,20 @@ test "a pattern matches anywhere, unless it's anchored" {
   expect finds("^(cat|dog)s?$", "dogs") and not finds("^a$", "a\n")
 }
 
-test "counts, classes and characters outside ASCII" {
+test "a pattern may have counts, classes and characters outside ASCII" {
   expect finds(`^\d{3}(-\d{2}){1,2}$`, each("123-45", "123-45-67"))
   expect not finds(`^\d{3}(-\d{2}){1,2}$`, each("123", "123-45-67-89", "١٢٣-45"))
   expect finds(`^\p{Lu}.$`, "É😀")
 }
 
-test "assertions" {
+test "a pattern's assertions test what's around them" {
   password = `^(?=.*\d)(?!.*admin).{4,}$`
   expect finds(password, "abc1") and not finds(password, each("abcd", "admin1", "a1"))
   expect finds(`(?<=ab+)c`, "abbc") and not finds(`(?<!ab+)c`, "abbc")
   expect finds(`\bcat\b`, "a cat.") and not finds(`\bcat\B`, "a cat.")
 }
 
-test "patterns that would stall a backtracking search" {
+test "patterns that would stall a backtracking search are matched quickly" {
   expect not finds(each("^(a+)+b", "(a*)*b", "^(a|aa)+b", `^(\w+\s?)*!`), "a".repeat(20_000))
   expect finds(`^(a?){1000000000000}$`, "aaa")
 }

@@ -30,7 +30,7 @@ test "a malformed pattern is refused" {
   ) fails BadPattern { .. }
 }
 
-test "so is one that can't be matched as its author meant" {
+test "a pattern that can't be matched as its author meant is refused" {
   expect parse(each(`(a)\1`, `\k<a>`, "(?i)a", `\Aa\z`, `\p{Nonsense}`)) fails BadPattern { .. }
   expect parse("(".repeat(500) + ")".repeat(500)) fails BadPattern { .. }
 }

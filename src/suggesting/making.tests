@@ -92,7 +92,7 @@ fn chain(length: Int, names: [Str]) -> Text {
   "\{\"$ref\": \"#/$defs/0\", \"$defs\": \{{links.join(", ")}, \"{length}\": true}}"
 }
 
-test "nor is one that's too deep to read, or that doubles at each level" {
+test "a value that's too deep to read, or that doubles at each level, isn't made" {
   expect made(chain(value.max_nesting, ["a"])).size == 1
   expect made(chain(2_000, ["a"])).is_empty()
   expect made(chain(60, ["a", "b"])).is_empty()

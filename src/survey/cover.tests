@@ -38,7 +38,7 @@ test "the choice covers everything, and none of it can be dropped" (drawn: List<
 
 type Cost = Int where 0 <= it < 3
 
-test "the rest are chosen without the preferred sets' goals, and then spare ones are dropped" (
+test "sets are chosen for the goals that the preferred ones leave, and then spare ones are dropped" (
   drawn: List<(List<FewGoals>, Cost, Bool)>,
 ) {
   lists = drawn.map(((goals, _, _)) => goals.map(goal => Int(goal)))

@@ -27,7 +27,7 @@ test "nothing is earned in an alternative that fails elsewhere" {
   expect allowed(schema, `{"a": 5}`, "a", "1") == ["#/anyOf/0 chosen"]
 }
 
-test "nor in one of two that match" {
+test "nothing is earned in either of two alternatives that match" {
   schema = `{"anyOf": [{"required": ["b"]}, {"additionalProperties": {"minimum": 1}}]}`
   expect allowed(schema, `{"a": 5, "b": 5}`, "a", "1").is_empty()
 }
