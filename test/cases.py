@@ -1,11 +1,11 @@
 """Makes random schemas and documents, and runs the package on them. To try others, pass any script
 that uses this a seed and a number of schemas."""
-import json
 import random
-import subprocess
 import sys
-import tempfile
 from collections import namedtuple
+
+import driver
+from driver import Case
 
 seed, case_count = map(int, sys.argv[1:]) if sys.argv[1:] else (1, 3000)
 rng = random.Random(seed)
@@ -172,27 +172,19 @@ def random_pattern(depth=2):
     return "|".join("".join(term() for _ in range(rng.randint(0, 3))) for _ in some([1, 2]))
 
 
-def run_package(cases):
-    """Each case has a schema's files, the documents to survey, and then any starters."""
-    with tempfile.TemporaryDirectory() as work:
-        subprocess.run(["stet", "build", "tools/driver/main.stet", "--dev", "-o", f"{work}/driver"], check=True)
-        with open(f"{work}/cases", "w") as file:
-            for files, values, *starters in cases:
-                sources = [(name, json.dumps(top)) for name, top in files.items()]
-                case = {"files": sources, "root": ROOT, "documents": list(map(json.dumps, values))}
-                case["starters"] = list(map(json.dumps, starters))
-                print(json.dumps(case), file=file)
-        output = subprocess.run([f"{work}/driver", f"{work}/cases"], check=True, stdout=subprocess.PIPE).stdout
-    return [json.loads(line) for line in output.splitlines()]
+def answered(cases):
+    """Returns each case with the package's answer."""
+    with driver.built(is_optimized=False) as package:
+        return list(zip(cases, package.answers(cases, ROOT), strict=True))
 
 
 def answered_cases():
     """Returns each schema and its documents, with the package's answer."""
     cases = []
     for _ in range(case_count):
-        cases.append((random_files(), [random_value() for _ in range(30)]))
+        cases.append(Case(random_files(), [random_value() for _ in range(30)]))
     for _ in range(case_count // 2):
         texts = ["".join(rng.choices("aab1 ", k=rng.randint(0, 6))) for _ in range(10)]
         pattern = rng.choice(["{}", "^({})$"]).format(random_pattern())
-        cases.append(({"main": {"$schema": DRAFTS[2020], "pattern": pattern}}, texts))
-    return [(*case, answer) for case, answer in zip(cases, run_package(cases), strict=True)]
+        cases.append(Case({"main": {"$schema": DRAFTS[2020], "pattern": pattern}}, texts))
+    return [(case.files, case.documents, answer) for case, answer in answered(cases)]

@@ -6,9 +6,9 @@ import math
 import resource
 import subprocess
 import sys
-import tempfile
 
 import cases
+import driver
 import model
 from cases import rng
 
@@ -87,17 +87,14 @@ def drawn_case():
             return schema, document
 
 
-def suggest(work, schema, document):
+def suggest(package, schema, document):
     """Returns the answer and the processor's time, which other scripts affect less than the clock's."""
-    texts = [json.dumps(document)]
-    with open(f"{work}/case", "w") as file:
-        json.dump({"files": [("", json.dumps(schema))], "root": "#", "documents": texts, "starters": texts}, file)
     start = resource.getrusage(resource.RUSAGE_CHILDREN).ru_utime
     try:
-        run = subprocess.run([f"{work}/driver", f"{work}/case"], check=True, stdout=subprocess.PIPE, timeout=SECONDS_ALLOWED)
+        answer = package.suggest(schema, [document], SECONDS_ALLOWED)
     except subprocess.TimeoutExpired:
         return None, math.inf
-    return json.loads(run.stdout), resource.getrusage(resource.RUSAGE_CHILDREN).ru_utime - start
+    return answer, resource.getrusage(resource.RUSAGE_CHILDREN).ru_utime - start
 
 
 CASES = [
@@ -105,12 +102,11 @@ CASES = [
     unique_rows, contains_under_a_not, two_faults_in_each_grown_row,
 ]
 
-with tempfile.TemporaryDirectory() as work:
-    subprocess.run(["stet", "build", "tools/driver/main.stet", "-o", f"{work}/driver"], check=True)
+with driver.built(is_optimized=True) as package:
     too_slow = []
     for case in CASES:
         schema, document, suggestions, unfilled = case()
-        answer, seconds = suggest(work, schema, document)
+        answer, seconds = suggest(package, schema, document)
         print(f"{case.__name__}: {seconds:.1f} s.")
         if answer is None:
             too_slow.append(case.__name__)
@@ -120,7 +116,7 @@ with tempfile.TemporaryDirectory() as work:
     # Eight times the rows should take eight times as long, and would take 64 with a pass for each.
     for _ in range(cases.case_count // 10):
         schema, document = drawn_case()
-        (_, short), (_, long) = suggest(work, schema, document(200)), suggest(work, schema, document(1600))
+        (_, short), (_, long) = suggest(package, schema, document(200)), suggest(package, schema, document(1600))
         if long > 24 * short + 0.3:
             too_slow.append(f"{short:.2f} s and then {long:.2f} s for {json.dumps(document(1))} against {json.dumps(schema)}")
 

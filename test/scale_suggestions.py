@@ -1,11 +1,10 @@
 #!/usr/bin/env python3
 """Asks for suggestions with about a thousand goals and a hundred starters. The slow part is a goal
 that no change earns, since it's tried everywhere, so these schemas have many kinds of those."""
-import json
 import random
-import subprocess
-import tempfile
 import time
+
+import driver
 
 rng = random.Random(1)
 STARTERS, SECONDS_ALLOWED = 100, 60
@@ -108,16 +107,12 @@ UNFILLED = {
     empty_arrays: 484, empty_code_lists: 120,
 }
 
-with tempfile.TemporaryDirectory() as work:
-    subprocess.run(["stet", "build", "tools/driver/main.stet", "-o", f"{work}/driver"], check=True)
+with driver.built(is_optimized=True) as package:
     for shape, unfilled in UNFILLED.items():
         schema, document = shape()
-        texts = [json.dumps(document()) for _ in range(STARTERS)]
-        with open(f"{work}/case", "w") as file:
-            json.dump({"files": [("", json.dumps(schema))], "root": "#", "documents": texts, "starters": texts}, file)
+        documents = [document() for _ in range(STARTERS)]
         start = time.monotonic()
-        run = subprocess.run([f"{work}/driver", f"{work}/case"], check=True, stdout=subprocess.PIPE, timeout=SECONDS_ALLOWED)
-        answer = json.loads(run.stdout)
+        answer = package.suggest(schema, documents, SECONDS_ALLOWED)
         counts = ", ".join(f"{len(answer[key])} {key}" for key in ("goals", "suggestions", "unfilled"))
         print(f"{shape.__name__}: {counts}, in {time.monotonic() - start:.1f} s.")
         assert len(answer["goals"]) >= 1000 and len(answer["unfilled"]) == unfilled

@@ -6,6 +6,7 @@ import cases
 import change_model
 import model
 from cases import ROOT, rng
+from driver import Case
 
 
 def add_hints(node):
@@ -25,7 +26,7 @@ def random_case():
     files = cases.random_files()
     add_hints(list(files.values()))
     starters = [cases.random_value(3) for _ in range(8)]
-    return files, [value for value in starters if rng.random() < 0.4], *starters
+    return Case(files, [value for value in starters if rng.random() < 0.4], starters)
 
 
 def empty_array_case():
@@ -36,7 +37,7 @@ def empty_array_case():
     items = {"items": {"allOf": [cases.random_schema(2, ["#"], style)], "default": cases.random_value()}}
     top.setdefault(rng.choice(["allOf", "allOf", "anyOf"]), []).append({**items, "additionalProperties": items})
     starters = [[], {"a": []}, {**{name: cases.random_value() for name in cases.some(cases.NAMES)}, "b": []}, [[], []]]
-    return files, [], *rng.sample(starters, len(starters))
+    return Case(files, [], rng.sample(starters, len(starters)))
 
 
 def second_turn_case():
@@ -53,7 +54,7 @@ def second_turn_case():
         root, starters = model.read(files, "main"), [starter("a", "c"), starter("c")]
         matches = [model.accepts(root, f"{ROOT}/anyOf/1", {**value, "b": [""]}) for value in starters]
         if matches == [False, True] and model.accepts(root, ROOT, starters[1]):
-            return files, [], *starters
+            return Case(files, [], starters)
 
 
 def outside(value, pointers, here=""):
@@ -122,8 +123,8 @@ asked += [empty_array_case() for _ in range(cases.case_count // 3)]
 second_turns = [second_turn_case() for _ in range(cases.case_count // 6)]
 asked += second_turns
 kinds = set()
-for case, answer in zip(asked, cases.run_package(asked), strict=True):
-    files, values, *starters = case
+for case, answer in cases.answered(asked):
+    files, values, starters = case
     root = model.read(files, "main")
     try:
         check_suggestions(root, starters, answer)

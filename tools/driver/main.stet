@@ -1,4 +1,4 @@
-// Runs the package for test/cases.py. It reads a file with a Case on each line, and prints an
+// Runs the package for test/driver.py. It reads a file with a Case on each line, and prints an
 // Answer for each.
 import io
 import json { Json }
