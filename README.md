@@ -186,7 +186,7 @@ Each schema that's read is checked for two goals with the same path and kind, an
 Besides the examples in tests/, three scripts try random schemas in every draft, in one file or several, and the first two try random patterns:
 - test/against_model.py compares every verdict and every goal earned with a plain model, and checks each report. It only needs Python.
 - test/reference.py compares verdicts with Python's jsonschema, and is skipped if that's missing. It leaves out the schemas that jsonschema can't judge: those whose root declares no draft, those with `unevaluatedItems` or `unevaluatedProperties` in 2019-09 or across drafts, and older ones that have both `additionalItems` and an `items` of `true` or `false`.
-- test/suggestions.py judges every suggestion with the model, and makes each change in the table at each place, to check that none earns an unfilled goal. Where the table leaves a choice of value for a required field or item, it makes none. It also grows each empty array, and changes the result in its turn where that's sure to be the first, or the first to match its alternative.
+- The three test/suggestions_*.py judge every suggestion with the model, and make each change in the table at each place, to check that none earns an unfilled goal. Where the table leaves a choice of value for a required field or item, it makes none. It also grows each empty array, and changes the result in its turn where that's sure to be the first, or the first to match its alternative.
 
 src/suggesting/search.tests checks on random schemas that the search's shortcut passes over a change exactly when it wouldn't earn its goal. test/scale_rows.py times suggestions on long lists, and checks on random ones that the time grows in step with the rows.
 
