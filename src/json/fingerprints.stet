@@ -2,7 +2,7 @@
 // a sum over its contents, so that what a change makes of it is found without going through them.
 import splitmix
 import xxh
-import ./source { Step }
+import ./path { Key, Step, keys_of }
 import ./value { Value }
 
 // Remembers the fingerprints of one document's values, by their ids.
@@ -14,9 +14,8 @@ pub fn Fingerprints.of(edit self, value: Value) -> u64 {
   if @known.get(value.id) is some(known) { return known }
 
   var sum = xxh.xxh64(if value.content is :array(_) { "[]" } else { `{}` })
-  for step in source.steps_from(value) {
-    sum = sum +% term(step.key, step.value.map(inner => @of(inner)))
-  }
+  contents = value.contents()
+  for at, key in keys_of(value) { sum = sum +% term(key, @of(contents[at])) }
 
   @known[value.id] = sum
   sum
@@ -26,7 +25,7 @@ pub fn Fingerprints.of(edit self, value: Value) -> u64 {
 pub fn Fingerprints.of_rebuilt(edit self, path: [Step], replacement: Value?) -> u64? {
   var changed = replacement.map(value => fingerprint(value))
   for step in reverse path {
-    before = term(step.key, step.value.map(inner => @of(inner)))
+    before = term(step.key, step.value().map(inner => @of(inner)))
     changed = @of(step.container) -% before +% term(step.key, changed)
   }
 
@@ -39,6 +38,10 @@ pub fn fingerprint(value: Value) -> u64 {
 }
 
 // Returns what a field or an item adds to the sum, which is nothing if it's absent.
-fn term(key: Str, contents: u64?) -> u64 {
-  splitmix.mix(xxh.xxh64(key, seed: contents else return 0))
+fn term(key: Key, contents: u64?) -> u64 {
+  seed = contents else return 0
+  splitmix.mix(match key {
+    :field(name) => xxh.xxh64(name, seed)
+    :item(at) => xxh.xxh64(u64(at).le_bytes(), seed)
+  })
 }

@@ -1,3 +1,4 @@
+import ./source
 import ./value { Document }
 
 fn print_of(text: Str) -> u64 { fingerprint(Value.parse(text)) }
@@ -26,7 +27,10 @@ test "a change gives the fingerprint of the changed value" {
   )
 
   root = Document.parse(`[0, {"b": 2}]`).root
-  path = [source.steps_from(root)[1], Step.to_field(root.contents()[1], name)]
+  path = [
+    Step { container: root, key: :item(1) },
+    Step { container: root.contents()[1], key: :field(name) },
+  ]
   value = replacement.map(text => Value.parse(text))
   var prints = Fingerprints {}
   expect prints.of_rebuilt(path, value) == print_of(changed)

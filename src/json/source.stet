@@ -1,7 +1,7 @@
 // A document together with its text. A change is spliced into the text, so that everything else
 // keeps its order and its spelling.
 import json
-import ./pointer { escaped }
+import ./path { Step }
 import ./value { Document, Member, Value }
 
 // The spans are indexed by the values' ids.
@@ -10,49 +10,29 @@ pub type Source { text: Str, pub readonly document: Document, spans: List<Span> 
 // A value's bytes. The lead is where its name begins, if it has one.
 data Span { lead: Int, start: Int, end: Int }
 
-// A move from an object or an array to the field or item with this name or index. It has no value
-// if the object lacks that field.
-pub data Step { container: Value, key: Text, value: Value? }
-
-pub fn Step.to_field(object: Value, name: Str) -> Step {
-  Step { container: object, key: name, value: object.get(name) }
-}
-
-pub fn Step.index(self) -> Int { @key.to_int() else panic("an item's key is its index") }
-
-// Returns a step to each of `value.contents()`.
-pub fn steps_from(value: Value) -> List<Step> {
-  match value.content {
-    :array(items) =>
-      List.filled_by(items.size, at => Step { container: value, key: "{at}", value: items[at] })
-    :object(members) =>
-      members.map(member => Step { container: value, key: member.name, value: member.value })
-    :null | :boolean(_) | :number(_) | :string(_) => []
-  }
-}
-
 // Returns the path's first container, with this value at the path's end. Given none, it removes the
 // field there. The result is only good for comparing, since its ids are from two documents.
 pub fn rebuilt(path: [Step], replacement: Value?) -> Value? {
   var changed = replacement
-  for step in reverse path { changed = step.container_with(changed) }
+  for step in reverse path { changed = container_with(step, changed) }
   changed
 }
 
-fn Step.container_with(self, inner: Value?) -> Value {
-  if @container.content is :object(members) {
-    var changed = members.filter(member => member.name != @key)
-    if inner is some(value) { changed.push(Member { name: @key, value }) }
-    changed.sort_with((a, b) => a.name < b.name)
-    return Value { ..@container, content: :object(Frozen.of(changed)) }
+fn container_with(step: Step, inner: Value?) -> Value {
+  match step.key {
+    :field(name) => {
+      var members = step.container.members().filter(member => member.name != name)
+      if inner is some(value) { members.push(Member { name, value }) }
+      members.sort_with((a, b) => a.name < b.name)
+      Value { ..step.container, content: :object(Frozen.of(members)) }
+    }
+    :item(at) => {
+      var items = step.container.contents()
+      items[at] = inner else panic("only a field can be removed")
+      Value { ..step.container, content: :array(Frozen.of(items)) }
+    }
   }
-
-  var items = @container.contents()
-  items[@index()] = inner else panic("only a field can be removed")
-  Value { ..@container, content: :array(Frozen.of(items)) }
 }
-
-pub fn pointer_to(path: [Step]) -> Text { path.map(step => "/{escaped(step.key)}").join("") }
 
 pub fn Source.parse(text: Str) -> Source {
   document = Document.parse(text)
@@ -98,11 +78,12 @@ pub fn Source.changed(self, path: [Step], replacement: Str?) -> Text {
   last = path.last()
     else return @replacing(@document.root, replacement else panic("only a field can be removed"))
 
-  match (last.value, replacement) {
+  match (last.value(), replacement) {
     (some(value), some(text)) => @replacing(value, text)
     (some(value), none) => @without(last.container, value)
-    (none, some(text)) => @adding(last.container, "{json.quote(last.key)}: {text}")
-    (none, none) => @text
+    (none, some(text)) if last.key is :field(name) =>
+      @adding(last.container, "{json.quote(name)}: {text}")
+    (none, _) => @text
   }
 }
 

@@ -1,7 +1,7 @@
 // Changes the field with this name, in the object at the top.
 fn changing(text: Str, name: Str, replacement: Str?) -> Text {
   source = Source.parse(text)
-  source.changed([Step.to_field(source.document.root, name)], replacement)
+  source.changed([Step { container: source.document.root, key: :field(name) }], replacement)
 }
 
 test changing {
@@ -17,12 +17,6 @@ test changing {
 
 test "a byte order mark isn't a value" {
   expect Source.parse("\u{feff} -1E+2\n").changed([], "null") == "\u{feff} null\n"
-}
-
-test "a pointer escapes its names" {
-  root = Value.parse(`[{"a/~b": 1}]`)
-  expect pointer_to([]) == ""
-  expect pointer_to(steps_from(root) + steps_from(root.contents()[0])) == "/0/a~1~0b"
 }
 
 test "each value's span spells that value" (sample: json.Sample) {

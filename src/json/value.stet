@@ -176,6 +176,11 @@ pub fn Value.get(self, name: Str) -> read Value? {
   members[try find_member(members, name)].value
 }
 
+// Returns no members if this isn't an object.
+pub fn Value.members(self) -> [Member] {
+  if @content is :object(members) { members } else { [] }
+}
+
 // Returns an array's items, or the values of an object's members.
 pub fn Value.contents(self) -> List<Value> {
   match @content {

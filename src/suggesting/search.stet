@@ -1,5 +1,6 @@
 // Looks for documents that earn the goals which a survey lacks, by changing valid ones.
-import /src/json/source { Source, Step }
+import /src/json/path { Step, keys_of, pointer_to }
+import /src/json/source { Source }
 import /src/json/value { Document, Value }
 import /src/judging/evaluator
 import /src/judging/outcome { Outcome }
@@ -136,10 +137,10 @@ fn Search.visit(edit self, edit turn: Turn, subschemas: [NodeId], value: Value) 
 
   inside = turn.screen.probe.applied_inside(nodes, value)
   contents = value.contents()
-  for at, step in source.steps_from(value) {
+  for at, key in keys_of(value) {
     if inside[at].is_empty() { continue }
 
-    turn.path.push(step)
+    turn.path.push(Step { container: value, key })
     @visit(edit turn, inside[at], contents[at])
     _ = turn.path.pop()
   }
@@ -152,7 +153,7 @@ fn Search.pursue(edit self, edit turn: Turn, aim: Aim, value: Value) {
     match change {
       :whole(text) => @attempt(edit turn, aim.goal, text)
       :field(name, text) => {
-        turn.path.push(Step.to_field(value, name))
+        turn.path.push(Step { container: value, key: :field(name) })
         @attempt(edit turn, aim.goal, text)
         _ = turn.path.pop()
       }
@@ -243,6 +244,6 @@ fn Turn.changed(self, replacement: Str?) -> (Candidate, Outcome)? {
   // A change can take a document past what can be judged, as by nesting it too deep.
   judged = evaluator.evaluate(@rules, Document.parse(text)) catch _ { return none }
   var changed = @candidate.changed
-  changed.push_unique(source.pointer_to(@path))
+  changed.push_unique(pointer_to(@path))
   (Candidate { starter: @candidate.starter, text, changed, max_size: @candidate.max_size }, judged)
 }

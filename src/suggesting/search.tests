@@ -108,16 +108,15 @@ fn check_changes(edit turn: Turn, schema: Str, value: Value?) {
 
   check_several_at_once(edit turn, schema, replacements.filter_map(text => text))
   container = value else return
-  var steps = source.steps_from(container)
+  var keys = keys_of(container)
   if container.content is :object(_) {
-    steps.extend(
-      names.map(name => Step.to_field(container, name)).filter(step => step.value is none)
-    )
+    for name in names { keys.push_unique(:field(name)) }
   }
 
-  for step in steps {
+  for key in keys {
+    step = Step { container, key }
     turn.path.push(step)
-    check_changes(edit turn, schema, step.value)
+    check_changes(edit turn, schema, step.value())
     _ = turn.path.pop()
   }
 }
@@ -125,7 +124,7 @@ fn check_changes(edit turn: Turn, schema: Str, value: Value?) {
 // A question about several values, or about any value, must allow whatever one of them does.
 fn check_several_at_once(edit turn: Turn, schema: Str, texts: [Text]) {
   all = Replacements.judged(turn.rules, texts, [])
-  place = "{source.pointer_to(turn.path)} in {turn.candidate.text}"
+  place = "{pointer_to(turn.path)} in {turn.candidate.text}"
   for goal in turn.rules.listed {
     together = turn.screen.chances_of_any(:goal(goal), turn.path, all)
     for text in texts {

@@ -23,9 +23,9 @@ fn Screen.unique_items(
   asked: Question,
   broken: GoalId,
   items: [Value],
+  index: Size,
   depth: Size,
 ) -> Chances {
-  index = asked.path[depth].index()
   inside = asked.path[depth + 1..]
   edit level = @levels[depth]
   if level.lookalikes is none { level.lookalikes = lookalikes(edit @prints, items) }

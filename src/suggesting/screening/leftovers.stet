@@ -40,9 +40,9 @@ fn Screen.leftovers(edit self, asked: Question, rule: Leftovers, depth: Size) ->
 fn left_by(edit probe: Probe, nodes: [NodeId], rule: Leftovers, container: Value) -> Tally {
   var tally = Tally.new()
   contents = container.contents()
-  for at, step in source.steps_from(container) {
+  for at, key in keys_of(container) {
     if probe.is_evaluated_by(nodes, rule, container, at) { continue }
-    tally.note(step.key, probe.node(rule.node, contents[at]))
+    tally.note(key, probe.node(rule.node, contents[at]))
     if tally.is_lost() { break }
   }
 
@@ -79,12 +79,12 @@ fn Screen.evaluates_path(
   bound: Bound,
 ) -> Bool {
   step = asked.path[depth]
-  match (rule, step.container.content) {
-    (:fields(fields), :object(_)) => not fields.subschemas_for(step.key).is_empty()
-    (:items(items), :array(_)) => items.subschema_for(step.index()) is not none
-    (:contains(contains), :array(_)) =>
+  match (rule, step.key) {
+    (:fields(fields), :field(name)) => not fields.subschemas_for(name).is_empty()
+    (:items(items), :item(at)) => items.subschema_for(at) is not none
+    (:contains(contains), :item(_)) =>
       contains.evaluates_matches and bound.passes(@recalled_node(asked, contains.node, depth + 1))
-    (:leftovers(inner), content) => inner.container.includes(content)
+    (:leftovers(inner), _) => inner.container.includes(step.container.content)
     else => false
   }
 }

@@ -9,7 +9,8 @@
 part comparisons, leftovers
 
 import /src/json/fingerprints { Fingerprints }
-import /src/json/source { Step }
+import /src/json/path { Key, Step, keys_of }
+import /src/json/source
 import /src/json/value { Document, Value }
 import /src/judging/evaluator { Probe }
 import /src/judging/outcome { Outcome }
@@ -24,7 +25,7 @@ import ./tally { Tally }
 // What a subschema's own rules make of an object or an array before it's changed.
 type Standing {
   tally: Tally = Tally.new(),
-  matched: Set<Text> = Set(),  // The items that match its `contains`.
+  matched: Set<Key> = Set(),  // The items that match its `contains`.
   in_matches: Tally = Tally.new(),
   if_left_over: Set<GoalId> = Set(),  // All that its items or fields would earn as leftovers.
 }
@@ -35,37 +36,39 @@ fn standing(edit probe: Probe, rules: [Rule], container: Value) -> Standing {
     match (rule, container.content) {
       (:nothing(_) | :types(_), _) | (:size_limit(_, _), :array(_)) =>
         found.tally.note(none, probe.rule(rule, container))
-      (:required(required), _) if required.when_present is none =>
-        found.tally.note(required.name, probe.rule(rule, container))
+      (:required(required), :object(_)) if required.when_present is none =>
+        found.tally.note(:field(required.name), probe.rule(rule, container))
       (:fields(fields), :object(members)) => {
         for member in members {
           for node in fields.subschemas_for(member.name) {
-            found.tally.note(member.name, probe.node(node, member.value))
+            found.tally.note(:field(member.name), probe.node(node, member.value))
             if found.tally.is_lost() { return found }
           }
         }
 
         for name, _ in fields.named {
           goal = presence_goal(fields, name, container.get(name) is not none) else continue
-          found.tally.note_credit(name, goal)
+          found.tally.note_credit(:field(name), goal)
         }
       }
       (:items(expected), :array(items)) => {
         for at, item in items {
           node = expected.subschema_for(at) else break
-          found.tally.note("{at}", probe.node(node, item))
+          found.tally.note(:item(at), probe.node(node, item))
           if found.tally.is_lost() { return found }
         }
       }
       (:field_names(node), :object(members)) => {
-        for member in members { found.tally.note(member.name, probe.name(node, member.name)) }
+        for member in members {
+          found.tally.note(:field(member.name), probe.name(node, member.name))
+        }
       }
       (:contains(contains), :array(items)) => {
         for at, item in items {
           tried = probe.node(contains.node, item)
           if not tried.is_accepted { continue }
-          found.matched.add("{at}")
-          found.in_matches.note("{at}", tried)
+          found.matched.add(:item(at))
+          found.in_matches.note(:item(at), tried)
         }
       }
       (:leftovers(leftovers), content) if leftovers.container.includes(content) => {
@@ -195,7 +198,7 @@ fn Screen.node(edit self, asked: Question, node: NodeId, depth: Size) -> Chances
 fn Screen.rule(edit self, asked: Question, owner: NodeId, rule: Rule, depth: Size) -> Chances {
   step = asked.path[depth]
   target = asked.target
-  match (rule, step.container.content) {
+  match (rule, step.key) {
     (:also(node), _) => @node(asked, node, depth)
     (:reference(node), _) => @recalled_node(asked, node, depth)
     (:alternatives(alternatives), _) => @alternatives(asked, alternatives, depth)
@@ -206,31 +209,32 @@ fn Screen.rule(edit self, asked: Question, owner: NodeId, rule: Rule, depth: Siz
       if not inner.may_pass { return certain(true) }
       if inner.may_fail { if_matched.either(certain(true)) } else { if_matched }
     }
-    (:required(required), :object(_)) if required.broken != @deleted =>
+    (:required(required), :field(_)) if required.broken != @deleted =>
       asked.required(required, depth)
-    (:fields(fields), :object(_)) => {
+    (:fields(fields), :field(name)) => {
       var total =
-        certain(true, target.has(presence_goal(fields, step.key, asked.has_field(step.key, depth))))
-      for node in fields.subschemas_for(step.key) {
+        certain(true, target.has(presence_goal(fields, name, asked.has_field(name, depth))))
+      for node in fields.subschemas_for(name) {
         total = total.joined(@node(asked, node, depth + 1))
       }
 
       total
     }
-    (:items(items), :array(_)) => {
-      node = items.subschema_for(step.index()) else return certain(true)
+    (:items(items), :item(at)) => {
+      node = items.subschema_for(at) else return certain(true)
       @node(asked, node, depth + 1)
     }
-    (:contains(contains), :array(_)) => @contains(asked, owner, contains, depth)
+    (:contains(contains), :item(_)) => @contains(asked, owner, contains, depth)
     (:leftovers(leftovers), _) => @leftovers(asked, leftovers, depth)
-    (:field_names(node), :object(_)) if asked.has_field(step.key, depth) =>
-      known(@probe.name(node, step.key), target)
-    (:size_limit(:members, limit), :object(members)) => {
-      others = members.size - if step.value is none { 0 } else { 1 }
-      size = others + if asked.has_field(step.key, depth) { 1 } else { 0 }
+    (:field_names(node), :field(name)) if asked.has_field(name, depth) =>
+      known(@probe.name(node, name), target)
+    (:size_limit(:members, limit), :field(name)) => {
+      others = step.container.members().size - if step.value() is none { 0 } else { 1 }
+      size = others + if asked.has_field(name, depth) { 1 } else { 0 }
       known(@probe.size_limit(limit, size), target)
     }
-    (:unique_items(broken), :array(items)) => @unique_items(asked, broken, items, depth)
+    (:unique_items(broken), :item(at)) if step.container.content is :array(items) =>
+      @unique_items(asked, broken, items, at, depth)
     (:values(values), _) => @values(asked, values, depth)
     else => certain(true)
   }
@@ -302,7 +306,8 @@ fn Screen.contains(
   contains: Contains,
   depth: Size,
 ) -> Chances {
-  (target, key) = (asked.target, asked.path[depth].key[..])
+  target = asked.target
+  key = asked.path[depth].key
   changed = @node(asked, contains.node, depth + 1)
   before = @levels[depth].standings[owner]
   others = before.matched.size - if before.matched.has(key) { 1 } else { 0 }
@@ -335,7 +340,7 @@ fn Question.required(self, required: Required, depth: Size) -> Chances {
   is_in_force = if required.when_present is some(other) {
     @has_field(other, depth)
   } else {
-    required.name == @path[depth].key
+    @path[depth].key.is_field(required.name)
   }
 
   is_broken = is_in_force and not @has_field(required.name, depth)
@@ -344,6 +349,6 @@ fn Question.required(self, required: Required, depth: Size) -> Chances {
 
 // Returns whether the object at this depth has the field, once it's been changed.
 fn Question.has_field(self, name: Str, depth: Size) -> Bool {
-  if name != @path[depth].key { return @path[depth].container.get(name) is not none }
+  if not @path[depth].key.is_field(name) { return @path[depth].container.get(name) is not none }
   depth + 1 < @path.size or @put is not :nothing
 }

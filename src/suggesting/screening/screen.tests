@@ -5,7 +5,7 @@ fn allowed(schema: Str, text: Str, name: Str, replacement: Str?) -> List<Text> {
   rules = rules_of(schema)
   document = Document.parse(text)
   var screen = Screen.new(rules, document)
-  path = [Step.to_field(document.root, name)]
+  path = [Step { container: document.root, key: :field(name) }]
   goals = rules.listed.filter(goal => {
     var without = screen.without(rules, goal)
     screen.may_earn(goal, path, replacement)
@@ -50,7 +50,7 @@ test "a change may be meant for any of several goals" {
   var screen = Screen.new(rules, document)
   goals = Set.of(rules.listed.filter(goal => rules.goals[goal].path.ends_with("/maximum")))
   (replacement, may_earn) = each(("9", true), ("10", true), ("1", false), ("0", false))
-  path = [Step.to_field(document.root, "a")]
+  path = [Step { container: document.root, key: :field("a") }]
   expect screen.chances(:any_of(goals), path, replacement).may_earn() == may_earn
 }
 
@@ -67,8 +67,8 @@ test "a contains is only broken by changing its last match" {
     each((`{"a": [1, 2]}`, true), (`{"a": [1, 1]}`, false), (`{"a": [2, 1]}`, false))
   rules = rules_of(schema)
   parsed = Document.parse(document)
-  field = Step.to_field(parsed.root, "a")
-  path = [field, source.steps_from(try field.value)[0]]
+  field = Step { container: parsed.root, key: :field("a") }
+  path = [field, Step { container: try field.value(), key: :item(0) }]
   goal = try rules.listed.first_where(id => rules.goals[id].path.ends_with("/contains"))
   var screen = Screen.new(rules, parsed)
   expect screen.may_earn(goal, path, "0") == may_earn

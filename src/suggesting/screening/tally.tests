@@ -1,6 +1,6 @@
 type Few = Int where 0 <= it < 3
 
-const keys: [Str; 3] = ["a", "b", "c"]
+const keys: List<Key> = [:field("a"), :field("0"), :item(0)]
 
 test "leaving a key out is the same as never noting it" (
   parts: List<(Few?, Bool, List<Few>)>,
