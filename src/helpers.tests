@@ -1,3 +1,4 @@
+import ./json/change { Change, Replacement }
 import ./reading/catalog { Catalog, SchemaFile }
 import ./reading/reader
 import ./rules/schema { Schema }
@@ -7,3 +8,9 @@ pub fn rules_of(source: Str) -> Schema {
   files = Catalog.new([SchemaFile { name: "", source: source.bytes }], "#")
   reader.read_schema(files, files.root("#"))
 }
+
+pub fn replacing(text: Str) -> Change { :replace(replacement(text)) }
+
+pub fn putting(name: Str, text: Str) -> Change { :put_field(name, replacement(text)) }
+
+fn replacement(text: Str) -> Replacement { Replacement.of(text) else panic("{text} is JSON") }

@@ -1,6 +1,6 @@
 import untested { BadDocument, BadSchema }
 import ./helpers {
-  draft4, draft6, draft7, draft2019, draft2020, under, goals, invalid, refused_at, valid,
+  draft2019, draft2020, draft4, draft6, draft7, goals, invalid, refused_at, under, valid,
 }
 
 test "up to draft 7, a reference hides what's beside it" {

@@ -1,5 +1,5 @@
 import untested { BadSchema, Schema }
-import ./helpers { brief, draft4, draft7, file, under, invalid, refused_at }
+import ./helpers { brief, draft4, draft7, file, invalid, refused_at, under }
 
 test "a reference is relative to its file, whose name begins each path" {
   files = [

@@ -1,6 +1,6 @@
 // Tries the ways of naming a subschema and of referring to it, in every combination.
 import untested { BadSchema, Schema, SchemaFile }
-import ./helpers { brief, draft4, draft6, draft7, draft2019, draft2020, file, object }
+import ./helpers { brief, draft2019, draft2020, draft4, draft6, draft7, file, object }
 
 table Dialect | address: Str | id: Str | has_anchor: Bool {
   draft4      | draft4       | "id"    | false

@@ -1,6 +1,6 @@
 // A file with no $schema is read in the draft that the root's file declares.
 import untested { BadSchema, Schema, SchemaFile }
-import ./helpers { brief, draft4, draft6, draft7, draft2019, draft2020, file, object, under }
+import ./helpers { brief, draft2019, draft2020, draft4, draft6, draft7, file, object, under }
 
 const unversioned = "http://json-schema.org/schema#"
 

@@ -2,7 +2,8 @@
 // a sum over its contents, so that what a change makes of it is found without going through them.
 import splitmix
 import xxh
-import ./path { Key, Step, keys_of }
+import ./change { Change }
+import ./path { Key, Path, keys_of }
 import ./value { Value }
 
 // Remembers the fingerprints of one document's values, by their ids.
@@ -21,15 +22,29 @@ pub fn Fingerprints.of(edit self, value: Value) -> u64 {
   sum
 }
 
-// Returns the fingerprint that `source.rebuilt` would give.
-pub fn Fingerprints.of_rebuilt(edit self, path: [Step], replacement: Value?) -> u64? {
-  var changed = replacement.map(value => fingerprint(value))
-  for step in reverse path {
-    before = term(step.key, step.value().map(inner => @of(inner)))
-    changed = @of(step.container) -% before +% term(step.key, changed)
+// Returns the fingerprint of what `Change.rebuilt` would give.
+pub fn Fingerprints.of_rebuilt(edit self, change: Change, path: Path, depth: Size) -> u64 {
+  var changed = match change {
+    :replace(new) => fingerprint(new.document.root)
+    :put_field(name, new) => @of_replaced(path.end, :field(name), fingerprint(new.document.root))
+    :remove_field(name) => @of_others(path.end, :field(name))
+  }
+
+  for step in reverse path.steps[depth..] {
+    changed = @of_replaced(step.container, step.key, changed)
   }
 
   changed
+}
+
+fn Fingerprints.of_replaced(edit self, container: Value, key: Key, inner: u64) -> u64 {
+  @of_others(container, key) +% term(key, inner)
+}
+
+// Returns a container's fingerprint without whatever it has at this key.
+fn Fingerprints.of_others(edit self, container: Value, key: Key) -> u64 {
+  inner = key.value_in(container) else return @of(container)
+  @of(container) -% term(key, @of(inner))
 }
 
 pub fn fingerprint(value: Value) -> u64 {
@@ -37,11 +52,10 @@ pub fn fingerprint(value: Value) -> u64 {
   fresh.of(value)
 }
 
-// Returns what a field or an item adds to the sum, which is nothing if it's absent.
-fn term(key: Key, contents: u64?) -> u64 {
-  seed = contents else return 0
+// Returns what a field or an item with this fingerprint adds to the sum.
+fn term(key: Key, inner: u64) -> u64 {
   splitmix.mix(match key {
-    :field(name) => xxh.xxh64(name, seed)
-    :item(at) => xxh.xxh64(u64(at).le_bytes(), seed)
+    :field(name) => xxh.xxh64(name, seed: inner)
+    :item(at) => xxh.xxh64(u64(at).le_bytes(), seed: inner)
   })
 }

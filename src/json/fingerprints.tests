@@ -1,5 +1,4 @@
-import ./source
-import ./value { Document }
+import /src/helpers { putting, replacing }
 
 fn print_of(text: Str) -> u64 { fingerprint(Value.parse(text)) }
 
@@ -20,19 +19,16 @@ test "values with the same parts in other places differ" {
 }
 
 test "a change gives the fingerprint of the changed value" {
-  (name, replacement, changed) = each(
-    ("b", some("[3]"), `[0, {"b": [3]}]`),
-    ("a", some("1"), `[0, {"a": 1, "b": 2}]`),
-    ("b", none, `[0, {}]`),
+  (change, changed) = each(
+    (putting("b", "[3]"), `[0, {"b": [3]}]`),
+    (putting("a", "1"), `[0, {"a": 1, "b": 2}]`),
+    (Change.remove_field("b"), `[0, {}]`),
+    (replacing("[3]"), "[0, [3]]"),
   )
 
-  root = Document.parse(`[0, {"b": 2}]`).root
-  path = [
-    Step { container: root, key: :item(1) },
-    Step { container: root.contents()[1], key: :field(name) },
-  ]
-  value = replacement.map(text => Value.parse(text))
+  var path = Path.new(Value.parse(`[0, {"b": 2}]`))
+  path.enter(:item(1))
   var prints = Fingerprints {}
-  expect prints.of_rebuilt(path, value) == print_of(changed)
-  expect source.rebuilt(path, value)?.json() == Value.parse(changed).json()
+  expect prints.of_rebuilt(change, path, 0) == print_of(changed)
+  expect change.rebuilt(path, 0).json() == Value.parse(changed).json()
 }

@@ -16,6 +16,17 @@ pub fn keys_of(value: Value) -> List<Key> {
 
 pub fn Key.is_field(self, name: Str) -> Bool { self is :field(own) and own == name }
 
+// Returns none if the container has nothing at this key.
+pub fn Key.value_in(self, container: Value) -> read Value? {
+  from container
+
+  match (self, container.content) {
+    (:field(name), _) => container.get(name)
+    (:item(at), :array(items)) => items.get(at)
+    (:item(_), _) => none
+  }
+}
+
 // Returns the key as a part of a JSON Pointer.
 pub fn Key.pointer(self) -> Text {
   match self {
@@ -27,13 +38,19 @@ pub fn Key.pointer(self) -> Text {
 // A move from an object or an array to one of its fields or items.
 pub data Step { container: Value, key: Key }
 
-// Returns none if the container has nothing there.
-pub fn Step.value(self) -> read Value? {
-  match (@key, @container.content) {
-    (:field(name), _) => @container.get(name)
-    (:item(at), :array(items)) => items.get(at)
-    (:item(_), _) => none
-  }
+// The steps from the top of a document, and the value that they lead to.
+pub type Path { pub readonly steps: List<Step>, pub readonly end: Value }
+
+pub fn Path.new(take top: Value) -> Path { Path { steps: [], end: top } }
+
+// The key has to be one of `keys_of(end)`.
+pub fn Path.enter(edit self, take key: Key) {
+  inner = copy (key.value_in(@end) else panic("the value has this key"))
+  @steps.push(Step { container: replace(edit @end, inner), key })
 }
 
-pub fn pointer_to(path: [Step]) -> Text { path.map(step => step.key.pointer()).join("") }
+pub fn Path.leave(edit self) {
+  @end = (@steps.pop() else panic("a step has been entered")).container
+}
+
+pub fn Path.pointer(self) -> Text { @steps.map(step => step.key.pointer()).join("") }

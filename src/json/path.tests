@@ -1,6 +1,7 @@
 test "a pointer escapes its names" {
-  root = Value.parse(`[{"a/~b": 1}]`)
-  path = [root, root.contents()[0]].map(container => Step { container, key: keys_of(container)[0] })
-  expect pointer_to([]) == ""
-  expect pointer_to(path) == "/0/a~1~0b"
+  var path = Path.new(Value.parse(`[{"a/~b": 1}]`))
+  expect path.pointer() == ""
+  path.enter(:item(0))
+  path.enter(:field("a/~b"))
+  expect path.pointer() == "/0/a~1~0b" and path.end.json() == "1"
 }

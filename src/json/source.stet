@@ -1,38 +1,14 @@
 // A document together with its text. A change is spliced into the text, so that everything else
 // keeps its order and its spelling.
 import json
-import ./path { Step }
-import ./value { Document, Member, Value }
+import ./change { Change }
+import ./value { Document, Value }
 
 // The spans are indexed by the values' ids.
 pub type Source { text: Str, pub readonly document: Document, spans: List<Span> }
 
 // A value's bytes. The lead is where its name begins, if it has one.
 data Span { lead: Int, start: Int, end: Int }
-
-// Returns the path's first container, with this value at the path's end. Given none, it removes the
-// field there. The result is only good for comparing, since its ids are from two documents.
-pub fn rebuilt(path: [Step], replacement: Value?) -> Value? {
-  var changed = replacement
-  for step in reverse path { changed = container_with(step, changed) }
-  changed
-}
-
-fn container_with(step: Step, inner: Value?) -> Value {
-  match step.key {
-    :field(name) => {
-      var members = step.container.members().filter(member => member.name != name)
-      if inner is some(value) { members.push(Member { name, value }) }
-      members.sort_with((a, b) => a.name < b.name)
-      Value { ..step.container, content: :object(Frozen.of(members)) }
-    }
-    :item(at) => {
-      var items = step.container.contents()
-      items[at] = inner else panic("only a field can be removed")
-      Value { ..step.container, content: :array(Frozen.of(items)) }
-    }
-  }
-}
 
 pub fn Source.parse(text: Str) -> Source {
   document = Document.parse(text)
@@ -73,17 +49,13 @@ fn token_end(text: [u8], start: Int) -> Int {
   at + 1
 }
 
-// Returns the text with this JSON at the end of the path. Given none, it removes the field there.
-pub fn Source.changed(self, path: [Step], replacement: Str?) -> Text {
-  last = path.last()
-    else return @replacing(@document.root, replacement else panic("only a field can be removed"))
-
-  match (last.value(), replacement) {
-    (some(value), some(text)) => @replacing(value, text)
-    (some(value), none) => @without(last.container, value)
-    (none, some(text)) if last.key is :field(name) =>
-      @adding(last.container, "{json.quote(name)}: {text}")
-    (none, _) => @text
+// Returns the whole text, once this change has been made to one of its values.
+pub fn Source.changed(self, value: Value, change: Change) -> Text {
+  match change {
+    :replace(new) => @replacing(value, new.text)
+    :put_field(name, new) if value.get(name) is some(field) => @replacing(field, new.text)
+    :put_field(name, new) => @adding(value, "{json.quote(name)}: {new.text}")
+    :remove_field(name) => @without(value, value.get(name) else return @text)
   }
 }
 

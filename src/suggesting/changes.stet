@@ -1,5 +1,6 @@
 // The change that each kind of goal calls for. README.md has the same table.
 import json
+import /src/json/change { Change, Replacement }
 import /src/json/number { Number }
 import /src/json/source { Source }
 import /src/json/value { Value }
@@ -22,9 +23,6 @@ pub type Recipe =
   | add(Number)
   | resize(Measure, Size)
   | repeat_last_item
-
-// JSON to put in place of a value, or in one of its fields. A field that's given none is removed.
-pub type Change = whole(Text) | field(Text, Text?)
 
 const one_of_each_type: List<Text> = ["null", "false", "0", "0.5", `""`, "[]", `{}`]
 
@@ -159,11 +157,11 @@ fn Planner.plan_extra_field(edit self, owner: NodeId, rest: NodeId) {
 // Returns the changes to try on a value, which are none if the recipe is for another type.
 pub fn Recipe.changes(self, document: Source, value: Value, max_size: Int) -> List<Change> {
   match (self, value.content) {
-    (:put(texts), _) => texts.map(text => Change.whole(text))
-    (:put_field(name, texts), :object(_)) => texts.map(text => Change.field(name, text))
-    (:remove_field(name), _) if value.get(name) is not none => [:field(name, none)]
+    (:put(texts), _) => texts.flat_map(text => becoming(text))
+    (:put_field(name, texts), :object(_)) => texts.filter_map(text => putting(name, text))
+    (:remove_field(name), _) if value.get(name) is not none => [:remove_field(name)]
     (:add_field(names), :object(_)) => extra_fields(value, names)
-    (:spoil_string, :string(text)) => [:whole(json.quote("!{text[offset(text, 1)..]}"))]
+    (:spoil_string, :string(text)) => becoming(json.quote("!{text[offset(text, 1)..]}"))
     (:add(extra), :number(number)) => becoming(number.plus(extra, max_size).map(sum => sum.json()))
     (:resize(:characters, count), :string(text)) => becoming(resized(text, count, max_size))
     (:resize(:items, count), :array(_)) => becoming(document.resized(value, count, max_size))
@@ -173,15 +171,18 @@ pub fn Recipe.changes(self, document: Source, value: Value, max_size: Int) -> Li
   }
 }
 
-fn becoming(take replacement: Text?) -> List<Change> {
-  if take replacement is some(text) { [:whole(text)] } else { [] }
+fn becoming(take text: Text?) -> List<Change> {
+  new = Replacement.of(take text else return []) else return []
+  [:replace(new)]
 }
+
+fn putting(name: Str, text: Str) -> Change? { :put_field(name, try Replacement.of(text)) }
 
 // Some other subschema may apply to the new field, so the first name is tried with each type.
 fn extra_fields(object: Value, names: [Text]) -> List<Change> {
   fresh = names.map(name => unused_name(object, name))
-  fresh.map(name => Change.field(name, "null"))
-    + one_of_each_type[1..].map(text => Change.field(fresh[0], text))
+  fresh.filter_map(name => putting(name, "null"))
+    + one_of_each_type[1..].filter_map(text => putting(fresh[0], text))
 }
 
 fn unused_name(object: Value, stem: Str) -> Text {

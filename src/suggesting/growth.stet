@@ -12,8 +12,8 @@ pub type Origin = items(NodeId) | no_items(NodeId)
 // a subschema that's applied to the array.
 pub data Growth { applied: NodeId, origin: Origin, arrays: List<Text> }
 
-// `for_goals` has the arrays to try for any goal, and `judged` has the same ones for the screen.
-pub data Growths { by_origin: List<Growth>, for_goals: List<Text>, judged: Replacements }
+// `for_goals` has the arrays to try for any goal.
+pub data Growths { by_origin: List<Growth>, for_goals: Replacements }
 
 // Returns what to put in place of an empty array that these subschemas are applied to.
 pub fn growths(rules: Schema, subschemas: [NodeId], max_size: Int) -> Growths {
@@ -31,7 +31,7 @@ pub fn growths(rules: Schema, subschemas: [NodeId], max_size: Int) -> Growths {
 
   // A value that was made for nothing in particular is slow to reject, so it's a last resort.
   texts = if for_goals.is_empty() { arrays_for(edit maker, []) } else { for_goals.keys() }
-  Growths { by_origin, for_goals: texts, judged: Replacements.judged(rules, texts, subschemas) }
+  Growths { by_origin, for_goals: Replacements.judged(rules, texts, subschemas) }
 }
 
 fn arrays_for(edit maker: Maker, nodes: [NodeId]) -> List<Text> {

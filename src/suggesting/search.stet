@@ -1,11 +1,12 @@
 // Looks for documents that earn the goals which a survey lacks, by changing valid ones.
-import /src/json/path { Step, keys_of, pointer_to }
+import /src/json/change { Change, Replacement }
+import /src/json/path { Path, keys_of }
 import /src/json/source { Source }
-import /src/json/value { Document, Value }
+import /src/json/value { Document }
 import /src/judging/evaluator
 import /src/judging/outcome { Outcome }
 import /src/rules/schema { GoalId, NodeId, Schema }
-import ./changes { Aim, Change }
+import ./changes { Aim }
 import ./growth { Growth, Growths, Origin }
 import ./screening/screen { Screen }
 
@@ -43,9 +44,10 @@ pub fn fill(rules: Schema, starters: [Candidate], goals: [GoalId]) -> List<Candi
       is_growing,
       source,
       screen: Screen.new(rules, source.document),
+      path: Path.new(source.document.root),
     }
 
-    search.visit(edit turn, [schema.root], source.document.root)
+    search.visit(edit turn, [schema.root])
     if turn.has_empty_array and not is_growing { search.to_grow.push_back(candidate) }
   }
 
@@ -86,32 +88,31 @@ type Turn {
   source: read Source,
   screen: Screen,
   screens_without: Map<GoalId, Screen> = Map(),
-  path: List<Step> = [],
+  path: Path,
 }
 
 // A constraint may pass the first screen at every place, and yet never be earned, as when deleting
 // a const from a oneOf would make other values match twice. So one that has passed gets a second
 // screen, which goes first from then on.
-fn Turn.may_earn(edit self, goal: GoalId, replacement: Str?) -> Bool {
+fn Turn.may_earn(edit self, goal: GoalId, change: Change) -> Bool {
   if edit @screens_without.get(goal) is some(without) {
-    return without.may_earn(goal, @path, replacement) and @screen.may_earn(goal, @path, replacement)
+    return without.may_earn(goal, @path, change) and @screen.may_earn(goal, @path, change)
   }
 
-  if not @screen.may_earn(goal, @path, replacement) { return false }
+  if not @screen.may_earn(goal, @path, change) { return false }
   if @rules.goals[goal].kind.needs_valid { return true }
 
-  @screens_without.get_or_insert(goal, @screen.without(@rules, goal))
-    .may_earn(goal, @path, replacement)
+  @screens_without.get_or_insert(goal, @screen.without(@rules, goal)).may_earn(goal, @path, change)
 }
 
 // Two faults may each come down to a different one of the goals, so a rejection is traced to one.
 // allow(may-not-terminate): each call has half as many goals.
-fn Turn.may_earn_any(edit self, goals: Set<GoalId>, replacement: Str) -> Bool {
-  if goals.size <= 1 { return goals.any(goal => @may_earn(goal, replacement)) }
+fn Turn.may_earn_any(edit self, goals: Set<GoalId>, change: Change) -> Bool {
+  if goals.size <= 1 { return goals.any(goal => @may_earn(goal, change)) }
 
-  chances = @screen.chances(:any_of(goals), @path, replacement)
+  chances = @screen.chances(:any_of(goals), @path, :one(change))
   if not chances.may_blame { return chances.may_credit }
-  goals.keys().chunks(goals.size.ceil_div(2)).any(half => @may_earn_any(Set.of(half), replacement))
+  goals.keys().chunks(goals.size.ceil_div(2)).any(half => @may_earn_any(Set.of(half), change))
 }
 
 fn Search.keep(edit self, candidate: Candidate, earned: Set<GoalId>) {
@@ -121,53 +122,44 @@ fn Search.keep(edit self, candidate: Candidate, earned: Set<GoalId>) {
 
 // Tries the changes at a value that these subschemas are applied to, and then those inside it.
 // allow(may-not-terminate): each call goes into a part of a value, whose nesting is limited.
-fn Search.visit(edit self, edit turn: Turn, subschemas: [NodeId], value: Value) {
-  nodes = turn.screen.probe.applied_to(subschemas, value)
+fn Search.visit(edit self, edit turn: Turn, subschemas: [NodeId]) {
+  nodes = turn.screen.probe.applied_to(subschemas, turn.path.end)
   aims = turn.aims
   if not turn.is_growing {
     for node in nodes {
-      for aim in aims[node] { @pursue(edit turn, aim, value) }
+      for aim in aims[node] { @pursue(edit turn, aim) }
     }
   }
 
-  if value.content is :array(items) and items.is_empty() {
+  if turn.path.end.content is :array(items) and items.is_empty() {
     turn.has_empty_array = true
     if turn.is_growing { @grow(edit turn, subschemas) }
   }
 
-  inside = turn.screen.probe.applied_inside(nodes, value)
-  contents = value.contents()
-  for at, key in keys_of(value) {
+  inside = turn.screen.probe.applied_inside(nodes, turn.path.end)
+  for at, key in keys_of(turn.path.end) {
     if inside[at].is_empty() { continue }
 
-    turn.path.push(Step { container: value, key })
-    @visit(edit turn, inside[at], contents[at])
-    _ = turn.path.pop()
+    turn.path.enter(key)
+    @visit(edit turn, inside[at])
+    turn.path.leave()
   }
 }
 
-fn Search.pursue(edit self, edit turn: Turn, aim: Aim, value: Value) {
+fn Search.pursue(edit self, edit turn: Turn, aim: Aim) {
   if not @unfilled.has(aim.goal) { return }
 
-  for change in aim.recipe.changes(turn.source, value, turn.candidate.max_size) {
-    match change {
-      :whole(text) => @attempt(edit turn, aim.goal, text)
-      :field(name, text) => {
-        turn.path.push(Step { container: value, key: :field(name) })
-        @attempt(edit turn, aim.goal, text)
-        _ = turn.path.pop()
-      }
-    }
-
+  for change in aim.recipe.changes(turn.source, turn.path.end, turn.candidate.max_size) {
+    @attempt(edit turn, aim.goal, change)
     if not @unfilled.has(aim.goal) { return }
   }
 }
 
 // Makes a change at the end of the turn's path, and keeps the result if it earns the goal.
-fn Search.attempt(edit self, edit turn: Turn, goal: GoalId, replacement: Str?) {
-  if not turn.may_earn(goal, replacement) { return }
+fn Search.attempt(edit self, edit turn: Turn, goal: GoalId, change: Change) {
+  if not turn.may_earn(goal, change) { return }
 
-  (candidate, judged) = turn.changed(replacement) else return
+  (candidate, judged) = turn.changed(change) else return
   if not judged.goals.has(goal) { return }
 
   _ = turn.screens_without.swap_remove(goal)  // It may hold as much as the document.
@@ -183,17 +175,18 @@ fn Search.grow(edit self, edit turn: Turn, subschemas: [NodeId]) {
     () => Frozen.of(growth.growths(turn.rules, subschemas, @max_size)),
   )
   var valid = Map<Text, Candidate>()
-  together = turn.screen.chances_of_any(:any_of(@unfilled), turn.path, growths.judged)
-  for text in growths.for_goals {
+  together = turn.screen.chances(:any_of(@unfilled), turn.path, :one_of(growths.for_goals))
+  for array in growths.for_goals.all {
     if not together.may_earn() { break }
-    if not turn.may_earn_any(@unfilled, text) { continue }
+    change = Change.replace(array)
+    if not turn.may_earn_any(@unfilled, change) { continue }
 
-    (candidate, judged) = turn.changed(text) else continue
+    (candidate, judged) = turn.changed(change) else continue
     if not judged.goals.has_any(@unfilled) { continue }
 
     @keep(candidate, judged.goals)
     turn.screens_without.retain((goal, _) => @unfilled.has(goal))
-    if judged.is_accepted { valid[text] = candidate }
+    if judged.is_accepted { valid[array.text] = candidate }
   }
 
   // A turn in an alternative that fails may fill nothing there, so a better fit gets another.
@@ -212,11 +205,12 @@ fn Search.grow(edit self, edit turn: Turn, subschemas: [NodeId]) {
 fn Turn.first_valid(edit self, way: Growth, best: Fit?) -> (Text, Candidate, Set<GoalId>, Fit)? {
   if best == :proven { return none }
 
-  is_possible = @screen.may_credit_under(way.applied, @path)
+  is_possible = @screen.chances(:under(way.applied), @path, :anything).may_credit
   if best is not none and not is_possible { return none }
 
   for text in way.arrays {
-    chances = @screen.chances(:under(way.applied), @path, text)
+    change = Change.replace(Replacement.of(text) else continue)
+    chances = @screen.chances(:under(way.applied), @path, :one(change))
     if not chances.may_pass { continue }
 
     fit: Fit = if chances.may_credit {
@@ -228,7 +222,7 @@ fn Turn.first_valid(edit self, way: Growth, best: Fit?) -> (Text, Candidate, Set
     }
 
     if fit == best { return none }
-    if @changed(text) is some((candidate, judged)) and judged.is_accepted {
+    if @changed(change) is some((candidate, judged)) and judged.is_accepted {
       return (text, candidate, judged.goals, fit)
     }
   }
@@ -237,13 +231,13 @@ fn Turn.first_valid(edit self, way: Growth, best: Fit?) -> (Text, Candidate, Set
 }
 
 // Makes a change at the end of the path, and judges the result. Returns none if it's too long.
-fn Turn.changed(self, replacement: Str?) -> (Candidate, Outcome)? {
-  text = @source.changed(@path, replacement)
+fn Turn.changed(self, change: Change) -> (Candidate, Outcome)? {
+  text = @source.changed(@path.end, change)
   if text.size > @candidate.max_size { return none }
 
   // A change can take a document past what can be judged, as by nesting it too deep.
   judged = evaluator.evaluate(@rules, Document.parse(text)) catch _ { return none }
   var changed = @candidate.changed
-  changed.push_unique(pointer_to(@path))
+  changed.push_unique(change.pointer(@path))
   (Candidate { starter: @candidate.starter, text, changed, max_size: @candidate.max_size }, judged)
 }

@@ -1,5 +1,5 @@
 import random { Rng }
-import /src/helpers { rules_of }
+import /src/helpers { putting, replacing, rules_of }
 import ./screening/replacements { Replacements }
 
 // A _ stands for a subschema of the same value, and a ~ for one of a field, a name or an item.
@@ -84,61 +84,64 @@ fn random_value(edit rng: Rng, depth: Int) -> Text {
 }
 
 // Makes several changes at the end of the turn's path, and at every place inside it.
-fn check_changes(edit turn: Turn, schema: Str, value: Value?) {
+fn check_changes(edit turn: Turn, schema: Str) {
+  texts = scalars + ["[0]", `{"a": 0}`]
+  for text in texts { check_change(edit turn, schema, replacing(text)) }
+  if turn.path.end.content is :object(_) {
+    for name in names {
+      for text in texts { check_change(edit turn, schema, putting(name, text)) }
+      if turn.path.end.get(name) is not none {
+        check_change(edit turn, schema, :remove_field(name))
+      }
+    }
+  }
+
+  check_several_at_once(edit turn, schema, texts)
+  for key in keys_of(turn.path.end) {
+    turn.path.enter(key)
+    check_changes(edit turn, schema)
+    turn.path.leave()
+  }
+}
+
+fn check_change(edit turn: Turn, schema: Str, change: Change) {
   goals = turn.rules.listed.filter(goal => goal != turn.rules.accepted)
-  var replacements = (scalars + ["[0]", `{"a": 0}`]).map(text => some(text))
-  if value is not none and turn.path.last()?.container.content is some(:object(_)) {
-    replacements.push(none)
+  (changed, judged) = turn.changed(change) else panic("it's small and shallow")
+  tried = "{turn.candidate.text} becoming {changed.text}"
+  for goal in goals {
+    if turn.may_earn(goal, change) == judged.goals.has(goal) { continue }
+    panic("the screen is wrong about {turn.rules.goals[goal]}, for {tried} against {schema}")
   }
 
-  for replacement in replacements {
-    (changed, judged) = turn.changed(replacement) else panic("it's small and shallow")
-    change = "{turn.candidate.text} becoming {changed.text}"
-    for goal in goals {
-      if turn.may_earn(goal, replacement) == judged.goals.has(goal) { continue }
-      panic("the screen is wrong about {turn.rules.goals[goal]}, for {change} against {schema}")
-    }
-
-    text = replacement else continue
-    for wanted in [Set.of(goals), Set.of(goals).difference(judged.goals)] {
-      if turn.may_earn_any(wanted, text) == judged.goals.has_any(wanted) { continue }
-      panic("the screen is wrong about any of {wanted}, for {change} against {schema}")
-    }
-  }
-
-  check_several_at_once(edit turn, schema, replacements.filter_map(text => text))
-  container = value else return
-  var keys = keys_of(container)
-  if container.content is :object(_) {
-    for name in names { keys.push_unique(:field(name)) }
-  }
-
-  for key in keys {
-    step = Step { container, key }
-    turn.path.push(step)
-    check_changes(edit turn, schema, step.value())
-    _ = turn.path.pop()
+  for wanted in [Set.of(goals), Set.of(goals).difference(judged.goals)] {
+    if turn.may_earn_any(wanted, change) == judged.goals.has_any(wanted) { continue }
+    panic("the screen is wrong about any of {wanted}, for {tried} against {schema}")
   }
 }
 
 // A question about several values, or about any value, must allow whatever one of them does.
 fn check_several_at_once(edit turn: Turn, schema: Str, texts: [Text]) {
   all = Replacements.judged(turn.rules, texts, [])
-  place = "{pointer_to(turn.path)} in {turn.candidate.text}"
+  place = "{turn.path.pointer()} in {turn.candidate.text}"
   for goal in turn.rules.listed {
-    together = turn.screen.chances_of_any(:goal(goal), turn.path, all)
+    together = turn.screen.chances(:goal(goal), turn.path, :one_of(all))
     for text in texts {
-      if together.either(turn.screen.chances(:goal(goal), turn.path, text)) == together { continue }
+      change = replacing(text)
+      if together.either(turn.screen.chances(:goal(goal), turn.path, :one(change))) == together {
+        continue
+      }
+
       panic("{text} is overlooked for {turn.rules.goals[goal]}, at {place} against {schema}")
     }
   }
 
   for node in 0..turn.rules.nodes.size {
-    if turn.screen.may_credit_under(node, turn.path) { continue }
-    text = texts.first_where(
-      tried => turn.screen.chances(:under(node), turn.path, tried).may_credit
-    ) else continue
-    panic("{text} is overlooked for subschema {node}, at {place} against {schema}")
+    if turn.screen.chances(:under(node), turn.path, :anything).may_credit { continue }
+    for text in texts {
+      change = replacing(text)
+      if not turn.screen.chances(:under(node), turn.path, :one(change)).may_credit { continue }
+      panic("{text} is overlooked for subschema {node}, at {place} against {schema}")
+    }
   }
 }
 
@@ -150,6 +153,15 @@ test "a change gets through the screen exactly when it earns its goal" (seed: u6
   candidate = Candidate.unchanged("", random_value(edit rng, 2))
   source = Source.parse(candidate.text)
   screen = Screen.new(rules, source.document)
-  var turn = Turn { rules, aims: [], candidate, is_growing: false, source, screen }
-  check_changes(edit turn, schema, source.document.root)
+  var turn = Turn {
+    rules,
+    aims: [],
+    candidate,
+    is_growing: false,
+    source,
+    screen,
+    path: Path.new(source.document.root),
+  }
+
+  check_changes(edit turn, schema)
 }

@@ -26,7 +26,6 @@ fn Screen.unique_items(
   index: Size,
   depth: Size,
 ) -> Chances {
-  inside = asked.path[depth + 1..]
   edit level = @levels[depth]
   if level.lookalikes is none { level.lookalikes = lookalikes(edit @prints, items) }
   before = level.lookalikes else panic("they were just found")
@@ -34,11 +33,11 @@ fn Screen.unique_items(
     return known(@probe.demand(false, broken), asked.target)
   }
 
-  asked.for_each_value(replacement => {
-    print = @prints.of_rebuilt(inside, replacement) else panic("only a field can be removed")
+  asked.for_each_change(change => {
+    print = @prints.of_rebuilt(change, asked.path, depth + 1)
     is_repeat = before.positions.get(print) is some(alike)
       and alike.any(
-        at => at != index and source.rebuilt(inside, replacement)?.json() == items[at].json()
+        at => at != index and change.rebuilt(asked.path, depth + 1).json() == items[at].json()
       )
 
     @probe.demand(not is_repeat, broken)
@@ -46,34 +45,15 @@ fn Screen.unique_items(
 }
 
 fn Screen.values(edit self, asked: Question, values: Values, depth: Size) -> Chances {
-  inside = asked.path[depth..]
-  if not values.types.has(Type.of_content(inside[0].container.content)) {
+  if not values.types.has(Type.of_content(asked.step(depth).container.content)) {
     return known(@probe.demand(false, values.broken), asked.target)
   }
 
-  asked.for_each_value(replacement => {
-    if @prints.of_rebuilt(inside, replacement) is some(print)
-        and values.fingerprints.has(print)
-        and source.rebuilt(inside, replacement) is some(changed) {
-      @probe.values(values, changed)
+  asked.for_each_change(change => {
+    if values.fingerprints.has(@prints.of_rebuilt(change, asked.path, depth)) {
+      @probe.values(values, change.rebuilt(asked.path, depth))
     } else {
       @probe.demand(false, values.broken)
     }
   })
-}
-
-// Returns what may come of judging each of the values that may be put at the end of the path.
-fn Question.for_each_value(self, judge: fn(Value?) -> Outcome) -> Chances {
-  match @put {
-    :nothing => known(judge(none), @target)
-    :one_of(values) => {
-      var total = chances.impossible
-      for document in values.documents {
-        total = total.either(known(judge(document.root), @target))
-      }
-
-      total
-    }
-    :anything => unsure(false)
-  }
 }

@@ -17,7 +17,7 @@ fn Bound.fails(self, judged: Chances) -> Bool {
 data Evaluators { nodes: List<NodeId>, has_path: Bool }
 
 fn Screen.leftovers(edit self, asked: Question, rule: Leftovers, depth: Size) -> Chances {
-  step = asked.path[depth]
+  step = asked.step(depth)
   if not rule.container.includes(step.container.content) { return certain(true) }
 
   most = @evaluators(asked, rule, depth, :possibly)
@@ -78,7 +78,7 @@ fn Screen.evaluates_path(
   depth: Size,
   bound: Bound,
 ) -> Bool {
-  step = asked.path[depth]
+  step = asked.step(depth)
   match (rule, step.key) {
     (:fields(fields), :field(name)) => not fields.subschemas_for(name).is_empty()
     (:items(items), :item(at)) => items.subschema_for(at) is not none
@@ -110,7 +110,7 @@ fn Screen.applied_by(
       condition = match conditional.condition {
         :matches(node) => @recalled_node(asked, node, depth)
         :has_field(name) => certain(
-          asked.path[depth].container.content is :object(_) and asked.has_field(name, depth)
+          asked.step(depth).container.content is :object(_) and asked.has_field(name, depth)
         )
       }
 

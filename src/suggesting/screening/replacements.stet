@@ -1,5 +1,5 @@
 // Values that may be put in at one place, for the screen to consider all at once.
-import /src/json/value { Document }
+import /src/json/change { Replacement }
 import /src/judging/evaluator { judge_against }
 import /src/rules/schema { GoalId, NodeId, Schema }
 import ./chances { Chances, Target, certain, known }
@@ -7,20 +7,15 @@ import ./chances { Chances, Target, certain, known }
 // For some subschemas, `earned` has all that the values earn against them, by verdict. That saves
 // judging each value again at every place.
 pub type Replacements {
-  pub readonly documents: List<Document>,
-  earned: Map<NodeId, Map<Bool, Set<GoalId>>> = Map(),
+  pub readonly all: List<Replacement>,
+  earned: Map<NodeId, Map<Bool, Set<GoalId>>>,
 }
 
-pub fn Replacements.one(text: Str) -> Replacements {
-  Replacements { documents: [Document.parse(text)] }
-}
-
-// Leaves out a value that's too deep to read, since no document could hold it.
 pub fn Replacements.judged(rules: Schema, texts: [Text], subschemas: [NodeId]) -> Replacements {
-  documents = texts.filter_map(text => some(Document.parse(text)) catch _ { none })
+  all = texts.filter_map(text => Replacement.of(text))
   var earned = Map<NodeId, Map<Bool, Set<GoalId>>>()
   for node in subschemas {
-    outcomes = documents.map(document => judge_against(rules, node, document)) catch TooDeep(_) {
+    outcomes = all.map(new => judge_against(rules, node, new.document)) catch TooDeep(_) {
       continue
     }
 
@@ -30,7 +25,7 @@ pub fn Replacements.judged(rules: Schema, texts: [Text], subschemas: [NodeId]) -
     }
   }
 
-  Replacements { documents, earned }
+  Replacements { all, earned }
 }
 
 // Returns what may come of judging one of the values, perhaps with a constraint deleted.
@@ -47,8 +42,8 @@ pub fn Replacements.chances(
       total = total.either(certain(is_accepted, target.is_in(goals)))
     }
   } else {
-    for document in @documents {
-      total = total.either(known(judge_against(rules, node, document, deleted), target))
+    for new in @all {
+      total = total.either(known(judge_against(rules, node, new.document, deleted), target))
     }
   }
 

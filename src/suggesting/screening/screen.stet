@@ -8,18 +8,17 @@
 // About several at once, it allows whatever any of them might do.
 part comparisons, leftovers
 
+import /src/json/change { Change }
 import /src/json/fingerprints { Fingerprints }
-import /src/json/path { Key, Step, keys_of }
-import /src/json/source
+import /src/json/path { Key, Path, keys_of }
 import /src/json/value { Document, Value }
-import /src/judging/evaluator { Probe }
-import /src/judging/outcome { Outcome }
+import /src/judging/evaluator { Probe, judge_against }
 import /src/rules/schema {
   Alternatives, Branch, Conditional, Contains, Fields, GoalId, Leftovers, NodeId, Required, Rule,
   Schema, Type, Values,
 }
 import ./chances { Chances, Target, certain, known, unsure }
-import ./replacements { Replacements }
+import ./question { Question, Subject }
 import ./tally { Tally }
 
 // What a subschema's own rules make of an object or an array before it's changed.
@@ -108,11 +107,6 @@ type Level {
   lookalikes: Lookalikes? = none,
 }
 
-type Question { target: Target, path: [Step], put: Put }
-
-// What goes at the end of the path. Putting nothing removes the field there.
-type Put = nothing | one_of(read Replacements) | anything
-
 pub fn Screen.new(rules: Schema, document: Document) -> Screen {
   Screen { rules, probe: Probe.new(rules, document) }
 }
@@ -125,40 +119,22 @@ pub fn Screen.without(self, rules: Schema, constraint: GoalId) -> Screen {
   Screen { rules, probe: @probe.without(rules, constraint), deleted: constraint }
 }
 
-pub fn Screen.may_earn(edit self, goal: GoalId, path: [Step], replacement: Str?) -> Bool {
+pub fn Screen.may_earn(edit self, goal: GoalId, path: Path, change: Change) -> Bool {
   require @deleted is none or @deleted == goal
 
-  chances = @chances(:goal(goal), path, replacement)
+  chances = @chances(:goal(goal), path, :one(change))
   if @deleted is not none { return chances.may_pass }
   if @rules.goals[goal].kind.needs_valid { chances.may_credit } else { chances.may_blame }
 }
 
 // Returns what may come of judging the whole document, once it's been changed.
-pub fn Screen.chances(edit self, target: Target, path: [Step], replacement: Str?) -> Chances {
-  text = replacement else return @answer(Question { target, path, put: :nothing })
-  @chances_of_any(target, path, Replacements.one(text) catch _ { return unsure(true) })
-}
-
-// The same, where any one of several values is put in.
-pub fn Screen.chances_of_any(
-  edit self,
-  target: Target,
-  path: [Step],
-  values: Replacements,
-) -> Chances {
-  @answer(Question { target, path, put: :one_of(values) })
-}
-
-// Returns false if no value at the end of the path could earn anything under this subschema.
-pub fn Screen.may_credit_under(edit self, applied: NodeId, path: [Step]) -> Bool {
-  @answer(Question { target: :under(applied), path, put: :anything }).may_credit
-}
-
-fn Screen.answer(edit self, asked: Question) -> Chances {
-  for depth, step in asked.path {
-    if @levels.get(depth)?.container_id != step.container.id {
+pub fn Screen.chances(edit self, target: Target, path: Path, subject: Subject) -> Chances {
+  asked = Question.new(target, path, subject)
+  for depth in 0..asked.step_count() {
+    container_id = asked.step(depth).container.id
+    if @levels.get(depth)?.container_id != container_id {
       @levels.truncate(depth)
-      @levels.push(Level { container_id: step.container.id })
+      @levels.push(Level { container_id })
     }
   }
 
@@ -171,17 +147,10 @@ fn Screen.answer(edit self, asked: Question) -> Chances {
 fn Screen.node(edit self, asked: Question, node: NodeId, depth: Size) -> Chances {
   max_depth evaluator.max_nested_subschemas
 
-  all = @rules
-  step = asked.path.get(depth) else {
-    is_target = asked.target.is_under(node)
-    return match asked.put {
-      :nothing => certain(true)
-      :one_of(values) =>
-        values.chances(all, node, asked.target, @deleted).joined(certain(true, is_target))
-      :anything => unsure(is_target)
-    }
-  }
+  if depth == asked.step_count() { return @changed_value(asked, node) }
 
+  all = @rules
+  step = asked.step(depth)
   rules = all.nodes[node].rules
   var total = @levels[depth].standings
     .get_or_insert_by(node, () => standing(edit @probe, rules, step.container)).tally
@@ -194,9 +163,23 @@ fn Screen.node(edit self, asked: Question, node: NodeId, depth: Size) -> Chances
   total
 }
 
+// Applies a subschema to what the change puts in.
+fn Screen.changed_value(self, asked: Question, node: NodeId) -> Chances {
+  is_target = asked.target.is_under(node)
+  judged = match asked.subject {
+    :one(:replace(new) | :put_field(_, new)) =>
+      known(judge_against(@rules, node, new.document, @deleted), asked.target)
+    :one_of(values) => values.chances(@rules, node, asked.target, @deleted)
+    :one(:remove_field(_)) => return certain(true)
+    :anything => return unsure(is_target)
+  }
+
+  judged.joined(certain(true, is_target))
+}
+
 // Returns what the change can alter of a rule's outcome. The rest is in its subschema's standing.
 fn Screen.rule(edit self, asked: Question, owner: NodeId, rule: Rule, depth: Size) -> Chances {
-  step = asked.path[depth]
+  step = asked.step(depth)
   target = asked.target
   match (rule, step.key) {
     (:also(node), _) => @node(asked, node, depth)
@@ -210,7 +193,7 @@ fn Screen.rule(edit self, asked: Question, owner: NodeId, rule: Rule, depth: Siz
       if inner.may_fail { if_matched.either(certain(true)) } else { if_matched }
     }
     (:required(required), :field(_)) if required.broken != @deleted =>
-      asked.required(required, depth)
+      required_field(asked, required, depth)
     (:fields(fields), :field(name)) => {
       var total =
         certain(true, target.has(presence_goal(fields, name, asked.has_field(name, depth))))
@@ -229,7 +212,7 @@ fn Screen.rule(edit self, asked: Question, owner: NodeId, rule: Rule, depth: Siz
     (:field_names(node), :field(name)) if asked.has_field(name, depth) =>
       known(@probe.name(node, name), target)
     (:size_limit(:members, limit), :field(name)) => {
-      others = step.container.members().size - if step.value() is none { 0 } else { 1 }
+      others = step.container.members().size - if step.container.get(name) is none { 0 } else { 1 }
       size = others + if asked.has_field(name, depth) { 1 } else { 0 }
       known(@probe.size_limit(limit, size), target)
     }
@@ -280,7 +263,7 @@ fn Screen.conditional(
 ) -> Chances {
   condition = match conditional.condition {
     :matches(node) => @node(asked, node, depth)
-    :has_field(_) if asked.path[depth].container.content is not :object(_) => return certain(true)
+    :has_field(_) if asked.step(depth).container.content is not :object(_) => return certain(true)
     :has_field(name) => certain(asked.has_field(name, depth))
   }
 
@@ -307,7 +290,7 @@ fn Screen.contains(
   depth: Size,
 ) -> Chances {
   target = asked.target
-  key = asked.path[depth].key
+  key = asked.step(depth).key
   changed = @node(asked, contains.node, depth + 1)
   before = @levels[depth].standings[owner]
   others = before.matched.size - if before.matched.has(key) { 1 } else { 0 }
@@ -336,19 +319,13 @@ fn Screen.counted(
   known(judged, target).joined(certain(true, count == needed and in_matches))
 }
 
-fn Question.required(self, required: Required, depth: Size) -> Chances {
+fn required_field(asked: Question, required: Required, depth: Size) -> Chances {
   is_in_force = if required.when_present is some(other) {
-    @has_field(other, depth)
+    asked.has_field(other, depth)
   } else {
-    @path[depth].key.is_field(required.name)
+    asked.step(depth).key.is_field(required.name)
   }
 
-  is_broken = is_in_force and not @has_field(required.name, depth)
-  certain(not is_broken, is_broken and @target.has(required.broken))
-}
-
-// Returns whether the object at this depth has the field, once it's been changed.
-fn Question.has_field(self, name: Str, depth: Size) -> Bool {
-  if not @path[depth].key.is_field(name) { return @path[depth].container.get(name) is not none }
-  depth + 1 < @path.size or @put is not :nothing
+  is_broken = is_in_force and not asked.has_field(required.name, depth)
+  certain(not is_broken, is_broken and asked.target.has(required.broken))
 }

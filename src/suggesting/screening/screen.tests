@@ -1,15 +1,15 @@
-import /src/helpers { rules_of }
+import /src/helpers { putting, replacing, rules_of }
 
 // Returns the goals that the screen allows for a change to one of a document's fields.
-fn allowed(schema: Str, text: Str, name: Str, replacement: Str?) -> List<Text> {
+fn allowed(schema: Str, text: Str, change: Change) -> List<Text> {
   rules = rules_of(schema)
   document = Document.parse(text)
   var screen = Screen.new(rules, document)
-  path = [Step { container: document.root, key: :field(name) }]
+  path = Path.new(document.root)
   goals = rules.listed.filter(goal => {
     var without = screen.without(rules, goal)
-    screen.may_earn(goal, path, replacement)
-      and (rules.goals[goal].kind.needs_valid or without.may_earn(goal, path, replacement))
+    screen.may_earn(goal, path, change)
+      and (rules.goals[goal].kind.needs_valid or without.may_earn(goal, path, change))
   })
 
   goals.map(goal => "{rules.goals[goal].path} {rules.goals[goal].kind.name}").sorted()
@@ -17,30 +17,31 @@ fn allowed(schema: Str, text: Str, name: Str, replacement: Str?) -> List<Text> {
 
 test "a change that breaks two constraints earns neither" {
   schema = `{"additionalProperties": {"type": "string", "enum": ["a"]}}`
-  expect allowed(schema, `{"a": "a"}`, "a", "null").is_empty()
-  expect allowed(schema, `{"a": "a"}`, "a", `"!"`) == ["#/additionalProperties/enum broken"]
+  expect allowed(schema, `{"a": "a"}`, putting("a", "null")).is_empty()
+  expect allowed(schema, `{"a": "a"}`, putting("a", `"!"`))
+    == ["#/additionalProperties/enum broken"]
 }
 
 test "nothing is earned in an alternative that fails elsewhere" {
   schema =
     `{"anyOf": [{"required": ["a"]}, {"required": ["b"], "additionalProperties": {"minimum": 1}}]}`
-  expect allowed(schema, `{"a": 5}`, "a", "1") == ["#/anyOf/0 chosen"]
+  expect allowed(schema, `{"a": 5}`, putting("a", "1")) == ["#/anyOf/0 chosen"]
 }
 
 test "nothing is earned in either of two alternatives that match" {
   schema = `{"anyOf": [{"required": ["b"]}, {"additionalProperties": {"minimum": 1}}]}`
-  expect allowed(schema, `{"a": 5, "b": 5}`, "a", "1").is_empty()
+  expect allowed(schema, `{"a": 5, "b": 5}`, putting("a", "1")).is_empty()
 }
 
 test "a change may earn a goal at another place" {
   schema = `{"anyOf": [{"required": ["a"]}, {"additionalProperties": {"minimum": 1}}]}`
-  expect allowed(schema, `{"a": 5, "b": 1}`, "a", none)
+  expect allowed(schema, `{"a": 5, "b": 1}`, :remove_field("a"))
     == ["#/anyOf/1 chosen", "#/anyOf/1/additionalProperties/minimum reached"]
 }
 
 test "a constraint isn't earned if deleting it would make another value match twice" {
   schema = `{"additionalProperties": {"oneOf": [{"const": "x"}, {"const": "y"}]}}`
-  expect allowed(schema, `{"a": "x", "b": "x"}`, "a", `"!"`)
+  expect allowed(schema, `{"a": "x", "b": "x"}`, putting("a", `"!"`))
     == ["#/additionalProperties/oneOf/0/const broken"]
 }
 
@@ -50,15 +51,16 @@ test "a change may be meant for any of several goals" {
   var screen = Screen.new(rules, document)
   goals = Set.of(rules.listed.filter(goal => rules.goals[goal].path.ends_with("/maximum")))
   (replacement, may_earn) = each(("9", true), ("10", true), ("1", false), ("0", false))
-  path = [Step { container: document.root, key: :field("a") }]
-  expect screen.chances(:any_of(goals), path, replacement).may_earn() == may_earn
+  path = Path.new(document.root)
+  change = putting("a", replacement)
+  expect screen.chances(:any_of(goals), path, :one(change)).may_earn() == may_earn
 }
 
 test "a change to a field's value earns nothing from the rules on names, or on their number" {
   schema = `
     {"maxProperties": 5, "minProperties": 1, "propertyNames": true, "unevaluatedProperties": true}
     `
-  expect allowed(schema, `{"a": []}`, "a", "[0]") == ["#/minProperties reached"]
+  expect allowed(schema, `{"a": []}`, putting("a", "[0]")) == ["#/minProperties reached"]
 }
 
 test "a contains is only broken by changing its last match" {
@@ -67,19 +69,20 @@ test "a contains is only broken by changing its last match" {
     each((`{"a": [1, 2]}`, true), (`{"a": [1, 1]}`, false), (`{"a": [2, 1]}`, false))
   rules = rules_of(schema)
   parsed = Document.parse(document)
-  field = Step { container: parsed.root, key: :field("a") }
-  path = [field, Step { container: try field.value(), key: :item(0) }]
+  var path = Path.new(parsed.root)
+  path.enter(:field("a"))
+  path.enter(:item(0))
   goal = try rules.listed.first_where(id => rules.goals[id].path.ends_with("/contains"))
   var screen = Screen.new(rules, parsed)
-  expect screen.may_earn(goal, path, "0") == may_earn
+  expect screen.may_earn(goal, path, replacing("0")) == may_earn
 }
 
 test "a new field is counted, and its name is judged" {
   schema = `{"maxProperties": 1, "propertyNames": {"maxLength": 1}}`
-  expect allowed(schema, `{"a": 1}`, "b", "1") == ["#/maxProperties broken"]
-  expect allowed(schema, `{}`, "bb", "1") == ["#/propertyNames/maxLength broken"]
-  expect allowed(schema, `{"a": 1}`, "bb", "1").is_empty()
-  expect allowed(schema, `{"a": 1}`, "a", none).is_empty()
+  expect allowed(schema, `{"a": 1}`, putting("b", "1")) == ["#/maxProperties broken"]
+  expect allowed(schema, `{}`, putting("bb", "1")) == ["#/propertyNames/maxLength broken"]
+  expect allowed(schema, `{"a": 1}`, putting("bb", "1")).is_empty()
+  expect allowed(schema, `{"a": 1}`, :remove_field("a")).is_empty()
 }
 
 test "a change of tag leaves the old alternative's fields over" {
@@ -87,13 +90,13 @@ test "a change of tag leaves the old alternative's fields over" {
     {"unevaluatedProperties": false, "oneOf": [
       {"properties": {"kind": {"const": 1}, "number": {}}}, {"properties": {"kind": {"const": 2}}}]}
     `
-  expect allowed(schema, `{"kind": 1, "number": 5}`, "kind", "2")
+  expect allowed(schema, `{"kind": 1, "number": 5}`, putting("kind", "2"))
     == ["#/unevaluatedProperties broken"]
 }
 
 test "a changed object is compared whole, whatever its order and spelling" {
   schema = `{"enum": [{"a": 1}, {"a": 1, "b": [2]}]}`
-  expect allowed(schema, `{"b": [2]}`, "a", "1.0") == ["#/enum/1 chosen"]
-  expect allowed(schema, `{"b": [2], "a": 1}`, "b", none) == ["#/enum/0 chosen"]
-  expect allowed(schema, `{"a": 1}`, "b", "[3]") == ["#/enum broken"]
+  expect allowed(schema, `{"b": [2]}`, putting("a", "1.0")) == ["#/enum/1 chosen"]
+  expect allowed(schema, `{"b": [2], "a": 1}`, :remove_field("b")) == ["#/enum/0 chosen"]
+  expect allowed(schema, `{"a": 1}`, putting("b", "[3]")) == ["#/enum broken"]
 }
