@@ -188,6 +188,6 @@ Besides the examples in tests/, three scripts try random schemas in every draft,
 - test/reference.py compares verdicts with Python's jsonschema, and is skipped if that's missing. It leaves out the schemas that jsonschema can't judge: those whose root declares no draft, those with `unevaluatedItems` or `unevaluatedProperties` in 2019-09 or across drafts, and older ones that have both `additionalItems` and an `items` of `true` or `false`.
 - The three test/suggestions_*.py judge every suggestion with the model, and make each change in the table at each place, to check that none earns an unfilled goal. Where the table leaves a choice of value for a required field or item, it makes none. It also grows each empty array, and changes the result in its turn where that's sure to be the first, or the first to match its alternative.
 
-src/suggesting/search.tests checks on random schemas that the search's shortcut passes over a change exactly when it wouldn't earn its goal. test/scale_rows.py times suggestions on long lists, and checks on random ones that the time grows in step with the rows.
+src/suggesting/screening/exactness.tests checks on random schemas that the search's shortcut passes over a change exactly when it wouldn't earn its goal. test/scale_rows.py times suggestions on long lists, and checks on random ones that the time grows in step with the rows.
 
 tests/identifiers.tests tries the ways of naming a file or a subschema in combination, tests/shared_files.tests compares files that have no `$schema` with ones that have the root's, and test/largest.sh tries the limit of 1 GiB. Other refusals have only examples.

@@ -87,32 +87,7 @@ type Turn {
   has_empty_array: Bool = false,
   source: read Source,
   screen: Screen,
-  screens_without: Map<GoalId, Screen> = Map(),
   path: Path,
-}
-
-// A constraint may pass the first screen at every place, and yet never be earned, as when deleting
-// a const from a oneOf would make other values match twice. So one that has passed gets a second
-// screen, which goes first from then on.
-fn Turn.may_earn(edit self, goal: GoalId, change: Change) -> Bool {
-  if edit @screens_without.get(goal) is some(without) {
-    return without.may_earn(goal, @path, change) and @screen.may_earn(goal, @path, change)
-  }
-
-  if not @screen.may_earn(goal, @path, change) { return false }
-  if @rules.goals[goal].kind.needs_valid { return true }
-
-  @screens_without.get_or_insert(goal, @screen.without(@rules, goal)).may_earn(goal, @path, change)
-}
-
-// Two faults may each come down to a different one of the goals, so a rejection is traced to one.
-// allow(may-not-terminate): each call has half as many goals.
-fn Turn.may_earn_any(edit self, goals: Set<GoalId>, change: Change) -> Bool {
-  if goals.size <= 1 { return goals.any(goal => @may_earn(goal, change)) }
-
-  chances = @screen.chances(:any_of(goals), @path, :one(change))
-  if not chances.may_blame { return chances.may_credit }
-  goals.keys().chunks(goals.size.ceil_div(2)).any(half => @may_earn_any(Set.of(half), change))
 }
 
 fn Search.keep(edit self, candidate: Candidate, earned: Set<GoalId>) {
@@ -123,7 +98,7 @@ fn Search.keep(edit self, candidate: Candidate, earned: Set<GoalId>) {
 // Tries the changes at a value that these subschemas are applied to, and then those inside it.
 // allow(may-not-terminate): each call goes into a part of a value, whose nesting is limited.
 fn Search.visit(edit self, edit turn: Turn, subschemas: [NodeId]) {
-  nodes = turn.screen.probe.applied_to(subschemas, turn.path.end)
+  nodes = turn.screen.forecast.probe.applied_to(subschemas, turn.path.end)
   aims = turn.aims
   if not turn.is_growing {
     for node in nodes {
@@ -136,7 +111,7 @@ fn Search.visit(edit self, edit turn: Turn, subschemas: [NodeId]) {
     if turn.is_growing { @grow(edit turn, subschemas) }
   }
 
-  inside = turn.screen.probe.applied_inside(nodes, turn.path.end)
+  inside = turn.screen.forecast.probe.applied_inside(nodes, turn.path.end)
   for at, key in keys_of(turn.path.end) {
     if inside[at].is_empty() { continue }
 
@@ -157,12 +132,12 @@ fn Search.pursue(edit self, edit turn: Turn, aim: Aim) {
 
 // Makes a change at the end of the turn's path, and keeps the result if it earns the goal.
 fn Search.attempt(edit self, edit turn: Turn, goal: GoalId, change: Change) {
-  if not turn.may_earn(goal, change) { return }
+  if not turn.screen.may_earn(goal, turn.path, change) { return }
 
   (candidate, judged) = turn.changed(change) else return
   if not judged.goals.has(goal) { return }
 
-  _ = turn.screens_without.swap_remove(goal)  // It may hold as much as the document.
+  turn.screen.forget(judged.goals)
   @keep(candidate, judged.goals)
   if judged.is_accepted { @waiting.push_back(candidate) }
 }
@@ -175,17 +150,17 @@ fn Search.grow(edit self, edit turn: Turn, subschemas: [NodeId]) {
     () => Frozen.of(growth.growths(turn.rules, subschemas, @max_size)),
   )
   var valid = Map<Text, Candidate>()
-  together = turn.screen.chances(:any_of(@unfilled), turn.path, :one_of(growths.for_goals))
+  together = turn.screen.forecast.chances(:any_of(@unfilled), turn.path, :one_of(growths.for_goals))
   for array in growths.for_goals.all {
     if not together.may_earn() { break }
     change = Change.replace(array)
-    if not turn.may_earn_any(@unfilled, change) { continue }
+    if not turn.screen.may_earn_any(@unfilled, turn.path, change) { continue }
 
     (candidate, judged) = turn.changed(change) else continue
     if not judged.goals.has_any(@unfilled) { continue }
 
     @keep(candidate, judged.goals)
-    turn.screens_without.retain((goal, _) => @unfilled.has(goal))
+    turn.screen.forget(judged.goals)
     if judged.is_accepted { valid[array.text] = candidate }
   }
 
@@ -205,12 +180,12 @@ fn Search.grow(edit self, edit turn: Turn, subschemas: [NodeId]) {
 fn Turn.first_valid(edit self, way: Growth, best: Fit?) -> (Text, Candidate, Set<GoalId>, Fit)? {
   if best == :proven { return none }
 
-  is_possible = @screen.chances(:under(way.applied), @path, :anything).may_credit
+  is_possible = @screen.forecast.chances(:under(way.applied), @path, :anything).may_credit
   if best is not none and not is_possible { return none }
 
   for text in way.arrays {
     change = Change.replace(Replacement.of(text) else continue)
-    chances = @screen.chances(:under(way.applied), @path, :one(change))
+    chances = @screen.forecast.chances(:under(way.applied), @path, :one(change))
     if not chances.may_pass { continue }
 
     fit: Fit = if chances.may_credit {

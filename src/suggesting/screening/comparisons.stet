@@ -1,6 +1,6 @@
-// Screens a change inside a value that's compared with others, by a const, an enum or a
+// Forecasts a change inside a value that's compared with others, by a const, an enum or a
 // uniqueItems. The changed value is only built if its fingerprint matches one of theirs.
-part of screen
+part of forecast
 
 // An array's positions by their items' fingerprints, and the groups of those whose items are equal.
 data Lookalikes { positions: Map<u64, List<Int>> = Map(), repeats: List<List<Int>> = [] }
@@ -18,7 +18,7 @@ fn lookalikes(edit prints: Fingerprints, items: [Value]) -> Lookalikes {
   found
 }
 
-fn Screen.unique_items(
+fn Forecast.unique_items(
   edit self,
   asked: Question,
   broken: GoalId,
@@ -44,7 +44,7 @@ fn Screen.unique_items(
   })
 }
 
-fn Screen.values(edit self, asked: Question, values: Values, depth: Size) -> Chances {
+fn Forecast.values(edit self, asked: Question, values: Values, depth: Size) -> Chances {
   if not values.types.has(Type.of_content(asked.step(depth).container.content)) {
     return known(@probe.demand(false, values.broken), asked.target)
   }

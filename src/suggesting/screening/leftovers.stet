@@ -1,6 +1,6 @@
-// Screens a change under an unevaluatedItems or an unevaluatedProperties. The change may decide
+// Forecasts a change under an unevaluatedItems or an unevaluatedProperties. The change may decide
 // which subschemas are in force, and so which of the other items or fields are left over.
-part of screen
+part of forecast
 
 // Where a question is about several values, these two can differ.
 type Bound = surely | possibly
@@ -16,7 +16,7 @@ fn Bound.fails(self, judged: Chances) -> Bool {
 // The subschemas that are in force, and whether they evaluate the item or field on the path.
 data Evaluators { nodes: List<NodeId>, has_path: Bool }
 
-fn Screen.leftovers(edit self, asked: Question, rule: Leftovers, depth: Size) -> Chances {
+fn Forecast.leftovers(edit self, asked: Question, rule: Leftovers, depth: Size) -> Chances {
   step = asked.step(depth)
   if not rule.container.includes(step.container.content) { return certain(true) }
 
@@ -49,7 +49,7 @@ fn left_by(edit probe: Probe, nodes: [NodeId], rule: Leftovers, container: Value
   tally
 }
 
-fn Screen.evaluators(
+fn Forecast.evaluators(
   edit self,
   asked: Question,
   rule: Leftovers,
@@ -71,7 +71,7 @@ fn Screen.evaluators(
   Evaluators { nodes: nodes.into_list(), has_path }
 }
 
-fn Screen.evaluates_path(
+fn Forecast.evaluates_path(
   edit self,
   asked: Question,
   rule: Rule,
@@ -90,7 +90,7 @@ fn Screen.evaluates_path(
 }
 
 // Returns the subschemas that a rule puts in force on the same value.
-fn Screen.applied_by(
+fn Forecast.applied_by(
   edit self,
   asked: Question,
   rule: Rule,

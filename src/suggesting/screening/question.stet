@@ -1,4 +1,4 @@
-// What the screen is asked: whether some change at the end of a path may earn a target.
+// What a forecast is asked: whether some change at the end of a path may earn a target.
 import /src/json/change { Change }
 import /src/json/path { Path, Step }
 import /src/judging/outcome { Outcome }

@@ -2,330 +2,53 @@
 // that no change earns is tried at every place in every document, so this is what keeps a search
 // quick.
 //
-// It follows the evaluator's rules down the path to the change, and remembers what lies beside that
-// path. About one change it has to be exact: to stop one that would earn its goal leaves the goal
-// unfilled, and to let one through in vain costs a pass over the document for each of its rows.
-// About several at once, it allows whatever any of them might do.
-part comparisons, leftovers
-
+// It has to be exact. To stop a change that would earn its goal leaves the goal unfilled, and to
+// let one through in vain costs a pass over the document for each of its rows.
 import /src/json/change { Change }
-import /src/json/fingerprints { Fingerprints }
-import /src/json/path { Key, Path, keys_of }
-import /src/json/value { Document, Value }
-import /src/judging/evaluator { Probe, judge_against }
-import /src/rules/schema {
-  Alternatives, Branch, Conditional, Contains, Fields, GoalId, Leftovers, NodeId, Required, Rule,
-  Schema, Type, Values,
-}
-import ./chances { Chances, Target, certain, known, unsure }
-import ./question { Question, Subject }
-import ./tally { Tally }
+import /src/json/path { Path }
+import /src/json/value { Document }
+import /src/rules/schema { GoalId, Schema }
+import ./forecast { Forecast }
+import ./question { Question }
 
-// What a subschema's own rules make of an object or an array before it's changed.
-type Standing {
-  tally: Tally = Tally.new(),
-  matched: Set<Key> = Set(),  // The items that match its `contains`.
-  in_matches: Tally = Tally.new(),
-  if_left_over: Set<GoalId> = Set(),  // All that its items or fields would earn as leftovers.
-}
-
-fn standing(edit probe: Probe, rules: [Rule], container: Value) -> Standing {
-  var found = Standing {}
-  for rule in rules {
-    match (rule, container.content) {
-      (:nothing(_) | :types(_), _) | (:size_limit(_, _), :array(_)) =>
-        found.tally.note(none, probe.rule(rule, container))
-      (:required(required), :object(_)) if required.when_present is none =>
-        found.tally.note(:field(required.name), probe.rule(rule, container))
-      (:fields(fields), :object(members)) => {
-        for member in members {
-          for node in fields.subschemas_for(member.name) {
-            found.tally.note(:field(member.name), probe.node(node, member.value))
-            if found.tally.is_lost() { return found }
-          }
-        }
-
-        for name, _ in fields.named {
-          goal = presence_goal(fields, name, container.get(name) is not none) else continue
-          found.tally.note_credit(:field(name), goal)
-        }
-      }
-      (:items(expected), :array(items)) => {
-        for at, item in items {
-          node = expected.subschema_for(at) else break
-          found.tally.note(:item(at), probe.node(node, item))
-          if found.tally.is_lost() { return found }
-        }
-      }
-      (:field_names(node), :object(members)) => {
-        for member in members {
-          found.tally.note(:field(member.name), probe.name(node, member.name))
-        }
-      }
-      (:contains(contains), :array(items)) => {
-        for at, item in items {
-          tried = probe.node(contains.node, item)
-          if not tried.is_accepted { continue }
-          found.matched.add(:item(at))
-          found.in_matches.note(:item(at), tried)
-        }
-      }
-      (:leftovers(leftovers), content) if leftovers.container.includes(content) => {
-        for inner in container.contents() {
-          found.if_left_over.add_all(probe.node(leftovers.node, inner).goals)
-        }
-      }
-      else => {}
-    }
-  }
-
-  found
-}
-
-fn presence_goal(fields: Fields, name: Str, is_present: Bool) -> GoalId? {
-  presence = try (try fields.named.get(name)).presence
-  if is_present { presence.present } else { presence.absent }
-}
-
-// Screens the changes to one document. For each depth, it has the standings of the last container
-// that a path went through. Each reference is only followed once for a question, as in the
-// evaluator.
+// Screens the changes to one document. A constraint is only earned if deleting it would get the
+// document accepted, so `without` has a second forecast for each one that has got that far.
 pub type Screen {
   rules: read Schema,
-  pub probe: Probe,
-  deleted: GoalId? = none,
-  levels: List<Level> = [],
-  prints: Fingerprints = Fingerprints {},
-  recalled: Map<(NodeId, Int), Chances> = Map(),
-}
-
-// `leftovers` has what's left over for each list of subschemas in force, whose first is the owner.
-type Level {
-  container_id: Int,
-  standings: Map<NodeId, Standing> = Map(),
-  leftovers: Map<List<NodeId>, Tally> = Map(),
-  lookalikes: Lookalikes? = none,
+  pub forecast: Forecast,
+  without: Map<GoalId, Forecast> = Map(),
 }
 
 pub fn Screen.new(rules: Schema, document: Document) -> Screen {
-  Screen { rules, probe: Probe.new(rules, document) }
-}
-
-// Returns a screen for a constraint's second test, that deleting it would get the document
-// accepted.
-pub fn Screen.without(self, rules: Schema, constraint: GoalId) -> Screen {
-  from rules
-
-  Screen { rules, probe: @probe.without(rules, constraint), deleted: constraint }
+  Screen { rules, forecast: Forecast.new(rules, document) }
 }
 
 pub fn Screen.may_earn(edit self, goal: GoalId, path: Path, change: Change) -> Bool {
-  require @deleted is none or @deleted == goal
+  asked = Question.new(:goal(goal), path, :one(change))
 
-  chances = @chances(:goal(goal), path, :one(change))
-  if @deleted is not none { return chances.may_pass }
-  if @rules.goals[goal].kind.needs_valid { chances.may_credit } else { chances.may_blame }
-}
-
-// Returns what may come of judging the whole document, once it's been changed.
-pub fn Screen.chances(edit self, target: Target, path: Path, subject: Subject) -> Chances {
-  asked = Question.new(target, path, subject)
-  for depth in 0..asked.step_count() {
-    container_id = asked.step(depth).container.id
-    if @levels.get(depth)?.container_id != container_id {
-      @levels.truncate(depth)
-      @levels.push(Level { container_id })
-    }
+  // A constraint may be blamed at every place, and yet never be earned, as when deleting a const
+  // from a oneOf would make other values match twice. So a second forecast that exists goes first.
+  if edit @without.get(goal) is some(second) {
+    return second.answer(asked).may_pass and @forecast.answer(asked).may_blame
   }
 
-  @recalled.clear()
-  @node(asked, schema.root, 0) catch TooDeep(_) { unsure(true) }
+  chances = @forecast.answer(asked)
+  if @rules.goals[goal].kind.needs_valid { return chances.may_credit }
+  chances.may_blame
+    and @without.get_or_insert(goal, @forecast.without(@rules, goal)).answer(asked).may_pass
 }
 
-// Applies a subschema to the value that's this many steps down the path.
-// allow(deep-input): a test runs all the way to this limit.
-fn Screen.node(edit self, asked: Question, node: NodeId, depth: Size) -> Chances {
-  max_depth evaluator.max_nested_subschemas
+// Two faults may each come down to a different one of the goals, so a rejection is traced to one.
+// allow(may-not-terminate): each call has half as many goals.
+pub fn Screen.may_earn_any(edit self, goals: Set<GoalId>, path: Path, change: Change) -> Bool {
+  if goals.size <= 1 { return goals.any(goal => @may_earn(goal, path, change)) }
 
-  if depth == asked.step_count() { return @changed_value(asked, node) }
-
-  all = @rules
-  step = asked.step(depth)
-  rules = all.nodes[node].rules
-  var total = @levels[depth].standings
-    .get_or_insert_by(node, () => standing(edit @probe, rules, step.container)).tally
-    .chances_without(step.key, asked.target)
-  for rule in rules {
-    if total.is_hopeless() { break }
-    total = total.joined(@rule(asked, node, rule, depth))
-  }
-
-  total
+  chances = @forecast.chances(:any_of(goals), path, :one(change))
+  if not chances.may_blame { return chances.may_credit }
+  goals.keys().chunks(goals.size.ceil_div(2)).any(half => @may_earn_any(Set.of(half), path, change))
 }
 
-// Applies a subschema to what the change puts in.
-fn Screen.changed_value(self, asked: Question, node: NodeId) -> Chances {
-  is_target = asked.target.is_under(node)
-  judged = match asked.subject {
-    :one(:replace(new) | :put_field(_, new)) =>
-      known(judge_against(@rules, node, new.document, @deleted), asked.target)
-    :one_of(values) => values.chances(@rules, node, asked.target, @deleted)
-    :one(:remove_field(_)) => return certain(true)
-    :anything => return unsure(is_target)
-  }
-
-  judged.joined(certain(true, is_target))
-}
-
-// Returns what the change can alter of a rule's outcome. The rest is in its subschema's standing.
-fn Screen.rule(edit self, asked: Question, owner: NodeId, rule: Rule, depth: Size) -> Chances {
-  step = asked.step(depth)
-  target = asked.target
-  match (rule, step.key) {
-    (:also(node), _) => @node(asked, node, depth)
-    (:reference(node), _) => @recalled_node(asked, node, depth)
-    (:alternatives(alternatives), _) => @alternatives(asked, alternatives, depth)
-    (:conditional(conditional), _) => @conditional(asked, conditional, depth)
-    (:excluded(node, broken), _) if broken != @deleted => {
-      inner = @node(asked, node, depth)
-      if_matched = certain(false, target.has(broken))
-      if not inner.may_pass { return certain(true) }
-      if inner.may_fail { if_matched.either(certain(true)) } else { if_matched }
-    }
-    (:required(required), :field(_)) if required.broken != @deleted =>
-      required_field(asked, required, depth)
-    (:fields(fields), :field(name)) => {
-      var total =
-        certain(true, target.has(presence_goal(fields, name, asked.has_field(name, depth))))
-      for node in fields.subschemas_for(name) {
-        total = total.joined(@node(asked, node, depth + 1))
-      }
-
-      total
-    }
-    (:items(items), :item(at)) => {
-      node = items.subschema_for(at) else return certain(true)
-      @node(asked, node, depth + 1)
-    }
-    (:contains(contains), :item(_)) => @contains(asked, owner, contains, depth)
-    (:leftovers(leftovers), _) => @leftovers(asked, leftovers, depth)
-    (:field_names(node), :field(name)) if asked.has_field(name, depth) =>
-      known(@probe.name(node, name), target)
-    (:size_limit(:members, limit), :field(name)) => {
-      others = step.container.members().size - if step.container.get(name) is none { 0 } else { 1 }
-      size = others + if asked.has_field(name, depth) { 1 } else { 0 }
-      known(@probe.size_limit(limit, size), target)
-    }
-    (:unique_items(broken), :item(at)) if step.container.content is :array(items) =>
-      @unique_items(asked, broken, items, at, depth)
-    (:values(values), _) => @values(asked, values, depth)
-    else => certain(true)
-  }
-}
-
-fn Screen.recalled_node(edit self, asked: Question, node: NodeId, depth: Size) -> Chances {
-  if @recalled.get((node, depth)) is some(known) { return known }
-
-  found = @node(asked, node, depth)
-  @recalled[(node, depth)] = found
-  found
-}
-
-fn Screen.alternatives(
-  edit self,
-  asked: Question,
-  alternatives: Alternatives,
-  depth: Size,
-) -> Chances {
-  target = asked.target
-  options = alternatives.options.map(
-    option => @node(asked, option.node, depth).joined(certain(true, target.has(option.chosen)))
-  )
-  sure_matches = options.count(option => not option.may_fail)
-  is_exclusive = alternatives.overlap is some(overlap) and overlap != @deleted
-  may_overlap = is_exclusive and options.count(option => option.may_pass) > 1
-  Chances {
-    may_pass: options.any(option => option.may_pass) and not (is_exclusive and sure_matches > 1),
-    may_credit: options.any(
-      option => option.may_credit and sure_matches == if option.may_fail { 0 } else { 1 }
-    ),
-    may_fail: sure_matches == 0 or may_overlap,
-    may_blame: (sure_matches == 0 and options.any(option => option.may_blame))
-      or (may_overlap and target.has(alternatives.overlap)),
-  }
-}
-
-fn Screen.conditional(
-  edit self,
-  asked: Question,
-  conditional: Conditional,
-  depth: Size,
-) -> Chances {
-  condition = match conditional.condition {
-    :matches(node) => @node(asked, node, depth)
-    :has_field(_) if asked.step(depth).container.content is not :object(_) => return certain(true)
-    :has_field(name) => certain(asked.has_field(name, depth))
-  }
-
-  if not condition.may_pass { return @branch(asked, conditional.otherwise, depth) }
-
-  if_met = certain(true, condition.may_credit).joined(@branch(asked, conditional.then, depth))
-  if condition.may_fail {
-    if_met.either(@branch(asked, conditional.otherwise, depth))
-  } else {
-    if_met
-  }
-}
-
-fn Screen.branch(edit self, asked: Question, branch: Branch, depth: Size) -> Chances {
-  taken = certain(true, asked.target.has(branch.taken))
-  taken.joined(@node(asked, branch.node else return taken, depth))
-}
-
-fn Screen.contains(
-  edit self,
-  asked: Question,
-  owner: NodeId,
-  contains: Contains,
-  depth: Size,
-) -> Chances {
-  target = asked.target
-  key = asked.step(depth).key
-  changed = @node(asked, contains.node, depth + 1)
-  before = @levels[depth].standings[owner]
-  others = before.matched.size - if before.matched.has(key) { 1 } else { 0 }
-  in_others = before.in_matches.chances_without(key, target).may_credit
-  unmatched = @counted(contains, others, in_others, target)
-  if not changed.may_pass { return unmatched }
-
-  matched = @counted(contains, others + 1, in_others or changed.may_credit, target)
-  if changed.may_fail { matched.either(unmatched) } else { matched }
-}
-
-// Returns what a `contains` makes of this many matches, given whether they may earn the target.
-fn Screen.counted(
-  self,
-  contains: Contains,
-  count: Int,
-  in_matches: Bool,
-  target: Target,
-) -> Chances {
-  var (judged, needed) = match contains.fewest {
-    :one(broken) => (@probe.demand(count > 0, broken), 1)
-    :stated(limit) => (@probe.size_limit(limit, count), limit.bound)
-  }
-
-  if contains.most is some(limit) { judged.join(@probe.size_limit(limit, count)) }
-  known(judged, target).joined(certain(true, count == needed and in_matches))
-}
-
-fn required_field(asked: Question, required: Required, depth: Size) -> Chances {
-  is_in_force = if required.when_present is some(other) {
-    asked.has_field(other, depth)
-  } else {
-    asked.step(depth).key.is_field(required.name)
-  }
-
-  is_broken = is_in_force and not asked.has_field(required.name, depth)
-  certain(not is_broken, is_broken and asked.target.has(required.broken))
+// Drops the second forecasts of goals that have been filled. Each may hold as much as the document.
+pub fn Screen.forget(edit self, filled: Set<GoalId>) {
+  for goal in filled { _ = @without.swap_remove(goal) }
 }

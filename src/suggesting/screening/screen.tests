@@ -6,12 +6,7 @@ fn allowed(schema: Str, text: Str, change: Change) -> List<Text> {
   document = Document.parse(text)
   var screen = Screen.new(rules, document)
   path = Path.new(document.root)
-  goals = rules.listed.filter(goal => {
-    var without = screen.without(rules, goal)
-    screen.may_earn(goal, path, change)
-      and (rules.goals[goal].kind.needs_valid or without.may_earn(goal, path, change))
-  })
-
+  goals = rules.listed.filter(goal => screen.may_earn(goal, path, change))
   goals.map(goal => "{rules.goals[goal].path} {rules.goals[goal].kind.name}").sorted()
 }
 
@@ -53,7 +48,7 @@ test "a change may be meant for any of several goals" {
   (replacement, may_earn) = each(("9", true), ("10", true), ("1", false), ("0", false))
   path = Path.new(document.root)
   change = putting("a", replacement)
-  expect screen.chances(:any_of(goals), path, :one(change)).may_earn() == may_earn
+  expect screen.forecast.chances(:any_of(goals), path, :one(change)).may_earn() == may_earn
 }
 
 test "a change to a field's value earns nothing from the rules on names, or on their number" {
@@ -99,4 +94,17 @@ test "a changed object is compared whole, whatever its order and spelling" {
   expect allowed(schema, `{"b": [2]}`, putting("a", "1.0")) == ["#/enum/1 chosen"]
   expect allowed(schema, `{"b": [2], "a": 1}`, :remove_field("b")) == ["#/enum/0 chosen"]
   expect allowed(schema, `{"a": 1}`, putting("b", "[3]")) == ["#/enum broken"]
+}
+
+test "a constraint's second forecast is kept until its goal is filled" {
+  rules = rules_of(`{"maximum": 9}`)
+  document = Document.parse("5")
+  goal = try rules.listed.first_where(id => rules.goals[id].kind == :broken)
+  var screen = Screen.new(rules, document)
+  expect screen.may_earn(goal, Path.new(document.root), replacing("10"))
+
+  screen.forget(Set.of([rules.accepted]))
+  expect screen.without.has(goal)
+  screen.forget(Set.of([goal]))
+  expect screen.without.is_empty()
 }

@@ -1,6 +1,14 @@
+// Compares the screen with the evaluator, on random schemas and documents.
 import random { Rng }
 import /src/helpers { putting, replacing, rules_of }
-import ./screening/replacements { Replacements }
+import /src/json/change { Change }
+import /src/json/path { Path, keys_of }
+import /src/json/source { Source }
+import /src/json/value { Document }
+import /src/judging/evaluator
+import /src/rules/schema { Schema }
+import ./replacements { Replacements }
+import ./screen { Screen }
 
 // A _ stands for a subschema of the same value, and a ~ for one of a field, a name or an item.
 const plain_keywords: List<Text> = [
@@ -83,64 +91,65 @@ fn random_value(edit rng: Rng, depth: Int) -> Text {
   "\{{keys.map(key => "\"{key}\":{random_value(edit rng, depth - 1)}").join(",")}}"
 }
 
-// Makes several changes at the end of the turn's path, and at every place inside it.
-fn check_changes(edit turn: Turn, schema: Str) {
+// A schema and a document, with the screen that's being checked on them.
+type Check { schema: Str, rules: read Schema, text: Str, source: read Source, screen: Screen }
+
+// Makes several changes at the end of the path, and at every place inside it.
+fn Check.changes(edit self, edit path: Path) {
   texts = scalars + ["[0]", `{"a": 0}`]
-  for text in texts { check_change(edit turn, schema, replacing(text)) }
-  if turn.path.end.content is :object(_) {
+  for text in texts { @change(path, replacing(text)) }
+  if path.end.content is :object(_) {
     for name in names {
-      for text in texts { check_change(edit turn, schema, putting(name, text)) }
-      if turn.path.end.get(name) is not none {
-        check_change(edit turn, schema, :remove_field(name))
-      }
+      for text in texts { @change(path, putting(name, text)) }
+      if path.end.get(name) is not none { @change(path, :remove_field(name)) }
     }
   }
 
-  check_several_at_once(edit turn, schema, texts)
-  for key in keys_of(turn.path.end) {
-    turn.path.enter(key)
-    check_changes(edit turn, schema)
-    turn.path.leave()
+  @several_at_once(path, texts)
+  for key in keys_of(path.end) {
+    path.enter(key)
+    @changes(edit path)
+    path.leave()
   }
 }
 
-fn check_change(edit turn: Turn, schema: Str, change: Change) {
-  goals = turn.rules.listed.filter(goal => goal != turn.rules.accepted)
-  (changed, judged) = turn.changed(change) else panic("it's small and shallow")
-  tried = "{turn.candidate.text} becoming {changed.text}"
+fn Check.change(edit self, path: Path, change: Change) {
+  rules = @rules
+  goals = rules.listed.filter(goal => goal != rules.accepted)
+  changed = @source.changed(path.end, change)
+  judged = evaluator.evaluate(rules, Document.parse(changed))
+  tried = "{@text} becoming {changed} against {@schema}"
   for goal in goals {
-    if turn.may_earn(goal, change) == judged.goals.has(goal) { continue }
-    panic("the screen is wrong about {turn.rules.goals[goal]}, for {tried} against {schema}")
+    if @screen.may_earn(goal, path, change) == judged.goals.has(goal) { continue }
+    panic("the screen is wrong about {rules.goals[goal]}, for {tried}")
   }
 
   for wanted in [Set.of(goals), Set.of(goals).difference(judged.goals)] {
-    if turn.may_earn_any(wanted, change) == judged.goals.has_any(wanted) { continue }
-    panic("the screen is wrong about any of {wanted}, for {tried} against {schema}")
+    if @screen.may_earn_any(wanted, path, change) == judged.goals.has_any(wanted) { continue }
+    panic("the screen is wrong about any of {wanted}, for {tried}")
   }
 }
 
 // A question about several values, or about any value, must allow whatever one of them does.
-fn check_several_at_once(edit turn: Turn, schema: Str, texts: [Text]) {
-  all = Replacements.judged(turn.rules, texts, [])
-  place = "{turn.path.pointer()} in {turn.candidate.text}"
-  for goal in turn.rules.listed {
-    together = turn.screen.chances(:goal(goal), turn.path, :one_of(all))
-    for text in texts {
-      change = replacing(text)
-      if together.either(turn.screen.chances(:goal(goal), turn.path, :one(change))) == together {
-        continue
-      }
-
-      panic("{text} is overlooked for {turn.rules.goals[goal]}, at {place} against {schema}")
+fn Check.several_at_once(edit self, path: Path, texts: [Text]) {
+  rules = @rules
+  all = Replacements.judged(rules, texts, [])
+  changes = texts.map(text => replacing(text))
+  place = "{path.pointer()} in {@text} against {@schema}"
+  edit forecast = @screen.forecast
+  for goal in rules.listed {
+    together = forecast.chances(:goal(goal), path, :one_of(all))
+    for at, change in changes {
+      if together.either(forecast.chances(:goal(goal), path, :one(change))) == together { continue }
+      panic("{texts[at]} is overlooked for {rules.goals[goal]}, at {place}")
     }
   }
 
-  for node in 0..turn.rules.nodes.size {
-    if turn.screen.chances(:under(node), turn.path, :anything).may_credit { continue }
-    for text in texts {
-      change = replacing(text)
-      if not turn.screen.chances(:under(node), turn.path, :one(change)).may_credit { continue }
-      panic("{text} is overlooked for subschema {node}, at {place} against {schema}")
+  for node in 0..rules.nodes.size {
+    if forecast.chances(:under(node), path, :anything).may_credit { continue }
+    for at, change in changes {
+      if not forecast.chances(:under(node), path, :one(change)).may_credit { continue }
+      panic("{texts[at]} is overlooked for subschema {node}, at {place}")
     }
   }
 }
@@ -150,18 +159,9 @@ test "a change gets through the screen exactly when it earns its goal" (seed: u6
   var rng = random.new(seed)
   schema = random_schema(edit rng, 2 + rng.below(2))
   rules = rules_of(schema)
-  candidate = Candidate.unchanged("", random_value(edit rng, 2))
-  source = Source.parse(candidate.text)
-  screen = Screen.new(rules, source.document)
-  var turn = Turn {
-    rules,
-    aims: [],
-    candidate,
-    is_growing: false,
-    source,
-    screen,
-    path: Path.new(source.document.root),
-  }
-
-  check_changes(edit turn, schema)
+  text = random_value(edit rng, 2)
+  source = Source.parse(text)
+  var check = Check { schema, rules, text, source, screen: Screen.new(rules, source.document) }
+  var path = Path.new(source.document.root)
+  check.changes(edit path)
 }
