@@ -11,7 +11,8 @@ import ./src/reading/place
 import ./src/reading/reader
 import ./src/rules/goal
 import ./src/rules/schema as model
-import ./src/suggesting/search { Candidate }
+import ./src/suggesting/findings { Candidate }
+import ./src/suggesting/search
 import ./src/survey/cover
 
 pub type Goal = goal.Goal

@@ -1,70 +1,109 @@
-// The ways to give an empty array one item.
-import graph
-import /src/rules/schema { NodeId, Rule, Schema }
-import ./making { Maker }
+// Tries an empty array with one item, and decides which of the results get a turn of their own.
+import /src/json/change { Change, Replacement }
+import /src/json/value { Value }
+import /src/rules/schema { NodeId, Schema }
+import ./findings { Candidate, Findings, Trial }
+import ./first_items { Growth, Growths, Origin }
 import ./screening/replacements { Replacements }
+import ./turn { Turn }
 
-// What an item is made for: a subschema of an array's items, or the lack of one in a subschema
-// that's applied to the array.
-pub type Origin = items(NodeId) | no_items(NodeId)
+pub fn can_grow(value: Value) -> Bool { value.content is :array(items) and items.is_empty() }
 
-// Arrays of one item, as JSON, in the order in which they were made. The origin was found through
-// a subschema that's applied to the array.
-pub data Growth { applied: NodeId, origin: Origin, arrays: List<Text> }
+// `made` has the arrays to try, by the subschemas of the empty one. `best_fits` has each origin
+// whose item has made a valid document, and the best fit of those that did.
+pub type Grower {
+  max_size: Int,
+  made: Map<List<NodeId>, Frozen<Growths>> = Map(),
+  best_fits: Map<Origin, Fit> = Map(),
+}
 
-// `for_goals` has the arrays to try for any goal.
-pub data Growths { by_origin: List<Growth>, for_goals: Replacements }
+pub fn Grower.new(max_size: Int) -> Grower { Grower { max_size } }
 
-// Returns what to put in place of an empty array that these subschemas are applied to.
-pub fn growths(rules: Schema, subschemas: [NodeId], max_size: Int) -> Growths {
-  var maker = Maker.new(rules, max_size), made = Map<List<NodeId>, List<Text>>()
-  var by_origin = List<Growth>(), for_goals = Set<Text>()
-  for applied in subschemas {
-    for origin in origins(rules, applied) {
-      nodes: List<NodeId> = if origin is :items(node) { [node] } else { [] }
-      arrays =
-        made.get_or_insert_by(making.sharing_key(rules, nodes), () => arrays_for(edit maker, nodes))
-      by_origin.push(Growth { applied, origin, arrays })
-      if origin is :items(_) { for_goals.extend(arrays) }
+// Whether a document with a new item can earn anything under that item's array, from worst to best.
+// It's shut out if it fails an alternative around the array whatever is put there, as by its tag.
+type Fit = shut_out | possible | earning
+
+// A valid document, in which this array has taken the empty one's place.
+type Grown { array: Text, trial: Trial, fit: Fit }
+
+// Grows the empty array at the end of the turn's path, to which these subschemas are applied.
+// Returns the documents that should be changed in their turn.
+pub fn Grower.grow(
+  edit self,
+  rules: Schema,
+  edit turn: Turn,
+  subschemas: [NodeId],
+  edit findings: Findings,
+) -> List<Candidate> {
+  growths = copy @made.get_or_insert_by(
+    copy subschemas,
+    () => Frozen.of(first_items.growths(rules, subschemas, @max_size)),
+  )
+  var valid = fill_goals(edit turn, growths.for_goals, edit findings)
+
+  // The first valid document from each origin gets a turn regardless, since it has an item to
+  // change. A turn in an alternative that fails may fill nothing there, so a better fit gets
+  // another.
+  for way in growths.by_origin {
+    grown = first_valid(edit turn, way, @best_fits.get(way.origin)) else continue
+    _ = turn.offer(edit findings, grown.trial)
+    @best_fits[way.origin] = grown.fit
+    valid[grown.array] = grown.trial.candidate
+  }
+
+  valid.values()
+}
+
+// Tries each array for any goal that it earns. Returns the valid documents that filled one, by
+// their arrays.
+fn fill_goals(
+  edit turn: Turn,
+  arrays: Replacements,
+  edit findings: Findings,
+) -> Map<Text, Candidate> {
+  var valid = Map<Text, Candidate>()
+  together = turn.screen.forecast.chances(:any_of(findings.unfilled), turn.path, :one_of(arrays))
+  if not together.may_earn() { return valid }
+
+  for array in arrays.all {
+    change = Change.replace(array)
+    if not turn.screen.may_earn_any(findings.unfilled, turn.path, change) { continue }
+
+    trial = turn.trial(change) else continue
+    if turn.offer(edit findings, trial) and trial.judged.is_accepted {
+      valid[array.text] = trial.candidate
     }
   }
 
-  // A value that was made for nothing in particular is slow to reject, so it's a last resort.
-  texts = if for_goals.is_empty() { arrays_for(edit maker, []) } else { for_goals.keys() }
-  Growths { by_origin, for_goals: Replacements.judged(rules, texts, subschemas) }
+  valid
 }
 
-fn arrays_for(edit maker: Maker, nodes: [NodeId]) -> List<Text> {
-  made = maker.values(nodes)
-  items = if made.accepted.is_empty() { made.rejected } else { made.accepted }
-  items.map(item => "[{item}]")
-}
+// Returns the first valid document that one of the arrays gives, unless its fit is no better than
+// the best so far.
+fn first_valid(edit turn: Turn, way: Growth, best: Fit?) -> Grown? {
+  if best == :earning { return none }
 
-// An item may decide which alternative or branch the array takes, so this looks in them all.
-fn origins(schema: Schema, applied: NodeId) -> List<Origin> {
-  in_place = graph.reachable([applied], node => {
-    schema.nodes[node].rules.flat_map(rule => rule.links_in_place()).map(link => link.node)
-  })
+  is_possible = turn.screen.forecast.chances(:under(way.applied), turn.path, :anything).may_credit
+  if best is not none and not is_possible { return none }
 
-  rules = in_place.keys().flat_map(node => schema.nodes[node].rules)
-  for_items = rules.filter_map(first_item_subschema).map(node => Origin.items(node))
-  for_matches = rules.filter_map(rule => if rule is :contains(contains) {
-    Origin.items(contains.node)
-  } else {
-    none
-  })
+  for array in way.arrays {
+    change = Change.replace(Replacement.of(array) else continue)
+    chances = turn.screen.forecast.chances(:under(way.applied), turn.path, :one(change))
+    if not chances.may_pass { continue }
 
-  if for_items.is_empty() {
-    for_matches + [Origin.no_items(applied)]
-  } else {
-    for_items + for_matches
+    fit: Fit = if chances.may_credit {
+      :earning
+    } else if is_possible {
+      :possible
+    } else {
+      :shut_out
+    }
+
+    if fit == best { return none }
+    if turn.trial(change) is some(trial) and trial.judged.is_accepted {
+      return Grown { array, trial, fit }
+    }
   }
-}
 
-fn first_item_subschema(rule: Rule) -> NodeId? {
-  match rule {
-    :items(items) => items.subschema_for(0)
-    :leftovers(leftovers) if leftovers.container == :array => leftovers.node
-    else => none
-  }
+  none
 }
