@@ -7,6 +7,7 @@ import ./src/json/value { Document }
 import ./src/judging/evaluator
 import ./src/judging/outcome { Outcome }
 import ./src/reading/catalog { Catalog }
+import ./src/reading/files
 import ./src/reading/place
 import ./src/reading/reader
 import ./src/rules/goal
@@ -17,7 +18,7 @@ import ./src/survey/cover
 
 pub type Goal = goal.Goal
 pub type Kind = goal.Kind
-pub type SchemaFile = catalog.SchemaFile
+pub type SchemaFile = files.SchemaFile
 
 // The schema is malformed, or uses something that this package can't judge.
 pub type BadSchema = place.BadSchema

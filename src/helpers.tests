@@ -1,12 +1,13 @@
 import ./json/change { Change, Replacement }
-import ./reading/catalog { Catalog, SchemaFile }
+import ./reading/catalog { Catalog }
+import ./reading/files { SchemaFile }
 import ./reading/reader
 import ./rules/schema { Schema }
 
 // Reads a schema that's in one file.
 pub fn rules_of(source: Str) -> Schema {
-  files = Catalog.new([SchemaFile { name: "", source: source.bytes }], "#")
-  reader.read_schema(files, files.root("#"))
+  all = Catalog.new([SchemaFile { name: "", source: source.bytes }], "#")
+  reader.read_schema(all, all.root("#"))
 }
 
 pub fn replacing(text: Str) -> Change { :replace(replacement(text)) }

@@ -1,21 +1,16 @@
 // The files that a schema is made of, and the places in them that a reference can name.
+part root_draft
+
 import url
-import /src/json/value { Value }
 import ./draft { Draft }
+import ./files { ParsedFile, SchemaFile, parse }
+import ./folder { Folder }
 import ./place { BadSchema, Place }
 
-// The name is how references spell the file, such as "common/address.json" or a full URL.
-pub data SchemaFile { name: Text, source: List<u8> }
-
-const disk = "file:///"
-const folder = "(folder)/"
-
-// A file's name is treated as a URL relative to the origin. Nothing is ever fetched.
-//
 // `files` is indexed by name, and `places` by URL. For the path of each file, and of each subschema
 // with an $id, `bases` has the URL that the references inside it are relative to.
 pub type Catalog {
-  origin: Text,
+  folder: Folder,
   default_draft: Draft,  // For a file with no $schema at its top.
   files: Map<Text, Place> = Map(),
   places: Map<Text, Place> = Map(),
@@ -23,71 +18,22 @@ pub type Catalog {
 }
 
 // The root is the reference that `Catalog.root` will be given.
-pub fn Catalog.new(files: [SchemaFile], root: Str) -> Catalog {
-  // A URL's ".." stops at the root, so the origin is deep enough that no name climbs that far.
-  levels = 1 + (files.map(file => file.name.count("..")).max() else 0)
-  origin = disk + folder.repeat(levels)
-  parsed = files.map(parse)
-  var catalog = Catalog { origin, default_draft: root_draft(origin, parsed, root) }
+pub fn Catalog.new(given: [SchemaFile], root: Str) -> Catalog {
+  folder = Folder.new(given.map(file => file.name[..]))
+  parsed = given.map(parse)
+  var catalog = Catalog { folder, default_draft: root_draft(folder, parsed, root) }
   for file in parsed { catalog.add_file(file) }
 
   catalog
 }
 
-// A file that isn't JSON is only refused when it's added, so that faults are found in the order of
-// the files.
-type ParsedFile = readable(Text, Place) | unreadable(BadSchema)
-
-fn parse(file: SchemaFile) -> ParsedFile {
-  path = "{file.name}#"
-  value = Value.parse(file.source) catch e {
-    return :unreadable(BadSchema { path, reason: e.reason })
-  }
-
-  :readable(file.name, Place { value, path })
-}
-
-fn ParsedFile.declares_draft(self) -> Bool {
-  self is :readable(_, top) and top.get("$schema") is not none
-}
-
-// Returns the draft that the root's file declares at its top. Any fault is left for `add_file`.
-fn root_draft(origin: Str, files: [ParsedFile], root: Str) -> Draft {
-  // Unless the files are mixed, there's no draft to pass on, or no file to take it.
-  declaring = files.count(file => file.declares_draft())
-  if declaring == 0 or declaring == files.size { return :unstated }
-
-  top = top_of_file_with(origin, files, root.cut('#').0) else return :unstated
-  draft.declared(top, :unstated) catch _ { :unstated }
-}
-
-// Finds the file that an address leads into, before the default draft is known.
-fn top_of_file_with(origin: Str, files: [ParsedFile], address: Str) -> Place? {
-  for file in files {
-    if file is :readable(name, top) and name == address { return top }
-  }
-
-  // It may be an $id, so this takes a trial catalog. The files that declare a draft go first, since
-  // only their identifiers are certain. A fault in another may be gone once its draft is known.
-  var trial = Catalog { origin, default_draft: :unstated }
-  for file in files.sorted_by(file => not file.declares_draft()) {
-    trial.add_file(file) catch _ {}
-  }
-
-  trial.way_to(try trial.find(origin, address))[0]
-}
-
 fn Catalog.add_file(edit self, file: ParsedFile) {
-  (name, top) = match file {
-    :readable(name, top) => (name, top)
-    :unreadable(refusal) => fail refusal
-  }
-
+  (name, top) = file.name_and_top()
   if @files.has(name) { fail top.refusal("two files have this name") }
   if name.has('#') { fail top.refusal("a file's name can't contain #") }
 
   @files[name] = top
-  base = resolve(@origin, name, top)
+  base = resolve(@folder.address, name, top)
   @add_resource(base, top)
   @add_names(top, base, @default_draft)
 }
@@ -166,7 +112,8 @@ pub fn subschemas(node: Place) -> List<Place> {
 // Finds the subschema that a caller names, as in "order.json" or
 // "shop.json#/$defs/order".
 pub fn Catalog.root(self, reference: Str) -> Place {
-  @find(@origin, reference) else fail BadSchema { path: reference, reason: "there's nothing there" }
+  @find(@folder.address, reference)
+    else fail BadSchema { path: reference, reason: "there's nothing there" }
 }
 
 // Finds what a $ref refers to.
@@ -180,44 +127,11 @@ pub fn Catalog.target(self, site: Place) -> Place {
   }
 
   base = @base_at(site.path)
-  @find(base, reference)
-    else fail site.refusal("{@looked_for(base, reference)} isn't in the files that were given")
-}
+  if @find(base, reference) is some(found) { return found }
 
-// Returns a reference with the whole address of its file, if that file wasn't given.
-fn Catalog.looked_for(self, base: Str, reference: Str) -> Text {
-  file = reference.cut('#').0
-  if @find(base, file) is not none { return reference }
-
-  address = @name_from_origin(base, file) else url.resolve(base, file) else return reference
-  address + reference[file.size..]
-}
-
-// The origin is made up, so an address that's reached from it is spelled as a file's name would be.
-// Returns none for any other address.
-fn Catalog.name_from_origin(self, base: Str, file: Str) -> Text? {
-  if not base.starts_with(disk + folder) { return none }
-  if file.starts_with("/") { return file }
-
-  // The reference may climb further than any name does, so this takes a deeper origin.
-  deeper = disk + folder.repeat(1 + file.count("/"))
-  address = try url.resolve(deeper + base[disk.size..], file)
-  origin = deeper + @origin[disk.size..]
-  var shared = origin[..], name = ""
-  while not address.starts_with(shared) {
-    decreases shared.size
-
-    shared = try shared.strip_suffix(folder)
-    name.add("../")
-  }
-
-  if shared == disk { return none }
-  name.add(address[shared.size..])
-  if name.is_empty() { return "./" }
-
-  // Resolving escapes spaces and the like, which a name needn't. Other escapes have to stay.
-  plain = name.percent_decode() else return name
-  if url.resolve(origin, plain) == address { plain } else { name }
+  has_file = @find(base, reference.cut('#').0) is not none
+  missing = if has_file { copy reference } else { @folder.spelled_out(base, reference) }
+  fail site.refusal("{missing} isn't in the files that were given")
 }
 
 // Returns an $id that `add_names` recorded no base for. It may be in a part that it didn't reach,
@@ -250,16 +164,11 @@ fn Catalog.find(self, base: Str, reference: Str) -> Place? {
   (file, escaped) = reference.cut('#')
   address = if file.is_empty() { copy base } else { try url.resolve(base, file) }
   fragment = try (escaped else "").percent_decode()
-  resource = try (@places.get(address) else @as_if_served(file, address))
+  resource = try (@places.get(address) else @places.get(try @folder.as_if_served(file, address)))
   if fragment.is_empty() or fragment.starts_with("/") { return resource.follow(fragment) }
 
   // A file with an $id has two addresses, and its anchors are recorded under the $id.
   @places.get("{@bases[resource.path]}#{fragment}")
-}
-
-// Takes a path such as /common/money.json from the origin, as a web server would.
-fn Catalog.as_if_served(self, file: Str, address: Str) -> Place? {
-  if file.starts_with("/") { @places.get(@origin + try address.strip_prefix(disk)) } else { none }
 }
 
 // Returns the draft that the nearest $schema names, or else the default. A reference can lead
