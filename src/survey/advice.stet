@@ -39,7 +39,16 @@ fn Schema.advice(self, found: [Candidate], uncovered: [Int]) -> Advice {
   chosen = cover.choose(gains, found.map(candidate => candidate.text.size), preferred: Set())
   shared = cover.shared_goals(gains, chosen)
   order = chosen.keys().sorted()
-  suggestions = order.map(index => @suggestion(found[index], verdicts[index], gains[index], shared))
+  suggestions = order.map(index => Suggestion {
+    text: found[index].text,
+    is_valid: verdicts[index],
+    starter: found[index].starter,
+    changed: found[index].changed,
+    needed_for: @needed_for(gains[index], shared),
+  })
+
+  // The claims are about the suggestions' texts, while `cover` speaks of the chosen gains. So
+  // first, each text earns its gain, and the order has each chosen candidate exactly once.
   prove every at, made in suggestions {
     every id in uncovered { @earns(made.text, id) == gains[order[at]].has(id) }
   }
@@ -52,6 +61,8 @@ fn Schema.advice(self, found: [Candidate], uncovered: [Int]) -> Advice {
     chosen.has(index) and every other in 0..order.size { (order[other] == index) == (other == at) }
   }
 
+  // So a goal that only one suggestion earns is one that only its gain holds, and those are what
+  // it's needed for.
   prove every at, index in order {
     every id in uncovered {
       @only_earns(suggestions, at, id) == cover.is_only_holder(gains, chosen, index, id)
@@ -66,11 +77,14 @@ fn Schema.advice(self, found: [Candidate], uncovered: [Int]) -> Advice {
     }
   }
 
+  // No chosen gain is spare, so each suggestion is needed for something.
   prove every index in order {
     any id in gains[index] { not shared.has(id) }
   }
 
   prove every made in suggestions { not made.needed_for.is_empty() }
+
+  // The chosen gains cover all the others, so the unfilled goals are those that no gain holds.
   prove every id in uncovered {
     @none_earns(suggestions, id) == every gain in gains { not gain.has(id) }
   }
@@ -95,27 +109,4 @@ fn Schema.gains(self, found: [Candidate], wanted: Set<Int>) -> (List<Bool>, List
   }
 
   (verdicts, gains)
-}
-
-fn Schema.suggestion(
-  self,
-  candidate: Candidate,
-  is_valid: Bool,
-  gain: Set<Int>,
-  shared: Set<Int>,
-) -> Suggestion {
-  claim result.text == candidate.text and result.is_valid == is_valid
-  claim result.needed_for.is_empty() == every id in gain { shared.has(id) }
-  claim every described: Goal {
-    result.needed_for.has(described)
-      == any id in gain { @is_goal(id, described) and not shared.has(id) }
-  }
-
-  Suggestion {
-    text: candidate.text,
-    is_valid,
-    starter: candidate.starter,
-    changed: candidate.changed,
-    needed_for: @describe(gain.keys().filter(id => not shared.has(id))),
-  }
 }

@@ -29,26 +29,22 @@ fn Survey.keepers(self, chosen: Set<Int>) -> List<Keeper> {
     }
   }
 
-  chosen.keys().sorted().map(index => @keeper(index, shared))
+  chosen.keys().sorted().map(index => @keeper(index, @schema.needed_for(@earned[index], shared)))
 }
 
-fn Survey.keeper(self, index: Int, shared: Set<Int>) -> Keeper {
+fn Survey.keeper(self, index: Int, take needed_for: List<Goal>) -> Keeper {
   claim result.index == index
     and @samples.get(index) is some(sample)
     and result.name == sample.name
     and result.is_valid == sample.is_valid
     and result.is_marked == sample.is_marked
-  claim result.needed_for.is_empty() == every id in @earned[index] { shared.has(id) }
-  claim every described: Goal {
-    result.needed_for.has(described)
-      == any id in @earned[index] { @schema.is_goal(id, described) and not shared.has(id) }
-  }
+    and identical(result.needed_for, old needed_for)
 
   Keeper {
     index,
     name: @samples[index].name,
     is_valid: @samples[index].is_valid,
     is_marked: @samples[index].is_marked,
-    needed_for: @schema.describe(@earned[index].keys().filter(id => not shared.has(id))),
+    needed_for,
   }
 }

@@ -24,3 +24,14 @@ fn Schema.describe(self, ids: [Int]) -> List<Goal> {
 
   ids.map(id => @rules.goals[id]).sorted_by(described => (described.path[..], Int(described.kind)))
 }
+
+// Returns what a chosen document is needed for, which is what it earns, apart from the goals that
+// several of the chosen ones share.
+fn Schema.needed_for(self, earned: Set<Int>, shared: Set<Int>) -> List<Goal> {
+  claim result.is_empty() == every id in earned { shared.has(id) }
+  claim every described: Goal {
+    result.has(described) == any id in earned { @is_goal(id, described) and not shared.has(id) }
+  }
+
+  @describe(earned.keys().filter(id => not shared.has(id)))
+}
