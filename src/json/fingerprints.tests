@@ -1,4 +1,4 @@
-import /src/helpers { putting, replacing }
+import ../helpers { putting, replacing }
 
 fn print_of(text: Str) -> u64 { fingerprint(Value.parse(text)) }
 

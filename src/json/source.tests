@@ -1,4 +1,4 @@
-import /src/helpers { putting, replacing }
+import ../helpers { putting, replacing }
 
 // Changes the value at the top.
 fn changing(text: Str, change: Change) -> Text {

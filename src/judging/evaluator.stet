@@ -2,10 +2,10 @@
 part agreement, leftovers, probe
 
 import graph
-import /src/json/value { Document, Member, Parts, Value, are_unique, find_member, name_of }
-import /src/meaning { Depth, Reading, Terms }
-import /src/patterns/matching
-import /src/rules/schema {
+import ../json/value { Document, Member, Parts, Value, are_unique, find_member, name_of }
+import ../meaning { Depth, Reading, Terms }
+import ../patterns/matching
+import ../rules/schema {
   Alternatives, Branch, Conditional, Contains, Fields, GoalId, Items, Leftovers, Limit, NodeId,
   Required, Rule, Schema, SizeLimit, Types, Values,
 }

@@ -1,4 +1,4 @@
-import /src/helpers { rules_of }
+import ../helpers { rules_of }
 
 // Returns how many goals a pass is still holding when it has accepted the document.
 fn goals_held(source: Str, text: Str) -> Int {

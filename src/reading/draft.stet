@@ -1,5 +1,5 @@
 // The versions of JSON Schema, and which keywords each one has.
-import /src/json/value { Content }
+import ../json/value { Content }
 import ./place { Place }
 
 // A schema whose draft is unstated is read as 2020-12, but may use the older drafts' spellings too.

@@ -1,5 +1,5 @@
 // A schema's files, as they're given and once they've been parsed.
-import /src/json/value { Value }
+import ../json/value { Value }
 import ./place { BadSchema, Place }
 
 // The name is how references spell the file, such as "common/address.json" or a full URL.

@@ -1,7 +1,7 @@
 // Spots the goals that plainly can't be earned, of the kinds that ordinary schemas are full of.
 // Deciding that in general is as hard as satisfying the schema, so some always get through.
-import /src/rules/in_force { conjuncts, lineage, sole_parents }
-import /src/rules/schema { Alternatives, Fields, GoalId, Node, NodeId, Rule, Type, Types }
+import ../rules/in_force { conjuncts, lineage, sole_parents }
+import ../rules/schema { Alternatives, Fields, GoalId, Node, NodeId, Rule, Type, Types }
 
 pub fn goals(nodes: [Node]) -> Set<GoalId> {
   parents = sole_parents(nodes)

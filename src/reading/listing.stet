@@ -1,7 +1,7 @@
 // Decides which goals to report, so that nobody is sent after one that no document could earn.
 import graph { Graph }
-import /src/rules/goal { Goal }
-import /src/rules/schema { GoalId, Node, Role }
+import ../rules/goal { Goal }
+import ../rules/schema { GoalId, Node, Role }
 import ./impossible
 
 // Leaves out the goals for a rejection inside a condition, all the goals inside a `not`, and those

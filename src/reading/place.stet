@@ -1,8 +1,8 @@
 // A value in a schema's text, together with its path. Each method that expects a certain form of
 // value refuses the schema if it finds another.
-import /src/json/number { Number }
-import /src/json/pointer { escaped, unescaped }
-import /src/json/value { Value }
+import ../json/number { Number }
+import ../json/pointer { escaped, unescaped }
+import ../json/value { Value }
 
 pub data BadSchema { path: Text, reason: Text }
 

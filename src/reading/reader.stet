@@ -1,10 +1,10 @@
 // Turns a JSON Schema into rules, and derives their goals.
 import graph { Graph }
-import /src/json/fingerprints { fingerprint }
-import /src/json/value { Value }
-import /src/patterns/syntax { Pattern }
-import /src/rules/goal { Goal, Kind }
-import /src/rules/schema {
+import ../json/fingerprints { fingerprint }
+import ../json/value { Value }
+import ../patterns/syntax { Pattern }
+import ../rules/goal { Goal, Kind }
+import ../rules/schema {
   Alternative, Alternatives, Branch, Conditional, Contains, Fewest, Field, Fields, GoalId, Items,
   Leftovers, Limit, Measure, Node, NodeId, Presence, Required, Rule, Schema, Side, SizeLimit, Type,
   Types, Values,

@@ -1,9 +1,9 @@
 // A schema after it has been read: a graph of subschemas, whose rules name the goals that they
 // award.
-import /src/json/number { Number }
-import /src/json/value { Content, Value }
-import /src/patterns/matching
-import /src/patterns/syntax { Pattern }
+import ../json/number { Number }
+import ../json/value { Content, Value }
+import ../patterns/matching
+import ../patterns/syntax { Pattern }
 import ./goal { Goal }
 
 // A position in Schema.goals.

@@ -1,6 +1,6 @@
 // The documents that a search makes, and which of them it has kept.
-import /src/judging/outcome { Outcome }
-import /src/rules/schema { GoalId }
+import ../judging/outcome { Outcome }
+import ../rules/schema { GoalId }
 
 // How many bytes longer than its starter a suggestion may be.
 const max_growth = 1_000_000

@@ -1,6 +1,6 @@
 // The ways to give an empty array one item.
 import graph
-import /src/rules/schema { NodeId, Rule, Schema }
+import ../rules/schema { NodeId, Rule, Schema }
 import ./making { Maker }
 import ./screening/replacements { Replacements }
 

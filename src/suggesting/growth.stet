@@ -1,7 +1,7 @@
 // Tries an empty array with one item, and decides which of the results get a turn of their own.
-import /src/json/change { Change, Replacement }
-import /src/json/value { Value }
-import /src/rules/schema { NodeId, Schema }
+import ../json/change { Change, Replacement }
+import ../json/value { Value }
+import ../rules/schema { NodeId, Schema }
 import ./findings { Candidate, Findings, Trial }
 import ./first_items { Growth, Growths, Origin }
 import ./screening/replacements { Replacements }

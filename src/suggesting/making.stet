@@ -2,10 +2,10 @@
 // judged by all of them.
 import graph
 import json
-import /src/json/value { Document }
-import /src/judging/evaluator
-import /src/rules/in_force { conjuncts }
-import /src/rules/schema { Contains, Node, NodeId, Rule, Schema, Type }
+import ../json/value { Document }
+import ../judging/evaluator
+import ../rules/in_force { conjuncts }
+import ../rules/schema { Contains, Node, NodeId, Rule, Schema, Type }
 import ./scalars
 
 // It gives up on a value that's longer than `max_size`.

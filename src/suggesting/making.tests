@@ -1,4 +1,4 @@
-import /src/helpers { rules_of }
+import ../helpers { rules_of }
 
 fn made(source: Str) -> List<Text> {
   rules = rules_of(source)

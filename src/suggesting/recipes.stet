@@ -1,11 +1,11 @@
 // The change that each kind of goal calls for. README.md has the same table.
 import json
-import /src/json/change { Change, Replacement }
-import /src/json/number { Number }
-import /src/json/source { Source }
-import /src/json/value { Value }
-import /src/rules/in_force
-import /src/rules/schema {
+import ../json/change { Change, Replacement }
+import ../json/number { Number }
+import ../json/source { Source }
+import ../json/value { Value }
+import ../rules/in_force
+import ../rules/schema {
   Alternative, Fields, GoalId, Limit, Measure, NodeId, Rule, Schema, SizeLimit,
 }
 import ./making { Maker }

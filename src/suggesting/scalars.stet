@@ -1,7 +1,7 @@
 // Proposes the simplest numbers and strings that are within some rules' limits.
-import /src/json/number { Number }
-import /src/json/source
-import /src/rules/schema { Limit, Measure, Rule, Side }
+import ../json/number { Number }
+import ../json/source
+import ../rules/schema { Limit, Measure, Rule, Side }
 
 // Returns the smallest size that the rules allow.
 pub fn least_size(rules: [Rule], measure: Measure) -> Int {

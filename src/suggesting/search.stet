@@ -1,8 +1,8 @@
 // Looks for documents that earn the goals which a survey lacks, by giving valid ones turns to be
 // changed.
-import /src/json/value { Document }
-import /src/judging/evaluator
-import /src/rules/schema { GoalId, Schema }
+import ../json/value { Document }
+import ../judging/evaluator
+import ../rules/schema { GoalId, Schema }
 import ./findings { Candidate, Findings, Trial }
 import ./growth { Grower }
 import ./recipes { Aim }

@@ -1,10 +1,10 @@
 // One valid document's turn to be changed, at each of its values.
-import /src/json/change { Change }
-import /src/json/path { Path, keys_of }
-import /src/json/source { Source }
-import /src/json/value { Document }
-import /src/judging/evaluator
-import /src/rules/schema { NodeId, Schema }
+import ../json/change { Change }
+import ../json/path { Path, keys_of }
+import ../json/source { Source }
+import ../json/value { Document }
+import ../judging/evaluator
+import ../rules/schema { NodeId, Schema }
 import ./findings { Candidate, Findings, Trial }
 import ./screening/screen { Screen }
 

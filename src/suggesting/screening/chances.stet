@@ -1,6 +1,6 @@
 // An outcome that's only partly known, as far as it concerns a target.
-import /src/judging/outcome { Outcome }
-import /src/rules/schema { GoalId, NodeId }
+import ../../judging/outcome { Outcome }
+import ../../rules/schema { GoalId, NodeId }
 
 // What a change is meant to earn: one goal, or any of several. Or else it's any credit for the
 // changed value under a subschema that's applied to it.

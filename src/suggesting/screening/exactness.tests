@@ -1,12 +1,12 @@
 // Compares the screen with the evaluator, on random schemas and documents.
 import random { Rng }
-import /src/helpers { putting, replacing, rules_of }
-import /src/json/change { Change }
-import /src/json/path { Path, keys_of }
-import /src/json/source { Source }
-import /src/json/value { Document }
-import /src/judging/evaluator
-import /src/rules/schema { Schema }
+import ../../helpers { putting, replacing, rules_of }
+import ../../json/change { Change }
+import ../../json/path { Path, keys_of }
+import ../../json/source { Source }
+import ../../json/value { Document }
+import ../../judging/evaluator
+import ../../rules/schema { Schema }
 import ./replacements { Replacements }
 import ./screen { Screen }
 

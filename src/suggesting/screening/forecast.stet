@@ -5,11 +5,11 @@
 // do.
 part comparisons, leftovers
 
-import /src/json/fingerprints { Fingerprints }
-import /src/json/path { Key, Path, keys_of }
-import /src/json/value { Document, Value }
-import /src/judging/evaluator { Probe, judge_against }
-import /src/rules/schema {
+import ../../json/fingerprints { Fingerprints }
+import ../../json/path { Key, Path, keys_of }
+import ../../json/value { Document, Value }
+import ../../judging/evaluator { Probe, judge_against }
+import ../../rules/schema {
   Alternatives, Branch, Conditional, Contains, Fields, GoalId, Leftovers, NodeId, Required, Rule,
   Schema, Type, Values,
 }

@@ -1,7 +1,7 @@
 // What a forecast is asked: whether some change at the end of a path may earn a target.
-import /src/json/change { Change }
-import /src/json/path { Path, Step }
-import /src/judging/outcome { Outcome }
+import ../../json/change { Change }
+import ../../json/path { Path, Step }
+import ../../judging/outcome { Outcome }
 import ./chances { Chances, Target, known, unsure }
 import ./replacements { Replacements }
 

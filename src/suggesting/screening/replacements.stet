@@ -1,7 +1,7 @@
 // Values that may be put in at one place, for the screen to consider all at once.
-import /src/json/change { Replacement }
-import /src/judging/evaluator { judge_against }
-import /src/rules/schema { GoalId, NodeId, Schema }
+import ../../json/change { Replacement }
+import ../../judging/evaluator { judge_against }
+import ../../rules/schema { GoalId, NodeId, Schema }
 import ./chances { Chances, Target, certain, known }
 
 // For some subschemas, `earned` has all that the values earn against them, by verdict. That saves

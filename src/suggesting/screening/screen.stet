@@ -4,10 +4,10 @@
 //
 // It has to be exact. To stop a change that would earn its goal leaves the goal unfilled, and to
 // let one through in vain costs a pass over the document for each of its rows.
-import /src/json/change { Change }
-import /src/json/path { Path }
-import /src/json/value { Document }
-import /src/rules/schema { GoalId, Schema }
+import ../../json/change { Change }
+import ../../json/path { Path }
+import ../../json/value { Document }
+import ../../rules/schema { GoalId, Schema }
 import ./forecast { Forecast }
 import ./question { Question }
 

@@ -1,4 +1,4 @@
-import /src/helpers { putting, replacing, rules_of }
+import ../../helpers { putting, replacing, rules_of }
 
 // Returns the goals that the screen allows for a change to one of a document's fields.
 fn allowed(schema: Str, text: Str, change: Change) -> List<Text> {

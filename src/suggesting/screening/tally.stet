@@ -1,8 +1,8 @@
 // Adds up the outcomes of an object's fields or an array's items, so that any one of them can be
 // left out again without going through the rest.
-import /src/json/path { Key }
-import /src/judging/outcome { Outcome, accepted }
-import /src/rules/schema { GoalId }
+import ../../json/path { Key }
+import ../../judging/outcome { Outcome, accepted }
+import ../../rules/schema { GoalId }
 import ./chances { Chances, Target, certain }
 
 // `credit` has each goal's key, if only one earned it.
