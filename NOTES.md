@@ -28,7 +28,6 @@ None.
 - Files' names are relative to one folder, and may lead out of it, as `../money.json` does. A reference that begins with `/` is also looked for in that folder. A reference or an `$id` that climbs further than any file's name does is taken from `/`, so `../money.json` can find a file named `/money.json`.
 - If a reference leads to a file that wasn't given, the reason has the whole address that was looked for, and any fragment. One that's relative to the files' folder is spelled as a file's name would be, so `money.json` in shop/order.json is `shop/money.json`. If the file was given, and only the fragment leads nowhere, the reason quotes the reference.
 - A pattern is refused if it has an escape from another dialect, such as `\A`, or groups that are nested 200 deep. One that repeats an assertion, as `^*` does, is accepted, though JavaScript refuses it.
-- A schema or a document is refused if it repeats a name in an object, nests more than 500 deep, is 1 GiB or larger, or has an exponent that doesn't fit in 32 bits. So is a document that leads more than 4,096 subschemas deep.
 
 ### Goals and credit
 - A path is a JSON Pointer after a `#`, with `~0` and `~1` escapes but no percent-encoding. Paths are sorted by their bytes.
@@ -51,5 +50,5 @@ None.
 - An empty string has no first character to replace, so it becomes `!`.
 - `minContains` and `maxContains` count as limits on items, so the array is cut or grown to their length. A limit on the number of fields has no change.
 - A made value obeys its subschema's `$ref` and `allOf`, and one of its alternatives. A value for an alternative is made alone, and then together with the subschema around it. With no `type`, the types that its keywords are about come first. An example or a default that its own subschema rejects is tried last, and never inside another made value.
-- An empty array only grows if a subschema is applied to it. An item is made for each subschema that those could apply to the first item, in any of their own alternatives or branches, including `prefixItems/0`, `contains` and `unevaluatedItems`. Around the array, every alternative counts, but only the branches that are taken while it's empty. Values that an item's subschema rejects are only tried if it accepts none. An array with no such subschema grows as if it had `"items": true`, so `null` is tried first. Later `prefixItems` aren't reached this way.
+- An empty array only grows if a subschema is applied to it. An item is made for each subschema that those could apply to the first item, in any of their own alternatives or branches, including `prefixItems/0`, `contains` and `unevaluatedItems`. Values that an item's subschema rejects are only tried if it accepts none. An array with no such subschema grows as if it had `"items": true`, so `null` is tried first.
 - If the first valid document with an item for a subschema fails an alternative around that subschema, as by having another one's tag, the first that needn't fail it is changed in its turn too. Where failing depends on what's in the array, a document is given the benefit of the doubt. So if neither of those earns anything at the array, the first that does is changed in its turn as well.

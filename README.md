@@ -1,25 +1,64 @@
 # untested
 
-A Stet package that shows what your examples leave untested. Give it a JSON Schema and your sample documents. It reports the branches, boundaries and optional fields that none of them exercises, and picks a small subset that covers as much as they all do. It can also suggest the documents that are missing.
+You may have thousands of sample documents, and no idea which parts of your JSON Schema they test. This Stet package tells you. It turns the schema into goals, such as choosing each alternative, leaving out each optional field, and reaching or breaking each limit. It then surveys your documents, reports the goals that none of them earns, and picks a few documents that cover as much as they all do. It can also suggest the documents that are missing.
+
+It's [proved](#whats-proved) that each document gets the verdict and the credit that the schema's rules give it, and that the documents to keep lose no goal. Reading a schema into those rules, and searching for suggestions, are [only tested](#whats-only-tested). If your schema is large or unusual, see the [costs](#costs) and the [limits](#limits).
 
 ## Use it
-Add this folder to your project with `stet add DIR local/untested`, and then:
+Make a project, and add this package to it. Here PACKAGE is the path of this folder.
+
+    stet new example tool empty
+    cd example
+    stet add PACKAGE local/untested
+
+Put this in src/main.stet. It surveys four samples, and then asks for suggestions, starting from the samples that are worth keeping.
 
 ```stet
-import local/untested { Schema, Survey }
+import local/untested { Schema, Starter, Survey }
 
 fn main() {
-  var survey = Survey.new(Schema.parse(`{"type": "integer", "minimum": 0, "maximum": 100}`))
-  for document in ["0", "50", "101", "-0.5"] { survey.add("sample {document}", document) }
+  schema = Schema.parse(`{"type": "integer", "minimum": 0, "maximum": 100}`)
+  samples = ["0", "50", "101", "-0.5"]
 
+  var survey = Survey.new(schema)
+  for sample in samples { survey.add("sample {sample}", sample) }
   report = survey.report()
-  for goal in report.uncovered { Console.print("untested: {goal}") }
-  for kept in report.keep { Console.print("keep: {kept.name}") }
+  Console.print("{report}")
+
+  starters =
+    report.keep.map(kept => Starter { name: kept.name, document: samples[kept.index].bytes })
+  Console.print("{survey.suggest(starters)}")
 }
 ```
 
-This keeps 0 and 101. It says that nothing reaches the maximum, and that nothing breaks the minimum or the type alone, since -0.5 breaks both.
+Then `stet run` prints this:
 
+```text
+Covered 3 of 6 goals, with 4 documents (2 invalid).
+Uncovered:
+  #/maximum: limit reached (100)
+  #/minimum: broken alone (0)
+  #/type: broken alone ("integer")
+Worth keeping:
+  sample 0: valid, needed for 2 goals
+  sample 101: invalid, needed for 1 goal
+Suggested 3 documents, leaving 0 goals unfilled.
+From sample 0, changed at the top: invalid
+  null
+  for #/type: broken alone ("integer")
+From sample 0, changed at the top: invalid
+  -1
+  for #/minimum: broken alone (0)
+From sample 0, changed at the top: valid
+  100
+  for #/maximum: limit reached (100)
+```
+
+The sample 50 isn't worth keeping, since 0 earns all that it does. The sample -0.5 breaks both the minimum and the type, so it tests neither of them alone. Each of the three suggestions fills one of the goals that were uncovered.
+
+To survey files of your own without writing a program, [try the demo](#try-the-demo).
+
+## The calls
 | Call | What it does |
 |-|-|
 | `Schema.parse(source)` | Reads a schema and derives its goals, or fails with `BadSchema`, which has a path and a reason. |
@@ -33,6 +72,8 @@ This keeps 0 and 101. It says that nothing reaches the maximum, and that nothing
 | `survey.suggest(starters)` | Takes a list of `Starter { name, document }`, and returns `suggestions` for the uncovered goals, and the goals that are still `unfilled`, sorted by path. If a starter can't be read, this fails with `BadStarter`, which has its name and a reason. |
 
 ## The goals
+A goal is one thing that a document can test. A document earns it only if it affected that document's verdict. A goal is covered once any document in the survey has earned it.
+
 | Kind | Where | Earned by |
 |-|-|-|
 | `accepted` | The root | Any valid document |
@@ -49,12 +90,7 @@ A valid document earns nothing inside an alternative that it failed, and an inva
 Goals that plainly can't be earned are left out, such as breaking `"minLength": 0`, or matching two alternatives with different tags. Not all are spotted, so an uncovered goal may also point to a redundant or contradictory part of your schema. Where a value always matches several alternatives of an `anyOf`, as in a closed set of groups of optional fields, the goals inside them stay uncovered although the schema is sound. The subset has no spare member, but may not be the very smallest.
 
 ## Suggestions
-Most missing tests are a good document with one thing changed. A survey keeps no text, so you give it starters, which are usually its keepers. They needn't be in the survey. A valid one may be suggested unchanged, and an invalid one is passed over.
-
-```stet
-advice = survey.suggest([Starter { name: "ordinary", document: "50".bytes }])
-for suggestion in advice.suggestions { Console.print(suggestion.text) }
-```
+Most missing tests are a good document with one thing changed. A survey keeps no text, so you give it starters, which are usually its keepers, the documents that it told you to keep. They needn't be in the survey. A valid one may be suggested unchanged, and an invalid one is passed over.
 
 Each suggestion has its `text`, its verdict `is_valid`, the name of its `starter`, the JSON Pointers that were `changed`, in order, and the uncovered goals that it's `needed_for`, which no other suggestion earns. Outside those places it's the starter, with its fields in the same order and its numbers spelled as before, and it's never more than a million bytes longer. Asking doesn't change the survey.
 
@@ -82,7 +118,7 @@ It reads drafts 4, 6, 7, 2019-09 and 2020-12. Numbers are exact, and patterns ar
 A file with no `$schema` at its top is read exactly as if it declared the draft that the root's file declares at its top, whichever file refers to it. Validators differ where a schema mixes drafts, so a file needs its own `$schema` to be read in any other draft. If the root's file declares none, a file with none is read as 2020-12, with the older spellings allowed too.
 
 ## Try the demo
-demo/main.stet surveys a file of JSON Lines:
+The demo surveys a file that has one JSON document on each line. Build and run it from this folder:
 
     stet build demo/main.stet -o tmp/demo
     tmp/demo demo/order.json demo/orders.jsonl
@@ -144,15 +180,32 @@ From line 4, changed at /payment/card: valid
   for #/properties/payment/anyOf/1/properties/card/minLength: limit reached (12)
 ```
 
-A survey of 20,000 documents (16 MB) against a schema with 6,000 goals takes about 3 seconds. These cost much more than their size suggests:
+## Costs
+A survey of 20,000 documents (16 MB) against a schema with 6,000 goals takes about 3 seconds. Some things cost much more than their size suggests:
 - A survey holds about 50 bytes for each goal that each document earns, and an absent field is a goal. Judging one document holds as much for each value that meets a definition twice, as when alternatives share a base.
+- Alternatives that are references take far more memory than ones that are written out. A `oneOf` of 200 `$ref`s takes about 740 MB on a document of 100,000 rows.
 - A rejected document is judged again for each reason, so a bad value in an `anyOf` of 250 constants makes it over 100 times as slow.
-- Reading a schema takes time that grows with the square of an `allOf`, a `oneOf` or a `required`, and is several seconds for 4,000 parts.
+- Reading a schema takes time that grows with the square of an `allOf`, a `oneOf` or a `required`, and is several seconds for 4,000 parts. But for a tagged `oneOf` whose tags are also in an `enum`, it grows with the cube. That takes 4 seconds for 500 kinds, and minutes for 2,000.
 - A pattern with one repeat inside another, such as `^(a|a.*z)*$`, can take seconds or longer on a text of tens of kilobytes.
 
-Suggestions for a thousand goals, from a hundred starters of a few kilobytes, usually take a second or two, and up to ten with large sets of alternatives. An unfilled goal is tried at every place in every document, so twice the rows take about twice as long, and 10,000 usually take a second or so. These can take a minute:
-- A starter of 10 MB. Each suggestion is as long as its starter too, so small ones are best.
-- Limits in the tens of thousands that no change can reach, such as a `maxItems` beside `uniqueItems`, on thousands of values.
+Suggestions for a thousand goals, from a hundred starters of a few kilobytes, usually take a second or two, and up to ten with large sets of alternatives. An unfilled goal is tried at every place in every document, so twice the rows take about twice as long, and 10,000 usually take a second or so. Two things are much slower:
+- A starter of 10 MB can take a minute. Each suggestion is as long as its starter too, so small ones are best.
+- A limit in the tens of thousands that no change can reach, such as a `maxItems` beside `uniqueItems`, can take a minute if it's applied to thousands of values.
+
+## Limits
+Some input is refused, or may not be read as you meant it:
+- A schema or a document is refused if it repeats a name in an object, nests more than 500 deep, is 1 GiB or larger, or has an exponent that doesn't fit in 32 bits. So is a document that leads more than 4,096 subschemas deep.
+- In a pattern, `[[:alpha:]]` and `a{,2}` are read as JavaScript's older mode reads them, so the first doesn't mean a letter, and the second is plain text.
+- A pattern that spells a surrogate pair by its halves, as `[\ud800-\udbff][\udc00-\udfff]` does, never matches. The escapes for a single character, such as `\ud83d\ude00`, do work.
+- A file's name can't have a backslash. In a reference, `%7B` and `%40` don't find `{` and `@` in a file's name.
+
+Suggestions leave some goals unfilled that a small document would earn:
+- No item is made for a branch that the enclosing object only takes once the array has one.
+- A field whose simplest value is invalid, such as a string with a `pattern`, needs `examples`.
+- An empty object doesn't grow as an empty array does. An array only grows its first item, so the later `prefixItems` aren't reached.
+- Fields that share a list's definition share its one turn, so a `maxItems` beside one of those references may be left unfilled.
+- An integer's odd `multipleOf` isn't broken, since adding half of it breaks the type too.
+- The starters' order can matter in one narrow case. That's when an earlier starter fails an alternative only because of what's in its grown array, and a later one needs more than the first made item to pass it.
 
 ## What's proved
 The proofs start from a schema and a document that have been read. src/meaning.stet and src/credit.stet say plainly what a schema's rules mean, and the code that walks a document is proved to agree with them, for every kind of rule and at any depth.
@@ -173,21 +226,21 @@ Before a constraint is credited for a rejection, the document is judged again wi
 Each schema that's read is checked for two goals with the same path and kind, and refused if it has them. The check is proved to miss none.
 
 ## What's only tested
-- Reading JSON, and turning a schema into rules: drafts, references, and each goal's path and kind.
-- That the list of goals has every one that a document can earn, and is sorted.
-- The tests of a single value, which the proofs take as given: its type and length, comparing and dividing numbers, matching a pattern, telling whether two values are equal, finding a field by name, and listing an array's or an object's contents.
-- That src/meaning.stet says what the JSON Schema standard does.
-- That a schema or a document is only refused when it should be.
-- That the subset is small, how its ties are broken, which of several spare marked documents are dropped, and the printed report.
-- That marks don't change which suggestions are made.
-- Finding suggestions: that a goal is filled whenever its change earns it, how empty arrays grow, each one's starter and places, that the rest of it is unchanged, and its length. So is the name in a `BadStarter`, and the printed answer.
-- Time and memory.
+Everything else has tests, but no proof:
+- Reading JSON is only tested, and so is turning a schema into rules. That includes drafts, references, and each goal's path and kind.
+- It's only tested that the list of goals is sorted, and has every one that a document can earn.
+- The proofs take the checks of a single value as given. Those find its type and length, compare and divide numbers, match a pattern, tell whether two values are equal, find a field by name, and list an array's or an object's contents.
+- It's only tested that src/meaning.stet says what the JSON Schema standard does, and that a schema or a document is refused only when it should be.
+- No proof says that the keepers are few, how their ties are broken, or which of several spare marked documents are dropped.
+- The search for suggestions is only tested. The tests check that a goal is filled whenever its change earns it, how empty arrays grow, and that marks make no difference. They also check each suggestion's starter, places and length, and that the rest of it is unchanged.
+- The printed reports and answers, the name in a `BadStarter`, and time and memory are only tested.
 
-Besides the examples in tests/, three scripts try random schemas in every draft, in one file or several, and the first two try random patterns:
+`stet prove` checks the proofs, and `stet test --scripts` runs all the tests. Besides the examples in tests/, these scripts try random schemas in every draft, in one file or several, and the first two try random patterns:
 - test/against_model.py compares every verdict and every goal earned with a plain model, and checks each report. It only needs Python.
 - test/reference.py compares verdicts with Python's jsonschema, and is skipped if that's missing. It leaves out the schemas that jsonschema can't judge: those whose root declares no draft, those with `unevaluatedItems` or `unevaluatedProperties` in 2019-09 or across drafts, and older ones that have both `additionalItems` and an `items` of `true` or `false`.
-- The three test/suggestions_*.py judge every suggestion with the model, and make each change in the table at each place, to check that none earns an unfilled goal. Where the table leaves a choice of value for a required field or item, it makes none. It also grows each empty array, and changes the result in its turn where that's sure to be the first, or the first to match its alternative.
+- test/suggestions_random.py judges every suggestion with the model, and makes each change in the table at each place, to check that none earns an unfilled goal. Where the table leaves a choice of value for a required field or item, it makes none. It also grows each empty array, and changes the result in its turn where that's sure to be the first.
+- test/suggestions_empty_arrays.py makes the same checks on starters that have empty arrays.
 
-src/suggesting/screening/exactness.tests checks on random schemas that the search's shortcut passes over a change exactly when it wouldn't earn its goal. test/scale_rows.py times suggestions on long lists, and checks on random ones that the time grows in step with the rows.
+test/suggestions_second_turns.py makes them too, and checks that a turn also goes to the first grown document that matches its alternative. src/suggesting/screening/exactness.tests checks on random schemas that the search's shortcut passes over a change exactly when it wouldn't earn its goal. test/scale_rows.py times suggestions on long lists, and checks on random ones that the time grows in step with the rows.
 
-tests/identifiers.tests tries the ways of naming a file or a subschema in combination, tests/shared_files.tests compares files that have no `$schema` with ones that have the root's, and test/largest.sh tries the limit of 1 GiB. Other refusals have only examples.
+tests/identifiers.tests tries the ways of naming a file or a subschema in combination, tests/shared_files.tests compares files that have no `$schema` with ones that have the root's, and test/largest.sh tries the limit of 1 GiB. Other refusals have only examples. test/readme.sh and test/demo.sh run the examples on this page.

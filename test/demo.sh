@@ -6,7 +6,8 @@ work=$(mktemp -d)
 trap 'rm -rf "$work"' EXIT
 stet build demo/main.stet --dev -o "$work/demo"
 
-sed -n '/^```text$/,/^```$/p' README.md | grep -v '^```' > "$work/shown"
+sed -n '/^## Try the demo$/,/^## /p' README.md > "$work/section"
+sed -n '/^```text$/,/^```$/p' "$work/section" | grep -v '^```' > "$work/shown"
 "$work/demo" demo/order.json demo/orders.jsonl > "$work/report"
 sed '/^Suggested/,$d' "$work/shown" | diff - "$work/report"
 "$work/demo" --suggest demo/order.json demo/orders.jsonl > "$work/advice"
