@@ -56,6 +56,6 @@ pub fn fingerprint(value: Value) -> u64 {
 fn term(key: Key, inner: u64) -> u64 {
   splitmix.mix(match key {
     :field(name) => xxh.xxh64(name, seed: inner)
-    :item(at) => xxh.xxh64(u64(at).le_bytes(), seed: inner)
+    :item(at) => splitmix.mix(u64(at) + 1) +% inner
   })
 }

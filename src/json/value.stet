@@ -190,6 +190,11 @@ pub fn Value.contents(self) -> List<Value> {
   }
 }
 
+// Returns the size of `contents()`, without copying them.
+pub fn Value.count(self) -> Size {
+  if @content is :array(items) { items.size } else { @members().size }
+}
+
 pub fn are_unique(items: [Value]) -> Bool {
   Set.of(items.map(item => item.json())).size == items.size
 }

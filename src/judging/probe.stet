@@ -94,7 +94,7 @@ fn Probe.links(edit self, rule: Rule, value: Value) -> List<NodeId> {
 
 // Returns the subschemas that these ones apply to each of `value.contents()`.
 pub fn Probe.applied_inside(edit self, nodes: [NodeId], value: Value) -> List<List<NodeId>> {
-  var inside = List.filled(value.contents().size, List<NodeId>())
+  var inside = List.filled(value.count(), List<NodeId>())
   schema = @run.schema
   for node in nodes {
     for rule in schema.nodes[node].rules {

@@ -154,35 +154,49 @@ fn Planner.plan_extra_field(edit self, owner: NodeId, rest: NodeId) {
   @aim(broken, :add_field(names))
 }
 
-// Returns the changes to try on a value, which are none if the recipe is for another type.
-pub fn Recipe.changes(self, document: Source, value: Value, max_size: Int) -> List<Change> {
+// Tries each of the changes for a value until one succeeds, and returns whether one did. There are
+// none if the recipe is for another type. A recipe may have thousands of texts, of which the first
+// usually does, so each is only parsed when its turn comes.
+pub fn Recipe.try_changes(
+  self,
+  document: Source,
+  value: Value,
+  max_size: Int,
+  attempt: fn(Change) -> Bool,
+) -> Bool {
   match (self, value.content) {
-    (:put(texts), _) => texts.flat_map(text => becoming(text))
-    (:put_field(name, texts), :object(_)) => texts.filter_map(text => putting(name, text))
-    (:remove_field(name), _) if value.get(name) is not none => [:remove_field(name)]
-    (:add_field(names), :object(_)) => extra_fields(value, names)
-    (:spoil_string, :string(text)) => becoming(json.quote("!{text[offset(text, 1)..]}"))
-    (:add(extra), :number(number)) => becoming(number.plus(extra, max_size).map(sum => sum.json()))
-    (:resize(:characters, count), :string(text)) => becoming(resized(text, count, max_size))
-    (:resize(:items, count), :array(_)) => becoming(document.resized(value, count, max_size))
+    (:put(texts), _) => texts.any(text => try_value(text, attempt))
+    (:put_field(name, texts), :object(_)) => texts.any(text => try_field(name, text, attempt))
+    (:remove_field(name), _) if value.get(name) is not none => attempt(:remove_field(name))
+    (:add_field(names), :object(_)) => try_extra_fields(value, names, attempt)
+    (:spoil_string, :string(text)) => try_value(json.quote("!{text[offset(text, 1)..]}"), attempt)
+    (:add(extra), :number(number)) => try_value(number.plus(extra, max_size)?.json(), attempt)
+    (:resize(:characters, count), :string(text)) =>
+      try_value(resized(text, count, max_size), attempt)
+    (:resize(:items, count), :array(_)) =>
+      try_value(document.resized(value, count, max_size), attempt)
     (:repeat_last_item, :array(items)) =>
-      becoming(document.resized(value, items.size + 1, max_size))
-    else => []
+      try_value(document.resized(value, items.size + 1, max_size), attempt)
+    else => false
   }
 }
 
-fn becoming(take text: Text?) -> List<Change> {
-  new = Replacement.of(take text else return []) else return []
-  [:replace(new)]
+// There's no text if the value would be too long to make.
+fn try_value(take text: Text?, attempt: fn(Change) -> Bool) -> Bool {
+  new = Replacement.of(take text else return false) else return false
+  attempt(:replace(new))
 }
 
-fn putting(name: Str, text: Str) -> Change? { :put_field(name, try Replacement.of(text)) }
+fn try_field(name: Str, text: Str, attempt: fn(Change) -> Bool) -> Bool {
+  new = Replacement.of(text) else return false
+  attempt(:put_field(name, new))
+}
 
 // Some other subschema may apply to the new field, so the first name is tried with each type.
-fn extra_fields(object: Value, names: [Text]) -> List<Change> {
+fn try_extra_fields(object: Value, names: [Text], attempt: fn(Change) -> Bool) -> Bool {
   fresh = names.map(name => unused_name(object, name))
-  fresh.filter_map(name => putting(name, "null"))
-    + one_of_each_type[1..].filter_map(text => putting(fresh[0], text))
+  fresh.any(name => try_field(name, "null", attempt))
+    or one_of_each_type[1..].any(text => try_field(fresh[0], text, attempt))
 }
 
 fn unused_name(object: Value, stem: Str) -> Text {

@@ -1,6 +1,7 @@
 // Looks for documents that earn the goals which a survey lacks, by giving valid ones turns to be
 // changed.
-import ../json/value { Document }
+import ../json/change { Change }
+import ../json/value { Document, Value }
 import ../judging/evaluator
 import ../rules/schema { GoalId, Schema }
 import ./findings { Candidate, Findings, Trial }
@@ -49,30 +50,40 @@ type Search {
 fn Search.change(edit self, rules: Schema, aims: [List<Aim>], take candidate: Candidate) {
   var can_grow = false
   walk(rules, candidate, (edit turn, applied) => {
+    value = turn.path.end
     for node in applied.all {
-      for aim in aims[node] { @pursue(edit turn, aim) }
+      for aim in aims[node] { @pursue(edit turn, aim, value) }
     }
 
-    if growth.can_grow(turn.path.end) { can_grow = true }
+    if growth.can_grow(value) { can_grow = true }
   })
 
   if can_grow { @to_grow.push_back(candidate) }
 }
 
-// Keeps the first of a goal's changes that earns it, at the end of the turn's path.
-fn Search.pursue(edit self, edit turn: Turn, aim: Aim) {
+// Keeps the first of a goal's changes that earns it. The value is at the end of the turn's path.
+fn Search.pursue(edit self, edit turn: Turn, aim: Aim, value: Value) {
   if not @findings.unfilled.has(aim.goal) { return }
 
-  for change in aim.recipe.changes(turn.source, turn.path.end, turn.candidate.max_size) {
-    if not turn.screen.may_earn(aim.goal, turn.path, change) { continue }
+  source = turn.source
+  max_size = turn.candidate.max_size
+  _ = aim.recipe.try_changes(
+    source,
+    value,
+    max_size,
+    change => @attempt(edit turn, aim.goal, change),
+  )
+}
 
-    trial = turn.trial(change) else continue
-    if not trial.judged.goals.has(aim.goal) { continue }
+// Keeps the result of a change if it earns the goal, and returns whether it did.
+fn Search.attempt(edit self, edit turn: Turn, goal: GoalId, change: Change) -> Bool {
+  if not turn.screen.may_earn(goal, turn.path, change) { return false }
 
-    _ = turn.offer(edit @findings, trial)
-    if trial.judged.is_accepted { @to_change.push_back(trial.candidate) }
-    return
-  }
+  trial = turn.trial(change) else return false
+  if not trial.judged.goals.has(goal) { return false }
+
+  if trial.judged.is_accepted { @to_change.push_back(trial.candidate) }
+  turn.offer(edit @findings, trial)
 }
 
 fn Search.grow(edit self, rules: Schema, candidate: Candidate) {

@@ -202,7 +202,7 @@ fn Forecast.rule(edit self, asked: Question, owner: NodeId, rule: Rule, depth: S
     (:field_names(node), :field(name)) if asked.has_field(name, depth) =>
       known(@probe.name(node, name), target)
     (:size_limit(:members, limit), :field(name)) => {
-      others = step.container.members().size - if step.container.get(name) is none { 0 } else { 1 }
+      others = step.container.count() - if step.container.get(name) is none { 0 } else { 1 }
       size = others + if asked.has_field(name, depth) { 1 } else { 0 }
       known(@probe.size_limit(limit, size), target)
     }
