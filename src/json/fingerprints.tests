@@ -27,7 +27,7 @@ test "a change gives the fingerprint of the changed value" {
   )
 
   var path = Path.new(Value.parse(`[0, {"b": 2}]`))
-  path.enter(:item(1))
+  path.enter(1)
   var prints = Fingerprints {}
   expect prints.of_rebuilt(change, path, 0) == print_of(changed)
   expect change.rebuilt(path, 0).json() == Value.parse(changed).json()

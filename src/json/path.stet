@@ -43,9 +43,15 @@ pub type Path { pub readonly steps: List<Step>, pub readonly end: Value }
 
 pub fn Path.new(take top: Value) -> Path { Path { steps: [], end: top } }
 
-// The key has to be one of `keys_of(end)`.
-pub fn Path.enter(edit self, take key: Key) {
-  inner = copy (key.value_in(@end) else panic("the value has this key"))
+// Steps to the value at this position in `end.contents()`.
+pub fn Path.enter(edit self, at: Size) {
+  (key, inner) = if @end.content is :array(items) {
+    (Key.item(at), items[at])
+  } else {
+    member = @end.members()[at]
+    (Key.field(member.name), member.value)
+  }
+
   @steps.push(Step { container: replace(edit @end, inner), key })
 }
 

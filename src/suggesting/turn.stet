@@ -1,6 +1,6 @@
 // One valid document's turn to be changed, at each of its values.
 import ../json/change { Change }
-import ../json/path { Path, keys_of }
+import ../json/path { Path }
 import ../json/source { Source }
 import ../json/value { Document }
 import ../judging/evaluator
@@ -41,11 +41,11 @@ fn Turn.walk_from(edit self, direct: [NodeId], visit: fn(edit Turn, Applied)) {
   visit(edit self, Applied { direct, all })
 
   inside = @screen.forecast.probe.applied_inside(all, @path.end)
-  for at, key in keys_of(@path.end) {
-    if inside[at].is_empty() { continue }
+  for at, subschemas in inside {
+    if subschemas.is_empty() { continue }
 
-    @path.enter(key)
-    @walk_from(inside[at], visit)
+    @path.enter(at)
+    @walk_from(subschemas, visit)
     @path.leave()
   }
 }

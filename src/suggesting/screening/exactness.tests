@@ -2,7 +2,7 @@
 import random { Rng }
 import ../../helpers { putting, replacing, rules_of }
 import ../../json/change { Change }
-import ../../json/path { Path, keys_of }
+import ../../json/path { Path }
 import ../../json/source { Source }
 import ../../json/value { Document }
 import ../../judging/evaluator
@@ -106,8 +106,8 @@ fn Check.changes(edit self, edit path: Path) {
   }
 
   @several_at_once(path, texts)
-  for key in keys_of(path.end) {
-    path.enter(key)
+  for at in 0..path.end.count() {
+    path.enter(at)
     @changes(edit path)
     path.leave()
   }

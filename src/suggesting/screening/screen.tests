@@ -65,8 +65,8 @@ test "a contains is only broken by changing its last match" {
   rules = rules_of(schema)
   parsed = Document.parse(document)
   var path = Path.new(parsed.root)
-  path.enter(:field("a"))
-  path.enter(:item(0))
+  path.enter(0)
+  path.enter(0)
   goal = try rules.listed.first_where(id => rules.goals[id].path.ends_with("/contains"))
   var screen = Screen.new(rules, parsed)
   expect screen.may_earn(goal, path, replacing("0")) == may_earn
