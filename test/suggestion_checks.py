@@ -1,5 +1,6 @@
 """Checks the package's suggestions with the plain models. Each suggestions_*.py has its own kind of case."""
 import json
+import multiprocessing
 
 import cases
 import change_model
@@ -68,15 +69,23 @@ def check_first_grown(root, starters, answer):
             check_changes(root, grown, set(answer["unfilled"]))
 
 
+def check_answer(case, answer, checks):
+    root = model.read(case.files, "main")
+    try:
+        for check in checks:
+            check(root, case.starters, answer)
+    except AssertionError:
+        shown = f"schema: {json.dumps(case.files)}\nsurvey: {json.dumps(case.documents)}"
+        print(f"{shown}\nstarters: {json.dumps(case.starters)}", flush=True)
+        raise
+
+
 def check_all(asked, *further_checks):
     """Puts each case to the package, and checks the answer. Returns all the answers."""
     answered = cases.answered(asked)
-    for (files, documents, starters), answer in answered:
-        root = model.read(files, "main")
-        try:
-            for check in [check_suggestions, check_unfilled, check_first_grown, *further_checks]:
-                check(root, starters, answer)
-        except AssertionError:
-            print(f"schema: {json.dumps(files)}\nsurvey: {json.dumps(documents)}\nstarters: {json.dumps(starters)}")
-            raise
+    checks = [check_suggestions, check_unfilled, check_first_grown, *further_checks]
+
+    # The models take most of the time. More than two processes would slow the scripts that are timed.
+    with multiprocessing.get_context("fork").Pool(2) as pool:
+        pool.starmap(check_answer, [(case, answer, checks) for case, answer in answered], chunksize=20)
     return [answer for _, answer in answered]
